@@ -1,0 +1,18 @@
+# Notes
+
+## Open questions
+- **Does a measurement exactly on a limit pass?** The spec doesn't say. Here it does, as on most drawings. So a revised limit on an interval's outer end, which leaves all of the interval passing, gives a pass and not "undecided".
+- **Is the "batch average" the plain mean?** The spec also calls it the "usual deviation". Here it's a trimmed mean, so that one wild reading doesn't make every other part cost more. It only affects a batch's size, and never an interval or a verdict.
+- **Can a scan miss a point?** Here it can't: a part without exactly one measurement for each point is refused.
+- **Should a batch hold serial numbers or point names?** Here it doesn't. Parts and points are known by their positions.
+
+## Rules that must always hold
+1. A point that passed still passes after it's stored, and one that failed still fails.
+2. A failing measurement comes back exactly.
+3. The interval that I read contains what was measured.
+4. Against revised limits, I'm never told a pass or a fail that the true measurement wouldn't get. I'm told "undecided" just when a limit divides the interval.
+5. Rounding is never coarser than I asked for, and is finest at the limits.
+6. I can read any one part without decoding the others, even if they're damaged.
+7. A damaged batch is refused. It doesn't crash my program or give me other measurements.
+
+## Other rules
