@@ -1,0 +1,96 @@
+// The uneven rounding of one point's measurements.
+//
+// Every value belongs to one bin, and the bins are numbered in order, from 0 at the lower limit.
+// They're laid out inward from each limit, so there's an edge exactly on both. Outside the limits,
+// each value has a bin to itself, which is how failing measurements are stored exactly.
+//
+//          low                                            split                high
+//     ......|||||||| | | | |   |   |   |   |   |   |   |  |   |   | | | | ||||||||......
+//
+// Widths are powers of two, so going between a value and its bin takes no search or division.
+
+import ./limits { Distance, Interval, Limits, Point, Value, max_value, min_value }
+
+pub type Divisions = Int where it >= 1
+
+// How finely to round, as fractions of each point's tolerance. No bin is wider than 1/middle of
+// it, and those that touch a limit are no wider than 1/edge. A bin always holds at least one value.
+pub data Precision { middle: Divisions = 16, edge: Divisions = 256 }
+
+pub type BinNumber = Int where 2 * min_value <= it <= 2 * max_value
+
+// The base-2 logarithm of a bin's width.
+type Shift = Int where 0 <= it <= 60
+
+// The bins that lead inward from a limit, each of which is a rung. Eight have the finest width,
+// and then the width doubles after every four, until it's the coarsest. So past the first eight,
+// no bin is wider than a quarter of its distance from the limit.
+type Ladder { finest: Shift, coarsest: Shift } where finest <= coarsest
+
+inline fn Ladder.rung_at(self, distance: Distance) -> Int {
+  shift = (u64(distance).bit_width() - 3).clamp(@finest, @coarsest)
+  4 * (shift - @finest) + (distance >> shift)
+}
+
+// Returns the first and last distances that a rung covers.
+inline fn Ladder.span(self, rung: Distance) -> (Int, Int) {
+  doublings = ((rung >> 2) - 1).clamp(0, @coarsest - @finest)
+  shift = @finest + doublings
+  first = (rung - 4 * doublings) << shift
+  (first, first + (1 << shift) - 1)
+}
+
+// Returns the widest bin that fits in `room`, or one of a single value if there's no room.
+fn widest_within(room: Distance) -> Shift { max(u64(room).bit_width() - 1, 0) }
+
+pub type Bins {
+  limits: Limits,
+  ladder: Ladder,
+  split: Value,  // The last value on the lower limit's ladder. Both ladders are cut off here.
+  split_bin: Distance,  // The number of the bin that holds `split`.
+  top_bin: Distance,  // The number of the bin that holds the upper limit.
+}
+
+pub fn Bins.new(point: Point, precision: Precision) -> Bins {
+  (low, high) = (point.limits.low, point.limits.high)
+  coarsest = widest_within(point.tolerance() / precision.middle)
+  finest = min(widest_within(point.tolerance() / precision.edge), coarsest)
+  ladder = Ladder { finest, coarsest }
+
+  // A sliver is left where the ladders meet. That would waste bits in the middle, where most
+  // measurements are, so they meet as soon as the upper one has reached its full width.
+  split = max(low + (high - low) / 2, high - (4 << coarsest))
+  split_bin = ladder.rung_at(split - low)
+  upper_rungs = if split < high { ladder.rung_at(high - split - 1) + 1 } else { 0 }
+  Bins { limits: point.limits, ladder, split, split_bin, top_bin: split_bin + upper_rungs }
+}
+
+pub inline fn Bins.number_of(self, value: Value) -> BinNumber {
+  (low, high) = (@limits.low, @limits.high)
+  if value < low { return value - low }
+  if value > high { return @top_bin + (value - high) }
+  if value <= @split {
+    @ladder.rung_at(value - low)
+  } else {
+    @top_bin - @ladder.rung_at(high - value)
+  }
+}
+
+// Returns the values in a bin, or none if there's no such bin.
+pub inline fn Bins.interval(self, number: BinNumber) -> Interval? {
+  (low, high) = (@limits.low, @limits.high)
+  if number < 0 { return exactly(low + number) }
+  if number > @top_bin { return exactly(high + (number - @top_bin)) }
+  if number <= @split_bin {
+    (near, far) = @ladder.span(number)
+    Interval { low: low + near, high: min(low + far, @split) }
+  } else {
+    (near, far) = @ladder.span(@top_bin - number)
+    Interval { low: max(high - far, @split + 1), high: high - near }
+  }
+}
+
+inline fn exactly(number: Int) -> Interval? {
+  value = try Value.of(number)
+  Interval { low: value, high: value }
+}
