@@ -1,0 +1,206 @@
+// Codes a row of numbers in close to the fewest bits, by tabled asymmetric numeral systems (tANS).
+//
+// A number is split into a token, which stands for its size and its top three bits, and the extra
+// bits below those. Each column of the row belongs to a group, whose weights say how common each
+// token is there. A common token costs a fraction of a bit, and a group's only token costs none.
+//
+// A row is read lowest bit first:
+//
+//   1 to 8 bits   zeros and then a one, to fill the first byte
+//   10 bits       the first state
+//   each number   the bits that lead to the next state, and then the number's extra bits
+//
+// A state and a group give the token, and how many bits of each kind follow. The last state is 0.
+
+import cursor/low_bits
+
+const state_bits = 10
+const state_count = 1 << state_bits
+
+pub const token_count = 252
+pub const max_groups = 32
+
+pub type Token = u8 where it < token_count
+pub type Group = u8 where it < max_groups
+
+type ExtraBits = Int where 0 <= it <= 61
+
+inline fn extra_bits_of(number: u64) -> ExtraBits { (number | 4).bit_width() - 3 }
+
+pub inline fn token_of(number: u64) -> Token {
+  extra_bits = extra_bits_of(number)
+  u8(4 * extra_bits + Int(number >> extra_bits))
+}
+
+inline fn lowest(bits: u64, count: Int) -> u64 {
+  require 0 <= count < 64
+
+  bits & ((u64(1) << count) - 1)
+}
+
+// How many of the states each token has. A token with none can't be coded.
+pub type Weights { pub readonly shares: List<u16> }
+  where shares.size <= token_count and shares.sum() == state_count
+
+pub fn Weights.of(take shares: List<u16>) -> Weights? {
+  if shares.size > token_count or shares.sum() != state_count { return none }
+  Weights { shares }
+}
+
+// Shares out the states in proportion to how often each token was seen.
+pub fn Weights.learn(counts: [Size; token_count]) -> Weights {
+  last_seen = counts.find_last_where(count => count > 0)
+    else return Weights { shares: [state_count] }
+
+  // Each token that was seen gets one state first, however rare it is.
+  spare = state_count - counts.count(count => count > 0)
+  total = counts.sum()
+  var shares = counts[..last_seen + 1].map(count => u16(Int(count > 0) + count * spare / total))
+  commonest = shares.find_max_by(share => share) else panic("a token was seen")
+  shares[commonest] += u16(state_count - shares.sum())
+  Weights { shares }
+}
+
+// Returns each state's token. The stride is odd, so it reaches every state, and it scatters each
+// token's states, which the coder needs in order to come close to the entropy.
+fn Weights.spread(self) -> [Token; state_count] {
+  stride = state_count / 2 + state_count / 8 + 3
+  var tokens: [Token; state_count] = [0; state_count], state = 0
+  for token, share in @shares {
+    for _ in 0..Int(share) {
+      tokens[state] = u8(token)
+      state = (state + stride) % state_count
+    }
+  }
+
+  tokens
+}
+
+// Writes bits from the end of a buffer toward its start, since tANS codes a row backward. The low
+// `count` bits of `pending` go just before `buffer[start]`.
+type BackwardWriter { start: Int, pending: u64 = 0, count: Int = 0 }
+
+inline fn BackwardWriter.prepend(edit self, edit buffer: [u8], bits: u64, count: Int) {
+  require 0 <= count <= 56
+
+  @pending = (@pending <<% count) | bits
+  filled = @count + count
+
+  // The shift is in two steps, since it's by 64 when nothing is pending.
+  buffer.store_le64(@start - 8, (@pending <<% 1) <<% (63 - filled))
+  @start -= filled >> 3
+  @count = filled & 7
+}
+
+// Before it codes a token, the encoder sheds low bits of its state until what's left is at least
+// the token's share, and under twice that. That takes `(state + bits_bias) >> 16` bits.
+data TokenRule { bits_bias: i32 = 0, first_state: i32 = 0 }
+
+// The encoder's states are offset by `state_count`, so that they all have the same top bit.
+data EncodingTable { rules: [TokenRule; token_count], states: [u16; state_count] }
+
+fn EncodingTable.new(weights: Weights) -> EncodingTable {
+  var rules = [TokenRule {}; token_count], next_slot = [0; token_count], slot = 0
+  for token, weight in weights.shares {
+    share = Int(weight)
+    most_bits = state_bits + 1 - u64(share).bit_width()
+    bits_bias = i32((most_bits << 16) - (share << most_bits))
+    rules[token] = TokenRule { bits_bias, first_state: i32(slot - share) }
+    next_slot[token] = slot
+    slot += share
+  }
+
+  var states = [u16(0); state_count]
+  for state, token in weights.spread() {
+    states[next_slot[token]] = u16(state_count + state)
+    next_slot[token] += 1
+  }
+
+  EncodingTable { rules, states }
+}
+
+pub type Encoder { tables: List<EncodingTable>, groups: List<Group>, buffer: List<u8> }
+
+// `groups` has each column's position in `weights`.
+pub fn Encoder.new(weights: [Weights], take groups: List<Group>) -> Encoder {
+  // A number takes at most 71 bits. The rest is for the row's start, and the writer's wide store.
+  buffer = List.filled(9 * groups.size + 16, u8(0))
+  Encoder { tables: weights.map(each => EncodingTable(each)), groups, buffer }
+}
+
+// Appends a row to `out`. Each number's token must have a share in its column's group.
+pub inline fn Encoder.put_row(edit self, edit out: List<u8>, number_at: fn(Size) -> u64) {
+  var writer = BackwardWriter { start: @buffer.size }, state = state_count
+  for column, group in reverse @groups {
+    number = number_at(column)
+    var extra_bits = extra_bits_of(number)
+    if extra_bits > 32 {
+      writer.prepend(edit @buffer, lowest(number, extra_bits) >> 32, extra_bits - 32)
+      extra_bits = 32
+    }
+
+    rule = @tables[group].rules[token_of(number)]
+    shed = (state + rule.bits_bias) >> 16
+    bits = (lowest(number, extra_bits) << shed) | lowest(u64(state), shed)
+    writer.prepend(edit @buffer, bits, shed + extra_bits)
+    state = @tables[group].states[rule.first_state + (state >> shed)]
+  }
+
+  writer.prepend(edit @buffer, u64(state - state_count), state_bits)
+  padding = 7 - writer.count
+  writer.prepend(edit @buffer, u64(1) << padding, padding + 1)
+  out.extend(@buffer[writer.start..])
+}
+
+// What a state stands for. The next state is `base` plus the next `bits` bits of the row.
+data Step { base: State = 0, bits: StepBits = 0, token: Token = 0 }
+
+type State = u16 where it < state_count
+type StepBits = u8 where it <= state_bits
+
+fn decoding_table(weights: Weights) -> [Step; state_count] {
+  var steps = [Step {}; state_count], next_rank = weights.shares.map(share => Int(share))
+  for state, token in weights.spread() {
+    rank = next_rank[token]
+    next_rank[token] += 1
+    bits = state_bits + 1 - u64(rank).bit_width()
+    steps[state] = Step { base: u16((rank << bits) - state_count), bits: u8(bits), token }
+  }
+
+  steps
+}
+
+pub type Decoder { tables: List<[Step; state_count]>, groups: List<Group> }
+
+// `groups` has each column's position in `weights`.
+pub fn Decoder.new(weights: [Weights], take groups: List<Group>) -> Decoder {
+  Decoder { tables: weights.map(each => decoding_table(each)), groups }
+}
+
+// Calls `visit` with each column and its number. Returns false if the bytes weren't exactly one
+// row, and then the numbers mean nothing.
+pub inline fn Decoder.read_row<E>(self, row: [u8], visit: fn(Size, u64) fails E) -> Bool fails E {
+  first_byte = row.first() else return false
+  if first_byte == 0 { return false }
+  var position = first_byte.trailing_zeros() + 1
+  var state = Int(lowest(low_bits.peek_at(row, position), state_bits))
+  position += state_bits
+
+  for column, group in @groups {
+    step = @tables[group][state]
+    word = low_bits.peek_at(row, position)
+    state = step.base + Int(lowest(word, step.bits))
+    position += step.bits
+
+    extra_bits = max(Int(step.token >> 2) - 1, 0)
+    var extra = word >> step.bits
+    if extra_bits > 32 {
+      extra = lowest(extra, 32) | (low_bits.peek_at(row, position + 32) <<% 32)
+    }
+
+    position += extra_bits
+    visit(column, (u64(step.token - 4 * extra_bits) << extra_bits) | lowest(extra, extra_bits))
+  }
+
+  state == 0 and position == 8 * row.size
+}
