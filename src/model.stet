@@ -1,0 +1,93 @@
+// Learns what's usual in a batch, so that each part only has to store how it differs.
+//
+// What's left of a measurement is its residual: how many bins it is from its point's usual one.
+// Nothing that's learned moves a bin, so a poor guess costs space and never accuracy.
+
+import leb128
+import sorted/numbers
+import ./bins { BinNumber, Bins, Precision }
+import ./entropy { Group, Weights, max_groups, token_count }
+import ./limits { Interval, Point, Value }
+
+// Usual values and spreads come from at most this many parts. More would save under 1% of space.
+const sample_size = 64
+
+// A point, and what was learned of it. Points whose residuals spread alike share a group.
+pub data Column { point: Point, usual: Value, group: Group }
+
+// `weights` has an entry for each group.
+pub data Model { precision: Precision, columns: List<Column>, weights: List<Weights> }
+
+// Goes between one point's measurements and their residuals.
+pub type Predictor { bins: Bins, usual_bin: BinNumber }
+
+pub fn Predictor.new(point: Point, precision: Precision, usual: Value) -> Predictor {
+  point_bins = Bins(point, precision)
+  Predictor { bins: point_bins, usual_bin: point_bins.number_of(usual) }
+}
+
+pub inline fn Predictor.residual_of(self, measurement: Value) -> u64 {
+  leb128.zigzag(@bins.number_of(measurement) - @usual_bin)
+}
+
+// Returns none if no measurement has this residual.
+pub inline fn Predictor.interval(self, residual: u64) -> Interval? {
+  number = try @usual_bin.checked_add(leb128.from_zigzag(residual))
+  @bins.interval(try BinNumber.of(number))
+}
+
+pub fn Model.predictors(self) -> List<Predictor> {
+  @columns.map(column => Predictor(column.point, @precision, column.usual))
+}
+
+pub fn Model.groups(self) -> List<Group> { @columns.map(column => column.group) }
+
+// Each part must have a Value for each point. The weights can code every one of these parts.
+pub fn learn(points: [Point], parts: [List<Int>], precision: Precision) -> Model {
+  sampled_count = min(parts.size, sample_size)
+  sampled_parts = List.filled_by(sampled_count, i => parts[i * parts.size / sampled_count][..])
+  var sample = List.filled(sampled_count, 0), spreads = List<Int>(), columns = List<Column>()
+  for at, point in points {
+    for i, part in sampled_parts { sample[i] = part[at] }
+    usual = trimmed_mean(edit sample) else point.design
+    spread = spread_of(sample, Predictor(point, precision, usual))
+    group = spreads.find(spread) else spreads.size
+    if group == spreads.size { spreads.push(spread) }
+    columns.push(Column { point, usual, group: u8(group) })
+  }
+
+  var model = Model { precision, columns, weights: [] }
+  var counts = List<[Size; token_count]>.filled(spreads.size, [0; token_count])
+  (predictors, groups) = (model.predictors(), model.groups())
+  for part in parts { count_tokens(part, predictors, groups, edit counts) }
+  model.weights = counts.map(each => Weights.learn(each))
+  model
+}
+
+// Sorts a sample and returns the mean of its middle half, which wild readings can't pull away.
+fn trimmed_mean(edit sample: [Int]) -> Value? {
+  if sample.is_empty() { return none }
+  numbers.sort_ints(edit sample)
+  middle = sample[sample.size / 4..sample.size - sample.size / 4]
+  Int(middle.sum(value => i128(value)) / middle.size)
+}
+
+// Returns the mean length of a sample's residuals, in half bits. The very longest count as one.
+fn spread_of(sample: [Int], predictor: Predictor) -> Int {
+  if sample.is_empty() { return 0 }
+  bits = sample.sum(value => predictor.residual_of(value).bit_width())
+  min((2 * bits).ceil_div(sample.size), max_groups - 1)
+}
+
+fn count_tokens(
+  part: [Int],
+  predictors: [Predictor],
+  groups: [Group],
+  edit counts: [[Size; token_count]],
+) {
+  require predictors.size == part.size, groups.size == part.size
+
+  for at, measurement in part {
+    counts[groups[at]][entropy.token_of(predictors[at].residual_of(measurement))] += 1
+  }
+}
