@@ -1,15 +1,199 @@
 // Stores measured parts compactly, with rounding that never changes a pass or a fail.
+//
+// A batch is laid out like this, with little-endian numbers:
+//
+//   4 bytes     "PSC", and the format's version, which is 1
+//   8 bytes     the size of the header
+//   the header  the points, what's usual for each, and the size of each row (src/header.stet)
+//   4 bytes     the CRC-32C of everything above
+//   each part   a row with each point's residual (src/model.stet, src/entropy.stet), and then 4
+//               bytes that continue the CRC above over the part's position, as 8 bytes, and its row
 
 pub module
 
+import crc
+import ./src/bins
+import ./src/entropy { Decoder, Encoder }
+import ./src/header { Header }
 import ./src/limits
+import ./src/model { Column, Predictor }
 
 pub type Value = limits.Value
-
 pub type Distance = limits.Distance
-
 pub type Limits = limits.Limits
 pub type Point = limits.Point
 pub type BadPoint = limits.BadPoint
 pub type Interval = limits.Interval
 pub type Verdict = limits.Verdict
+pub type Precision = bins.Precision
+pub type Divisions = bins.Divisions
+
+const magic = "PSC"
+const version: u8 = 1
+const header_start = 12
+const checksum_size = 4
+
+// A part that can't be stored. `part` and `point` are positions, from 0.
+pub data BadPart { part: Size, reason: BadPartReason }
+pub type BadPartReason = wrong_count(CountMismatch) | out_of_range_at(Size)
+
+// A list didn't have one item for each point.
+pub data CountMismatch { points: Size, given: Size }
+
+pub CountMismatch is Shown {
+  fn text(self) -> Text {
+    "expected one for each of {@points} points, but got {@given}"
+  }
+}
+
+pub BadPart is Shown {
+  fn text(self) -> Text {
+    match @reason {
+      :wrong_count(mismatch) => "part {@part} has the wrong number of measurements: {mismatch}"
+      :out_of_range_at(point) => "part {@part}'s measurement of point {point} is beyond ±10^18"
+    }
+  }
+}
+
+pub type ReadError =
+  | not_a_batch
+  | unknown_version(u8)
+  | truncated
+  | trailing_bytes
+  | damaged_header
+  | damaged_part(Size)
+  | no_such_part(Int)
+
+pub ReadError is Shown {
+  fn text(self) -> Text {
+    match self {
+      :not_a_batch => "this isn't a batch of part scans"
+      :unknown_version(found) => "the batch is in format {found}, and only {version} is known"
+      :truncated => "the batch is shorter than its header says"
+      :trailing_bytes => "there's more data after the batch's last part"
+      :damaged_header => "the batch's header is damaged"
+      :damaged_part(index) => "part {index} is damaged"
+      :no_such_part(index) => "the batch has no part {index}"
+    }
+  }
+}
+
+// Returns a batch that holds the parts. Each part lists its measurements in the order of `points`.
+pub fn encode(points: [Point], parts: [List<Int>], precision: Precision = Precision {}) -> List<u8>
+    fails BadPart {
+  for index, part in parts {
+    if refusal(part, points.size) is some(reason) { fail BadPart { part: index, reason } }
+  }
+
+  learned = model.learn(points, parts, precision)
+  predictors = learned.predictors()
+  var encoder = Encoder(learned.weights, learned.groups()), rows = List<List<u8>>()
+  for part in parts {
+    var row = List<u8>()
+    encoder.put_row(edit row, at => predictors[at].residual_of(part[at]))
+    rows.push(row)
+  }
+
+  assemble(Header { model: learned, row_sizes: rows.map(row => row.size) }.bytes(), rows)
+}
+
+fn refusal(part: [Int], point_count: Size) -> BadPartReason? {
+  if part.size != point_count {
+    return :wrong_count(CountMismatch { points: point_count, given: part.size })
+  }
+
+  :out_of_range_at(try part.find_where(measurement => Value.of(measurement) is none))
+}
+
+fn assemble(header_bytes: [u8], rows: [List<u8>]) -> List<u8> {
+  var out = concat([magic, [version], u64(header_bytes.size).le_bytes(), header_bytes])
+  header_checksum = crc.crc32c(0, out)
+  out.put_le32(header_checksum)
+  for index, row in rows {
+    out.extend(row)
+    out.put_le32(row_checksum(header_checksum, index, row))
+  }
+
+  out
+}
+
+// This covers the header and the position too, so a sound row in the wrong place is refused.
+fn row_checksum(header_checksum: u32, index: Size, row: [u8]) -> u32 {
+  crc.crc32c(crc.crc32c(header_checksum, u64(index).le_bytes()), row)
+}
+
+// An opened batch, which borrows its bytes.
+pub type Batch {
+  columns: List<Column>,
+  predictors: List<Predictor>,
+  decoder: Decoder,
+  header_checksum: u32,
+  parts: List<StoredPart>,
+}
+
+data StoredPart { row: [u8], checksum: u32 }
+
+// Reads and checks the header. No part is decoded or checked until it's asked for.
+pub fn open(bytes: [u8]) -> Batch fails ReadError {
+  if not bytes.starts_with(magic) { fail :not_a_batch }
+  if bytes.size < header_start + checksum_size { fail :truncated }
+  if bytes[3] != version { fail :unknown_version(bytes[3]) }
+
+  header_size = bytes.load_le64(4)
+  if header_size > bytes.size - header_start - checksum_size { fail :truncated }
+  header_end = header_start + Int(header_size)
+  header_checksum = bytes.load_le32(header_end)
+  if crc.crc32c(0, bytes[..header_end]) != header_checksum { fail :damaged_header }
+  parsed = Header.parse(bytes[header_start..header_end]) else fail :damaged_header
+
+  Batch {
+    parts: split_parts(bytes[header_end + checksum_size..], parsed.row_sizes),
+    header_checksum,
+    decoder: Decoder(parsed.model.weights, parsed.model.groups()),
+    predictors: parsed.model.predictors(),
+    columns: parsed.model.columns,
+  }
+}
+
+fn split_parts(bytes: [u8], row_sizes: [Size]) -> List<StoredPart> fails ReadError {
+  from bytes
+
+  var parts = List<StoredPart>(), rest = bytes
+  for size in row_sizes {
+    if rest.size < size + checksum_size { fail :truncated }
+    parts.push(StoredPart { row: rest[..size], checksum: rest.load_le32(size) })
+    rest = rest[size + checksum_size..]
+  }
+
+  if not rest.is_empty() { fail :trailing_bytes }
+  parts
+}
+
+pub fn Batch.part_count(self) -> Size { @parts.size }
+
+pub fn Batch.points(self) -> List<Point> { @columns.map(column => column.point) }
+
+// How far each point usually is from its design value. It's an estimate, from a sample of parts.
+pub fn Batch.usual_deviations(self) -> List<Int> {
+  @columns.map(column => column.usual - column.point.design)
+}
+
+// A decoded part. Each point has an interval that contains what was measured.
+pub type Part { pub readonly intervals: List<Interval> }
+
+// Decodes one part, and touches the bytes of no other.
+pub fn Batch.part(self, index: Int) -> Part fails ReadError {
+  stored = @parts.get(index) else fail :no_such_part(index)
+  if row_checksum(@header_checksum, index, stored.row) != stored.checksum {
+    fail :damaged_part(index)
+  }
+
+  var intervals = List<Interval>()
+  intervals.reserve(@predictors.size)
+  is_whole = @decoder.read_row(stored.row, (at, residual) => {
+    intervals.push(@predictors[at].interval(residual) else fail ReadError.damaged_part(index))
+  })
+
+  if not is_whole { fail :damaged_part(index) }
+  Part { intervals }
+}

@@ -1,0 +1,163 @@
+import random
+import ./src/plain
+
+fn bracket() -> List<Point> {
+  [
+    Point(12_000, Limits.between(11_500, 12_500)),
+    Point(0, Limits.at_most(300)),
+    Point(2000, Limits.at_least(1800)),
+  ]
+}
+
+const brackets: List<List<Int>> = [[12_040, 110, 2010], [12_500, 301, 1800], [11_499, 90, 1990]]
+
+fn read_all(bytes: [u8]) -> List<List<Interval>> {
+  batch = open(bytes)
+  List.filled_by(batch.part_count(), index => batch.part(index).intervals)
+}
+
+// Stores the parts, and holds what's read back to the first three rules in NOTES.md.
+fn expect_kept(points: [Point], parts: [List<Int>], precision: Precision) {
+  bytes = encode(points, parts, precision)
+  decoded = read_all(bytes)
+  expect open(bytes).points() == points and decoded.size == parts.size
+  for index, part in parts {
+    expect decoded[index].size == points.size
+    for at, measured in part {
+      (interval, allowed) = (decoded[index][at], points[at].limits)
+      if allowed.low <= measured <= allowed.high {
+        expect allowed.low <= interval.low <= measured <= interval.high <= allowed.high
+      } else {
+        expect interval.low == measured and interval.high == measured
+      }
+    }
+  }
+}
+
+test "any measurements keep their verdicts" (
+  columns: List<(Point, [Value; 3])>,
+  precision: Precision,
+) {
+  parts = List.filled_by(3, index => columns.map(column => Int(column.1[index])))
+  expect_kept(columns.map(column => column.0), parts, precision)
+}
+
+test "measurements beside the limits keep their verdicts" (point: Point, precision: Precision) {
+  var parts = List<List<Int>>()
+  for edge in [limits.min_value, point.limits.low, point.limits.high, limits.max_value] {
+    for value in edge - 2..=edge + 2 {
+      if Value.of(value) is not none { parts.push([value]) }
+    }
+  }
+
+  expect_kept([point], parts, precision)
+}
+
+test "a noisy batch reads back as the plain version rounds it" (seed: u32, part_count: u8) {
+  var rng = random.new(seed)
+  margins = List.filled_by(12, _ => 1 + rng.below(1 << rng.between(1, 40)))
+  parts =
+    List.filled_by(part_count, _ => margins.map(m => rng.between(-m, m) + rng.between(-m, m) / 2))
+  decoded = read_all(encode(margins.map(m => Point(0, Limits.between(-m, m))), parts))
+  for at, margin in margins {
+    passing = plain.passing_bins(-margin, margin, 16, 256)
+    expect decoded.map(part => (Int(part[at].low), Int(part[at].high)))
+      == parts.map(part => plain.rounded(passing, part[at]))
+  }
+}
+
+test "a batch may have no parts, or no points" {
+  expect_kept(bracket(), [], Precision {})
+  expect_kept([], [[], []], Precision {})
+  expect_kept([], [], Precision {})
+}
+
+test "a precision as fine as the tolerance stores everything exactly" {
+  decoded = read_all(encode(bracket(), brackets, Precision { middle: 1000 }))
+  expect decoded.map(part => part.filter_map(interval => interval.exact())) == brackets
+}
+
+test "a batch tells its usual deviations" {
+  bytes = encode(bracket(), brackets)
+  expect open(bytes).usual_deviations() == [13, 167, -67]
+}
+
+test "a part that can't be stored is named" {
+  expect encode(bracket(), [[1, 2, 3], [1, 2]]) fails BadPart {
+    part: 1,
+    reason: :wrong_count(CountMismatch { points: 3, given: 2 }),
+  }
+
+  expect encode(bracket(), [[1, 2, Int.min_value()]]) fails BadPart {
+    part: 0,
+    reason: :out_of_range_at(2),
+  }
+}
+
+test "a part that isn't there is refused" {
+  bytes = encode(bracket(), brackets)
+  expect open(bytes).part(each(-1, 3, Int.max_value())) fails :no_such_part(_)
+}
+
+test "other formats are told apart from damage" {
+  var bytes = encode(bracket(), brackets)
+  bytes[3] = 2
+  expect open(bytes) fails :unknown_version(2)
+  expect open("part,point,value\n") fails :not_a_batch
+}
+
+test "a batch of the wrong length is refused" {
+  bytes = encode(bracket(), brackets)
+  for size in 3..bytes.size { expect open(bytes[..size]) fails :truncated }
+  expect open(bytes + [0]) fails :trailing_bytes
+}
+
+test "any flipped bit is noticed" {
+  var bytes = encode(bracket(), brackets)
+  for bit in 0..8 * bytes.size {
+    bytes[bit / 8] ^= u8(1) << (bit % 8)
+    expect read_all(bytes) fails _
+    bytes[bit / 8] ^= u8(1) << (bit % 8)
+  }
+}
+
+test "a part can be read when all the others are damaged" {
+  sound = encode(bracket(), brackets)
+  kept = each(0..3)
+  var bytes = copy sound, end = sound.size
+  for index, stored in reverse open(sound).parts {
+    start = end - stored.row.size - checksum_size
+    if index != kept { bytes[start..end].fill(0xff) }
+    end = start
+  }
+
+  expect open(bytes).part(kept).intervals == read_all(sound)[kept]
+  expect open(bytes).part((kept + 1) % 3) fails :damaged_part(_)
+}
+
+test "parts that changed places are refused" {
+  var bytes = encode(bracket()[..1], [[11_600], [12_400]])
+  [first, second] = open(bytes).parts.map(stored => stored.row.size + checksum_size)
+    else panic("there are two parts")
+  expect first == second
+  bytes.last_items(first + second).rotate_left(first)
+  expect open(bytes).part(each(0, 1)) fails :damaged_part(_)
+}
+
+// Checksums stop accidents, but anyone can work one out, so what's behind them has to hold too.
+test "a forged batch with sound checksums can't crash the reader" (
+  edits: List<(u8, u8)>,
+  row: List<u8>,
+) {
+  sound = encode(bracket(), brackets + [[limits.min_value, limits.max_value, -5]])
+  var header_bytes = copy sound[header_start..header_start + Int(sound.load_le64(4))]
+  header_bytes.truncate(header_bytes.size - 5)  // That was the count of parts, and their sizes.
+  for (at, byte) in edits.first_items(2) {
+    header_bytes[header_bytes.size - 1 - at % header_bytes.size] = byte
+  }
+
+  forged = copy row.first_items(100)
+  bytes = assemble(header_bytes + [1, u8(forged.size)], [forged])
+  decoded = read_all(bytes) catch _ { [] }
+  expect decoded.all(part => part.size == open(bytes).points().size)
+}
