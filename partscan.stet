@@ -173,6 +173,9 @@ pub fn Batch.part_count(self) -> Size { @parts.size }
 
 pub fn Batch.points(self) -> List<Point> { @columns.map(column => column.point) }
 
+// The limits that the batch was stored with. Change some, and give the list to `Part.check`.
+pub fn Batch.limits(self) -> List<Limits> { @columns.map(column => column.point.limits) }
+
 // How far each point usually is from its design value. It's an estimate, from a sample of parts.
 pub fn Batch.usual_deviations(self) -> List<Int> {
   @columns.map(column => column.usual - column.point.design)
@@ -196,4 +199,36 @@ pub fn Batch.part(self, index: Int) -> Part fails ReadError {
 
   if not is_whole { fail :damaged_part(index) }
   Part { intervals }
+}
+
+// Each point's verdict, in order.
+pub type Report { pub readonly verdicts: List<Verdict> }
+
+// Judges each point by its entry in `revised`. With the batch's own `limits()`, every point gets
+// its original verdict, and none is undecided.
+pub fn Part.check(self, revised: [Limits]) -> Report fails CountMismatch {
+  claim fails == (revised.size != @intervals.size)
+  claim if succeeds { result.verdicts.size == revised.size }
+  claim if succeeds {
+    every at in 0..revised.size { result.verdicts[at] == @intervals[at].check(revised[at]) }
+  }
+
+  if revised.size != @intervals.size {
+    fail CountMismatch { points: @intervals.size, given: revised.size }
+  }
+
+  Report { verdicts: List.filled_by(revised.size, at => @intervals[at].check(revised[at])) }
+}
+
+// The part has failed if any point has. Otherwise it's undecided if any point is.
+pub fn Report.overall(self) -> Verdict { limits.overall(@verdicts) }
+
+// Returns the positions of the points that got this verdict.
+pub fn Report.points_with(self, verdict: Verdict) -> List<Size> {
+  var points = List<Size>()
+  for at, given in @verdicts {
+    if given == verdict { points.push(at) }
+  }
+
+  points
 }

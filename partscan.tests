@@ -161,3 +161,48 @@ test "a forged batch with sound checksums can't crash the reader" (
   decoded = read_all(bytes) catch _ { [] }
   expect decoded.all(part => part.size == open(bytes).points().size)
 }
+
+test "a batch's own limits give the original verdicts" {
+  bytes = encode(bracket(), brackets)
+  batch = open(bytes)
+  reports = List.filled_by(3, index => batch.part(index).check(batch.limits()))
+  expect reports.map(report => report.overall()) == [:passed, :failed, :failed]
+  expect reports[1].verdicts == [:passed, :failed, :passed]
+  expect reports[2].points_with(:passed) == [1, 2]
+}
+
+test "a revised limit inside an interval leaves the point undecided" {
+  bytes = encode(bracket(), brackets)
+  batch = open(bytes)
+  part = batch.part(0)
+  expect part.intervals[1] == Interval { low: 96, high: 127 }
+
+  (limit, verdict) = each((95, Verdict.failed), (96, :undecided), (126, :undecided), (127, :passed))
+  var revised = batch.limits()
+  revised[1] = Limits.at_most(limit)
+  expect part.check(revised).verdicts == [:passed, verdict, :passed]
+  expect part.check(revised).overall() == verdict
+}
+
+test "a failing point is always decided, whatever the revised limit" {
+  bytes = encode(bracket(), brackets)
+  batch = open(bytes)
+  limit = each(298..305)
+  var revised = batch.limits()
+  revised[1] = Limits.at_most(limit)
+  expect batch.part(1).check(revised).verdicts[1] == if limit >= 301 { :passed } else { :failed }
+}
+
+test "a revised verdict never contradicts the measurement" (cells: List<(Point, Value, Limits)>) {
+  bytes = encode(cells.map(cell => cell.0), [cells.map(cell => Int(cell.1))])
+  report = open(bytes).part(0).check(cells.map(cell => cell.2))
+  for at, (_, measured, revised) in cells {
+    expect report.verdicts[at]
+      != if revised.low <= measured <= revised.high { :failed } else { :passed }
+  }
+}
+
+test "a check needs limits for every point" {
+  bytes = encode(bracket(), brackets)
+  expect open(bytes).part(0).check([]) fails CountMismatch { points: 3, given: 0 }
+}
