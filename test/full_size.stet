@@ -1,0 +1,34 @@
+// Stores a thousand parts of 5,000 points each, and checks the size and every measurement.
+
+import partscan { Batch }
+import /demo/supplier { Scans }
+
+fn main() -> u8 {
+  scans = supplier.scans(point_count: 5000, part_count: 1000)
+  bytes = partscan.encode(scans.points, scans.parts)
+  bits = F64(8 * bytes.size) / F64(scans.points.size * scans.parts.size)
+  wrong = count_wrong(partscan.open(bytes), scans)
+  Console.print("{bits.to_fixed(3)} bits a measurement, and {wrong} came back wrong")
+  if wrong == 0 and bits < 3.0 { 0 } else { 1 }
+}
+
+fn count_wrong(batch: Batch, scans: Scans) -> Int {
+  limits = batch.limits()
+  var wrong = 0
+  for index, measurements in scans.parts {
+    part = batch.part(index)
+    report = part.check(limits)
+    for at, measured in measurements {
+      (interval, verdict) = (part.intervals[at], report.verdicts[at])
+      is_right = if scans.points[at].limits.allows(measured) {
+        verdict == :passed and interval.contains(measured)
+      } else {
+        verdict == :failed and interval.exact() == measured
+      }
+
+      wrong += Int(not is_right)
+    }
+  }
+
+  wrong
+}
