@@ -89,9 +89,7 @@ pub fn encode(points: [Point], parts: [List<Int>], precision: Precision = Precis
   predictors = learned.predictors()
   var encoder = Encoder(learned.weights, learned.groups()), rows = List<List<u8>>()
   for part in parts {
-    var row = List<u8>()
-    encoder.put_row(edit row, at => predictors[at].residual_of(part[at]))
-    rows.push(row)
+    rows.push(encoder.encode(model.residuals_of(predictors, part)))
   }
 
   assemble(Header { model: learned, row_sizes: rows.map(row => row.size) }.bytes(), rows)
@@ -191,13 +189,8 @@ pub fn Batch.part(self, index: Int) -> Part fails ReadError {
     fail :damaged_part(index)
   }
 
-  var intervals = List<Interval>()
-  intervals.reserve(@predictors.size)
-  is_whole = @decoder.read_row(stored.row, (at, residual) => {
-    intervals.push(@predictors[at].interval(residual) else fail ReadError.damaged_part(index))
-  })
-
-  if not is_whole { fail :damaged_part(index) }
+  residuals = @decoder.decode(stored.row) else fail :damaged_part(index)
+  intervals = model.intervals_of(@predictors, residuals) else fail :damaged_part(index)
   Part { intervals }
 }
 

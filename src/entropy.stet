@@ -128,11 +128,13 @@ pub fn Encoder.new(weights: [Weights], take groups: List<Group>) -> Encoder {
   Encoder { tables: weights.map(each => EncodingTable(each)), groups, buffer }
 }
 
-// Appends a row to `out`. Each number's token must have a share in its column's group.
-pub inline fn Encoder.put_row(edit self, edit out: List<u8>, number_at: fn(Size) -> u64) {
+// Returns a row. Each number's token must have a share in its column's group.
+pub fn Encoder.encode(edit self, numbers: [u64]) -> List<u8> {
+  require numbers.size == @groups.size
+
   var writer = BackwardWriter { start: @buffer.size }, state = state_count
   for column, group in reverse @groups {
-    number = number_at(column)
+    number = numbers[column]
     var extra_bits = extra_bits_of(number)
     if extra_bits > 32 {
       writer.prepend(edit @buffer, lowest(number, extra_bits) >> 32, extra_bits - 32)
@@ -149,7 +151,7 @@ pub inline fn Encoder.put_row(edit self, edit out: List<u8>, number_at: fn(Size)
   writer.prepend(edit @buffer, u64(state - state_count), state_bits)
   padding = 7 - writer.count
   writer.prepend(edit @buffer, u64(1) << padding, padding + 1)
-  out.extend(@buffer[writer.start..])
+  copy @buffer[writer.start..]
 }
 
 // What a state stands for. The next state is `base` plus the next `bits` bits of the row.
@@ -177,15 +179,15 @@ pub fn Decoder.new(weights: [Weights], take groups: List<Group>) -> Decoder {
   Decoder { tables: weights.map(each => decoding_table(each)), groups }
 }
 
-// Calls `visit` with each column and its number. Returns false if the bytes weren't exactly one
-// row, and then the numbers mean nothing.
-pub inline fn Decoder.read_row<E>(self, row: [u8], visit: fn(Size, u64) fails E) -> Bool fails E {
-  first_byte = row.first() else return false
-  if first_byte == 0 { return false }
+// Returns a number for each column, or none if the bytes aren't exactly one row.
+pub fn Decoder.decode(self, row: [u8]) -> List<u64>? {
+  first_byte = row.first() else return none
+  if first_byte == 0 { return none }
   var position = first_byte.trailing_zeros() + 1
   var state = Int(lowest(low_bits.peek_at(row, position), state_bits))
   position += state_bits
 
+  var numbers = List.filled(@groups.size, u64(0))
   for column, group in @groups {
     step = @tables[group][state]
     word = low_bits.peek_at(row, position)
@@ -199,8 +201,8 @@ pub inline fn Decoder.read_row<E>(self, row: [u8], visit: fn(Size, u64) fails E)
     }
 
     position += extra_bits
-    visit(column, (u64(step.token - 4 * extra_bits) << extra_bits) | lowest(extra, extra_bits))
+    numbers[column] = (u64(step.token - 4 * extra_bits) << extra_bits) | lowest(extra, extra_bits)
   }
 
-  state == 0 and position == 8 * row.size
+  if state == 0 and position == 8 * row.size { numbers } else { none }
 }

@@ -7,15 +7,12 @@ fn weights_for(numbers: [u64]) -> Weights {
 }
 
 fn encoded(numbers: [u64], weights: [Weights], groups: [Group]) -> List<u8> {
-  var encoder = Encoder(weights, groups), row = List<u8>()
-  encoder.put_row(edit row, column => numbers[column])
-  row
+  var encoder = Encoder(weights, groups)
+  encoder.encode(numbers)
 }
 
 fn decoded(row: [u8], weights: [Weights], groups: [Group]) -> List<u64>? {
-  var numbers = List<u64>()
-  is_whole = Decoder(weights, groups).read_row(row, (_, number) => numbers.push(number))
-  if is_whole { numbers } else { none }
+  Decoder(weights, groups).decode(row)
 }
 
 // Encodes from the definition of tANS, one bit at a time and with no tables of rules.

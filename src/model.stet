@@ -36,6 +36,22 @@ pub inline fn Predictor.interval(self, residual: u64) -> Interval? {
   @bins.interval(try BinNumber.of(number))
 }
 
+// The part must have a Value for each predictor.
+pub fn residuals_of(predictors: [Predictor], part: [Int]) -> List<u64> {
+  require part.size == predictors.size
+
+  List.filled_by(part.size, at => predictors[at].residual_of(part[at]))
+}
+
+// Returns none if no part has these residuals.
+pub fn intervals_of(predictors: [Predictor], residuals: [u64]) -> List<Interval>? {
+  require residuals.size == predictors.size
+
+  var intervals = List.filled(residuals.size, Interval { low: 0, high: 0 })
+  for at, residual in residuals { intervals[at] = try predictors[at].interval(residual) }
+  intervals
+}
+
 pub fn Model.predictors(self) -> List<Predictor> {
   @columns.map(column => Predictor(column.point, @precision, column.usual))
 }
@@ -59,7 +75,12 @@ pub fn learn(points: [Point], parts: [List<Int>], precision: Precision) -> Model
   var model = Model { precision, columns, weights: [] }
   var counts = List<[Size; token_count]>.filled(spreads.size, [0; token_count])
   (predictors, groups) = (model.predictors(), model.groups())
-  for part in parts { count_tokens(part, predictors, groups, edit counts) }
+  for part in parts {
+    for at, residual in residuals_of(predictors, part) {
+      counts[groups[at]][entropy.token_of(residual)] += 1
+    }
+  }
+
   model.weights = counts.map(each => Weights.learn(each))
   model
 }
@@ -77,17 +98,4 @@ fn spread_of(sample: [Int], predictor: Predictor) -> Int {
   if sample.is_empty() { return 0 }
   bits = sample.sum(value => predictor.residual_of(value).bit_width())
   min((2 * bits).ceil_div(sample.size), max_groups - 1)
-}
-
-fn count_tokens(
-  part: [Int],
-  predictors: [Predictor],
-  groups: [Group],
-  edit counts: [[Size; token_count]],
-) {
-  require predictors.size == part.size, groups.size == part.size
-
-  for at, measurement in part {
-    counts[groups[at]][entropy.token_of(predictors[at].residual_of(measurement))] += 1
-  }
 }
