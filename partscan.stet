@@ -12,6 +12,7 @@
 pub module
 
 import crc
+import parallel
 import ./src/bins
 import ./src/entropy { Decoder, Encoder }
 import ./src/header { Header }
@@ -87,11 +88,8 @@ pub fn encode(points: [Point], parts: [List<Int>], precision: Precision = Precis
 
   learned = model.learn(points, parts, precision)
   predictors = learned.predictors()
-  var encoder = Encoder(learned.weights, learned.groups()), rows = List<List<u8>>()
-  for part in parts {
-    rows.push(encoder.encode(model.residuals_of(predictors, part)))
-  }
-
+  encoder = Encoder(learned.weights, learned.groups())
+  rows = parallel.map(parts, part => encoder.encode(model.residuals_of(predictors, part)))
   assemble(Header { model: learned, row_sizes: rows.map(row => row.size) }.bytes(), rows)
 }
 

@@ -119,39 +119,39 @@ fn EncodingTable.new(weights: Weights) -> EncodingTable {
   EncodingTable { rules, states }
 }
 
-pub type Encoder { tables: List<EncodingTable>, groups: List<Group>, buffer: List<u8> }
+pub type Encoder { tables: List<EncodingTable>, groups: List<Group> }
 
 // `groups` has each column's position in `weights`.
 pub fn Encoder.new(weights: [Weights], take groups: List<Group>) -> Encoder {
-  // A number takes at most 71 bits. The rest is for the row's start, and the writer's wide store.
-  buffer = List.filled(9 * groups.size + 16, u8(0))
-  Encoder { tables: weights.map(each => EncodingTable(each)), groups, buffer }
+  Encoder { tables: weights.map(each => EncodingTable(each)), groups }
 }
 
 // Returns a row. Each number's token must have a share in its column's group.
-pub fn Encoder.encode(edit self, numbers: [u64]) -> List<u8> {
+pub fn Encoder.encode(self, numbers: [u64]) -> List<u8> {
   require numbers.size == @groups.size
 
-  var writer = BackwardWriter { start: @buffer.size }, state = state_count
+  // A number takes at most 71 bits. The rest is for the row's start, and the writer's wide store.
+  var buffer = List.filled(9 * @groups.size + 16, u8(0))
+  var writer = BackwardWriter { start: buffer.size }, state = state_count
   for column, group in reverse @groups {
     number = numbers[column]
     var extra_bits = extra_bits_of(number)
     if extra_bits > 32 {
-      writer.prepend(edit @buffer, lowest(number, extra_bits) >> 32, extra_bits - 32)
+      writer.prepend(edit buffer, lowest(number, extra_bits) >> 32, extra_bits - 32)
       extra_bits = 32
     }
 
     rule = @tables[group].rules[token_of(number)]
     shed = (state + rule.bits_bias) >> 16
     bits = (lowest(number, extra_bits) << shed) | lowest(u64(state), shed)
-    writer.prepend(edit @buffer, bits, shed + extra_bits)
+    writer.prepend(edit buffer, bits, shed + extra_bits)
     state = @tables[group].states[rule.first_state + (state >> shed)]
   }
 
-  writer.prepend(edit @buffer, u64(state - state_count), state_bits)
+  writer.prepend(edit buffer, u64(state - state_count), state_bits)
   padding = 7 - writer.count
-  writer.prepend(edit @buffer, u64(1) << padding, padding + 1)
-  copy @buffer[writer.start..]
+  writer.prepend(edit buffer, u64(1) << padding, padding + 1)
+  copy buffer[writer.start..]
 }
 
 // What a state stands for. The next state is `base` plus the next `bits` bits of the row.

@@ -7,8 +7,7 @@ fn weights_for(numbers: [u64]) -> Weights {
 }
 
 fn encoded(numbers: [u64], weights: [Weights], groups: [Group]) -> List<u8> {
-  var encoder = Encoder(weights, groups)
-  encoder.encode(numbers)
+  Encoder(weights, groups).encode(numbers)
 }
 
 fn decoded(row: [u8], weights: [Weights], groups: [Group]) -> List<u64>? {

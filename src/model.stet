@@ -4,13 +4,18 @@
 // Nothing that's learned moves a bin, so a poor guess costs space and never accuracy.
 
 import leb128
+import parallel
 import sorted/numbers
 import ./bins { BinNumber, Bins, Precision }
 import ./entropy { Group, Weights, max_groups, token_count }
 import ./limits { Interval, Point, Value }
 
-// Usual values and spreads come from at most this many parts. More would save under 1% of space.
+// Usual values and spreads come from at most this many parts. Using all of them made the
+// benchmark's batch under 1% smaller, and took four times as long.
 const sample_size = 64
+
+// How many pieces the counting of tokens is cut into, for the cores to share.
+const counting_jobs = 16
 
 // A point, and what was learned of it. Points whose residuals spread alike share a group.
 pub data Column { point: Point, usual: Value, group: Group }
@@ -73,16 +78,29 @@ pub fn learn(points: [Point], parts: [List<Int>], precision: Precision) -> Model
   }
 
   var model = Model { precision, columns, weights: [] }
-  var counts = List<[Size; token_count]>.filled(spreads.size, [0; token_count])
-  (predictors, groups) = (model.predictors(), model.groups())
-  for part in parts {
-    for at, residual in residuals_of(predictors, part) {
-      counts[groups[at]][entropy.token_of(residual)] += 1
-    }
-  }
-
-  model.weights = counts.map(each => Weights.learn(each))
+  model.weights = model.count_tokens(parts, spreads.size).map(counts => Weights.learn(counts))
   model
+}
+
+// Returns how often each token comes up in each group.
+fn Model.count_tokens(self, parts: [List<Int>], group_count: Size) -> List<[Size; token_count]> {
+  (predictors, groups) = (@predictors(), @groups())
+  zeros = List<[Size; token_count]>.filled(group_count, [0; token_count])
+  parallel.fold(
+    parts.size,
+    counting_jobs,
+    zeros,
+    (edit counts, index) => {
+      for at, residual in residuals_of(predictors, parts[index]) {
+        counts[groups[at]][entropy.token_of(residual)] += 1
+      }
+    },
+    (edit totals, take counts) => {
+      for group in 0..group_count {
+        for token in 0..token_count { totals[group][token] += counts[group][token] }
+      }
+    },
+  )
 }
 
 // Sorts a sample and returns the mean of its middle half, which wild readings can't pull away.
