@@ -9,7 +9,9 @@
 //
 // Widths are powers of two, so going between a value and its bin takes no search or division.
 
-import ./limits { Distance, Interval, Limits, Point, Value, max_value, min_value }
+part bins_proofs
+
+import ./limits { Distance, Interval, Limits, Point, Value, Verdict, max_value, min_value }
 
 pub type Divisions = Int where it >= 1
 
@@ -27,21 +29,34 @@ type Shift = Int where 0 <= it <= 60
 // no bin is wider than a quarter of its distance from the limit.
 type Ladder { finest: Shift, coarsest: Shift } where finest <= coarsest
 
-inline fn Ladder.rung_at(self, distance: Distance) -> Int {
-  shift = (u64(distance).bit_width() - 3).clamp(@finest, @coarsest)
+inline fn Ladder.shift_at(self, distance: Distance) -> Shift {
+  (u64(distance).bit_width() - 3).clamp(@finest, @coarsest)
+}
+
+inline fn Ladder.rung_at(self, distance: Distance) -> Distance {
+  claim result <= distance
+
+  shift = @shift_at(distance)
   4 * (shift - @finest) + (distance >> shift)
+}
+
+inline fn Ladder.shift_of(self, rung: Distance) -> Shift {
+  (@finest + (rung >> 2) - 1).clamp(@finest, @coarsest)
 }
 
 // Returns the first and last distances that a rung covers.
 inline fn Ladder.span(self, rung: Distance) -> (Int, Int) {
-  doublings = ((rung >> 2) - 1).clamp(0, @coarsest - @finest)
-  shift = @finest + doublings
-  first = (rung - 4 * doublings) << shift
+  shift = @shift_of(rung)
+  first = (rung - 4 * (shift - @finest)) << shift
   (first, first + (1 << shift) - 1)
 }
 
 // Returns the widest bin that fits in `room`, or one of a single value if there's no room.
-fn widest_within(room: Distance) -> Shift { max(u64(room).bit_width() - 1, 0) }
+fn widest_within(room: Distance) -> Shift {
+  claim 1 << result <= max(room, 1) < 2 << result
+
+  max(u64(room).bit_width() - 1, 0)
+}
 
 pub type Bins {
   limits: Limits,
@@ -50,8 +65,14 @@ pub type Bins {
   split_bin: Distance,  // The number of the bin that holds `split`.
   top_bin: Distance,  // The number of the bin that holds the upper limit.
 }
+  claim @is_laid_out()
 
 pub fn Bins.new(point: Point, precision: Precision) -> Bins {
+  claim never panics
+  claim result.limits == point.limits
+  claim 1 << result.ladder.coarsest <= max(point.tolerance() / precision.middle, 1)
+  claim 1 << result.ladder.finest <= max(point.tolerance() / precision.edge, 1)
+
   (low, high) = (point.limits.low, point.limits.high)
   coarsest = widest_within(point.tolerance() / precision.middle)
   finest = min(widest_within(point.tolerance() / precision.edge), coarsest)
@@ -66,6 +87,8 @@ pub fn Bins.new(point: Point, precision: Precision) -> Bins {
 }
 
 pub inline fn Bins.number_of(self, value: Value) -> BinNumber {
+  claim never panics
+
   (low, high) = (@limits.low, @limits.high)
   if value < low { return value - low }
   if value > high { return @top_bin + (value - high) }
@@ -78,13 +101,17 @@ pub inline fn Bins.number_of(self, value: Value) -> BinNumber {
 
 // Returns the values in a bin, or none if there's no such bin.
 pub inline fn Bins.interval(self, number: BinNumber) -> Interval? {
+  claim never panics
+
   (low, high) = (@limits.low, @limits.high)
   if number < 0 { return exactly(low + number) }
   if number > @top_bin { return exactly(high + (number - @top_bin)) }
   if number <= @split_bin {
+    proof rung_starts_in_reach(@ladder, number, @split - low)
     (near, far) = @ladder.span(number)
     Interval { low: low + near, high: min(low + far, @split) }
   } else {
+    proof rung_starts_in_reach(@ladder, @top_bin - number, high - @split - 1)
     (near, far) = @ladder.span(@top_bin - number)
     Interval { low: max(high - far, @split + 1), high: high - near }
   }

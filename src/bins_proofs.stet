@@ -1,0 +1,93 @@
+// The rules of rounding, and the lemmas that prove them.
+
+part of bins
+
+// This holds for every point, precision and measurement.
+pub proof fn rounding_keeps_verdicts(point: Point, precision: Precision, measured: Value) {
+  spec bins = Bins(point, precision)
+  spec rounded = bins.interval(bins.number_of(measured))
+  spec passes = point.limits.low <= measured <= point.limits.high
+  spec verdict = if passes { Verdict.passed } else { Verdict.failed }
+  spec widest = max(point.tolerance() / precision.middle, 1)
+  spec narrowest = max(point.tolerance() / precision.edge, 1)
+
+  // The interval contains the measurement, and gets its verdict.
+  claim rounded is some(bin) and bin.low <= measured <= bin.high
+  claim rounded is some(bin) and bin.check(point.limits) == verdict
+
+  // A failing measurement is exact.
+  claim if not passes { rounded is some(bin) and bin.exact() == measured }
+
+  // It's as fine as was asked for, and narrows toward the nearer limit.
+  claim rounded is some(bin) and width(bin) <= widest
+  claim rounded is some(bin) and width(bin) <= max(narrowest, margin(point.limits, measured) / 4)
+
+  bin_holds_value(bins, measured)
+}
+
+spec fn width(bin: Interval) -> Int { bin.high - bin.low + 1 }
+
+// How far a value is inside the nearer limit. It's negative for one that fails.
+spec fn margin(allowed: Limits, value: Int) -> Int {
+  min(value - allowed.low, allowed.high - value)
+}
+
+// The ladders meet at the split, and neither has a wide bin near the other's limit.
+spec fn Bins.is_laid_out(self) -> Bool {
+  (low, high) = (@limits.low, @limits.high)
+  if not (low <= @split <= high) { return false }
+  upper_rungs = if @split < high { @ladder.rung_at(high - @split - 1) + 1 } else { 0 }
+  @split == max(low + (high - low) / 2, high - (4 << @ladder.coarsest))
+    and @split_bin == @ladder.rung_at(@split - low)
+    and @top_bin == @split_bin + upper_rungs
+}
+
+proof fn bin_holds_value(bins: Bins, value: Value) {
+  spec low = bins.limits.low
+  spec high = bins.limits.high
+  spec room = margin(bins.limits, value)
+  spec rounded = bins.interval(bins.number_of(value))
+  claim rounded is some(bin) and bin.low <= value <= bin.high
+  claim rounded is some(bin)
+    and if room < 0 { width(bin) == 1 } else { low <= bin.low and bin.high <= high }
+  claim rounded is some(bin) and width(bin) <= 1 << bins.ladder.coarsest
+  claim rounded is some(bin) and width(bin) <= max(1 << bins.ladder.finest, room / 4)
+
+  if low <= value <= bins.split {
+    rung_covers(bins.ladder, value - low)
+    rung_starts_in_reach(bins.ladder, bins.ladder.rung_at(value - low), bins.split - low)
+  } else if bins.split < value <= high {
+    rung_covers(bins.ladder, high - value)
+    rung_starts_in_reach(bins.ladder, bins.ladder.rung_at(high - value), high - bins.split - 1)
+  }
+}
+
+// The first distance on a rung, which here may be too large for an Int.
+spec fn Ladder.start_of(self, rung: Distance) -> Int {
+  (rung - 4 * (@shift_of(rung) - @finest)) << @shift_of(rung)
+}
+
+// A distance is on its own rung, and that rung is no wider than the ladder allows there.
+proof fn rung_covers(ladder: Ladder, distance: Distance) {
+  spec rung = ladder.rung_at(distance)
+  spec size = 1 << ladder.shift_of(rung)
+  claim 0 <= ladder.start_of(rung) <= distance < ladder.start_of(rung) + size
+  claim size <= 1 << ladder.coarsest
+  claim size <= max(1 << ladder.finest, distance / 4)
+}
+
+// The rungs that start within a distance are just those up to its own.
+proof fn rung_starts_in_reach(ladder: Ladder, rung: Distance, distance: Distance) {
+  claim ladder.start_of(rung) >= 0
+  claim (ladder.start_of(rung) <= distance) == (rung <= ladder.rung_at(distance))
+
+  spec own = ladder.shift_at(distance)
+  spec other = ladder.shift_of(rung)
+  if other < own {
+    prove ladder.start_of(rung) < 8 << other <= 4 << own <= distance
+    prove distance >> own >= 4
+  } else if own < other {
+    prove distance < 8 << own <= 4 << other <= ladder.start_of(rung)
+    prove distance >> own < 8
+  }
+}
