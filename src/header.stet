@@ -82,6 +82,8 @@ type Malformed {}
 // Returns none unless the bytes are exactly one header. Lists grow only as their items are read,
 // so a false count can't fill the memory.
 pub fn Header.parse(bytes: [u8]) -> Header? {
+  claim never panics
+
   var input = cursor.new(bytes)
   header = read_header(edit input) catch _ { return none }
   if input.is_at_end() { header } else { none }

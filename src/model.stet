@@ -41,6 +41,19 @@ pub inline fn Predictor.interval(self, residual: u64) -> Interval? {
   @bins.interval(try BinNumber.of(number))
 }
 
+// Whatever is learned, a measurement's residual leads back to its own bin.
+pub proof fn usual_value_moves_no_bin(
+  point: Point,
+  precision: Precision,
+  usual: Value,
+  measured: Value,
+) {
+  spec predictor = Predictor(point, precision, usual)
+  spec point_bins = Bins(point, precision)
+  claim predictor.interval(predictor.residual_of(measured))
+    == point_bins.interval(point_bins.number_of(measured))
+}
+
 // The part must have a Value for each predictor.
 pub fn residuals_of(predictors: [Predictor], part: [Int]) -> List<u64> {
   require part.size == predictors.size
@@ -51,6 +64,8 @@ pub fn residuals_of(predictors: [Predictor], part: [Int]) -> List<u64> {
 // Returns none if no part has these residuals.
 pub fn intervals_of(predictors: [Predictor], residuals: [u64]) -> List<Interval>? {
   require residuals.size == predictors.size
+
+  claim never panics
 
   var intervals = List.filled(residuals.size, Interval { low: 0, high: 0 })
   for at, residual in residuals { intervals[at] = try predictors[at].interval(residual) }
