@@ -206,3 +206,39 @@ test "a check needs limits for every point" {
   bytes = encode(bracket(), brackets)
   expect open(bytes).part(0).check([]) fails CountMismatch { points: 3, given: 0 }
 }
+
+// Batches are kept for years, so this file is never written again. It holds `brackets`.
+const format_1: [u8] = embed "golden/brackets.psc"
+
+test "a batch in format 1 still reads the same" {
+  expect open(format_1).points() == bracket()
+  ends = read_all(format_1).map(part => part.map(each => (Int(each.low), Int(each.high))))
+  expect ends[0] == [(12_012, 12_043), (96, 127), (2008, 2023)]
+  expect ends[1] == [(12_499, 12_500), (301, 301), (1800, 1800)]
+  expect ends[2] == [(11_499, 11_499), (64, 95), (1976, 1991)]
+}
+
+test "a forged row that's past the range of values is refused" {
+  learned =
+    model.learn(bracket()[..1], [[12_000], [12_000], [12_000], [limits.max_value]], Precision {})
+  last_residual = learned.predictors()[0].residual_of(limits.max_value)
+  encoder = Encoder(learned.weights, learned.groups())
+  rows = [encoder.encode([last_residual]), encoder.encode([last_residual + 2])]
+  bytes = assemble(Header { model: learned, row_sizes: rows.map(row => row.size) }.bytes(), rows)
+  expect open(bytes).part(0).intervals[0].exact() == limits.max_value
+  expect open(bytes).part(1) fails :damaged_part(1)
+}
+
+test "points of every spread can share a batch" {
+  var rng = random.new(3)
+  parts = List.filled_by(20, _ => List.filled_by(236, at => rng.below(1 << (at / 4))))
+  expect_kept(List.filled(236, Point(0, Limits.between(0, 0))), parts, Precision {})
+}
+
+test "failures explain themselves" {
+  short = BadPart { part: 4, reason: :wrong_count(CountMismatch { points: 3, given: 2 }) }
+  expect "{short}"
+    == "part 4 has the wrong number of measurements: expected one for each of 3 points, but got 2"
+  expect "{ReadError.damaged_part(7)}" == "part 7 is damaged"
+  expect "{BadPoint.crossed_limits(2, 1)}" == "the lower limit 2 is above the upper limit 1"
+}

@@ -99,3 +99,19 @@ test "weights have to share out exactly all of the states" {
   expect Weights.of([65_535, 1025]) is none
   expect Weights.of(List.filled(256, u16(4))) is none
 }
+
+test "under any weights, noise is refused or is just the row of what it decodes to" (seed: u32) {
+  var rng = random.new(seed), shares = List.filled(token_count, u16(0)), left = state_count
+  while left > 0 {
+    share = min(1 + rng.below(1 << rng.below(11)), left)
+    shares[rng.below(1 + rng.below(token_count))] += u16(share)
+    left -= share
+  }
+
+  (weights, groups) = ([Weights { shares }], List<Group>.filled(1 + rng.below(3), 0))
+  (encoder, decoder) = (Encoder(weights, groups), Decoder(weights, groups))
+  for _ in 0..2000 {
+    row = rng.bytes(rng.below(10))
+    if decoder.decode(row) is some(numbers) { expect encoder.encode(numbers) == row }
+  }
+}
