@@ -85,9 +85,7 @@ proof fn rung_starts_in_reach(ladder: Ladder, rung: Distance, distance: Distance
   spec other = ladder.shift_of(rung)
   if other < own {
     prove ladder.start_of(rung) < 8 << other <= 4 << own <= distance
-    prove distance >> own >= 4
   } else if own < other {
     prove distance < 8 << own <= 4 << other <= ladder.start_of(rung)
-    prove distance >> own < 8
   }
 }
