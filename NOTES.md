@@ -16,3 +16,9 @@
 7. A damaged batch is refused. It doesn't crash my program or give me other measurements.
 
 ## Other rules
+- A design value may be outside its limits, as a press fit's is.
+- A point with nothing to scale its bins by is stored exactly. That's one with no limits, or with one limit that its design value is on or beyond.
+- If a precision's `edge` is coarser than its `middle`, then `middle` applies everywhere.
+- A batch may have no parts or no points. It can't be added to once it's written.
+- A batch with a damaged header, or of the wrong length, is refused as a whole.
+- A batch in format 1 must always read the same. Bins aren't stored, but worked out from the header, so a change to their layout needs a new version.

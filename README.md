@@ -1,2 +1,71 @@
 # partscan
-A Stet package that stores measured parts compactly, with rounding that never changes a pass or a fail.
+A Stet package that stores measured parts compactly, with rounding that never changes a pass or a fail. It takes each point's design value and limits, learns the batch's usual deviation, and codes what's left. Any one part can be read by itself, and checked against revised limits.
+
+Add it with `stet add DIR lab/partscan`, where DIR is this folder.
+
+```stet
+import lab/partscan { Limits, Point }
+
+fn main() {
+  points = [
+    Point(12_000, Limits.between(11_500, 12_500)),  // A bore, in micrometers.
+    Point(0, Limits.at_most(300)),                  // Flatness.
+  ]
+  bytes = partscan.encode(points, [[12_040, 110], [12_500, 301]])
+
+  batch = partscan.open(bytes)
+  first = batch.part(0)
+  flatness = first.intervals[1]
+  Console.print("{flatness.low} to {flatness.high}")  // 96 to 127
+  Console.print("{batch.part(1).check(batch.limits()).overall()}")  // failed
+
+  var revised = batch.limits()
+  revised[1] = Limits.at_most(120)
+  Console.print("{first.check(revised).verdicts[1]}")  // undecided
+}
+```
+
+Values are whole numbers within ±10^18, in any unit. Use the smallest step that your instrument reports, so that converting to it rounds nothing. A measurement on a limit passes.
+
+| Call | What it does |
+|-|-|
+| `Point(design, limits)` | Describes a point. Its limits come from `Limits.between`, `at_least` or `at_most`. |
+| `encode(points, parts, precision)` | Returns a batch's bytes. `precision` is optional. |
+| `open(bytes)` | Checks the header, and returns a Batch, which has `part_count()`, `points()`, `limits()` and `usual_deviations()`. |
+| `batch.part(index)` | Checks and decodes one part. Each of its `intervals` has `low` and `high`, and `exact()` gives a failing measurement. |
+| `part.check(limits)` | Returns a Report, whose `verdicts` are `:passed`, `:failed` or `:undecided`. It also has `overall()` and `points_with(verdict)`. |
+
+demo/main.stet is a longer example, which `stet build demo/main.stet -o tmp/demo` builds. The format is described at the top of partscan.stet.
+
+## Rounding
+Bins are laid out inward from each limit, so both limits are on an edge. By default, no bin is wider than 1/16 of the point's tolerance, and those at the limits are no wider than 1/256 of it. For ±500, that's 32 values in the middle and 2 at the limits. With only one limit, the tolerance is twice the room between it and the design value.
+
+Finer bins leave fewer points undecided after a revision. Ask for them with `Precision { middle: 64, edge: 1024 }`. Each doubling of `middle` costs about a bit a measurement.
+
+## Size and speed
+These are from demo/bench.stet, on made-up door panels with normal noise. Encoding used four cores, and reading one. Real scans haven't been tried.
+
+| Points | Parts | Bits a measurement | Encode | Open | Read and check a part |
+|-:|-:|-:|-:|-:|-:|
+| 5,000 | 30 | 4.1 | 3 ms | 0.2 ms | 0.04 ms |
+| 5,000 | 1,000 | 3.0 | 20 ms | 0.2 ms | 0.04 ms |
+| 50,000 | 10,000 | 2.9 | 1.6 s | 2 ms | 0.4 ms |
+
+`encode` needs all of a batch's measurements in memory, at 8 bytes each, and little more.
+
+## What's proved
+For every point, precision and measurement:
+- The measurement's bin contains it, and gets the same pass or fail. A failing measurement's bin holds nothing else.
+- The bin is no wider than `middle` allows. If it's wider than `edge` allows, it's at most a quarter of the measurement's distance from the nearer limit. A single value is always allowed. Working out the tolerance that those divide is only tested.
+- Whatever usual deviation is learned, what's left of the measurement leads back to that same bin.
+
+For every decoded part and revised limits:
+- A pass or a fail is right for every value in the point's interval, and the point is undecided exactly when a limit has some of the interval on each side.
+- A part passes exactly when all of its points do, and fails exactly when one does.
+
+No input can crash the header's parser, or the step that turns decoded numbers into intervals.
+
+## What's only tested
+- That the header and the coded numbers come back from the bytes unchanged, and for the right part and point. The rules above need that to hold from `encode` to `part`. It's tested on generated batches, against plain versions of the rounding and the coder, and on five million measurements.
+- That damage is refused, and spoils no other part. The header and each part have a checksum, which is checked on every read. It catches accidents, and doesn't stop someone from forging a batch.
+- That the rest of the reader doesn't crash on forged bytes. Its unproved indexes and arithmetic are checked at run time.
