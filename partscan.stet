@@ -18,6 +18,7 @@ import ./src/entropy { Decoder, Encoder }
 import ./src/header { Header }
 import ./src/limits
 import ./src/model { Column, Predictor }
+import ./src/verdicts
 
 pub type Value = limits.Value
 pub type Distance = limits.Distance
@@ -208,11 +209,11 @@ pub fn Part.check(self, revised: [Limits]) -> Report fails CountMismatch {
     fail CountMismatch { points: @intervals.size, given: revised.size }
   }
 
-  Report { verdicts: List.filled_by(revised.size, at => @intervals[at].check(revised[at])) }
+  Report { verdicts: verdicts.check_each(@intervals, revised) }
 }
 
 // The part has failed if any point has. Otherwise it's undecided if any point is.
-pub fn Report.overall(self) -> Verdict { limits.overall(@verdicts) }
+pub fn Report.overall(self) -> Verdict { verdicts.overall(@verdicts) }
 
 // Returns the positions of the points that got this verdict.
 pub fn Report.points_with(self, verdict: Verdict) -> List<Size> {

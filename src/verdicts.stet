@@ -1,0 +1,55 @@
+// Judges all of a part's points, 64 at a time. The rules themselves are in limits.stet.
+
+import ./limits { Interval, Limits, Verdict }
+
+// Returns what `Interval.check` says of each interval, by the limits in the same position.
+pub simd fn check_each(intervals: [Interval], allowed: [Limits]) -> List<Verdict> {
+  require allowed.size == intervals.size
+
+  tested claim result.size == intervals.size
+  tested claim every at in 0..intervals.size { result[at] == intervals[at].check(allowed[at]) }
+
+  var verdicts = List<Verdict>(), start: Size = 0
+  verdicts.reserve_exact(intervals.size)
+  while start + 64 <= intervals.size {
+    var counts = [u8(0); 64]
+    for lane in 0..64 {
+      counts[lane] = strikes(intervals[start + lane], allowed[start + lane])
+    }
+
+    for lane in 0..64 { verdicts.push(verdict_for(counts[lane])) }
+    start += 64
+  }
+
+  for at in start..intervals.size {
+    verdicts.push(verdict_for(strikes(intervals[at], allowed[at])))
+  }
+
+  verdicts
+}
+
+// Counts one if some of the interval fails, and another if all of it does.
+inline fn strikes(interval: Interval, allowed: Limits) -> u8 {
+  either_is_negative(interval.low - allowed.low, allowed.high - interval.high)
+    + either_is_negative(interval.high - allowed.low, allowed.high - interval.low)
+}
+
+// Returns 1 or 0. Comparing would keep the loop from being vectorized, so it takes the sign bit.
+inline fn either_is_negative(first: Int, second: Int) -> u8 { u8(u64.wrap(first | second) >> 63) }
+
+inline fn verdict_for(count: u8) -> Verdict {
+  if count == 0 { :passed } else if count == 2 { :failed } else { :undecided }
+}
+
+// A part's verdict, from those of its points.
+pub simd fn overall(verdicts: [Verdict]) -> Verdict {
+  tested claim same as limits.overall
+
+  var failed: u8 = 0, undecided: u8 = 0
+  for verdict in verdicts {
+    failed |= if verdict == :failed { 1 } else { 0 }
+    undecided |= if verdict == :undecided { 1 } else { 0 }
+  }
+
+  if failed != 0 { :failed } else if undecided != 0 { :undecided } else { :passed }
+}

@@ -1,0 +1,33 @@
+import random
+import ./limits { Value, max_value, min_value }
+
+// Few enough that ends often tie, and with the largest differences that there can be.
+const ends: List<Value> = [min_value, min_value + 1, -1, 0, 1, 2, max_value - 1, max_value]
+
+fn any_interval(edit rng: random.Rng) -> Interval {
+  (first, second) = (ends[rng.below(ends.size)], ends[rng.below(ends.size)])
+  Interval { low: min(first, second), high: max(first, second) }
+}
+
+test "a part of any size gets the verdicts that its points get one at a time" (
+  seed: u32,
+  size: u8,
+) {
+  var rng = random.new(seed)
+  intervals = List.filled_by(size, _ => any_interval(edit rng))
+  allowed = List
+    .filled_by(size, _ => any_interval(edit rng))
+    .map(each => Limits.between(each.low, each.high))
+  expect check_each(intervals, allowed)
+    == List.filled_by(size, at => intervals[at].check(allowed[at]))
+}
+
+test "one point anywhere settles a part's verdict" {
+  (others, odd_one) =
+    each((Verdict.passed, Verdict.failed), (:passed, :undecided), (:undecided, :failed))
+  for at in 0..150 {
+    var verdicts = List.filled(150, others)
+    verdicts[at] = odd_one
+    expect overall(verdicts) == odd_one
+  }
+}
