@@ -1,0 +1,232 @@
+// The bins of bins.stet in 16-bit numbers, so that a vector can round 32 points at once.
+//
+// A point's frame is the run of values from its lower limit to its upper one, and a value's offset
+// is its position there. A point with only one limit is given a false one, far enough away that no
+// symbol reaches the bins that it disturbs.
+//
+// A symbol says how far a bin is from the point's usual one. That bin is 0, and then they alternate
+// sides, starting with the one that the usual value is nearer to.
+
+import masks
+import ./bins { Precision }
+import ./block {
+  Block, Lane, both_limits, lane_count, max_design, max_deviation, only_high, only_low, set_aside,
+}
+import ./limits { Interval }
+
+const max_span = 2 * max_deviation
+
+// A frame has no more bins than values, but the compiler only finds this looser bound unaided.
+const max_bin = max_span + 200
+
+// No frame comes near this value, on either side of zero.
+const far_away = max_design + 100_000
+
+type Offset = i16 where 0 <= it <= max_span
+
+// An offset that may be just outside the widest frame, where it stands for all those beyond.
+type NearOffset = i16 where -1 <= it <= max_span + 1
+
+// The last of a frame's offsets or bins. A lane that's set aside has none, so there it's -1.
+type Last = i16 where -1 <= it <= max_bin
+
+type Origin = i32 where -far_away <= it <= far_away
+type Shift = i16 where 0 <= it <= 13
+
+// Twice the usual value's bin, and one more if the value is in that bin's upper half.
+type Pivot = i16 where 0 <= it <= 2 * max_bin + 1
+
+pub type Symbol = i16 where it >= 0
+pub type ReadSymbol = i16 where 0 <= it < 4096
+
+// What a value outside its frame gets.
+pub const no_symbol: Symbol = 32_767
+
+// The fields from `splits` on are those of a Bins.
+pub type Frames {
+  origins: [Origin; lane_count] = [0; lane_count],
+  spans: [Last; lane_count] = [0; lane_count],
+  pivots: [Pivot; lane_count] = [0; lane_count],
+  splits: [Offset; lane_count] = [0; lane_count],
+  split_bins: [Last; lane_count] = [0; lane_count],
+  top_bins: [Last; lane_count] = [0; lane_count],
+  finest: [Shift; lane_count] = [0; lane_count],
+  coarsest: [Shift; lane_count] = [0; lane_count],
+}
+
+pub inline fn Frames.new() -> Frames { Frames {} }
+
+// Returns how many times `number` can be halved and still be at least `least`.
+inline fn halvings(number: Offset, least: i16) -> Shift {
+  var rest: i16 = number, count: i16 = 0
+  (rest, count) = if rest >> 7 >= least { (rest >> 7, count + 7) } else { (rest, count) }
+  (rest, count) = if rest >> 3 >= least { (rest >> 3, count + 3) } else { (rest, count) }
+  (rest, count) = if rest >> 2 >= least { (rest >> 2, count + 2) } else { (rest, count) }
+  if rest >> 1 >= least { count + 1 } else { count }
+}
+
+// How many times the bins have doubled in width, this far from a limit.
+inline fn Frames.doublings_at(self, lane: Lane, distance: Offset) -> Shift {
+  max(min(halvings(distance, 4), @coarsest[lane]) - @finest[lane], 0)
+}
+
+inline fn Frames.rung_at(self, lane: Lane, distance: Offset) -> i16 {
+  doublings = @doublings_at(lane, distance)
+  4 * doublings + (distance >> @finest[lane] >> doublings)
+}
+
+// How far an offset is from the limit whose ladder it's on. Outside the frame, it's 0.
+inline fn Frames.distance_at(self, lane: Lane, offset: NearOffset) -> Offset {
+  max(if offset <= @splits[lane] { offset } else { @spans[lane] - offset }, 0)
+}
+
+inline fn Frames.bin_at(self, lane: Lane, offset: NearOffset) -> i16 {
+  rung = @rung_at(lane, @distance_at(lane, offset))
+  if offset <= @splits[lane] { rung } else { max(@top_bins[lane] - rung, 0) }
+}
+
+// Lays out a block's frames. Returns a bit for each lane that doesn't fit in one, and so has to be
+// set aside.
+pub simd fn Frames.lay_out(edit self, block: Block, precision: Precision) -> u64 {
+  @choose_widths(block, precision)
+  usual = @place(block)
+  @join_ladders()
+  @center_on(usual)
+  misfits = @misfits(block, usual)
+  for lane in 0..lane_count {
+    is_empty = block.kinds[lane] == set_aside
+    @spans[lane] = if is_empty { -1 } else { @spans[lane] }
+    @split_bins[lane] = if is_empty { -1 } else { @split_bins[lane] }
+    @top_bins[lane] = if is_empty { -1 } else { @top_bins[lane] }
+  }
+
+  misfits
+}
+
+inline fn Frames.choose_widths(edit self, block: Block, precision: Precision) {
+  // Any more divisions than a frame has values give the same bins, of one value each.
+  middle = i16(min(precision.middle, max_span + 1))
+  edge = i16(min(max(precision.edge, precision.middle), max_span + 1))
+  for lane in 0..lane_count {
+    tolerance = max(block.below[lane] + block.above[lane], 0)
+    @coarsest[lane] = halvings(tolerance, middle)
+    @finest[lane] = halvings(tolerance, edge)
+  }
+}
+
+// Sets each frame's ends, and returns the offsets of the usual values.
+inline fn Frames.place(edit self, block: Block) -> [NearOffset; lane_count] {
+  var usual: [NearOffset; lane_count] = [0; lane_count]
+  for lane in 0..lane_count {
+    (kind, above, below) = (block.kinds[lane], block.above[lane], block.below[lane])
+
+    // With no lower limit, the bins start from -10^18, so their edges are multiples of their
+    // width. The false limit has to be one too.
+    past_edge = i16(block.designs[lane] & 0x1fff) + above
+    trim = (max_span - past_edge) & ((i16(1) << @coarsest[lane]) - 1)
+    to_origin = if kind == only_high { max_span - trim - above } else { below }
+
+    @origins[lane] = block.designs[lane] - to_origin
+    @spans[lane] = if kind == only_low { max_span } else { max(to_origin + above, 0) }
+    usual[lane] = (to_origin + block.usual[lane]).clamp(-1, max_span + 1)
+  }
+
+  usual
+}
+
+inline fn Frames.join_ladders(edit self) {
+  for lane in 0..lane_count {
+    span = max(@spans[lane], 0)
+    split = max(span >> 1, span - (i16(4) << min(@coarsest[lane], 12)))
+    split_bin = @rung_at(lane, split)
+    upper_rungs = @rung_at(lane, max(span - split - 1, 0)) + if split < span { 1 } else { 0 }
+    @splits[lane] = split
+    @split_bins[lane] = split_bin
+    @top_bins[lane] = split_bin + upper_rungs
+  }
+}
+
+inline fn Frames.center_on(edit self, usual: [NearOffset; lane_count]) {
+  for lane in 0..lane_count {
+    distance = @distance_at(lane, usual[lane])
+    far_half = ((2 * distance) >> @finest[lane] >> @doublings_at(lane, distance)) & 1
+    upper_half = if usual[lane] <= @splits[lane] { far_half } else { 1 - far_half }
+    @pivots[lane] = 2 * @bin_at(lane, usual[lane]) + upper_half
+  }
+}
+
+// A lane fits if its limits don't cross, its usual value is in its frame, and the symbols that its
+// low bits allow stay clear of a false limit's ladder.
+inline fn Frames.misfits(self, block: Block, usual: [NearOffset; lane_count]) -> u64 {
+  var is_misfit = [u8(0); lane_count]
+  for lane in 0..lane_count {
+    kind = block.kinds[lane]
+    (usual_bin, reach) = (@pivots[lane] >> 1, i16(8) << block.low_bits[lane])
+    false_rungs = 4 * (@coarsest[lane] - @finest[lane] + 1)
+    room = if kind == only_low {
+      @split_bins[lane] - usual_bin - reach
+    } else if kind == only_high {
+      // With wider bins, the ladders would meet before the upper one reached its full width.
+      min(usual_bin - reach - false_rungs, 10 - @coarsest[lane])
+    } else {
+      block.below[lane] + block.above[lane]
+    }
+
+    least_room = min(room, min(usual[lane], @spans[lane] - usual[lane]))
+    is_misfit[lane] = if (kind != set_aside) & (least_room < 0) { 1 } else { 0 }
+  }
+
+  masks.bitmask_x64(lane => is_misfit[lane] != 0)
+}
+
+// Returns each value's offset. One that's too large for 16 bits gets another outside its frame.
+pub inline fn Frames.offsets_of(self, values: [Int]) -> [i16; lane_count] {
+  require values.size == lane_count
+
+  var offsets = [i16(0); lane_count]
+  for lane in 0..lane_count {
+    offset = i32(values[lane].clamp(-far_away, far_away)) - @origins[lane]
+    offsets[lane] = i16(offset.clamp(-32_768, 32_767))
+  }
+
+  offsets
+}
+
+pub inline fn Frames.symbol_at(self, lane: Lane, any_offset: i16) -> Symbol {
+  offset = any_offset.clamp(-1, max_span + 1)
+  steps = 2 * @bin_at(lane, offset) - @pivots[lane]
+  if (offset >= 0) & (offset <= @spans[lane]) { max(steps, -1 - steps) } else { no_symbol }
+}
+
+// Adds each symbol's bin to `intervals`, and returns a bit for each lane that has no such bin.
+pub inline fn Frames.add_intervals(
+  self,
+  symbols: [ReadSymbol; lane_count],
+  edit intervals: List<Interval>,
+) -> u64 {
+  var lows = [i16(0); lane_count], extents = [u16(0); lane_count], rungs = [i16(0); lane_count]
+  for lane in 0..lane_count {
+    (symbol, pivot) = (symbols[lane], @pivots[lane])
+    bin = (if (symbol ^ pivot) & 1 == 0 { pivot + symbol } else { pivot - symbol }) >> 1
+    is_lower = bin <= @split_bins[lane]
+    rungs[lane] = if is_lower { bin } else { @top_bins[lane] - bin }
+
+    rung = max(rungs[lane], 0)
+    shift = min(@finest[lane] + max((rung >> 2) - 1, 0), @coarsest[lane])
+
+    // Nothing wraps here, since a rung of a frame starts inside it. The types can't say that, and
+    // a guard would keep the loop from being vectorized.
+    near = (rung - 4 * (shift - @finest[lane])) <<% shift
+    reach = if is_lower { @splits[lane] } else { @spans[lane] - @splits[lane] - 1 }
+    extent = min((i16(1) << shift) - 1, max(reach -% near, 0))
+    lows[lane] = if is_lower { near } else { @spans[lane] -% near -% extent }
+    extents[lane] = u16(extent)
+  }
+
+  for lane in 0..lane_count {
+    low = Int(@origins[lane] + lows[lane])
+    intervals.push(Interval { low, high: low + extents[lane] })
+  }
+
+  masks.bitmask_x64(lane => rungs[lane] < 0)
+}
