@@ -1,0 +1,262 @@
+// Codes a row of symbols by Rice codes, arranged so that a block of them can be coded at once.
+//
+// Each point has a count of low bits, and the rest of its symbol is the quotient. The two go in
+// separate streams, each written lowest bit first and filled out to a whole byte with zeros:
+//
+//   low bits    each symbol's, as they are, so their places are the same in every row
+//   quotients   for each symbol, that many zeros and then a one
+//
+// The largest quotient is an escape, which says that the symbol is stored some other way.
+
+import hint
+import masks
+import ./block { Lane, LowBits, lane_count }
+import ./frames { ReadSymbol, Symbol }
+
+pub const escape = 15
+
+// The most bits that can be written in one step.
+const widest_write = 56
+
+type BitPlace = Int where 0 <= it < 8
+
+// Writes to a buffer that has 8 bytes to spare. The low `count` bits of `pending` start at `at`.
+data BitCursor { at: Size = 0, pending: u64 = 0, count: BitPlace = 0 }
+
+inline fn BitCursor.put(edit self, edit buffer: [u8], bits: u64, count: Int) {
+  require 0 <= count <= widest_write
+
+  word = @pending | (bits <<% @count)
+  filled = @count + count
+  buffer.store_le64(@at, word)
+  @at += filled >> 3
+  @pending = word >> (filled & 56)
+  @count = filled & 7
+}
+
+type CodeLength = u16 where it <= 16
+
+// Writes a block's codes. Neighbors are joined in pairs four times, which leaves only four writes.
+inline fn BitCursor.put_block(
+  edit self,
+  edit buffer: [u8],
+  codes: [u16; lane_count],
+  lengths: [CodeLength; lane_count],
+) {
+  var twos = [u32(0); 32], two_lengths = [u32(0); 32]
+  for k in 0..32 {
+    twos[k] = u32(codes[2 * k]) | (u32(codes[2 * k + 1]) << lengths[2 * k])
+    two_lengths[k] = u32(lengths[2 * k]) + u32(lengths[2 * k + 1])
+  }
+
+  var fours = [u64(0); 16], four_lengths = [u64(0); 16]
+  for k in 0..16 {
+    fours[k] = u64(twos[2 * k]) | (u64(twos[2 * k + 1]) <<% (u64(two_lengths[2 * k]) & 63))
+    four_lengths[k] = u64(two_lengths[2 * k]) + u64(two_lengths[2 * k + 1])
+  }
+
+  var eights = [u64(0); 8], eight_lengths = [u64(0); 8]
+  for k in 0..8 {
+    eights[k] = fours[2 * k] | (fours[2 * k + 1] <<% (four_lengths[2 * k] & 63))
+    eight_lengths[k] = four_lengths[2 * k] +% four_lengths[2 * k + 1]
+  }
+
+  var runs = [u64(0); 4], run_lengths = [u64(0); 4]
+  for k in 0..4 {
+    runs[k] = eights[2 * k] | (eights[2 * k + 1] <<% (eight_lengths[2 * k] & 63))
+    run_lengths[k] = eight_lengths[2 * k] +% eight_lengths[2 * k + 1]
+  }
+
+  for k in 0..4 {
+    if run_lengths[k] <= widest_write {
+      @put(edit buffer, runs[k], Int(run_lengths[k]))
+    } else {
+      hint.cold_path()
+      for pair in 8 * k..8 * k + 8 { @put(edit buffer, twos[pair], two_lengths[pair]) }
+    }
+  }
+}
+
+// Buffers for the two streams, which can be used for one row after another.
+pub type Writer { low: List<u8>, quotients: List<u8> }
+
+pub fn Writer.new(block_count: Size) -> Writer {
+  size = lane_count * block_count
+  Writer { low: List.filled(size + 8, u8(0)), quotients: List.filled(2 * size + 8, u8(0)) }
+}
+
+// How a block's symbols are coded. The low bits of each half of it fit in 32 bytes.
+pub type Code {
+  low_bits: [LowBits; lane_count],
+  // Where each lane's low bits start, in bits from its half's first byte.
+  places: [u8; lane_count],
+  first_bytes: [Size; 2],
+}
+
+// `low_size` is in bits. Only the last block may be short of points.
+pub type Codes { blocks: List<Code> = [], point_count: Size = 0, low_size: Size = 0 }
+
+pub fn Codes.new(block_count: Size) -> Codes {
+  var codes = Codes {}
+  codes.blocks.reserve_exact(block_count)
+  codes
+}
+
+// The lanes past `point_count` must have no low bits.
+pub fn Codes.add_block(edit self, low_bits: [LowBits; lane_count], point_count: Size) {
+  var code = Code { low_bits, places: [0; lane_count], first_bytes: [0; 2] }
+  for half in 0..2 {
+    var place = @low_size % 8
+    for k in 0..32 {
+      code.places[32 * half + k] = u8(place)
+      place += low_bits[32 * half + k]
+    }
+
+    code.first_bytes[half] = @low_size / 8
+    @low_size += place - @low_size % 8
+  }
+
+  @blocks.push(code)
+  @point_count += point_count
+}
+
+// Adds a row to `out`, and the positions of the symbols that escaped to `escaped`.
+pub inline fn Writer.write(
+  edit self,
+  codes: Codes,
+  edit out: List<u8>,
+  edit escaped: List<Size>,
+  symbols_of: fn(Size) -> [Symbol; lane_count],
+) {
+  var low = BitCursor {}, unary = BitCursor {}
+  for index, code in codes.blocks {
+    symbols = symbols_of(index)
+    var bits = [u16(0); lane_count], lengths: [CodeLength; lane_count] = [0; lane_count]
+    for lane in 0..lane_count {
+      lengths[lane] = u16(code.low_bits[lane])
+      bits[lane] = u16(symbols[lane]) & ((u16(1) << code.low_bits[lane]) - 1)
+    }
+
+    low.put_block(edit @low, bits, lengths)
+
+    used = i16((codes.point_count - lane_count * index).clamp(0, lane_count))
+    for lane in 0..lane_count {
+      quotient = min(symbols[lane] >> code.low_bits[lane], escape)
+      lengths[lane] = if i16(lane) < used { u16(quotient + 1) } else { 0 }
+      bits[lane] = if i16(lane) < used { u16(1) << quotient } else { 0 }
+    }
+
+    escapes = masks.bitmask_x64(lane => lengths[lane] > escape)
+    unary.put_block(edit @quotients, bits, lengths)
+    if escapes != 0 { add_positions(edit escaped, index, escapes) }
+  }
+
+  out.extend(@low[..low.at + Int(low.count > 0)])
+  out.extend(@quotients[..unary.at + Int(unary.count > 0)])
+}
+
+fn add_positions(edit positions: List<Size>, block_index: Size, lanes: u64) {
+  var left = lanes
+  while left != 0 {
+    positions.push(lane_count * block_index + masks.first_set_bit(left))
+    left = masks.clear_first_set_bit(left)
+  }
+}
+
+// For each byte, the places of its one bits, a byte apiece.
+const ones_in: [u64; 256] = find_ones_in_bytes()
+
+fn find_ones_in_bytes() -> [u64; 256] {
+  var places = [u64(0); 256]
+  for byte in 0..256 {
+    for bit in reverse 0..8 {
+      if (byte >> bit) & 1 == 1 { places[byte] = (places[byte] << 8) | u64(bit) }
+    }
+  }
+
+  places
+}
+
+// Returns 31 and then the place of each one bit, modulo 32, so that a quotient is the gap between
+// two neighbors. Returns none unless the stream is exactly `count` gaps that this can measure.
+simd fn find_ones(stream: [u8], count: Size) -> List<u8>? {
+  var emptiest: u8 = stream.last() else 1
+  for at in 1..stream.size { emptiest = min(emptiest, stream[at - 1] | stream[at]) }
+  if emptiest == 0 { return none }
+
+  var places = List.filled(1 + count + 128, u8(0)), found: Size = 1, at: Size = 0
+  places[0] = 31
+  while at + 16 <= stream.size {
+    if found + 128 > places.size { return none }
+    for k in 0..16 {
+      byte = stream[at + k]
+      places.store_le64(found, ones_in[byte] | (u64(k % 4) * 0x0808_0808_0808_0808))
+      found += byte.count_ones()
+    }
+
+    at += 16
+  }
+
+  for k, byte in stream[at..] {
+    if found + 8 > places.size { return none }
+    places.store_le64(found, ones_in[byte] | (u64(k % 4) * 0x0808_0808_0808_0808))
+    found += byte.count_ones()
+  }
+
+  if found != 1 + count { return none }
+
+  // The lanes past the last point get quotients of 0.
+  last = places[count]
+  for lane in 0..lane_count { places[found + lane] = last +% u8(lane + 1) }
+  places
+}
+
+// Passes each block's symbols to `use_symbols`, which returns a bit for each that it can't use.
+// Returns the positions of those that escaped, or none if the bytes aren't exactly one usable row.
+pub inline fn Codes.read(
+  self,
+  row: [u8],
+  use_symbols: fn(Size, [ReadSymbol; lane_count]) -> u64,
+) -> List<Size>? {
+  low_size = @low_size.ceil_div(8)
+  if row.size < low_size { return none }
+  ones = try find_ones(row[low_size..], @point_count)
+  low = concat([row[..low_size], [u8(0); 33]])
+
+  var escaped = List<Size>()
+  for index, code in @blocks {
+    ends = ones[lane_count * index..][..lane_count + 1]
+    var quotients: [Quotient; lane_count] = [0; lane_count]
+    var symbols: [ReadSymbol; lane_count] = [0; lane_count]
+    for lane in 0..lane_count {
+      quotients[lane] = (i16(ends[lane + 1]) - i16(ends[lane]) - 1) & 31
+    }
+
+    for half in 0..2 {
+      bytes = low[code.first_bytes[half]..][..33]
+      var pairs = [u16(0); 32]
+      for k in 0..32 { pairs[k] = u16(bytes[k]) | (u16(bytes[k + 1]) << 8) }
+      for k in 0..32 {
+        lane = 32 * half + k
+        (place, count) = (u16(code.places[lane]), code.low_bits[lane])
+        bits = (pairs[place >> 3] >> (place & 7)) & ((u16(1) << count) - 1)
+        symbols[lane] = (quotients[lane] << count) + i16(bits)
+      }
+    }
+
+    escapes = masks.bitmask_x64(lane => quotients[lane] >= escape)
+    unusable = use_symbols(index, symbols)
+    if escapes | unusable != 0 {
+      hint.cold_path()
+      if unusable & ~escapes != 0 or masks.bitmask_x64(lane => quotients[lane] > escape) != 0 {
+        return none
+      }
+
+      add_positions(edit escaped, index, escapes)
+    }
+  }
+
+  escaped
+}
+
+type Quotient = i16 where 0 <= it < 32
