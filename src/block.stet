@@ -1,6 +1,7 @@
 // What a batch knows of 64 neighboring points, in numbers that are narrow enough for vectors. Each
 // point has a lane, which is its position in the block.
 
+import masks
 import ./limits { Limits, Point, Value, max_value, min_value }
 
 pub const lane_count = 64
@@ -70,3 +71,21 @@ pub fn Block.point(self, lane: Lane) -> Point {
 }
 
 pub fn Block.usual_value(self, lane: Lane) -> Value { Int(@designs[lane]) + @usual[lane] }
+
+// Returns a bit for each lane of a block that holds one of a batch's points.
+pub inline fn used_lanes(block_index: Size, point_count: Size) -> u64 {
+  if block_index < point_count / lane_count {
+    u64.max_value()
+  } else {
+    (u64(1) << (point_count % lane_count)) - 1
+  }
+}
+
+// Adds the position in the batch of each lane whose bit is set.
+pub fn add_positions(edit positions: List<Size>, block_index: Size, lanes: u64) {
+  var left = lanes
+  while left != 0 {
+    positions.push(lane_count * block_index + masks.first_set_bit(left))
+    left = masks.clear_first_set_bit(left)
+  }
+}

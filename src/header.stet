@@ -1,5 +1,5 @@
-// A batch's header, which holds all that its parts share. Its numbers are LEB128 varints, and those
-// marked ± are in zigzag form.
+// The header of a batch in format 1, which holds all that its parts share. Its numbers are LEB128
+// varints, and those marked ± are in zigzag form.
 //
 //   precision   middle, and then edge
 //   groups      a count, and for each group a count of tokens and each token's share
@@ -40,8 +40,7 @@ fn Margins.of(point: Point) -> Margins {
 
 pub fn Header.bytes(self) -> List<u8> {
   var out = List<u8>()
-  leb128.put(edit out, u64(@model.precision.middle))
-  leb128.put(edit out, u64(@model.precision.edge))
+  put_precision(edit out, @model.precision)
 
   leb128.put(edit out, u64(@model.weights.size))
   for weights in @model.weights {
@@ -50,13 +49,21 @@ pub fn Header.bytes(self) -> List<u8> {
   }
 
   put_columns(edit out, @model.columns)
-
-  leb128.put(edit out, u64(@row_sizes.size))
-  for size in @row_sizes { leb128.put(edit out, u64(size)) }
+  put_row_sizes(edit out, @row_sizes)
   out
 }
 
-fn put_columns(edit out: List<u8>, columns: [Column]) {
+pub fn put_precision(edit out: List<u8>, precision: Precision) {
+  leb128.put(edit out, u64(precision.middle))
+  leb128.put(edit out, u64(precision.edge))
+}
+
+pub fn put_row_sizes(edit out: List<u8>, row_sizes: [Size]) {
+  leb128.put(edit out, u64(row_sizes.size))
+  for size in row_sizes { leb128.put(edit out, u64(size)) }
+}
+
+pub fn put_columns(edit out: List<u8>, columns: [Column]) {
   leb128.put(edit out, u64(columns.size))
   var previous_design: Value = 0, previous_margins = Margins {}
   for column in columns {
@@ -77,7 +84,7 @@ fn put_columns(edit out: List<u8>, columns: [Column]) {
   }
 }
 
-type Malformed {}
+pub data Malformed {}
 
 // Returns none unless the bytes are exactly one header. Lists grow only as their items are read,
 // so a false count can't fill the memory.
@@ -90,8 +97,7 @@ pub fn Header.parse(bytes: [u8]) -> Header? {
 }
 
 fn read_header(edit input: Cursor) -> Header {
-  middle = Divisions.of(input.varint()) else fail Malformed {}
-  edge = Divisions.of(input.varint()) else fail Malformed {}
+  precision = read_precision(edit input)
 
   group_count = input.varint_size()
   if group_count > max_groups { fail Malformed {} }
@@ -99,10 +105,19 @@ fn read_header(edit input: Cursor) -> Header {
   for _ in 0..group_count { weights.push(read_weights(edit input)) }
 
   columns = read_columns(edit input, weights.size)
+  Header { model: Model { precision, columns, weights }, row_sizes: read_row_sizes(edit input) }
+}
 
+pub fn read_precision(edit input: Cursor) -> Precision {
+  middle = Divisions.of(input.varint()) else fail Malformed {}
+  edge = Divisions.of(input.varint()) else fail Malformed {}
+  Precision { middle, edge }
+}
+
+pub fn read_row_sizes(edit input: Cursor) -> List<Size> {
   var row_sizes = List<Size>()
   for _ in 0..input.varint_size() { row_sizes.push(input.varint_size()) }
-  Header { model: Model { precision: Precision { middle, edge }, columns, weights }, row_sizes }
+  row_sizes
 }
 
 fn read_weights(edit input: Cursor) -> Weights {
@@ -111,7 +126,7 @@ fn read_weights(edit input: Cursor) -> Weights {
   Weights.of(shares) else fail Malformed {}
 }
 
-fn read_columns(edit input: Cursor, group_count: Size) -> List<Column> {
+pub fn read_columns(edit input: Cursor, group_count: Size) -> List<Column> {
   var columns = List<Column>(), design: Value = 0, margins = Margins {}
   for _ in 0..input.varint_size() {
     byte = input.u8()

@@ -10,7 +10,7 @@
 
 import hint
 import masks
-import ./block { Lane, LowBits, lane_count }
+import ./block { LowBits, add_positions, lane_count }
 import ./frames { ReadSymbol, Symbol }
 
 pub const escape = 15
@@ -153,14 +153,6 @@ pub inline fn Writer.write(
 
   out.extend(@low[..low.at + Int(low.count > 0)])
   out.extend(@quotients[..unary.at + Int(unary.count > 0)])
-}
-
-fn add_positions(edit positions: List<Size>, block_index: Size, lanes: u64) {
-  var left = lanes
-  while left != 0 {
-    positions.push(lane_count * block_index + masks.first_set_bit(left))
-    left = masks.clear_first_set_bit(left)
-  }
 }
 
 // For each byte, the places of its one bits, a byte apiece.
