@@ -1,6 +1,7 @@
 // What a batch knows of 64 neighboring points, in numbers that are narrow enough for vectors. Each
 // point has a lane, which is its position in the block.
 
+import hint
 import masks
 import ./limits { Limits, Point, Value, max_value, min_value }
 
@@ -12,7 +13,12 @@ pub const max_design = 1_000_000_000
 pub const max_deviation = 7000
 
 pub type Design = i32 where -max_design <= it <= max_design
+pub type Origin = i32 where -max_design - 30_000 <= it <= max_design + 30_000
 pub type Deviation = i16 where -max_deviation <= it <= max_deviation
+
+// A value beyond this is so far from every origin that its exact size makes no difference.
+const far_away = max_design + 100_000
+type NearValue = i32 where -far_away <= it <= far_away
 
 // Which limits a point has. It's a number, since a loop over variants isn't vectorized.
 pub type Kind = i16 where 0 <= it <= 3
@@ -71,6 +77,41 @@ pub fn Block.point(self, lane: Lane) -> Point {
 }
 
 pub fn Block.usual_value(self, lane: Lane) -> Value { Int(@designs[lane]) + @usual[lane] }
+
+pub fn Block.set_aside(edit self, lane: Lane) { (@kinds[lane], @low_bits[lane]) = (set_aside, 0) }
+
+// Returns each value less its lane's origin, or the nearest number to that in 16 bits. The lanes
+// past the last value get numbers that mean nothing.
+pub inline fn differences(values: [Int], origins: [Origin; lane_count]) -> [i16; lane_count] {
+  require values.size <= lane_count
+
+  var near: [NearValue; lane_count] = [0; lane_count]
+  if values.size == lane_count {
+    for lane in 0..lane_count { near[lane] = i32(values[lane].clamp(-far_away, far_away)) }
+  } else {
+    hint.cold_path()
+    var padded = [0; lane_count]
+    padded[..values.size].copy_from(values)
+    for lane in 0..lane_count { near[lane] = i32(padded[lane].clamp(-far_away, far_away)) }
+  }
+
+  var narrow = [i16(0); lane_count]
+  for lane in 0..lane_count {
+    narrow[lane] = i16((near[lane] - origins[lane]).clamp(-32_768, 32_767))
+  }
+
+  narrow
+}
+
+pub simd fn positions_set_aside(blocks: [Block], point_count: Size) -> List<Size> {
+  var positions = List<Size>()
+  for index, described in blocks {
+    lanes = masks.bitmask_x64(lane => described.kinds[lane] == set_aside)
+    add_positions(edit positions, index, lanes & used_lanes(index, point_count))
+  }
+
+  positions
+}
 
 // Returns a bit for each lane of a block that holds one of a batch's points.
 pub inline fn used_lanes(block_index: Size, point_count: Size) -> u64 {

@@ -10,7 +10,7 @@
 import masks
 import ./bins { Precision }
 import ./block {
-  Block, Lane, both_limits, lane_count, max_design, max_deviation, only_high, only_low, set_aside,
+  Block, Lane, Origin, both_limits, lane_count, max_deviation, only_high, only_low, set_aside,
 }
 import ./limits { Interval }
 
@@ -18,9 +18,6 @@ const max_span = 2 * max_deviation
 
 // A frame has no more bins than values, but the compiler only finds this looser bound unaided.
 const max_bin = max_span + 200
-
-// No frame comes near this value, on either side of zero.
-const far_away = max_design + 100_000
 
 type Offset = i16 where 0 <= it <= max_span
 
@@ -30,7 +27,6 @@ type NearOffset = i16 where -1 <= it <= max_span + 1
 // The last of a frame's offsets or bins. A lane that's set aside has none, so there it's -1.
 type Last = i16 where -1 <= it <= max_bin
 
-type Origin = i32 where -far_away <= it <= far_away
 type Shift = i16 where 0 <= it <= 13
 
 // Twice the usual value's bin, and one more if the value is in that bin's upper half.
@@ -87,14 +83,14 @@ inline fn Frames.bin_at(self, lane: Lane, offset: NearOffset) -> i16 {
 
 // Lays out a block's frames. Returns a bit for each lane that doesn't fit in one, and so has to be
 // set aside.
-pub simd fn Frames.lay_out(edit self, block: Block, precision: Precision) -> u64 {
-  @choose_widths(block, precision)
-  usual = @place(block)
+pub simd fn Frames.lay_out(edit self, described: Block, precision: Precision) -> u64 {
+  @choose_widths(described, precision)
+  usual = @place(described)
   @join_ladders()
   @center_on(usual)
-  misfits = @misfits(block, usual)
+  misfits = @misfits(described, usual)
   for lane in 0..lane_count {
-    is_empty = block.kinds[lane] == set_aside
+    is_empty = described.kinds[lane] == set_aside
     @spans[lane] = if is_empty { -1 } else { @spans[lane] }
     @split_bins[lane] = if is_empty { -1 } else { @split_bins[lane] }
     @top_bins[lane] = if is_empty { -1 } else { @top_bins[lane] }
@@ -103,32 +99,32 @@ pub simd fn Frames.lay_out(edit self, block: Block, precision: Precision) -> u64
   misfits
 }
 
-inline fn Frames.choose_widths(edit self, block: Block, precision: Precision) {
+inline fn Frames.choose_widths(edit self, described: Block, precision: Precision) {
   // Any more divisions than a frame has values give the same bins, of one value each.
   middle = i16(min(precision.middle, max_span + 1))
   edge = i16(min(max(precision.edge, precision.middle), max_span + 1))
   for lane in 0..lane_count {
-    tolerance = max(block.below[lane] + block.above[lane], 0)
+    tolerance = max(described.below[lane] + described.above[lane], 0)
     @coarsest[lane] = halvings(tolerance, middle)
     @finest[lane] = halvings(tolerance, edge)
   }
 }
 
 // Sets each frame's ends, and returns the offsets of the usual values.
-inline fn Frames.place(edit self, block: Block) -> [NearOffset; lane_count] {
+inline fn Frames.place(edit self, described: Block) -> [NearOffset; lane_count] {
   var usual: [NearOffset; lane_count] = [0; lane_count]
   for lane in 0..lane_count {
-    (kind, above, below) = (block.kinds[lane], block.above[lane], block.below[lane])
+    (kind, above, below) = (described.kinds[lane], described.above[lane], described.below[lane])
 
     // With no lower limit, the bins start from -10^18, so their edges are multiples of their
     // width. The false limit has to be one too.
-    past_edge = i16(block.designs[lane] & 0x1fff) + above
+    past_edge = i16(described.designs[lane] & 0x1fff) + above
     trim = (max_span - past_edge) & ((i16(1) << @coarsest[lane]) - 1)
     to_origin = if kind == only_high { max_span - trim - above } else { below }
 
-    @origins[lane] = block.designs[lane] - to_origin
+    @origins[lane] = described.designs[lane] - to_origin
     @spans[lane] = if kind == only_low { max_span } else { max(to_origin + above, 0) }
-    usual[lane] = (to_origin + block.usual[lane]).clamp(-1, max_span + 1)
+    usual[lane] = (to_origin + described.usual[lane]).clamp(-1, max_span + 1)
   }
 
   usual
@@ -157,11 +153,11 @@ inline fn Frames.center_on(edit self, usual: [NearOffset; lane_count]) {
 
 // A lane fits if its limits don't cross, its usual value is in its frame, and the symbols that its
 // low bits allow stay clear of a false limit's ladder.
-inline fn Frames.misfits(self, block: Block, usual: [NearOffset; lane_count]) -> u64 {
+inline fn Frames.misfits(self, described: Block, usual: [NearOffset; lane_count]) -> u64 {
   var is_misfit = [u8(0); lane_count]
   for lane in 0..lane_count {
-    kind = block.kinds[lane]
-    (usual_bin, reach) = (@pivots[lane] >> 1, i16(8) << block.low_bits[lane])
+    kind = described.kinds[lane]
+    (usual_bin, reach) = (@pivots[lane] >> 1, i16(8) << described.low_bits[lane])
     false_rungs = 4 * (@coarsest[lane] - @finest[lane] + 1)
     room = if kind == only_low {
       @split_bins[lane] - usual_bin - reach
@@ -169,7 +165,7 @@ inline fn Frames.misfits(self, block: Block, usual: [NearOffset; lane_count]) ->
       // With wider bins, the ladders would meet before the upper one reached its full width.
       min(usual_bin - reach - false_rungs, 10 - @coarsest[lane])
     } else {
-      block.below[lane] + block.above[lane]
+      described.below[lane] + described.above[lane]
     }
 
     least_room = min(room, min(usual[lane], @spans[lane] - usual[lane]))
@@ -179,23 +175,18 @@ inline fn Frames.misfits(self, block: Block, usual: [NearOffset; lane_count]) ->
   masks.bitmask_x64(lane => is_misfit[lane] != 0)
 }
 
-// Returns each value's offset. One that's too large for 16 bits gets another outside its frame.
-pub inline fn Frames.offsets_of(self, values: [Int]) -> [i16; lane_count] {
-  require values.size == lane_count
-
-  var offsets = [i16(0); lane_count]
+// Returns the symbol of each lane's value. Those of lanes that have no value mean nothing.
+pub inline fn Frames.symbols_of(self, values: [Int]) -> [Symbol; lane_count] {
+  offsets = block.differences(values, @origins)
+  var symbols: [Symbol; lane_count] = [0; lane_count]
   for lane in 0..lane_count {
-    offset = i32(values[lane].clamp(-far_away, far_away)) - @origins[lane]
-    offsets[lane] = i16(offset.clamp(-32_768, 32_767))
+    offset = offsets[lane].clamp(-1, max_span + 1)
+    steps = 2 * @bin_at(lane, offset) - @pivots[lane]
+    is_inside = (offset >= 0) & (offset <= @spans[lane])
+    symbols[lane] = if is_inside { max(steps, -1 - steps) } else { no_symbol }
   }
 
-  offsets
-}
-
-pub inline fn Frames.symbol_at(self, lane: Lane, any_offset: i16) -> Symbol {
-  offset = any_offset.clamp(-1, max_span + 1)
-  steps = 2 * @bin_at(lane, offset) - @pivots[lane]
-  if (offset >= 0) & (offset <= @spans[lane]) { max(steps, -1 - steps) } else { no_symbol }
+  symbols
 }
 
 // Adds each symbol's bin to `intervals`, and returns a bit for each lane that has no such bin.

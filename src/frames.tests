@@ -8,7 +8,7 @@ fn any_size(edit rng: Rng, most: Int) -> Int {
 
 // It always fits in a block, though its design value may be outside its limits.
 fn any_point(edit rng: Rng) -> Point {
-  design = any_size(edit rng, max_design) * if rng.chance(0.5) { 1 } else { -1 }
+  design = any_size(edit rng, block.max_design) * if rng.chance(0.5) { 1 } else { -1 }
   [low, high] = [-1, 1]
       .map(side => {
         design + any_size(edit rng, max_deviation) * if rng.chance(0.9) { side } else { -side }
@@ -24,7 +24,7 @@ fn any_point(edit rng: Rng) -> Point {
 }
 
 fn Frames.symbol_of(self, lane: Lane, value: Int) -> Symbol {
-  @symbol_at(lane, @offsets_of([value; lane_count])[lane])
+  @symbols_of(List.filled(lane + 1, value))[lane]
 }
 
 test "a frame's symbols stand for the bins around the usual one, and lead back to them" (
@@ -93,7 +93,7 @@ test "a far value isn't mistaken for one with the same low bits" {
 test "a point that's set aside has no symbols and no bins" {
   point = each(
     Point(0, Limits.between(-7001, 5)),
-    Point(max_design + 1, Limits.at_most(max_design + 5)),
+    Point(block.max_design + 1, Limits.at_most(block.max_design + 5)),
     Point(0, Limits.between(limits.min_value, limits.max_value)),
   )
   var frames = Frames(), intervals = List<Interval>()

@@ -11,7 +11,6 @@
 
 import cursor { Cursor }
 import leb128
-import masks
 import ./bins { Precision }
 import ./block { Block, lane_count, max_design, max_deviation, set_aside }
 import ./frames { Frames }
@@ -41,7 +40,6 @@ pub simd fn Layout.of(
   require blocks.size == point_count.ceil_div(lane_count)
 
   var all_frames = List.filled(blocks.size, Frames()), codes = Codes(blocks.size)
-  var aside_positions = List<Size>()
   for index, described in blocks {
     if all_frames[index].lay_out(described, precision) != 0 { return none }
     used = min(point_count - lane_count * index, lane_count)
@@ -50,14 +48,9 @@ pub simd fn Layout.of(
     }
 
     codes.add_block(described.low_bits, used)
-    block.add_positions(
-      edit aside_positions,
-      index,
-      masks.bitmask_x64(lane => described.kinds[lane] == set_aside)
-        & block.used_lanes(index, point_count),
-    )
   }
 
+  aside_positions = block.positions_set_aside(blocks, point_count)
   if aside_positions.size != aside.size { return none }
   Layout { precision, point_count, blocks, frames: all_frames, codes, aside, aside_positions }
 }

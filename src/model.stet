@@ -12,7 +12,7 @@ import ./limits { Interval, Point, Value }
 
 // Usual values and spreads come from at most this many parts. Using all of them made the
 // benchmark's batch under 1% smaller, and took four times as long.
-const sample_size = 64
+pub const sample_size = 64
 
 // How many pieces the counting of tokens is cut into, for the cores to share.
 const counting_jobs = 16
@@ -80,9 +80,8 @@ pub fn Model.groups(self) -> List<Group> { @columns.map(column => column.group) 
 
 // Each part must have a Value for each point. The weights can code every one of these parts.
 pub fn learn(points: [Point], parts: [List<Int>], precision: Precision) -> Model {
-  sampled_count = min(parts.size, sample_size)
-  sampled_parts = List.filled_by(sampled_count, i => parts[i * parts.size / sampled_count][..])
-  var sample = List.filled(sampled_count, 0), spreads = List<Int>(), columns = List<Column>()
+  sampled_parts = sample_of(parts)
+  var sample = List.filled(sampled_parts.size, 0), spreads = List<Int>(), columns = List<Column>()
   for at, point in points {
     for i, part in sampled_parts { sample[i] = part[at] }
     usual = trimmed_mean(edit sample) else point.design
@@ -95,6 +94,12 @@ pub fn learn(points: [Point], parts: [List<Int>], precision: Precision) -> Model
   var model = Model { precision, columns, weights: [] }
   model.weights = model.count_tokens(parts, spreads.size).map(counts => Weights.learn(counts))
   model
+}
+
+// Returns up to `sample_size` parts, from all through the batch.
+pub fn sample_of(parts: [List<Int>]) -> List<[Int]> {
+  count = min(parts.size, sample_size)
+  List.filled_by(count, i => parts[i * parts.size / count][..])
 }
 
 // Returns how often each token comes up in each group.
@@ -119,7 +124,7 @@ fn Model.count_tokens(self, parts: [List<Int>], group_count: Size) -> List<[Size
 }
 
 // Sorts a sample and returns the mean of its middle half, which wild readings can't pull away.
-fn trimmed_mean(edit sample: [Int]) -> Value? {
+pub fn trimmed_mean(edit sample: [Int]) -> Value? {
   if sample.is_empty() { return none }
   numbers.sort_ints(edit sample)
   middle = sample[sample.size / 4..sample.size - sample.size / 4]

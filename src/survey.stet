@@ -1,0 +1,163 @@
+// Learns a batch's layout from a sample of its parts, a block at a time. It finds the same usual
+// values as model.stet does.
+
+import parallel
+import ./bins { Precision }
+import ./block { Block, Deviation, LowBits, lane_count, set_aside }
+import ./frames { Frames, no_symbol }
+import ./layout { Layout }
+import ./limits { Point, Value }
+import ./model { Column, sample_size }
+
+// Roughly what an escape takes in a row, and a point in a header.
+const escape_bits = 24
+const header_bits = 32
+
+// An estimate of the bits that a sample's rows take, and how many of them tANS would save.
+data Cost { bits: Int = 0, wasted: Int = 0 }
+
+// Each part must have a measurement for each point. Returns none if format 1 looks a quarter
+// smaller, or if it comes across a measurement that's out of range.
+pub fn learn(points: [Point], parts: [List<Int>], precision: Precision) -> Layout? {
+  sample = model.sample_of(parts)
+  network = sorting_network(sample.size)
+  var blocks = List.filled(points.size.ceil_div(lane_count), Block {})
+  var costs = List.filled(blocks.size, Cost {})
+  parallel.each_index(blocks.size, index => {
+    edit described = blocks[index]
+    described = Block.of(points.chunk_up_to(index, lane_count))
+    learn_usual(edit described, index, sample, network)
+    costs[index] = learn_low_bits(edit described, index, sample, precision)
+  })
+
+  // Both sides are for the whole batch, times the size of the sample.
+  total = costs.sum(cost => cost.bits) * parts.size + header_bits * points.size * sample.size
+  if 4 * costs.sum(cost => cost.wasted) * parts.size > total { return none }
+
+  var aside = List<Column>()
+  for at in block.positions_set_aside(blocks, points.size) {
+    var values = sample.map(part => part[at])
+    if values.any(value => Value.of(value) is none) { return none }
+    usual = model.trimmed_mean(edit values) else points[at].design
+    aside.push(Column { point: points[at], usual, group: 0 })
+  }
+
+  Layout.of(precision, points.size, blocks, aside) else panic("the misfits were set aside")
+}
+
+type Rank = u8 where it < sample_size
+
+// Returns Batcher's merge exchange: putting each of these pairs in order sorts any `size` items.
+fn sorting_network(size: Size) -> List<(Rank, Rank)> {
+  var pairs = List<(Rank, Rank)>()
+  for level in 0..u64(sample_size - 1).bit_width() {
+    for step in reverse 0..=level {
+      (run, gap) = (1 << level, 1 << step)
+      for start in gap % run..size - gap by 2 * gap {
+        if start / (2 * run) != (start + gap) / (2 * run) { continue }
+        for first in start..min(start + gap, size - gap) {
+          pairs.push((u8(first), u8(first + gap)))
+        }
+      }
+    }
+  }
+
+  pairs
+}
+
+// Gives each lane the mean of its sample's middle half, or sets it aside if that's too far off.
+simd fn learn_usual(edit described: Block, index: Size, sample: [[Int]], network: [(Rank, Rank)]) {
+  if sample.is_empty() { return }
+
+  var designs: [block.Origin; lane_count] = [0; lane_count]
+  for lane in 0..lane_count { designs[lane] = described.designs[lane] }
+  var ranked = [[i16(0); lane_count]; sample_size]
+  for rank, part in sample {
+    ranked[rank] = block.differences(part.chunk_up_to(index, lane_count), designs)
+  }
+
+  for (first, second) in network {
+    var lesser = [i16(0); lane_count], greater = [i16(0); lane_count]
+    for lane in 0..lane_count {
+      lesser[lane] = min(ranked[first][lane], ranked[second][lane])
+    }
+
+    for lane in 0..lane_count {
+      greater[lane] = max(ranked[first][lane], ranked[second][lane])
+    }
+
+    for lane in 0..lane_count { ranked[first][lane] = lesser[lane] }
+    for lane in 0..lane_count { ranked[second][lane] = greater[lane] }
+  }
+
+  middle = ranked[sample.size / 4..sample.size - sample.size / 4]
+  var sums = [i32(0); lane_count]
+  for row in middle {
+    for lane in 0..lane_count { sums[lane] += row[lane] }
+  }
+
+  for lane in 0..lane_count {
+    design = Int(described.designs[lane])
+    usual = Deviation.of((design * middle.size + sums[lane]) / middle.size - design)
+    is_exact = middle[0][lane] > i16.min_value() and middle[middle.size - 1][lane] < i16.max_value()
+    if described.kinds[lane] != set_aside and is_exact and usual is some(deviation) {
+      described.usual[lane] = deviation
+    } else {
+      described.set_aside(lane)
+    }
+  }
+}
+
+// Chooses each lane's count of low bits, and sets aside those that don't fit a frame.
+simd fn learn_low_bits(
+  edit described: Block,
+  index: Size,
+  sample: [[Int]],
+  precision: Precision,
+) -> Cost {
+  var laid_out = Frames()
+  _ = laid_out.lay_out(described, precision)
+
+  var sums = [i32(0); lane_count], zeros = [i16(0); lane_count], outside = [i16(0); lane_count]
+  var used = 0
+  for part in sample {
+    values = part.chunk_up_to(index, lane_count)
+    used = values.size
+    symbols = laid_out.symbols_of(values)
+    for lane in 0..lane_count {
+      sums[lane] += if symbols[lane] == no_symbol { 0 } else { symbols[lane] }
+      zeros[lane] += if symbols[lane] == 0 { 1 } else { 0 }
+      outside[lane] += if symbols[lane] == no_symbol { 1 } else { 0 }
+    }
+  }
+
+  for lane in 0..used {
+    if low_bits_for(sums[lane], sample.size) is some(count) {
+      described.low_bits[lane] = count
+    } else {
+      described.set_aside(lane)
+    }
+  }
+
+  misfits = laid_out.lay_out(described, precision)
+  for lane in 0..lane_count {
+    if (misfits >> lane) & 1 == 1 { described.set_aside(lane) }
+  }
+
+  // A symbol takes at least a bit, which is mostly wasted where one symbol is most of the sample.
+  var cost = Cost {}
+  for lane in 0..used {
+    escapes = if described.kinds[lane] == set_aside { sample.size } else { outside[lane] }
+    low_bits = Int(described.low_bits[lane])
+    cost.bits += escape_bits * escapes + (1 + low_bits) * sample.size + (sums[lane] >> low_bits)
+    cost.wasted += escape_bits * escapes + max(2 * Int(zeros[lane]) - sample.size, 0)
+  }
+
+  cost
+}
+
+// With normal noise, one low bit pays once the symbols' mean plus a half is 25/12, and another each
+// time that doubles.
+fn low_bits_for(sum: Int, count: Size) -> LowBits? {
+  LowBits.of(u64(6 * (2 * sum + count) / (25 * count)).bit_width())
+}
