@@ -2,22 +2,30 @@
 //
 // A batch is laid out like this, with little-endian numbers:
 //
-//   4 bytes     "PSC", and the format's version, which is 1
+//   4 bytes     "PSC", and the format's version
 //   8 bytes     the size of the header
-//   the header  the points, what's usual for each, and the size of each row (src/header.stet)
+//   the header  the points, what's usual for each, and the size of each row
 //   4 bytes     the CRC-32C of everything above
-//   each part   a row with each point's residual (src/model.stet, src/entropy.stet), and then 4
-//               bytes that continue the CRC above over the part's position, as 8 bytes, and its row
+//   each part   a row with what's left of each measurement, and then 4 bytes that continue the CRC
+//               above over the part's position, as 8 bytes, and its row
+//
+// There are two formats, which give the same intervals. Format 2 (src/layout.stet, src/rows.stet)
+// is coded by vectors, and is many times faster. Format 1 (src/header.stet, src/entropy.stet) is
+// compact whatever it's given, so it takes the batches that format 2 would waste space on.
 
 pub module
 
 import crc
 import parallel
 import ./src/bins
-import ./src/entropy { Decoder, Encoder }
+import ./src/block { lane_count }
+import ./src/entropy { Encoder }
 import ./src/header { Header }
 import ./src/limits
-import ./src/model { Column, Predictor }
+import ./src/model
+import ./src/reader { Format, Reader }
+import ./src/rows as rice_rows
+import ./src/survey
 import ./src/verdicts
 
 pub type Value = limits.Value
@@ -31,7 +39,6 @@ pub type Precision = bins.Precision
 pub type Divisions = bins.Divisions
 
 const magic = "PSC"
-const version: u8 = 1
 const header_start = 12
 const checksum_size = 4
 
@@ -70,7 +77,7 @@ pub ReadError is Shown {
   fn text(self) -> Text {
     match self {
       :not_a_batch => "this isn't a batch of part scans"
-      :unknown_version(found) => "the batch is in format {found}, and only {version} is known"
+      :unknown_version(found) => "the batch is in format {found}, and only 1 and 2 are known"
       :truncated => "the batch is shorter than its header says"
       :trailing_bytes => "there's more data after the batch's last part"
       :damaged_header => "the batch's header is damaged"
@@ -83,6 +90,18 @@ pub ReadError is Shown {
 // Returns a batch that holds the parts. Each part lists its measurements in the order of `points`.
 pub fn encode(points: [Point], parts: [List<Int>], precision: Precision = Precision {}) -> List<u8>
     fails BadPart {
+  encode_by_rice(points, parts, precision) else encode_by_tans(points, parts, precision)
+}
+
+// Returns none for a batch that doesn't suit format 2, or has a part that can't be stored.
+fn encode_by_rice(points: [Point], parts: [List<Int>], precision: Precision) -> List<u8>? {
+  if points.size < lane_count or parts.any(part => part.size != points.size) { return none }
+  layout = try survey.learn(points, parts, precision)
+  rows = try rice_rows.encode(layout, parts)
+  assemble(:rice, layout.header_bytes(rows.map(row => row.size)), rows)
+}
+
+fn encode_by_tans(points: [Point], parts: [List<Int>], precision: Precision) -> List<u8> {
   for index, part in parts {
     if refusal(part, points.size) is some(reason) { fail BadPart { part: index, reason } }
   }
@@ -91,7 +110,7 @@ pub fn encode(points: [Point], parts: [List<Int>], precision: Precision = Precis
   predictors = learned.predictors()
   encoder = Encoder(learned.weights, learned.groups())
   rows = parallel.map(parts, part => encoder.encode(model.residuals_of(predictors, part)))
-  assemble(Header { model: learned, row_sizes: rows.map(row => row.size) }.bytes(), rows)
+  assemble(:tans, Header { model: learned, row_sizes: rows.map(row => row.size) }.bytes(), rows)
 }
 
 fn refusal(part: [Int], point_count: Size) -> BadPartReason? {
@@ -102,8 +121,10 @@ fn refusal(part: [Int], point_count: Size) -> BadPartReason? {
   :out_of_range_at(try part.find_where(measurement => Value.of(measurement) is none))
 }
 
-fn assemble(header_bytes: [u8], rows: [List<u8>]) -> List<u8> {
-  var out = concat([magic, [version], u64(header_bytes.size).le_bytes(), header_bytes])
+fn assemble(format: Format, header_bytes: [u8], rows: [List<u8>]) -> List<u8> {
+  var out = concat([magic, [format.version], u64(header_bytes.size).le_bytes()])
+  out.reserve_exact(header_bytes.size + checksum_size + rows.sum(row => row.size + checksum_size))
+  out.extend(header_bytes)
   header_checksum = crc.crc32c(0, out)
   out.put_le32(header_checksum)
   for index, row in rows {
@@ -120,13 +141,7 @@ fn row_checksum(header_checksum: u32, index: Size, row: [u8]) -> u32 {
 }
 
 // An opened batch, which borrows its bytes.
-pub type Batch {
-  columns: List<Column>,
-  predictors: List<Predictor>,
-  decoder: Decoder,
-  header_checksum: u32,
-  parts: List<StoredPart>,
-}
+pub type Batch { reader: Reader, header_checksum: u32, parts: List<StoredPart> }
 
 data StoredPart { row: [u8], checksum: u32 }
 
@@ -134,21 +149,21 @@ data StoredPart { row: [u8], checksum: u32 }
 pub fn open(bytes: [u8]) -> Batch fails ReadError {
   if not bytes.starts_with(magic) { fail :not_a_batch }
   if bytes.size < header_start + checksum_size { fail :truncated }
-  if bytes[3] != version { fail :unknown_version(bytes[3]) }
+  format =
+    Format.all.first_where(known => known.version == bytes[3]) else fail :unknown_version(bytes[3])
 
   header_size = bytes.load_le64(4)
   if header_size > bytes.size - header_start - checksum_size { fail :truncated }
   header_end = header_start + Int(header_size)
   header_checksum = bytes.load_le32(header_end)
   if crc.crc32c(0, bytes[..header_end]) != header_checksum { fail :damaged_header }
-  parsed = Header.parse(bytes[header_start..header_end]) else fail :damaged_header
+  (parsed, row_sizes) =
+    Reader.parse(format, bytes[header_start..header_end]) else fail :damaged_header
 
   Batch {
-    parts: split_parts(bytes[header_end + checksum_size..], parsed.row_sizes),
+    parts: split_parts(bytes[header_end + checksum_size..], row_sizes),
     header_checksum,
-    decoder: Decoder(parsed.model.weights, parsed.model.groups()),
-    predictors: parsed.model.predictors(),
-    columns: parsed.model.columns,
+    reader: parsed,
   }
 }
 
@@ -168,14 +183,14 @@ fn split_parts(bytes: [u8], row_sizes: [Size]) -> List<StoredPart> fails ReadErr
 
 pub fn Batch.part_count(self) -> Size { @parts.size }
 
-pub fn Batch.points(self) -> List<Point> { @columns.map(column => column.point) }
+pub fn Batch.points(self) -> List<Point> { @reader.map_columns(column => column.point) }
 
 // The limits that the batch was stored with. Change some, and give the list to `Part.check`.
-pub fn Batch.limits(self) -> List<Limits> { @columns.map(column => column.point.limits) }
+pub fn Batch.limits(self) -> List<Limits> { @reader.map_columns(column => column.point.limits) }
 
 // How far each point usually is from its design value. It's an estimate, from a sample of parts.
 pub fn Batch.usual_deviations(self) -> List<Int> {
-  @columns.map(column => column.usual - column.point.design)
+  @reader.map_columns(column => column.usual - column.point.design)
 }
 
 // A decoded part. Each point has an interval that contains what was measured.
@@ -188,8 +203,7 @@ pub fn Batch.part(self, index: Int) -> Part fails ReadError {
     fail :damaged_part(index)
   }
 
-  residuals = @decoder.decode(stored.row) else fail :damaged_part(index)
-  intervals = model.intervals_of(@predictors, residuals) else fail :damaged_part(index)
+  intervals = @reader.intervals(stored.row) else fail :damaged_part(index)
   Part { intervals }
 }
 

@@ -1,4 +1,4 @@
-import random
+import random { Rng }
 import ./src/plain
 
 fn bracket() -> List<Point> {
@@ -10,6 +10,15 @@ fn bracket() -> List<Point> {
 }
 
 const brackets: List<List<Int>> = [[12_040, 110, 2010], [12_500, 301, 1800], [11_499, 90, 1990]]
+
+// The brackets in either format. Format 2 needs more points, so there they have 63 more that pass.
+fn stored_brackets(format: Format) -> List<u8> {
+  copies = if format == :rice { 21 } else { 0 }
+  bytes =
+    encode(bracket().repeat(1 + copies), brackets.map(part => part + brackets[0].repeat(copies)))
+  expect bytes[3] == format.version
+  bytes
+}
 
 fn read_all(bytes: [u8]) -> List<List<Interval>> {
   batch = open(bytes)
@@ -95,25 +104,25 @@ test "a part that can't be stored is named" {
 }
 
 test "a part that isn't there is refused" {
-  bytes = encode(bracket(), brackets)
+  bytes = stored_brackets(each(Format.all))
   expect open(bytes).part(each(-1, 3, Int.max_value())) fails :no_such_part(_)
 }
 
 test "other formats are told apart from damage" {
   var bytes = encode(bracket(), brackets)
-  bytes[3] = 2
-  expect open(bytes) fails :unknown_version(2)
+  bytes[3] = 3
+  expect open(bytes) fails :unknown_version(3)
   expect open("part,point,value\n") fails :not_a_batch
 }
 
 test "a batch of the wrong length is refused" {
-  bytes = encode(bracket(), brackets)
+  bytes = stored_brackets(each(Format.all))
   for size in 3..bytes.size { expect open(bytes[..size]) fails :truncated }
   expect open(bytes + [0]) fails :trailing_bytes
 }
 
 test "any flipped bit is noticed" {
-  var bytes = encode(bracket(), brackets)
+  var bytes = stored_brackets(each(Format.all))
   for bit in 0..8 * bytes.size {
     bytes[bit / 8] ^= u8(1) << (bit % 8)
     expect read_all(bytes) fails _
@@ -122,7 +131,7 @@ test "any flipped bit is noticed" {
 }
 
 test "a part can be read when all the others are damaged" {
-  sound = encode(bracket(), brackets)
+  sound = stored_brackets(each(Format.all))
   kept = each(0..3)
   var bytes = copy sound, end = sound.size
   for index, stored in reverse open(sound).parts {
@@ -157,7 +166,7 @@ test "a forged batch with sound checksums can't crash the reader" (
   }
 
   forged = copy row.first_items(100)
-  bytes = assemble(header_bytes + [1, u8(forged.size)], [forged])
+  bytes = assemble(:tans, header_bytes + [1, u8(forged.size)], [forged])
   decoded = read_all(bytes) catch _ { [] }
   expect decoded.all(part => part.size == open(bytes).points().size)
 }
@@ -224,7 +233,8 @@ test "a forged row that's past the range of values is refused" {
   last_residual = learned.predictors()[0].residual_of(limits.max_value)
   encoder = Encoder(learned.weights, learned.groups())
   rows = [encoder.encode([last_residual]), encoder.encode([last_residual + 2])]
-  bytes = assemble(Header { model: learned, row_sizes: rows.map(row => row.size) }.bytes(), rows)
+  bytes =
+    assemble(:tans, Header { model: learned, row_sizes: rows.map(row => row.size) }.bytes(), rows)
   expect open(bytes).part(0).intervals[0].exact() == limits.max_value
   expect open(bytes).part(1) fails :damaged_part(1)
 }
@@ -241,4 +251,99 @@ test "failures explain themselves" {
     == "part 4 has the wrong number of measurements: expected one for each of 3 points, but got 2"
   expect "{ReadError.damaged_part(7)}" == "part 7 is damaged"
   expect "{BadPoint.crossed_limits(2, 1)}" == "the lower limit 2 is above the upper limit 1"
+}
+
+data Scans { points: List<Point>, parts: List<List<Int>> }
+
+// Most of its points are ordinary, so that format 2 takes it, and the rest try each way out of it.
+fn mixed_scans(point_count: Size, part_count: Size, edit rng: Rng) -> Scans {
+  var points = List<Point>(), parts = List.filled(part_count, List<Int>())
+  for at in 0..point_count {
+    oddity = if at % 50 == 7 { rng.below(6) } else { -1 }
+    design = rng.between(-1000, 1000) << rng.below(if oddity == 0 { 49 } else { 20 })
+    margin = if oddity == 1 { rng.below(1 << rng.below(30)) } else { rng.between(20, 400) }
+    (low, high) = (design - margin, design + margin + rng.below(10))
+    allowed = if oddity == 2 {
+      Limits.between(limits.min_value, limits.max_value)
+    } else {
+      [Limits.between(low, high), Limits.at_least(low), Limits.at_most(high)][rng.below(3)]
+    }
+
+    points.push(Point(design, allowed))
+    mean = design + if oddity == 3 { rng.between(-20, 20) * margin } else { 0 }
+    for edit part in parts {
+      part.push(match oddity {
+        4 => [low, high][rng.below(2)] + rng.between(-1, 1)
+        5 if rng.chance(0.2) => [limits.min_value, limits.max_value, low - 65_536][rng.below(3)]
+        else => mean + rng.between(-margin, margin)
+      })
+    }
+  }
+
+  Scans { points, parts }
+}
+
+test "format 2 gives all of format 1's answers" (seed: u32) {
+  var rng = random.new(seed)
+  scans = mixed_scans(rng.between(64, 200), rng.below(1 << rng.below(8)), edit rng)
+  precision = Precision { middle: rng.between(4, 4 << rng.below(8)), edge: rng.between(1, 600) }
+  fast = encode(scans.points, scans.parts, precision)
+  slow = encode_by_tans(scans.points, scans.parts, precision)
+  expect fast[3] == 2
+  expect read_all(fast) == read_all(slow)
+  expect open(fast).points() == scans.points and open(fast).limits() == open(slow).limits()
+  expect open(fast).usual_deviations() == open(slow).usual_deviations()
+}
+
+test "any points keep their verdicts among ordinary ones" (
+  columns: List<(Point, [Value; 3])>,
+  precision: Precision,
+) {
+  var rng = random.new(1)
+  var scans = mixed_scans(130, 3, edit rng)
+  for (point, measurements) in columns.first_items(5) {
+    at = rng.below(130)
+    scans.points[at] = point
+    for index in 0..3 { scans.parts[index][at] = measurements[index] }
+  }
+
+  expect_kept(scans.points, scans.parts, precision)
+}
+
+test "the first part that can't be stored is named in a large batch too" {
+  var rng = random.new(1)
+  var scans = mixed_scans(70, 9, edit rng)
+  scans.points[20] = Point(0, Limits.between(-90_000, 90_000))
+  (at, wild) = (each(0, 20, 69), each(Int.min_value(), limits.max_value + 1, Int.max_value()))
+  for edit part in scans.parts[5..each(6, 9)] { part[at] = wild }
+  if each(false, true) { scans.parts[7].clear() }
+  expect encode(scans.points, scans.parts) fails BadPart { part: 5, reason: :out_of_range_at(_) }
+
+  scans.parts[2].push(0)
+  expect encode(scans.points, scans.parts) fails BadPart { part: 2, reason: :wrong_count(_) }
+}
+
+test "a batch of steady points still takes well under a bit a measurement" {
+  bytes = encode(bracket().repeat(100), List.filled(300, brackets[0].repeat(100)))
+  expect 8 * bytes.size < 300 * 300 / 2
+}
+
+test "a forged batch in format 2 can't crash the reader" (seed: u32) {
+  var rng = random.new(seed)
+  scans = mixed_scans(70, 2, edit rng)
+  sound = encode(scans.points, scans.parts)
+  expect sound[3] == 2
+  for _ in 0..20 {
+    var pieces = open(sound).parts.map(stored => stored.row.list())
+    pieces.push(copy sound[header_start..header_start + Int(sound.load_le64(4))])
+    for _ in 0..rng.between(1, 3) {
+      edit piece = pieces[rng.below(3)]
+      at = rng.below(piece.size)
+      piece[at] = if rng.chance(0.5) { piece[at].reverse_bits() } else { u8(rng.below(256)) }
+    }
+
+    bytes = assemble(:rice, pieces[2], pieces[..2])
+    decoded = read_all(bytes) catch _ { [] }
+    expect decoded.all(part => part.size == open(bytes).points().size)
+  }
 }

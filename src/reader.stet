@@ -1,0 +1,52 @@
+// Reads the header and the rows of a batch in either format.
+
+import ./entropy { Decoder }
+import ./header { Header }
+import ./layout { Layout }
+import ./limits { Interval }
+import ./model { Column, Predictor }
+import ./rows
+
+pub table Format | version: u8 {
+  tans           | 1
+  rice           | 2
+}
+
+pub type Reader = tans(TansTables) | rice(Layout)
+
+pub type TansTables { columns: List<Column>, predictors: List<Predictor>, decoder: Decoder }
+
+// Returns a reader and the size of each row, or none unless the bytes are exactly one header.
+pub fn Reader.parse(format: Format, bytes: [u8]) -> (Reader, List<Size>)? {
+  match format {
+    :tans => {
+      parsed = try Header.parse(bytes)
+      tables = TansTables {
+        decoder: Decoder(parsed.model.weights, parsed.model.groups()),
+        predictors: parsed.model.predictors(),
+        columns: parsed.model.columns,
+      }
+
+      (:tans(tables), parsed.row_sizes)
+    }
+    :rice => {
+      (parsed, row_sizes) = try Layout.parse(bytes)
+      (:rice(parsed), row_sizes)
+    }
+  }
+}
+
+// Returns none if the bytes aren't exactly one part's row.
+pub fn Reader.intervals(self, row: [u8]) -> List<Interval>? {
+  match self {
+    :tans(tables) => model.intervals_of(tables.predictors, try tables.decoder.decode(row))
+    :rice(parsed) => rows.decode(parsed, row)
+  }
+}
+
+pub inline fn Reader.map_columns<T>(self, pick: fn(Column) -> T) -> List<T> {
+  match self {
+    :tans(tables) => tables.columns.map(column => pick(column))
+    :rice(parsed) => List.filled_by(parsed.point_count, at => pick(parsed.column(at)))
+  }
+}
