@@ -9,23 +9,35 @@ pub simd fn check_each(intervals: [Interval], allowed: [Limits]) -> List<Verdict
   tested claim result.size == intervals.size
   tested claim every at in 0..intervals.size { result[at] == intervals[at].check(allowed[at]) }
 
-  var verdicts = List<Verdict>(), start: Size = 0
-  verdicts.reserve_exact(intervals.size)
-  while start + 64 <= intervals.size {
+  var verdicts = List.filled(intervals.size, Verdict.passed)
+  for block in 0..intervals.size / 64 {
+    start = 64 * block
+    if all_pass(intervals[start..start + 64], allowed[start..start + 64]) { continue }
+
     var counts = [u8(0); 64]
     for lane in 0..64 {
       counts[lane] = strikes(intervals[start + lane], allowed[start + lane])
     }
 
-    for lane in 0..64 { verdicts.push(verdict_for(counts[lane])) }
-    start += 64
+    for lane in 0..64 { verdicts[start + lane] = verdict_for(counts[lane]) }
   }
 
-  for at in start..intervals.size {
-    verdicts.push(verdict_for(strikes(intervals[at], allowed[at])))
+  for at in intervals.size / 64 * 64..intervals.size {
+    verdicts[at] = intervals[at].check(allowed[at])
   }
 
   verdicts
+}
+
+inline fn all_pass(intervals: [Interval], allowed: [Limits]) -> Bool {
+  require intervals.size == 64, allowed.size == 64
+
+  var signs = 0
+  for at in 0..64 {
+    signs |= (intervals[at].low - allowed[at].low) | (allowed[at].high - intervals[at].high)
+  }
+
+  signs >= 0
 }
 
 // Counts one if some of the interval fails, and another if all of it does.

@@ -31,3 +31,13 @@ test "one point anywhere settles a part's verdict" {
     expect overall(verdicts) == odd_one
   }
 }
+
+test "one point that doesn't pass is found among many that do" {
+  (low, high, verdict) = each((-1, 0, Verdict.undecided), (9, 10, :undecided), (10, 10, :failed))
+  for at in 0..150 {
+    var intervals = List.filled(150, Interval { low: 0, high: 9 })
+    intervals[at] = Interval { low, high }
+    verdicts = check_each(intervals, List.filled(150, Limits.between(0, 9)))
+    expect verdicts[at] == verdict and verdicts.count(other => other == :passed) == 149
+  }
+}
