@@ -68,7 +68,7 @@ inline fn Frames.doublings_at(self, lane: Lane, distance: Offset) -> Shift {
 
 inline fn Frames.rung_at(self, lane: Lane, distance: Offset) -> i16 {
   doublings = @doublings_at(lane, distance)
-  4 * doublings + (distance >> @finest[lane] >> doublings)
+  (doublings << 2) + (distance >> @finest[lane] >> doublings)
 }
 
 // How far an offset is from the limit whose ladder it's on. Outside the frame, it's 0.
@@ -207,7 +207,7 @@ pub inline fn Frames.add_intervals(
 
     // Nothing wraps here, since a rung of a frame starts inside it. The types can't say that, and
     // a guard would keep the loop from being vectorized.
-    near = (rung - 4 * (shift - @finest[lane])) <<% shift
+    near = (rung - ((shift - @finest[lane]) << 2)) <<% shift
     reach = if is_lower { @splits[lane] } else { @spans[lane] - @splits[lane] - 1 }
     extent = min((i16(1) << shift) - 1, max(reach -% near, 0))
     lows[lane] = if is_lower { near } else { @spans[lane] -% near -% extent }

@@ -13,7 +13,10 @@ import masks
 import ./block { LowBits, add_positions, lane_count }
 import ./frames { ReadSymbol, Symbol }
 
-pub const escape = 15
+const escape = 15
+
+// As it's read from a row, where it could be past the escape.
+type Quotient = u8 where it < 32
 
 // The most bits that can be written in one step.
 const widest_write = 56
@@ -85,38 +88,55 @@ pub fn Writer.new(block_count: Size) -> Writer {
   Writer { low: List.filled(size + 8, u8(0)), quotients: List.filled(2 * size + 8, u8(0)) }
 }
 
-// How a block's symbols are coded. The low bits of each half of it fit in 32 bytes.
-pub type Code {
-  low_bits: [LowBits; lane_count],
-  // Where each lane's low bits start, in bits from its half's first byte.
-  places: [u8; lane_count],
-  first_bytes: [Size; 2],
-}
+// How a block's symbols are coded. The low bits of each half of it fit in 32 bytes, which are read
+// as a window of 16-bit words: the 16 that start at even bytes, and then the 16 at odd ones. So
+// each lane's bits are all in one word.
+pub type Code { low_bits: [LowBits; lane_count], places: [Place; lane_count] }
 
-// `low_size` is in bits. Only the last block may be short of points.
-pub type Codes { blocks: List<Code> = [], point_count: Size = 0, low_size: Size = 0 }
+// A word of the window, plus 32 times the bit in it where a lane's bits start.
+type Place = u16 where it < 256
+
+// Only the last block may be short of points.
+pub type Codes {
+  blocks: List<Code> = [],
+  windows: List<[Size; 2]> = [],  // The byte where each half of each block starts.
+  point_count: Size = 0,
+  low_size: Size = 0,  // In bits.
+}
 
 pub fn Codes.new(block_count: Size) -> Codes {
   var codes = Codes {}
   codes.blocks.reserve_exact(block_count)
+  codes.windows.reserve_exact(block_count)
   codes
 }
 
 // The lanes past `point_count` must have no low bits.
-pub fn Codes.add_block(edit self, low_bits: [LowBits; lane_count], point_count: Size) {
-  var code = Code { low_bits, places: [0; lane_count], first_bytes: [0; 2] }
+pub simd fn Codes.add_block(edit self, low_bits: [LowBits; lane_count], point_count: Size) {
+  var counts = [u8(0); lane_count], starts = [u8(0); lane_count], windows: [Size; 2] = [0; 2]
+  for lane in 0..lane_count { counts[lane] = u8(low_bits[lane]) }
   for half in 0..2 {
-    var place = @low_size % 8
-    for k in 0..32 {
-      code.places[32 * half + k] = u8(place)
-      place += low_bits[32 * half + k]
+    var start = u64(@low_size % 8)
+    for lane in 32 * half..32 * half + 32 by 8 {
+      // This multiplication gives the running totals of a word's bytes, which are all under 256.
+      eight_counts = counts.load_le64(lane)
+      ends = (eight_counts + start) *% 0x0101_0101_0101_0101
+      starts.store_le64(lane, ends - eight_counts)
+      start = ends >> 56
     }
 
-    code.first_bytes[half] = @low_size / 8
-    @low_size += place - @low_size % 8
+    windows[half] = @low_size / 8
+    @low_size += Int(start) - @low_size % 8
+  }
+
+  var code = Code { low_bits, places: [0; lane_count] }
+  for lane in 0..lane_count {
+    start = u16(starts[lane])
+    code.places[lane] = (start >> 4) + ((start & 8) << 1) + ((start & 7) << 5)
   }
 
   @blocks.push(code)
+  @windows.push(windows)
   @point_count += point_count
 }
 
@@ -220,19 +240,18 @@ pub inline fn Codes.read(
     ends = ones[lane_count * index..][..lane_count + 1]
     var quotients: [Quotient; lane_count] = [0; lane_count]
     var symbols: [ReadSymbol; lane_count] = [0; lane_count]
-    for lane in 0..lane_count {
-      quotients[lane] = (i16(ends[lane + 1]) - i16(ends[lane]) - 1) & 31
-    }
+    for lane in 0..lane_count { quotients[lane] = (ends[lane + 1] -% ends[lane] -% 1) & 31 }
 
     for half in 0..2 {
-      bytes = low[code.first_bytes[half]..][..33]
-      var pairs = [u16(0); 32]
-      for k in 0..32 { pairs[k] = u16(bytes[k]) | (u16(bytes[k + 1]) << 8) }
+      bytes = low[@windows[index][half]..][..33]
+      var window = [u16(0); 32]
+      for k in 0..16 { window[k] = bytes.load_le16(2 * k) }
+      for k in 0..16 { window[16 + k] = bytes.load_le16(2 * k + 1) }
       for k in 0..32 {
         lane = 32 * half + k
-        (place, count) = (u16(code.places[lane]), code.low_bits[lane])
-        bits = (pairs[place >> 3] >> (place & 7)) & ((u16(1) << count) - 1)
-        symbols[lane] = (quotients[lane] << count) + i16(bits)
+        (place, count) = (code.places[lane], code.low_bits[lane])
+        bits = (window[place & 31] >> (place >> 5)) & ~(u16.max_value() <<% count)
+        symbols[lane] = (i16(quotients[lane]) << count) | i16(bits & 127)
       }
     }
 
@@ -250,5 +269,3 @@ pub inline fn Codes.read(
 
   escaped
 }
-
-type Quotient = i16 where 0 <= it < 32
