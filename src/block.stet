@@ -103,6 +103,11 @@ pub inline fn differences(values: [Int], origins: [Origin; lane_count]) -> [i16;
   narrow
 }
 
+// Starts loading a block's measurements, which fill 8 cache lines.
+pub inline fn prefetch(part: [Int], block_index: Size) {
+  for line in 0..8 { part.prefetch(lane_count * block_index + 8 * line) }
+}
+
 pub simd fn positions_set_aside(blocks: [Block], point_count: Size) -> List<Size> {
   var positions = List<Size>()
   for index, described in blocks {

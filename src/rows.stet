@@ -41,6 +41,7 @@ simd fn encode_part(
   var escaped = List<Size>()
   symbols.clear()
   writer.write(layout.codes, edit symbols, edit escaped, index => {
+    block.prefetch(part, index + 4)
     layout.frames[index].symbols_of(part.chunk_up_to(index, lane_count))
   })
 

@@ -73,6 +73,7 @@ simd fn learn_usual(edit described: Block, index: Size, sample: [[Int]], network
   for lane in 0..lane_count { designs[lane] = described.designs[lane] }
   var ranked = [[i16(0); lane_count]; sample_size]
   for rank, part in sample {
+    if sample.get(rank + 3) is some(later) { block.prefetch(later, index) }
     ranked[rank] = block.differences(part.chunk_up_to(index, lane_count), designs)
   }
 
