@@ -25,7 +25,8 @@ type Offset = i16 where 0 <= it <= max_span
 type NearOffset = i16 where -1 <= it <= max_span + 1
 
 // The last of a frame's offsets or bins. A lane that's set aside has none, so there it's -1.
-type Last = i16 where -1 <= it <= max_bin
+type LastOffset = i16 where -1 <= it <= max_span
+type LastBin = i16 where -1 <= it <= max_bin
 
 type Shift = i16 where 0 <= it <= 13
 
@@ -41,11 +42,11 @@ pub const no_symbol: Symbol = 32_767
 // The fields from `splits` on are those of a Bins.
 pub type Frames {
   origins: [Origin; lane_count] = [0; lane_count],
-  spans: [Last; lane_count] = [0; lane_count],
+  spans: [LastOffset; lane_count] = [0; lane_count],
   pivots: [Pivot; lane_count] = [0; lane_count],
   splits: [Offset; lane_count] = [0; lane_count],
-  split_bins: [Last; lane_count] = [0; lane_count],
-  top_bins: [Last; lane_count] = [0; lane_count],
+  split_bins: [LastBin; lane_count] = [0; lane_count],
+  top_bins: [LastBin; lane_count] = [0; lane_count],
   finest: [Shift; lane_count] = [0; lane_count],
   coarsest: [Shift; lane_count] = [0; lane_count],
 }

@@ -47,17 +47,19 @@ pub fn learn(points: [Point], parts: [List<Int>], precision: Precision) -> Layou
 
 type Rank = u8 where it < sample_size
 
-// Returns Batcher's merge exchange: putting each of these pairs in order sorts any `size` items.
-fn sorting_network(size: Size) -> List<(Rank, Rank)> {
+// Putting each of these pairs in order sorts any `size` items.
+fn sorting_network(size: Size) -> List<(Rank, Rank)> { full_network.filter(pair => pair.1 < size) }
+
+const full_network: List<(Rank, Rank)> = odd_even_merge_sort()
+
+fn odd_even_merge_sort() -> List<(Rank, Rank)> {
   var pairs = List<(Rank, Rank)>()
   for level in 0..u64(sample_size - 1).bit_width() {
     for step in reverse 0..=level {
       (run, gap) = (1 << level, 1 << step)
-      for start in gap % run..size - gap by 2 * gap {
+      for start in gap % run..sample_size - gap by 2 * gap {
         if start / (2 * run) != (start + gap) / (2 * run) { continue }
-        for first in start..min(start + gap, size - gap) {
-          pairs.push((u8(first), u8(first + gap)))
-        }
+        for first in start..start + gap { pairs.push((u8(first), u8(first + gap))) }
       }
     }
   }
@@ -78,17 +80,13 @@ simd fn learn_usual(edit described: Block, index: Size, sample: [[Int]], network
   }
 
   for (first, second) in network {
-    var lesser = [i16(0); lane_count], greater = [i16(0); lane_count]
-    for lane in 0..lane_count {
-      lesser[lane] = min(ranked[first][lane], ranked[second][lane])
+    for half in 0..2 {
+      var firsts = [i16(0); 32], seconds = [i16(0); 32]
+      for k in 0..32 { firsts[k] = ranked[first][32 * half + k] }
+      for k in 0..32 { seconds[k] = ranked[second][32 * half + k] }
+      for k in 0..32 { ranked[first][32 * half + k] = min(firsts[k], seconds[k]) }
+      for k in 0..32 { ranked[second][32 * half + k] = max(firsts[k], seconds[k]) }
     }
-
-    for lane in 0..lane_count {
-      greater[lane] = max(ranked[first][lane], ranked[second][lane])
-    }
-
-    for lane in 0..lane_count { ranked[first][lane] = lesser[lane] }
-    for lane in 0..lane_count { ranked[second][lane] = greater[lane] }
   }
 
   middle = ranked[sample.size / 4..sample.size - sample.size / 4]
@@ -119,6 +117,7 @@ simd fn learn_low_bits(
   var laid_out = Frames()
   _ = laid_out.lay_out(described, precision)
 
+  // A sample is too small for these to wrap, and their guards would double the loop's time.
   var sums = [i32(0); lane_count], zeros = [i16(0); lane_count], outside = [i16(0); lane_count]
   var used = 0
   for part in sample {
@@ -126,9 +125,9 @@ simd fn learn_low_bits(
     used = values.size
     symbols = laid_out.symbols_of(values)
     for lane in 0..lane_count {
-      sums[lane] += if symbols[lane] == no_symbol { 0 } else { symbols[lane] }
-      zeros[lane] += if symbols[lane] == 0 { 1 } else { 0 }
-      outside[lane] += if symbols[lane] == no_symbol { 1 } else { 0 }
+      sums[lane] +%= if symbols[lane] == no_symbol { 0 } else { symbols[lane] }
+      zeros[lane] +%= if symbols[lane] == 0 { 1 } else { 0 }
+      outside[lane] +%= if symbols[lane] == no_symbol { 1 } else { 0 }
     }
   }
 
