@@ -171,6 +171,7 @@ fn split_parts(bytes: [u8], row_sizes: [Size]) -> List<StoredPart> fails ReadErr
   from bytes
 
   var parts = List<StoredPart>(), rest = bytes
+  parts.reserve_exact(row_sizes.size)
   for size in row_sizes {
     if rest.size < size + checksum_size { fail :truncated }
     parts.push(StoredPart { row: rest[..size], checksum: rest.load_le32(size) })
@@ -186,7 +187,7 @@ pub fn Batch.part_count(self) -> Size { @parts.size }
 pub fn Batch.points(self) -> List<Point> { @reader.map_columns(column => column.point) }
 
 // The limits that the batch was stored with. Change some, and give the list to `Part.check`.
-pub fn Batch.limits(self) -> List<Limits> { @reader.map_columns(column => column.point.limits) }
+pub fn Batch.limits(self) -> List<Limits> { @reader.limits() }
 
 // How far each point usually is from its design value. It's an estimate, from a sample of parts.
 pub fn Batch.usual_deviations(self) -> List<Int> {

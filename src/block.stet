@@ -68,12 +68,15 @@ pub fn Block.of(points: [Point]) -> Block {
   block
 }
 
-// The lane mustn't be set aside, or have limits that cross.
+// These three mean nothing for a lane that's set aside.
+pub inline fn Block.limits(self, lane: Lane) -> Limits {
+  low = if @kinds[lane] == only_high { min_value } else { Int(@designs[lane] - @below[lane]) }
+  high = if @kinds[lane] == only_low { max_value } else { Int(@designs[lane] + @above[lane]) }
+  limits.spanning(low, high)
+}
+
 pub fn Block.point(self, lane: Lane) -> Point {
-  design = Int(@designs[lane])
-  low = if @kinds[lane] == only_high { min_value } else { design - @below[lane] }
-  high = if @kinds[lane] == only_low { max_value } else { design + @above[lane] }
-  Point(design, Limits.between(low, high)) catch _ { panic("a block's limits don't cross") }
+  Point(@designs[lane], @limits(lane)) catch _ { panic("a Design is a Value") }
 }
 
 pub fn Block.usual_value(self, lane: Lane) -> Value { Int(@designs[lane]) + @usual[lane] }

@@ -11,10 +11,12 @@
 
 import cursor { Cursor }
 import leb128
+import masks
 import ./bins { Precision }
 import ./block { Block, lane_count, max_design, max_deviation, set_aside }
 import ./frames { Frames }
 import ./header { Malformed }
+import ./limits { Limits }
 import ./model { Column, Predictor }
 import ./planes { Numbers }
 import ./rice { Codes }
@@ -62,6 +64,19 @@ pub fn Layout.column(self, at: Size) -> Column {
   }
 
   Column { point: described.point(lane), usual: described.usual_value(lane), group: 0 }
+}
+
+// Returns each column's limits. Callers often want these each time that they open a batch.
+pub simd fn Layout.limits(self) -> List<Limits> {
+  var all = List<Limits>()
+  all.reserve_exact(lane_count * @blocks.size)
+  for described in @blocks {
+    for lane in 0..lane_count { all.push(described.limits(lane)) }
+  }
+
+  all.truncate(@point_count)
+  for i, at in @aside_positions { all[at] = @aside[i].point.limits }
+  all
 }
 
 pub fn Layout.predictor(self, at: Size) -> Predictor {
@@ -118,32 +133,36 @@ fn read_layout(edit input: Cursor) -> Layout {
 }
 
 simd fn read_block(edit input: Cursor, edit described: Block) {
-  kinds = planes.read(edit input)
-  check_range(kinds, 0, set_aside)
-  for lane in 0..lane_count { described.kinds[lane] = i16(kinds[lane]) }
+  kinds = within(planes.read_narrow(edit input), 0, set_aside)
+  for lane in 0..lane_count { described.kinds[lane] = kinds[lane] }
 
   designs = planes.read(edit input)
-  check_range(designs, -max_design, max_design)
+  if masks.bitmask_x64(lane => (designs[lane] < -max_design) | (designs[lane] > max_design)) != 0 {
+    fail Malformed {}
+  }
+
   for lane in 0..lane_count { described.designs[lane] = designs[lane] }
 
-  below = planes.read(edit input)
-  check_range(below, -max_deviation, max_deviation)
-  for lane in 0..lane_count { described.below[lane] = i16(below[lane]) }
+  below = within(planes.read_narrow(edit input), -max_deviation, max_deviation)
+  for lane in 0..lane_count { described.below[lane] = below[lane] }
 
-  var above = planes.read(edit input)
-  for lane in 0..lane_count { above[lane] +%= below[lane] }
-  check_range(above, -max_deviation, max_deviation)
-  for lane in 0..lane_count { described.above[lane] = i16(above[lane]) }
+  var sums = planes.read_narrow(edit input)
+  for lane in 0..lane_count { sums[lane] = sums[lane].saturating_add(below[lane]) }
+  above = within(sums, -max_deviation, max_deviation)
+  for lane in 0..lane_count { described.above[lane] = above[lane] }
 
-  usual = planes.read(edit input)
-  check_range(usual, -max_deviation, max_deviation)
-  for lane in 0..lane_count { described.usual[lane] = i16(usual[lane]) }
+  usual = within(planes.read_narrow(edit input), -max_deviation, max_deviation)
+  for lane in 0..lane_count { described.usual[lane] = usual[lane] }
 
-  low_bits = planes.read(edit input)
-  check_range(low_bits, 0, 7)
-  for lane in 0..lane_count { described.low_bits[lane] = i16(low_bits[lane]) }
+  low_bits = within(planes.read_narrow(edit input), 0, 7)
+  for lane in 0..lane_count { described.low_bits[lane] = low_bits[lane] }
 }
 
-inline fn check_range(numbers: Numbers, low: i32, high: i32) {
-  if not numbers.all(number => (low <= number) & (number <= high)) { fail Malformed {} }
+// Returns the numbers, if they're all from `low` to `high`.
+inline fn within(numbers: [i16; lane_count], low: i16, high: i16) -> [i16; lane_count] {
+  if masks.bitmask_x64(lane => (numbers[lane] < low) | (numbers[lane] > high)) != 0 {
+    fail Malformed {}
+  }
+
+  numbers
 }

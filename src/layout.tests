@@ -1,4 +1,4 @@
-import ./limits { Limits, Point }
+import ./limits { Point }
 
 // The third is too wide for a block.
 fn sample_columns() -> List<Column> {

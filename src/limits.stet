@@ -42,6 +42,11 @@ pub fn Limits.between(low: Int, high: Int) -> Limits fails BadPoint {
 pub fn Limits.at_least(low: Int) -> Limits fails BadPoint { Limits.between(low, max_value) }
 pub fn Limits.at_most(high: Int) -> Limits fails BadPoint { Limits.between(min_value, high) }
 
+// The limits that have these two ends, in either order.
+pub inline fn spanning(first: Value, second: Value) -> Limits {
+  Limits { low: min(first, second), high: max(first, second) }
+}
+
 // Whether an exact measurement passes.
 pub fn Limits.allows(self, measurement: Int) -> Bool { @low <= measurement <= @high }
 

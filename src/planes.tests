@@ -27,6 +27,20 @@ test "numbers of every width read back, and take just that many bits" (seed: u32
   }
 }
 
+test "narrow numbers of every width read back" (seed: u32) {
+  var rng = random.new(seed)
+  for width in 0..=15 {
+    var numbers: Numbers = [0; lane_count], out = List<u8>()
+    least = rng.between(-1 << 15, (1 << 15) - (1 << width))
+    for edit number in numbers { number = i32(least + rng.below(1 << width)) }
+    put(edit out, numbers)
+
+    var input = cursor.new(out)
+    expect read_narrow(edit input).map(number => i32(number)) == numbers
+    expect input.is_at_end()
+  }
+}
+
 test "a width that no numbers have is refused" {
   bytes = concat([[0, 0, 0, 0, 32], [u8(0); 256]])
   var input = cursor.new(bytes)

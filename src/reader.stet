@@ -3,7 +3,7 @@
 import ./entropy { Decoder }
 import ./header { Header }
 import ./layout { Layout }
-import ./limits { Interval }
+import ./limits { Interval, Limits }
 import ./model { Column, Predictor }
 import ./rows
 
@@ -48,5 +48,12 @@ pub inline fn Reader.map_columns<T>(self, pick: fn(Column) -> T) -> List<T> {
   match self {
     :tans(tables) => tables.columns.map(column => pick(column))
     :rice(parsed) => List.filled_by(parsed.point_count, at => pick(parsed.column(at)))
+  }
+}
+
+pub fn Reader.limits(self) -> List<Limits> {
+  match self {
+    :tans(tables) => tables.columns.map(column => column.point.limits)
+    :rice(parsed) => parsed.limits()
   }
 }

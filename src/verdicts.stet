@@ -57,11 +57,8 @@ inline fn verdict_for(count: u8) -> Verdict {
 pub simd fn overall(verdicts: [Verdict]) -> Verdict {
   tested claim same as limits.overall
 
-  var failed: u8 = 0, undecided: u8 = 0
-  for verdict in verdicts {
-    failed |= if verdict == :failed { 1 } else { 0 }
-    undecided |= if verdict == :undecided { 1 } else { 0 }
-  }
-
-  if failed != 0 { :failed } else if undecided != 0 { :undecided } else { :passed }
+  // A verdict's position is 0, 1 or 2, so each but a pass has a bit to itself.
+  var seen: u8 = 0
+  for verdict in verdicts { seen |= u8(Int(verdict)) }
+  if seen == 0 { :passed } else if seen == Int(Verdict.undecided) { :undecided } else { :failed }
 }
