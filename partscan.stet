@@ -42,6 +42,9 @@ const magic = "PSC"
 const header_start = 12
 const checksum_size = 4
 
+// Parts are encoded this many at a time, so that a whole batch is never in memory twice.
+const parts_per_wave = 128
+
 // A part that can't be stored. `part` and `point` are positions, from 0.
 pub data BadPart { part: Size, reason: BadPartReason }
 pub type BadPartReason = wrong_count(CountMismatch) | out_of_range_at(Size)
@@ -97,8 +100,9 @@ pub fn encode(points: [Point], parts: [List<Int>], precision: Precision = Precis
 fn encode_by_rice(points: [Point], parts: [List<Int>], precision: Precision) -> List<u8>? {
   if points.size < lane_count or parts.any(part => part.size != points.size) { return none }
   layout = try survey.learn(points, parts, precision)
-  rows = try rice_rows.encode(layout, parts)
-  assemble(:rice, layout.header_bytes(rows.map(row => row.size)), rows)
+  var draft = Draft { part_count: parts.size }
+  for wave in parts.chunks(parts_per_wave) { draft.add(try rice_rows.encode(layout, wave)) }
+  draft.finish(:rice, layout.header_bytes(draft.row_sizes))
 }
 
 fn encode_by_tans(points: [Point], parts: [List<Int>], precision: Precision) -> List<u8> {
@@ -109,8 +113,12 @@ fn encode_by_tans(points: [Point], parts: [List<Int>], precision: Precision) -> 
   learned = model.learn(points, parts, precision)
   predictors = learned.predictors()
   encoder = Encoder(learned.weights, learned.groups())
-  rows = parallel.map(parts, part => encoder.encode(model.residuals_of(predictors, part)))
-  assemble(:tans, Header { model: learned, row_sizes: rows.map(row => row.size) }.bytes(), rows)
+  var draft = Draft { part_count: parts.size }
+  for wave in parts.chunks(parts_per_wave) {
+    draft.add(parallel.map(wave, part => encoder.encode(model.residuals_of(predictors, part))))
+  }
+
+  draft.finish(:tans, Header { model: learned, row_sizes: draft.row_sizes }.bytes())
 }
 
 fn refusal(part: [Int], point_count: Size) -> BadPartReason? {
@@ -121,18 +129,38 @@ fn refusal(part: [Int], point_count: Size) -> BadPartReason? {
   :out_of_range_at(try part.find_where(measurement => Value.of(measurement) is none))
 }
 
-fn assemble(format: Format, header_bytes: [u8], rows: [List<u8>]) -> List<u8> {
-  var out = concat([magic, [format.version], u64(header_bytes.size).le_bytes()])
-  out.reserve_exact(header_bytes.size + checksum_size + rows.sum(row => row.size + checksum_size))
-  out.extend(header_bytes)
-  header_checksum = crc.crc32c(0, out)
-  out.put_le32(header_checksum)
-  for index, row in rows {
-    out.extend(row)
-    out.put_le32(row_checksum(header_checksum, index, row))
+// A batch that's being written. `bytes` has its rows so far, each with room for its checksum.
+type Draft { part_count: Size, bytes: List<u8> = [], row_sizes: List<Size> = [] }
+
+fn Draft.add(edit self, rows: [List<u8>]) {
+  // The first rows give a guess at the batch's size, in which the header counts as 20 more.
+  if @row_sizes.is_empty() and not rows.is_empty() {
+    usual_size = rows.sum(row => row.size + checksum_size) / rows.size
+    @bytes.reserve_exact((usual_size + usual_size / 100) * (@part_count + 20))
   }
 
-  out
+  for row in rows {
+    @row_sizes.push(row.size)
+    @bytes.extend(row)
+    @bytes.put_le32(0)
+  }
+}
+
+fn Draft.finish(take self, format: Format, header_bytes: [u8]) -> List<u8> {
+  var front = concat([magic, [format.version], u64(header_bytes.size).le_bytes(), header_bytes])
+  header_checksum = crc.crc32c(0, front)
+  front.put_le32(header_checksum)
+
+  var start = 0
+  for index, size in @row_sizes {
+    end = start + size
+    @bytes.store_le32(end, row_checksum(header_checksum, index, @bytes[start..end]))
+    start = end + checksum_size
+  }
+
+  @bytes.reserve_exact(front.size)
+  @bytes.replace_range(0, 0, front)
+  @bytes
 }
 
 // This covers the header and the position too, so a sound row in the wrong place is refused.

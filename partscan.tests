@@ -20,6 +20,12 @@ fn stored_brackets(format: Format) -> List<u8> {
   bytes
 }
 
+fn assemble(format: Format, header_bytes: [u8], rows: [List<u8>]) -> List<u8> {
+  var draft = Draft { part_count: rows.size }
+  draft.add(rows)
+  draft.finish(format, header_bytes)
+}
+
 fn read_all(bytes: [u8]) -> List<List<Interval>> {
   batch = open(bytes)
   List.filled_by(batch.part_count(), index => batch.part(index).intervals)
@@ -308,6 +314,12 @@ test "any points keep their verdicts among ordinary ones" (
   }
 
   expect_kept(scans.points, scans.parts, precision)
+}
+
+test "parts stay in order from one wave to the next, in either format" {
+  var rng = random.new(1)
+  scans = mixed_scans(each(3, 64), 2 * parts_per_wave + 1, edit rng)
+  expect_kept(scans.points, scans.parts, Precision {})
 }
 
 test "the first part that can't be stored is named in a large batch too" {
