@@ -233,6 +233,27 @@ test "a batch in format 1 still reads the same" {
   expect ends[2] == [(11_499, 11_499), (64, 95), (1976, 1991)]
 }
 
+// Nor is this one. It has two blocks, each kind of point, and some failing measurements.
+const format_2: [u8] = embed "golden/panel.psc"
+
+test "a batch in format 2 still reads the same" {
+  points = List.filled_by(70, at => {
+    (design, margin) = (997 * at - 30_000, if at == 40 { 50_000 } else { 100 + 13 * at })
+    (low, high) = (design - margin, design + margin + at)
+    Point(design, [Limits.between(low, high), Limits.at_least(low), Limits.at_most(high)][at % 3])
+  })
+
+  parts = List.filled_by(5, part => {
+    List.filled_by(
+      70,
+      at => points[at].design + (at * at + 101 * part) % (300 - 4 * at) - 140 + 2 * at,
+    )
+  })
+
+  expect format_2[3] == 2 and open(format_2).points() == points
+  expect read_all(format_2) == read_all(encode_by_tans(points, parts, Precision {}))
+}
+
 test "a forged row that's past the range of values is refused" {
   learned =
     model.learn(bracket()[..1], [[12_000], [12_000], [12_000], [limits.max_value]], Precision {})
