@@ -111,7 +111,7 @@ inline fn put_field(edit out: List<u8>, number_at: fn(block.Lane) -> i32) {
 
 // Returns a layout and the size of each row, or none unless the bytes are exactly one header.
 pub fn Layout.parse(bytes: [u8]) -> (Layout, List<Size>)? {
-  tested claim never panics
+  claim never panics
 
   var input = cursor.new(bytes)
   parsed = (read_layout(edit input), header.read_row_sizes(edit input)) catch _ { return none }

@@ -113,26 +113,25 @@ pub fn Codes.new(block_count: Size) -> Codes {
 
 // The lanes past `point_count` must have no low bits.
 pub simd fn Codes.add_block(edit self, low_bits: [LowBits; lane_count], point_count: Size) {
-  var counts = [u8(0); lane_count], starts = [u8(0); lane_count], windows: [Size; 2] = [0; 2]
+  var counts = [u8(0); lane_count], ends = [u8(0); lane_count], windows: [Size; 2] = [0; 2]
   for lane in 0..lane_count { counts[lane] = u8(low_bits[lane]) }
   for half in 0..2 {
-    var start = u64(@low_size % 8)
-    for lane in 32 * half..32 * half + 32 by 8 {
+    var end = u64(@low_size % 8)
+    for word in 4 * half..4 * half + 4 {
       // This multiplication gives the running totals of a word's bytes, which are all under 256.
-      eight_counts = counts.load_le64(lane)
-      ends = (eight_counts + start) *% 0x0101_0101_0101_0101
-      starts.store_le64(lane, ends - eight_counts)
-      start = ends >> 56
+      totals = (counts.load_le64(8 * word) + end) *% 0x0101_0101_0101_0101
+      ends.store_le64(8 * word, totals)
+      end = totals >> 56
     }
 
     windows[half] = @low_size / 8
-    @low_size += Int(start) - @low_size % 8
+    @low_size += Int(end) - @low_size % 8
   }
 
   var code = Code { low_bits, places: [0; lane_count] }
   for lane in 0..lane_count {
-    start = u16(starts[lane])
-    code.places[lane] = (start >> 4) + ((start & 8) << 1) + ((start & 7) << 5)
+    start = i16(ends[lane]) - low_bits[lane]
+    code.places[lane] = u16(((start & 0xf0) >> 4) + ((start & 8) << 1) + ((start & 7) << 5))
   }
 
   @blocks.push(code)

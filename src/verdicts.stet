@@ -6,24 +6,27 @@ import ./limits { Interval, Limits, Verdict }
 pub simd fn check_each(intervals: [Interval], allowed: [Limits]) -> List<Verdict> {
   require allowed.size == intervals.size
 
-  tested claim result.size == intervals.size
-  tested claim every at in 0..intervals.size { result[at] == intervals[at].check(allowed[at]) }
+  claim result.size == intervals.size
+  claim every at in 0..intervals.size { result[at] == intervals[at].check(allowed[at]) }
 
-  var verdicts = List.filled(intervals.size, Verdict.passed)
-  for block in 0..intervals.size / 64 {
-    start = 64 * block
-    if all_pass(intervals[start..start + 64], allowed[start..start + 64]) { continue }
+  var verdicts = List.filled(intervals.size, Verdict.passed), start: Size = 0
+  while start + 64 <= intervals.size {
+    invariant verdicts.size == intervals.size and start <= intervals.size
+    invariant every at in 0..start { verdicts[at] == intervals[at].check(allowed[at]) }
+    invariant every at in start..verdicts.size { verdicts[at] == :passed }
 
-    var counts = [u8(0); 64]
-    for lane in 0..64 {
-      counts[lane] = strikes(intervals[start + lane], allowed[start + lane])
+    end = start + 64
+    if not all_pass(intervals[start..end], allowed[start..end]) {
+      check_block(intervals[start..end], allowed[start..end], edit verdicts[start..end])
     }
 
-    for lane in 0..64 { verdicts[start + lane] = verdict_for(counts[lane]) }
+    start = end
   }
 
-  for at in intervals.size / 64 * 64..intervals.size {
-    verdicts[at] = intervals[at].check(allowed[at])
+  for next in start..intervals.size {
+    invariant every at in 0..next { verdicts[at] == intervals[at].check(allowed[at]) }
+
+    verdicts[next] = intervals[next].check(allowed[next])
   }
 
   verdicts
@@ -32,16 +35,45 @@ pub simd fn check_each(intervals: [Interval], allowed: [Limits]) -> List<Verdict
 inline fn all_pass(intervals: [Interval], allowed: [Limits]) -> Bool {
   require intervals.size == 64, allowed.size == 64
 
+  claim if result {
+    every at in 0..64 { intervals[at].check(allowed[at]) == :passed }
+  }
+
   var signs = 0
-  for at in 0..64 {
-    signs |= (intervals[at].low - allowed[at].low) | (allowed[at].high - intervals[at].high)
+  for lane in 0..64 {
+    invariant if signs >= 0 {
+      every at in 0..lane { intervals[at].check(allowed[at]) == :passed }
+    }
+
+    signs |= (intervals[lane].low - allowed[lane].low) | (allowed[lane].high - intervals[lane].high)
   }
 
   signs >= 0
 }
 
+inline fn check_block(intervals: [Interval], allowed: [Limits], edit verdicts: [Verdict]) {
+  require intervals.size == 64, allowed.size == 64, verdicts.size == 64
+
+  claim every at in 0..64 { verdicts[at] == intervals[at].check(allowed[at]) }
+
+  var counts = [u8(0); 64]
+  for lane in 0..64 {
+    invariant every at in 0..lane { verdict_for(counts[at]) == intervals[at].check(allowed[at]) }
+
+    counts[lane] = strikes(intervals[lane], allowed[lane])
+  }
+
+  for lane in 0..64 {
+    invariant every at in 0..lane { verdicts[at] == verdict_for(counts[at]) }
+
+    verdicts[lane] = verdict_for(counts[lane])
+  }
+}
+
 // Counts one if some of the interval fails, and another if all of it does.
 inline fn strikes(interval: Interval, allowed: Limits) -> u8 {
+  claim verdict_for(result) == interval.check(allowed)
+
   either_is_negative(interval.low - allowed.low, allowed.high - interval.high)
     + either_is_negative(interval.high - allowed.low, allowed.high - interval.low)
 }
@@ -55,7 +87,7 @@ inline fn verdict_for(count: u8) -> Verdict {
 
 // A part's verdict, from those of its points.
 pub simd fn overall(verdicts: [Verdict]) -> Verdict {
-  tested claim same as limits.overall
+  claim same as limits.overall
 
   // A verdict's position is 0, 1 or 2, so each but a pass has a bit to itself.
   var seen: u8 = 0
