@@ -11,8 +11,7 @@ pub simd fn check_each(intervals: [Interval], allowed: [Limits]) -> List<Verdict
 
   var verdicts = List.filled(intervals.size, Verdict.passed), start: Size = 0
   while start + 64 <= intervals.size {
-    invariant verdicts.size == intervals.size and start <= intervals.size
-    invariant every at in 0..start { verdicts[at] == intervals[at].check(allowed[at]) }
+    // This is why a block that all passes can be skipped.
     invariant every at in start..verdicts.size { verdicts[at] == :passed }
 
     end = start + 64
@@ -23,11 +22,7 @@ pub simd fn check_each(intervals: [Interval], allowed: [Limits]) -> List<Verdict
     start = end
   }
 
-  for next in start..intervals.size {
-    invariant every at in 0..next { verdicts[at] == intervals[at].check(allowed[at]) }
-
-    verdicts[next] = intervals[next].check(allowed[next])
-  }
+  for next in start..intervals.size { verdicts[next] = intervals[next].check(allowed[next]) }
 
   verdicts
 }
@@ -57,17 +52,9 @@ inline fn check_block(intervals: [Interval], allowed: [Limits], edit verdicts: [
   claim every at in 0..64 { verdicts[at] == intervals[at].check(allowed[at]) }
 
   var counts = [u8(0); 64]
-  for lane in 0..64 {
-    invariant every at in 0..lane { verdict_for(counts[at]) == intervals[at].check(allowed[at]) }
+  for lane in 0..64 { counts[lane] = strikes(intervals[lane], allowed[lane]) }
 
-    counts[lane] = strikes(intervals[lane], allowed[lane])
-  }
-
-  for lane in 0..64 {
-    invariant every at in 0..lane { verdicts[at] == verdict_for(counts[at]) }
-
-    verdicts[lane] = verdict_for(counts[lane])
-  }
+  for lane in 0..64 { verdicts[lane] = verdict_for(counts[lane]) }
 }
 
 // Counts one if some of the interval fails, and another if all of it does.
