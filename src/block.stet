@@ -1,7 +1,6 @@
 // What a batch knows of 64 neighboring points, in numbers that are narrow enough for vectors. Each
 // point has a lane, which is its position in the block.
 
-import hint
 import masks
 import ./limits { Limits, Point, Value, max_value, min_value }
 
@@ -92,7 +91,6 @@ pub inline fn differences(values: [Int], origins: [Origin; lane_count]) -> [i16;
   if values.size == lane_count {
     for lane in 0..lane_count { near[lane] = i32(values[lane].clamp(-far_away, far_away)) }
   } else {
-    hint.cold_path()
     var padded = [0; lane_count]
     padded[..values.size].copy_from(values)
     for lane in 0..lane_count { near[lane] = i32(padded[lane].clamp(-far_away, far_away)) }

@@ -8,7 +8,6 @@
 //
 // The largest quotient is an escape, which says that the symbol is stored some other way.
 
-import hint
 import masks
 import ./block { LowBits, add_positions, lane_count }
 import ./frames { ReadSymbol, Symbol }
@@ -74,7 +73,6 @@ inline fn BitCursor.put_block(
     if run_lengths[k] <= widest_write {
       @put(edit buffer, runs[k], Int(run_lengths[k]))
     } else {
-      hint.cold_path()
       for pair in 8 * k..8 * k + 8 { @put(edit buffer, twos[pair], two_lengths[pair]) }
     }
   }
@@ -257,7 +255,6 @@ pub inline fn Codes.read(
     escapes = masks.bitmask_x64(lane => quotients[lane] >= escape)
     unusable = use_symbols(index, symbols)
     if escapes | unusable != 0 {
-      hint.cold_path()
       if unusable & ~escapes != 0 or masks.bitmask_x64(lane => quotients[lane] > escape) != 0 {
         return none
       }
