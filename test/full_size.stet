@@ -1,13 +1,24 @@
-// Stores a thousand parts of 5,000 points each, and checks the size and every measurement.
+// Stores a thousand parts of 5,000 points each, and checks the size and every measurement. It
+// then checks some of the archive's batches, which are larger and have one-sided limits.
 
 import partscan { Batch }
 import /demo/supplier { Scans }
+import /demo/suppliers { Suppliers }
 
 fn main() -> u8 {
   scans = supplier.scans(point_count: 5000, part_count: 1000)
   bytes = partscan.encode(scans.points, scans.parts)
   bits = F64(8 * bytes.size) / F64(scans.points.size * scans.parts.size)
-  wrong = count_wrong(partscan.open(bytes), scans)
+  var wrong = count_wrong(partscan.open(bytes), scans), source = Suppliers(2027)
+  for _ in 0..20 {
+    delivery = source.deliver()
+    stored = partscan.encode(delivery.points, delivery.parts)
+    wrong += count_wrong(partscan.open(stored), Scans {
+      points: delivery.points,
+      parts: delivery.parts,
+    })
+  }
+
   Console.print("{bits.to_fixed(3)} bits a measurement, and {wrong} came back wrong")
   if wrong == 0 and bits < 3.0 { 0 } else { 1 }
 }
