@@ -5,6 +5,7 @@
 - **Is the "batch average" the plain mean?** The spec also calls it the "usual deviation". Here it's a trimmed mean, so that one wild reading doesn't make every other part cost more. It only affects a batch's size, and never an interval or a verdict.
 - **Can a scan miss a point?** Here it can't: a part without exactly one measurement for each point is refused.
 - **Should a batch hold serial numbers or point names?** Here it doesn't. Parts and points are known by their positions.
+- **How much space may speed cost?** The spec only says "compact". Here the fast format is used unless a sample suggests that the slow one would be a quarter smaller, so a batch can be about a third larger than it might have been. An ordinary one is within a few percent either way.
 
 ## Rules that must always hold
 1. A point that passed still passes after it's stored, and one that failed still fails.
@@ -21,4 +22,4 @@
 - If a precision's `edge` is coarser than its `middle`, then `middle` applies everywhere.
 - A batch may have no parts or no points. It can't be added to once it's written.
 - A batch with a damaged header, or of the wrong length, is refused as a whole.
-- A batch in format 1 must always read the same. Bins aren't stored, but worked out from the header, so a change to their layout needs a new version.
+- A batch in format 1 or 2 must always read the same. Bins aren't stored, but worked out from the header, so a change to their layout needs a new version.

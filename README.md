@@ -35,7 +35,7 @@ Values are whole numbers within ±10^18, in any unit. Use the smallest step that
 | `batch.part(index)` | Checks and decodes one part. Each of its `intervals` has `low` and `high`, and `exact()` gives a failing measurement. |
 | `part.check(limits)` | Returns a Report, whose `verdicts` are `:passed`, `:failed` or `:undecided`. It also has `overall()` and `points_with(verdict)`. |
 
-demo/main.stet is a longer example, which `stet build demo/main.stet -o tmp/demo` builds. The format is described at the top of partscan.stet.
+demo/main.stet is a longer example, which `stet build demo/main.stet -o tmp/demo` builds. The formats are described at the top of partscan.stet.
 
 ## Rounding
 Bins are laid out inward from each limit, so both limits are on an edge. By default, no bin is wider than 1/16 of the point's tolerance, and those at the limits are no wider than 1/256 of it. For ±500, that's 32 values in the middle and 2 at the limits. With only one limit, the tolerance is twice the room between it and the design value.
@@ -43,18 +43,22 @@ Bins are laid out inward from each limit, so both limits are on an edge. By defa
 Finer bins leave fewer points undecided after a revision. Ask for them with `Precision { middle: 64, edge: 1024 }`. Each doubling of `middle` costs about a bit a measurement.
 
 ## Size and speed
-These are from demo/bench.stet, on made-up door panels with normal noise. Encoding used four cores, and reading one. Real scans haven't been tried.
+These are from demo/bench.stet, on made-up door panels with normal noise. Encoding used four cores, and reading one, with AVX-512. With only AVX2, allow about 1.7 times as long. Real scans haven't been tried.
 
 | Points | Parts | Bits a measurement | Encode | Open | Read and check a part |
 |-:|-:|-:|-:|-:|-:|
-| 5,000 | 30 | 4.1 | 3 ms | 0.2 ms | 0.04 ms |
-| 5,000 | 1,000 | 3.0 | 20 ms | 0.2 ms | 0.04 ms |
-| 50,000 | 10,000 | 2.9 | 1.6 s | 2 ms | 0.4 ms |
+| 5,000 | 30 | 4.1 | 1 ms | 0.03 ms | 0.008 ms |
+| 5,000 | 1,000 | 3.0 | 5 ms | 0.05 ms | 0.008 ms |
+| 50,000 | 10,000 | 2.9 | 0.5 s | 0.7 ms | 0.11 ms |
+
+demo/archive.stet encodes, reads and checks 500 batches, with 900 million measurements in all, in about 2 seconds.
 
 `encode` needs all of a batch's measurements in memory, at 8 bytes each, and little more.
 
+Those times are for format 2. `encode` chooses the format, `open` reads both, and they give the same answers. Format 1 is ten or more times slower, and is chosen for a batch with under 64 points, or where it looks at least a quarter smaller. That happens if most points hardly vary, or if more than a few measurements in a hundred fail or are at wide points. A point is wide if it has no limits, a limit more than 7,000 units from its design value, or a design value beyond ±10^9. So micrometers are fast, and nanometers usually aren't.
+
 ## What's proved
-For every point, precision and measurement:
+Of the plain rounding in src/bins.stet, for every point, precision and measurement:
 - The measurement's bin contains it, and gets the same pass or fail. A failing measurement's bin holds nothing else.
 - The bin is no wider than `middle` allows. If it's wider than `edge` allows, it's at most a quarter of the measurement's distance from the nearer limit. A single value is always allowed. Working out the tolerance that those divide is only tested.
 - Whatever usual deviation is learned, what's left of the measurement leads back to that same bin.
@@ -63,9 +67,10 @@ For every decoded part and revised limits:
 - A pass or a fail is right for every value in the point's interval, and the point is undecided exactly when a limit has some of the interval on each side.
 - A part passes exactly when all of its points do, and fails exactly when one does.
 
-No input can crash the header's parser, or the step that turns decoded numbers into intervals.
+No input can crash either format's header parser, or format 1's step that turns decoded numbers into intervals.
 
 ## What's only tested
-- That the header and the coded numbers come back from the bytes unchanged, and for the right part and point. The rules above need that to hold from `encode` to `part`. It's tested on generated batches, against plain versions of the rounding and the coder, and on five million measurements.
+- That format 2 rounds as the plain version does. It uses that version for failing measurements and wide points, but vector code picks those out, and rounds the rest. The two are compared on generated points, precisions and batches.
+- That the header and the coded numbers come back from the bytes unchanged, and for the right part and point. The rules above need that to hold from `encode` to `part`. It's tested on generated batches, against plain versions of the rounding and the coders, and on tens of millions of measurements.
 - That damage is refused, and spoils no other part. The header and each part have a checksum, which is checked on every read. It catches accidents, and doesn't stop someone from forging a batch.
 - That the rest of the reader doesn't crash on forged bytes. Its unproved indexes and arithmetic are checked at run time.
