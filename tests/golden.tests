@@ -1,0 +1,49 @@
+// Batches are kept for years, so no file in golden/ is ever written again. Beside each batch is the
+// listing that it gave when it was recorded. Their precisions, as middle and edge, are:
+//
+//   format 1   brackets (the default), nanometers (50, 900) and even (12, 5)
+//   format 2   panel (the default), fine (700, 5000), coarse (11, 600) and level (40, 7)
+
+import partscan { Batch }
+
+const golden = embed "../golden/"
+
+fn file(name: Str) -> List<u8> {
+  found = golden.first_where(entry => entry.0 == name) else panic("golden/{name} is missing")
+  copy found.1
+}
+
+// Each point has a line, with its design value, its limits, its usual deviation, and then its
+// interval in each part, less the design value.
+fn listing(batch: Batch) -> List<Text> {
+  (limits, usual) = (batch.limits(), batch.usual_deviations())
+  parts = List.filled_by(batch.part_count(), index => batch.part(index))
+  var lines = List<Text>()
+  for at, point in batch.points() {
+    expect point.limits == limits[at]
+    var line = "{point.design} in {point.limits.low}..{point.limits.high}, usually {usual[at]}:"
+    for part in parts {
+      (low, high) = (part.intervals[at].low - point.design, part.intervals[at].high - point.design)
+      line.add(if low == high { " {low}" } else { " {low}..{high}" })
+    }
+
+    lines.push(line)
+  }
+
+  lines
+}
+
+test "a stored batch still reads as it did when it was recorded" {
+  (name, version) = each(
+    ("brackets", 1),
+    ("nanometers", 1),
+    ("even", 1),
+    ("panel", 2),
+    ("fine", 2),
+    ("coarse", 2),
+    ("level", 2),
+  )
+  (bytes, recorded) = (file("{name}.psc"), file("{name}.txt").utf8_lossy())
+  expect bytes[3] == version
+  expect listing(partscan.open(bytes)) == recorded.lines().map(line => copy line)
+}
