@@ -256,10 +256,17 @@ pub fn Part.check(self, revised: [Limits]) -> Report fails CountMismatch {
 }
 
 // The part has failed if any point has. Otherwise it's undecided if any point is.
-pub fn Report.overall(self) -> Verdict { verdicts.overall(@verdicts) }
+pub fn Report.overall(self) -> Verdict {
+  claim (result == :passed) == @verdicts.all(verdict => verdict == :passed)
+  claim (result == :failed) == @verdicts.has(:failed)
+
+  verdicts.overall(@verdicts)
+}
 
 // Returns the positions of the points that got this verdict.
 pub fn Report.points_with(self, verdict: Verdict) -> List<Size> {
+  claim result == range_list(0, @verdicts.size).filter(at => @verdicts[at] == verdict)
+
   var points = List<Size>()
   for at, given in @verdicts {
     if given == verdict { points.push(at) }

@@ -39,8 +39,19 @@ pub fn Limits.between(low: Int, high: Int) -> Limits fails BadPoint {
   Limits { low: lowest, high: highest }
 }
 
-pub fn Limits.at_least(low: Int) -> Limits fails BadPoint { Limits.between(low, max_value) }
-pub fn Limits.at_most(high: Int) -> Limits fails BadPoint { Limits.between(min_value, high) }
+pub fn Limits.at_least(low: Int) -> Limits fails BadPoint {
+  claim succeeds == (min_value <= low <= max_value)
+  claim if succeeds { result.low == low and result.high == max_value }
+
+  Limits.between(low, max_value)
+}
+
+pub fn Limits.at_most(high: Int) -> Limits fails BadPoint {
+  claim succeeds == (min_value <= high <= max_value)
+  claim if succeeds { result.low == min_value and result.high == high }
+
+  Limits.between(min_value, high)
+}
 
 // The limits that have these two ends, in either order.
 pub inline fn spanning(first: Value, second: Value) -> Limits {
@@ -48,19 +59,40 @@ pub inline fn spanning(first: Value, second: Value) -> Limits {
 }
 
 // Whether an exact measurement passes.
-pub fn Limits.allows(self, measurement: Int) -> Bool { @low <= measurement <= @high }
+pub fn Limits.allows(self, measurement: Int) -> Bool {
+  claim result == not (measurement < @low or measurement > @high)
+
+  @low <= measurement <= @high
+}
 
 // A place that's measured on every part. Its design value may be outside its limits, as the
 // nominal size of a press fit is.
 pub type Point { pub readonly design: Value, pub readonly limits: Limits }
 
 pub fn Point.new(design: Int, limits: Limits) -> Point fails BadPoint {
+  claim succeeds == (min_value <= design <= max_value)
+  claim if succeeds { result.design == design and result.limits == limits }
+
   Point { design: to_value(design), limits }
 }
 
 // The distance between the limits. With only one limit, it's as if the design value were midway
 // to a second. It's 0 if that gives no scale to round by.
 pub fn Point.tolerance(self) -> Distance {
+  spec has_low = @limits.low != min_value
+  spec has_high = @limits.high != max_value
+  spec span = @limits.high - @limits.low
+  spec room = if has_low { @design - @limits.low } else { @limits.high - @design }
+  claim if has_low and has_high { result == span }
+  claim if has_low != has_high {
+    result == if room <= 0 { 0 } else { min(2 * room, span) }
+  }
+
+  claim if not has_low and not has_high { result == 0 }
+
+  // It never allows more than the limits do.
+  claim result <= span
+
   (low, high) = (@limits.low, @limits.high)
   match (low > min_value, high < max_value) {
     (true, true) => high - low
@@ -73,10 +105,17 @@ pub fn Point.tolerance(self) -> Distance {
 // The values that a stored measurement may have had, including both ends.
 pub data Interval { low: Value, high: Value } where low <= high
 
-pub fn Interval.contains(self, measurement: Int) -> Bool { @low <= measurement <= @high }
+pub fn Interval.contains(self, measurement: Int) -> Bool {
+  claim result == not (measurement < @low or measurement > @high)
+
+  @low <= measurement <= @high
+}
 
 // The measurement itself, if it was stored exactly, as every failing one is.
 pub fn Interval.exact(self) -> Int? {
+  claim (result is none) == (@low < @high)
+  claim if result is some(only) { only == @low }
+
   if @low == @high { @low } else { none }
 }
 
