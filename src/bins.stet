@@ -27,20 +27,20 @@ type Shift = Int where 0 <= it <= 60
 // The bins that lead inward from a limit, each of which is a rung. Eight have the finest width,
 // and then the width doubles after every four, until it's the coarsest. So past the first eight,
 // no bin is wider than a quarter of its distance from the limit.
-type Ladder { finest: Shift, coarsest: Shift } where finest <= coarsest
+pub data Ladder { finest: Shift, coarsest: Shift } where finest <= coarsest
 
-inline fn Ladder.shift_at(self, distance: Distance) -> Shift {
+pub inline fn Ladder.shift_at(self, distance: Distance) -> Shift {
   (u64(distance).bit_width() - 3).clamp(@finest, @coarsest)
 }
 
-inline fn Ladder.rung_at(self, distance: Distance) -> Distance {
+pub inline fn Ladder.rung_at(self, distance: Distance) -> Distance {
   claim result <= distance
 
   shift = @shift_at(distance)
   4 * (shift - @finest) + (distance >> shift)
 }
 
-inline fn Ladder.shift_of(self, rung: Distance) -> Shift {
+pub inline fn Ladder.shift_of(self, rung: Distance) -> Shift {
   (@finest + (rung >> 2) - 1).clamp(@finest, @coarsest)
 }
 
@@ -58,6 +58,11 @@ fn widest_within(room: Distance) -> Shift {
   max(u64(room).bit_width() - 1, 0)
 }
 
+pub fn Ladder.new(tolerance: Distance, precision: Precision) -> Ladder {
+  coarsest = widest_within(tolerance / precision.middle)
+  Ladder { finest: min(widest_within(tolerance / precision.edge), coarsest), coarsest }
+}
+
 pub type Bins {
   limits: Limits,
   ladder: Ladder,
@@ -69,18 +74,16 @@ pub type Bins {
 
 pub fn Bins.new(point: Point, precision: Precision) -> Bins {
   claim never panics
-  claim result.limits == point.limits
+  claim result.limits == point.limits and result.ladder == Ladder(point.tolerance(), precision)
   claim 1 << result.ladder.coarsest <= max(point.tolerance() / precision.middle, 1)
   claim 1 << result.ladder.finest <= max(point.tolerance() / precision.edge, 1)
 
   (low, high) = (point.limits.low, point.limits.high)
-  coarsest = widest_within(point.tolerance() / precision.middle)
-  finest = min(widest_within(point.tolerance() / precision.edge), coarsest)
-  ladder = Ladder { finest, coarsest }
+  ladder = Ladder(point.tolerance(), precision)
 
   // A sliver is left where the ladders meet. That would waste bits in the middle, where most
   // measurements are, so they meet as soon as the upper one has reached its full width.
-  split = max(low + (high - low) / 2, high - (4 << coarsest))
+  split = max(low + (high - low) / 2, high - (4 << ladder.coarsest))
   split_bin = ladder.rung_at(split - low)
   upper_rungs = if split < high { ladder.rung_at(high - split - 1) + 1 } else { 0 }
   Bins { limits: point.limits, ladder, split, split_bin, top_bin: split_bin + upper_rungs }

@@ -2,27 +2,104 @@
 
 part of bins
 
+// What a measurement should read back as, in either format.
+pub spec fn rounded(point: Point, precision: Precision, measured: Value) -> Interval? {
+  opaque
+
+  bins = Bins(point, precision)
+  bins.interval(bins.number_of(measured))
+}
+
 // This holds for every point, precision and measurement.
 pub proof fn rounding_keeps_verdicts(point: Point, precision: Precision, measured: Value) {
-  spec bins = Bins(point, precision)
-  spec rounded = bins.interval(bins.number_of(measured))
+  spec stored = rounded(point, precision, measured)
   spec passes = point.limits.low <= measured <= point.limits.high
   spec verdict = if passes { Verdict.passed } else { Verdict.failed }
   spec widest = max(point.tolerance() / precision.middle, 1)
   spec narrowest = max(point.tolerance() / precision.edge, 1)
 
   // The interval contains the measurement, and gets its verdict.
-  claim rounded is some(bin) and bin.low <= measured <= bin.high
-  claim rounded is some(bin) and bin.check(point.limits) == verdict
+  claim stored is some(bin) and bin.low <= measured <= bin.high
+  claim stored is some(bin) and bin.check(point.limits) == verdict
 
   // A failing measurement is exact.
-  claim if not passes { rounded is some(bin) and bin.exact() == measured }
+  claim if not passes { stored is some(bin) and bin.exact() == measured }
 
   // It's as fine as was asked for, and narrows toward the nearer limit.
-  claim rounded is some(bin) and width(bin) <= widest
-  claim rounded is some(bin) and width(bin) <= max(narrowest, margin(point.limits, measured) / 4)
+  claim stored is some(bin) and width(bin) <= widest
+  claim stored is some(bin) and width(bin) <= max(narrowest, margin(point.limits, measured) / 4)
 
-  bin_holds_value(bins, measured)
+  unfold rounded(point, precision, measured)
+  bin_holds_value(Bins(point, precision), measured)
+}
+
+// The first and last values of a passing value's bin, worked out with no bin numbers.
+pub spec fn Ladder.bin_around(self, low: Int, high: Int, value: Int) -> (Int, Int) {
+  require low <= value <= high, high - low <= 2 * max_value
+
+  split = max(low + (high - low) / 2, high - (4 << @coarsest))
+  if value <= split {
+    (low + @floor(value - low), min(low + @ceiling(value - low), split))
+  } else {
+    (max(high - @ceiling(high - value), split + 1), high - @floor(high - value))
+  }
+}
+
+// The first and last distances on the same rung as this one.
+pub spec fn Ladder.floor(self, distance: Distance) -> Int {
+  (distance >> @shift_at(distance)) << @shift_at(distance)
+}
+
+pub spec fn Ladder.ceiling(self, distance: Distance) -> Int {
+  @floor(distance) + (1 << @shift_at(distance)) - 1
+}
+
+pub proof fn rounds_to_bin_around(point: Point, precision: Precision, value: Value) {
+  spec low = point.limits.low
+  spec high = point.limits.high
+
+  require low <= value <= high
+
+  claim rounded(point, precision, value) is some(bin)
+    and (Int(bin.low), Int(bin.high))
+      == Ladder(point.tolerance(), precision).bin_around(low, high, value)
+
+  unfold rounded(point, precision, value)
+  bin_is_around(Bins(point, precision), value)
+}
+
+proof fn bin_is_around(bins: Bins, value: Value) {
+  spec low = bins.limits.low
+  spec high = bins.limits.high
+
+  require low <= value <= high
+
+  claim bins.interval(bins.number_of(value)) is some(bin)
+    and (Int(bin.low), Int(bin.high)) == bins.ladder.bin_around(low, high, value)
+
+  if value <= bins.split {
+    rung_leads_back(bins.ladder, value - low)
+    rungs_are_in_order(bins.ladder, value - low, bins.split - low)
+  } else {
+    rung_leads_back(bins.ladder, high - value)
+    rungs_are_in_order(bins.ladder, high - value, high - bins.split - 1)
+  }
+}
+
+pub proof fn rung_leads_back(ladder: Ladder, distance: Distance) {
+  spec rung = ladder.rung_at(distance)
+  claim ladder.shift_of(rung) == ladder.shift_at(distance)
+  claim ladder.start_of(rung) == ladder.floor(distance)
+  claim 0 <= ladder.floor(distance) <= distance <= ladder.ceiling(distance)
+}
+
+pub proof fn rungs_are_in_order(ladder: Ladder, near: Distance, far: Distance) {
+  require near <= far
+  claim ladder.rung_at(near) <= ladder.rung_at(far)
+  claim if ladder.rung_at(near) < ladder.rung_at(far) { ladder.ceiling(near) < far }
+
+  rung_leads_back(ladder, near)
+  rung_starts_in_reach(ladder, ladder.rung_at(near), far)
 }
 
 spec fn width(bin: Interval) -> Int { bin.high - bin.low + 1 }
@@ -46,12 +123,12 @@ proof fn bin_holds_value(bins: Bins, value: Value) {
   spec low = bins.limits.low
   spec high = bins.limits.high
   spec room = margin(bins.limits, value)
-  spec rounded = bins.interval(bins.number_of(value))
-  claim rounded is some(bin) and bin.low <= value <= bin.high
-  claim rounded is some(bin)
+  spec stored = bins.interval(bins.number_of(value))
+  claim stored is some(bin) and bin.low <= value <= bin.high
+  claim stored is some(bin)
     and if room < 0 { width(bin) == 1 } else { low <= bin.low and bin.high <= high }
-  claim rounded is some(bin) and width(bin) <= 1 << bins.ladder.coarsest
-  claim rounded is some(bin) and width(bin) <= max(1 << bins.ladder.finest, room / 4)
+  claim stored is some(bin) and width(bin) <= 1 << bins.ladder.coarsest
+  claim stored is some(bin) and width(bin) <= max(1 << bins.ladder.finest, room / 4)
 
   if low <= value <= bins.split {
     rung_covers(bins.ladder, value - low)
@@ -63,7 +140,7 @@ proof fn bin_holds_value(bins: Bins, value: Value) {
 }
 
 // The first distance on a rung, which here may be too large for an Int.
-spec fn Ladder.start_of(self, rung: Distance) -> Int {
+pub spec fn Ladder.start_of(self, rung: Distance) -> Int {
   (rung - 4 * (@shift_of(rung) - @finest)) << @shift_of(rung)
 }
 

@@ -41,12 +41,35 @@ pub data Block {
   low_bits: [LowBits; lane_count] = [0; lane_count],
 }
 
+// The lane holds just this point.
+pub spec fn Block.describes(self, lane: Lane, point: Point) -> Bool {
+  (has_low, has_high) = (point.limits.low > min_value, point.limits.high < max_value)
+  @designs[lane] == point.design
+    and (has_low or has_high)
+    and @kinds[lane]
+      == (if not has_high { only_low } else if has_low { both_limits } else { only_high })
+    and (not has_low or @below[lane] == point.design - point.limits.low)
+    and (not has_high or @above[lane] == point.limits.high - point.design)
+    and (has_low and has_high or @below[lane] == @above[lane])
+}
+
+// Each lane holds its own point, or is set aside.
+pub spec fn Block.is_for(self, points: [Point]) -> Bool {
+  every lane in 0..lane_count {
+    @kinds[lane] == set_aside or lane < points.size and @describes(lane, points[lane])
+  }
+}
+
 // Returns a block that has learned nothing yet.
 pub fn Block.of(points: [Point]) -> Block {
   require points.size <= lane_count
 
+  claim result.is_for(points)
+
   var block = Block {}
   for lane, point in points {
+    invariant block.is_for(points)
+
     (has_low, has_high) = (point.limits.low > min_value, point.limits.high < max_value)
     (to_low, to_high) = (point.design - point.limits.low, point.limits.high - point.design)
     design = Design.of(point.design) else continue
@@ -86,6 +109,10 @@ pub fn Block.set_aside(edit self, lane: Lane) { (@kinds[lane], @low_bits[lane]) 
 // past the last value get numbers that mean nothing.
 pub inline fn differences(values: [Int], origins: [Origin; lane_count]) -> [i16; lane_count] {
   require values.size <= lane_count
+
+  claim every lane in 0..values.size {
+    result[lane] == min(max(values[lane] - origins[lane], -32_768), 32_767)
+  }
 
   var near: [NearValue; lane_count] = [0; lane_count]
   if values.size == lane_count {

@@ -7,12 +7,14 @@
 // A symbol says how far a bin is from the point's usual one. That bin is 0, and then they alternate
 // sides, starting with the one that the usual value is nearer to.
 
+part frames_proofs
+
 import masks
-import ./bins { Precision }
+import ./bins { Ladder, Precision }
 import ./block {
   Block, Lane, Origin, both_limits, lane_count, max_deviation, only_high, only_low, set_aside,
 }
-import ./limits { Interval }
+import ./limits { Interval, Point, max_value, min_value }
 
 const max_span = 2 * max_deviation
 
@@ -55,6 +57,10 @@ pub inline fn Frames.new() -> Frames { Frames {} }
 
 // Returns how many times `number` can be halved and still be at least `least`.
 inline fn halvings(number: Offset, least: i16) -> Shift {
+  claim if least >= 1 {
+    (result == 0 or number >> result >= least) and number >> (result + 1) < least
+  }
+
   var rest: i16 = number, count: i16 = 0
   (rest, count) = if rest >> 7 >= least { (rest >> 7, count + 7) } else { (rest, count) }
   (rest, count) = if rest >> 3 >= least { (rest >> 3, count + 3) } else { (rest, count) }
@@ -68,6 +74,8 @@ inline fn Frames.doublings_at(self, lane: Lane, distance: Offset) -> Shift {
 }
 
 inline fn Frames.rung_at(self, lane: Lane, distance: Offset) -> i16 {
+  claim if @finest[lane] <= @coarsest[lane] { result == @frame(lane).ladder.rung_at(distance) }
+
   doublings = @doublings_at(lane, distance)
   (doublings << 2) + (distance >> @finest[lane] >> doublings)
 }
@@ -85,6 +93,8 @@ inline fn Frames.bin_at(self, lane: Lane, offset: NearOffset) -> i16 {
 // Lays out a block's frames. Returns a bit for each lane that doesn't fit in one, and so has to be
 // set aside.
 pub simd fn Frames.lay_out(edit self, described: Block, precision: Precision) -> u64 {
+  claim every lane in 0..lane_count { has_bit(result, lane) or @serves(lane, described, precision) }
+
   @choose_widths(described, precision)
   usual = @place(described)
   @join_ladders()
@@ -101,20 +111,29 @@ pub simd fn Frames.lay_out(edit self, described: Block, precision: Precision) ->
 }
 
 inline fn Frames.choose_widths(edit self, described: Block, precision: Precision) {
+  claim every lane in 0..lane_count { @has_widths(lane, described, precision) }
+
   // Any more divisions than a frame has values give the same bins, of one value each.
   middle = i16(min(precision.middle, max_span + 1))
   edge = i16(min(max(precision.edge, precision.middle), max_span + 1))
   for lane in 0..lane_count {
+    invariant every done in 0..lane { @has_widths(done, described, precision) }
+
     tolerance = max(described.below[lane] + described.above[lane], 0)
     @coarsest[lane] = halvings(tolerance, middle)
     @finest[lane] = halvings(tolerance, edge)
+    proof halvings_give_ladder(tolerance, precision, @finest[lane], @coarsest[lane])
   }
 }
 
 // Sets each frame's ends, and returns the offsets of the usual values.
 inline fn Frames.place(edit self, described: Block) -> [NearOffset; lane_count] {
+  claim every lane in 0..lane_count { @frame(lane).is_placed(described, lane) }
+
   var usual: [NearOffset; lane_count] = [0; lane_count]
   for lane in 0..lane_count {
+    invariant every done in 0..lane { @frame(done).is_placed(described, done) }
+
     (kind, above, below) = (described.kinds[lane], described.above[lane], described.below[lane])
 
     // With no lower limit, the bins start from -10^18, so their edges are multiples of their
@@ -122,6 +141,7 @@ inline fn Frames.place(edit self, described: Block) -> [NearOffset; lane_count] 
     past_edge = i16(described.designs[lane] & 0x1fff) + above
     trim = (max_span - past_edge) & ((i16(1) << @coarsest[lane]) - 1)
     to_origin = if kind == only_high { max_span - trim - above } else { below }
+    proof trim_aligns(described.designs[lane], above, @coarsest[lane])
 
     @origins[lane] = described.designs[lane] - to_origin
     @spans[lane] = if kind == only_low { max_span } else { max(to_origin + above, 0) }
@@ -132,7 +152,13 @@ inline fn Frames.place(edit self, described: Block) -> [NearOffset; lane_count] 
 }
 
 inline fn Frames.join_ladders(edit self) {
+  proved require every lane in 0..lane_count { @finest[lane] <= @coarsest[lane] }
+
+  claim every lane in 0..lane_count { @frame(lane).is_joined() }
+
   for lane in 0..lane_count {
+    invariant every done in 0..lane { @frame(done).is_joined() }
+
     span = max(@spans[lane], 0)
     split = max(span >> 1, span - (i16(4) << min(@coarsest[lane], 12)))
     split_bin = @rung_at(lane, split)
@@ -155,8 +181,22 @@ inline fn Frames.center_on(edit self, usual: [NearOffset; lane_count]) {
 // A lane fits if its limits don't cross, its usual value is in its frame, and the symbols that its
 // low bits allow stay clear of a false limit's ladder.
 inline fn Frames.misfits(self, described: Block, usual: [NearOffset; lane_count]) -> u64 {
+  proved require every lane in 0..lane_count { @finest[lane] <= @coarsest[lane] }
+
+  claim every lane in 0..lane_count {
+    has_bit(result, lane)
+      or described.kinds[lane] == set_aside
+      or @frame(lane).has_room(described, lane)
+  }
+
   var is_misfit = [u8(0); lane_count]
   for lane in 0..lane_count {
+    invariant every done in 0..lane {
+      is_misfit[done] != 0
+        or described.kinds[done] == set_aside
+        or @frame(done).has_room(described, done)
+    }
+
     kind = described.kinds[lane]
     (usual_bin, reach) = (@pivots[lane] >> 1, i16(8) << described.low_bits[lane])
     false_rungs = 4 * (@coarsest[lane] - @finest[lane] + 1)
@@ -178,9 +218,17 @@ inline fn Frames.misfits(self, described: Block, usual: [NearOffset; lane_count]
 
 // Returns the symbol of each lane's value. Those of lanes that have no value mean nothing.
 pub inline fn Frames.symbols_of(self, values: [Int]) -> [Symbol; lane_count] {
+  claim every lane in 0..values.size {
+    if @finest[lane] <= @coarsest[lane] { result[lane] == @frame(lane).symbol(values[lane]) }
+  }
+
   offsets = block.differences(values, @origins)
   var symbols: [Symbol; lane_count] = [0; lane_count]
   for lane in 0..lane_count {
+    invariant every done in 0..min(lane, values.size) {
+      if @finest[done] <= @coarsest[done] { symbols[done] == @frame(done).symbol(values[done]) }
+    }
+
     offset = offsets[lane].clamp(-1, max_span + 1)
     steps = 2 * @bin_at(lane, offset) - @pivots[lane]
     is_inside = (offset >= 0) & (offset <= @spans[lane])
@@ -196,8 +244,24 @@ pub inline fn Frames.add_intervals(
   symbols: [ReadSymbol; lane_count],
   edit intervals: List<Interval>,
 ) -> u64 {
+  spec start = old intervals.size
+  claim intervals.size == start + lane_count and intervals[..start] == old intervals
+  claim every lane in 0..lane_count {
+    if @interval(lane, symbols[lane]) is some((low, high)) {
+      not has_bit(result, lane)
+        and intervals[start + lane].low == low
+        and intervals[start + lane].high == high
+    }
+  }
+
   var lows = [i16(0); lane_count], extents = [u16(0); lane_count], rungs = [i16(0); lane_count]
   for lane in 0..lane_count {
+    invariant every done in 0..lane {
+      if @interval(done, symbols[done]) is some((low, high)) {
+        rungs[done] >= 0 and @origins[done] + lows[done] == low and low + extents[done] == high
+      }
+    }
+
     (symbol, pivot) = (symbols[lane], @pivots[lane])
     bin = (if (symbol ^ pivot) & 1 == 0 { pivot + symbol } else { pivot - symbol }) >> 1
     is_lower = bin <= @split_bins[lane]
@@ -213,9 +277,17 @@ pub inline fn Frames.add_intervals(
     extent = min((i16(1) << shift) - 1, max(reach -% near, 0))
     lows[lane] = if is_lower { near } else { @spans[lane] -% near -% extent }
     extents[lane] = u16(extent)
+    proof unfold @interval(lane, symbol)
+    prove bin == @frame(lane).bin_of(symbol)
   }
 
   for lane in 0..lane_count {
+    invariant intervals.size == start + lane and intervals[..start] == old intervals
+    invariant every done in 0..lane {
+      intervals[start + done].low == @origins[done] + lows[done]
+        and intervals[start + done].high == @origins[done] + lows[done] + extents[done]
+    }
+
     low = Int(@origins[lane] + lows[lane])
     intervals.push(Interval { low, high: low + extents[lane] })
   }

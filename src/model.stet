@@ -49,9 +49,10 @@ pub proof fn usual_value_moves_no_bin(
   measured: Value,
 ) {
   spec predictor = Predictor(point, precision, usual)
-  spec point_bins = Bins(point, precision)
   claim predictor.interval(predictor.residual_of(measured))
-    == point_bins.interval(point_bins.number_of(measured))
+    == bins.rounded(point, precision, measured)
+
+  unfold bins.rounded(point, precision, measured)
 }
 
 // The part must have a Value for each predictor.
