@@ -2,6 +2,7 @@
 // point has a lane, which is its position in the block.
 
 import masks
+import ./bits
 import ./limits { Limits, Point, Value, max_value, min_value }
 
 pub const lane_count = 64
@@ -157,9 +158,21 @@ pub inline fn used_lanes(block_index: Size, point_count: Size) -> u64 {
 
 // Adds the position in the batch of each lane whose bit is set.
 pub fn add_positions(edit positions: List<Size>, block_index: Size, lanes: u64) {
+  spec start = lane_count * block_index
+  claim positions == old positions + bits.mask_places(lanes, start, lane_count)
+
   var left = lanes
+  spec var done = 0
   while left != 0 {
+    invariant 0 <= done <= lane_count
+      and positions == old positions + bits.mask_places(lanes, start, done)
+    invariant every k in 0..lane_count { has_bit(left, k) == (k >= done and has_bit(lanes, k)) }
+
+    proof bits.clear_bits_have_no_places(lanes, start, done, masks.first_set_bit(left))
+    spec done = masks.first_set_bit(left) + 1
     positions.push(lane_count * block_index + masks.first_set_bit(left))
     left = masks.clear_first_set_bit(left)
   }
+
+  proof bits.clear_bits_have_no_places(lanes, start, done, lane_count)
 }

@@ -93,7 +93,7 @@ inline fn Frames.bin_at(self, lane: Lane, offset: NearOffset) -> i16 {
 // Lays out a block's frames. Returns a bit for each lane that doesn't fit in one, and so has to be
 // set aside.
 pub simd fn Frames.lay_out(edit self, described: Block, precision: Precision) -> u64 {
-  claim every lane in 0..lane_count { has_bit(result, lane) or @serves(lane, described, precision) }
+  claim if result == 0 { @serve(described, precision) }
 
   @choose_widths(described, precision)
   usual = @place(described)
@@ -107,6 +107,11 @@ pub simd fn Frames.lay_out(edit self, described: Block, precision: Precision) ->
     @top_bins[lane] = if is_empty { -1 } else { @top_bins[lane] }
   }
 
+  prove every lane in 0..lane_count {
+    has_bit(misfits, lane) or @serves(lane, described, precision)
+  }
+
+  proof unfold @serve(described, precision)
   misfits
 }
 
@@ -152,7 +157,7 @@ inline fn Frames.place(edit self, described: Block) -> [NearOffset; lane_count] 
 }
 
 inline fn Frames.join_ladders(edit self) {
-  proved require every lane in 0..lane_count { @finest[lane] <= @coarsest[lane] }
+  proved require @have_ladders()
 
   claim every lane in 0..lane_count { @frame(lane).is_joined() }
 
@@ -181,7 +186,7 @@ inline fn Frames.center_on(edit self, usual: [NearOffset; lane_count]) {
 // A lane fits if its limits don't cross, its usual value is in its frame, and the symbols that its
 // low bits allow stay clear of a false limit's ladder.
 inline fn Frames.misfits(self, described: Block, usual: [NearOffset; lane_count]) -> u64 {
-  proved require every lane in 0..lane_count { @finest[lane] <= @coarsest[lane] }
+  proved require @have_ladders()
 
   claim every lane in 0..lane_count {
     has_bit(result, lane)
@@ -218,8 +223,10 @@ inline fn Frames.misfits(self, described: Block, usual: [NearOffset; lane_count]
 
 // Returns the symbol of each lane's value. Those of lanes that have no value mean nothing.
 pub inline fn Frames.symbols_of(self, values: [Int]) -> [Symbol; lane_count] {
-  claim every lane in 0..values.size {
-    if @finest[lane] <= @coarsest[lane] { result[lane] == @frame(lane).symbol(values[lane]) }
+  require values.size <= lane_count
+
+  claim if @have_ladders() {
+    every lane in 0..values.size { result[lane] == @frame(lane).symbol(values[lane]) }
   }
 
   offsets = block.differences(values, @origins)

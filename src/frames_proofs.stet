@@ -15,7 +15,7 @@ pub proof fn symbol_leads_back(
   spec frame = laid_out.frame(lane)
   spec symbol = frame.symbol(measured)
 
-  require laid_out.serves(lane, described, precision)
+  require laid_out.serve(described, precision)
   require described.kinds[lane] == set_aside or described.describes(lane, point)
   require symbol < 15 << described.low_bits[lane]
 
@@ -25,6 +25,8 @@ pub proof fn symbol_leads_back(
     and low == bin.low
     and high == bin.high
 
+  unfold laid_out.serve(described, precision)
+  prove laid_out.serves(lane, described, precision)
   prove frame.holds(measured) and described.kinds[lane] != set_aside
   prove point.tolerance() == max(described.below[lane] + described.above[lane], 0)
   prove point.limits.low <= measured <= point.limits.high
@@ -64,8 +66,20 @@ pub spec fn Frames.frame(self, lane: Lane) -> Frame {
   }
 }
 
-// The lane has been laid out for this block and precision, and it fits.
-pub spec fn Frames.serves(self, lane: Lane, described: Block, precision: Precision) -> Bool {
+// The frames have been laid out for this block and precision, and every lane fits.
+pub spec fn Frames.serve(self, described: Block, precision: Precision) -> Bool {
+  opaque
+
+  claim if result { @have_ladders() }
+
+  every lane in 0..lane_count { @serves(lane, described, precision) }
+}
+
+pub spec fn Frames.have_ladders(self) -> Bool {
+  every lane in 0..lane_count { @finest[lane] <= @coarsest[lane] }
+}
+
+spec fn Frames.serves(self, lane: Lane, described: Block, precision: Precision) -> Bool {
   frame = @frame(lane)
   @has_widths(lane, described, precision)
     and if described.kinds[lane] == set_aside {
@@ -127,10 +141,10 @@ spec fn Frame.bin(self, value: Int) -> Int {
 }
 
 // What `symbols_of` gives.
-pub spec fn Frame.symbol(self, value: Int) -> Int {
+pub spec fn Frame.symbol(self, value: Int) -> Symbol {
   if not @holds(value) { return no_symbol }
   steps = 2 * @bin(value) - @pivot
-  max(steps, -1 - steps)
+  i16(max(steps, -1 - steps))
 }
 
 spec fn Frame.bin_of(self, symbol: Int) -> Int {

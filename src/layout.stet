@@ -30,6 +30,20 @@ pub type Layout {
   aside: List<Column>,
   aside_positions: List<Size>,
 }
+  claim @blocks.size == (@point_count + 63) / lane_count and @frames.size == @blocks.size
+  claim @codes.is_for(@point_count) and has_widths(@codes, @blocks)
+  claim are_laid_out(@frames, @blocks, @precision)
+
+spec fn has_widths(codes: Codes, blocks: [Block]) -> Bool {
+  every at in 0..lane_count * blocks.size {
+    codes.width(at) == blocks[at / lane_count].low_bits[at % lane_count]
+  }
+}
+
+spec fn are_laid_out(all_frames: [Frames], blocks: [Block], precision: Precision) -> Bool {
+  blocks.size <= all_frames.size
+    and every index in 0..blocks.size { all_frames[index].serve(blocks[index], precision) }
+}
 
 // `aside` has the points that the blocks set aside, in order. Returns none if it has some other
 // number of them, or if a block is impossible.
@@ -41,8 +55,20 @@ pub simd fn Layout.of(
 ) -> Layout? {
   require blocks.size == point_count.ceil_div(lane_count)
 
+  claim if result is some(made) {
+    made.precision == precision
+      and made.point_count == point_count
+      and made.blocks == blocks
+      and made.aside == aside
+  }
+
   var all_frames = List.filled(blocks.size, Frames()), codes = Codes(blocks.size)
   for index, described in blocks {
+    invariant codes.is_for(min(lane_count * index, point_count))
+      and has_widths(codes, blocks[..index])
+    invariant all_frames.size == blocks.size
+      and are_laid_out(all_frames, blocks[..index], precision)
+
     if all_frames[index].lay_out(described, precision) != 0 { return none }
     used = min(point_count - lane_count * index, lane_count)
     for lane in used..lane_count {
@@ -55,6 +81,20 @@ pub simd fn Layout.of(
   aside_positions = block.positions_set_aside(blocks, point_count)
   if aside_positions.size != aside.size { return none }
   Layout { precision, point_count, blocks, frames: all_frames, codes, aside, aside_positions }
+}
+
+// Each measurement's symbol.
+pub spec fn Layout.symbols(self, part: [Int]) -> [frames.Symbol] {
+  opaque
+
+  require part.size <= lane_count * @frames.size
+  claim result.size == part.size
+  claim every at in 0..part.size {
+    result[at] == @frames[at / lane_count].frame(at % lane_count).symbol(part[at])
+  }
+
+  range_list(0, part.size)
+    .map(at => @frames[at / lane_count].frame(at % lane_count).symbol(part[at]))
 }
 
 pub fn Layout.column(self, at: Size) -> Column {

@@ -8,7 +8,10 @@
 //
 // The largest quotient is an escape, which says that the symbol is stored some other way.
 
+part rice_proofs
+
 import masks
+import ./bits
 import ./block { LowBits, add_positions, lane_count }
 import ./frames { ReadSymbol, Symbol }
 
@@ -25,12 +28,17 @@ type BitPlace = Int where 0 <= it < 8
 // Writes to a buffer that has 8 bytes to spare. The low `count` bits of `pending` start at `at`.
 data BitCursor { at: Size = 0, pending: u64 = 0, count: BitPlace = 0 }
 
-inline fn BitCursor.put(edit self, edit buffer: [u8], bits: u64, count: Int) {
+inline fn BitCursor.put(edit self, edit buffer: [u8], more: u64, count: Int) {
   require 0 <= count <= widest_write
+  proved require @is_in_step(buffer), bits.fits(more, count)
 
-  word = @pending | (bits <<% @count)
+  claim @is_in_step(buffer)
+    and @written(buffer) == (old self).written(old buffer) + bits.of(more, count)
+
+  word = @pending | (more <<% @count)
   filled = @count + count
   buffer.store_le64(@at, word)
+  proof store_adds_word(old buffer, buffer, @at, @pending, @count, more, count)
   @at += filled >> 3
   @pending = word >> (filled & 56)
   @count = filled & 7
@@ -44,36 +52,68 @@ inline fn BitCursor.put_block(
   edit buffer: [u8],
   codes: [u16; lane_count],
   lengths: [CodeLength; lane_count],
+  fields: ProofOnly<List<List<Bool>>>,
+  start: Size,
 ) {
+  proved require @is_in_step(buffer), start + lane_count <= fields.size
+  proved require are_runs(codes, lengths, lane_count, fields, start, 1)
+
+  spec before = (old self).written(old buffer)
+  claim @is_in_step(buffer)
+    and @written(buffer) == before + bits.joined(fields, start, start + lane_count)
+
   var twos = [u32(0); 32], two_lengths = [u32(0); 32]
   for k in 0..32 {
+    invariant are_runs(twos, two_lengths, k, fields, start, 2)
+
+    proof pair_is_run(codes, lengths, k, fields, start, 1)
     twos[k] = u32(codes[2 * k]) | (u32(codes[2 * k + 1]) << lengths[2 * k])
     two_lengths[k] = u32(lengths[2 * k]) + u32(lengths[2 * k + 1])
+    prove twos[k] == u64(codes[2 * k]) | (u64(codes[2 * k + 1]) <<% (u64(lengths[2 * k]) & 63))
   }
 
   var fours = [u64(0); 16], four_lengths = [u64(0); 16]
   for k in 0..16 {
+    invariant are_runs(fours, four_lengths, k, fields, start, 4)
+
+    proof pair_is_run(twos, two_lengths, k, fields, start, 2)
     fours[k] = u64(twos[2 * k]) | (u64(twos[2 * k + 1]) <<% (u64(two_lengths[2 * k]) & 63))
     four_lengths[k] = u64(two_lengths[2 * k]) + u64(two_lengths[2 * k + 1])
   }
 
   var eights = [u64(0); 8], eight_lengths = [u64(0); 8]
   for k in 0..8 {
+    invariant are_runs(eights, eight_lengths, k, fields, start, 8)
+
+    proof pair_is_run(fours, four_lengths, k, fields, start, 4)
     eights[k] = fours[2 * k] | (fours[2 * k + 1] <<% (four_lengths[2 * k] & 63))
     eight_lengths[k] = four_lengths[2 * k] +% four_lengths[2 * k + 1]
   }
 
   var runs = [u64(0); 4], run_lengths = [u64(0); 4]
   for k in 0..4 {
+    invariant are_runs(runs, run_lengths, k, fields, start, 16)
+
+    proof pair_is_run(eights, eight_lengths, k, fields, start, 8)
     runs[k] = eights[2 * k] | (eights[2 * k + 1] <<% (eight_lengths[2 * k] & 63))
     run_lengths[k] = eight_lengths[2 * k] +% eight_lengths[2 * k + 1]
   }
 
   for k in 0..4 {
+    invariant @is_in_step(buffer)
+      and @written(buffer) == before + bits.joined(fields, start, start + 16 * k)
+
     if run_lengths[k] <= widest_write {
+      proof short_run_follows(runs[k], run_lengths[k], fields, start, 16 * k, 16)
       @put(edit buffer, runs[k], Int(run_lengths[k]))
     } else {
-      for pair in 8 * k..8 * k + 8 { @put(edit buffer, twos[pair], two_lengths[pair]) }
+      for pair in 8 * k..8 * k + 8 {
+        invariant @is_in_step(buffer)
+          and @written(buffer) == before + bits.joined(fields, start, start + 2 * pair)
+
+        proof short_run_follows(twos[pair], two_lengths[pair], fields, start, 2 * pair, 2)
+        @put(edit buffer, twos[pair], two_lengths[pair])
+      }
     }
   }
 }
@@ -103,6 +143,8 @@ pub type Codes {
 }
 
 pub fn Codes.new(block_count: Size) -> Codes {
+  claim result.is_for(0)
+
   var codes = Codes {}
   codes.blocks.reserve_exact(block_count)
   codes.windows.reserve_exact(block_count)
@@ -111,6 +153,15 @@ pub fn Codes.new(block_count: Size) -> Codes {
 
 // The lanes past `point_count` must have no low bits.
 pub simd fn Codes.add_block(edit self, low_bits: [LowBits; lane_count], point_count: Size) {
+  proved require @is_for(lane_count * @blocks.size), 0 < point_count <= lane_count
+  proved require every lane in point_count..lane_count { low_bits[lane] == 0 }
+
+  spec start = lane_count * old @blocks.size
+  claim @is_for(start + point_count)
+  claim every at in 0..start + lane_count {
+    @width(at) == if at < start { (old self).width(at) } else { low_bits[at - start] }
+  }
+
   var counts = [u8(0); lane_count], ends = [u8(0); lane_count], windows: [Size; 2] = [0; 2]
   for lane in 0..lane_count { counts[lane] = u8(low_bits[lane]) }
   for half in 0..2 {
@@ -137,39 +188,92 @@ pub simd fn Codes.add_block(edit self, low_bits: [LowBits; lane_count], point_co
   @point_count += point_count
 }
 
-// Adds a row to `out`, and the positions of the symbols that escaped to `escaped`.
+// Adds a row to `out`, and the positions of the symbols that escaped to `escaped`. `symbols_of`
+// returns each block of `all`.
 pub inline fn Writer.write(
   edit self,
   codes: Codes,
   edit out: List<u8>,
   edit escaped: List<Size>,
+  all: ProofOnly<List<Symbol>>,
   symbols_of: fn(Size) -> [Symbol; lane_count],
 ) {
+  proved require out.is_empty(), escaped.is_empty(), codes.is_for(all.size)
+  proved require every index in 0..codes.blocks.size {
+    every lane in 0..min(lane_count, all.size - lane_count * index) {
+      symbols_of(index)[lane] == all[lane_count * index + lane]
+    }
+  }
+
+  claim codes.spells(out, all)
+  claim escaped == bits.places(codes.escapes(all), lane_count * codes.blocks.size)
+
   var low = BitCursor {}, unary = BitCursor {}
   for index, code in codes.blocks {
+    spec start = lane_count * index
+
+    invariant low.is_in_step(@low)
+      and low.written(@low) == bits.joined(codes.low_fields(all), 0, start)
+    invariant unary.is_in_step(@quotients)
+      and unary.written(@quotients) == bits.joined(codes.unary_fields(all), 0, start)
+    invariant escaped == bits.places(codes.escapes(all), start)
+
     symbols = symbols_of(index)
-    var bits = [u16(0); lane_count], lengths: [CodeLength; lane_count] = [0; lane_count]
+    var words = [u16(0); lane_count], lengths: [CodeLength; lane_count] = [0; lane_count]
     for lane in 0..lane_count {
+      invariant are_runs(words, lengths, lane, codes.low_fields(all), start, 1)
+
       lengths[lane] = u16(code.low_bits[lane])
-      bits[lane] = u16(symbols[lane]) & ((u16(1) << code.low_bits[lane]) - 1)
+      words[lane] = u16(symbols[lane]) & ((u16(1) << code.low_bits[lane]) - 1)
+      prove codes.width(start + lane) == code.low_bits[lane]
+      proof low_bits_are_field(symbols[lane], code.low_bits[lane])
+      proof field_is_run(words[lane], lengths[lane], codes.low_fields(all), start + lane)
     }
 
-    low.put_block(edit @low, bits, lengths)
+    low.put_block(edit @low, words, lengths, proof_only(codes.low_fields(all)), lane_count * index)
+    proof bits.joined_splits(codes.low_fields(all), 0, start, start + lane_count)
 
     used = i16((codes.point_count - lane_count * index).clamp(0, lane_count))
     for lane in 0..lane_count {
+      invariant are_runs(words, lengths, lane, codes.unary_fields(all), start, 1)
+
+      invariant every j in 0..lane {
+        (lengths[j] > escape) == (start + j < all.size and codes.escapes(all)[start + j])
+      }
+
       quotient = min(symbols[lane] >> code.low_bits[lane], escape)
       lengths[lane] = if i16(lane) < used { u16(quotient + 1) } else { 0 }
-      bits[lane] = if i16(lane) < used { u16(1) << quotient } else { 0 }
+      words[lane] = if i16(lane) < used { u16(1) << quotient } else { 0 }
+      prove codes.width(start + lane) == code.low_bits[lane]
+      proof one_bit_is_unary(quotient)
+      proof field_is_run(words[lane], lengths[lane], codes.unary_fields(all), start + lane)
     }
 
     escapes = masks.bitmask_x64(lane => lengths[lane] > escape)
-    unary.put_block(edit @quotients, bits, lengths)
+    unary.put_block(
+      edit @quotients,
+      words,
+      lengths,
+      proof_only(codes.unary_fields(all)),
+      lane_count * index,
+    )
+    proof bits.joined_splits(codes.unary_fields(all), 0, start, start + lane_count)
+    proof bits.mask_has_next_places(codes.escapes(all), escapes, start, lane_count)
+    proof if escapes == 0 {
+      bits.clear_bits_have_no_places(escapes, start, 0, lane_count)
+    }
+
     if escapes != 0 { add_positions(edit escaped, index, escapes) }
   }
 
+  proof written_bytes_pack(low, @low)
+  proof written_bytes_pack(unary, @quotients)
+  spec low_bytes = @low[..low.at + Int(low.count > 0)]
+  spec unary_bytes = @quotients[..unary.at + Int(unary.count > 0)]
   out.extend(@low[..low.at + Int(low.count > 0)])
   out.extend(@quotients[..unary.at + Int(unary.count > 0)])
+  prove out[..low_bytes.size] == low_bytes and out[low_bytes.size..] == unary_bytes
+  proof unfold codes.spells(out, all)
 }
 
 // For each byte, the places of its one bits, a byte apiece.
@@ -247,8 +351,8 @@ pub inline fn Codes.read(
       for k in 0..32 {
         lane = 32 * half + k
         (place, count) = (code.places[lane], code.low_bits[lane])
-        bits = (window[place & 31] >> (place >> 5)) & ~(u16.max_value() <<% count)
-        symbols[lane] = (i16(quotients[lane]) << count) | i16(bits & 127)
+        kept = (window[place & 31] >> (place >> 5)) & ~(u16.max_value() <<% count)
+        symbols[lane] = (i16(quotients[lane]) << count) | i16(kept & 127)
       }
     }
 

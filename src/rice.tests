@@ -15,7 +15,7 @@ fn codes_for(low_bits: [LowBits]) -> Codes {
 fn written(symbols: [Symbol], low_bits: [LowBits]) -> (List<u8>, List<Size>) {
   codes = codes_for(low_bits)
   var writer = Writer(codes.blocks.size), row = List<u8>(), escaped = List<Size>()
-  writer.write(codes, edit row, edit escaped, index => {
+  writer.write(codes, edit row, edit escaped, proof_only(symbols), index => {
     var lanes: [Symbol; lane_count] = [frames.no_symbol; lane_count]
     for lane, symbol in symbols.chunk_up_to(index, lane_count) { lanes[lane] = symbol }
     lanes

@@ -38,12 +38,20 @@ simd fn encode_part(
   edit writer: Writer,
   edit symbols: List<u8>,
 ) -> List<u8> {
+  require part.size == layout.point_count
+
   var escaped = List<Size>()
   symbols.clear()
-  writer.write(layout.codes, edit symbols, edit escaped, index => {
-    block.prefetch(part, index + 4)
-    layout.frames[index].symbols_of(part.chunk_up_to(index, lane_count))
-  })
+  writer.write(
+    layout.codes,
+    edit symbols,
+    edit escaped,
+    proof_only(layout.symbols(part)),
+    index => {
+      block.prefetch(part, index + 4)
+      layout.frames[index].symbols_of(part.chunk_up_to(index, lane_count))
+    },
+  )
 
   // No frame holds a measurement that's out of range, so only these can be.
   var residuals = List<u8>()
