@@ -114,3 +114,33 @@ pub proof fn clear_bits_have_no_places(mask: u64, start: Int, from: Int, to: Int
 
   if from < to { clear_bits_have_no_places(mask, start, from, to - 1) }
 }
+
+pub proof fn empty_mask_has_no_bits(mask: u64) {
+  claim mask == 0 or mask.trailing_zeros() < 64 and has_bit(mask, mask.trailing_zeros())
+}
+
+pub proof fn same_bits_are_equal(first: u64, second: u64, count: Int) {
+  require 0 <= count < 64, of(first, count) == of(second, count), first >> count == second >> count
+  claim first == second
+
+  prove every k in 0..count {
+    has_bit(first, k) == of(first, count)[k] and has_bit(second, k) == of(second, count)[k]
+  }
+
+  prove every k in count..64 { has_bit(first, k) == has_bit(second, k) }
+
+  empty_mask_has_no_bits(first ^ second)
+}
+
+// A field is where the fields before it end.
+pub proof fn field_is_in_place(bytes: [u8], fields: [[Bool]], at: Int) {
+  spec start = joined(fields, 0, at).size
+
+  require 0 <= at < fields.size, packs(bytes, joined(fields, 0, fields.size))
+
+  claim between(bytes, start, start + fields[at].size) == fields[at]
+  claim joined(fields, 0, at + 1).size == start + fields[at].size <= 8 * bytes.size
+
+  joined_splits(fields, 0, at + 1, fields.size)
+  prove every k in 0..fields[at].size { joined(fields, 0, fields.size)[start + k] == fields[at][k] }
+}

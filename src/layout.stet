@@ -31,7 +31,7 @@ pub type Layout {
   aside_positions: List<Size>,
 }
   claim @blocks.size == (@point_count + 63) / lane_count and @frames.size == @blocks.size
-  claim @codes.is_for(@point_count) and has_widths(@codes, @blocks)
+  claim @codes.is_for(@point_count) and @codes.is_placed() and has_widths(@codes, @blocks)
   claim are_laid_out(@frames, @blocks, @precision)
 
 spec fn has_widths(codes: Codes, blocks: [Block]) -> Bool {
@@ -65,6 +65,7 @@ pub simd fn Layout.of(
   var all_frames = List.filled(blocks.size, Frames()), codes = Codes(blocks.size)
   for index, described in blocks {
     invariant codes.is_for(min(lane_count * index, point_count))
+      and codes.is_placed()
       and has_widths(codes, blocks[..index])
     invariant all_frames.size == blocks.size
       and are_laid_out(all_frames, blocks[..index], precision)

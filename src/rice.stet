@@ -143,7 +143,7 @@ pub type Codes {
 }
 
 pub fn Codes.new(block_count: Size) -> Codes {
-  claim result.is_for(0)
+  claim result.is_for(0) and result.is_placed()
 
   var codes = Codes {}
   codes.blocks.reserve_exact(block_count)
@@ -153,39 +153,68 @@ pub fn Codes.new(block_count: Size) -> Codes {
 
 // The lanes past `point_count` must have no low bits.
 pub simd fn Codes.add_block(edit self, low_bits: [LowBits; lane_count], point_count: Size) {
-  proved require @is_for(lane_count * @blocks.size), 0 < point_count <= lane_count
+  proved require @is_for(lane_count * @blocks.size), @is_placed(), 0 < point_count <= lane_count
   proved require every lane in point_count..lane_count { low_bits[lane] == 0 }
 
   spec start = lane_count * old @blocks.size
-  claim @is_for(start + point_count)
+  claim @is_for(start + point_count) and @is_placed()
   claim every at in 0..start + lane_count {
     @width(at) == if at < start { (old self).width(at) } else { low_bits[at - start] }
   }
 
   var counts = [u8(0); lane_count], ends = [u8(0); lane_count], windows: [Size; 2] = [0; 2]
   for lane in 0..lane_count { counts[lane] = u8(low_bits[lane]) }
-  for half in 0..2 {
-    var end = u64(@low_size % 8)
-    for word in 4 * half..4 * half + 4 {
-      // This multiplication gives the running totals of a word's bytes, which are all under 256.
-      totals = (counts.load_le64(8 * word) + end) *% 0x0101_0101_0101_0101
-      ends.store_le64(8 * word, totals)
-      end = totals >> 56
-    }
-
-    windows[half] = @low_size / 8
-    @low_size += Int(end) - @low_size % 8
-  }
+  windows[0] = @low_size / 8
+  @low_size += add_up(counts[..32], @low_size % 8, edit ends[..32]) - @low_size % 8
+  windows[1] = @low_size / 8
+  @low_size += add_up(counts[32..], @low_size % 8, edit ends[32..]) - @low_size % 8
 
   var code = Code { low_bits, places: [0; lane_count] }
   for lane in 0..lane_count {
-    start = i16(ends[lane]) - low_bits[lane]
-    code.places[lane] = u16(((start & 0xf0) >> 4) + ((start & 8) << 1) + ((start & 7) << 5))
+    invariant code.low_bits == low_bits
+    invariant every done in 0..lane {
+      bit_in_window(code.places[done]) == ends[done] - low_bits[done]
+    }
+
+    first = i16(ends[lane]) - low_bits[lane]
+    code.places[lane] = u16(((first & 0xf0) >> 4) + ((first & 8) << 1) + ((first & 7) << 5))
   }
 
   @blocks.push(code)
   @windows.push(windows)
   @point_count += point_count
+  prove every at in 0..start + 1 { @start(at) == (old self).start(at) }
+  prove every at in start..start + lane_count {
+    @start(at + 1) == @start(at) + low_bits[at - start]
+  }
+}
+
+// Writes the running totals of half a block's counts, and returns the last.
+inline fn add_up(counts: [u8], first: BitPlace, edit ends: [u8]) -> Int {
+  require counts.size == 32, ends.size == 32
+  proved require every count in counts { count <= 7 }
+
+  claim result == ends[31] and first <= result < 256
+  claim ends[0] == first + counts[0] and every k in 1..32 { ends[k] == ends[k - 1] + counts[k] }
+
+  var end = u64(first)
+  for word in 0..4 {
+    invariant first <= end <= 7 + 56 * word
+      and end == if word == 0 { u8(first) } else { ends[8 * word - 1] }
+    invariant every k in 0..8 * word {
+      ends[k] == counts[k] + if k == 0 { u8(first) } else { ends[k - 1] }
+    }
+
+    // This multiplication gives the running totals of a word's bytes, which are all under 256.
+    totals = (counts.load_le64(8 * word) + end) *% 0x0101_0101_0101_0101
+    proof loaded_word_has_bytes(counts, 8 * word)
+    proof multiplying_adds_up(counts.load_le64(8 * word), end)
+    ends.store_le64(8 * word, totals)
+    prove every k in 0..8 { ends[8 * word + k] == byte_of(totals, k) }
+    end = totals >> 56
+  }
+
+  Int(end)
 }
 
 // Adds a row to `out`, and the positions of the symbols that escaped to `escaped`. `symbols_of`
@@ -293,17 +322,38 @@ fn find_ones_in_bytes() -> [u64; 256] {
 // Returns 31 and then the place of each one bit, modulo 32, so that a quotient is the gap between
 // two neighbors. Returns none unless the stream is exactly `count` gaps that this can measure.
 simd fn find_ones(stream: [u8], count: Size) -> List<u8>? {
+  claim if has_ones(stream, count) { result is not none }
+  claim if result is some(places) {
+    places.size == count + 129
+      and lists_ones(places, stream, stream.size)
+      and every at in count..count + lane_count { gap(places, at) == 0 }
+  }
+
   var emptiest: u8 = stream.last() else 1
-  for at in 1..stream.size { emptiest = min(emptiest, stream[at - 1] | stream[at]) }
+  for at in 1..stream.size {
+    invariant if has_ones(stream, count) { emptiest != 0 }
+
+    emptiest = min(emptiest, stream[at - 1] | stream[at])
+  }
+
   if emptiest == 0 { return none }
 
   var places = List.filled(1 + count + 128, u8(0)), found: Size = 1, at: Size = 0
   places[0] = 31
   while at + 16 <= stream.size {
+    invariant at % 16 == 0 and at <= stream.size and found == 1 + rank(stream, 8 * at)
+    invariant places.size == count + 129 and lists_ones(places, stream, at)
+
+    proof ranks_are_in_order(stream, 8 * at, 8 * stream.size)
     if found + 128 > places.size { return none }
     for k in 0..16 {
+      invariant found == 1 + rank(stream, 8 * (at + k)) and found + 8 * (16 - k) <= places.size
+      invariant places.size == count + 129 and lists_ones(places, stream, at + k)
+
       byte = stream[at + k]
+      spec before = places
       places.store_le64(found, ones_in[byte] | (u64(k % 4) * 0x0808_0808_0808_0808))
+      proof store_lists_byte(before, places, stream, at + k)
       found += byte.count_ones()
     }
 
@@ -311,8 +361,14 @@ simd fn find_ones(stream: [u8], count: Size) -> List<u8>? {
   }
 
   for k, byte in stream[at..] {
+    invariant found == 1 + rank(stream, 8 * (at + k))
+    invariant places.size == count + 129 and lists_ones(places, stream, at + k)
+
+    proof ranks_are_in_order(stream, 8 * (at + k), 8 * stream.size)
     if found + 8 > places.size { return none }
+    spec before = places
     places.store_le64(found, ones_in[byte] | (u64(k % 4) * 0x0808_0808_0808_0808))
+    proof store_lists_byte(before, places, stream, at + k)
     found += byte.count_ones()
   }
 
@@ -320,52 +376,125 @@ simd fn find_ones(stream: [u8], count: Size) -> List<u8>? {
 
   // The lanes past the last point get quotients of 0.
   last = places[count]
-  for lane in 0..lane_count { places[found + lane] = last +% u8(lane + 1) }
+  spec listed = places
+  for lane in 0..lane_count {
+    invariant places.size == listed.size and places[..found] == listed[..found]
+    invariant every k in count..found + lane { places[k] == last +% u8(k - count) }
+
+    places[found + lane] = last +% u8(lane + 1)
+  }
+
+  proof same_start_lists_ones(listed, places, stream, stream.size)
   places
 }
 
-// Passes each block's symbols to `use_symbols`, which returns a bit for each that it can't use.
-// Returns the positions of those that escaped, or none if the bytes aren't exactly one usable row.
-pub inline fn Codes.read(
-  self,
-  row: [u8],
-  use_symbols: fn(Size, [ReadSymbol; lane_count]) -> u64,
-) -> List<Size>? {
-  low_size = @low_size.ceil_div(8)
-  if row.size < low_size { return none }
-  ones = try find_ones(row[low_size..], @point_count)
-  low = concat([row[..low_size], [u8(0); 33]])
+// A row's two streams, in the form that its blocks are read from.
+pub type Streams { low: List<u8>, ones: List<u8> }
 
-  var escaped = List<Size>()
-  for index, code in @blocks {
-    ends = ones[lane_count * index..][..lane_count + 1]
-    var quotients: [Quotient; lane_count] = [0; lane_count]
-    var symbols: [ReadSymbol; lane_count] = [0; lane_count]
-    for lane in 0..lane_count { quotients[lane] = (ends[lane + 1] -% ends[lane] -% 1) & 31 }
+// Returns none unless the bytes are exactly one row.
+pub inline fn Codes.split(self, row: [u8]) -> Streams? {
+  proved require @is_for(@point_count), @is_placed()
 
-    for half in 0..2 {
-      bytes = low[@windows[index][half]..][..33]
-      var window = [u16(0); 32]
-      for k in 0..16 { window[k] = bytes.load_le16(2 * k) }
-      for k in 0..16 { window[16 + k] = bytes.load_le16(2 * k + 1) }
-      for k in 0..32 {
-        lane = 32 * half + k
-        (place, count) = (code.places[lane], code.low_bits[lane])
-        kept = (window[place & 31] >> (place >> 5)) & ~(u16.max_value() <<% count)
-        symbols[lane] = (i16(quotients[lane]) << count) | i16(kept & 127)
-      }
-    }
-
-    escapes = masks.bitmask_x64(lane => quotients[lane] >= escape)
-    unusable = use_symbols(index, symbols)
-    if escapes | unusable != 0 {
-      if unusable & ~escapes != 0 or masks.bitmask_x64(lane => quotients[lane] > escape) != 0 {
-        return none
-      }
-
-      add_positions(edit escaped, index, escapes)
+  claim if result is some(streams) { streams.have_room_for(self) }
+  claim every symbols: List<Symbol> {
+    if @is_for(symbols.size) and @spells(row, symbols) {
+      result is some(streams) and streams.hold(self, symbols)
     }
   }
 
-  escaped
+  low_size = @low_size.ceil_div(8)
+  prove every symbols: List<Symbol> {
+    if @is_for(symbols.size) and @spells(row, symbols) {
+      low_size <= row.size and has_ones(row[low_size..], @point_count)
+    }
+  } by {
+    row_has_ones(self, row, symbols)
+  }
+
+  if row.size < low_size { return none }
+  ones = try find_ones(row[low_size..], @point_count)
+  streams = Streams { low: concat([row[..low_size], [u8(0); 33]]), ones }
+  prove every symbols: List<Symbol> {
+    if @is_for(symbols.size) and @spells(row, symbols) { streams.hold(self, symbols) }
+  } by {
+    streams_hold_row(self, row, symbols, streams)
+  }
+
+  streams
+}
+
+// A block of a row. A lane's symbol means nothing if its quotient is an escape.
+pub type ReadBlock {
+  pub readonly symbols: [ReadSymbol; lane_count],
+  quotients: [Quotient; lane_count],
+}
+
+pub inline fn Codes.read(self, streams: Streams, index: Size) -> ReadBlock {
+  proved require index < @blocks.size, @is_placed(), streams.have_room_for(self)
+
+  claim every symbols: List<Symbol> {
+    if streams.hold(self, symbols) { result.is_from(self, symbols, index) }
+  }
+
+  spec start = lane_count * index
+  code = @blocks[index]
+  ends = streams.ones[lane_count * index..][..lane_count + 1]
+  var quotients: [Quotient; lane_count] = [0; lane_count]
+  var symbols: [ReadSymbol; lane_count] = [0; lane_count]
+  for lane in 0..lane_count {
+    invariant every done in 0..lane { quotients[done] == gap(streams.ones, start + done) }
+
+    quotients[lane] = (ends[lane + 1] -% ends[lane] -% 1) & 31
+  }
+
+  for half in 0..2 {
+    invariant every done in 0..32 * half { streams.give(self, start + done, symbols[done]) }
+
+    bytes = streams.low[@windows[index][half]..][..33]
+    var window = [u16(0); 32]
+    for k in 0..16 { window[k] = bytes.load_le16(2 * k) }
+    for k in 0..16 { window[16 + k] = bytes.load_le16(2 * k + 1) }
+    for k in 0..32 {
+      invariant every done in 0..32 * half + k { streams.give(self, start + done, symbols[done]) }
+
+      lane = 32 * half + k
+      (place, count) = (code.places[lane], code.low_bits[lane])
+      kept = (window[place & 31] >> (place >> 5)) & ~(u16.max_value() <<% count)
+      symbols[lane] = (i16(quotients[lane]) << count) | i16(kept & 127)
+
+      spec byte = @windows[index][half] + bit_in_window(place) / 8
+      prove @start(start + lane) == 8 * byte + (place >> 5) and @width(start + lane) == count
+      prove window[place & 31] == streams.low.load_le16(byte)
+      proof word_has_low_bits(streams.low, byte, place >> 5, count, quotients[lane], symbols[lane])
+      proof unfold streams.give(self, start + lane, symbols[lane])
+    }
+  }
+
+  found = ReadBlock { symbols, quotients }
+  prove every all: List<Symbol> {
+    if streams.hold(self, all) { found.is_from(self, all, index) }
+  } by {
+    block_is_from_row(self, streams, index, found, all)
+  }
+
+  found
+}
+
+// Returns a bit for each lane that escaped. Returns none if a quotient is past the escape, or if a
+// lane in `unusable` didn't escape.
+pub inline fn ReadBlock.escapes(self, unusable: u64) -> u64? {
+  claim if @can_do_without(unusable) { result is not none }
+  claim if result is some(lanes) {
+    every lane in 0..lane_count { has_bit(lanes, lane) == @escaped(lane) }
+  }
+
+  escapes = masks.bitmask_x64(lane => @quotients[lane] >= escape)
+  if escapes | unusable != 0 {
+    too_long = masks.bitmask_x64(lane => @quotients[lane] > escape)
+    proof bits.empty_mask_has_no_bits(unusable & ~escapes)
+    proof bits.empty_mask_has_no_bits(too_long)
+    if unusable & ~escapes != 0 or too_long != 0 { return none }
+  }
+
+  escapes
 }

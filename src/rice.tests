@@ -25,11 +25,14 @@ fn written(symbols: [Symbol], low_bits: [LowBits]) -> (List<u8>, List<Size>) {
 }
 
 fn read_back(row: [u8], low_bits: [LowBits]) -> (List<Symbol>, List<Size>)? {
-  var symbols = List<Symbol>()
-  escaped = try codes_for(low_bits).read(row, (_, lanes) => {
-    for symbol in lanes { symbols.push(symbol) }
-    0
-  })
+  codes = codes_for(low_bits)
+  streams = try codes.split(row)
+  var symbols = List<Symbol>(), escaped = List<Size>()
+  for index in 0..codes.blocks.size {
+    found = codes.read(streams, index)
+    for symbol in found.symbols { symbols.push(symbol) }
+    add_positions(edit escaped, index, try found.escapes(0))
+  }
 
   symbols.truncate(low_bits.size)
   (symbols, escaped)
@@ -94,6 +97,8 @@ test "a quotient past the escape is refused" {
 
 test "a symbol that can't be used spoils its row, unless it escaped" {
   (row, _) = written([3, 15], [0, 0])
-  expect codes_for([0, 0]).read(row, (_, _) => 0b01) is none
-  expect codes_for([0, 0]).read(row, (_, _) => 0b10) == [1]
+  codes = codes_for([0, 0])
+  found = codes.read(codes.split(row) else panic("a sound row was refused"), 0)
+  expect found.escapes(0b01) is none
+  expect found.escapes(0b10) == 0b10
 }

@@ -72,12 +72,16 @@ pub simd fn decode(layout: Layout, row: [u8]) -> List<Interval>? {
   var input = cursor.new(row)
   residuals = input.length_prefixed() catch _ { return none }
 
-  var intervals = List<Interval>()
+  streams = try layout.codes.split(input.rest)
+
+  var intervals = List<Interval>(), escaped = List<Size>()
   intervals.reserve_exact(lane_count * layout.frames.size)
-  escaped = try layout.codes.read(input.rest, (index, symbols) => {
-    layout.frames[index].add_intervals(symbols, edit intervals)
-      & block.used_lanes(index, layout.point_count)
-  })
+  for index, laid_out in layout.frames {
+    found = layout.codes.read(streams, index)
+    missing = laid_out.add_intervals(found.symbols, edit intervals)
+    escapes = try found.escapes(missing & block.used_lanes(index, layout.point_count))
+    if escapes != 0 { block.add_positions(edit escaped, index, escapes) }
+  }
 
   intervals.truncate(layout.point_count)
   var position = 0
