@@ -81,6 +81,10 @@ pub proof fn byte_has_bit(word: u64, byte: Int, bit: Int) {
 pub spec fn places(flags: [Bool], end: Int) -> [Int] {
   decreases end
   claim every at in result { 0 <= at < end and at < flags.size and flags[at] }
+  claim every at in 0..min(end, flags.size) { not flags[at] or result.has(at) }
+  claim every j in 0..result.size {
+    every i in 0..j { result[i] < result[j] }
+  }
 
   if end <= 0 { return [] }
   places(flags, end - 1) + if end <= flags.size and flags[end - 1] { [end - 1] } else { [] }

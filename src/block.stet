@@ -61,6 +61,16 @@ pub spec fn Block.is_for(self, points: [Point]) -> Bool {
   }
 }
 
+// It differs only in what's been learned, and by setting more lanes aside.
+pub spec fn Block.has_points_of(self, earlier: Block) -> Bool {
+  @designs == earlier.designs
+    and @below == earlier.below
+    and @above == earlier.above
+    and every lane in 0..lane_count {
+      @kinds[lane] == set_aside or @kinds[lane] == earlier.kinds[lane]
+    }
+}
+
 // Returns a block that has learned nothing yet.
 pub fn Block.of(points: [Point]) -> Block {
   require points.size <= lane_count
@@ -99,6 +109,12 @@ pub inline fn Block.limits(self, lane: Lane) -> Limits {
 }
 
 pub fn Block.point(self, lane: Lane) -> Point {
+  claim never panics
+  claim result.limits == @limits(lane)
+  claim every point: Point {
+    if @describes(lane, point) { result == point }
+  }
+
   Point(@designs[lane], @limits(lane)) catch _ { panic("a Design is a Value") }
 }
 
@@ -137,10 +153,40 @@ pub inline fn prefetch(part: [Int], block_index: Size) {
   for line in 0..8 { part.prefetch(lane_count * block_index + 8 * line) }
 }
 
+// Whether each point is set aside.
+pub spec fn are_set_aside(blocks: [Block], point_count: Size) -> [Bool] {
+  opaque
+
+  claim result.size == point_count
+  claim every at in 0..point_count {
+    result[at]
+      == (at < lane_count * blocks.size
+        and blocks[at / lane_count].kinds[at % lane_count] == set_aside)
+  }
+
+  range_list(0, point_count).map(at => {
+    0 <= at < lane_count * blocks.size
+      and blocks[at / lane_count].kinds[at % lane_count] == set_aside
+  })
+}
+
 pub simd fn positions_set_aside(blocks: [Block], point_count: Size) -> List<Size> {
+  proved require blocks.size == (point_count + 63) / lane_count
+
+  spec flags = are_set_aside(blocks, point_count)
+  claim result == bits.places(flags, lane_count * blocks.size)
+
   var positions = List<Size>()
   for index, described in blocks {
+    invariant positions == bits.places(flags, lane_count * index)
+
     lanes = masks.bitmask_x64(lane => described.kinds[lane] == set_aside)
+    proof bits.mask_has_next_places(
+      flags,
+      lanes & used_lanes(index, point_count),
+      lane_count * index,
+      lane_count,
+    )
     add_positions(edit positions, index, lanes & used_lanes(index, point_count))
   }
 
@@ -149,6 +195,12 @@ pub simd fn positions_set_aside(blocks: [Block], point_count: Size) -> List<Size
 
 // Returns a bit for each lane of a block that holds one of a batch's points.
 pub inline fn used_lanes(block_index: Size, point_count: Size) -> u64 {
+  claim if lane_count * block_index < point_count {
+    every lane in 0..lane_count {
+      has_bit(result, lane) == (lane_count * block_index + lane < point_count)
+    }
+  }
+
   if block_index < point_count / lane_count {
     u64.max_value()
   } else {

@@ -13,10 +13,11 @@ import cursor { Cursor }
 import leb128
 import masks
 import ./bins { Precision }
+import ./bits
 import ./block { Block, lane_count, max_design, max_deviation, set_aside }
 import ./frames { Frames }
 import ./header { Malformed }
-import ./limits { Limits }
+import ./limits { Limits, Point }
 import ./model { Column, Predictor }
 import ./planes { Numbers }
 import ./rice { Codes }
@@ -27,12 +28,51 @@ pub type Layout {
   pub readonly blocks: List<Block>,
   pub readonly frames: List<Frames>,
   pub readonly codes: Codes,
-  aside: List<Column>,
+  pub readonly aside: List<Column>,
   aside_positions: List<Size>,
 }
   claim @blocks.size == (@point_count + 63) / lane_count and @frames.size == @blocks.size
   claim @codes.is_for(@point_count) and @codes.is_placed() and has_widths(@codes, @blocks)
   claim are_laid_out(@frames, @blocks, @precision)
+  claim @aside_positions == aside_places(@blocks, @point_count)
+    and @aside.size == @aside_positions.size
+
+pub spec fn aside_places(blocks: [Block], point_count: Size) -> [Int] {
+  bits.places(block.are_set_aside(blocks, point_count), lane_count * blocks.size)
+}
+
+// Each point is in its own lane, unless that's set aside.
+pub spec fn are_for(blocks: [Block], points: [Point]) -> Bool {
+  blocks.size == (points.size + 63) / lane_count and every at in 0..points.size {
+    blocks[at / lane_count].kinds[at % lane_count] == set_aside
+      or blocks[at / lane_count].describes(at % lane_count, points[at])
+  }
+}
+
+pub spec fn Layout.points(self) -> [Point] {
+  opaque
+
+  claim result.size == @point_count
+  claim every at in 0..@point_count { result[at] == @column(at).point }
+
+  range_list(0, @point_count).map(at => @column(at).point)
+}
+
+// It's the layout of just these points.
+pub spec fn Layout.is_for(self, points: [Point]) -> Bool {
+  @points() == points and are_for(@blocks, points)
+}
+
+pub proof fn layout_has_points(made: Layout, points: [Point]) {
+  spec places = aside_places(made.blocks, made.point_count)
+
+  require made.point_count == points.size, are_for(made.blocks, points)
+  require every i in 0..places.size { made.aside[i].point == points[places[i]] }
+
+  claim made.is_for(points)
+
+  prove every at in 0..points.size { made.column(at).point == points[at] }
+}
 
 spec fn has_widths(codes: Codes, blocks: [Block]) -> Bool {
   every at in 0..lane_count * blocks.size {
@@ -99,6 +139,18 @@ pub spec fn Layout.symbols(self, part: [Int]) -> [frames.Symbol] {
 }
 
 pub fn Layout.column(self, at: Size) -> Column {
+  require at < @point_count
+
+  claim never panics
+  claim terminates
+  claim every i in 0..@aside.size {
+    if @aside_positions[i] == at { result == @aside[i] }
+  }
+
+  claim if not @aside_positions.has(at) {
+    result.point == @blocks[at / lane_count].point(at % lane_count)
+  }
+
   (described, lane) = (@blocks[at / lane_count], at % lane_count)
   if described.kinds[lane] == set_aside {
     return @aside[@aside_positions.partition_point(position => position < at)]
@@ -109,18 +161,47 @@ pub fn Layout.column(self, at: Size) -> Column {
 
 // Returns each column's limits. Callers often want these each time that they open a batch.
 pub simd fn Layout.limits(self) -> List<Limits> {
+  claim result.size == @point_count
+  claim every at in 0..@point_count { result[at] == @column(at).point.limits }
+
   var all = List<Limits>()
   all.reserve_exact(lane_count * @blocks.size)
-  for described in @blocks {
-    for lane in 0..lane_count { all.push(described.limits(lane)) }
+  for index, described in @blocks {
+    invariant all.size == lane_count * index
+    invariant every at in 0..all.size {
+      all[at] == @blocks[at / lane_count].limits(at % lane_count)
+    }
+
+    for lane in 0..lane_count {
+      invariant all.size == lane_count * index + lane
+      invariant every at in 0..all.size {
+        all[at] == @blocks[at / lane_count].limits(at % lane_count)
+      }
+
+      all.push(described.limits(lane))
+    }
   }
 
   all.truncate(@point_count)
-  for i, at in @aside_positions { all[at] = @aside[i].point.limits }
+  for i, at in @aside_positions {
+    invariant all.size == @point_count
+    invariant every other in 0..all.size {
+      @aside_positions[i..].has(other) or all[other] == @column(other).point.limits
+    }
+
+    all[at] = @aside[i].point.limits
+  }
+
   all
 }
 
 pub fn Layout.predictor(self, at: Size) -> Predictor {
+  require at < @point_count
+
+  claim never panics
+  claim terminates
+  claim result == Predictor(@column(at).point, @precision, @column(at).usual)
+
   column = @column(at)
   Predictor(column.point, @precision, column.usual)
 }

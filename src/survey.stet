@@ -19,11 +19,16 @@ data Cost { bits: Int = 0, wasted: Int = 0 }
 // Each part must have a measurement for each point. Returns none if format 1 looks a quarter
 // smaller, or if it comes across a measurement that's out of range.
 pub fn learn(points: [Point], parts: [List<Int>], precision: Precision) -> Layout? {
+  claim if result is some(learned) { learned.is_for(points) and learned.precision == precision }
+
   sample = model.sample_of(parts)
   network = sorting_network(sample.size)
   var blocks = List.filled(points.size.ceil_div(lane_count), Block {})
   var costs = List.filled(blocks.size, Cost {})
   parallel.each_index(blocks.size, index => {
+    invariant blocks.size == (points.size + 63) / lane_count
+    invariant every done in 0..index { blocks[done].is_for(points.chunk_up_to(done, lane_count)) }
+
     edit described = blocks[index]
     described = Block.of(points.chunk_up_to(index, lane_count))
     learn_usual(edit described, index, sample, network)
@@ -35,14 +40,26 @@ pub fn learn(points: [Point], parts: [List<Int>], precision: Precision) -> Layou
   if 4 * costs.sum(cost => cost.wasted) * parts.size > total { return none }
 
   var aside = List<Column>()
-  for at in block.positions_set_aside(blocks, points.size) {
+  prove every at in 0..points.size {
+    points[at] == points.chunk_up_to(at / lane_count, lane_count)[at % lane_count]
+  }
+
+  prove layout.are_for(blocks, points)
+  positions = block.positions_set_aside(blocks, points.size)
+  for i, at in positions {
+    invariant aside.size == i
+      and every done in 0..i { aside[done].point == points[positions[done]] }
+
     var values = sample.map(part => part[at])
     if values.any(value => Value.of(value) is none) { return none }
     usual = model.trimmed_mean(edit values) else points[at].design
     aside.push(Column { point: points[at], usual, group: 0 })
   }
 
-  Layout.of(precision, points.size, blocks, aside) else panic("the misfits were set aside")
+  learned =
+    Layout.of(precision, points.size, blocks, aside) else panic("the misfits were set aside")
+  proof layout.layout_has_points(learned, points)
+  learned
 }
 
 type Rank = u8 where it < sample_size
@@ -69,6 +86,8 @@ fn odd_even_merge_sort() -> List<(Rank, Rank)> {
 
 // Gives each lane the mean of its sample's middle half, or sets it aside if that's too far off.
 simd fn learn_usual(edit described: Block, index: Size, sample: [[Int]], network: [(Rank, Rank)]) {
+  claim described.has_points_of(old described)
+
   if sample.is_empty() { return }
 
   var designs: [block.Origin; lane_count] = [0; lane_count]
@@ -114,6 +133,8 @@ simd fn learn_low_bits(
   sample: [[Int]],
   precision: Precision,
 ) -> Cost {
+  claim described.has_points_of(old described)
+
   var laid_out = Frames()
   _ = laid_out.lay_out(described, precision)
 
