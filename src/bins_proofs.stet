@@ -10,6 +10,18 @@ pub spec fn rounded(point: Point, precision: Precision, measured: Value) -> Inte
   bins.interval(bins.number_of(measured))
 }
 
+// The intervals are what a part should read back as.
+pub spec fn are_rounded(
+  intervals: [Interval],
+  points: [Point],
+  precision: Precision,
+  part: [Int],
+) -> Bool {
+  intervals.size == points.size and part.size == points.size and every at in 0..points.size {
+    limits.is_value(part[at]) and rounded(points[at], precision, part[at]) == intervals[at]
+  }
+}
+
 // This holds for every point, precision and measurement.
 pub proof fn rounding_keeps_verdicts(point: Point, precision: Precision, measured: Value) {
   spec stored = rounded(point, precision, measured)

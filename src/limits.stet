@@ -9,6 +9,8 @@ pub const min_value = -max_value
 // A measurement, a design value or a limit, as a whole number of the caller's unit.
 pub type Value = Int where min_value <= it <= max_value
 
+pub spec fn is_value(number: Int) -> Bool { min_value <= number <= max_value }
+
 // How far apart two values are.
 pub type Distance = Int where 0 <= it <= 2 * max_value
 

@@ -432,6 +432,10 @@ pub type ReadBlock {
 pub inline fn Codes.read(self, streams: Streams, index: Size) -> ReadBlock {
   proved require index < @blocks.size, @is_placed(), streams.have_room_for(self)
 
+  claim every lane in 0..lane_count {
+    not result.escaped(lane) or lane_count * index + lane < @point_count
+  }
+
   claim every symbols: List<Symbol> {
     if streams.hold(self, symbols) { result.is_from(self, symbols, index) }
   }

@@ -481,7 +481,9 @@ proof fn quotients_have_ones(codes: Codes, stream: [u8], symbols: [Symbol], coun
 // ## Reading a row
 
 pub spec fn Streams.have_room_for(self, codes: Codes) -> Bool {
-  @ones.size > lane_count * codes.blocks.size and @low.size >= codes.low_size / 8 + 33
+  @ones.size > lane_count * codes.blocks.size
+    and @low.size >= codes.low_size / 8 + 33
+    and every at in codes.point_count..lane_count * codes.blocks.size { gap(@ones, at) == 0 }
 }
 
 // They came from the row of these symbols.
