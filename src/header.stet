@@ -11,6 +11,8 @@
 //                 ± its usual value, less its design value
 //   parts       a count, and the size in bytes of each part's row
 
+part header_proofs
+
 import cursor { Cursor }
 import leb128
 import ./bins { Divisions, Precision }
@@ -27,8 +29,11 @@ const same_margins: u8 = 0x80
 
 pub data Header { model: Model, row_sizes: List<Size> }
 
+// One value less another.
+type Deviation = Int where 2 * min_value <= it <= 2 * max_value
+
 // Each limit's deviation from the design value, or none on a side with no limit.
-data Margins { low: Int? = none, high: Int? = none }
+data Margins { low: Deviation? = none, high: Deviation? = none }
 
 fn Margins.of(point: Point) -> Margins {
   (low, high) = (point.limits.low, point.limits.high)
@@ -38,50 +43,95 @@ fn Margins.of(point: Point) -> Margins {
   }
 }
 
+// What a column is stored relative to.
+data Previous { design: Value = 0, margins: Margins = Margins {} }
+
+fn Previous.of(point: Point) -> Previous {
+  Previous { design: point.design, margins: Margins.of(point) }
+}
+
 pub fn Header.bytes(self) -> List<u8> {
+  claim result == @spelling()
+
   var out = List<u8>()
   put_precision(edit out, @model.precision)
-
-  leb128.put(edit out, u64(@model.weights.size))
-  for weights in @model.weights {
-    leb128.put(edit out, u64(weights.shares.size))
-    for share in weights.shares { leb128.put(edit out, share) }
-  }
-
+  put_groups(edit out, @model.weights)
   put_columns(edit out, @model.columns)
   put_row_sizes(edit out, @row_sizes)
   out
 }
 
 pub fn put_precision(edit out: List<u8>, precision: Precision) {
+  claim out == old out + precision_bytes(precision)
+
   leb128.put(edit out, u64(precision.middle))
   leb128.put(edit out, u64(precision.edge))
 }
 
+fn put_groups(edit out: List<u8>, groups: [Weights]) {
+  claim out == old out + groups_bytes(groups)
+
+  leb128.put(edit out, u64(groups.size))
+  for i, weights in groups {
+    invariant out == old out + leb128.encoding(groups.size) + groups[..i].flat_map(weights_bytes)
+
+    put_weights(edit out, weights)
+  }
+}
+
+fn put_weights(edit out: List<u8>, weights: Weights) {
+  claim out == old out + weights_bytes(weights)
+
+  leb128.put(edit out, u64(weights.shares.size))
+  for i, share in weights.shares {
+    invariant out
+      == old out + leb128.encoding(weights.shares.size) + weights.shares[..i].flat_map(share_bytes)
+
+    leb128.put(edit out, share)
+  }
+}
+
 pub fn put_row_sizes(edit out: List<u8>, row_sizes: [Size]) {
+  claim out == old out + row_sizes_bytes(row_sizes)
+
   leb128.put(edit out, u64(row_sizes.size))
-  for size in row_sizes { leb128.put(edit out, u64(size)) }
+  for i, size in row_sizes {
+    invariant out == old out + leb128.encoding(row_sizes.size) + row_sizes[..i].flat_map(size_bytes)
+
+    leb128.put(edit out, u64(size))
+  }
 }
 
 pub fn put_columns(edit out: List<u8>, columns: [Column]) {
-  leb128.put(edit out, u64(columns.size))
-  var previous_design: Value = 0, previous_margins = Margins {}
-  for column in columns {
-    (design, margins) = (column.point.design, Margins.of(column.point))
-    is_repeat = margins == previous_margins
-    written = if is_repeat { Margins {} } else { margins }
-    var flags: u8 = column.group
-    if is_repeat { flags |= same_margins }
-    if written.low is not none { flags |= has_low }
-    if written.high is not none { flags |= has_high }
+  claim out == old out + columns_bytes(columns)
 
-    out.push(flags)
-    leb128.put_zigzag(edit out, design - previous_design)
-    if written.low is some(margin) { leb128.put_zigzag(edit out, margin) }
-    if written.high is some(margin) { leb128.put_zigzag(edit out, margin) }
-    leb128.put_zigzag(edit out, column.usual - design)
-    (previous_design, previous_margins) = (design, margins)
+  leb128.put(edit out, u64(columns.size))
+  var previous = Previous {}
+  for at, column in columns {
+    invariant out == old out + first_columns_bytes(columns, at)
+      and previous == previous_of(columns, at)
+
+    put_column(edit out, column, previous)
+    previous = Previous.of(column.point)
   }
+}
+
+inline fn put_column(edit out: List<u8>, column: Column, previous: Previous) {
+  claim out == old out + column_bytes(column, previous)
+
+  (design, margins) = (column.point.design, Margins.of(column.point))
+  is_repeat = margins == previous.margins
+  written = if is_repeat { Margins {} } else { margins }
+  var flags: u8 = column.group
+  if is_repeat { flags |= same_margins }
+  if written.low is not none { flags |= has_low }
+  if written.high is not none { flags |= has_high }
+
+  out.push(flags)
+  leb128.put(edit out, leb128.zigzag(design - previous.design))
+  if written.low is some(margin) { leb128.put(edit out, leb128.zigzag(margin)) }
+  if written.high is some(margin) { leb128.put(edit out, leb128.zigzag(margin)) }
+  leb128.put(edit out, leb128.zigzag(column.usual - design))
 }
 
 pub data Malformed {}
@@ -90,6 +140,10 @@ pub data Malformed {}
 // so a false count can't fill the memory.
 pub fn Header.parse(bytes: [u8]) -> Header? {
   claim never panics
+  claim if result is some(header) { header.is_sound() }
+  claim every header: Header {
+    if header.is_sound() and bytes == header.spelling() { result == header }
+  }
 
   var input = cursor.new(bytes)
   header = read_header(edit input) catch _ { return none }
@@ -97,57 +151,200 @@ pub fn Header.parse(bytes: [u8]) -> Header? {
 }
 
 fn read_header(edit input: Cursor) -> Header {
+  claim if succeeds { result.is_sound() }
+  claim every header: Header {
+    if header.is_sound() and old input.rest == header.spelling() {
+      succeeds and result == header and input.rest.is_empty()
+    }
+  }
+
   precision = read_precision(edit input)
-
-  group_count = input.varint_size()
-  if group_count > max_groups { fail Malformed {} }
-  var weights = List<Weights>()
-  for _ in 0..group_count { weights.push(read_weights(edit input)) }
-
+  weights = read_groups(edit input)
   columns = read_columns(edit input, weights.size)
   Header { model: Model { precision, columns, weights }, row_sizes: read_row_sizes(edit input) }
 }
 
 pub fn read_precision(edit input: Cursor) -> Precision {
+  claim every precision: Precision {
+    if (old input.rest).starts_with(precision_bytes(precision)) {
+      succeeds and result == precision and old input.rest == precision_bytes(precision) + input.rest
+    }
+  }
+
   middle = Divisions.of(input.varint()) else fail Malformed {}
   edge = Divisions.of(input.varint()) else fail Malformed {}
   Precision { middle, edge }
 }
 
 pub fn read_row_sizes(edit input: Cursor) -> List<Size> {
+  claim every sizes: List<Size> {
+    if (old input.rest).starts_with(row_sizes_bytes(sizes)) {
+      succeeds and result == sizes and old input.rest == row_sizes_bytes(sizes) + input.rest
+    }
+  }
+
+  count = input.varint_size()
   var row_sizes = List<Size>()
-  for _ in 0..input.varint_size() { row_sizes.push(input.varint_size()) }
+  for i in 0..count {
+    invariant every sizes: List<Size> {
+      if (old input.rest).starts_with(row_sizes_bytes(sizes)) {
+        count == sizes.size
+          and row_sizes == sizes[..i]
+          and old input.rest
+            == leb128.encoding(count) + sizes[..i].flat_map(size_bytes) + input.rest
+      }
+    }
+
+    row_sizes.push(input.varint_size())
+  }
+
   row_sizes
 }
 
+fn read_groups(edit input: Cursor) -> List<Weights> {
+  claim if succeeds { result.size <= max_groups }
+  claim every groups: List<Weights> {
+    if groups.size <= max_groups and (old input.rest).starts_with(groups_bytes(groups)) {
+      succeeds and result == groups and old input.rest == groups_bytes(groups) + input.rest
+    }
+  }
+
+  count = input.varint_size()
+  if count > max_groups { fail Malformed {} }
+  var found = List<Weights>()
+  for i in 0..count {
+    invariant found.size == i
+    invariant every groups: List<Weights> {
+      if (old input.rest).starts_with(groups_bytes(groups)) {
+        count == groups.size
+          and found == groups[..i]
+          and old input.rest
+            == leb128.encoding(count) + groups[..i].flat_map(weights_bytes) + input.rest
+      }
+    }
+
+    found.push(read_weights(edit input))
+  }
+
+  found
+}
+
 fn read_weights(edit input: Cursor) -> Weights {
+  claim every weights: Weights {
+    if (old input.rest).starts_with(weights_bytes(weights)) {
+      succeeds and result == weights and old input.rest == weights_bytes(weights) + input.rest
+    }
+  }
+
+  count = input.varint_size()
   var shares = List<u16>()
-  for _ in 0..input.varint_size() { shares.push(u16.of(input.varint()) else fail Malformed {}) }
+  for i in 0..count {
+    invariant every weights: Weights {
+      if (old input.rest).starts_with(weights_bytes(weights)) {
+        count == weights.shares.size
+          and shares == weights.shares[..i]
+          and old input.rest
+            == leb128.encoding(count) + weights.shares[..i].flat_map(share_bytes) + input.rest
+      }
+    }
+
+    shares.push(u16.of(input.varint()) else fail Malformed {})
+  }
+
   Weights.of(shares) else fail Malformed {}
 }
 
 pub fn read_columns(edit input: Cursor, group_count: Size) -> List<Column> {
-  var columns = List<Column>(), design: Value = 0, margins = Margins {}
-  for _ in 0..input.varint_size() {
-    byte = input.u8()
-    (group, flags) = (byte & group_mask, byte & ~group_mask)
-    if group >= group_count or flags > same_margins { fail Malformed {} }
-
-    design = moved(design, input.zigzag_varint())
-    if flags != same_margins {
-      margins.low = if flags & has_low != 0 { input.zigzag_varint() } else { none }
-      margins.high = if flags & has_high != 0 { input.zigzag_varint() } else { none }
+  claim if succeeds { are_grouped(result, group_count) }
+  claim every columns: List<Column> {
+    if are_grouped(columns, group_count) and (old input.rest).starts_with(columns_bytes(columns)) {
+      succeeds and result == columns and old input.rest == columns_bytes(columns) + input.rest
     }
-
-    low = if margins.low is some(margin) { moved(design, margin) } else { min_value }
-    high = if margins.high is some(margin) { moved(design, margin) } else { max_value }
-    point = Point(design, Limits.between(low, high))
-    columns.push(Column { point, usual: moved(design, input.zigzag_varint()), group })
   }
 
-  columns
+  prove every columns: List<Column> {
+    columns_bytes(columns).starts_with(leb128.encoding(columns.size))
+  } by {
+    columns_start_with_first(columns, 0)
+  }
+
+  count = input.varint_size()
+  var found = List<Column>(), previous = Previous {}
+  for at in 0..count {
+    invariant are_grouped(found, group_count)
+    invariant every columns: List<Column> {
+      if are_grouped(columns, group_count)
+          and (old input.rest).starts_with(columns_bytes(columns)) {
+        count == columns.size
+          and found == columns[..at]
+          and previous == previous_of(columns, at)
+          and old input.rest == first_columns_bytes(columns, at) + input.rest
+      }
+    }
+
+    prove every columns: List<Column> {
+      if are_grouped(columns, group_count)
+          and (old input.rest).starts_with(columns_bytes(columns)) {
+        input.rest.starts_with(column_bytes(columns[at], previous))
+      }
+    } by {
+      columns_start_with_first(columns, at + 1)
+    }
+
+    found.push(read_column(edit input, edit previous, group_count))
+  }
+
+  found
 }
 
-fn moved(value: Value, deviation: Int) -> Value fails Malformed {
-  Value.of(i128(value) + deviation) else fail Malformed {}
+inline fn read_column(edit input: Cursor, edit previous: Previous, group_count: Size) -> Column {
+  claim if succeeds { result.group < group_count }
+  claim every column: Column {
+    if column.group < group_count
+        and (old input.rest).starts_with(column_bytes(column, old previous)) {
+      succeeds
+        and result == column
+        and previous == Previous.of(column.point)
+        and old input.rest == column_bytes(column, old previous) + input.rest
+    }
+  }
+
+  byte = input.u8()
+  (group, flags) = (byte & group_mask, byte & ~group_mask)
+  if group >= group_count or flags > same_margins { fail Malformed {} }
+
+  design = moved(previous.design, read_deviation(edit input))
+  margins = if flags == same_margins { previous.margins } else { read_margins(edit input, flags) }
+  previous = Previous { design, margins }
+
+  low = if margins.low is some(margin) { moved(design, margin) } else { min_value }
+  high = if margins.high is some(margin) { moved(design, margin) } else { max_value }
+  point = Point(design, Limits.between(low, high))
+  Column { point, usual: moved(design, read_deviation(edit input)), group }
+}
+
+inline fn read_margins(edit input: Cursor, flags: u8) -> Margins {
+  claim every margins: Margins {
+    if flags == flags_of(margins) and (old input.rest).starts_with(margins_bytes(margins)) {
+      succeeds and result == margins and old input.rest == margins_bytes(margins) + input.rest
+    }
+  }
+
+  low: Deviation? = if flags & has_low != 0 { read_deviation(edit input) } else { none }
+  high: Deviation? = if flags & has_high != 0 { read_deviation(edit input) } else { none }
+  Margins { low, high }
+}
+
+inline fn read_deviation(edit input: Cursor) -> Deviation {
+  claim every number: Deviation {
+    if (old input.rest).starts_with(signed_bytes(number)) {
+      succeeds and result == number and old input.rest == signed_bytes(number) + input.rest
+    }
+  }
+
+  Deviation.of(leb128.from_zigzag(input.varint())) else fail Malformed {}
+}
+
+fn moved(value: Value, deviation: Deviation) -> Value fails Malformed {
+  Value.of(value + deviation) else fail Malformed {}
 }
