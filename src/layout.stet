@@ -9,6 +9,8 @@
 //   set aside   the points that the blocks set aside, as format 1 has its points, all in group 0
 //   parts       as in format 1
 
+part layout_proofs
+
 import cursor { Cursor }
 import leb128
 import masks
@@ -36,54 +38,6 @@ pub type Layout {
   claim are_laid_out(@frames, @blocks, @precision)
   claim @aside_positions == aside_places(@blocks, @point_count)
     and @aside.size == @aside_positions.size
-
-pub spec fn aside_places(blocks: [Block], point_count: Size) -> [Int] {
-  bits.places(block.are_set_aside(blocks, point_count), lane_count * blocks.size)
-}
-
-// Each point is in its own lane, unless that's set aside.
-pub spec fn are_for(blocks: [Block], points: [Point]) -> Bool {
-  blocks.size == (points.size + 63) / lane_count and every at in 0..points.size {
-    blocks[at / lane_count].kinds[at % lane_count] == set_aside
-      or blocks[at / lane_count].describes(at % lane_count, points[at])
-  }
-}
-
-pub spec fn Layout.points(self) -> [Point] {
-  opaque
-
-  claim result.size == @point_count
-  claim every at in 0..@point_count { result[at] == @column(at).point }
-
-  range_list(0, @point_count).map(at => @column(at).point)
-}
-
-// It's the layout of just these points.
-pub spec fn Layout.is_for(self, points: [Point]) -> Bool {
-  @points() == points and are_for(@blocks, points)
-}
-
-pub proof fn layout_has_points(made: Layout, points: [Point]) {
-  spec places = aside_places(made.blocks, made.point_count)
-
-  require made.point_count == points.size, are_for(made.blocks, points)
-  require every i in 0..places.size { made.aside[i].point == points[places[i]] }
-
-  claim made.is_for(points)
-
-  prove every at in 0..points.size { made.column(at).point == points[at] }
-}
-
-spec fn has_widths(codes: Codes, blocks: [Block]) -> Bool {
-  every at in 0..lane_count * blocks.size {
-    codes.width(at) == blocks[at / lane_count].low_bits[at % lane_count]
-  }
-}
-
-spec fn are_laid_out(all_frames: [Frames], blocks: [Block], precision: Precision) -> Bool {
-  blocks.size <= all_frames.size
-    and every index in 0..blocks.size { all_frames[index].serve(blocks[index], precision) }
-}
 
 // `aside` has the points that the blocks set aside, in order. Returns none if it has some other
 // number of them, or if a block is impossible.
@@ -122,20 +76,6 @@ pub simd fn Layout.of(
   aside_positions = block.positions_set_aside(blocks, point_count)
   if aside_positions.size != aside.size { return none }
   Layout { precision, point_count, blocks, frames: all_frames, codes, aside, aside_positions }
-}
-
-// Each measurement's symbol.
-pub spec fn Layout.symbols(self, part: [Int]) -> [frames.Symbol] {
-  opaque
-
-  require part.size <= lane_count * @frames.size
-  claim result.size == part.size
-  claim every at in 0..part.size {
-    result[at] == @frames[at / lane_count].frame(at % lane_count).symbol(part[at])
-  }
-
-  range_list(0, part.size)
-    .map(at => @frames[at / lane_count].frame(at % lane_count).symbol(part[at]))
 }
 
 pub fn Layout.column(self, at: Size) -> Column {
@@ -207,33 +147,58 @@ pub fn Layout.predictor(self, at: Size) -> Predictor {
 }
 
 pub fn Layout.header_bytes(self, row_sizes: [Size]) -> List<u8> {
+  claim result == @spelling(row_sizes)
+
   var out = List<u8>()
   header.put_precision(edit out, @precision)
   leb128.put(edit out, u64(@point_count))
-  for described in @blocks { put_block(edit out, described) }
+  spec front = out
+  for index, described in @blocks {
+    invariant out == front + @blocks[..index].flat_map(block_bytes)
+
+    put_block(edit out, described)
+  }
+
   header.put_columns(edit out, @aside)
   header.put_row_sizes(edit out, row_sizes)
   out
 }
 
 simd fn put_block(edit out: List<u8>, described: Block) {
-  put_field(edit out, lane => described.kinds[lane])
-  put_field(edit out, lane => described.designs[lane])
-  put_field(edit out, lane => described.below[lane])
-  put_field(edit out, lane => i32(described.above[lane]) - described.below[lane])
-  put_field(edit out, lane => described.usual[lane])
-  put_field(edit out, lane => described.low_bits[lane])
+  claim out == old out + block_bytes(described)
+
+  for position in 0..6 {
+    invariant out == old out + first_fields(described, position)
+
+    var numbers: Numbers = [0; lane_count]
+    match position {
+      0 => fill(edit numbers, lane => described.kinds[lane])
+      1 => fill(edit numbers, lane => described.designs[lane])
+      2 => fill(edit numbers, lane => described.below[lane])
+      3 => fill(edit numbers, lane => i32(described.above[lane]) - described.below[lane])
+      4 => fill(edit numbers, lane => described.usual[lane])
+      else => fill(edit numbers, lane => described.low_bits[lane])
+    }
+
+    prove numbers == field(described, position)
+    planes.put(edit out, numbers)
+  }
 }
 
-inline fn put_field(edit out: List<u8>, number_at: fn(block.Lane) -> i32) {
-  var numbers: Numbers = [0; lane_count]
+inline fn fill(edit numbers: Numbers, number_at: fn(block.Lane) -> i32) {
   for lane in 0..lane_count { numbers[lane] = number_at(lane) }
-  planes.put(edit out, numbers)
 }
 
 // Returns a layout and the size of each row, or none unless the bytes are exactly one header.
 pub fn Layout.parse(bytes: [u8]) -> (Layout, List<Size>)? {
   claim never panics
+  claim every written: Layout {
+    every row_sizes: List<Size> {
+      if written.is_rebuildable() and bytes == written.spelling(row_sizes) {
+        result is some((parsed, sizes)) and parsed == written and sizes == row_sizes
+      }
+    }
+  }
 
   var input = cursor.new(bytes)
   parsed = (read_layout(edit input), header.read_row_sizes(edit input)) catch _ { return none }
@@ -243,21 +208,65 @@ pub fn Layout.parse(bytes: [u8]) -> (Layout, List<Size>)? {
 const smallest_block = 30
 
 fn read_layout(edit input: Cursor) -> Layout {
+  claim every written: Layout {
+    if written.is_rebuildable() and (old input.rest).starts_with(layout_bytes(written)) {
+      succeeds and result == written and old input.rest == layout_bytes(written) + input.rest
+    }
+  }
+
   precision = header.read_precision(edit input)
   point_count = input.varint_size()
-  block_count = point_count.ceil_div(lane_count)
-  if block_count > input.remaining() / smallest_block { fail Malformed {} }
-
-  var blocks = List.filled(block_count, Block {})
-  for edit described in blocks { read_block(edit input, edit described) }
+  blocks = read_blocks(edit input, point_count.ceil_div(lane_count))
   aside = header.read_columns(edit input, group_count: 1)
   Layout.of(precision, point_count, blocks, aside) else fail Malformed {}
 }
 
+fn read_blocks(edit input: Cursor, count: Size) -> List<Block> {
+  spec before = old input.rest
+  claim if succeeds { result.size == count <= before.size / smallest_block }
+  claim every written: List<Block> {
+    if written.size == count and before.starts_with(written.flat_map(block_bytes)) {
+      succeeds and result == written and before == written.flat_map(block_bytes) + input.rest
+    }
+  }
+
+  prove every written: List<Block> {
+    written.flat_map(block_bytes).size >= smallest_block * written.size
+  } by {
+    blocks_take_room(written)
+  }
+
+  if count > input.remaining() / smallest_block { fail Malformed {} }
+
+  var blocks = List.filled(count, Block {})
+  for index in 0..count {
+    invariant blocks.size == count
+    invariant every written: List<Block> {
+      if written.size == count and before.starts_with(written.flat_map(block_bytes)) {
+        blocks[..index] == written[..index]
+          and before == written[..index].flat_map(block_bytes) + input.rest
+      }
+    }
+
+    read_block(edit input, edit blocks[index])
+  }
+
+  blocks
+}
+
 simd fn read_block(edit input: Cursor, edit described: Block) {
+  spec before = old input.rest
+  claim every written: Block {
+    if before.starts_with(block_bytes(written)) {
+      succeeds and described == written and before == block_bytes(written) + input.rest
+    }
+  }
+
+  proof fields_are_next(before, 0, input.rest)
   kinds = within(planes.read_narrow(edit input), 0, set_aside)
   for lane in 0..lane_count { described.kinds[lane] = kinds[lane] }
 
+  proof fields_are_next(before, 1, input.rest)
   designs = planes.read(edit input)
   if masks.bitmask_x64(lane => (designs[lane] < -max_design) | (designs[lane] > max_design)) != 0 {
     fail Malformed {}
@@ -265,23 +274,30 @@ simd fn read_block(edit input: Cursor, edit described: Block) {
 
   for lane in 0..lane_count { described.designs[lane] = designs[lane] }
 
+  proof fields_are_next(before, 2, input.rest)
   below = within(planes.read_narrow(edit input), -max_deviation, max_deviation)
   for lane in 0..lane_count { described.below[lane] = below[lane] }
 
+  proof fields_are_next(before, 3, input.rest)
   var sums = planes.read_narrow(edit input)
   for lane in 0..lane_count { sums[lane] = sums[lane].saturating_add(below[lane]) }
   above = within(sums, -max_deviation, max_deviation)
   for lane in 0..lane_count { described.above[lane] = above[lane] }
 
+  proof fields_are_next(before, 4, input.rest)
   usual = within(planes.read_narrow(edit input), -max_deviation, max_deviation)
   for lane in 0..lane_count { described.usual[lane] = usual[lane] }
 
+  proof fields_are_next(before, 5, input.rest)
   low_bits = within(planes.read_narrow(edit input), 0, 7)
   for lane in 0..lane_count { described.low_bits[lane] = low_bits[lane] }
 }
 
 // Returns the numbers, if they're all from `low` to `high`.
 inline fn within(numbers: [i16; lane_count], low: i16, high: i16) -> [i16; lane_count] {
+  claim succeeds == every lane in 0..lane_count { low <= numbers[lane] <= high }
+  claim if succeeds { result == numbers }
+
   if masks.bitmask_x64(lane => (numbers[lane] < low) | (numbers[lane] > high)) != 0 {
     fail Malformed {}
   }

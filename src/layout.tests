@@ -47,7 +47,7 @@ test "an impossible layout is refused" {
 }
 
 test "a field is refused just past either end of its range" {
-  (field, low, high) = each(
+  (position, low, high) = each(
     (0, 0, 3),
     (1, -1_000_000_000, 1_000_000_000),
     (2, -7000, 7000),
@@ -58,7 +58,9 @@ test "a field is refused just past either end of its range" {
   number = each(low - 65_536, low - 1, low, high, high + 1, high + 65_536)
   var bytes = List<u8>(), described = Block {}
   for at in 0..6 {
-    put_field(edit bytes, lane => if at == field and lane == 40 { i32(number) } else { 0 })
+    var numbers: Numbers = [0; lane_count]
+    if at == position { numbers[40] = i32(number) }
+    planes.put(edit bytes, numbers)
   }
 
   var input = cursor.new(bytes)

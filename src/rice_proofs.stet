@@ -272,6 +272,7 @@ spec fn Codes.start(self, at: Int) -> Int {
 pub spec fn Codes.is_placed(self) -> Bool {
   @windows.size == @blocks.size
     and @start(0) == 0
+    and @low_size <= 8 * lane_count * @blocks.size
     and (every at in 0..lane_count * @blocks.size { @start(at + 1) == @start(at) + @width(at) })
     and every pair in @windows { 8 * pair[0] <= @low_size and 8 * pair[1] <= @low_size }
 }

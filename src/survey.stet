@@ -5,6 +5,7 @@ import parallel
 import ./bins { Precision }
 import ./block { Block, Deviation, LowBits, lane_count, set_aside }
 import ./frames { Frames, no_symbol }
+import ./header
 import ./layout { Layout }
 import ./limits { Point, Value }
 import ./model { Column, sample_size }
@@ -19,7 +20,9 @@ data Cost { bits: Int = 0, wasted: Int = 0 }
 // Each part must have a measurement for each point. Returns none if format 1 looks a quarter
 // smaller, or if it comes across a measurement that's out of range.
 pub fn learn(points: [Point], parts: [List<Int>], precision: Precision) -> Layout? {
-  claim if result is some(learned) { learned.is_for(points) and learned.precision == precision }
+  claim if result is some(learned) {
+    learned.is_for(points) and learned.precision == precision and learned.is_rebuildable()
+  }
 
   sample = model.sample_of(parts)
   network = sorting_network(sample.size)
@@ -48,6 +51,7 @@ pub fn learn(points: [Point], parts: [List<Int>], precision: Precision) -> Layou
   positions = block.positions_set_aside(blocks, points.size)
   for i, at in positions {
     invariant aside.size == i
+      and header.are_grouped(aside, 1)
       and every done in 0..i { aside[done].point == points[positions[done]] }
 
     var values = sample.map(part => part[at])
