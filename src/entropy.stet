@@ -12,6 +12,8 @@
 //
 // A state and a group give the token, and how many bits of each kind follow. The last state is 0.
 
+part table_proofs
+
 import cursor/low_bits
 
 const state_bits = 10
@@ -49,6 +51,8 @@ pub fn Weights.of(take shares: List<u16>) -> Weights? {
 
 // Shares out the states in proportion to how often each token was seen.
 pub fn Weights.learn(counts: [Size; token_count]) -> Weights {
+  claim every token in 0..token_count { counts[token] == 0 or result.share(token) > 0 }
+
   last_seen = counts.find_last_where(count => count > 0)
     else return Weights { shares: [state_count] }
 
@@ -61,18 +65,36 @@ pub fn Weights.learn(counts: [Size; token_count]) -> Weights {
   Weights { shares }
 }
 
-// Returns each state's token. The stride is odd, so it reaches every state, and it scatters each
-// token's states, which the coder needs in order to come close to the entropy.
+// The stride is odd, so it reaches every state, and it scatters each token's states, which the
+// coder needs in order to come close to the entropy.
+const stride = state_count / 2 + state_count / 8 + 3
+
+// Returns each state's token.
 fn Weights.spread(self) -> [Token; state_count] {
-  stride = state_count / 2 + state_count / 8 + 3
+  claim never panics
+  claim terminates
+  claim is_spread(self, result)
+
   var tokens: [Token; state_count] = [0; state_count], state = 0
+  proof tally_of_zeros(tokens, state_count)
   for token, share in @shares {
-    for _ in 0..Int(share) {
+    invariant 0 <= state < state_count and turn_of(state) == @slot(token) % state_count
+    invariant is_spread_to(self, tokens, token, 0)
+
+    proof slots_fit(self, token)
+    for count in 0..Int(share) {
+      invariant 0 <= state < state_count and turn_of(state) == (@slot(token) + count) % state_count
+      invariant is_spread_to(self, tokens, token, count)
+
+      spec before = tokens
       tokens[state] = u8(token)
+      proof tally_follows_write(before, tokens, state, state_count)
+      proof turns_differ(state)
       state = (state + stride) % state_count
     }
   }
 
+  proof slots_fit(self, 0)
   tokens
 }
 
@@ -100,8 +122,15 @@ data TokenRule { bits_bias: i32 = 0, first_state: i32 = 0 }
 data EncodingTable { rules: [TokenRule; token_count], states: [u16; state_count] }
 
 fn EncodingTable.new(weights: Weights) -> EncodingTable {
+  claim result.is_for(weights)
+
   var rules = [TokenRule {}; token_count], next_slot = [0; token_count], slot = 0
   for token, weight in weights.shares {
+    invariant slot == weights.slot(token)
+    invariant every done in 0..token {
+      is_rule(rules[done], weights, done) and next_slot[done] == weights.slot(done)
+    }
+
     share = Int(weight)
     most_bits = state_bits + 1 - u64(share).bit_width()
     bits_bias = i32((most_bits << 16) - (share << most_bits))
@@ -110,9 +139,19 @@ fn EncodingTable.new(weights: Weights) -> EncodingTable {
     slot += share
   }
 
+  tokens = weights.spread()
   var states = [u16(0); state_count]
-  for state, token in weights.spread() {
+  for state, token in tokens {
+    invariant every other in 0..weights.shares.size {
+      next_slot[other] == weights.slot(other) + tally(tokens, other, state)
+    }
+
+    invariant lists_states(states, weights, tokens, state)
+
+    proof state_is_in_share(weights, tokens, state)
+    spec before = states
     states[next_slot[token]] = u16(state_count + state)
+    proof write_lists_state(before, states, weights, tokens, state)
     next_slot[token] += 1
   }
 
@@ -156,17 +195,31 @@ pub fn Encoder.encode(self, numbers: [u64]) -> List<u8> {
 
 // What a state stands for. The next state is `base` plus the next `bits` bits of the row.
 data Step { base: State = 0, bits: StepBits = 0, token: Token = 0 }
+  where base + (1 << bits) <= state_count
 
 type State = u16 where it < state_count
 type StepBits = u8 where it <= state_bits
 
 fn decoding_table(weights: Weights) -> [Step; state_count] {
+  claim never panics
+  claim are_steps_for(result, weights)
+
+  tokens = weights.spread()
   var steps = [Step {}; state_count], next_rank = weights.shares.map(share => Int(share))
-  for state, token in weights.spread() {
+  for state, token in tokens {
+    invariant next_rank.size == weights.shares.size
+    invariant every other in 0..next_rank.size {
+      next_rank[other] == weights.share(other) + tally(tokens, other, state)
+    }
+
+    invariant every done in 0..state { is_step(steps[done], weights, tokens, done) }
+
+    proof state_is_in_share(weights, tokens, state)
     rank = next_rank[token]
     next_rank[token] += 1
-    bits = state_bits + 1 - u64(rank).bit_width()
-    steps[state] = Step { base: u16((rank << bits) - state_count), bits: u8(bits), token }
+    count = state_bits + 1 - u64(rank).bit_width()
+    prove state_count <= rank << count <= 2 * state_count - (1 << count) by { cases count }
+    steps[state] = Step { base: u16((rank << count) - state_count), bits: u8(count), token }
   }
 
   steps
