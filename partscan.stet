@@ -10,22 +10,21 @@
 //               above over the part's position, as 8 bytes, and its row
 //
 // There are two formats, which give the same intervals. Format 2 (src/layout.stet, src/rows.stet)
-// is coded by vectors, and is many times faster. Format 1 (src/header.stet, src/entropy.stet) is
+// is coded by vectors, and is many times faster. Format 1 (src/header.stet, src/tans_rows.stet) is
 // compact whatever it's given, so it takes the batches that format 2 would waste space on.
 
 pub module
 
 import crc
-import parallel
 import ./src/bins
 import ./src/block { lane_count }
-import ./src/entropy { Encoder }
 import ./src/header { Header }
 import ./src/limits
 import ./src/model
 import ./src/reader { Format, Reader }
 import ./src/rows as rice_rows
 import ./src/survey
+import ./src/tans_rows
 import ./src/verdicts
 
 pub type Value = limits.Value
@@ -111,12 +110,9 @@ fn encode_by_tans(points: [Point], parts: [List<Int>], precision: Precision) -> 
   }
 
   learned = model.learn(points, parts, precision)
-  predictors = learned.predictors()
-  encoder = Encoder(learned.weights, learned.groups())
+  writer = tans_rows.Writer(learned)
   var draft = Draft { part_count: parts.size }
-  for wave in parts.chunks(parts_per_wave) {
-    draft.add(parallel.map(wave, part => encoder.encode(model.residuals_of(predictors, part))))
-  }
+  for wave in parts.chunks(parts_per_wave) { draft.add(writer.encode(learned, wave)) }
 
   draft.finish(:tans, Header { model: learned, row_sizes: draft.row_sizes }.bytes())
 }

@@ -1,4 +1,5 @@
 import random { Rng }
+import ./src/entropy { Encoder }
 import ./src/plain
 
 fn bracket() -> List<Point> {

@@ -15,6 +15,8 @@ pub spec fn between(bytes: [u8], from: Int, to: Int) -> [Bool] {
   range_list(from, to).map(at => is_set(bytes, at))
 }
 
+pub spec fn after(bytes: [u8], from: Int) -> [Bool] { between(bytes, from, 8 * bytes.size) }
+
 // The lowest bits of a word.
 pub spec fn of(word: u64, count: Int) -> [Bool] {
   opaque

@@ -12,9 +12,10 @@
 //
 // A state and a group give the token, and how many bits of each kind follow. The last state is 0.
 
-part table_proofs
+part entropy_proofs, table_proofs
 
 import cursor/low_bits
+import ./bits
 
 const state_bits = 10
 const state_count = 1 << state_bits
@@ -34,10 +35,16 @@ pub inline fn token_of(number: u64) -> Token {
   u8(4 * extra_bits + Int(number >> extra_bits))
 }
 
-inline fn lowest(bits: u64, count: Int) -> u64 {
+inline fn extra_bits_in(token: Token) -> ExtraBits { max(Int(token >> 2) - 1, 0) }
+
+inline fn number_of(token: Token, extra: u64) -> u64 {
+  (u64(token - 4 * extra_bits_in(token)) << extra_bits_in(token)) | extra
+}
+
+inline fn lowest(word: u64, count: Int) -> u64 {
   require 0 <= count < 64
 
-  bits & ((u64(1) << count) - 1)
+  word & ((u64(1) << count) - 1)
 }
 
 // How many of the states each token has. A token with none can't be coded.
@@ -100,16 +107,23 @@ fn Weights.spread(self) -> [Token; state_count] {
 
 // Writes bits from the end of a buffer toward its start, since tANS codes a row backward. The low
 // `count` bits of `pending` go just before `buffer[start]`.
-type BackwardWriter { start: Int, pending: u64 = 0, count: Int = 0 }
+type BackwardWriter { start: Int, pending: u64 = 0, count: BitPlace = 0 }
 
-inline fn BackwardWriter.prepend(edit self, edit buffer: [u8], bits: u64, count: Int) {
+type BitPlace = Int where 0 <= it < 8
+
+inline fn BackwardWriter.prepend(edit self, edit buffer: [u8], more: u64, count: Int) {
   require 0 <= count <= 56
+  proved require bits.fits(more, count)
 
-  @pending = (@pending <<% count) | bits
+  claim @written(buffer) == bits.of(more, count) + (old self).written(old buffer)
+  claim @count == (old @count + count) % 8
+
+  @pending = (@pending <<% count) | more
   filled = @count + count
 
   // The shift is in two steps, since it's by 64 when nothing is pending.
   buffer.store_le64(@start - 8, (@pending <<% 1) <<% (63 - filled))
+  proof store_prepends_bits(old buffer, buffer, old self, more, count)
   @start -= filled >> 3
   @count = filled & 7
 }
@@ -158,38 +172,70 @@ fn EncodingTable.new(weights: Weights) -> EncodingTable {
   EncodingTable { rules, states }
 }
 
-pub type Encoder { tables: List<EncodingTable>, groups: List<Group> }
+pub type Encoder {
+  tables: List<EncodingTable>,
+  groups: List<Group>,
+  weights: ProofOnly<List<Weights>>,
+}
+  claim @tables.size == @weights.size
+    and every group in 0..@tables.size { @tables[group].is_for(@weights[group]) }
 
 // `groups` has each column's position in `weights`.
 pub fn Encoder.new(weights: [Weights], take groups: List<Group>) -> Encoder {
-  Encoder { tables: weights.map(each => EncodingTable(each)), groups }
+  claim never panics
+  claim terminates
+  claim result.is_for(weights, groups)
+
+  Encoder { tables: weights.map(each => EncodingTable(each)), groups, weights: proof_only(weights) }
 }
 
 // Returns a row. Each number's token must have a share in its column's group.
 pub fn Encoder.encode(self, numbers: [u64]) -> List<u8> {
   require numbers.size == @groups.size
 
+  proved require can_code(@weights, @groups, numbers)
+
+  claim @spells(result, numbers)
+
   // A number takes at most 71 bits. The rest is for the row's start, and the writer's wide store.
   var buffer = List.filled(9 * @groups.size + 16, u8(0))
   var writer = BackwardWriter { start: buffer.size }, state = state_count
   for column, group in reverse @groups {
+    invariant state == @state_at(numbers, column)
+      and writer.written(buffer) == @stream(numbers, column)
+
     number = numbers[column]
+    proof table_codes_token(@tables[group], @weights[group], state, token_of(number))
     var extra_bits = extra_bits_of(number)
     if extra_bits > 32 {
+      proof long_number_splits(number, extra_bits)
       writer.prepend(edit buffer, lowest(number, extra_bits) >> 32, extra_bits - 32)
       extra_bits = 32
     }
 
     rule = @tables[group].rules[token_of(number)]
     shed = (state + rule.bits_bias) >> 16
-    bits = (lowest(number, extra_bits) << shed) | lowest(u64(state), shed)
-    writer.prepend(edit buffer, bits, shed + extra_bits)
+    proof {
+      lowest_keeps_bits(number, extra_bits)
+      lowest_keeps_bits(u64(state), shed)
+      bits.shifted_word_follows(
+        lowest(u64(state), shed),
+        shed,
+        lowest(number, extra_bits),
+        extra_bits,
+      )
+    }
+
+    more = (lowest(number, extra_bits) << shed) | lowest(u64(state), shed)
+    writer.prepend(edit buffer, more, shed + extra_bits)
     state = @tables[group].states[rule.first_state + (state >> shed)]
   }
 
+  proof state_has_low_bits(state)
   writer.prepend(edit buffer, u64(state - state_count), state_bits)
   padding = 7 - writer.count
   writer.prepend(edit buffer, u64(1) << padding, padding + 1)
+  prove bits.after(buffer[writer.start..], 0) == bits.after(buffer, 8 * writer.start)
   copy buffer[writer.start..]
 }
 
@@ -226,36 +272,104 @@ fn decoding_table(weights: Weights) -> [Step; state_count] {
 }
 
 pub type Decoder { tables: List<[Step; state_count]>, groups: List<Group> }
+  claim every group in @groups { group < @tables.size }
 
 // `groups` has each column's position in `weights`.
 pub fn Decoder.new(weights: [Weights], take groups: List<Group>) -> Decoder {
+  proved require every group in groups { group < weights.size }
+
+  claim result.is_for(weights, groups)
+
   Decoder { tables: weights.map(each => decoding_table(each)), groups }
 }
 
 // Returns a number for each column, or none if the bytes aren't exactly one row.
 pub fn Decoder.decode(self, row: [u8]) -> List<u64>? {
+  claim never panics
+  claim if result is some(numbers) { numbers.size == @column_count() }
+  claim every coding: Coding {
+    if coding.suits(self) and coding.encoder.spells(row, coding.numbers) {
+      result == coding.numbers
+    }
+  }
+
+  prove every coding: Coding {
+    if coding.encoder.spells(row, coding.numbers) { row.size > 0 and row[0] != 0 }
+  } by {
+    row_starts_with_one(coding, row)
+  }
+
   first_byte = row.first() else return none
   if first_byte == 0 { return none }
   var position = first_byte.trailing_zeros() + 1
-  var state = Int(lowest(low_bits.peek_at(row, position), state_bits))
+  first_state = lowest(peek(row, position), state_bits)
+  proof word_has_field(row, position, peek(row, position), 0, state_bits)
   position += state_bits
+  prove every coding: Coding {
+    if coding.encoder.spells(row, coding.numbers) {
+      coding.is_read_to(row, 0, first_state, position)
+    }
+  } by {
+    first_state_is_read(coding, row, first_state)
+  }
 
-  var numbers = List.filled(@groups.size, u64(0))
+  var numbers = List.filled(@groups.size, u64(0)), state = Int(first_state)
   for column, group in @groups {
-    step = @tables[group][state]
-    word = low_bits.peek_at(row, position)
-    state = step.base + Int(lowest(word, step.bits))
-    position += step.bits
-
-    extra_bits = max(Int(step.token >> 2) - 1, 0)
-    var extra = word >> step.bits
-    if extra_bits > 32 {
-      extra = lowest(extra, 32) | (low_bits.peek_at(row, position + 32) <<% 32)
+    invariant numbers.size == @groups.size
+      and 0 <= state < state_count
+      and 0 <= position <= 71 * column + 18
+    invariant every coding: Coding {
+      if coding.suits(self) and coding.encoder.spells(row, coding.numbers) {
+        coding.is_read_to(row, column, state, position)
+          and numbers[..column] == coding.numbers[..column]
+      }
     }
 
-    position += extra_bits
-    numbers[column] = (u64(step.token - 4 * extra_bits) << extra_bits) | lowest(extra, extra_bits)
+    step = @tables[group][state]
+    fields = read_fields(row, position, step)
+    prove every coding: Coding {
+      if coding.suits(self) and coding.encoder.spells(row, coding.numbers) {
+        coding.has_next(row, column, step, position, fields)
+      }
+    } by {
+      number_is_read(coding, self, row, column, u16(state), position, fields)
+    }
+
+    state = step.base + Int(fields.0)
+    position += step.bits + extra_bits_in(step.token)
+    numbers[column] = number_of(step.token, fields.1)
   }
 
   if state == 0 and position == 8 * row.size { numbers } else { none }
+}
+
+// Returns the bits that lead from a step to the next state, and then its number's extra bits.
+inline fn read_fields(row: [u8], position: Int, step: Step) -> (u64, u64) {
+  proved require position >= 0
+
+  claim is_at(row, position, result.0, step.bits)
+  claim is_at(row, position + step.bits, result.1, extra_bits_in(step.token))
+
+  (word, extra_bits) = (peek(row, position), extra_bits_in(step.token))
+  proof word_has_field(row, position, word, 0, step.bits)
+  proof word_has_field(row, position, word, step.bits, min(extra_bits, 32))
+  var extra = word >> step.bits
+  if extra_bits > 32 {
+    high = peek(row, position + step.bits + 32)
+    proof word_has_field(row, position + step.bits + 32, high, 0, extra_bits - 32)
+    proof fields_join(row, position + step.bits, lowest(extra, 32), high, extra_bits)
+    extra = lowest(extra, 32) | (high <<% 32)
+  }
+
+  (lowest(word, step.bits), lowest(extra, extra_bits))
+}
+
+inline fn peek(row: [u8], position: Int) -> u64 {
+  require position >= 0
+
+  claim every k in 0..57 { has_bit(result, k) == bits.is_set(row, position + k) }
+
+  word = low_bits.peek_at(row, position)
+  proof peek_has_bits(row, position, word)
+  word
 }

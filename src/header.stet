@@ -18,7 +18,7 @@ import leb128
 import ./bins { Divisions, Precision }
 import ./entropy { Weights, max_groups }
 import ./limits { Limits, Point, Value, max_value, min_value }
-import ./model { Column, Model }
+import ./model { Column, Model, are_grouped }
 
 const group_mask: u8 = 0x1f
 const has_low: u8 = 0x20
@@ -140,9 +140,9 @@ pub data Malformed {}
 // so a false count can't fill the memory.
 pub fn Header.parse(bytes: [u8]) -> Header? {
   claim never panics
-  claim if result is some(header) { header.is_sound() }
+  claim if result is some(header) { header.model.is_sound() }
   claim every header: Header {
-    if header.is_sound() and bytes == header.spelling() { result == header }
+    if header.model.is_sound() and bytes == header.spelling() { result == header }
   }
 
   var input = cursor.new(bytes)
@@ -151,9 +151,9 @@ pub fn Header.parse(bytes: [u8]) -> Header? {
 }
 
 fn read_header(edit input: Cursor) -> Header {
-  claim if succeeds { result.is_sound() }
+  claim if succeeds { result.model.is_sound() }
   claim every header: Header {
-    if header.is_sound() and old input.rest == header.spelling() {
+    if header.model.is_sound() and old input.rest == header.spelling() {
       succeeds and result == header and input.rest.is_empty()
     }
   }

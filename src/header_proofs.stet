@@ -69,15 +69,6 @@ proof fn columns_start_with_first(columns: [Column], count: Int) {
   if count < columns.size { columns_start_with_first(columns, count + 1) }
 }
 
-// All the columns are in these groups.
-pub spec fn are_grouped(columns: [Column], group_count: Int) -> Bool {
-  every column in columns { column.group < group_count }
-}
-
-pub spec fn Header.is_sound(self) -> Bool {
-  @model.weights.size <= max_groups and are_grouped(@model.columns, @model.weights.size)
-}
-
 pub spec fn Header.spelling(self) -> [u8] {
   opaque
 

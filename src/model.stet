@@ -8,7 +8,7 @@ import parallel
 import sorted/numbers
 import ./bins { BinNumber, Bins, Precision }
 import ./entropy { Group, Weights, max_groups, token_count }
-import ./limits { Interval, Point, Value }
+import ./limits { Interval, Point, Value, is_value }
 
 // Usual values and spreads come from at most this many parts. Using all of them made the
 // benchmark's batch under 1% smaller, and took four times as long.
@@ -59,6 +59,11 @@ pub proof fn usual_value_moves_no_bin(
 pub fn residuals_of(predictors: [Predictor], part: [Int]) -> List<u64> {
   require part.size == predictors.size
 
+  claim result.size == part.size
+  claim every at in 0..part.size {
+    is_value(part[at]) and result[at] == predictors[at].residual_of(part[at])
+  }
+
   List.filled_by(part.size, at => predictors[at].residual_of(part[at]))
 }
 
@@ -67,6 +72,12 @@ pub fn intervals_of(predictors: [Predictor], residuals: [u64]) -> List<Interval>
   require residuals.size == predictors.size
 
   claim never panics
+  claim (result is not none)
+    == every at in 0..residuals.size { predictors[at].interval(residuals[at]) is not none }
+  claim if result is some(intervals) {
+    intervals.size == residuals.size
+      and every at in 0..residuals.size { predictors[at].interval(residuals[at]) == intervals[at] }
+  }
 
   var intervals = List.filled(residuals.size, Interval { low: 0, high: 0 })
   for at, residual in residuals { intervals[at] = try predictors[at].interval(residual) }
@@ -74,16 +85,90 @@ pub fn intervals_of(predictors: [Predictor], residuals: [u64]) -> List<Interval>
 }
 
 pub fn Model.predictors(self) -> List<Predictor> {
+  claim never panics
+  claim terminates
+  claim result.size == @columns.size
+  claim every at in 0..result.size {
+    result[at] == Predictor(@columns[at].point, @precision, @columns[at].usual)
+  }
+
   @columns.map(column => Predictor(column.point, @precision, column.usual))
 }
 
-pub fn Model.groups(self) -> List<Group> { @columns.map(column => column.group) }
+pub fn Model.groups(self) -> List<Group> {
+  claim never panics
+  claim terminates
+  claim result.size == @columns.size
+    and every at in 0..result.size { result[at] == @columns[at].group }
+
+  @columns.map(column => column.group)
+}
+
+// All the columns are in these groups.
+pub spec fn are_grouped(columns: [Column], group_count: Int) -> Bool {
+  every column in columns { column.group < group_count }
+}
+
+pub spec fn Model.is_sound(self) -> Bool {
+  @weights.size <= max_groups and are_grouped(@columns, @weights.size)
+}
+
+pub spec fn Model.points(self) -> [Point] { @columns.map(column => column.point) }
+
+// What's left of each measurement.
+pub spec fn residuals(columns: [Column], precision: Precision, part: [Int]) -> [u64] {
+  opaque
+
+  claim result.size == columns.size
+  claim every at in 0..columns.size { result[at] == residual(columns, precision, part, at) }
+
+  range_list(0, columns.size).map(at => residual(columns, precision, part, at))
+}
+
+pub spec fn residual(columns: [Column], precision: Precision, part: [Int], at: Int) -> u64 {
+  if not (0 <= at < min(columns.size, part.size) and is_value(part[at])) { return 0 }
+  Predictor(columns[at].point, precision, columns[at].usual).residual_of(part[at])
+}
+
+pub spec fn Model.can_code(self, part: [Int]) -> Bool {
+  entropy.can_code(@weights, @groups(), residuals(@columns, @precision, part))
+}
+
+// Each of the part's tokens has been counted in its group.
+spec fn are_counted(
+  counts: [Counts],
+  columns: [Column],
+  precision: Precision,
+  part: [Int],
+) -> Bool {
+  every at in 0..columns.size {
+    is_counted(counts, columns[at].group, residual(columns, precision, part, at))
+  }
+}
+
+spec fn is_counted(counts: [Counts], group: Group, number: u64) -> Bool {
+  group < counts.size and counts[group][entropy.token_of(number)] > 0
+}
+
+spec fn has_no_less(counts: [Counts], other: [Counts]) -> Bool {
+  counts.size == other.size and every group in 0..counts.size {
+    every token in 0..token_count { counts[group][token] >= other[group][token] }
+  }
+}
 
 // Each part must have a Value for each point. The weights can code every one of these parts.
 pub fn learn(points: [Point], parts: [List<Int>], precision: Precision) -> Model {
+  claim result.is_sound() and result.precision == precision and result.points() == points
+  claim every part in parts { result.can_code(part) }
+
   sampled_parts = sample_of(parts)
   var sample = List.filled(sampled_parts.size, 0), spreads = List<Int>(), columns = List<Column>()
   for at, point in points {
+    invariant columns.size == at
+      and are_grouped(columns, spreads.size)
+      and spreads.size <= max_groups
+    invariant every done in 0..at { columns[done].point == points[done] }
+
     for i, part in sampled_parts { sample[i] = part[at] }
     usual = trimmed_mean(edit sample) else point.design
     spread = spread_of(sample, Predictor(point, precision, usual))
@@ -103,25 +188,84 @@ pub fn sample_of(parts: [List<Int>]) -> List<[Int]> {
   List.filled_by(count, i => parts[i * parts.size / count][..])
 }
 
-// Returns how often each token comes up in each group.
-fn Model.count_tokens(self, parts: [List<Int>], group_count: Size) -> List<[Size; token_count]> {
-  (predictors, groups) = (@predictors(), @groups())
-  zeros = List<[Size; token_count]>.filled(group_count, [0; token_count])
-  parallel.fold(
-    parts.size,
-    counting_jobs,
-    zeros,
-    (edit counts, index) => {
-      for at, residual in residuals_of(predictors, parts[index]) {
-        counts[groups[at]][entropy.token_of(residual)] += 1
-      }
-    },
-    (edit totals, take counts) => {
-      for group in 0..group_count {
-        for token in 0..token_count { totals[group][token] += counts[group][token] }
-      }
-    },
-  )
+// How often each token comes up.
+type Counts = [Size; token_count]
+
+// Returns the counts of each group.
+fn Model.count_tokens(self, parts: [List<Int>], group_count: Size) -> List<Counts> {
+  claim result.size == group_count
+  claim every part in parts { are_counted(result, @columns, @precision, part) }
+
+  predictors = @predictors()
+  job_size = max(parts.size.ceil_div(counting_jobs), 1)
+  jobs = parallel.filled_by(parts.size.ceil_div(job_size), job => {
+    @count_some(predictors, parts.chunk_up_to(job, job_size), group_count)
+  })
+
+  var totals = List<Counts>.filled(group_count, [0; token_count])
+  for job, counts in jobs {
+    invariant totals.size == group_count
+      and every done in 0..job { has_no_less(totals, jobs[done]) }
+
+    add_counts(edit totals, counts)
+  }
+
+  prove every index in 0..parts.size {
+    are_counted(totals, @columns, @precision, parts[index])
+  } by {
+    prove parts.chunk_up_to(index / job_size, job_size)[index % job_size] == parts[index]
+    prove has_no_less(totals, jobs[index / job_size])
+    prove are_counted(jobs[index / job_size], @columns, @precision, parts[index])
+  }
+
+  totals
+}
+
+fn Model.count_some(
+  self,
+  predictors: [Predictor],
+  parts: [List<Int>],
+  group_count: Size,
+) -> List<Counts> {
+  proved require predictors == @predictors()
+
+  claim result.size == group_count
+  claim every part in parts { are_counted(result, @columns, @precision, part) }
+
+  groups = @groups()
+  var counts = List<Counts>.filled(group_count, [0; token_count])
+  for index, part in parts {
+    invariant counts.size == group_count
+      and every done in 0..index { are_counted(counts, @columns, @precision, parts[done]) }
+
+    spec before = counts
+    numbers = residuals_of(predictors, part)
+    for at, number in numbers {
+      invariant has_no_less(counts, before)
+        and every done in 0..at { is_counted(counts, groups[done], numbers[done]) }
+
+      counts[groups[at]][entropy.token_of(number)] += 1
+    }
+  }
+
+  counts
+}
+
+fn add_counts(edit totals: [Counts], counts: [Counts]) {
+  require totals.size == counts.size
+
+  claim has_no_less(totals, old totals) and has_no_less(totals, counts)
+
+  for group in 0..totals.size {
+    invariant has_no_less(totals, old totals) and has_no_less(totals[..group], counts[..group])
+
+    for token in 0..token_count {
+      invariant has_no_less(totals, old totals) and has_no_less(totals[..group], counts[..group])
+      invariant every done in 0..token { totals[group][done] >= counts[group][done] }
+
+      totals[group][token] += counts[group][token]
+    }
+  }
 }
 
 // Sorts a sample and returns the mean of its middle half, which wild readings can't pull away.

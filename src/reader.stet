@@ -1,33 +1,25 @@
 // Reads the header and the rows of a batch in either format.
 
-import ./entropy { Decoder }
 import ./header { Header }
 import ./layout { Layout }
 import ./limits { Interval, Limits }
-import ./model { Column, Predictor }
+import ./model { Column }
 import ./rows
+import ./tans_rows { Tables }
 
 pub table Format | version: u8 {
   tans           | 1
   rice           | 2
 }
 
-pub type Reader = tans(TansTables) | rice(Layout)
-
-pub type TansTables { columns: List<Column>, predictors: List<Predictor>, decoder: Decoder }
+pub type Reader = tans(Tables) | rice(Layout)
 
 // Returns a reader and the size of each row, or none unless the bytes are exactly one header.
 pub fn Reader.parse(format: Format, bytes: [u8]) -> (Reader, List<Size>)? {
   match format {
     :tans => {
       parsed = try Header.parse(bytes)
-      tables = TansTables {
-        decoder: Decoder(parsed.model.weights, parsed.model.groups()),
-        predictors: parsed.model.predictors(),
-        columns: parsed.model.columns,
-      }
-
-      (:tans(tables), parsed.row_sizes)
+      (:tans(Tables(parsed.model)), parsed.row_sizes)
     }
     :rice => {
       (parsed, row_sizes) = try Layout.parse(bytes)
@@ -39,7 +31,7 @@ pub fn Reader.parse(format: Format, bytes: [u8]) -> (Reader, List<Size>)? {
 // Returns none if the bytes aren't exactly one part's row.
 pub fn Reader.intervals(self, row: [u8]) -> List<Interval>? {
   match self {
-    :tans(tables) => model.intervals_of(tables.predictors, try tables.decoder.decode(row))
+    :tans(tables) => tables.decode(row)
     :rice(parsed) => rows.decode(parsed, row)
   }
 }

@@ -5,7 +5,6 @@ import parallel
 import ./bins { Precision }
 import ./block { Block, Deviation, LowBits, lane_count, set_aside }
 import ./frames { Frames, no_symbol }
-import ./header
 import ./layout { Layout }
 import ./limits { Point, Value }
 import ./model { Column, sample_size }
@@ -51,7 +50,7 @@ pub fn learn(points: [Point], parts: [List<Int>], precision: Precision) -> Layou
   positions = block.positions_set_aside(blocks, points.size)
   for i, at in positions {
     invariant aside.size == i
-      and header.are_grouped(aside, 1)
+      and model.are_grouped(aside, 1)
       and every done in 0..i { aside[done].point == points[positions[done]] }
 
     var values = sample.map(part => part[at])

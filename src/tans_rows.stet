@@ -1,0 +1,136 @@
+// The rows of a batch in format 1. Each is a part's residuals (model.stet), coded by tANS
+// (entropy.stet).
+
+import parallel
+import ./bins
+import ./entropy { Coding, Decoder, Encoder }
+import ./limits { Interval, is_value }
+import ./model { Column, Model, Predictor }
+
+// The bytes are this part's row.
+pub spec fn spells(learned: Model, row: [u8], part: [Int]) -> Bool {
+  opaque
+
+  part.size == learned.columns.size
+    and (every measured in part { is_value(measured) })
+    and learned.can_code(part)
+    and coding_of(learned, part).encoder.spells(row, coding_of(learned, part).numbers)
+}
+
+spec fn coding_of(learned: Model, part: [Int]) -> Coding {
+  Coding {
+    encoder: Encoder(learned.weights, learned.groups()),
+    numbers: model.residuals(learned.columns, learned.precision, part),
+  }
+}
+
+pub type Writer { predictors: List<Predictor>, encoder: Encoder }
+
+pub spec fn Writer.is_for(self, learned: Model) -> Bool {
+  @predictors == learned.predictors() and @encoder == Encoder(learned.weights, learned.groups())
+}
+
+pub fn Writer.new(learned: Model) -> Writer {
+  claim result.is_for(learned)
+
+  Writer { predictors: learned.predictors(), encoder: Encoder(learned.weights, learned.groups()) }
+}
+
+// Each part must have a Value for each point.
+pub fn Writer.encode(self, learned: Model, parts: [List<Int>]) -> List<List<u8>> {
+  proved require @is_for(learned), every part in parts { learned.can_code(part) }
+
+  claim result.size == parts.size
+  claim every index in 0..parts.size { spells(learned, result[index], parts[index]) }
+
+  parallel.filled_by(parts.size, index => @encode_part(learned, parts[index]))
+}
+
+fn Writer.encode_part(self, learned: Model, part: [Int]) -> List<u8> {
+  proved require @is_for(learned), learned.can_code(part)
+
+  claim spells(learned, result, part)
+
+  numbers = model.residuals_of(@predictors, part)
+  prove numbers == coding_of(learned, part).numbers
+  @encoder.encode(numbers)
+}
+
+pub type Tables {
+  pub readonly columns: List<Column>,
+  predictors: List<Predictor>,
+  decoder: Decoder,
+}
+  claim @predictors.size == @columns.size and @decoder.column_count() == @columns.size
+
+pub spec fn Tables.are_for(self, learned: Model) -> Bool {
+  @columns == learned.columns
+    and @predictors == learned.predictors()
+    and @decoder.is_for(learned.weights, learned.groups())
+}
+
+pub fn Tables.new(take learned: Model) -> Tables {
+  proved require learned.is_sound()
+
+  claim result.are_for(learned)
+
+  Tables {
+    decoder: Decoder(learned.weights, learned.groups()),
+    predictors: learned.predictors(),
+    columns: learned.columns,
+  }
+}
+
+// Returns none if the bytes aren't exactly one part's row.
+pub fn Tables.decode(self, row: [u8]) -> List<Interval>? {
+  claim never panics
+  claim if result is some(intervals) { intervals.size == @columns.size }
+  claim every learned: Model {
+    every part: List<Int> {
+      if @are_for(learned) and spells(learned, row, part) {
+        result is some(intervals)
+          and bins.are_rounded(intervals, learned.points(), learned.precision, part)
+      }
+    }
+  }
+
+  decoded = @decoder.decode(row)
+  prove every learned: Model {
+    every part: List<Int> {
+      if @are_for(learned) and spells(learned, row, part) {
+        decoded is some(numbers) and lead_back(learned, part, numbers)
+      }
+    }
+  } by {
+    unfold spells(learned, row, part)
+    prove coding_of(learned, part).suits(@decoder)
+    residuals_lead_back(learned, part)
+  }
+
+  model.intervals_of(@predictors, try decoded)
+}
+
+spec fn lead_back(learned: Model, part: [Int], numbers: [u64]) -> Bool {
+  part.size == learned.columns.size and numbers.size == part.size and every at in 0..part.size {
+    is_value(part[at])
+      and learned.predictors()[at].interval(numbers[at]) is some(bin)
+      and bins.rounded(learned.columns[at].point, learned.precision, part[at]) == bin
+  }
+}
+
+proof fn residuals_lead_back(learned: Model, part: [Int]) {
+  spec numbers = coding_of(learned, part).numbers
+
+  require part.size == learned.columns.size, every measured in part { is_value(measured) }
+
+  claim lead_back(learned, part, numbers)
+
+  prove every at in 0..part.size {
+    learned.predictors()[at].interval(numbers[at]) is some(bin)
+      and bins.rounded(learned.columns[at].point, learned.precision, part[at]) == bin
+  } by {
+    column = learned.columns[at]
+    model.usual_value_moves_no_bin(column.point, learned.precision, column.usual, part[at])
+    bins.rounding_keeps_verdicts(column.point, learned.precision, part[at])
+  }
+}
