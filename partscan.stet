@@ -15,13 +15,15 @@
 
 pub module
 
+part src/batch_proofs, src/promises
+
 import crc
 import ./src/bins
 import ./src/block { lane_count }
 import ./src/header { Header }
 import ./src/limits
 import ./src/model
-import ./src/reader { Format, Reader }
+import ./src/reader { Format, Plan, Reader }
 import ./src/rows as rice_rows
 import ./src/survey
 import ./src/tans_rows
@@ -92,19 +94,34 @@ pub ReadError is Shown {
 // Returns a batch that holds the parts. Each part lists its measurements in the order of `points`.
 pub fn encode(points: [Point], parts: [List<Int>], precision: Precision = Precision {}) -> List<u8>
     fails BadPart {
+  claim if succeeds { holds(result, points, parts, precision) }
+
   encode_by_rice(points, parts, precision) else encode_by_tans(points, parts, precision)
 }
 
 // Returns none for a batch that doesn't suit format 2, or has a part that can't be stored.
 fn encode_by_rice(points: [Point], parts: [List<Int>], precision: Precision) -> List<u8>? {
+  claim if result is some(bytes) { holds(bytes, points, parts, precision) }
+
   if points.size < lane_count or parts.any(part => part.size != points.size) { return none }
   layout = try survey.learn(points, parts, precision)
   var draft = Draft { part_count: parts.size }
-  for wave in parts.chunks(parts_per_wave) { draft.add(try rice_rows.encode(layout, wave)) }
-  draft.finish(:rice, layout.header_bytes(draft.row_sizes))
+  for wave in 0..parts.size.ceil_div(parts_per_wave) {
+    invariant draft.rows.size == min(parts_per_wave * wave, parts.size)
+    invariant are_rows_of(:rice(layout), draft.rows, parts)
+
+    draft.add(try rice_rows.encode(layout, parts.chunk_up_to(wave, parts_per_wave)))
+  }
+
+  spec written = Written { plan: :rice(layout), row_sizes: draft.row_sizes, rows: draft.rows }
+  bytes = draft.finish(:rice, layout.header_bytes(draft.row_sizes))
+  prove written.is_in(bytes, points, parts, precision)
+  bytes
 }
 
 fn encode_by_tans(points: [Point], parts: [List<Int>], precision: Precision) -> List<u8> {
+  claim if succeeds { holds(result, points, parts, precision) }
+
   for index, part in parts {
     if refusal(part, points.size) is some(reason) { fail BadPart { part: index, reason } }
   }
@@ -112,9 +129,17 @@ fn encode_by_tans(points: [Point], parts: [List<Int>], precision: Precision) -> 
   learned = model.learn(points, parts, precision)
   writer = tans_rows.Writer(learned)
   var draft = Draft { part_count: parts.size }
-  for wave in parts.chunks(parts_per_wave) { draft.add(writer.encode(learned, wave)) }
+  for wave in 0..parts.size.ceil_div(parts_per_wave) {
+    invariant draft.rows.size == min(parts_per_wave * wave, parts.size)
+    invariant are_rows_of(:tans(learned), draft.rows, parts)
 
-  draft.finish(:tans, Header { model: learned, row_sizes: draft.row_sizes }.bytes())
+    draft.add(writer.encode(learned, parts.chunk_up_to(wave, parts_per_wave)))
+  }
+
+  spec written = Written { plan: :tans(learned), row_sizes: draft.row_sizes, rows: draft.rows }
+  bytes = draft.finish(:tans, Header { model: learned, row_sizes: draft.row_sizes }.bytes())
+  prove written.is_in(bytes, points, parts, precision)
+  bytes
 }
 
 fn refusal(part: [Int], point_count: Size) -> BadPartReason? {
@@ -126,16 +151,28 @@ fn refusal(part: [Int], point_count: Size) -> BadPartReason? {
 }
 
 // A batch that's being written. `bytes` has its rows so far, each with room for its checksum.
-type Draft { part_count: Size, bytes: List<u8> = [], row_sizes: List<Size> = [] }
+type Draft {
+  part_count: Size,
+  bytes: List<u8> = [],
+  row_sizes: List<Size> = [],
+  rows: ProofOnly<List<List<u8>>> = proof_only([]),
+}
+  claim has_rows(@bytes, @row_sizes, @rows)
 
 fn Draft.add(edit self, rows: [List<u8>]) {
+  claim @rows == old @rows + rows
+
   // The first rows give a guess at the batch's size, in which the header counts as 20 more.
   if @row_sizes.is_empty() and not rows.is_empty() {
     usual_size = rows.sum(row => row.size + checksum_size) / rows.size
     @bytes.reserve_exact((usual_size + usual_size / 100) * (@part_count + 20))
   }
 
-  for row in rows {
+  for i, row in rows {
+    invariant has_rows(@bytes, @row_sizes, @rows) and @rows == old @rows + rows[..i]
+
+    proof push_moves_no_row(@row_sizes, row.size, @row_sizes.size)
+    @rows = proof_only(@rows + [row])
     @row_sizes.push(row.size)
     @bytes.extend(row)
     @bytes.put_le32(0)
@@ -143,20 +180,32 @@ fn Draft.add(edit self, rows: [List<u8>]) {
 }
 
 fn Draft.finish(take self, format: Format, header_bytes: [u8]) -> List<u8> {
+  claim is_batch(result, format, header_bytes, @row_sizes, @rows)
+
   var front = concat([magic, [format.version], u64(header_bytes.size).le_bytes(), header_bytes])
   header_checksum = crc.crc32c(0, front)
   front.put_le32(header_checksum)
 
-  var start = 0
-  for index, size in @row_sizes {
+  spec rows = @rows
+  row_sizes = take @row_sizes
+  var bytes = take @bytes, start = 0
+  for index, size in row_sizes {
+    invariant start == row_start(row_sizes, index)
+      and are_sealed(bytes, row_sizes, rows, header_checksum, index)
+
     end = start + size
-    @bytes.store_le32(end, row_checksum(header_checksum, index, @bytes[start..end]))
+    proof earlier_rows_end_first(row_sizes, index)
+    proof rows_are_in_order(row_sizes, index + 1)
+    bytes.store_le32(end, row_checksum(header_checksum, index, bytes[start..end]))
     start = end + checksum_size
   }
 
-  @bytes.reserve_exact(front.size)
-  @bytes.replace_range(0, 0, front)
-  @bytes
+  spec sealed = bytes
+  spec framed = front
+  bytes.reserve_exact(front.size)
+  bytes.replace_range(0, 0, front)
+  prove header_end(bytes) + checksum_size == framed.size and bytes[framed.size..] == sealed
+  bytes
 }
 
 // This covers the header and the position too, so a sound row in the wrong place is refused.
@@ -171,6 +220,19 @@ data StoredPart { row: [u8], checksum: u32 }
 
 // Reads and checks the header. No part is decoded or checked until it's asked for.
 pub fn open(bytes: [u8]) -> Batch fails ReadError {
+  claim never panics
+  claim terminates
+  claim if succeeds { has_header(bytes) }
+  claim every written: Written {
+    if written.heads(bytes) {
+      if bytes.size == written.size_from(bytes) {
+        succeeds and written.opens_as(bytes, result)
+      } else {
+        fails
+      }
+    }
+  }
+
   if not bytes.starts_with(magic) { fail :not_a_batch }
   if bytes.size < header_start + checksum_size { fail :truncated }
   format =
@@ -178,14 +240,13 @@ pub fn open(bytes: [u8]) -> Batch fails ReadError {
 
   header_size = bytes.load_le64(4)
   if header_size > bytes.size - header_start - checksum_size { fail :truncated }
-  header_end = header_start + Int(header_size)
-  header_checksum = bytes.load_le32(header_end)
-  if crc.crc32c(0, bytes[..header_end]) != header_checksum { fail :damaged_header }
-  (parsed, row_sizes) =
-    Reader.parse(format, bytes[header_start..header_end]) else fail :damaged_header
+  end = header_start + Int(header_size)
+  header_checksum = bytes.load_le32(end)
+  if crc.crc32c(0, bytes[..end]) != header_checksum { fail :damaged_header }
+  (parsed, row_sizes) = Reader.parse(format, bytes[header_start..end]) else fail :damaged_header
 
   Batch {
-    parts: split_parts(bytes[header_end + checksum_size..], row_sizes),
+    parts: split_parts(bytes[end + checksum_size..], row_sizes),
     header_checksum,
     reader: parsed,
   }
@@ -194,9 +255,19 @@ pub fn open(bytes: [u8]) -> Batch fails ReadError {
 fn split_parts(bytes: [u8], row_sizes: [Size]) -> List<StoredPart> fails ReadError {
   from bytes
 
+  claim succeeds == (bytes.size == row_start(row_sizes, row_sizes.size))
+  claim if succeeds {
+    result.size == row_sizes.size and are_split(result, bytes, row_sizes)
+  }
+
   var parts = List<StoredPart>(), rest = bytes
   parts.reserve_exact(row_sizes.size)
-  for size in row_sizes {
+  for index, size in row_sizes {
+    invariant parts.size == index and are_split(parts, bytes, row_sizes)
+    invariant row_start(row_sizes, index) <= bytes.size
+      and rest == bytes[row_start(row_sizes, index)..]
+
+    proof rows_are_in_order(row_sizes, index + 1)
     if rest.size < size + checksum_size { fail :truncated }
     parts.push(StoredPart { row: rest[..size], checksum: rest.load_le32(size) })
     rest = rest[size + checksum_size..]
@@ -208,13 +279,25 @@ fn split_parts(bytes: [u8], row_sizes: [Size]) -> List<StoredPart> fails ReadErr
 
 pub fn Batch.part_count(self) -> Size { @parts.size }
 
-pub fn Batch.points(self) -> List<Point> { @reader.map_columns(column => column.point) }
+pub fn Batch.points(self) -> List<Point> {
+  claim never panics
+  claim result == @reader.points()
+
+  @reader.map_columns(column => column.point)
+}
 
 // The limits that the batch was stored with. Change some, and give the list to `Part.check`.
-pub fn Batch.limits(self) -> List<Limits> { @reader.limits() }
+pub fn Batch.limits(self) -> List<Limits> {
+  claim never panics
+  claim result == @reader.points().map(point => point.limits)
+
+  @reader.limits()
+}
 
 // How far each point usually is from its design value. It's an estimate, from a sample of parts.
 pub fn Batch.usual_deviations(self) -> List<Int> {
+  claim never panics
+
   @reader.map_columns(column => column.usual - column.point.design)
 }
 
@@ -223,6 +306,23 @@ pub type Part { pub readonly intervals: List<Interval> }
 
 // Decodes one part, and touches the bytes of no other.
 pub fn Batch.part(self, index: Int) -> Part fails ReadError {
+  claim never panics
+  claim terminates
+  claim if succeeds {
+    @is_intact(index) and result.intervals.size == @reader.points().size
+  }
+
+  claim every plan: Plan {
+    every measured: List<Int> {
+      if plan.is_sound()
+          and @reader.follows(plan)
+          and @is_intact(index)
+          and plan.spells(@parts[index].row, measured) {
+        succeeds and bins.are_rounded(result.intervals, plan.points(), plan.precision(), measured)
+      }
+    }
+  }
+
   stored = @parts.get(index) else fail :no_such_part(index)
   if row_checksum(@header_checksum, index, stored.row) != stored.checksum {
     fail :damaged_part(index)

@@ -22,24 +22,28 @@ pub spec fn are_rounded(
   }
 }
 
+// The interval keeps all that's promised of a measurement.
+pub spec fn is_faithful(bin: Interval, measured: Int, point: Point, precision: Precision) -> Bool {
+  passes = point.limits.low <= measured <= point.limits.high
+  widest = max(point.tolerance() / precision.middle, 1)
+  narrowest = max(point.tolerance() / precision.edge, 1)
+
+  // It contains the measurement, and gets its verdict.
+  bin.low <= measured <= bin.high
+    and bin.check(point.limits) == (if passes { Verdict.passed } else { Verdict.failed })
+    // A failing measurement is exact.
+    and (passes or bin.exact() == measured)
+    // It's as fine as was asked for, and narrows toward the nearer limit.
+    and width(bin) <= widest
+    and width(bin) <= max(narrowest, margin(point.limits, measured) / 4)
+    // A bin that touches a limit is as fine as `edge` asks.
+    and (point.limits.low < bin.low and bin.high < point.limits.high or width(bin) <= narrowest)
+}
+
 // This holds for every point, precision and measurement.
 pub proof fn rounding_keeps_verdicts(point: Point, precision: Precision, measured: Value) {
-  spec stored = rounded(point, precision, measured)
-  spec passes = point.limits.low <= measured <= point.limits.high
-  spec verdict = if passes { Verdict.passed } else { Verdict.failed }
-  spec widest = max(point.tolerance() / precision.middle, 1)
-  spec narrowest = max(point.tolerance() / precision.edge, 1)
-
-  // The interval contains the measurement, and gets its verdict.
-  claim stored is some(bin) and bin.low <= measured <= bin.high
-  claim stored is some(bin) and bin.check(point.limits) == verdict
-
-  // A failing measurement is exact.
-  claim if not passes { stored is some(bin) and bin.exact() == measured }
-
-  // It's as fine as was asked for, and narrows toward the nearer limit.
-  claim stored is some(bin) and width(bin) <= widest
-  claim stored is some(bin) and width(bin) <= max(narrowest, margin(point.limits, measured) / 4)
+  claim rounded(point, precision, measured) is some(bin)
+    and is_faithful(bin, measured, point, precision)
 
   unfold rounded(point, precision, measured)
   bin_holds_value(Bins(point, precision), measured)

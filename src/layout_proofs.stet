@@ -66,7 +66,9 @@ pub spec fn Layout.symbols(self, part: [Int]) -> [frames.Symbol] {
 
 // It's what `Layout.of` makes of the fields that a header holds.
 pub spec fn Layout.is_rebuildable(self) -> Bool {
-  model.are_grouped(@aside, 1) and Layout.of(@precision, @point_count, @blocks, @aside) == self
+  model.are_grouped(@aside, 1)
+    and Layout.of(@precision, @point_count, @blocks, @aside) returns _
+    and Layout.of(@precision, @point_count, @blocks, @aside) == self
 }
 
 pub spec fn Layout.spelling(self, row_sizes: [Size]) -> [u8] {

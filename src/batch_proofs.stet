@@ -1,0 +1,229 @@
+// Where things are in a batch's bytes, and why what `encode` writes is what `open` reads.
+
+part of partscan
+
+// ## The bytes
+
+spec fn header_end(bytes: [u8]) -> Int {
+  if bytes.size < header_start { 0 } else { header_start + Int(bytes.load_le64(4)) }
+}
+
+// The bytes start with a whole header, in a known format, and with the right checksum.
+spec fn has_header(bytes: [u8]) -> Bool {
+  header_start + checksum_size <= bytes.size <= Size.max_items()
+    and bytes.starts_with(magic)
+    and (bytes[3] == 1 or bytes[3] == 2)
+    and header_end(bytes) + checksum_size <= bytes.size
+    and crc.crc32c(0, bytes[..header_end(bytes)]) == bytes.load_le32(header_end(bytes))
+}
+
+// Where a part starts, counting from the first.
+spec fn row_start(row_sizes: [Size], index: Int) -> Int {
+  decreases index
+  claim result >= 0
+
+  if not (0 < index <= row_sizes.size) { return 0 }
+  row_start(row_sizes, index - 1) + row_sizes[index - 1] + checksum_size
+}
+
+proof fn rows_are_in_order(row_sizes: [Size], index: Int) {
+  require 0 <= index <= row_sizes.size
+  decreases row_sizes.size - index
+  claim every later in index..row_sizes.size + 1 {
+    row_start(row_sizes, index) <= row_start(row_sizes, later)
+  }
+
+  if index < row_sizes.size { rows_are_in_order(row_sizes, index + 1) }
+}
+
+proof fn earlier_rows_end_first(row_sizes: [Size], index: Int) {
+  require 0 <= index <= row_sizes.size
+  decreases index
+  claim every earlier in 0..index + 1 {
+    row_start(row_sizes, earlier) <= row_start(row_sizes, index)
+  }
+
+  if index > 0 { earlier_rows_end_first(row_sizes, index - 1) }
+}
+
+proof fn push_moves_no_row(row_sizes: [Size], size: Size, count: Int) {
+  require 0 <= count <= row_sizes.size
+  decreases count
+  claim every index in 0..count + 1 {
+    row_start(row_sizes + [size], index) == row_start(row_sizes, index)
+  }
+
+  if count > 0 { push_moves_no_row(row_sizes, size, count - 1) }
+}
+
+// The row is at this position, with room for a checksum after it.
+spec fn has_row(bytes: [u8], start: Int, row: [u8]) -> Bool {
+  0 <= start
+    and start + row.size + checksum_size <= bytes.size
+    and bytes[start..start + row.size] == row
+}
+
+spec fn has_part(bytes: [u8], start: Int, row: [u8], checksum: u32) -> Bool {
+  has_row(bytes, start, row) and bytes.load_le32(start + row.size) == checksum
+}
+
+spec fn has_rows(bytes: [u8], row_sizes: [Size], rows: [[u8]]) -> Bool {
+  row_sizes.size == rows.size <= Size.max_items()
+    and bytes.size <= Size.max_items()
+    and bytes.size == row_start(row_sizes, rows.size)
+    and every index in 0..rows.size {
+      row_sizes[index] == rows[index].size
+        and has_row(bytes, row_start(row_sizes, index), rows[index])
+    }
+}
+
+// The first rows have their checksums.
+spec fn are_sealed(
+  bytes: [u8],
+  row_sizes: [Size],
+  rows: [[u8]],
+  header_checksum: u32,
+  count: Int,
+) -> Bool {
+  has_rows(bytes, row_sizes, rows) and every index in 0..min(count, rows.size) {
+    has_part(
+      bytes,
+      row_start(row_sizes, index),
+      rows[index],
+      row_checksum(header_checksum, index, rows[index]),
+    )
+  }
+}
+
+// The bytes are a whole batch, with this header and these rows.
+spec fn is_batch(
+  bytes: [u8],
+  format: Format,
+  header_bytes: [u8],
+  row_sizes: [Size],
+  rows: [[u8]],
+) -> Bool {
+  end = header_end(bytes)
+  has_header(bytes)
+    and bytes[3] == format.version
+    and bytes[header_start..end] == header_bytes
+    and are_sealed(bytes[end + checksum_size..], row_sizes, rows, bytes.load_le32(end), rows.size)
+}
+
+// These are the first parts in the bytes.
+spec fn are_split(parts: [StoredPart], bytes: [u8], row_sizes: [Size]) -> Bool {
+  parts.size <= row_sizes.size and every index in 0..parts.size {
+    parts[index].row.size == row_sizes[index]
+      and has_part(bytes, row_start(row_sizes, index), parts[index].row, parts[index].checksum)
+  }
+}
+
+// The part's checksum is right.
+spec fn Batch.is_intact(self, index: Int) -> Bool {
+  0 <= index < @parts.size
+    and row_checksum(@header_checksum, index, @parts[index].row) == @parts[index].checksum
+}
+
+// ## What they hold
+
+// All that went into a batch.
+spec data Written { plan: Plan, row_sizes: List<Size>, rows: [[u8]] }
+
+// The bytes start with its header, whatever comes after that.
+spec fn Written.heads(self, bytes: [u8]) -> Bool {
+  @row_sizes.size <= Size.max_items()
+    and @plan.is_sound()
+    and has_header(bytes)
+    and bytes[3] == @plan.format().version
+    and bytes[header_start..header_end(bytes)] == @plan.header(@row_sizes)
+}
+
+spec fn Written.size_from(self, bytes: [u8]) -> Int {
+  header_end(bytes) + checksum_size + row_start(@row_sizes, @row_sizes.size)
+}
+
+// The batch was opened from these bytes, and read this header.
+spec fn Written.opens_as(self, bytes: [u8], batch: Batch) -> Bool {
+  has_header(bytes)
+    and batch.reader.follows(@plan)
+    and batch.header_checksum == bytes.load_le32(header_end(bytes))
+    and batch.parts.size == @row_sizes.size
+    and are_split(batch.parts, bytes[header_end(bytes) + checksum_size..], @row_sizes)
+}
+
+spec fn are_rows_of(plan: Plan, rows: [[u8]], parts: [List<Int>]) -> Bool {
+  rows.size <= parts.size and every index in 0..rows.size { plan.spells(rows[index], parts[index]) }
+}
+
+spec fn Written.is_in(
+  self,
+  bytes: [u8],
+  points: [Point],
+  parts: [List<Int>],
+  precision: Precision,
+) -> Bool {
+  end = header_end(bytes)
+  @heads(bytes)
+    and are_sealed(
+      bytes[end + checksum_size..],
+      @row_sizes,
+      @rows,
+      bytes.load_le32(end),
+      @rows.size,
+    )
+    and @plan.points() == points
+    and @plan.precision() == precision
+    and @rows.size == parts.size
+    and are_rows_of(@plan, @rows, parts)
+}
+
+// The bytes are a batch of these parts, in one format or the other.
+spec fn holds(bytes: [u8], points: [Point], parts: [List<Int>], precision: Precision) -> Bool {
+  any written: Written { written.is_in(bytes, points, parts, precision) }
+}
+
+proof fn written_opens(
+  written: Written,
+  bytes: [u8],
+  points: [Point],
+  parts: [List<Int>],
+  precision: Precision,
+) {
+  require written.is_in(bytes, points, parts, precision)
+  claim open(bytes).reader.points() == points and open(bytes).part_count() == parts.size
+}
+
+proof fn written_part_reads_back(
+  written: Written,
+  bytes: [u8],
+  points: [Point],
+  parts: [List<Int>],
+  precision: Precision,
+  index: Size,
+) {
+  require written.is_in(bytes, points, parts, precision), index < parts.size
+  claim bins.are_rounded(open(bytes).part(index).intervals, points, precision, parts[index])
+
+  prove open(bytes) succeeds and written.opens_as(bytes, open(bytes))
+  prove open(bytes).parts[index].row == written.rows[index] and open(bytes).is_intact(index)
+  prove written.plan.spells(written.rows[index], parts[index])
+}
+
+proof fn part_is_rounded(
+  bytes: [u8],
+  points: [Point],
+  parts: [List<Int>],
+  precision: Precision,
+  index: Size,
+) {
+  require holds(bytes, points, parts, precision), index < parts.size
+  claim bins.are_rounded(open(bytes).part(index).intervals, points, precision, parts[index])
+
+  prove every written: Written {
+    if written.is_in(bytes, points, parts, precision) {
+      bins.are_rounded(open(bytes).part(index).intervals, points, precision, parts[index])
+    }
+  } by {
+    written_part_reads_back(written, bytes, points, parts, precision, index)
+  }
+}

@@ -1,0 +1,70 @@
+// The rules in NOTES.md, stated of the calls that a user makes. Each holds for all points, parts
+// and precisions, whichever format `encode` chooses.
+
+part of partscan
+
+// What `encode` wrote opens, with the same points, limits and number of parts.
+pub proof fn points_read_back(points: [Point], parts: [List<Int>], precision: Precision) {
+  claim if encode(points, parts, precision) returns bytes {
+    open(bytes).points() == points
+      and open(bytes).limits() == points.map(point => point.limits)
+      and open(bytes).part_count() == parts.size
+  }
+
+  if encode(points, parts, precision) returns bytes {
+    prove every written: Written {
+      if written.is_in(bytes, points, parts, precision) {
+        open(bytes).reader.points() == points and open(bytes).part_count() == parts.size
+      }
+    } by {
+      written_opens(written, bytes, points, parts, precision)
+    }
+  }
+}
+
+// Every part can be read, and has an interval for each point, which keeps rules 1, 2, 3 and 5.
+pub proof fn measurements_read_back(
+  points: [Point],
+  parts: [List<Int>],
+  precision: Precision,
+  index: Size,
+  at: Size,
+) {
+  require index < parts.size, at < points.size
+  claim if encode(points, parts, precision) returns bytes {
+    parts[index].size == points.size
+      and open(bytes).part(index).intervals.size == points.size
+      and bins.is_faithful(
+        open(bytes).part(index).intervals[at],
+        parts[index][at],
+        points[at],
+        precision,
+      )
+  }
+
+  if encode(points, parts, precision) returns bytes {
+    part_is_rounded(bytes, points, parts, precision, index)
+    bins.rounding_keeps_verdicts(points[at], precision, parts[index][at])
+  }
+}
+
+// Against any limits, a point never gets a pass or a fail that its measurement wouldn't. Against
+// its own, it's never undecided.
+pub proof fn verdicts_are_true(
+  points: [Point],
+  parts: [List<Int>],
+  precision: Precision,
+  index: Size,
+  revised: [Limits],
+  at: Size,
+) {
+  require index < parts.size, at < points.size, revised.size == points.size
+  claim if encode(points, parts, precision) returns bytes {
+    verdict = open(bytes).part(index).check(revised).verdicts[at]
+    passes = revised[at].low <= parts[index][at] <= revised[at].high
+    verdict == (if passes { Verdict.passed } else { Verdict.failed })
+      or verdict == :undecided and revised[at] != points[at].limits
+  }
+
+  measurements_read_back(points, parts, precision, index, at)
+}
