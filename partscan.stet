@@ -94,7 +94,11 @@ pub ReadError is Shown {
 // Returns a batch that holds the parts. Each part lists its measurements in the order of `points`.
 pub fn encode(points: [Point], parts: [List<Int>], precision: Precision = Precision {}) -> List<u8>
     fails BadPart {
+  // src/promises.stet says what follows from this.
   claim if succeeds { holds(result, points, parts, precision) }
+
+  // It only refuses a batch by naming the first part that can't be stored.
+  claim if fails BadPart { part, .. } { is_first_bad(parts, part, points.size) }
 
   encode_by_rice(points, parts, precision) else encode_by_tans(points, parts, precision)
 }
@@ -121,6 +125,7 @@ fn encode_by_rice(points: [Point], parts: [List<Int>], precision: Precision) -> 
 
 fn encode_by_tans(points: [Point], parts: [List<Int>], precision: Precision) -> List<u8> {
   claim if succeeds { holds(result, points, parts, precision) }
+  claim if fails BadPart { part, .. } { is_first_bad(parts, part, points.size) }
 
   for index, part in parts {
     if refusal(part, points.size) is some(reason) { fail BadPart { part: index, reason } }
@@ -143,6 +148,8 @@ fn encode_by_tans(points: [Point], parts: [List<Int>], precision: Precision) -> 
 }
 
 fn refusal(part: [Int], point_count: Size) -> BadPartReason? {
+  claim (result is none) == can_store(part, point_count)
+
   if part.size != point_count {
     return :wrong_count(CountMismatch { points: point_count, given: part.size })
   }

@@ -193,37 +193,142 @@ proof fn written_opens(
   claim open(bytes).reader.points() == points and open(bytes).part_count() == parts.size
 }
 
-proof fn written_part_reads_back(
-  written: Written,
-  bytes: [u8],
-  points: [Point],
-  parts: [List<Int>],
-  precision: Precision,
-  index: Size,
-) {
-  require written.is_in(bytes, points, parts, precision), index < parts.size
-  claim bins.are_rounded(open(bytes).part(index).intervals, points, precision, parts[index])
+// The bytes are the right size, and have its header and one of its parts.
+spec fn Written.has_part_in(self, bytes: [u8], index: Size) -> Bool {
+  end = header_end(bytes)
+  @heads(bytes)
+    and bytes.size == @size_from(bytes)
+    and index < min(@rows.size, @row_sizes.size)
+    and @rows[index].size == @row_sizes[index] <= bytes.size
+    and has_part(
+      bytes[end + checksum_size..],
+      row_start(@row_sizes, index),
+      @rows[index],
+      row_checksum(bytes.load_le32(end), index, @rows[index]),
+    )
+}
+
+// What one part should read back as.
+data Scan { points: List<Point>, precision: Precision, measured: List<Int> }
+
+spec fn Written.keeps(self, bytes: [u8], index: Size, scan: Scan) -> Bool {
+  @has_part_in(bytes, index)
+    and @plan.points() == scan.points
+    and @plan.precision() == scan.precision
+    and @plan.spells(@rows[index], scan.measured)
+}
+
+spec fn is_kept(bytes: [u8], index: Size, scan: Scan) -> Bool {
+  any written: Written { written.keeps(bytes, index, scan) }
+}
+
+proof fn kept_part_is_rounded(bytes: [u8], index: Size, scan: Scan) {
+  require is_kept(bytes, index, scan)
+  claim bins.are_rounded(
+    open(bytes).part(index).intervals,
+    scan.points,
+    scan.precision,
+    scan.measured,
+  )
+
+  prove every written: Written {
+    if written.keeps(bytes, index, scan) {
+      bins.are_rounded(
+        open(bytes).part(index).intervals,
+        scan.points,
+        scan.precision,
+        scan.measured,
+      )
+    }
+  } by {
+    written_part_is_rounded(written, bytes, index, scan)
+  }
+}
+
+proof fn written_part_is_rounded(written: Written, bytes: [u8], index: Size, scan: Scan) {
+  require written.keeps(bytes, index, scan)
+  claim bins.are_rounded(
+    open(bytes).part(index).intervals,
+    scan.points,
+    scan.precision,
+    scan.measured,
+  )
 
   prove open(bytes) succeeds and written.opens_as(bytes, open(bytes))
   prove open(bytes).parts[index].row == written.rows[index] and open(bytes).is_intact(index)
-  prove written.plan.spells(written.rows[index], parts[index])
 }
 
-proof fn part_is_rounded(
+proof fn part_is_kept(
   bytes: [u8],
   points: [Point],
   parts: [List<Int>],
   precision: Precision,
   index: Size,
 ) {
+  spec scan = Scan { points, precision, measured: parts[index] }
+
   require holds(bytes, points, parts, precision), index < parts.size
-  claim bins.are_rounded(open(bytes).part(index).intervals, points, precision, parts[index])
+
+  claim is_kept(bytes, index, scan)
 
   prove every written: Written {
-    if written.is_in(bytes, points, parts, precision) {
-      bins.are_rounded(open(bytes).part(index).intervals, points, precision, parts[index])
-    }
-  } by {
-    written_part_reads_back(written, bytes, points, parts, precision, index)
+    if written.is_in(bytes, points, parts, precision) { written.keeps(bytes, index, scan) }
   }
+}
+
+proof fn same_start_has_header(written: Written, bytes: [u8], other: [u8]) {
+  spec end = header_end(bytes)
+
+  require written.heads(bytes), header_start + checksum_size <= other.size <= Size.max_items()
+  require every at in 0..min(end + checksum_size, other.size) { other[at] == bytes[at] }
+
+  claim header_end(other) == end
+  claim if end + checksum_size <= other.size {
+    written.heads(other) and other.load_le32(end) == bytes.load_le32(end)
+  }
+
+  prove other.load_le64(4) == bytes.load_le64(4)
+  if end + checksum_size <= other.size {
+    prove other[..end] == bytes[..end] and other[header_start..end] == bytes[header_start..end]
+  }
+}
+
+proof fn written_part_survives(written: Written, bytes: [u8], damaged: [u8], index: Size) {
+  require written.has_part_in(bytes, index), share_part(bytes, damaged, written.row_sizes, index)
+  claim written.has_part_in(damaged, index)
+
+  (first, row) = (header_end(bytes) + checksum_size, written.rows[index])
+  start = row_start(written.row_sizes, index)
+  same_start_has_header(written, bytes, damaged)
+  prove every at in first + start..first + start + row.size + checksum_size {
+    damaged[at] == bytes[at]
+  }
+
+  prove damaged[first..][start..start + row.size] == bytes[first..][start..start + row.size]
+}
+
+proof fn part_survives(bytes: [u8], damaged: [u8], index: Size, scan: Scan) {
+  require is_kept(bytes, index, scan)
+  require open(bytes) returns batch and share_part(bytes, damaged, batch.row_sizes(), index)
+  claim is_kept(damaged, index, scan)
+
+  prove every written: Written {
+    if written.keeps(bytes, index, scan) { written.keeps(damaged, index, scan) }
+  } by {
+    prove open(bytes).row_sizes() == written.row_sizes
+    written_part_survives(written, bytes, damaged, index)
+  }
+}
+
+spec fn Batch.row_sizes(self) -> [Size] { @parts.map(stored => stored.row.size) }
+
+// The part has one measurement for each point, and none is out of range.
+spec fn can_store(part: [Int], point_count: Int) -> Bool {
+  part.size == point_count and every measured in part { limits.is_value(measured) }
+}
+
+spec fn is_first_bad(parts: [List<Int>], index: Int, point_count: Int) -> Bool {
+  0 <= index < parts.size
+    and not can_store(parts[index], point_count)
+    and every earlier in 0..index { can_store(parts[earlier], point_count) }
 }

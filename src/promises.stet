@@ -43,7 +43,8 @@ pub proof fn measurements_read_back(
   }
 
   if encode(points, parts, precision) returns bytes {
-    part_is_rounded(bytes, points, parts, precision, index)
+    part_is_kept(bytes, points, parts, precision, index)
+    kept_part_is_rounded(bytes, index, Scan { points, precision, measured: parts[index] })
     bins.rounding_keeps_verdicts(points[at], precision, parts[index][at])
   }
 }
@@ -67,4 +68,60 @@ pub proof fn verdicts_are_true(
   }
 
   measurements_read_back(points, parts, precision, index, at)
+}
+
+// Rule 6. Whatever happens to the other bytes, a part reads the same if its own and the header's
+// are unchanged.
+pub proof fn part_outlives_the_others(
+  points: [Point],
+  parts: [List<Int>],
+  precision: Precision,
+  index: Size,
+  damaged: [u8],
+) {
+  require index < parts.size
+  claim if encode(points, parts, precision) returns bytes
+      and share_part(bytes, damaged, open(bytes).row_sizes(), index) {
+    open(damaged).part(index).intervals == open(bytes).part(index).intervals
+  }
+
+  if encode(points, parts, precision) returns bytes
+      and share_part(bytes, damaged, open(bytes).row_sizes(), index) {
+    scan = Scan { points, precision, measured: parts[index] }
+    part_is_kept(bytes, points, parts, precision, index)
+    part_survives(bytes, damaged, index, scan)
+    kept_part_is_rounded(bytes, index, scan)
+    kept_part_is_rounded(damaged, index, scan)
+  }
+}
+
+// The two are the same size, and have the same header and the same bytes for one part.
+spec fn share_part(bytes: [u8], other: [u8], row_sizes: [Size], index: Size) -> Bool {
+  first = header_end(bytes) + checksum_size
+  (start, end) = (first + row_start(row_sizes, index), first + row_start(row_sizes, index + 1))
+  other.size == bytes.size
+    and every at in 0..bytes.size { other[at] == bytes[at] or first <= at < start or end <= at }
+}
+
+// Part of rule 7. A batch that's cut short, or has more after it, is refused.
+pub proof fn wrong_length_is_refused(
+  points: [Point],
+  parts: [List<Int>],
+  precision: Precision,
+  other: [u8],
+) {
+  claim if encode(points, parts, precision) returns bytes and other.size != bytes.size {
+    if other.starts_with(bytes) or bytes.starts_with(other) { open(other) fails _ }
+  }
+
+  if encode(points, parts, precision) returns bytes and other.size != bytes.size {
+    prove every written: Written {
+      if written.is_in(bytes, points, parts, precision)
+          and (other.starts_with(bytes) or bytes.starts_with(other)) {
+        open(other) fails _
+      }
+    } by {
+      if has_header(other) { same_start_has_header(written, bytes, other) }
+    }
+  }
 }
