@@ -5,7 +5,7 @@
 - **Is the "batch average" the plain mean?** The spec also calls it the "usual deviation". Here it's a trimmed mean, so that one wild reading doesn't make every other part cost more. It only affects a batch's size, and never an interval or a verdict.
 - **Can a scan miss a point?** Here it can't: a part without exactly one measurement for each point is refused.
 - **Should a batch hold serial numbers or point names?** Here it doesn't. Parts and points are known by their positions.
-- **How much space may speed cost?** The spec only says "compact". Here the fast format is used unless a sample suggests that the slow one would be a quarter smaller, so a batch can be about a third larger than it might have been. An ordinary one is within a few percent either way.
+- **How much space may speed cost?** The spec only says "compact". Here the fast format is kept unless the slow one is a quarter smaller, so a batch can be a third larger than it might have been. That's judged from samples, so it's an aim and not a guarantee. A guarantee would mean writing every batch in the slow format too, which takes over ten times as long.
 
 ## Rules that must always hold
 1. A point that passed still passes after it's stored, and one that failed still fails.

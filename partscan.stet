@@ -20,7 +20,9 @@ part src/batch_proofs, src/promises
 import crc
 import ./src/bins
 import ./src/block { lane_count }
+import ./src/estimate
 import ./src/header { Header }
+import ./src/layout { Layout }
 import ./src/limits
 import ./src/model
 import ./src/reader { Format, Plan, Reader }
@@ -100,27 +102,36 @@ pub fn encode(points: [Point], parts: [List<Int>], precision: Precision = Precis
   // It only refuses a batch by naming the first part that can't be stored.
   claim if fails BadPart { part, .. } { is_first_bad(parts, part, points.size) }
 
-  encode_by_rice(points, parts, precision) else encode_by_tans(points, parts, precision)
+  (fast, learned) =
+    encode_by_rice(points, parts, precision) else return encode_by_tans(points, parts, precision)
+
+  if not estimate.is_worth_trying(learned, parts, fast.size) { return fast }
+  slow = encode_by_tans(points, parts, precision)
+  if 4 * slow.size <= 3 * fast.size { slow } else { fast }
 }
 
 // Returns none for a batch that doesn't suit format 2, or has a part that can't be stored.
-fn encode_by_rice(points: [Point], parts: [List<Int>], precision: Precision) -> List<u8>? {
-  claim if result is some(bytes) { holds(bytes, points, parts, precision) }
+fn encode_by_rice(
+  points: [Point],
+  parts: [List<Int>],
+  precision: Precision,
+) -> (List<u8>, Layout)? {
+  claim if result is some((bytes, _)) { holds(bytes, points, parts, precision) }
 
   if points.size < lane_count or parts.any(part => part.size != points.size) { return none }
-  layout = try survey.learn(points, parts, precision)
+  learned = try survey.learn(points, parts, precision)
   var draft = Draft { part_count: parts.size }
   for wave in 0..parts.size.ceil_div(parts_per_wave) {
     invariant draft.rows.size == min(parts_per_wave * wave, parts.size)
-    invariant are_rows_of(:rice(layout), draft.rows, parts)
+    invariant are_rows_of(:rice(learned), draft.rows, parts)
 
-    draft.add(try rice_rows.encode(layout, parts.chunk_up_to(wave, parts_per_wave)))
+    draft.add(try rice_rows.encode(learned, parts.chunk_up_to(wave, parts_per_wave)))
   }
 
-  spec written = Written { plan: :rice(layout), row_sizes: draft.row_sizes, rows: draft.rows }
-  bytes = draft.finish(:rice, layout.header_bytes(draft.row_sizes))
+  spec written = Written { plan: :rice(learned), row_sizes: draft.row_sizes, rows: draft.rows }
+  bytes = draft.finish(:rice, learned.header_bytes(draft.row_sizes))
   prove written.is_in(bytes, points, parts, precision)
-  bytes
+  (bytes, learned)
 }
 
 fn encode_by_tans(points: [Point], parts: [List<Int>], precision: Precision) -> List<u8> {

@@ -1,4 +1,5 @@
 import random { Rng }
+import ./demo/supplier
 import ./src/entropy { Encoder }
 import ./src/plain
 
@@ -36,6 +37,10 @@ fn read_all(bytes: [u8]) -> List<List<Interval>> {
 fn expect_kept(points: [Point], parts: [List<Int>], precision: Precision) {
   bytes = encode(points, parts, precision)
   decoded = read_all(bytes)
+  if encode_by_rice(points, parts, precision) is some((fast, _)) {
+    expect read_all(fast) == decoded
+  }
+
   expect open(bytes).points() == points and decoded.size == parts.size
   for index, part in parts {
     expect decoded[index].size == points.size
@@ -311,11 +316,17 @@ fn mixed_scans(point_count: Size, part_count: Size, edit rng: Rng) -> Scans {
   Scans { points, parts }
 }
 
+// `encode` would go on to see whether format 1 is much smaller.
+fn in_format_2(scans: Scans, precision: Precision) -> List<u8> {
+  (bytes, _) = encode_by_rice(scans.points, scans.parts, precision) else panic("it was turned down")
+  bytes
+}
+
 test "format 2 gives all of format 1's answers" (seed: u32) {
   var rng = random.new(seed)
   scans = mixed_scans(rng.between(64, 200), rng.below(1 << rng.below(8)), edit rng)
   precision = Precision { middle: rng.between(4, 4 << rng.below(8)), edge: rng.between(1, 600) }
-  fast = encode(scans.points, scans.parts, precision)
+  fast = in_format_2(scans, precision)
   slow = encode_by_tans(scans.points, scans.parts, precision)
   expect fast[3] == 2
   expect read_all(fast) == read_all(slow)
@@ -365,7 +376,7 @@ test "a batch of steady points still takes well under a bit a measurement" {
 test "a forged batch in format 2 can't crash the reader" (seed: u32) {
   var rng = random.new(seed)
   scans = mixed_scans(70, 2, edit rng)
-  sound = encode(scans.points, scans.parts)
+  sound = in_format_2(scans, Precision {})
   expect sound[3] == 2
   for _ in 0..20 {
     var pieces = open(sound).parts.map(stored => stored.row.list())
@@ -380,4 +391,108 @@ test "a forged batch in format 2 can't crash the reader" (seed: u32) {
     decoded = read_all(bytes) catch _ { [] }
     expect decoded.all(part => part.size == open(bytes).points().size)
   }
+}
+
+// ## Size
+
+fn bits_each(bytes: [u8], scans: Scans) -> F64 {
+  F64(8 * bytes.size) / F64(scans.points.size * scans.parts.size)
+}
+
+// What README.md and NOTES.md say of the choice of format.
+fn expect_compact(scans: Scans, precision: Precision) -> List<u8> {
+  bytes = encode(scans.points, scans.parts, precision)
+  expect 3 * bytes.size <= 4 * encode_by_tans(scans.points, scans.parts, precision).size
+  bytes
+}
+
+fn noise(deviation: Int, edit rng: Rng) -> Int {
+  (F64(deviation) * rng.normal()).round().to_int() else panic("a normal draw is finite")
+}
+
+fn points_of_500(count: Size) -> List<Point> {
+  List.filled(count, Point(0, Limits.between(-500, 500)))
+}
+
+test "a gauge that reads in coarse steps is stored compactly" {
+  var rng = random.new(1)
+  parts = List.filled_by(
+    300,
+    _ => List.filled_by(2000, _ => (noise(80, edit rng) + 50).floor_div(100) * 100),
+  )
+  scans = Scans { points: points_of_500(2000), parts }
+  expect bits_each(expect_compact(scans, Precision {}), scans) < 2.4
+}
+
+test "parts from two cavities in turn are stored compactly" {
+  var rng = random.new(1)
+  offsets = List.filled_by(2000, _ => noise(100, edit rng))
+  parts = List.filled_by(256, index => {
+    offsets.map(offset => (1 - 2 * (index % 2)) * offset + noise(20, edit rng))
+  })
+
+  scans = Scans { points: points_of_500(2000), parts }
+  expect bits_each(expect_compact(scans, Precision {}), scans) < 4.1
+}
+
+// Each point is plain, coarsely read, split between cavities, drifting, steady, often dented or
+// very wide. A batch mixes up to two of those.
+fn awkward_scans(edit rng: Rng) -> Scans {
+  (part_count, cavities, step) =
+    (1 + rng.below(1 << rng.between(1, 8)), rng.between(2, 4), rng.between(20, 200))
+  (habits, second_share) = ([rng.below(7), rng.below(7)], rng.float())
+  var points = List<Point>(), parts = List.filled(part_count, List<Int>())
+  for at in 0..rng.between(64, 300) {
+    habit = habits[Int(rng.chance(second_share))]
+    (design, margin) = (700 * at, if habit == 6 { 50_000 } else { 500 })
+    points.push(Point(design, Limits.between(design - margin, design + margin)))
+    offsets = List.filled_by(cavities, _ => noise(100, edit rng))
+    for index, edit part in parts {
+      part.push(
+        design + match habit {
+          1 => noise(80, edit rng).floor_div(step) * step
+          2 => offsets[index % cavities] + noise(20, edit rng)
+          3 => 2 * offsets[0] * index / part_count + noise(20, edit rng)
+          4 => offsets[0]
+          5 if rng.chance(0.03) => 900
+          else => noise(margin / 6, edit rng)
+        }
+      )
+    }
+  }
+
+  Scans { points, parts }
+}
+
+test "an awkward batch is at most a third larger than in format 1" {
+  // The last three got past an estimate from only 48 points.
+  seed = each(0..203)
+  var rng = random.new(if seed < 200 { seed } else { [2932, 3463, 7751][seed - 200] })
+  _ = expect_compact(awkward_scans(edit rng), Precision { middle: 16 << rng.below(5) })
+}
+
+fn ordinary_scans(part_count: Size) -> Scans {
+  made = supplier.scans(1000, part_count)
+  Scans { points: made.points, parts: made.parts }
+}
+
+test "an ordinary batch stays in format 2, within 5% of format 1's size" {
+  scans = ordinary_scans(each(30, 300))
+  (fast, learned) =
+    encode_by_rice(scans.points, scans.parts, Precision {}) else panic("it was turned down")
+  slow = encode_by_tans(scans.points, scans.parts, Precision {})
+  expect 100 * fast.size <= 105 * slow.size
+  expect encode(scans.points, scans.parts) == fast
+
+  // A poor estimate would have it encoded twice, or let an awkward batch by.
+  expect (estimate.format_1_size(learned, scans.parts, 48) / F64(slow.size) - 1.0).abs() < 0.1
+  expect not estimate.is_worth_trying(learned, scans.parts, fast.size)
+}
+
+test "each doubling of `middle` costs about a bit a measurement" {
+  scans = ordinary_scans(100)
+  bits = [16, 32, 64].map(
+    middle => bits_each(encode(scans.points, scans.parts, Precision { middle }), scans)
+  )
+  expect 0.8 < bits[1] - bits[0] < 1.1 and 0.8 < bits[2] - bits[1] < 1.1
 }

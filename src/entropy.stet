@@ -35,7 +35,7 @@ pub inline fn token_of(number: u64) -> Token {
   u8(4 * extra_bits + Int(number >> extra_bits))
 }
 
-inline fn extra_bits_in(token: Token) -> ExtraBits { max(Int(token >> 2) - 1, 0) }
+pub inline fn extra_bits_in(token: Token) -> ExtraBits { max(Int(token >> 2) - 1, 0) }
 
 inline fn number_of(token: Token, extra: u64) -> u64 {
   (u64(token - 4 * extra_bits_in(token)) << extra_bits_in(token)) | extra

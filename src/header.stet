@@ -116,6 +116,13 @@ pub fn put_columns(edit out: List<u8>, columns: [Column]) {
   }
 }
 
+// How many bytes a column takes, after the point before it.
+pub fn column_size(column: Column, before: Point?) -> Size {
+  var out = List<u8>()
+  put_column(edit out, column, if before is some(point) { Previous.of(point) } else { Previous {} })
+  out.size
+}
+
 inline fn put_column(edit out: List<u8>, column: Column, previous: Previous) {
   claim out == old out + column_bytes(column, previous)
 

@@ -171,7 +171,8 @@ pub fn learn(points: [Point], parts: [List<Int>], precision: Precision) -> Model
 
     for i, part in sampled_parts { sample[i] = part[at] }
     usual = trimmed_mean(edit sample) else point.design
-    spread = spread_of(sample, Predictor(point, precision, usual))
+    predictor = Predictor(point, precision, usual)
+    spread = spread_of(sample.map(value => predictor.residual_of(value)))
     group = spreads.find(spread) else spreads.size
     if group == spreads.size { spreads.push(spread) }
     columns.push(Column { point, usual, group: u8(group) })
@@ -277,8 +278,9 @@ pub fn trimmed_mean(edit sample: [Int]) -> Value? {
 }
 
 // Returns the mean length of a sample's residuals, in half bits. The very longest count as one.
-fn spread_of(sample: [Int], predictor: Predictor) -> Int {
+pub fn spread_of(sample: [u64]) -> Int {
+  claim 0 <= result < max_groups
+
   if sample.is_empty() { return 0 }
-  bits = sample.sum(value => predictor.residual_of(value).bit_width())
-  min((2 * bits).ceil_div(sample.size), max_groups - 1)
+  min((2 * sample.sum(number => number.bit_width())).ceil_div(sample.size), max_groups - 1)
 }

@@ -19,8 +19,13 @@ fn main() -> u8 {
     })
   }
 
-  Console.print("{bits.to_fixed(3)} bits a measurement, and {wrong} came back wrong")
-  if wrong == 0 and bits < 3.0 { 0 } else { 1 }
+  // README.md gives these two sizes.
+  few_parts = scans.parts[..30]
+  bits_of_few = F64(8 * partscan.encode(scans.points, few_parts).size) / F64(scans.points.size * 30)
+
+  Console.print("{bits.to_fixed(3)} bits a measurement, or {bits_of_few.to_fixed(3)} for 30 parts")
+  Console.print("{wrong} came back wrong")
+  if wrong == 0 and bits < 3.0 and bits_of_few < 4.15 { 0 } else { 1 }
 }
 
 fn count_wrong(batch: Batch, scans: Scans) -> Int {
