@@ -15,6 +15,8 @@
 
 pub module
 
+must only panic explicitly
+
 part src/batch_proofs, src/promises
 
 import crc
@@ -23,7 +25,7 @@ import ./src/block { lane_count }
 import ./src/estimate
 import ./src/header { Header }
 import ./src/layout { Layout }
-import ./src/limits
+import ./src/limits { can_store }
 import ./src/model
 import ./src/reader { Format, Plan, Reader }
 import ./src/rows as rice_rows
@@ -117,6 +119,7 @@ fn encode_by_rice(
   precision: Precision,
 ) -> (List<u8>, Layout)? {
   claim if result is some((bytes, _)) { holds(bytes, points, parts, precision) }
+  claim if result is some((_, learned)) { estimate.can_sample(learned, parts) }
 
   if points.size < lane_count or parts.any(part => part.size != points.size) { return none }
   learned = try survey.learn(points, parts, precision)
@@ -131,6 +134,10 @@ fn encode_by_rice(
   spec written = Written { plan: :rice(learned), row_sizes: draft.row_sizes, rows: draft.rows }
   bytes = draft.finish(:rice, learned.header_bytes(draft.row_sizes))
   prove written.is_in(bytes, points, parts, precision)
+  prove every index in 0..parts.size { can_store(parts[index], points.size) } by {
+    rice_rows.row_has_values(learned, written.rows[index], parts[index])
+  }
+
   (bytes, learned)
 }
 
@@ -182,8 +189,9 @@ fn Draft.add(edit self, rows: [List<u8>]) {
 
   // The first rows give a guess at the batch's size, in which the header counts as 20 more.
   if @row_sizes.is_empty() and not rows.is_empty() {
-    usual_size = rows.sum(row => row.size + checksum_size) / rows.size
-    @bytes.reserve_exact((usual_size + usual_size / 100) * (@part_count + 20))
+    usual_size = rows.sum(row => i128(row.size + checksum_size)) / rows.size
+    guess = (usual_size + usual_size / 100) * (@part_count + 20)
+    @bytes.reserve_exact(Size.of(guess) else panic("a batch that's in memory has under 2^56 bytes"))
   }
 
   for i, row in rows {

@@ -322,11 +322,6 @@ proof fn part_survives(bytes: [u8], damaged: [u8], index: Size, scan: Scan) {
 
 spec fn Batch.row_sizes(self) -> [Size] { @parts.map(stored => stored.row.size) }
 
-// The part has one measurement for each point, and none is out of range.
-spec fn can_store(part: [Int], point_count: Int) -> Bool {
-  part.size == point_count and every measured in part { limits.is_value(measured) }
-}
-
 spec fn is_first_bad(parts: [List<Int>], index: Int, point_count: Int) -> Bool {
   0 <= index < parts.size
     and not can_store(parts[index], point_count)

@@ -210,6 +210,8 @@ pub inline fn used_lanes(block_index: Size, point_count: Size) -> u64 {
 
 // Adds the position in the batch of each lane whose bit is set.
 pub fn add_positions(edit positions: List<Size>, block_index: Size, lanes: u64) {
+  proved require block_index <= Size.max_items()
+
   spec start = lane_count * block_index
   claim positions == old positions + bits.mask_places(lanes, start, lane_count)
 

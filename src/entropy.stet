@@ -65,8 +65,20 @@ pub fn Weights.learn(counts: [Size; token_count]) -> Weights {
 
   // Each token that was seen gets one state first, however rare it is.
   spare = state_count - counts.count(count => count > 0)
-  total = counts.sum()
-  var shares = counts[..last_seen + 1].map(count => u16(Int(count > 0) + count * spare / total))
+  total = counts.sum(count => i128(count))
+  var shares = List<u16>()
+  for token, count in counts[..last_seen + 1] {
+    spec given = shares.sum() - counts[..token].count(earlier => earlier > 0)
+
+    invariant shares.size == token
+      and every done in 0..token { counts[done] == 0 or shares[done] > 0 }
+    invariant given * total <= counts[..token].sum(earlier => i128(earlier)) * spare
+
+    shares.push(u16(Int(count > 0) + i128(count) * spare / total))
+  }
+
+  prove counts[..last_seen + 1].sum(count => i128(count)) * spare <= total * spare
+  prove shares.sum() - counts[..last_seen + 1].count(count => count > 0) <= spare
   commonest = shares.find_max_by(share => share) else panic("a token was seen")
   shares[commonest] += u16(state_count - shares.sum())
   Weights { shares }
@@ -113,10 +125,10 @@ type BitPlace = Int where 0 <= it < 8
 
 inline fn BackwardWriter.prepend(edit self, edit buffer: [u8], more: u64, count: Int) {
   require 0 <= count <= 56
-  proved require bits.fits(more, count)
+  proved require bits.fits(more, count), 8 <= @start <= buffer.size
 
   claim @written(buffer) == bits.of(more, count) + (old self).written(old buffer)
-  claim @count == (old @count + count) % 8
+  claim @count == (old @count + count) % 8 and @start == old @start - (old @count + count) / 8
 
   @pending = (@pending <<% count) | more
   filled = @count + count
@@ -203,6 +215,7 @@ pub fn Encoder.encode(self, numbers: [u64]) -> List<u8> {
   for column, group in reverse @groups {
     invariant state == @state_at(numbers, column)
       and writer.written(buffer) == @stream(numbers, column)
+    invariant buffer.size == 9 * @groups.size + 16 and writer.start <= buffer.size
 
     number = numbers[column]
     proof table_codes_token(@tables[group], @weights[group], state, token_of(number))
@@ -215,6 +228,7 @@ pub fn Encoder.encode(self, numbers: [u64]) -> List<u8> {
 
     rule = @tables[group].rules[token_of(number)]
     shed = (state + rule.bits_bias) >> 16
+    prove 0 <= shed <= state_bits and lowest(number, extra_bits) < 1 << 32
     proof {
       lowest_keeps_bits(number, extra_bits)
       lowest_keeps_bits(u64(state), shed)

@@ -44,6 +44,7 @@ spec fn Encoder.state_at(self, numbers: [u64], column: Int) -> FullState {
 // The bits of those numbers.
 spec fn Encoder.stream(self, numbers: [u64], column: Int) -> [Bool] {
   decreases numbers.size - column
+  claim result.size <= 71 * max(numbers.size - column, 0)
 
   if not @has_column(numbers, column) { return [] }
   (number, state) = (numbers[column], @state_at(numbers, column + 1))

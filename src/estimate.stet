@@ -6,6 +6,7 @@ import random
 import ./entropy { max_groups, token_count }
 import ./header
 import ./layout { Layout }
+import ./limits { Value }
 import ./model
 
 const few_points = 48
@@ -15,23 +16,34 @@ const part_sample = 64
 // A row's first state, its padding, its checksum and its size in the header.
 const bytes_per_row = 7
 
+type SampleSize = Int where 0 < it <= many_points
+
+pub spec fn can_sample(learned: Layout, parts: [List<Int>]) -> Bool {
+  0 < learned.point_count <= Size.max_items()
+    and every part in parts { limits.can_store(part, learned.point_count) }
+}
+
 // Whether format 1 might be a quarter smaller than `size`. It leaves room for its own error, and
 // a quick look settles most batches. Each part must have a Value for each point.
 pub fn is_worth_trying(learned: Layout, parts: [List<Int>], size: Size) -> Bool {
+  proved require can_sample(learned, parts)
+
   format_1_size(learned, parts, few_points) < 0.9 * F64(size)
     and format_1_size(learned, parts, many_points) < 0.8 * F64(size)
 }
 
 // Returns a size in bytes.
-pub fn format_1_size(learned: Layout, parts: [List<Int>], point_sample: Size) -> F64 {
-  require learned.point_count > 0, 0 < point_sample <= many_points
+pub fn format_1_size(learned: Layout, parts: [List<Int>], point_sample: SampleSize) -> F64 {
+  proved require can_sample(learned, parts)
 
   positions = scattered(learned.point_count, point_sample)
   chosen = scattered(parts.size, part_sample)
-  sample = parallel.map(chosen, index => positions.map(at => parts[index][at]))
+  sample = parallel.map(chosen, index => positions.map(at => Value(parts[index][at])))
 
   var counts = [[u16(0); token_count]; max_groups], column_bytes = 0, residuals = List<u64>()
   for i, at in positions {
+    invariant are_within(counts, part_sample * i)
+
     previous = if at > 0 { learned.column(at - 1).point } else { none }
     column_bytes += header.column_size(learned.column(at), previous)
 
@@ -39,18 +51,32 @@ pub fn format_1_size(learned: Layout, parts: [List<Int>], point_sample: Size) ->
     residuals.clear()
     for measured in sample { residuals.push(predictor.residual_of(measured[i])) }
     group = model.spread_of(residuals)
-    for residual in residuals { counts[group][entropy.token_of(residual)] += 1 }
+    for k, residual in residuals {
+      invariant are_within(counts, part_sample * i + k)
+
+      counts[group][entropy.token_of(residual)] += 1
+    }
   }
 
   row_bytes = counts.sum(group => bits_for(group)) / F64(8 * max(sample.size, 1))
   sampled_share = F64(positions.size) / F64(learned.point_count)
-  unscaled_bytes = bytes_per_row * parts.size + counts.sum(group => weights_size(group))
-  (F64(column_bytes) + row_bytes * F64(parts.size)) / sampled_share + F64(unscaled_bytes)
+  unscaled_bytes = F64(bytes_per_row * parts.size) + counts.sum(group => F64(weights_size(group)))
+  (F64(column_bytes) + row_bytes * F64(parts.size)) / sampled_share + unscaled_bytes
+}
+
+spec fn are_within(counts: [[u16; token_count]; max_groups], most: Int) -> Bool {
+  every group in 0..max_groups {
+    every token in 0..token_count { counts[group][token] <= most }
+  }
 }
 
 // Returns a position from each of `most` equal stretches. Even steps could fall in with a pattern,
 // such as parts that come from two cavities in turn.
-fn scattered(size: Size, most: Size) -> List<Size> {
+fn scattered(size: Size, most: SampleSize) -> List<Size> {
+  proved require size <= Size.max_items()
+
+  claim result.size == min(size, most) and every at in result { at < size }
+
   count = min(size, most)
   var rng = random.new(0)
   List.filled_by(count, i => rng.between(i * size / count, (i + 1) * size / count - 1))

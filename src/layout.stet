@@ -33,7 +33,8 @@ pub type Layout {
   pub readonly aside: List<Column>,
   aside_positions: List<Size>,
 }
-  claim @blocks.size == (@point_count + 63) / lane_count and @frames.size == @blocks.size
+  claim @blocks.size == (@point_count + 63) / lane_count
+    and @frames.size == @blocks.size <= rice.max_blocks
   claim @codes.is_for(@point_count) and @codes.is_placed() and has_widths(@codes, @blocks)
   claim are_laid_out(@frames, @blocks, @precision)
   claim @aside_positions == aside_places(@blocks, @point_count)
@@ -47,7 +48,7 @@ pub simd fn Layout.of(
   take blocks: List<Block>,
   take aside: List<Column>,
 ) -> Layout? {
-  require blocks.size == point_count.ceil_div(lane_count)
+  require blocks.size == point_count.ceil_div(lane_count), blocks.size <= rice.max_blocks
 
   claim if result is some(made) {
     made.precision == precision
@@ -181,6 +182,7 @@ simd fn put_block(edit out: List<u8>, described: Block) {
     }
 
     prove numbers == field(described, position)
+    proof field_fits(described, position)
     planes.put(edit out, numbers)
   }
 }

@@ -152,6 +152,12 @@ proof fn field_is_next(described: Block, before: [u8], position: Int, rest: [u8]
   claim has_next_field(described, position, rest)
 
   block_starts_with_fields(described, position + 1)
+  field_fits(described, position)
+}
+
+proof fn field_fits(described: Block, position: Int) {
+  claim planes.fit(field(described, position), if position == 1 { 31 } else { 15 })
+
   if position == 1 {
     planes.close_numbers_fit(field(described, position), max_design, 31)
   } else {

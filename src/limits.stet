@@ -11,6 +11,11 @@ pub type Value = Int where min_value <= it <= max_value
 
 pub spec fn is_value(number: Int) -> Bool { min_value <= number <= max_value }
 
+// The part has one measurement for each point, and none is out of range.
+pub spec fn can_store(part: [Int], point_count: Int) -> Bool {
+  part.size == point_count and every measured in part { is_value(measured) }
+}
+
 // How far apart two values are.
 pub type Distance = Int where 0 <= it <= 2 * max_value
 

@@ -8,7 +8,7 @@ import parallel
 import sorted/numbers
 import ./bins { BinNumber, Bins, Precision }
 import ./entropy { Group, Weights, max_groups, token_count }
-import ./limits { Interval, Point, Value, is_value }
+import ./limits { Interval, Point, Value, can_store, is_value }
 
 // Usual values and spreads come from at most this many parts. Using all of them made the
 // benchmark's batch under 1% smaller, and took four times as long.
@@ -57,12 +57,10 @@ pub proof fn usual_value_moves_no_bin(
 
 // The part must have a Value for each predictor.
 pub fn residuals_of(predictors: [Predictor], part: [Int]) -> List<u64> {
-  require part.size == predictors.size
+  proved require can_store(part, predictors.size)
 
   claim result.size == part.size
-  claim every at in 0..part.size {
-    is_value(part[at]) and result[at] == predictors[at].residual_of(part[at])
-  }
+  claim every at in 0..part.size { result[at] == predictors[at].residual_of(part[at]) }
 
   List.filled_by(part.size, at => predictors[at].residual_of(part[at]))
 }
@@ -134,6 +132,10 @@ pub spec fn Model.can_code(self, part: [Int]) -> Bool {
   entropy.can_code(@weights, @groups(), residuals(@columns, @precision, part))
 }
 
+spec fn Model.can_count(self, parts: [List<Int>], group_count: Int) -> Bool {
+  are_grouped(@columns, group_count) and every part in parts { can_store(part, @columns.size) }
+}
+
 // Each of the part's tokens has been counted in its group.
 spec fn are_counted(
   counts: [Counts],
@@ -158,6 +160,8 @@ spec fn has_no_less(counts: [Counts], other: [Counts]) -> Bool {
 
 // Each part must have a Value for each point. The weights can code every one of these parts.
 pub fn learn(points: [Point], parts: [List<Int>], precision: Precision) -> Model {
+  proved require every part in parts { can_store(part, points.size) }
+
   claim result.is_sound() and result.precision == precision and result.points() == points
   claim every part in parts { result.can_code(part) }
 
@@ -168,6 +172,8 @@ pub fn learn(points: [Point], parts: [List<Int>], precision: Precision) -> Model
       and are_grouped(columns, spreads.size)
       and spreads.size <= max_groups
     invariant every done in 0..at { columns[done].point == points[done] }
+    invariant sample.size == sampled_parts.size and every value in sample { is_value(value) }
+    invariant every j, seen in spreads { 0 <= seen < max_groups and not spreads[..j].has(seen) }
 
     for i, part in sampled_parts { sample[i] = part[at] }
     usual = trimmed_mean(edit sample) else point.design
@@ -175,6 +181,7 @@ pub fn learn(points: [Point], parts: [List<Int>], precision: Precision) -> Model
     spread = spread_of(sample.map(value => predictor.residual_of(value)))
     group = spreads.find(spread) else spreads.size
     if group == spreads.size { spreads.push(spread) }
+    proof pigeonhole_in_range(spreads, seen => seen, 0, max_groups)
     columns.push(Column { point, usual, group: u8(group) })
   }
 
@@ -185,6 +192,8 @@ pub fn learn(points: [Point], parts: [List<Int>], precision: Precision) -> Model
 
 // Returns up to `sample_size` parts, from all through the batch.
 pub fn sample_of(parts: [List<Int>]) -> List<[Int]> {
+  claim result.size <= sample_size and every sampled in result { parts.has(sampled) }
+
   count = min(parts.size, sample_size)
   List.filled_by(count, i => parts[i * parts.size / count][..])
 }
@@ -194,6 +203,8 @@ type Counts = [Size; token_count]
 
 // Returns the counts of each group.
 fn Model.count_tokens(self, parts: [List<Int>], group_count: Size) -> List<Counts> {
+  proved require @can_count(parts, group_count)
+
   claim result.size == group_count
   claim every part in parts { are_counted(result, @columns, @precision, part) }
 
@@ -228,7 +239,7 @@ fn Model.count_some(
   parts: [List<Int>],
   group_count: Size,
 ) -> List<Counts> {
-  proved require predictors == @predictors()
+  proved require predictors == @predictors(), @can_count(parts, group_count)
 
   claim result.size == group_count
   claim every part in parts { are_counted(result, @columns, @precision, part) }
@@ -264,17 +275,30 @@ fn add_counts(edit totals: [Counts], counts: [Counts]) {
       invariant has_no_less(totals, old totals) and has_no_less(totals[..group], counts[..group])
       invariant every done in 0..token { totals[group][done] >= counts[group][done] }
 
-      totals[group][token] += counts[group][token]
+      totals[group][token] = Size.of(totals[group][token] + counts[group][token])
+        else panic("a batch that's in memory has under 2^56 measurements")
     }
   }
 }
 
 // Sorts a sample and returns the mean of its middle half, which wild readings can't pull away.
 pub fn trimmed_mean(edit sample: [Int]) -> Value? {
+  proved require every value in sample { is_value(value) }
+
+  claim every value in sample { is_value(value) }
+
   if sample.is_empty() { return none }
   numbers.sort_ints(edit sample)
   middle = sample[sample.size / 4..sample.size - sample.size / 4]
+  proof sum_is_in_range(middle)
   Int(middle.sum(value => i128(value)) / middle.size)
+}
+
+proof fn sum_is_in_range(values: [Int]) {
+  require every value in values { is_value(value) }
+  claim limits.min_value * values.size
+    <= values.sum(value => i128(value))
+    <= limits.max_value * values.size
 }
 
 // Returns the mean length of a sample's residuals, in half bits. The very longest count as one.

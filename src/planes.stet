@@ -18,6 +18,8 @@ pub type Numbers = [i32; lane_count]
 
 // The numbers must be less than 2^31 apart.
 pub simd fn put(edit out: List<u8>, numbers: Numbers) {
+  proved require fit(numbers, 31)
+
   claim out == old out + spelling(numbers)
 
   var least = numbers[0], greatest = numbers[0]

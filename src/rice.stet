@@ -17,6 +17,9 @@ import ./frames { ReadSymbol, Symbol }
 
 const escape = 15
 
+// No list of points or of bytes is long enough to describe more.
+pub const max_blocks = 1 << 44
+
 // As it's read from a row, where it could be past the escape.
 type Quotient = u8 where it < 32
 
@@ -30,7 +33,7 @@ data BitCursor { at: Size = 0, pending: u64 = 0, count: BitPlace = 0 }
 
 inline fn BitCursor.put(edit self, edit buffer: [u8], more: u64, count: Int) {
   require 0 <= count <= widest_write
-  proved require @is_in_step(buffer), bits.fits(more, count)
+  proved require @is_in_step(buffer), bits.fits(more, count), @at + 8 <= buffer.size
 
   claim @is_in_step(buffer)
     and @written(buffer) == (old self).written(old buffer) + bits.of(more, count)
@@ -56,11 +59,13 @@ inline fn BitCursor.put_block(
   start: Size,
 ) {
   proved require @is_in_step(buffer), start + lane_count <= fields.size
+  proved require 8 * @at + @count + 16 * lane_count + 64 <= 8 * buffer.size
   proved require are_runs(codes, lengths, lane_count, fields, start, 1)
 
   spec before = (old self).written(old buffer)
   claim @is_in_step(buffer)
     and @written(buffer) == before + bits.joined(fields, start, start + lane_count)
+  claim @written(buffer).size <= before.size + 16 * lane_count
 
   var twos = [u32(0); 32], two_lengths = [u32(0); 32]
   for k in 0..32 {
@@ -102,6 +107,7 @@ inline fn BitCursor.put_block(
   for k in 0..4 {
     invariant @is_in_step(buffer)
       and @written(buffer) == before + bits.joined(fields, start, start + 16 * k)
+    invariant @written(buffer).size <= before.size + 256 * k
 
     if run_lengths[k] <= widest_write {
       proof short_run_follows(runs[k], run_lengths[k], fields, start, 16 * k, 16)
@@ -110,6 +116,7 @@ inline fn BitCursor.put_block(
       for pair in 8 * k..8 * k + 8 {
         invariant @is_in_step(buffer)
           and @written(buffer) == before + bits.joined(fields, start, start + 2 * pair)
+        invariant @written(buffer).size <= before.size + 32 * pair
 
         proof short_run_follows(twos[pair], two_lengths[pair], fields, start, 2 * pair, 2)
         @put(edit buffer, twos[pair], two_lengths[pair])
@@ -122,8 +129,13 @@ inline fn BitCursor.put_block(
 pub type Writer { low: List<u8>, quotients: List<u8> }
 
 pub fn Writer.new(block_count: Size) -> Writer {
-  size = lane_count * block_count
-  Writer { low: List.filled(size + 8, u8(0)), quotients: List.filled(2 * size + 8, u8(0)) }
+  proved require block_count <= Size.max_items()
+
+  claim result.has_room_for(block_count)
+
+  // No code is longer than two bytes.
+  size = 2 * lane_count * block_count + 8
+  Writer { low: List.filled(size, u8(0)), quotients: List.filled(size, u8(0)) }
 }
 
 // How a block's symbols are coded. The low bits of each half of it fit in 32 bytes, which are read
@@ -154,6 +166,7 @@ pub fn Codes.new(block_count: Size) -> Codes {
 // The lanes past `point_count` must have no low bits.
 pub simd fn Codes.add_block(edit self, low_bits: [LowBits; lane_count], point_count: Size) {
   proved require @is_for(lane_count * @blocks.size), @is_placed(), 0 < point_count <= lane_count
+  proved require @blocks.size <= max_blocks
   proved require every lane in point_count..lane_count { low_bits[lane] == 0 }
 
   spec start = lane_count * old @blocks.size
@@ -227,14 +240,17 @@ pub inline fn Writer.write(
   all: ProofOnly<List<Symbol>>,
   symbols_of: fn(Size) -> [Symbol; lane_count],
 ) {
-  proved require out.is_empty(), escaped.is_empty(), codes.is_for(all.size)
+  proved require out.is_empty(),
+    escaped.is_empty(),
+    codes.is_for(all.size),
+    @has_room_for(codes.blocks.size)
   proved require every index in 0..codes.blocks.size {
     every lane in 0..min(lane_count, all.size - lane_count * index) {
       symbols_of(index)[lane] == all[lane_count * index + lane]
     }
   }
 
-  claim codes.spells(out, all)
+  claim codes.spells(out, all) and @has_room_for(codes.blocks.size)
   claim escaped == bits.places(codes.escapes(all), lane_count * codes.blocks.size)
 
   var low = BitCursor {}, unary = BitCursor {}
@@ -245,7 +261,8 @@ pub inline fn Writer.write(
       and low.written(@low) == bits.joined(codes.low_fields(all), 0, start)
     invariant unary.is_in_step(@quotients)
       and unary.written(@quotients) == bits.joined(codes.unary_fields(all), 0, start)
-    invariant escaped == bits.places(codes.escapes(all), start)
+    invariant escaped == bits.places(codes.escapes(all), start) and @has_room_for(codes.blocks.size)
+    invariant low.written(@low).size <= 16 * start and unary.written(@quotients).size <= 16 * start
 
     symbols = symbols_of(index)
     var words = [u16(0); lane_count], lengths: [CodeLength; lane_count] = [0; lane_count]
@@ -311,8 +328,11 @@ const ones_in: [u64; 256] = find_ones_in_bytes()
 fn find_ones_in_bytes() -> [u64; 256] {
   var places = [u64(0); 256]
   for byte in 0..256 {
-    for bit in reverse 0..8 {
-      if (byte >> bit) & 1 == 1 { places[byte] = (places[byte] << 8) | u64(bit) }
+    var found = 0
+    for bit in 0..8 {
+      if (byte >> bit) & 1 == 0 { continue }
+      places[byte] |= u64(bit) << (8 * found)
+      found += 1
     }
   }
 

@@ -82,6 +82,10 @@ pub spec fn Codes.spells(self, row: [u8], symbols: [Symbol]) -> Bool {
 
 // ## Writing
 
+pub spec fn Writer.has_room_for(self, block_count: Int) -> Bool {
+  min(@low.size, @quotients.size) >= 2 * lane_count * block_count + 8
+}
+
 spec fn BitCursor.written(self, buffer: [u8]) -> [Bool] {
   bits.between(buffer, 0, 8 * @at + @count)
 }
@@ -226,7 +230,7 @@ proof fn short_run_follows(
   require 0 <= start <= from <= to <= fields.size, is_run(word, size, fields, from, to)
   require size <= widest_write or to - from <= 2
 
-  claim bits.fits(word, size)
+  claim bits.fits(word, size) and size <= 16 * count
   claim bits.joined(fields, start, to) == bits.joined(fields, start, from) + bits.of(word, size)
 
   unfold is_run(word, size, fields, from, to)

@@ -23,6 +23,8 @@ const parts_per_job = 4
 
 // Each part must have a measurement for each point. Returns none if one is out of range.
 pub fn encode(layout: Layout, parts: [List<Int>]) -> List<List<u8>>? {
+  proved require every part in parts { part.size == layout.point_count }
+
   claim if result is some(rows) {
     rows.size == parts.size
       and every index in 0..parts.size { spells(layout, rows[index], parts[index]) }
@@ -37,6 +39,7 @@ pub fn encode(layout: Layout, parts: [List<Int>]) -> List<List<u8>>? {
 
     var writer = Writer(layout.blocks.size), symbols = List<u8>()
     for i, edit row in job {
+      invariant writer.has_room_for(layout.blocks.size)
       invariant every done in 0..i {
         job[done].is_empty() or spells(layout, job[done], parts[start + done])
       }
@@ -55,7 +58,9 @@ simd fn encode_part(
   edit symbols: List<u8>,
 ) -> List<u8>? {
   require part.size == layout.point_count
+  proved require writer.has_room_for(layout.blocks.size)
 
+  claim writer.has_room_for(layout.blocks.size)
   claim if result is some(row) { spells(layout, row, part) }
 
   var escaped = List<Size>()

@@ -19,6 +19,8 @@ data Cost { bits: Int = 0, wasted: Int = 0 }
 // Each part must have a measurement for each point. Returns none if format 1 looks a quarter
 // smaller, or if it comes across a measurement that's out of range.
 pub fn learn(points: [Point], parts: [List<Int>], precision: Precision) -> Layout? {
+  proved require every part in parts { part.size == points.size }
+
   claim if result is some(learned) {
     learned.is_for(points) and learned.precision == precision and learned.is_rebuildable()
   }
@@ -38,8 +40,9 @@ pub fn learn(points: [Point], parts: [List<Int>], precision: Precision) -> Layou
   })
 
   // Both sides are for the whole batch, times the size of the sample.
-  total = costs.sum(cost => cost.bits) * parts.size + header_bits * points.size * sample.size
-  if 4 * costs.sum(cost => cost.wasted) * parts.size > total { return none }
+  headers = F64(header_bits * points.size * sample.size)
+  total = costs.sum(cost => F64(cost.bits)) * F64(parts.size) + headers
+  if 4.0 * costs.sum(cost => F64(cost.wasted)) * F64(parts.size) > total { return none }
 
   var aside = List<Column>()
   prove every at in 0..points.size {
@@ -87,8 +90,15 @@ fn odd_even_merge_sort() -> List<(Rank, Rank)> {
   pairs
 }
 
+// It's no more than a sample, and each of its parts reaches this block.
+spec fn has_block(sample: [[Int]], index: Size) -> Bool {
+  sample.size <= sample_size and every part in sample { lane_count * index <= part.size }
+}
+
 // Gives each lane the mean of its sample's middle half, or sets it aside if that's too far off.
 simd fn learn_usual(edit described: Block, index: Size, sample: [[Int]], network: [(Rank, Rank)]) {
+  proved require has_block(sample, index)
+
   claim described.has_points_of(old described)
 
   if sample.is_empty() { return }
@@ -136,6 +146,8 @@ simd fn learn_low_bits(
   sample: [[Int]],
   precision: Precision,
 ) -> Cost {
+  proved require has_block(sample, index)
+
   claim described.has_points_of(old described)
 
   var laid_out = Frames()
@@ -144,11 +156,17 @@ simd fn learn_low_bits(
   // A sample is too small for these to wrap, and their guards would double the loop's time.
   var sums = [i32(0); lane_count], zeros = [i16(0); lane_count], outside = [i16(0); lane_count]
   var used = 0
-  for part in sample {
+  for i, part in sample {
+    invariant used <= lane_count * i and every sum in sums { 0 <= sum <= 32_767 * i }
+
     values = part.chunk_up_to(index, lane_count)
     used = values.size
     symbols = laid_out.symbols_of(values)
     for lane in 0..lane_count {
+      invariant every j, sum in sums {
+        0 <= sum <= 32_767 * i + if j < lane { 32_767 } else { 0 }
+      }
+
       sums[lane] +%= if symbols[lane] == no_symbol { 0 } else { symbols[lane] }
       zeros[lane] +%= if symbols[lane] == 0 { 1 } else { 0 }
       outside[lane] +%= if symbols[lane] == no_symbol { 1 } else { 0 }
@@ -182,6 +200,8 @@ simd fn learn_low_bits(
 
 // With normal noise, one low bit pays once the symbols' mean plus a half is 25/12, and another each
 // time that doubles.
-fn low_bits_for(sum: Int, count: Size) -> LowBits? {
-  LowBits.of(u64(6 * (2 * sum + count) / (25 * count)).bit_width())
+fn low_bits_for(sum: i32, count: Size) -> LowBits? {
+  proved require sum >= 0, count > 0
+
+  LowBits.of(u64(6 * (2 * Int(sum) + count) / (25 * count)).bit_width())
 }

@@ -11,10 +11,12 @@ import ./model { Column, Model, Predictor }
 pub spec fn spells(learned: Model, row: [u8], part: [Int]) -> Bool {
   opaque
 
-  part.size == learned.columns.size
-    and (every measured in part { is_value(measured) })
-    and learned.can_code(part)
+  can_write(learned, part)
     and coding_of(learned, part).encoder.spells(row, coding_of(learned, part).numbers)
+}
+
+pub spec fn can_write(learned: Model, part: [Int]) -> Bool {
+  limits.can_store(part, learned.columns.size) and learned.can_code(part)
 }
 
 spec fn coding_of(learned: Model, part: [Int]) -> Coding {
@@ -38,7 +40,7 @@ pub fn Writer.new(learned: Model) -> Writer {
 
 // Each part must have a Value for each point.
 pub fn Writer.encode(self, learned: Model, parts: [List<Int>]) -> List<List<u8>> {
-  proved require @is_for(learned), every part in parts { learned.can_code(part) }
+  proved require @is_for(learned), every part in parts { can_write(learned, part) }
 
   claim result.size == parts.size
   claim every index in 0..parts.size { spells(learned, result[index], parts[index]) }
@@ -47,7 +49,7 @@ pub fn Writer.encode(self, learned: Model, parts: [List<Int>]) -> List<List<u8>>
 }
 
 fn Writer.encode_part(self, learned: Model, part: [Int]) -> List<u8> {
-  proved require @is_for(learned), learned.can_code(part)
+  proved require @is_for(learned), can_write(learned, part)
 
   claim spells(learned, result, part)
 
