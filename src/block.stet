@@ -71,15 +71,29 @@ pub spec fn Block.has_points_of(self, earlier: Block) -> Bool {
     }
 }
 
+pub spec fn Block.has_lane_of(self, other: Block, lane: Lane) -> Bool {
+  @kinds[lane] == other.kinds[lane]
+    and @designs[lane] == other.designs[lane]
+    and @below[lane] == other.below[lane]
+    and @above[lane] == other.above[lane]
+    and @usual[lane] == other.usual[lane]
+    and @low_bits[lane] == other.low_bits[lane]
+}
+
+// The lanes from this one on are set aside, and have no low bits.
+pub spec fn Block.is_empty_from(self, first: Int) -> Bool {
+  every lane in max(first, 0)..lane_count { @kinds[lane] == set_aside and @low_bits[lane] == 0 }
+}
+
 // Returns a block that has learned nothing yet.
 pub fn Block.of(points: [Point]) -> Block {
   require points.size <= lane_count
 
-  claim result.is_for(points)
+  claim result.is_for(points) and result.is_empty_from(points.size)
 
   var block = Block {}
   for lane, point in points {
-    invariant block.is_for(points)
+    invariant block.is_for(points) and block.is_empty_from(points.size)
 
     (has_low, has_high) = (point.limits.low > min_value, point.limits.high < max_value)
     (to_low, to_high) = (point.design - point.limits.low, point.limits.high - point.design)

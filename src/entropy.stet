@@ -48,8 +48,8 @@ inline fn lowest(word: u64, count: Int) -> u64 {
 }
 
 // How many of the states each token has. A token with none can't be coded.
-pub type Weights { pub readonly shares: List<u16> }
-  where shares.size <= token_count and shares.sum() == state_count
+pub type Weights { pub readonly shares: List<u16> } where shares.size <= token_count
+  claim @shares.sum() == state_count
 
 pub fn Weights.of(take shares: List<u16>) -> Weights? {
   if shares.size > token_count or shares.sum() != state_count { return none }

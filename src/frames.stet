@@ -94,12 +94,21 @@ inline fn Frames.bin_at(self, lane: Lane, offset: NearOffset) -> i16 {
 // set aside.
 pub simd fn Frames.lay_out(edit self, described: Block, precision: Precision) -> u64 {
   claim if result == 0 { @serve(described, precision) }
+  claim every lane in 0..lane_count {
+    has_bit(result, lane) == not fits(described, lane, precision)
+  }
 
   @choose_widths(described, precision)
   usual = @place(described)
   @join_ladders()
   @center_on(usual)
   misfits = @misfits(described, usual)
+  prove every lane in 0..lane_count {
+    has_bit(misfits, lane) == not fits(described, lane, precision)
+  } by {
+    own_frame_decides(@frame(lane), described, lane, precision)
+  }
+
   for lane in 0..lane_count {
     is_empty = described.kinds[lane] == set_aside
     @spans[lane] = if is_empty { -1 } else { @spans[lane] }
@@ -133,11 +142,17 @@ inline fn Frames.choose_widths(edit self, described: Block, precision: Precision
 
 // Sets each frame's ends, and returns the offsets of the usual values.
 inline fn Frames.place(edit self, described: Block) -> [NearOffset; lane_count] {
-  claim every lane in 0..lane_count { @frame(lane).is_placed(described, lane) }
+  claim every lane in 0..lane_count {
+    @frame(lane).is_placed(described, lane)
+      and result[lane] == @frame(lane).usual_offset(described, lane)
+  }
 
   var usual: [NearOffset; lane_count] = [0; lane_count]
   for lane in 0..lane_count {
-    invariant every done in 0..lane { @frame(done).is_placed(described, done) }
+    invariant every done in 0..lane {
+      @frame(done).is_placed(described, done)
+        and usual[done] == @frame(done).usual_offset(described, done)
+    }
 
     (kind, above, below) = (described.kinds[lane], described.above[lane], described.below[lane])
 
@@ -175,7 +190,13 @@ inline fn Frames.join_ladders(edit self) {
 }
 
 inline fn Frames.center_on(edit self, usual: [NearOffset; lane_count]) {
+  proved require @have_ladders()
+
+  claim every lane in 0..lane_count { @frame(lane).is_centered_on(usual[lane]) }
+
   for lane in 0..lane_count {
+    invariant every done in 0..lane { @frame(done).is_centered_on(usual[done]) }
+
     distance = @distance_at(lane, usual[lane])
     far_half = ((2 * distance) >> @finest[lane] >> @doublings_at(lane, distance)) & 1
     upper_half = if usual[lane] <= @splits[lane] { far_half } else { 1 - far_half }
@@ -189,17 +210,13 @@ inline fn Frames.misfits(self, described: Block, usual: [NearOffset; lane_count]
   proved require @have_ladders()
 
   claim every lane in 0..lane_count {
-    has_bit(result, lane)
-      or described.kinds[lane] == set_aside
-      or @frame(lane).has_room(described, lane)
+    has_bit(result, lane) == @frame(lane).is_misfit(described, lane, usual[lane])
   }
 
   var is_misfit = [u8(0); lane_count]
   for lane in 0..lane_count {
     invariant every done in 0..lane {
-      is_misfit[done] != 0
-        or described.kinds[done] == set_aside
-        or @frame(done).has_room(described, done)
+      (is_misfit[done] != 0) == @frame(done).is_misfit(described, done, usual[done])
     }
 
     kind = described.kinds[lane]

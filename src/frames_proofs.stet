@@ -127,6 +127,63 @@ spec fn Frame.has_room(self, described: Block, lane: Lane) -> Bool {
   }
 }
 
+spec fn Frame.usual_offset(self, described: Block, lane: Lane) -> Int {
+  min(max(described.designs[lane] + described.usual[lane] - @origin, -1), max_span + 1)
+}
+
+spec fn Frame.is_centered_on(self, offset: Int) -> Bool {
+  not @holds(@origin + offset) or @pivot / 2 == @bin(@origin + offset)
+}
+
+spec fn Frame.is_misfit(self, described: Block, lane: Lane, usual: Int) -> Bool {
+  described.kinds[lane] != set_aside
+    and not (@holds(@origin + usual) and @has_room(described, lane))
+}
+
+spec fn Frame.is_for(self, described: Block, lane: Lane, precision: Precision) -> Bool {
+  @ladder == Ladder(max(described.below[lane] + described.above[lane], 0), precision)
+    and @is_placed(described, lane)
+    and @is_joined()
+    and @is_centered_on(@usual_offset(described, lane))
+}
+
+// The lane fits its frame, or is set aside. That depends on nothing in the other lanes.
+pub spec fn fits(described: Block, lane: Lane, precision: Precision) -> Bool {
+  opaque
+
+  claim if described.kinds[lane] == set_aside { result }
+
+  described.kinds[lane] == set_aside or any frame: Frame { frame.suits(described, lane, precision) }
+}
+
+spec fn Frame.suits(self, described: Block, lane: Lane, precision: Precision) -> Bool {
+  @is_for(described, lane, precision)
+    and not @is_misfit(described, lane, @usual_offset(described, lane))
+}
+
+proof fn own_frame_decides(own: Frame, described: Block, lane: Lane, precision: Precision) {
+  require own.is_for(described, lane, precision)
+  claim fits(described, lane, precision) == own.suits(described, lane, precision)
+
+  unfold fits(described, lane, precision)
+  prove every other: Frame {
+    if other.suits(described, lane, precision) { own.suits(described, lane, precision) }
+  } by {
+    prove other.origin == own.origin and other.span == own.span by { cases own.ladder.coarsest }
+  }
+}
+
+pub proof fn same_lane_fits(before: Block, after: Block, lane: Lane, precision: Precision) {
+  require fits(before, lane, precision), after.has_lane_of(before, lane)
+  claim fits(after, lane, precision)
+
+  unfold fits(before, lane, precision)
+  unfold fits(after, lane, precision)
+  prove every frame: Frame {
+    frame.suits(before, lane, precision) == frame.suits(after, lane, precision)
+  }
+}
+
 spec fn Frame.holds(self, value: Int) -> Bool { @origin <= value <= @origin + @span }
 
 spec fn Frame.bin(self, value: Int) -> Int {

@@ -57,6 +57,12 @@ pub simd fn Layout.of(
       and made.aside == aside
   }
 
+  claim if aside.size == aside_places(blocks, point_count).size and every index in 0..blocks.size {
+    is_possible(blocks[index], point_count - lane_count * index, precision)
+  } {
+    result is not none
+  }
+
   var all_frames = List.filled(blocks.size, Frames()), codes = Codes(blocks.size)
   for index, described in blocks {
     invariant codes.is_for(min(lane_count * index, point_count))
@@ -65,7 +71,9 @@ pub simd fn Layout.of(
     invariant all_frames.size == blocks.size
       and are_laid_out(all_frames, blocks[..index], precision)
 
-    if all_frames[index].lay_out(described, precision) != 0 { return none }
+    misfits = all_frames[index].lay_out(described, precision)
+    proof bits.empty_mask_has_no_bits(misfits)
+    if misfits != 0 { return none }
     used = min(point_count - lane_count * index, lane_count)
     for lane in used..lane_count {
       if described.kinds[lane] != set_aside or described.low_bits[lane] != 0 { return none }

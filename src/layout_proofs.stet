@@ -6,6 +6,12 @@ pub spec fn aside_places(blocks: [Block], point_count: Size) -> [Int] {
   bits.places(block.are_set_aside(blocks, point_count), lane_count * blocks.size)
 }
 
+// A layout can have this block, with this many of its lanes used.
+pub spec fn is_possible(described: Block, used: Int, precision: Precision) -> Bool {
+  described.is_empty_from(used)
+    and every lane in 0..lane_count { frames.fits(described, lane, precision) }
+}
+
 // Each point is in its own lane, unless that's set aside.
 pub spec fn are_for(blocks: [Block], points: [Point]) -> Bool {
   blocks.size == (points.size + 63) / lane_count and every at in 0..points.size {

@@ -33,6 +33,10 @@ pub fn learn(points: [Point], parts: [List<Int>], precision: Precision) -> Layou
     invariant blocks.size == (points.size + 63) / lane_count
     invariant every done in 0..index { blocks[done].is_for(points.chunk_up_to(done, lane_count)) }
 
+    invariant every done in 0..index {
+      layout.is_possible(blocks[done], points.size - lane_count * done, precision)
+    }
+
     edit described = blocks[index]
     described = Block.of(points.chunk_up_to(index, lane_count))
     learn_usual(edit described, index, sample, network)
@@ -62,8 +66,7 @@ pub fn learn(points: [Point], parts: [List<Int>], precision: Precision) -> Layou
     aside.push(Column { point: points[at], usual, group: 0 })
   }
 
-  learned =
-    Layout.of(precision, points.size, blocks, aside) else panic("the misfits were set aside")
+  learned = Layout.of(precision, points.size, blocks, aside) else never
   proof layout.layout_has_points(learned, points)
   learned
 }
@@ -100,6 +103,9 @@ simd fn learn_usual(edit described: Block, index: Size, sample: [[Int]], network
   proved require has_block(sample, index)
 
   claim described.has_points_of(old described)
+  claim every lane in 0..lane_count {
+    described.low_bits[lane] == 0 or described.low_bits[lane] == (old described).low_bits[lane]
+  }
 
   if sample.is_empty() { return }
 
@@ -149,6 +155,12 @@ simd fn learn_low_bits(
   proved require has_block(sample, index)
 
   claim described.has_points_of(old described)
+  claim every lane in 0..lane_count { frames.fits(described, lane, precision) }
+  claim every lane in 0..lane_count {
+    if every part in sample { part.size <= lane_count * index + lane } {
+      described.low_bits[lane] == 0 or described.low_bits[lane] == (old described).low_bits[lane]
+    }
+  }
 
   var laid_out = Frames()
   _ = laid_out.lay_out(described, precision)
@@ -158,6 +170,8 @@ simd fn learn_low_bits(
   var used = 0
   for i, part in sample {
     invariant used <= lane_count * i and every sum in sums { 0 <= sum <= 32_767 * i }
+
+    invariant i == 0 or lane_count * index + used <= sample[i - 1].size
 
     values = part.chunk_up_to(index, lane_count)
     used = values.size
@@ -182,8 +196,13 @@ simd fn learn_low_bits(
   }
 
   misfits = laid_out.lay_out(described, precision)
+  spec tried = described
   for lane in 0..lane_count {
     if (misfits >> lane) & 1 == 1 { described.set_aside(lane) }
+  }
+
+  prove every lane in 0..lane_count { frames.fits(described, lane, precision) } by {
+    if not has_bit(misfits, lane) { frames.same_lane_fits(tried, described, lane, precision) }
   }
 
   // A symbol takes at least a bit, which is mostly wasted where one symbol is most of the sample.
