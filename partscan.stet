@@ -133,7 +133,6 @@ fn encode_by_rice(
 
   spec written = Written { plan: :rice(learned), row_sizes: draft.row_sizes, rows: draft.rows }
   bytes = draft.finish(:rice, learned.header_bytes(draft.row_sizes))
-  prove written.is_in(bytes, points, parts, precision)
   prove every index in 0..parts.size { can_store(parts[index], points.size) } by {
     rice_rows.row_has_values(learned, written.rows[index], parts[index])
   }
@@ -194,10 +193,7 @@ fn Draft.add(edit self, rows: [List<u8>]) {
     @bytes.reserve_exact(Size.of(guess) else panic("a batch that's in memory has under 2^56 bytes"))
   }
 
-  for i, row in rows {
-    invariant has_rows(@bytes, @row_sizes, @rows) and @rows == old @rows + rows[..i]
-
-    proof push_moves_no_row(@row_sizes, row.size, @row_sizes.size)
+  for row in rows {
     @rows = proof_only(@rows + [row])
     @row_sizes.push(row.size)
     @bytes.extend(row)
@@ -226,11 +222,8 @@ fn Draft.finish(take self, format: Format, header_bytes: [u8]) -> List<u8> {
     start = end + checksum_size
   }
 
-  spec sealed = bytes
-  spec framed = front
   bytes.reserve_exact(front.size)
   bytes.replace_range(0, 0, front)
-  prove header_end(bytes) + checksum_size == framed.size and bytes[framed.size..] == sealed
   bytes
 }
 
@@ -288,12 +281,7 @@ fn split_parts(bytes: [u8], row_sizes: [Size]) -> List<StoredPart> fails ReadErr
 
   var parts = List<StoredPart>(), rest = bytes
   parts.reserve_exact(row_sizes.size)
-  for index, size in row_sizes {
-    invariant parts.size == index and are_split(parts, bytes, row_sizes)
-    invariant row_start(row_sizes, index) <= bytes.size
-      and rest == bytes[row_start(row_sizes, index)..]
-
-    proof rows_are_in_order(row_sizes, index + 1)
+  for size in row_sizes {
     if rest.size < size + checksum_size { fail :truncated }
     parts.push(StoredPart { row: rest[..size], checksum: rest.load_le32(size) })
     rest = rest[size + checksum_size..]

@@ -46,16 +46,6 @@ proof fn earlier_rows_end_first(row_sizes: [Size], index: Int) {
   if index > 0 { earlier_rows_end_first(row_sizes, index - 1) }
 }
 
-proof fn push_moves_no_row(row_sizes: [Size], size: Size, count: Int) {
-  require 0 <= count <= row_sizes.size
-  decreases count
-  claim every index in 0..count + 1 {
-    row_start(row_sizes + [size], index) == row_start(row_sizes, index)
-  }
-
-  if count > 0 { push_moves_no_row(row_sizes, size, count - 1) }
-}
-
 // The row is at this position, with room for a checksum after it.
 spec fn has_row(bytes: [u8], start: Int, row: [u8]) -> Bool {
   0 <= start
@@ -270,10 +260,6 @@ proof fn part_is_kept(
   require holds(bytes, points, parts, precision), index < parts.size
 
   claim is_kept(bytes, index, scan)
-
-  prove every written: Written {
-    if written.is_in(bytes, points, parts, precision) { written.keeps(bytes, index, scan) }
-  }
 }
 
 proof fn same_start_has_header(written: Written, bytes: [u8], other: [u8]) {
@@ -286,25 +272,11 @@ proof fn same_start_has_header(written: Written, bytes: [u8], other: [u8]) {
   claim if end + checksum_size <= other.size {
     written.heads(other) and other.load_le32(end) == bytes.load_le32(end)
   }
-
-  prove other.load_le64(4) == bytes.load_le64(4)
-  if end + checksum_size <= other.size {
-    prove other[..end] == bytes[..end] and other[header_start..end] == bytes[header_start..end]
-  }
 }
 
 proof fn written_part_survives(written: Written, bytes: [u8], damaged: [u8], index: Size) {
   require written.has_part_in(bytes, index), share_part(bytes, damaged, written.row_sizes, index)
   claim written.has_part_in(damaged, index)
-
-  (first, row) = (header_end(bytes) + checksum_size, written.rows[index])
-  start = row_start(written.row_sizes, index)
-  same_start_has_header(written, bytes, damaged)
-  prove every at in first + start..first + start + row.size + checksum_size {
-    damaged[at] == bytes[at]
-  }
-
-  prove damaged[first..][start..start + row.size] == bytes[first..][start..start + row.size]
 }
 
 proof fn part_survives(bytes: [u8], damaged: [u8], index: Size, scan: Scan) {
@@ -315,7 +287,6 @@ proof fn part_survives(bytes: [u8], damaged: [u8], index: Size, scan: Scan) {
   prove every written: Written {
     if written.keeps(bytes, index, scan) { written.keeps(damaged, index, scan) }
   } by {
-    prove open(bytes).row_sizes() == written.row_sizes
     written_part_survives(written, bytes, damaged, index)
   }
 }

@@ -45,7 +45,6 @@ pub proof fn rounding_keeps_verdicts(point: Point, precision: Precision, measure
   claim rounded(point, precision, measured) is some(bin)
     and is_faithful(bin, measured, point, precision)
 
-  unfold rounded(point, precision, measured)
   bin_holds_value(Bins(point, precision), measured)
 }
 
@@ -80,7 +79,6 @@ pub proof fn rounds_to_bin_around(point: Point, precision: Precision, value: Val
     and (Int(bin.low), Int(bin.high))
       == Ladder(point.tolerance(), precision).bin_around(low, high, value)
 
-  unfold rounded(point, precision, value)
   bin_is_around(Bins(point, precision), value)
 }
 

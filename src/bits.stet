@@ -67,16 +67,6 @@ pub proof fn shifted_word_follows(low: u64, low_count: Int, high: u64, high_coun
 pub proof fn word_is_in_bytes(bytes: [u8], at: Int, word: u64) {
   require has_le64(bytes, at, word)
   claim every k in 8 * at..8 * at + 64 { is_set(bytes, k) == has_bit(word, k - 8 * at) }
-
-  prove every k in 0..8 { bytes[at + k] == byte_of(word, k) }
-  prove every k in 8 * at..8 * at + 64 { is_set(bytes, k) == has_bit(word, k - 8 * at) } by {
-    byte_has_bit(word, k / 8 - at, k % 8)
-  }
-}
-
-pub proof fn byte_has_bit(word: u64, byte: Int, bit: Int) {
-  require 0 <= byte < 8, 0 <= bit < 8
-  claim has_bit(byte_of(word, byte), bit) == has_bit(word, 8 * byte + bit)
 }
 
 // The places before `end` whose flag is set, in order.
@@ -134,8 +124,6 @@ pub proof fn same_bits_are_equal(first: u64, second: u64, count: Int) {
   }
 
   prove every k in count..64 { has_bit(first, k) == has_bit(second, k) }
-
-  empty_mask_has_no_bits(first ^ second)
 }
 
 // A field is where the fields before it end.
@@ -148,5 +136,4 @@ pub proof fn field_is_in_place(bytes: [u8], fields: [[Bool]], at: Int) {
   claim joined(fields, 0, at + 1).size == start + fields[at].size <= 8 * bytes.size
 
   joined_splits(fields, 0, at + 1, fields.size)
-  prove every k in 0..fields[at].size { joined(fields, 0, fields.size)[start + k] == fields[at][k] }
 }

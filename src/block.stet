@@ -93,8 +93,6 @@ pub fn Block.of(points: [Point]) -> Block {
 
   var block = Block {}
   for lane, point in points {
-    invariant block.is_for(points) and block.is_empty_from(points.size)
-
     (has_low, has_high) = (point.limits.low > min_value, point.limits.high < max_value)
     (to_low, to_high) = (point.design - point.limits.low, point.limits.high - point.design)
     design = Design.of(point.design) else continue
@@ -192,8 +190,6 @@ pub simd fn positions_set_aside(blocks: [Block], point_count: Size) -> List<Size
 
   var positions = List<Size>()
   for index, described in blocks {
-    invariant positions == bits.places(flags, lane_count * index)
-
     lanes = masks.bitmask_x64(lane => described.kinds[lane] == set_aside)
     proof bits.mask_has_next_places(
       flags,

@@ -98,7 +98,6 @@ fn Weights.spread(self) -> [Token; state_count] {
   proof tally_of_zeros(tokens, state_count)
   for token, share in @shares {
     invariant 0 <= state < state_count and turn_of(state) == @slot(token) % state_count
-    invariant is_spread_to(self, tokens, token, 0)
 
     proof slots_fit(self, token)
     for count in 0..Int(share) {
@@ -108,12 +107,10 @@ fn Weights.spread(self) -> [Token; state_count] {
       spec before = tokens
       tokens[state] = u8(token)
       proof tally_follows_write(before, tokens, state, state_count)
-      proof turns_differ(state)
       state = (state + stride) % state_count
     }
   }
 
-  proof slots_fit(self, 0)
   tokens
 }
 
@@ -172,8 +169,6 @@ fn EncodingTable.new(weights: Weights) -> EncodingTable {
       next_slot[other] == weights.slot(other) + tally(tokens, other, state)
     }
 
-    invariant lists_states(states, weights, tokens, state)
-
     proof state_is_in_share(weights, tokens, state)
     spec before = states
     states[next_slot[token]] = u16(state_count + state)
@@ -215,7 +210,6 @@ pub fn Encoder.encode(self, numbers: [u64]) -> List<u8> {
   for column, group in reverse @groups {
     invariant state == @state_at(numbers, column)
       and writer.written(buffer) == @stream(numbers, column)
-    invariant buffer.size == 9 * @groups.size + 16 and writer.start <= buffer.size
 
     number = numbers[column]
     proof table_codes_token(@tables[group], @weights[group], state, token_of(number))
@@ -228,7 +222,6 @@ pub fn Encoder.encode(self, numbers: [u64]) -> List<u8> {
 
     rule = @tables[group].rules[token_of(number)]
     shed = (state + rule.bits_bias) >> 16
-    prove 0 <= shed <= state_bits and lowest(number, extra_bits) < 1 << 32
     proof {
       lowest_keeps_bits(number, extra_bits)
       lowest_keeps_bits(u64(state), shed)
@@ -267,18 +260,15 @@ fn decoding_table(weights: Weights) -> [Step; state_count] {
   tokens = weights.spread()
   var steps = [Step {}; state_count], next_rank = weights.shares.map(share => Int(share))
   for state, token in tokens {
-    invariant next_rank.size == weights.shares.size
     invariant every other in 0..next_rank.size {
       next_rank[other] == weights.share(other) + tally(tokens, other, state)
     }
-
-    invariant every done in 0..state { is_step(steps[done], weights, tokens, done) }
 
     proof state_is_in_share(weights, tokens, state)
     rank = next_rank[token]
     next_rank[token] += 1
     count = state_bits + 1 - u64(rank).bit_width()
-    prove state_count <= rank << count <= 2 * state_count - (1 << count) by { cases count }
+    prove state_count <= rank << count <= 2 * state_count - (1 << count)
     steps[state] = Step { base: u16((rank << count) - state_count), bits: u8(count), token }
   }
 
@@ -329,9 +319,6 @@ pub fn Decoder.decode(self, row: [u8]) -> List<u64>? {
 
   var numbers = List.filled(@groups.size, u64(0)), state = Int(first_state)
   for column, group in @groups {
-    invariant numbers.size == @groups.size
-      and 0 <= state < state_count
-      and 0 <= position <= 71 * column + 18
     invariant every coding: Coding {
       if coding.suits(self) and coding.encoder.spells(row, coding.numbers) {
         coding.is_read_to(row, column, state, position)
@@ -366,12 +353,9 @@ inline fn read_fields(row: [u8], position: Int, step: Step) -> (u64, u64) {
 
   (word, extra_bits) = (peek(row, position), extra_bits_in(step.token))
   proof word_has_field(row, position, word, 0, step.bits)
-  proof word_has_field(row, position, word, step.bits, min(extra_bits, 32))
   var extra = word >> step.bits
   if extra_bits > 32 {
     high = peek(row, position + step.bits + 32)
-    proof word_has_field(row, position + step.bits + 32, high, 0, extra_bits - 32)
-    proof fields_join(row, position + step.bits, lowest(extra, 32), high, extra_bits)
     extra = lowest(extra, 32) | (high <<% 32)
   }
 
@@ -384,6 +368,5 @@ inline fn peek(row: [u8], position: Int) -> u64 {
   claim every k in 0..57 { has_bit(result, k) == bits.is_set(row, position + k) }
 
   word = low_bits.peek_at(row, position)
-  proof peek_has_bits(row, position, word)
   word
 }

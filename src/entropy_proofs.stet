@@ -87,14 +87,7 @@ proof fn store_prepends_bits(
     == bits.of(more, count) + writer.written(before)
 
   bits.word_is_in_bytes(after, writer.start - 8, word)
-  prove every k in 0..64 {
-    has_bit(pending, k)
-      == if k < count { has_bit(more, k) } else { has_bit(writer.pending, k - count) }
-  }
 
-  prove every k in 0..filled { has_bit(word, 64 - filled + k) == has_bit(pending, k) }
-  prove bits.of(pending, filled) == bits.of(more, count) + bits.of(writer.pending, writer.count)
-  prove bits.after(after, 8 * writer.start) == bits.after(before, 8 * writer.start)
   prove bits.of(pending, filled % 8) + bits.after(after, 8 * start)
     == bits.of(pending, filled) + bits.after(after, 8 * writer.start)
 }
@@ -103,10 +96,6 @@ proof fn lowest_keeps_bits(word: u64, count: Int) {
   require 0 <= count < 64
   claim bits.fits(lowest(word, count), count)
     and bits.of(lowest(word, count), count) == bits.of(word, count)
-
-  prove every k in 0..64 {
-    k >= count or has_bit(lowest(word, count), k) == has_bit(word, k)
-  }
 }
 
 proof fn long_number_splits(number: u64, count: Int) {
@@ -116,16 +105,10 @@ proof fn long_number_splits(number: u64, count: Int) {
 
   claim bits.fits(high, count - 32)
     and bits.of(number, count) == bits.of(number, 32) + bits.of(high, count - 32)
-
-  prove every k in 32..64 { k >= count or has_bit(number, k) == has_bit(high, k - 32) }
 }
 
 proof fn state_has_low_bits(state: FullState) {
   claim bits.of(u64(state - state_count), state_bits) == bits.of(u64(state), state_bits)
-
-  prove every k in 0..state_bits {
-    has_bit(u64(state - state_count), k) == has_bit(u64(state), k)
-  }
 }
 
 // ## Reading
@@ -135,31 +118,10 @@ spec fn is_at(row: [u8], position: Int, word: u64, count: Int) -> Bool {
   bits.fits(word, count) and bits.of(word, count) == bits.between(row, position, position + count)
 }
 
-proof fn peek_has_bits(row: [u8], position: Int, word: u64) {
-  require position >= 0, word == low_bits.word_at(row, 8 * (position >> 3)) >> (position & 7)
-  claim every k in 0..57 { has_bit(word, k) == bits.is_set(row, position + k) } by {
-    low_bits.bit_is_in_word(row, 8 * (position / 8), position % 8 + k)
-  }
-}
-
 proof fn word_has_field(row: [u8], position: Int, word: u64, offset: Int, count: Int) {
   require 0 <= offset, 0 <= count, offset + count <= 57
   require every k in 0..57 { has_bit(word, k) == bits.is_set(row, position + k) }
   claim is_at(row, position + offset, lowest(word >> offset, count), count)
-
-  lowest_keeps_bits(word >> offset, count)
-  prove every k in 0..count { has_bit(word >> offset, k) == has_bit(word, offset + k) }
-}
-
-proof fn fields_join(row: [u8], position: Int, low: u64, high: u64, count: Int) {
-  require 32 < count < 64,
-    is_at(row, position, low, 32),
-    is_at(row, position + 32, lowest(high, count - 32), count - 32)
-  claim is_at(row, position, lowest(low | (high <<% 32), count), count)
-
-  prove lowest(low | (high <<% 32), count) == low | (lowest(high, count - 32) <<% 32)
-
-  bits.shifted_word_follows(low, 32, lowest(high, count - 32), count - 32)
 }
 
 proof fn field_is_lowest(
@@ -177,9 +139,6 @@ proof fn field_is_lowest(
   claim position + count <= 8 * row.size and bits.after(row, position + count) == rest
 
   lowest_keeps_bits(word, count)
-  prove every k in 0..count { bits.after(row, position)[k] == bits.of(word, count)[k] }
-  prove every k in 0..rest.size { bits.after(row, position)[count + k] == rest[k] }
-  prove bits.of(found, count) == bits.of(word, count)
   bits.same_bits_are_equal(found, lowest(word, count), count)
 }
 
@@ -207,7 +166,6 @@ proof fn row_starts_with_one(coding: Coding, row: [u8]) {
 
   prove every k in 0..8 { k > padding or has_bit(row[0], k) == (k == padding) }
   prove row[0] != 0 and row[0].trailing_zeros() == padding
-  prove every k in 0..rest.size { bits.after(row, 0)[padding + 1 + k] == rest[k] }
 }
 
 proof fn first_state_is_read(coding: Coding, row: [u8], state: u64) {
@@ -234,8 +192,6 @@ proof fn token_leads_back(number: u64) {
   spec extra_bits = extra_bits_of(number)
   claim extra_bits_in(token) == extra_bits
     and number_of(token, lowest(number, extra_bits)) == number
-
-  cases extra_bits
 }
 
 // What the decoder makes of a step, and of the two fields that follow it.

@@ -120,7 +120,6 @@ pub simd fn Frames.lay_out(edit self, described: Block, precision: Precision) ->
     has_bit(misfits, lane) or @serves(lane, described, precision)
   }
 
-  proof unfold @serve(described, precision)
   misfits
 }
 
@@ -131,8 +130,6 @@ inline fn Frames.choose_widths(edit self, described: Block, precision: Precision
   middle = i16(min(precision.middle, max_span + 1))
   edge = i16(min(max(precision.edge, precision.middle), max_span + 1))
   for lane in 0..lane_count {
-    invariant every done in 0..lane { @has_widths(done, described, precision) }
-
     tolerance = max(described.below[lane] + described.above[lane], 0)
     @coarsest[lane] = halvings(tolerance, middle)
     @finest[lane] = halvings(tolerance, edge)
@@ -149,11 +146,6 @@ inline fn Frames.place(edit self, described: Block) -> [NearOffset; lane_count] 
 
   var usual: [NearOffset; lane_count] = [0; lane_count]
   for lane in 0..lane_count {
-    invariant every done in 0..lane {
-      @frame(done).is_placed(described, done)
-        and usual[done] == @frame(done).usual_offset(described, done)
-    }
-
     (kind, above, below) = (described.kinds[lane], described.above[lane], described.below[lane])
 
     // With no lower limit, the bins start from -10^18, so their edges are multiples of their
@@ -177,8 +169,6 @@ inline fn Frames.join_ladders(edit self) {
   claim every lane in 0..lane_count { @frame(lane).is_joined() }
 
   for lane in 0..lane_count {
-    invariant every done in 0..lane { @frame(done).is_joined() }
-
     span = max(@spans[lane], 0)
     split = max(span >> 1, span - (i16(4) << min(@coarsest[lane], 12)))
     split_bin = @rung_at(lane, split)
@@ -195,8 +185,6 @@ inline fn Frames.center_on(edit self, usual: [NearOffset; lane_count]) {
   claim every lane in 0..lane_count { @frame(lane).is_centered_on(usual[lane]) }
 
   for lane in 0..lane_count {
-    invariant every done in 0..lane { @frame(done).is_centered_on(usual[done]) }
-
     distance = @distance_at(lane, usual[lane])
     far_half = ((2 * distance) >> @finest[lane] >> @doublings_at(lane, distance)) & 1
     upper_half = if usual[lane] <= @splits[lane] { far_half } else { 1 - far_half }
@@ -215,10 +203,6 @@ inline fn Frames.misfits(self, described: Block, usual: [NearOffset; lane_count]
 
   var is_misfit = [u8(0); lane_count]
   for lane in 0..lane_count {
-    invariant every done in 0..lane {
-      (is_misfit[done] != 0) == @frame(done).is_misfit(described, done, usual[done])
-    }
-
     kind = described.kinds[lane]
     (usual_bin, reach) = (@pivots[lane] >> 1, i16(8) << described.low_bits[lane])
     false_rungs = 4 * (@coarsest[lane] - @finest[lane] + 1)
@@ -249,10 +233,6 @@ pub inline fn Frames.symbols_of(self, values: [Int]) -> [Symbol; lane_count] {
   offsets = block.differences(values, @origins)
   var symbols: [Symbol; lane_count] = [0; lane_count]
   for lane in 0..lane_count {
-    invariant every done in 0..min(lane, values.size) {
-      if @finest[done] <= @coarsest[done] { symbols[done] == @frame(done).symbol(values[done]) }
-    }
-
     offset = offsets[lane].clamp(-1, max_span + 1)
     steps = 2 * @bin_at(lane, offset) - @pivots[lane]
     is_inside = (offset >= 0) & (offset <= @spans[lane])
@@ -301,7 +281,6 @@ pub inline fn Frames.add_intervals(
     extent = min((i16(1) << shift) - 1, max(reach -% near, 0))
     lows[lane] = if is_lower { near } else { @spans[lane] -% near -% extent }
     extents[lane] = u16(extent)
-    proof unfold @interval(lane, symbol)
     prove bin == @frame(lane).bin_of(symbol)
   }
 

@@ -25,22 +25,20 @@ pub proof fn symbol_leads_back(
     and low == bin.low
     and high == bin.high
 
-  unfold laid_out.serve(described, precision)
   prove laid_out.serves(lane, described, precision)
   prove frame.holds(measured) and described.kinds[lane] != set_aside
   prove point.tolerance() == max(described.below[lane] + described.above[lane], 0)
-  prove point.limits.low <= measured <= point.limits.high
   frame_leads_back(frame, measured)
   bins.rounds_to_bin_around(point, precision, measured)
   if described.kinds[lane] == only_low {
+    // The room that `misfits` demands keeps every symbol short of the false limit's ladder.
     prove frame.bin(measured) < frame.split_bin
     false_high_is_unseen(frame, measured)
   } else if described.kinds[lane] == only_high {
+    // Here it keeps them among the widest bins.
     prove frame.bin(measured) >= 4 * (frame.ladder.coarsest - frame.ladder.finest + 1)
     false_low_is_unseen(frame, measured)
   }
-
-  unfold laid_out.interval(lane, symbol)
 }
 
 // One lane of a Frames.
@@ -165,23 +163,16 @@ proof fn own_frame_decides(own: Frame, described: Block, lane: Lane, precision: 
   require own.is_for(described, lane, precision)
   claim fits(described, lane, precision) == own.suits(described, lane, precision)
 
-  unfold fits(described, lane, precision)
   prove every other: Frame {
     if other.suits(described, lane, precision) { own.suits(described, lane, precision) }
   } by {
-    prove other.origin == own.origin and other.span == own.span by { cases own.ladder.coarsest }
+    prove other.origin == own.origin and other.span == own.span
   }
 }
 
 pub proof fn same_lane_fits(before: Block, after: Block, lane: Lane, precision: Precision) {
   require fits(before, lane, precision), after.has_lane_of(before, lane)
   claim fits(after, lane, precision)
-
-  unfold fits(before, lane, precision)
-  unfold fits(after, lane, precision)
-  prove every frame: Frame {
-    frame.suits(before, lane, precision) == frame.suits(after, lane, precision)
-  }
 }
 
 spec fn Frame.holds(self, value: Int) -> Bool { @origin <= value <= @origin + @span }
@@ -281,9 +272,7 @@ proof fn false_low_is_unseen(frame: Frame, value: Int) {
     prove ladder.shift_at(value - frame.origin) == ladder.coarsest
     prove ladder.shift_at(value - min_value) == ladder.coarsest
     prove frame.origin + ladder.floor(value - frame.origin)
-        == min_value + ladder.floor(value - min_value) by {
-      cases ladder.coarsest
-    }
+      == min_value + ladder.floor(value - min_value)
   }
 }
 
@@ -291,8 +280,6 @@ proof fn trim_aligns(design: block.Design, above: block.Deviation, shift: Shift)
   spec trim = (max_span - (design & 0x1fff) - above) & ((1 << shift) - 1)
   claim 0 <= trim < 1 << shift
   claim (Int(design) + above + trim - max_span).floor_mod(1 << shift) == 0
-
-  cases shift
 }
 
 proof fn halvings_give_ladder(

@@ -220,7 +220,6 @@ fn read_groups(edit input: Cursor) -> List<Weights> {
   if count > max_groups { fail Malformed {} }
   var found = List<Weights>()
   for i in 0..count {
-    invariant found.size == i
     invariant every groups: List<Weights> {
       if (old input.rest).starts_with(groups_bytes(groups)) {
         count == groups.size
@@ -278,7 +277,6 @@ pub fn read_columns(edit input: Cursor, group_count: Size) -> List<Column> {
   count = input.varint_size()
   var found = List<Column>(), previous = Previous {}
   for at in 0..count {
-    invariant are_grouped(found, group_count)
     invariant every columns: List<Column> {
       if are_grouped(columns, group_count)
           and (old input.rest).starts_with(columns_bytes(columns)) {

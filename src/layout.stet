@@ -68,11 +68,8 @@ pub simd fn Layout.of(
     invariant codes.is_for(min(lane_count * index, point_count))
       and codes.is_placed()
       and has_widths(codes, blocks[..index])
-    invariant all_frames.size == blocks.size
-      and are_laid_out(all_frames, blocks[..index], precision)
 
     misfits = all_frames[index].lay_out(described, precision)
-    proof bits.empty_mask_has_no_bits(misfits)
     if misfits != 0 { return none }
     used = min(point_count - lane_count * index, lane_count)
     for lane in used..lane_count {
@@ -121,19 +118,11 @@ pub simd fn Layout.limits(self) -> List<Limits> {
       all[at] == @blocks[at / lane_count].limits(at % lane_count)
     }
 
-    for lane in 0..lane_count {
-      invariant all.size == lane_count * index + lane
-      invariant every at in 0..all.size {
-        all[at] == @blocks[at / lane_count].limits(at % lane_count)
-      }
-
-      all.push(described.limits(lane))
-    }
+    for lane in 0..lane_count { all.push(described.limits(lane)) }
   }
 
   all.truncate(@point_count)
   for i, at in @aside_positions {
-    invariant all.size == @point_count
     invariant every other in 0..all.size {
       @aside_positions[i..].has(other) or all[other] == @column(other).point.limits
     }
@@ -177,8 +166,6 @@ simd fn put_block(edit out: List<u8>, described: Block) {
   claim out == old out + block_bytes(described)
 
   for position in 0..6 {
-    invariant out == old out + first_fields(described, position)
-
     var numbers: Numbers = [0; lane_count]
     match position {
       0 => fill(edit numbers, lane => described.kinds[lane])
@@ -189,8 +176,6 @@ simd fn put_block(edit out: List<u8>, described: Block) {
       else => fill(edit numbers, lane => described.low_bits[lane])
     }
 
-    prove numbers == field(described, position)
-    proof field_fits(described, position)
     planes.put(edit out, numbers)
   }
 }

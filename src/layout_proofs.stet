@@ -41,8 +41,6 @@ pub proof fn layout_has_points(made: Layout, points: [Point]) {
   require every i in 0..places.size { made.aside[i].point == points[places[i]] }
 
   claim made.is_for(points)
-
-  prove every at in 0..points.size { made.column(at).point == points[at] }
 }
 
 spec fn has_widths(codes: Codes, blocks: [Block]) -> Bool {
@@ -163,12 +161,6 @@ proof fn field_is_next(described: Block, before: [u8], position: Int, rest: [u8]
 
 proof fn field_fits(described: Block, position: Int) {
   claim planes.fit(field(described, position), if position == 1 { 31 } else { 15 })
-
-  if position == 1 {
-    planes.close_numbers_fit(field(described, position), max_design, 31)
-  } else {
-    planes.close_numbers_fit(field(described, position), 2 * max_deviation, 15)
-  }
 }
 
 proof fn blocks_take_room(blocks: [Block]) {

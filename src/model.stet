@@ -51,8 +51,6 @@ pub proof fn usual_value_moves_no_bin(
   spec predictor = Predictor(point, precision, usual)
   claim predictor.interval(predictor.residual_of(measured))
     == bins.rounded(point, precision, measured)
-
-  unfold bins.rounded(point, precision, measured)
 }
 
 // The part must have a Value for each predictor.
@@ -215,17 +213,11 @@ fn Model.count_tokens(self, parts: [List<Int>], group_count: Size) -> List<Count
   })
 
   var totals = List<Counts>.filled(group_count, [0; token_count])
-  for job, counts in jobs {
-    invariant totals.size == group_count
-      and every done in 0..job { has_no_less(totals, jobs[done]) }
-
-    add_counts(edit totals, counts)
-  }
+  for counts in jobs { add_counts(edit totals, counts) }
 
   prove every index in 0..parts.size {
     are_counted(totals, @columns, @precision, parts[index])
   } by {
-    prove parts.chunk_up_to(index / job_size, job_size)[index % job_size] == parts[index]
     prove has_no_less(totals, jobs[index / job_size])
     prove are_counted(jobs[index / job_size], @columns, @precision, parts[index])
   }
@@ -246,10 +238,7 @@ fn Model.count_some(
 
   groups = @groups()
   var counts = List<Counts>.filled(group_count, [0; token_count])
-  for index, part in parts {
-    invariant counts.size == group_count
-      and every done in 0..index { are_counted(counts, @columns, @precision, parts[done]) }
-
+  for part in parts {
     spec before = counts
     numbers = residuals_of(predictors, part)
     for at, number in numbers {
@@ -269,12 +258,7 @@ fn add_counts(edit totals: [Counts], counts: [Counts]) {
   claim has_no_less(totals, old totals) and has_no_less(totals, counts)
 
   for group in 0..totals.size {
-    invariant has_no_less(totals, old totals) and has_no_less(totals[..group], counts[..group])
-
     for token in 0..token_count {
-      invariant has_no_less(totals, old totals) and has_no_less(totals[..group], counts[..group])
-      invariant every done in 0..token { totals[group][done] >= counts[group][done] }
-
       totals[group][token] = Size.of(totals[group][token] + counts[group][token])
         else panic("a batch that's in memory has under 2^56 measurements")
     }

@@ -24,7 +24,6 @@ pub simd fn put(edit out: List<u8>, numbers: Numbers) {
 
   var least = numbers[0], greatest = numbers[0]
   for i, number in numbers {
-    invariant numbers.has(least) and numbers.has(greatest)
     invariant every done in 0..i { least <= numbers[done] <= greatest }
 
     (least, greatest) = (min(least, number), max(greatest, number))
@@ -55,8 +54,6 @@ inline fn put_bytes(edit out: List<u8>, plane: [u8; lane_count], width: Int) {
     out.extend(plane)
   } else {
     for bit in 0..width {
-      invariant out == old out + bit_planes(plane, bit)
-
       mask = masks.bitmask_x64(lane => plane[lane] & (u8(1) << bit) != 0)
       proof mask_is_bit_plane(plane, bit, mask)
       out.put_le64(mask)
@@ -176,10 +173,6 @@ inline fn read_start(edit input: Cursor) -> (i32, Size) {
         and result.1 == width_of(written)
         and old input.rest == first_bytes(written, 0) + input.rest
     }
-  }
-
-  prove every written: List<i32> { spelling(written).starts_with(first_bytes(written, 0)) } by {
-    spelling_starts_with_first(written, 0)
   }
 
   (i32.wrap(input.le32()), Size(input.u8()))

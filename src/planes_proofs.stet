@@ -29,12 +29,6 @@ pub spec fn fit(numbers: [i32], width: Int) -> Bool {
   numbers.size == lane_count and width_of(numbers) <= width
 }
 
-pub proof fn close_numbers_fit(numbers: [i32], most: Int, width: Int) {
-  require numbers.size == lane_count, every number in numbers { -most <= number <= most }
-  require width is 15 | 31, 2 * most < 1 << width
-  claim fit(numbers, width)
-}
-
 pub spec fn are_narrow(numbers: [i32]) -> Bool {
   fit(numbers, 15) and every number in numbers { -32_768 <= number <= 32_767 }
 }
@@ -113,17 +107,7 @@ proof fn spelling_starts_with_first(numbers: [i32], count: Int) {
   claim spelling(numbers).starts_with(first_bytes(numbers, count))
   claim if width_of(numbers) <= 8 * count { spelling(numbers) == first_bytes(numbers, count) }
 
-  unfold spelling(numbers)
   if count < 4 { spelling_starts_with_first(numbers, count + 1) }
-}
-
-proof fn planes_fit(numbers: [i32], byte: Int) {
-  require numbers.size == lane_count, 0 <= byte < 4
-  claim plane_fits(plane_of(numbers, byte), width_of(numbers) - 8 * byte)
-
-  prove every lane in 0..lane_count { excess(numbers, lane) < 1 << width_of(numbers) }
-
-  cases width_of(numbers)
 }
 
 proof fn bit_plane_is_next(plane: [u8], bit: Int, count: Int) {
@@ -148,7 +132,6 @@ proof fn plane_is_next(numbers: [i32], before: [u8], byte: Int, rest: [u8]) {
   claim is_next(plane_of(numbers, byte), width_of(numbers) - 8 * byte, rest)
 
   spelling_starts_with_first(numbers, byte + 1)
-  planes_fit(numbers, byte)
 }
 
 spec fn is_next(plane: [u8], width: Int, rest: [u8]) -> Bool {
@@ -166,9 +149,6 @@ proof fn all_planes_are_read(numbers: [i32], count: Int) {
   require numbers.size == lane_count, 0 <= count <= 4, width_of(numbers) <= 8 * count
   claim every lane in 0..lane_count { partial(numbers, lane, count) == numbers[lane] }
   claim spelling(numbers) == first_bytes(numbers, count)
-
-  spelling_starts_with_first(numbers, count)
-  prove every lane in 0..lane_count { excess(numbers, lane) < 1 << (8 * count) }
 }
 
 proof fn plane_adds_byte(numbers: [i32], byte: Int, before: Numbers, plane: [u8], after: Numbers) {
@@ -179,8 +159,6 @@ proof fn plane_adds_byte(numbers: [i32], byte: Int, before: Numbers, plane: [u8]
   }
 
   claim every lane in 0..lane_count { after[lane] == partial(numbers, lane, byte + 1) }
-
-  cases byte
 }
 
 proof fn two_planes_are_all(numbers: [i32], low: [u8], high: [u8], found: [i16; lane_count]) {
@@ -191,12 +169,6 @@ proof fn two_planes_are_all(numbers: [i32], low: [u8], high: [u8], found: [i16; 
 
   claim every lane in 0..lane_count { found[lane] == numbers[lane] }
   claim spelling(numbers) == first_bytes(numbers, 2)
-
-  all_planes_are_read(numbers, 2)
-  prove every lane in 0..lane_count { excess(numbers, lane) < 32_768 }
-  prove every lane in 0..lane_count {
-    i16(low[lane]) | (i16(high[lane]) <<% 8) == excess(numbers, lane)
-  }
 }
 
 spec fn have_low_bits(bytes: [u8; lane_count], plane: [u8], count: Int) -> Bool {

@@ -43,6 +43,7 @@ pub proof fn measurements_read_back(
   }
 
   if encode(points, parts, precision) returns bytes {
+    // The part's row is in the bytes, it reads as the plain rounding, and that keeps the rules.
     part_is_kept(bytes, points, parts, precision, index)
     kept_part_is_rounded(bytes, index, Scan { points, precision, measured: parts[index] })
     bins.rounding_keeps_verdicts(points[at], precision, parts[index][at])

@@ -69,18 +69,13 @@ inline fn BitCursor.put_block(
 
   var twos = [u32(0); 32], two_lengths = [u32(0); 32]
   for k in 0..32 {
-    invariant are_runs(twos, two_lengths, k, fields, start, 2)
-
     proof pair_is_run(codes, lengths, k, fields, start, 1)
     twos[k] = u32(codes[2 * k]) | (u32(codes[2 * k + 1]) << lengths[2 * k])
     two_lengths[k] = u32(lengths[2 * k]) + u32(lengths[2 * k + 1])
-    prove twos[k] == u64(codes[2 * k]) | (u64(codes[2 * k + 1]) <<% (u64(lengths[2 * k]) & 63))
   }
 
   var fours = [u64(0); 16], four_lengths = [u64(0); 16]
   for k in 0..16 {
-    invariant are_runs(fours, four_lengths, k, fields, start, 4)
-
     proof pair_is_run(twos, two_lengths, k, fields, start, 2)
     fours[k] = u64(twos[2 * k]) | (u64(twos[2 * k + 1]) <<% (u64(two_lengths[2 * k]) & 63))
     four_lengths[k] = u64(two_lengths[2 * k]) + u64(two_lengths[2 * k + 1])
@@ -184,7 +179,6 @@ pub simd fn Codes.add_block(edit self, low_bits: [LowBits; lane_count], point_co
 
   var code = Code { low_bits, places: [0; lane_count] }
   for lane in 0..lane_count {
-    invariant code.low_bits == low_bits
     invariant every done in 0..lane {
       bit_in_window(code.places[done]) == ends[done] - low_bits[done]
     }
@@ -350,11 +344,7 @@ simd fn find_ones(stream: [u8], count: Size) -> List<u8>? {
   }
 
   var emptiest: u8 = stream.last() else 1
-  for at in 1..stream.size {
-    invariant if has_ones(stream, count) { emptiest != 0 }
-
-    emptiest = min(emptiest, stream[at - 1] | stream[at])
-  }
+  for at in 1..stream.size { emptiest = min(emptiest, stream[at - 1] | stream[at]) }
 
   if emptiest == 0 { return none }
 
@@ -362,9 +352,7 @@ simd fn find_ones(stream: [u8], count: Size) -> List<u8>? {
   places[0] = 31
   while at + 16 <= stream.size {
     invariant at % 16 == 0 and at <= stream.size and found == 1 + rank(stream, 8 * at)
-    invariant places.size == count + 129 and lists_ones(places, stream, at)
 
-    proof ranks_are_in_order(stream, 8 * at, 8 * stream.size)
     if found + 128 > places.size { return none }
     for k in 0..16 {
       invariant found == 1 + rank(stream, 8 * (at + k)) and found + 8 * (16 - k) <= places.size
@@ -396,15 +384,8 @@ simd fn find_ones(stream: [u8], count: Size) -> List<u8>? {
 
   // The lanes past the last point get quotients of 0.
   last = places[count]
-  spec listed = places
-  for lane in 0..lane_count {
-    invariant places.size == listed.size and places[..found] == listed[..found]
-    invariant every k in count..found + lane { places[k] == last +% u8(k - count) }
+  for lane in 0..lane_count { places[found + lane] = last +% u8(lane + 1) }
 
-    places[found + lane] = last +% u8(lane + 1)
-  }
-
-  proof same_start_lists_ones(listed, places, stream, stream.size)
   places
 }
 
@@ -465,11 +446,7 @@ pub inline fn Codes.read(self, streams: Streams, index: Size) -> ReadBlock {
   ends = streams.ones[lane_count * index..][..lane_count + 1]
   var quotients: [Quotient; lane_count] = [0; lane_count]
   var symbols: [ReadSymbol; lane_count] = [0; lane_count]
-  for lane in 0..lane_count {
-    invariant every done in 0..lane { quotients[done] == gap(streams.ones, start + done) }
-
-    quotients[lane] = (ends[lane + 1] -% ends[lane] -% 1) & 31
-  }
+  for lane in 0..lane_count { quotients[lane] = (ends[lane + 1] -% ends[lane] -% 1) & 31 }
 
   for half in 0..2 {
     invariant every done in 0..32 * half { streams.give(self, start + done, symbols[done]) }
@@ -490,7 +467,6 @@ pub inline fn Codes.read(self, streams: Streams, index: Size) -> ReadBlock {
       prove @start(start + lane) == 8 * byte + (place >> 5) and @width(start + lane) == count
       prove window[place & 31] == streams.low.load_le16(byte)
       proof word_has_low_bits(streams.low, byte, place >> 5, count, quotients[lane], symbols[lane])
-      proof unfold streams.give(self, start + lane, symbols[lane])
     }
   }
 
@@ -515,8 +491,6 @@ pub inline fn ReadBlock.escapes(self, unusable: u64) -> u64? {
   escapes = masks.bitmask_x64(lane => @quotients[lane] >= escape)
   if escapes | unusable != 0 {
     too_long = masks.bitmask_x64(lane => @quotients[lane] > escape)
-    proof bits.empty_mask_has_no_bits(unusable & ~escapes)
-    proof bits.empty_mask_has_no_bits(too_long)
     if unusable & ~escapes != 0 or too_long != 0 { return none }
   }
 

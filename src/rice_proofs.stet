@@ -118,23 +118,13 @@ proof fn store_adds_word(
   claim after[at + filled / 8] == word >> (filled & 56)
 
   bits.shifted_word_follows(pending, count, more, size)
-  bits.word_is_in_bytes(after, at, word)
-  prove bits.between(after, 0, 8 * at) == bits.between(before, 0, 8 * at)
-  prove bits.between(before, 8 * at, 8 * at + count) == bits.of(pending, count)
-  prove bits.between(after, 8 * at, 8 * at + filled) == bits.of(word, filled)
-  prove bits.between(after, 0, 8 * at + filled)
-    == bits.between(after, 0, 8 * at) + bits.of(word, filled)
-  prove bits.between(before, 0, 8 * at + count)
-    == bits.between(before, 0, 8 * at) + bits.of(pending, count)
-  prove after[at + filled / 8] == byte_of(word, filled / 8) by { cases filled / 8 }
+  prove after[at + filled / 8] == byte_of(word, filled / 8)
   prove byte_of(word, filled / 8) == word >> (filled & 56)
 }
 
 proof fn written_bytes_pack(cursor: BitCursor, buffer: [u8]) {
   require cursor.is_in_step(buffer)
   claim bits.packs(buffer[..cursor.at + Int(cursor.count > 0)], cursor.written(buffer))
-
-  prove every k in cursor.count..8 { not has_bit(cursor.pending, k) }
 }
 
 // The word is these fields joined, unless they're too long for one write.
@@ -207,9 +197,6 @@ proof fn runs_join(
   claim is_run(low | (high <<% (low_size & 63)), low_size +% high_size, fields, from, to)
   claim low_size +% high_size == low_size + high_size
 
-  unfold is_run(low, low_size, fields, from, middle)
-  unfold is_run(high, high_size, fields, middle, to)
-  unfold is_run(low | (high <<% (low_size & 63)), low_size +% high_size, fields, from, to)
   bits.joined_splits(fields, from, middle, to)
   if low_size + high_size <= widest_write {
     bits.shifted_word_follows(low, Int(low_size), high, Int(high_size))
@@ -233,30 +220,23 @@ proof fn short_run_follows(
   claim bits.fits(word, size) and size <= 16 * count
   claim bits.joined(fields, start, to) == bits.joined(fields, start, from) + bits.of(word, size)
 
-  unfold is_run(word, size, fields, from, to)
   bits.joined_splits(fields, start, from, to)
 }
 
 proof fn field_is_run(word: u64, size: CodeLength, fields: [[Bool]], at: Int) {
   require 0 <= at < fields.size, bits.fits(word, size), fields[at] == bits.of(word, size)
   claim is_run(word, size, fields, at, at + 1)
-
-  unfold is_run(word, size, fields, at, at + 1)
 }
 
 proof fn low_bits_are_field(symbol: Symbol, count: LowBits) {
   spec kept = u16(symbol) & ((u16(1) << count) - 1)
   claim bits.fits(kept, count) and bits.of(kept, count) == bits.of(u64(symbol), count)
-
-  prove every k in 0..8 { k >= count or has_bit(kept, k) == has_bit(u64(symbol), k) }
 }
 
 proof fn one_bit_is_unary(zeros: Int) {
   require 0 <= zeros <= escape
   claim bits.fits(u64(1 << zeros), zeros + 1)
     and bits.of(u64(1 << zeros), zeros + 1) == unary_code(zeros)
-
-  prove every k in 0..16 { has_bit(u64(1 << zeros), k) == (k == zeros) }
 }
 
 // ## Reading the low bits
@@ -312,10 +292,6 @@ proof fn word_has_low_bits(
   claim bits.of(u64(symbol), count) == bits.between(low, 8 * byte + shift, 8 * byte + shift + count)
 
   prove low[byte] == u8.wrap(word) and low[byte + 1] == u8.wrap(word >> 8)
-  prove every k in 0..16 { has_bit(word, k) == bits.is_set(low, 8 * byte + k) }
-  prove every k in 0..8 {
-    k >= count or has_bit(u64(symbol), k) == has_bit(word, shift + k)
-  }
 }
 
 proof fn starts_match(codes: Codes, symbols: [Symbol], at: Int) {
@@ -364,8 +340,6 @@ proof fn table_lists_byte(byte: u8, bit: Int, quarter: Int) {
   require 0 <= bit < 8, has_bit(byte, bit), 0 <= quarter < 4
   claim byte_of(ones_in[byte] | u64(quarter * 0x0808_0808_0808_0808), ones_below(byte, bit))
     == 8 * quarter + bit
-
-  prove byte_of(ones_in[byte], ones_below(byte, bit)) == bit by { cases bit }
 }
 
 // What `find_ones` accepts.
@@ -398,12 +372,6 @@ proof fn same_start_lists_ones(before: [u8], after: [u8], stream: [u8], byte_cou
     after[..found] == before[..found]
 
   claim lists_ones(after, stream, byte_count)
-
-  prove every at in 0..8 * byte_count {
-    not bits.is_set(stream, at) or lists_one(after, stream, at)
-  } by {
-    ranks_are_in_order(stream, at, 8 * byte_count)
-  }
 }
 
 proof fn store_lists_byte(before: [u8], after: [u8], stream: [u8], at: Int) {
@@ -423,7 +391,6 @@ proof fn store_lists_byte(before: [u8], after: [u8], stream: [u8], at: Int) {
   prove every bit in 8 * at..8 * at + 8 {
     not bits.is_set(stream, bit) or lists_one(after, stream, bit)
   } by {
-    rank_in_byte(stream, at, bit - 8 * at)
     table_lists_byte(stream[at], bit - 8 * at, at % 4)
   }
 }
@@ -448,9 +415,6 @@ proof fn quotient_is_in_place(codes: Codes, stream: [u8], symbols: [Symbol], at:
   claim bits.is_set(stream, one) and rank(stream, one) == rank(stream, start)
 
   bits.field_is_in_place(stream, codes.unary_fields(symbols), at)
-  prove every bit in start..one + 1 {
-    bits.is_set(stream, bit) == bits.between(stream, start, one + 1)[bit - start]
-  }
 
   zeros_keep_rank(stream, start, one)
 }
@@ -476,10 +440,7 @@ proof fn quotients_have_ones(codes: Codes, stream: [u8], symbols: [Symbol], coun
 
   if count > 0 {
     quotients_have_ones(codes, stream, symbols, count - 1)
-    if count <= symbols.size {
-      quotient_is_in_place(codes, stream, symbols, count - 1)
-      prove stream[(end - 1) / 8] != 0
-    }
+    if count <= symbols.size { quotient_is_in_place(codes, stream, symbols, count - 1) }
   }
 }
 
@@ -546,7 +507,6 @@ proof fn row_has_ones(codes: Codes, row: [u8], symbols: [Symbol]) {
   claim codes.has_quotients(row[low_size..], symbols)
   claim bits.packs(row[..low_size], bits.joined(codes.low_fields(symbols), 0, lanes))
 
-  unfold codes.spells(row, symbols)
   starts_match(codes, symbols, lanes)
   stream_has_ones(codes, row[low_size..], symbols)
 }
@@ -559,13 +519,9 @@ proof fn stream_has_ones(codes: Codes, stream: [u8], symbols: [Symbol]) {
   claim has_ones(stream, symbols.size)
 
   quotients_have_ones(codes, stream, symbols, lanes)
-  zeros_keep_rank(stream, codes.unary_start(symbols, lanes), 8 * stream.size)
 }
 
 proof fn gap_is_quotient(codes: Codes, stream: [u8], symbols: [Symbol], ones: [u8], at: Int) {
-  spec start = codes.unary_start(symbols, at)
-  spec one = start + codes.quotient(symbols, at)
-
   require codes.has_quotients(stream, symbols),
     lists_ones(ones, stream, stream.size),
     0 <= at < symbols.size
@@ -574,12 +530,6 @@ proof fn gap_is_quotient(codes: Codes, stream: [u8], symbols: [Symbol], ones: [u
 
   quotients_have_ones(codes, stream, symbols, at)
   quotient_is_in_place(codes, stream, symbols, at)
-  prove lists_one(ones, stream, one) and ones[at + 1] == one % 32
-  prove ones[at] == (start + 31) % 32 by {
-    if start > 0 {
-      prove lists_one(ones, stream, start - 1) and rank(stream, start - 1) == at - 1
-    }
-  }
 }
 
 proof fn low_bits_are_in_place(
@@ -599,8 +549,6 @@ proof fn low_bits_are_in_place(
 
   starts_match(codes, symbols, at)
   bits.field_is_in_place(bytes, codes.low_fields(symbols), at)
-  prove bits.between(streams.low, codes.start(at), codes.start(at) + codes.width(at))
-    == bits.between(bytes, codes.start(at), codes.start(at) + codes.width(at))
 }
 
 proof fn streams_hold_row(codes: Codes, row: [u8], symbols: [Symbol], streams: Streams) {
@@ -624,8 +572,6 @@ proof fn streams_hold_row(codes: Codes, row: [u8], symbols: [Symbol], streams: S
   prove every at in 0..symbols.size { streams.have_low_bits(codes, at, symbols[at]) } by {
     low_bits_are_in_place(codes, row[..low_size], symbols, streams, at)
   }
-
-  unfold streams.hold(codes, symbols)
 }
 
 proof fn block_is_from_row(
@@ -645,7 +591,6 @@ proof fn block_is_from_row(
 
   claim found.is_from(codes, symbols, index)
 
-  unfold streams.hold(codes, symbols)
   prove every lane in 0..lane_count { found.has_lane(codes, symbols, lane, start + lane) } by {
     unfold streams.give(codes, start + lane, found.symbols[lane])
     if start + lane < symbols.size and not found.escaped(lane) {

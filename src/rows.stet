@@ -11,11 +11,11 @@ import cursor
 import leb128
 import ./bins
 import ./bits
-import ./frames { Frames }
-import ./model
 import ./block { lane_count }
+import ./frames { Frames }
 import ./layout { Layout }
 import ./limits { Interval, Value, is_value }
+import ./model
 import ./rice { ReadBlock, Writer }
 
 // How many parts a core takes at a time.
@@ -39,7 +39,6 @@ pub fn encode(layout: Layout, parts: [List<Int>]) -> List<List<u8>>? {
 
     var writer = Writer(layout.blocks.size), symbols = List<u8>()
     for i, edit row in job {
-      invariant writer.has_room_for(layout.blocks.size)
       invariant every done in 0..i {
         job[done].is_empty() or spells(layout, job[done], parts[start + done])
       }
@@ -89,10 +88,7 @@ simd fn encode_part(
   var row = List<u8>()
   row.reserve_exact(leb128.max_size + residuals.size + symbols.size)
   cursor.put_length_prefixed(edit row, residuals)
-  spec front = row
   row.extend(symbols)
-  prove escaped == escapes_of(layout, part) and row[front.size..] == symbols
-  proof unfold spells(layout, row, part)
   row
 }
 
@@ -108,17 +104,9 @@ pub simd fn decode(layout: Layout, row: [u8]) -> List<Interval>? {
   }
 
   prove every part: List<Int> {
-    if spells(layout, row, part) { is_split(layout, row, part) }
-  } by {
-    row_splits(layout, row, part)
-  }
-
-  prove every part: List<Int> {
     if is_part_of(layout, part) and spells(layout, row, part) {
       every at in 0..part.size { is_value(part[at]) }
     }
-  } by {
-    row_has_values(layout, row, part)
   }
 
   var input = cursor.new(row)
@@ -159,7 +147,6 @@ inline fn add_symbols(layout: Layout, coded: [u8], edit intervals: List<Interval
     found = layout.codes.read(streams, index)
     missing = laid_out.add_intervals(found.symbols, edit intervals)
     spec added = intervals[lane_count * index..]
-    prove has_added(laid_out, found, added, missing)
     prove every part: List<Int> {
       if is_part_of(layout, part) and streams.hold(layout.codes, layout.symbols(part)) {
         found.can_do_without(missing & block.used_lanes(index, layout.point_count))

@@ -95,11 +95,6 @@ proof fn symbol_is_right(layout: Layout, part: [Int], at: Int) {
 pub proof fn row_has_values(layout: Layout, row: [u8], part: [Int]) {
   require layout.is_for(layout.points()), spells(layout, row, part)
   claim part.size == layout.point_count and every at in 0..part.size { is_value(part[at]) }
-
-  unfold spells(layout, row, part)
-  prove every at in 0..part.size { is_value(part[at]) } by {
-    if not escapes_at(layout, part, at) { symbol_is_right(layout, part, at) }
-  }
 }
 
 // What's been read from the blocks before `index`.
@@ -198,23 +193,4 @@ proof fn residual_is_next(layout: Layout, part: [Int], i: Int) {
   column = layout.column(escaped[i])
   model.usual_value_moves_no_bin(column.point, layout.precision, column.usual, part[escaped[i]])
   bins.rounding_keeps_verdicts(column.point, layout.precision, part[escaped[i]])
-}
-
-// The row's first varint divides it into the part's residuals and its symbols.
-spec fn is_split(layout: Layout, row: [u8], part: [Int]) -> Bool {
-  (start, size) = (leb128.end(row, 0), all_residuals(layout, part).size)
-  part.size == layout.point_count
-    and start > 0
-    and leb128.first(row) == size
-    and start + size <= row.size
-    and row[start..start + size] == all_residuals(layout, part)
-    and layout.codes.spells(row[start + size..], layout.symbols(part))
-}
-
-proof fn row_splits(layout: Layout, row: [u8], part: [Int]) {
-  require spells(layout, row, part), row.size <= Size.largest()
-  claim is_split(layout, row, part)
-
-  unfold spells(layout, row, part)
-  leb128.reads_back(row, u64(all_residuals(layout, part).size))
 }

@@ -177,10 +177,6 @@ simd fn learn_low_bits(
     used = values.size
     symbols = laid_out.symbols_of(values)
     for lane in 0..lane_count {
-      invariant every j, sum in sums {
-        0 <= sum <= 32_767 * i + if j < lane { 32_767 } else { 0 }
-      }
-
       sums[lane] +%= if symbols[lane] == no_symbol { 0 } else { symbols[lane] }
       zeros[lane] +%= if symbols[lane] == 0 { 1 } else { 0 }
       outside[lane] +%= if symbols[lane] == no_symbol { 1 } else { 0 }

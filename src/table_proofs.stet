@@ -23,21 +23,10 @@ proof fn slots_are_in_order(weights: Weights, first: Int, second: Int) {
   if first < second { slots_are_in_order(weights, first, second - 1) }
 }
 
-proof fn slot_is_sum(weights: Weights, token: Int) {
-  require 0 <= token <= weights.shares.size
-  decreases token
-  claim weights.slot(token) == weights.shares[..token].sum()
-
-  if token > 0 { slot_is_sum(weights, token - 1) }
-}
-
 proof fn slots_fit(weights: Weights, token: Int) {
   require 0 <= token <= weights.shares.size
   claim weights.slot(token) + weights.share(token) <= state_count
   claim weights.slot(weights.shares.size) == state_count
-
-  slot_is_sum(weights, weights.shares.size)
-  slots_are_in_order(weights, token, weights.shares.size)
 }
 
 // How many of the states before `end` have a token.
@@ -85,14 +74,6 @@ proof fn tally_follows_write(before: [Token], after: [Token], state: Int, end: I
 
 // How many strides it takes to reach a state. 43 is the stride's inverse.
 spec fn turn_of(state: Int) -> Int { 43 * state % state_count }
-
-proof fn turns_differ(state: Int) {
-  require 0 <= state < state_count
-  claim every other in 0..state_count { other == state or turn_of(other) != turn_of(state) }
-  claim turn_of((state + stride) % state_count) == (turn_of(state) + 1) % state_count
-
-  prove every other in 0..state_count { stride * turn_of(other) % state_count == other }
-}
 
 // The tokens before this one have all of their states, and it has `count`. The rest still hold 0.
 spec fn is_spread_to(
@@ -260,17 +241,8 @@ proof fn table_codes_token(table: EncodingTable, weights: Weights, state: FullSt
     and weights.share(token) + tally(weights.spread(), token, next) == state >> shed
   claim shed == state_bits + 1 - u64(state >> shed).bit_width()
 
-  unfold table.is_for(weights)
-  slots_fit(weights, token)
   shedding_leaves_rank(weights.share(token), state)
   prove is_rule(table.rules[token], weights, token)
-  prove lists_state(
-    table.states,
-    weights,
-    weights.spread(),
-    token,
-    (state >> shed) - weights.share(token),
-  )
 }
 
 proof fn step_undoes_token(
@@ -289,7 +261,5 @@ proof fn step_undoes_token(
   claim step.base + Int(lowest(u64(state), shed)) == state - state_count
 
   table_codes_token(table, weights, state, token)
-  unfold are_steps_for(steps, weights)
   prove is_step(step, weights, weights.spread(), table.next(state, token) - state_count)
-  prove ((state >> shed) << shed) + Int(lowest(u64(state), shed)) == state by { cases shed }
 }

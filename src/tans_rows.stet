@@ -54,7 +54,6 @@ fn Writer.encode_part(self, learned: Model, part: [Int]) -> List<u8> {
   claim spells(learned, result, part)
 
   numbers = model.residuals_of(@predictors, part)
-  prove numbers == coding_of(learned, part).numbers
   @encoder.encode(numbers)
 }
 
@@ -104,8 +103,6 @@ pub fn Tables.decode(self, row: [u8]) -> List<Interval>? {
       }
     }
   } by {
-    unfold spells(learned, row, part)
-    prove coding_of(learned, part).suits(@decoder)
     residuals_lead_back(learned, part)
   }
 
