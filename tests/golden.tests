@@ -47,3 +47,25 @@ test "a stored batch still reads as it did when it was recorded" {
   expect bytes[3] == version
   expect listing(partscan.open(bytes)) == recorded.lines().map(line => copy line)
 }
+
+test "a damaged byte spoils the whole batch or just one part, and changes no answer" {
+  sound = file(each("even.psc", "level.psc"))
+  batch = partscan.open(sound)
+  parts = List.filled_by(batch.part_count(), index => batch.part(index).intervals)
+  for at in 0..sound.size {
+    var bytes = copy sound
+    bytes[at] ^= u8(1 + at % 255)
+    damaged = partscan.open(bytes) catch _ { continue }
+    var refused = 0
+    for index, intervals in parts {
+      part = damaged.part(index) catch :damaged_part(_) {
+        refused += 1
+        continue
+      }
+
+      expect part.intervals == intervals
+    }
+
+    expect refused == 1
+  }
+}
