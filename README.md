@@ -63,19 +63,24 @@ Those times are for format 2. `encode` chooses the format, `open` reads both, an
 So `encode` aims never to be more than a third larger than format 1. That rests on samples, so it isn't guaranteed: a batch whose sampled points are unlike the rest can be larger. It held for each of 40,000 generated batches with clusters, drift, dents, and steady or wide points, and the tests check 200 of those. The made-up panels, from 30 parts up, are within 5% of format 1.
 
 ## What's proved
-Of the plain rounding in src/bins.stet, for every point, precision and measurement:
-- The measurement's bin contains it, and gets the same pass or fail. A failing measurement's bin holds nothing else.
-- The bin is no wider than `middle` allows. If it's wider than `edge` allows, it's at most a quarter of the measurement's distance from the nearer limit. A single value is always allowed. Working out the tolerance that those divide is only tested.
-- Whatever usual deviation is learned, what's left of the measurement leads back to that same bin.
+src/promises.stet states these of the calls that you make, from `encode` through the bytes to `open`, `part` and `check`. They hold for all points, parts and precisions, in both formats.
+- What `encode` wrote opens, with the same points, limits and number of parts, and every part can be read.
+- Each interval contains its measurement, and gets the same pass or fail. A failing measurement comes back exactly.
+- No interval is wider than `middle` allows, and none that touches a limit is wider than `edge` allows. Any other that's wider than `edge` allows is at most a quarter of the measurement's distance from the nearer limit. A single value is always allowed. The tolerance that those divide is as "Rounding" says, except that with one limit it stops at the end of the range of values, and is 0 if there's no room.
+- Against any limits, a point never gets a pass or a fail that its measurement wouldn't. Against its own, it's never undecided.
+- A part reads the same whatever is written over the other parts.
+- A batch that's cut short, or has more after it, is refused.
 
-For every decoded part and revised limits:
-- A pass or a fail is right for every value in the point's interval, and the point is undecided exactly when a limit has some of the interval on each side.
-- A part passes exactly when all of its points do, and fails exactly when one does.
+Claims on the functions themselves add these:
+- `encode` only fails by naming the first part that has the wrong number of measurements, or one that's out of range.
+- A point is undecided exactly when a limit has some of its interval on each side. A part passes exactly when all of its points do, and fails exactly when one does. `points_with` lists just the points with that verdict.
+- No bytes, however they're forged, can crash `open` or a batch's methods. `open` and `part` always end, and only succeed if the header's checksum, or the part's, matches.
+- No index, sum or conversion can fail anywhere in the package, apart from three counts in `encode`. Those are checked at run time, and only a batch of some 2^56 measurements or bytes could reach them.
 
-No input can crash either format's header parser, or format 1's step that turns decoded numbers into intervals.
+The proofs assume that memory doesn't run out, that Stet's own libraries keep their claims, and that work on several cores gives what it would on one. They don't show that `encode` ends.
 
 ## What's only tested
-- That format 2 rounds as the plain version does. It uses that version for failing measurements and wide points, but vector code picks those out, and rounds the rest. The two are compared on generated points, precisions and batches.
-- That the header and the coded numbers come back from the bytes unchanged, and for the right part and point. The rules above need that to hold from `encode` to `part`. It's tested on generated batches, against plain versions of the rounding and the coders, and on tens of millions of measurements.
-- That damage is refused, and spoils no other part. The header and each part have a checksum, which is checked on every read. It catches accidents, and doesn't stop someone from forging a batch.
-- That the rest of the reader doesn't crash on forged bytes. Its unproved indexes and arithmetic are checked at run time.
+- That damage changes a checksum, so that it's refused and doesn't give other measurements. That's tried on every bit of a small batch, and every byte of two stored ones. A 32-bit checksum catches nearly all accidents, and doesn't stop someone from forging a batch.
+- That stored batches still read the same. The proofs are about today's writer and today's reader, and would allow a change to both. golden/ has seven batches, in both formats and at six precisions, each with a listing of all that it read as.
+- The sizes above and the choice of format, and that `usual_deviations` gives a sample's trimmed mean. The times, and the size of the largest batch in the table, were measured by hand.
+- Which reason a `BadPart` or a `ReadError` gives.
