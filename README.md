@@ -60,7 +60,7 @@ Those times are for format 2. `encode` chooses the format, `open` reads both, an
 - A sample of its parts suggests that format 1 is a quarter smaller. That happens if most points hardly vary, or if more than a few measurements in a hundred fail or are at wide points. A point is wide if it has no limits, a limit more than 7,000 units from its design value, or a design value beyond ±10^9. So micrometers are fast, and nanometers usually aren't.
 - Once format 2 is written, a second sample suggests that format 1 is a fifth smaller, and writing that too shows that it's a quarter smaller. That happens if readings fall in clusters, as they do from a coarse gauge or from a mold's several cavities. Such a batch takes format 1's time to write, whichever is kept.
 
-So `encode` aims never to be more than a third larger than format 1. That rests on samples, so it isn't guaranteed: a batch whose sampled points are unlike the rest can be larger. It held for each of 40,000 generated batches with clusters, drift, dents, and steady or wide points, and the tests check 200 of those. The made-up panels, from 30 parts up, are within 5% of format 1.
+So `encode` aims for a batch that's never more than a third larger than in format 1. That rests on samples, so it isn't guaranteed: a batch whose sampled points are unlike the rest can be larger. It held for each of 40,000 generated batches with clusters, drift, dents, and steady or wide points, and the tests check 200 of those. Made-up panels of 1,000 points, with 30 or 300 parts, are within 5% of format 1. A batch with few points or parts is mostly header, and can differ by more.
 
 ## What's proved
 src/promises.stet states these of the calls that you make, from `encode` through the bytes to `open`, `part` and `check`. They hold for all points, parts and precisions, in both formats.
