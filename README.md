@@ -79,6 +79,8 @@ Claims on the functions themselves add these:
 
 The proofs assume that memory doesn't run out, that Stet's own libraries keep their claims, and that work on several cores gives what it would on one. They don't show that `encode` ends.
 
+A program that imports the package proves some of this again, so its first `stet prove` takes up to a minute longer. slow/importer.sh checks that the example above can.
+
 ## What's only tested
 - That damage changes a checksum, so that it's refused and doesn't give other measurements. That's tried on every bit of a small batch, and every byte of two stored ones. A 32-bit checksum catches nearly all accidents, and doesn't stop someone from forging a batch.
 - That stored batches still read the same. The proofs are about today's writer and today's reader, and would allow a change to both. golden/ has seven batches, in both formats and at six precisions, each with a listing of all that it read as.

@@ -150,6 +150,18 @@ spec fn is_counted(counts: [Counts], group: Group, number: u64) -> Bool {
   group < counts.size and counts[group][entropy.token_of(number)] > 0
 }
 
+proof fn counted_part_can_be_coded(learned: Model, totals: [Counts], part: [Int]) {
+  require are_counted(totals, learned.columns, learned.precision, part),
+    learned.weights.size == totals.size
+  require every group in 0..totals.size {
+    every token in 0..token_count {
+      totals[group][token] == 0 or learned.weights[group].share(token) > 0
+    }
+  }
+
+  claim learned.can_code(part)
+}
+
 spec fn has_no_less(counts: [Counts], other: [Counts]) -> Bool {
   counts.size == other.size and every group in 0..counts.size {
     every token in 0..token_count { counts[group][token] >= other[group][token] }
@@ -184,7 +196,14 @@ pub fn learn(points: [Point], parts: [List<Int>], precision: Precision) -> Model
   }
 
   var model = Model { precision, columns, weights: [] }
-  model.weights = model.count_tokens(parts, spreads.size).map(counts => Weights.learn(counts))
+  totals = model.count_tokens(parts, spreads.size)
+  model.weights = totals.map(counts => Weights.learn(counts))
+
+  // Every token was counted, and every one that was counted has a share.
+  prove every part in parts { model.can_code(part) } by {
+    counted_part_can_be_coded(model, totals, part)
+  }
+
   model
 }
 

@@ -5,19 +5,23 @@ part of planes
 spec fn least_of(numbers: [i32]) -> i32 {
   opaque
 
+  decreases numbers.size
   claim every number in numbers { result <= number }
   claim numbers.is_empty() or numbers.has(result)
 
-  numbers.min() else 0
+  last = numbers.last() else return 0
+  if numbers.size == 1 { last } else { min(least_of(numbers[..numbers.size - 1]), last) }
 }
 
 spec fn greatest_of(numbers: [i32]) -> i32 {
   opaque
 
+  decreases numbers.size
   claim every number in numbers { result >= number }
   claim numbers.is_empty() or numbers.has(result)
 
-  numbers.max() else 0
+  last = numbers.last() else return 0
+  if numbers.size == 1 { last } else { max(greatest_of(numbers[..numbers.size - 1]), last) }
 }
 
 spec fn width_of(numbers: [i32]) -> Int {
