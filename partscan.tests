@@ -496,3 +496,29 @@ test "each doubling of `middle` costs about a bit a measurement" {
   )
   expect 0.8 < bits[1] - bits[0] < 1.1 and 0.8 < bits[2] - bits[1] < 1.1
 }
+
+// ## Usual deviations
+
+test "the usual deviation of parts from two cavities in turn is between the two" {
+  var rng = random.new(1)
+  parts = List.filled_by(128, index => {
+    List.filled_by(64, _ => 100 - 200 * (index % 2) + rng.between(-100, 100))
+  })
+
+  (point_count, format) = each((3, Format.tans), (64, Format.rice))
+  bytes = encode(points_of_500(point_count), parts.map(part => copy part[..point_count]))
+  expect bytes[3] == format.version
+  expect open(bytes).usual_deviations().all(usual => usual.abs() < 40)
+}
+
+test "a fault in every tenth part isn't taken for what's usual" {
+  var rng = random.new(1)
+  parts = List.filled_by(640, index => {
+    List.filled_by(200, _ => (if index % 10 == 0 { 3000 } else { 0 }) + noise(30, edit rng))
+  })
+
+  scans = Scans { points: points_of_500(200), parts }
+  bytes = encode(scans.points, scans.parts)
+  expect bits_each(bytes, scans) < 4.0
+  expect open(bytes).usual_deviations().all(usual => usual.abs() < 30)
+}
