@@ -522,3 +522,27 @@ test "a fault in every tenth part isn't taken for what's usual" {
   expect bits_each(bytes, scans) < 4.0
   expect open(bytes).usual_deviations().all(usual => usual.abs() < 30)
 }
+
+// The mean of the middle half of all of a point's measurements.
+fn true_usual(parts: [List<Int>], at: Size) -> Int {
+  ranked = parts.map(part => part[at]).sorted()
+  middle = ranked[ranked.size / 4..ranked.size - ranked.size / 4]
+  middle.sum() / middle.size
+}
+
+test "the usual deviations are near those of all the parts, whatever cycle they come in" {
+  cycle = each(2..=32)
+  part_count = each(32 * cycle, 64 * cycle - 1, 64 * cycle, 96 * cycle, 500 + 37 * cycle)
+
+  // From 0 to 1,000, one point rises through each cycle, one leaps once in it, and one drifts.
+  parts = List<List<Int>>.filled_by(part_count, index => {
+    turn = index % cycle
+    [1000 * turn / (cycle - 1), if turn == 0 { 1000 } else { 0 }, 1000 * index / part_count]
+  })
+
+  // 150 is about three standard errors of a random sample of the first point.
+  bytes = encode(points_of_500(3), parts)
+  for at, usual in open(bytes).usual_deviations() {
+    expect (usual - true_usual(parts, at)).abs() <= [150, 150, 10][at]
+  }
+}
