@@ -2,7 +2,7 @@
 
 ## Open questions
 - **Does a measurement exactly on a limit pass?** The spec doesn't say. Here it does, as on most drawings. So a revised limit on an interval's outer end, which leaves all of the interval passing, gives a pass and not "undecided".
-- **Is the "batch average" the plain mean?** The spec also calls it the "usual deviation". Here it's a trimmed mean, so that one wild reading doesn't make every other part cost more. It only affects a batch's size, and never an interval or a verdict.
+- **Is the "batch average" the plain mean?** The spec also calls it the "usual deviation". Here it's the mean of the middle half of a sample of 64 parts, so that one wild reading doesn't make every other part cost more. It affects a batch's size and what `usual_deviations` says, and never an interval or a verdict.
 - **Can a scan miss a point?** Here it can't: a part without exactly one measurement for each point is refused.
 - **Should a batch hold serial numbers or point names?** Here it doesn't. Parts and points are known by their positions.
 - **How much space may speed cost?** The spec only says "compact". Here the fast format is kept unless the slow one is a quarter smaller, so a batch can be a third larger than it might have been. That's judged from samples, so it's an aim and not a guarantee. A guarantee would mean writing every batch in the slow format too, which takes over ten times as long.

@@ -2,12 +2,12 @@
 // format gains wherever readings fall in clusters, which format 2's survey can't see.
 
 import parallel
-import random
 import ./entropy { max_groups, token_count }
 import ./header
 import ./layout { Layout }
 import ./limits { Value }
 import ./model
+import ./sampling { SampleSize, scattered }
 
 const few_points = 48
 const many_points = 512
@@ -15,8 +15,6 @@ const part_sample = 64
 
 // A row's first state, its padding, its checksum and its size in the header.
 const bytes_per_row = 7
-
-type SampleSize = Int where 0 < it <= many_points
 
 pub spec fn can_sample(learned: Layout, parts: [List<Int>]) -> Bool {
   0 < learned.point_count <= Size.max_items()
@@ -68,18 +66,6 @@ spec fn are_within(counts: [[u16; token_count]; max_groups], most: Int) -> Bool 
   every group in 0..max_groups {
     every token in 0..token_count { counts[group][token] <= most }
   }
-}
-
-// Returns a position from each of `most` equal stretches. Even steps could fall in with a pattern,
-// such as parts that come from two cavities in turn.
-fn scattered(size: Size, most: SampleSize) -> List<Size> {
-  proved require size <= Size.max_items()
-
-  claim result.size == min(size, most) and every at in result { at < size }
-
-  count = min(size, most)
-  var rng = random.new(0)
-  List.filled_by(count, i => rng.between(i * size / count, (i + 1) * size / count - 1))
 }
 
 // About what a group's weights take in the header, where a token that's seen needs two bytes.

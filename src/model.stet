@@ -9,6 +9,7 @@ import sorted/numbers
 import ./bins { BinNumber, Bins, Precision }
 import ./entropy { Group, Weights, max_groups, token_count }
 import ./limits { Interval, Point, Value, can_store, is_value }
+import ./sampling
 
 // Usual values and spreads come from at most this many parts. Using all of them made the
 // benchmark's batch under 1% smaller, and took four times as long.
@@ -211,8 +212,7 @@ pub fn learn(points: [Point], parts: [List<Int>], precision: Precision) -> Model
 pub fn sample_of(parts: [List<Int>]) -> List<[Int]> {
   claim result.size <= sample_size and every sampled in result { parts.has(sampled) }
 
-  count = min(parts.size, sample_size)
-  List.filled_by(count, i => parts[i * parts.size / count][..])
+  sampling.balanced(parts.size, sample_size).map(index => parts[index][..])
 }
 
 // How often each token comes up.

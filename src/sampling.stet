@@ -1,0 +1,64 @@
+// Chooses a few positions to stand for a whole list. They're the same on every run.
+//
+// Each comes from its own stretch of the list, so a sample follows a drift. They aren't evenly
+// spaced, since even steps can fall in with a cycle, such as parts from two cavities in turn.
+
+import random { Rng }
+
+pub type SampleSize = Int where 0 < it <= 512
+
+// Returns a position at random from each of `most` equal stretches, or all, if there are no more.
+pub fn scattered(size: Size, most: SampleSize) -> List<Size> {
+  proved require size <= Size.max_items()
+
+  claim result.size == min(size, most) and every at in result { at < size }
+
+  count = min(size, most)
+  var rng = random.new(0)
+  List.filled_by(count, stretch => draw(stretch, count, size, edit rng))
+}
+
+const longest_cycle = 8
+const draws_per_stretch = 8
+
+// Like `scattered`, but it also evens out the turns of each short cycle, where chance matters most.
+pub fn balanced(size: Size, most: SampleSize) -> List<Size> {
+  proved require size <= Size.max_items()
+
+  claim result.size == min(size, most) and every at in result { at < size }
+
+  count = min(size, most)
+  var rng = random.new(0), chosen = List<Size>(), turns = Turns {}
+  for stretch in 0..count {
+    var best = draw(stretch, count, size, edit rng)
+    for _ in 1..draws_per_stretch {
+      other = draw(stretch, count, size, edit rng)
+      if turns.crowding(other) < turns.crowding(best) { best = other }
+    }
+
+    for cycle in 2..=longest_cycle { turns.taken[cycle][best % cycle] += 1 }
+    chosen.push(best)
+  }
+
+  chosen
+}
+
+// For each length of cycle, how many of a sample's positions are at each turn of it.
+data Turns {
+  taken: [[u16; longest_cycle]; longest_cycle + 1] = [[0; longest_cycle]; longest_cycle + 1],
+}
+
+inline fn Turns.crowding(self, at: Size) -> Int {
+  var total = 0
+  for cycle in 2..=longest_cycle { total += @taken[cycle][at % cycle] }
+  total
+}
+
+// A position that's split between two stretches can come from either, so all are equally likely.
+inline fn draw(stretch: Size, count: SampleSize, size: Size, edit rng: Rng) -> Size {
+  proved require stretch < count <= size <= Size.max_items()
+
+  claim result < size
+
+  (stretch * size + rng.below(size)) / count
+}
