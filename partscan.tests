@@ -471,6 +471,32 @@ test "an awkward batch is at most a third larger than in format 1" {
   _ = expect_compact(awkward_scans(edit rng), Precision { middle: 16 << rng.below(5) })
 }
 
+type Oddity = parts | points
+
+// Readings are tight or coarse, which favors format 1, and a few take far more bits than the rest.
+// Those are of parts that sat wrongly in the fixture, or of points that have no limits.
+fn lopsided_scans(seed: Int, oddity: Oddity) -> Scans {
+  var rng = random.new(seed)
+  (deviation, step) = (rng.between(10, 80), [1, 100][rng.below(2)])
+  (share, offset) = (0.06 * rng.float(), rng.between(400, 400 << rng.below(22)))
+  (point_count, part_count) = if oddity == :parts { (64, 500) } else { (1000, 60) }
+  are_wide = List.filled_by(point_count, _ => oddity == :points and rng.chance(share))
+  parts = List.filled_by(part_count, _ => {
+    shift = if oddity == :parts and rng.chance(share) { offset } else { 0 }
+    are_wide.map(is_wide => {
+      shift + noise(if is_wide { offset } else { deviation }, edit rng).floor_div(step) * step
+    })
+  })
+
+  margins = are_wide.map(is_wide => if is_wide { limits.max_value } else { 500 })
+  Scans { points: margins.map(margin => Point(0, Limits.between(-margin, margin))), parts }
+}
+
+test "a few costly parts or points don't hide that format 1 is much smaller" {
+  (seed, oddity) = each((57, Oddity.parts), (131, Oddity.points))
+  expect expect_compact(lopsided_scans(seed, oddity), Precision {})[3] == 1
+}
+
 fn ordinary_scans(part_count: Size) -> Scans {
   made = supplier.scans(1000, part_count)
   Scans { points: made.points, parts: made.parts }
