@@ -497,6 +497,10 @@ test "a few costly parts or points don't hide that format 1 is much smaller" {
   expect expect_compact(lopsided_scans(seed, oddity), Precision {})[3] == 1
 }
 
+test "a lopsided batch is at most a third larger than in format 1" {
+  _ = expect_compact(lopsided_scans(each(0..100), each(Oddity.all)), Precision {})
+}
+
 fn ordinary_scans(part_count: Size) -> Scans {
   made = supplier.scans(1000, part_count)
   Scans { points: made.points, parts: made.parts }
