@@ -104,22 +104,25 @@ pub fn encode(points: [Point], parts: [List<Int>], precision: Precision = Precis
   // It only refuses a batch by naming the first part that can't be stored.
   claim if fails BadPart { part, .. } { is_first_bad(parts, part, points.size) }
 
-  (fast, learned) =
+  (fast, learned, row_sizes) =
     encode_by_rice(points, parts, precision) else return encode_by_tans(points, parts, precision)
 
-  if not estimate.is_worth_trying(learned, parts, fast.size) { return fast }
+  if not estimate.is_worth_trying(learned, parts, row_sizes, fast.size) { return fast }
   slow = encode_by_tans(points, parts, precision)
   if 4 * slow.size <= 3 * fast.size { slow } else { fast }
 }
 
-// Returns none for a batch that doesn't suit format 2, or has a part that can't be stored.
+// Returns the bytes, their layout and the size of each row, or none for a batch that doesn't suit
+// format 2, or has a part that can't be stored.
 fn encode_by_rice(
   points: [Point],
   parts: [List<Int>],
   precision: Precision,
-) -> (List<u8>, Layout)? {
-  claim if result is some((bytes, _)) { holds(bytes, points, parts, precision) }
-  claim if result is some((_, learned)) { estimate.can_sample(learned, parts) }
+) -> (List<u8>, Layout, List<Size>)? {
+  claim if result is some((bytes, _, _)) { holds(bytes, points, parts, precision) }
+  claim if result is some((_, learned, sizes)) {
+    estimate.can_sample(learned, parts) and sizes.size == parts.size
+  }
 
   if points.size < lane_count or parts.any(part => part.size != points.size) { return none }
   learned = try survey.learn(points, parts, precision)
@@ -131,13 +134,14 @@ fn encode_by_rice(
     draft.add(try rice_rows.encode(learned, parts.chunk_up_to(wave, parts_per_wave)))
   }
 
-  spec written = Written { plan: :rice(learned), row_sizes: draft.row_sizes, rows: draft.rows }
-  bytes = draft.finish(:rice, learned.header_bytes(draft.row_sizes))
+  row_sizes = draft.row_sizes
+  spec written = Written { plan: :rice(learned), row_sizes, rows: draft.rows }
+  bytes = draft.finish(:rice, learned.header_bytes(row_sizes))
   prove every index in 0..parts.size { can_store(parts[index], points.size) } by {
     rice_rows.row_has_values(learned, written.rows[index], parts[index])
   }
 
-  (bytes, learned)
+  (bytes, learned, row_sizes)
 }
 
 fn encode_by_tans(points: [Point], parts: [List<Int>], precision: Precision) -> List<u8> {

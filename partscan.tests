@@ -2,6 +2,7 @@ import random { Rng }
 import ./demo/supplier
 import ./src/entropy { Encoder }
 import ./src/plain
+import ./src/sampling
 
 fn bracket() -> List<Point> {
   [
@@ -37,7 +38,7 @@ fn read_all(bytes: [u8]) -> List<List<Interval>> {
 fn expect_kept(points: [Point], parts: [List<Int>], precision: Precision) {
   bytes = encode(points, parts, precision)
   decoded = read_all(bytes)
-  if encode_by_rice(points, parts, precision) is some((fast, _)) {
+  if encode_by_rice(points, parts, precision) is some((fast, _, _)) {
     expect read_all(fast) == decoded
   }
 
@@ -318,7 +319,8 @@ fn mixed_scans(point_count: Size, part_count: Size, edit rng: Rng) -> Scans {
 
 // `encode` would go on to see whether format 1 is much smaller.
 fn in_format_2(scans: Scans, precision: Precision) -> List<u8> {
-  (bytes, _) = encode_by_rice(scans.points, scans.parts, precision) else panic("it was turned down")
+  (bytes, _, _) =
+    encode_by_rice(scans.points, scans.parts, precision) else panic("it was turned down")
   bytes
 }
 
@@ -508,15 +510,17 @@ fn ordinary_scans(part_count: Size) -> Scans {
 
 test "an ordinary batch stays in format 2, within 5% of format 1's size" {
   scans = ordinary_scans(each(30, 300))
-  (fast, learned) =
+  (fast, learned, row_sizes) =
     encode_by_rice(scans.points, scans.parts, Precision {}) else panic("it was turned down")
   slow = encode_by_tans(scans.points, scans.parts, Precision {})
   expect 100 * fast.size <= 105 * slow.size
   expect encode(scans.points, scans.parts) == fast
 
   // A poor estimate would have it encoded twice, or let an awkward batch by.
-  expect (estimate.format_1_size(learned, scans.parts, 48) / F64(slow.size) - 1.0).abs() < 0.1
-  expect not estimate.is_worth_trying(learned, scans.parts, fast.size)
+  chosen = sampling.by_cost(row_sizes, 64).map(index => scans.parts[index][..])
+  sample = estimate.Sample { parts: chosen, out_of: scans.parts.size }
+  expect (estimate.format_1_size(learned, sample, 48) / F64(slow.size) - 1.0).abs() < 0.1
+  expect not estimate.is_worth_trying(learned, scans.parts, row_sizes, fast.size)
 }
 
 test "each doubling of `middle` costs about a bit a measurement" {

@@ -16,27 +16,45 @@ const part_sample = 64
 // A row's first state, its padding, its checksum and its size in the header.
 const bytes_per_row = 7
 
-pub spec fn can_sample(learned: Layout, parts: [List<Int>]) -> Bool {
+pub spec fn can_sample(learned: Layout, parts: [[Int]]) -> Bool {
   0 < learned.point_count <= Size.max_items()
     and every part in parts { limits.can_store(part, learned.point_count) }
 }
 
-// Whether format 1 might be a quarter smaller than `size`. It leaves room for its own error, and
-// a quick look settles most batches. Each part must have a Value for each point.
-pub fn is_worth_trying(learned: Layout, parts: [List<Int>], size: Size) -> Bool {
-  proved require can_sample(learned, parts)
+// Whether format 1 might be a quarter smaller than `size`. That and `row_sizes` are format 2's. It
+// leaves room for its own error, and a quick look settles most batches.
+pub fn is_worth_trying(learned: Layout, parts: [List<Int>], row_sizes: [Size], size: Size) -> Bool {
+  proved require can_sample(learned, parts), row_sizes.size == parts.size
 
-  format_1_size(learned, parts, few_points) < 0.9 * F64(size)
-    and format_1_size(learned, parts, many_points) < 0.8 * F64(size)
+  chosen = sampling.by_cost(row_sizes, part_sample).map(index => parts[index][..])
+  sample = Sample { parts: chosen, out_of: parts.size }
+  format_1_size(learned, sample, few_points) < 0.9 * F64(size)
+    and format_1_size(learned, sample, many_points) < 0.8 * F64(size)
 }
 
-// Returns a size in bytes.
-pub fn format_1_size(learned: Layout, parts: [List<Int>], point_sample: SampleSize) -> F64 {
-  proved require can_sample(learned, parts)
+// Some of a batch's parts.
+pub data Sample { parts: List<[Int]>, out_of: Size } where parts.size <= part_sample
 
-  positions = scattered(learned.point_count, point_sample)
-  chosen = scattered(parts.size, part_sample)
-  sample = parallel.map(chosen, index => positions.map(at => Value(parts[index][at])))
+// Returns a size in bytes.
+pub fn format_1_size(learned: Layout, sample: Sample, point_sample: SampleSize) -> F64 {
+  proved require can_sample(learned, sample.parts)
+
+  // Points that are set aside can cost ten times as much, so their share isn't left to chance.
+  aside = learned.aside_positions
+  some_aside = scattered(aside.size, point_sample).map(i => aside[i])
+  others = scattered(learned.point_count, point_sample).filter(at => not learned.is_set_aside(at))
+  F64(bytes_per_row * sample.out_of)
+    + points_size(learned, sample, some_aside, aside.size)
+    + points_size(learned, sample, others, learned.point_count - aside.size)
+}
+
+// The bytes that `count` points take, in the header and all rows, if they're like these.
+fn points_size(learned: Layout, sample: Sample, positions: [Size], count: Int) -> F64 {
+  proved require can_sample(learned, sample.parts), positions.size <= many_points
+  proved require every at in positions { at < learned.point_count }
+
+  if positions.is_empty() { return 0.0 }
+  rows = parallel.map(sample.parts, part => positions.map(at => Value(part[at])))
 
   var counts = [[u16(0); token_count]; max_groups], column_bytes = 0, residuals = List<u64>()
   for i, at in positions {
@@ -47,7 +65,7 @@ pub fn format_1_size(learned: Layout, parts: [List<Int>], point_sample: SampleSi
 
     predictor = learned.predictor(at)
     residuals.clear()
-    for measured in sample { residuals.push(predictor.residual_of(measured[i])) }
+    for measured in rows { residuals.push(predictor.residual_of(measured[i])) }
     group = model.spread_of(residuals)
     for k, residual in residuals {
       invariant are_within(counts, part_sample * i + k)
@@ -56,10 +74,9 @@ pub fn format_1_size(learned: Layout, parts: [List<Int>], point_sample: SampleSi
     }
   }
 
-  row_bytes = counts.sum(group => bits_for(group)) / F64(8 * max(sample.size, 1))
-  sampled_share = F64(positions.size) / F64(learned.point_count)
-  unscaled_bytes = F64(bytes_per_row * parts.size) + counts.sum(group => F64(weights_size(group)))
-  (F64(column_bytes) + row_bytes * F64(parts.size)) / sampled_share + unscaled_bytes
+  row_bytes = counts.sum(group => bits_for(group)) / F64(8 * max(rows.size, 1))
+  (F64(column_bytes) + row_bytes * F64(sample.out_of)) * F64(count) / F64(positions.size)
+    + counts.sum(group => F64(weights_size(group)))
 }
 
 spec fn are_within(counts: [[u16; token_count]; max_groups], most: Int) -> Bool {

@@ -31,7 +31,7 @@ pub type Layout {
   pub readonly frames: List<Frames>,
   pub readonly codes: Codes,
   pub readonly aside: List<Column>,
-  aside_positions: List<Size>,
+  pub readonly aside_positions: List<Size>,
 }
   claim @blocks.size == (@point_count + 63) / lane_count
     and @frames.size == @blocks.size <= rice.max_blocks
@@ -84,6 +84,12 @@ pub simd fn Layout.of(
   Layout { precision, point_count, blocks, frames: all_frames, codes, aside, aside_positions }
 }
 
+pub inline fn Layout.is_set_aside(self, at: Size) -> Bool {
+  require at < @point_count
+
+  @blocks[at / lane_count].kinds[at % lane_count] == set_aside
+}
+
 pub fn Layout.column(self, at: Size) -> Column {
   require at < @point_count
 
@@ -97,11 +103,11 @@ pub fn Layout.column(self, at: Size) -> Column {
     result.point == @blocks[at / lane_count].point(at % lane_count)
   }
 
-  (described, lane) = (@blocks[at / lane_count], at % lane_count)
-  if described.kinds[lane] == set_aside {
+  if @is_set_aside(at) {
     return @aside[@aside_positions.partition_point(position => position < at)]
   }
 
+  (described, lane) = (@blocks[at / lane_count], at % lane_count)
   Column { point: described.point(lane), usual: described.usual_value(lane), group: 0 }
 }
 

@@ -1,13 +1,11 @@
 // Chooses a few positions to stand for a whole list. They're the same on every run.
-//
-// Each comes from its own stretch of the list, so a sample follows a drift. They aren't evenly
-// spaced, since even steps can fall in with a cycle, such as parts from two cavities in turn.
 
 import random { Rng }
 
 pub type SampleSize = Int where 0 < it <= 512
 
 // Returns a position at random from each of `most` equal stretches, or all, if there are no more.
+// Even steps could fall in with a cycle, such as parts that come from two cavities in turn.
 pub fn scattered(size: Size, most: SampleSize) -> List<Size> {
   proved require size <= Size.max_items()
 
@@ -52,6 +50,17 @@ inline fn Turns.crowding(self, at: Size) -> Int {
   var total = 0
   for cycle in 2..=longest_cycle { total += @taken[cycle][at % cycle] }
   total
+}
+
+// Ranks the positions by cost, and returns the cheapest of each of `most` equal stretches. So a few
+// costly ones never get more than their share.
+pub fn by_cost(costs: [Size], most: SampleSize) -> List<Size> {
+  claim result.size == min(costs.size, most) and every at in result { at < costs.size }
+
+  var ranked = List<(Size, Size)>.filled_by(costs.size, at => (costs[at], at))
+  ranked.sort_by_int(pair => pair.0)
+  count = min(costs.size, most)
+  List.filled_by(count, stretch => ranked[stretch * costs.size / count].1)
 }
 
 // A position that's split between two stretches can come from either, so all are equally likely.

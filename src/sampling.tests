@@ -9,3 +9,11 @@ test "a balanced sample of a list of any size is half odd, give or take two" {
     expect 30 <= balanced(size, 64).count(at => at % 2 == 1) <= 34
   }
 }
+
+test "a sample by cost never has more than its share of costly items" (costs: List<Size>) {
+  chosen = by_cost(costs, each(1, 3, 8))
+  for least in costs {
+    expect chosen.count(at => costs[at] >= least) * costs.size
+      <= costs.count(cost => cost >= least) * chosen.size
+  }
+}
