@@ -22,4 +22,4 @@
 - If a precision's `edge` is coarser than its `middle`, then `middle` applies everywhere.
 - A batch may have no parts or no points. It can't be added to once it's written.
 - A batch with a damaged header, or of the wrong length, is refused as a whole.
-- A batch in format 1 or 2 must always read the same. Bins aren't stored, but worked out from the header, so a change to their layout needs a new version.
+- A batch in format 1 or 2 must always read the same. Bins aren't stored, but worked out from the header, so a change to their layout needs a new version. So does any narrowing of what a header may hold.

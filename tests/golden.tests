@@ -1,8 +1,12 @@
 // Batches are kept for years, so no file in golden/ is ever written again. Beside each batch is the
 // listing that it gave when it was recorded. Their precisions, as middle and edge, are:
 //
-//   format 1   brackets (the default), nanometers (50, 900) and even (12, 5)
-//   format 2   panel (the default), fine (700, 5000), coarse (11, 600) and level (40, 7)
+//   format 1   brackets and spreads (the default), nanometers (50, 900) and even (12, 5)
+//   format 2   panel (the default), fine (700, 5000), coarse (11, 600), level (40, 7) and
+//              widest (1, 1)
+//
+// Two are at the edge of what a header may say. spreads has all 32 groups, and widest has the
+// largest design values and the widest bins that a block can hold.
 
 import partscan { Batch }
 
@@ -38,10 +42,12 @@ test "a stored batch still reads as it did when it was recorded" {
     ("brackets", 1),
     ("nanometers", 1),
     ("even", 1),
+    ("spreads", 1),
     ("panel", 2),
     ("fine", 2),
     ("coarse", 2),
     ("level", 2),
+    ("widest", 2),
   )
   (bytes, recorded) = (file("{name}.psc"), file("{name}.txt").utf8_lossy())
   expect bytes[3] == version
