@@ -67,6 +67,7 @@ src/promises.stet states these of the calls that you make, from `encode` through
 - What `encode` wrote opens, with the same points, limits and number of parts, and every part can be read.
 - Each interval contains its measurement, and gets the same pass or fail. A failing measurement comes back exactly.
 - No interval is wider than `middle` allows, and none that touches a limit is wider than `edge` allows. Any other that's wider than `edge` allows is at most a quarter of the measurement's distance from the nearer limit. A single value is always allowed. The tolerance that those divide is as "Rounding" says, except that with one limit it stops at the end of the range of values, and is 0 if there's no room.
+- Intervals are wide in the middle. If a measurement is inside both limits by five times the width that `middle` allows, its interval has more than half that width.
 - Against any limits, a point never gets a pass or a fail that its measurement wouldn't. Against its own, it's never undecided.
 - A part reads the same whatever is written over the other parts.
 - A batch that's cut short, or has more after it, is refused.

@@ -38,6 +38,8 @@ pub spec fn is_faithful(bin: Interval, measured: Int, point: Point, precision: P
     and width(bin) <= max(narrowest, margin(point.limits, measured) / 4)
     // A bin that touches a limit is as fine as `edge` asks.
     and (point.limits.low < bin.low and bin.high < point.limits.high or width(bin) <= narrowest)
+    // Well inside the limits, it's more than half as wide as `middle` allows.
+    and (margin(point.limits, measured) < 5 * widest or 2 * width(bin) > widest)
 }
 
 // This holds for every point, precision and measurement.
@@ -46,6 +48,7 @@ pub proof fn rounding_keeps_verdicts(point: Point, precision: Precision, measure
     and is_faithful(bin, measured, point, precision)
 
   bin_holds_value(Bins(point, precision), measured)
+  middle_bin_is_coarsest(Bins(point, precision), measured)
 }
 
 // The first and last values of a passing value's bin, worked out with no bin numbers.
@@ -151,6 +154,14 @@ proof fn bin_holds_value(bins: Bins, value: Value) {
     rung_covers(bins.ladder, high - value)
     rung_starts_in_reach(bins.ladder, bins.ladder.rung_at(high - value), high - bins.split - 1)
   }
+}
+
+proof fn middle_bin_is_coarsest(bins: Bins, value: Value) {
+  claim if margin(bins.limits, value) >= 5 << bins.ladder.coarsest {
+    bins.interval(bins.number_of(value)) is some(bin) and width(bin) == 1 << bins.ladder.coarsest
+  }
+
+  if margin(bins.limits, value) >= 0 { bin_is_around(bins, value) }
 }
 
 // The first distance on a rung, which here may be too large for an Int.
