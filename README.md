@@ -73,7 +73,7 @@ src/promises.stet states these of the calls that you make, from `encode` through
 - A batch that's cut short, or has more after it, is refused.
 
 Claims on the functions themselves add these:
-- `encode` only fails by naming the first part that has the wrong number of measurements, or one that's out of range.
+- `encode` only fails by naming the first part that has the wrong number of measurements, or one that's out of range, and the reason that it gives is true. `part` says `no_such_part` just when there's none, and its only other failure is that this part is damaged.
 - A point is undecided exactly when a limit has some of its interval on each side. A part passes exactly when all of its points do, and fails exactly when one does. `points_with` lists just the points with that verdict.
 - No bytes, however they're forged, can crash `open` or a batch's methods. `open` and `part` always end, and only succeed if the header's checksum, or the part's, matches.
 - No index, sum or conversion can fail anywhere in the package, apart from three counts in `encode`. Those are checked at run time, and only a batch of some 2^56 measurements or bytes could reach them.
@@ -86,4 +86,4 @@ A program that imports the package proves some of this again, so its first `stet
 - That damage changes a checksum, so that it's refused and doesn't give other measurements. That's tried on every bit of a small batch, and every byte of two stored ones. A 32-bit checksum catches nearly all accidents, and doesn't stop someone from forging a batch.
 - That stored batches still read the same. The proofs are about today's writer and today's reader, and would allow a change to both. golden/ has nine batches, in both formats and at seven precisions, each with a listing of all that it read as.
 - The sizes above and the choice of format, and that `usual_deviations` gives a sample's trimmed mean. The times, and the size of the largest batch in the table, were measured by hand.
-- Which reason a `BadPart` or a `ReadError` gives.
+- Which reason `open` gives for refusing a batch. Damage to the first 12 bytes can look like another kind of file, another version or a batch that's cut short.

@@ -101,8 +101,8 @@ pub fn encode(points: [Point], parts: [List<Int>], precision: Precision = Precis
   // src/promises.stet says what follows from this.
   claim if succeeds { holds(result, points, parts, precision) }
 
-  // It only refuses a batch by naming the first part that can't be stored.
-  claim if fails BadPart { part, .. } { is_first_bad(parts, part, points.size) }
+  // It only refuses a batch by naming the first part that can't be stored, and why.
+  claim if fails BadPart { part, reason } { is_first_bad(parts, part, points.size, reason) }
 
   (fast, learned, row_sizes) =
     encode_by_rice(points, parts, precision) else return encode_by_tans(points, parts, precision)
@@ -146,7 +146,7 @@ fn encode_by_rice(
 
 fn encode_by_tans(points: [Point], parts: [List<Int>], precision: Precision) -> List<u8> {
   claim if succeeds { holds(result, points, parts, precision) }
-  claim if fails BadPart { part, .. } { is_first_bad(parts, part, points.size) }
+  claim if fails BadPart { part, reason } { is_first_bad(parts, part, points.size, reason) }
 
   for index, part in parts {
     if refusal(part, points.size) is some(reason) { fail BadPart { part: index, reason } }
@@ -170,6 +170,7 @@ fn encode_by_tans(points: [Point], parts: [List<Int>], precision: Precision) -> 
 
 fn refusal(part: [Int], point_count: Size) -> BadPartReason? {
   claim (result is none) == can_store(part, point_count)
+  claim if result is some(reason) { is_true_of(reason, part, point_count) }
 
   if part.size != point_count {
     return :wrong_count(CountMismatch { points: point_count, given: part.size })
@@ -328,6 +329,12 @@ pub fn Batch.part(self, index: Int) -> Part fails ReadError {
   claim terminates
   claim if succeeds {
     @is_intact(index) and result.intervals.size == @reader.points().size
+  }
+
+  claim if not (0 <= index < @part_count()) {
+    fails :no_such_part(named) and named == index
+  } else {
+    succeeds or fails :damaged_part(named) and named == index
   }
 
   claim every plan: Plan {

@@ -293,8 +293,22 @@ proof fn part_survives(bytes: [u8], damaged: [u8], index: Size, scan: Scan) {
 
 spec fn Batch.row_sizes(self) -> [Size] { @parts.map(stored => stored.row.size) }
 
-spec fn is_first_bad(parts: [List<Int>], index: Int, point_count: Int) -> Bool {
+spec fn is_first_bad(
+  parts: [List<Int>],
+  index: Int,
+  point_count: Int,
+  reason: BadPartReason,
+) -> Bool {
   0 <= index < parts.size
     and not can_store(parts[index], point_count)
+    and is_true_of(reason, parts[index], point_count)
     and every earlier in 0..index { can_store(parts[earlier], point_count) }
+}
+
+spec fn is_true_of(reason: BadPartReason, part: [Int], point_count: Int) -> Bool {
+  match reason {
+    :wrong_count(counts) =>
+      counts.points == point_count and counts.given == part.size and part.size != point_count
+    :out_of_range_at(at) => at < part.size and not limits.is_value(part[at])
+  }
 }
