@@ -467,9 +467,10 @@ fn awkward_scans(edit rng: Rng) -> Scans {
 }
 
 test "an awkward batch is at most a third larger than in format 1" {
-  // The last three got past an estimate from only 48 points.
-  seed = each(0..203)
-  var rng = random.new(if seed < 200 { seed } else { [2932, 3463, 7751][seed - 200] })
+  // The last six get past an estimate from only 48 points, or one that counts weights twice.
+  seed = each(0..206)
+  var rng =
+    random.new(if seed < 200 { seed } else { [2932, 3463, 7751, 866, 9453, 35_563][seed - 200] })
   _ = expect_compact(awkward_scans(edit rng), Precision { middle: 16 << rng.below(5) })
 }
 
