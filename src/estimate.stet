@@ -43,17 +43,22 @@ pub fn format_1_size(learned: Layout, sample: Sample, point_sample: SampleSize) 
   aside = learned.aside_positions
   some_aside = scattered(aside.size, point_sample).map(i => aside[i])
   others = scattered(learned.point_count, point_sample).filter(at => not learned.is_set_aside(at))
-  F64(bytes_per_row * sample.out_of)
-    + points_size(learned, sample, some_aside, aside.size)
-    + points_size(learned, sample, others, learned.point_count - aside.size)
+  wide = cost_of(learned, sample, some_aside, aside.size)
+  rest = cost_of(learned, sample, others, learned.point_count - aside.size)
+
+  // The two may share groups, and too low an estimate only costs time.
+  wide.points + rest.points + max(wide.weights, rest.weights) + F64(bytes_per_row * sample.out_of)
 }
 
-// The bytes that `count` points take, in the header and all rows, if they're like these.
-fn points_size(learned: Layout, sample: Sample, positions: [Size], count: Int) -> F64 {
+// The bytes that some points take, in the header and all rows, and those of their groups' weights.
+data Cost { points: F64 = 0.0, weights: F64 = 0.0 }
+
+// What `count` points take, if they're like those at these positions.
+fn cost_of(learned: Layout, sample: Sample, positions: [Size], count: Int) -> Cost {
   proved require can_sample(learned, sample.parts), positions.size <= many_points
   proved require every at in positions { at < learned.point_count }
 
-  if positions.is_empty() { return 0.0 }
+  if positions.is_empty() { return Cost {} }
   rows = parallel.map(sample.parts, part => positions.map(at => Value(part[at])))
 
   var counts = [[u16(0); token_count]; max_groups], column_bytes = 0, residuals = List<u64>()
@@ -75,8 +80,10 @@ fn points_size(learned: Layout, sample: Sample, positions: [Size], count: Int) -
   }
 
   row_bytes = counts.sum(group => bits_for(group)) / F64(8 * max(rows.size, 1))
-  (F64(column_bytes) + row_bytes * F64(sample.out_of)) * F64(count) / F64(positions.size)
-    + counts.sum(group => F64(weights_size(group)))
+  Cost {
+    points: (F64(column_bytes) + row_bytes * F64(sample.out_of)) * F64(count) / F64(positions.size),
+    weights: counts.sum(group => F64(weights_size(group))),
+  }
 }
 
 spec fn are_within(counts: [[u16; token_count]; max_groups], most: Int) -> Bool {
