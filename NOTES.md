@@ -5,6 +5,7 @@
 - **Is the "batch average" the plain mean?** The spec also calls it the "usual deviation". Here it's the mean of the middle half of a sample of 64 parts, so that one wild reading doesn't make every other part cost more. It affects a batch's size and what `usual_deviations` says, and never an interval or a verdict.
 - **Can a scan miss a point?** Here it can't: a part without exactly one measurement for each point is refused.
 - **Should a batch hold serial numbers or point names?** Here it doesn't. Parts and points are known by their positions.
+- **Will a batch ever be corrected and written over its old copy?** A part's checksum ties it to its header, and a small correction can leave the header the same. If such a write stops partway, the mix of old and new parts reads without an error. Write a new file and rename it. The alternative is a new format, with a digest of all the parts in its header.
 - **How much space may speed cost?** The spec only says "compact". Here the fast format is kept unless the slow one is a quarter smaller, so a batch can be a third larger than it might have been. That's judged from samples, so it's an aim and not a guarantee. A guarantee would mean writing every batch in the slow format too, which takes over ten times as long.
 
 ## Rules that must always hold

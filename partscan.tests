@@ -166,6 +166,19 @@ test "parts that changed places are refused" {
   expect open(bytes).part(each(0, 1)) fails :damaged_part(_)
 }
 
+test "a part from a batch with another header is refused" {
+  // The two have the same rows, so only the checksums can tell them apart.
+  [ours, theirs] = [0, 1].map(design => {
+    encode([Point(design, Limits.between(design - 500, design + 500))], [[design + 40]])
+  }) else panic("there are two batches")
+
+  row = open(theirs).parts[0].row
+  expect open(ours).parts[0].row == row
+  start = ours.size - row.size - checksum_size
+  mixed = concat([ours[..start], theirs[start..]])
+  expect open(mixed).part(0) fails :damaged_part(0)
+}
+
 // Checksums stop accidents, but anyone can work one out, so what's behind them has to hold too.
 test "a forged batch with sound checksums can't crash the reader" (
   edits: List<(u8, u8)>,
