@@ -6,7 +6,7 @@
 - **Can a scan miss a point?** Here it can't: a part without exactly one measurement for each point is refused.
 - **Should a batch hold serial numbers or point names?** Here it doesn't. Parts and points are known by their positions.
 - **Will a batch ever be corrected and written over its old copy?** A part's checksum ties it to its header, and a small correction can leave the header the same. If such a write stops partway, the mix of old and new parts reads without an error. Write a new file and rename it. The alternative is a new format, with a digest of all the parts in its header.
-- **How much space may speed cost?** The spec only says "compact". Here the fast format is kept unless the slow one is a quarter smaller, so a batch can be a third larger than it might have been. That's judged from samples, so it's an aim and not a guarantee. A guarantee would mean writing every batch in the slow format too, which takes over ten times as long.
+- **How much space may speed cost?** The spec only says "compact". Here the fast format is kept unless the slow one is a quarter smaller, so a batch can be a third larger than it might have been. That's judged from samples, so it's an aim and not a guarantee, and a rare batch has been 43% larger. A guarantee would mean writing every batch in the slow format too, which takes over ten times as long.
 
 ## Rules that must always hold
 1. A point that passed still passes after it's stored, and one that failed still fails.

@@ -29,7 +29,7 @@ Values are whole numbers within ±10^18, in any unit. Use the smallest step that
 
 | Call | What it does |
 |-|-|
-| `Point(design, limits)` | Describes a point. Its limits come from `Limits.between`, `at_least` or `at_most`. |
+| `Point(design, limits)` | Describes a point. Its limits come from `Limits.between`, `at_least` or `at_most`. A limit at ±10^18 counts as none. |
 | `encode(points, parts, precision)` | Returns a batch's bytes. `precision` is optional. |
 | `open(bytes)` | Checks the header, and returns a Batch, which has `part_count()`, `points()`, `limits()` and `usual_deviations()`. |
 | `batch.part(index)` | Checks and decodes one part. Each of its `intervals` has `low` and `high`, and `exact()` gives a failing measurement. |
@@ -53,14 +53,14 @@ These are from demo/bench.stet, on made-up door panels with normal noise. Encodi
 
 demo/archive.stet encodes, reads and checks 500 batches, with 900 million measurements in all, in about 2 seconds.
 
-`encode` needs all of a batch's measurements in memory, at 8 bytes each, and little more.
+`encode` needs all of a batch's measurements in memory, at 8 bytes each. Apart from its result, it adds about 40 bytes a point. `open` can take 75 times the size of a header, so limit the size of a batch that you don't trust.
 
 Those times are for format 2. `encode` chooses the format, `open` reads both, and they give the same answers. Format 1 is ten or more times slower to write and to read. It's used in three cases:
 - The batch has under 64 points.
-- A sample of its parts suggests that format 1 is a quarter smaller. That happens if most points hardly vary, or if more than a few measurements in a hundred fail or are at wide points. A point is wide if it has no limits, a limit more than 7,000 units from its design value, or a design value beyond ±10^9. So micrometers are fast, and nanometers usually aren't.
+- A sample of its parts suggests that format 1 is a quarter smaller. That happens if most points hardly vary, or if more than a few measurements in a hundred fail or are at wide points. A point is wide if it has no limits, a limit more than 7,000 units from its design value, or a design value beyond ±10^9. So is one whose only limit is more than about 4,000 units away, or whose readings spread over a thousand bins or so, as they can at a very fine precision. So micrometers are usually fast, and nanometers usually aren't.
 - Once format 2 is written, a second sample suggests that format 1 is a fifth smaller, and writing that too shows that it's a quarter smaller. That happens if readings fall in clusters, as they do from a coarse gauge or from a mold's several cavities. Such a batch takes format 1's time to write, whichever is kept.
 
-So `encode` aims for a batch that's never more than a third larger than in format 1. That rests on samples, so it isn't guaranteed: a batch whose sampled points are unlike the rest can be larger. It held for each of 40,000 generated batches with clusters, drift, dents, and steady or wide points, and the tests check 200 of those. Made-up panels of 1,000 points, with 30 or 300 parts, are within 5% of format 1. A batch with few points or parts is mostly header, and can differ by more.
+So `encode` aims for a batch that's never more than a third larger than in format 1. That rests on samples, so it isn't guaranteed: it missed 2 of 200,000 generated batches with clusters, drift, dents, and steady or wide points, and 9 of 16,000 with a few very costly parts or points. The worst was 43% larger. The tests check about 200 of each kind. Made-up panels of 1,000 points, with 30 or 300 parts, are within 5% of format 1. A batch with few points or parts is mostly header, and can differ by more.
 
 ## What's proved
 src/promises.stet states these of the calls that you make, from `encode` through the bytes to `open`, `part` and `check`. They hold for all points, parts and precisions, in both formats.
@@ -85,5 +85,5 @@ A program that imports the package proves some of this again, so its first `stet
 ## What's only tested
 - That damage changes a checksum, so that it's refused and doesn't give other measurements. That's tried on every bit of a small batch, and every byte of two stored ones. A 32-bit checksum catches nearly all accidents, and doesn't stop someone from forging a batch. A part from another batch is refused unless the two have the same header, as a batch and a slightly corrected copy can.
 - That stored batches still read the same. The proofs are about today's writer and today's reader, and would allow a change to both. golden/ has nine batches, in both formats and at seven precisions, each with a listing of all that it read as.
-- The sizes above and the choice of format, and that `usual_deviations` gives a sample's trimmed mean. The times, and the size of the largest batch in the table, were measured by hand.
+- The sizes above and the choice of format, and that `usual_deviations` gives a sample's trimmed mean, which is near the whole batch's even if parts drift or come in a cycle. The times, the memory, the counts of misses and the size of the largest batch in the table were measured by hand.
 - Which reason `open` gives for refusing a batch. Damage to the first 12 bytes can look like another kind of file, another version or a batch that's cut short.
