@@ -1,12 +1,7 @@
 # Notes
 
 ## Open questions
-- **Does a measurement exactly on a limit pass?** The spec doesn't say. Here it does, as on most drawings. So a revised limit on an interval's outer end, which leaves all of the interval passing, gives a pass and not "undecided".
-- **Is the "batch average" the plain mean?** The spec also calls it the "usual deviation". Here it's the mean of the middle half of a sample of 64 parts, so that one wild reading doesn't make every other part cost more. It affects a batch's size and what `usual_deviations` says, and never an interval or a verdict.
-- **Can a scan miss a point?** Here it can't: a part without exactly one measurement for each point is refused.
-- **Should a batch hold serial numbers or point names?** Here it doesn't. Parts and points are known by their positions.
 - **Will a batch ever be corrected and written over its old copy?** A part's checksum ties it to its header, and a small correction can leave the header the same. If such a write stops partway, the mix of old and new parts reads without an error. Write a new file and rename it. The alternative is a new format, with a digest of all the parts in its header.
-- **How much space may speed cost?** The spec only says "compact". Here the fast format is kept unless the slow one is a quarter smaller, so a batch can be a third larger than it might have been. That's judged from samples, so it's an aim and not a guarantee, and a rare batch has been 43% larger. A guarantee would mean writing every batch in the slow format too, which takes over ten times as long.
 
 ## Rules that must always hold
 1. A point that passed still passes after it's stored, and one that failed still fails.
@@ -18,6 +13,11 @@
 7. A damaged batch is refused. It doesn't crash my program or give me other measurements.
 
 ## Other rules
+- A measurement exactly on a limit passes. So a revised limit on an interval's outer end, which leaves all of the interval passing, gives a pass and not "undecided".
+- A point's usual deviation is a trimmed mean: that of the middle half of a sample of 64 parts. It affects a batch's size and what `usual_deviations` says, and never an interval or a verdict.
+- Speed may cost a third more space, so the fast format is kept unless the slow one is a quarter smaller. That's an aim, which is judged from samples and needn't be guaranteed.
+- For now, a scan can't miss a point: a part without exactly one measurement for each point is refused.
+- For now, parts and points are known by their positions, and have no serial numbers or names.
 - A design value may be outside its limits, as a press fit's is.
 - A point with nothing to scale its bins by is stored exactly. That's one with no limits, or with one limit that its design value is on or beyond.
 - If a precision's `edge` is coarser than its `middle`, then `middle` applies everywhere.
