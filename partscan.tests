@@ -594,3 +594,82 @@ test "the usual deviations are near those of all the parts, whatever cycle they 
     expect (usual - true_usual(parts, at)).abs() <= [150, 150, 10][at]
   }
 }
+
+// ## Pieces of two copies
+
+// Where each part starts, and then where the last one ends.
+fn part_edges(bytes: [u8]) -> List<Int> {
+  var edges: List<Int> = [header_start + Int(bytes.load_le64(4)) + checksum_size]
+  for index, stored in open(bytes).parts {
+    edges.push(edges[index] + stored.row.size + checksum_size)
+  }
+
+  edges
+}
+
+fn joined_after_part_0(front: [u8], rest: [u8]) -> List<u8> {
+  concat([front[..part_edges(front)[1]], rest[part_edges(rest)[1]..]])
+}
+
+// A batch with a part for each of these readings, which it has at point 0.
+fn copy_with(readings: [Int], point_count: Size) -> List<u8> {
+  parts = List.filled_by(readings.size, index => {
+    List.filled_by(point_count, at => {
+      if at == 0 { readings[index] } else { (37 * at + 101 * index) % 301 - 150 }
+    })
+  })
+
+  encode(points_of_500(point_count), parts)
+}
+
+test "a part from a copy in which two changed places is refused" {
+  (first, last, interval, verdict) = each(
+    (499, 501, Interval { low: 499, high: 500 }, Verdict.passed),
+    (501, 499, Interval { low: 501, high: 501 }, Verdict.failed),
+  )
+  mixed =
+    joined_after_part_0(copy_with([first, 0, 0, 0, last], 1), copy_with([last, 0, 0, 0, first], 1))
+  batch = open(mixed)
+  expect batch.part(0).intervals == [interval]
+  expect batch.part(0).check(batch.limits()).overall() == verdict
+  expect batch.part(4) fails :damaged_part(4)
+}
+
+test "a pass and a fail never read as two of either, wherever a write stops" {
+  (first, second) = each((499, 501), (501, 499))
+  (front, rest) = (copy_with([first, second], 1), copy_with([second, first], 1))
+  expect front.size == rest.size
+  for cut in 0..=front.size {
+    mixed = concat([front[..cut], rest[cut..]])
+    decoded = read_all(mixed) catch _ { continue }
+    allowed = Limits.between(-500, 500)
+    expect decoded[0][0].check(allowed) != decoded[1][0].check(allowed)
+  }
+}
+
+test "a failing reading from before a correction is refused" {
+  mixed =
+    joined_after_part_0(copy_with([511, 0, 0, 0, 521], 64), copy_with([510, 0, 0, 0, 520], 64))
+  expect open(mixed).part(0).intervals[0].exact() == 511
+  expect open(mixed).part(4) fails :damaged_part(4)
+}
+
+test "any one of 300 parts is refused if it's left over, and the others still read" {
+  stale = each(0..300)
+  [earlier, corrected] = [510, 511].map(reading => {
+    copy_with(List.filled_by(300, index => if index == stale { reading } else { 0 }), 64)
+  }) else panic("there are two copies")
+
+  (theirs, ours) = (part_edges(earlier), part_edges(corrected))
+  mixed = concat([
+    corrected[..ours[stale]],
+    earlier[theirs[stale]..theirs[stale + 1]],
+    corrected[ours[stale + 1]..],
+  ])
+
+  batch = open(mixed)
+  expect batch.part(stale) fails :damaged_part(_)
+  for index, intervals in read_all(corrected) {
+    if index != stale { expect batch.part(index).intervals == intervals }
+  }
+}
