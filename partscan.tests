@@ -673,3 +673,77 @@ test "any one of 300 parts is refused if it's left over, and the others still re
     if index != stale { expect batch.part(index).intervals == intervals }
   }
 }
+
+// Small changes, which often leave what's usual and the size of each row as they were.
+type Correction = one_reading | same_in_two_parts | readings_swapped | parts_swapped | parts_rotated
+
+fn Scans.correct(edit self, correction: Correction, edit rng: Rng) {
+  (one, other, at) = (rng.below(@parts.size), rng.below(@parts.size), rng.below(@points.size))
+  step = [1, -1, 32, -32][rng.below(4)]
+  match correction {
+    :one_reading => @parts[one][at] += step
+    :same_in_two_parts => {
+      for index in [one, other] { @parts[index][at] += step }
+    }
+    :readings_swapped => {
+      reading = @parts[one][at]
+      @parts[one][at] = replace(edit @parts[other][at], reading)
+    }
+    :parts_swapped => @parts.swap(one, other)
+    :parts_rotated => @parts.rotate_left(one)
+  }
+}
+
+fn Scans.stored(self, format: Format) -> List<u8> {
+  match format {
+    :tans => encode_by_tans(@points, @parts, Precision {})
+    :rice => in_format_2(self, Precision {})
+  }
+}
+
+// The old bytes, with the new ones written over some stretches, of which the first is at the start.
+fn partly_overwritten(earlier: [u8], later: [u8], edit rng: Rng) -> List<u8> {
+  size = if rng.chance(0.5) { earlier.size } else { later.size }
+  cuts = List.filled_by(rng.between(1, 4), _ => rng.below(size + 1))
+  List.filled_by(size, at => {
+    is_written = cuts.count(cut => cut <= at) % 2 == 0
+    if at >= earlier.size or is_written and at < later.size { later[at] } else { earlier[at] }
+  })
+}
+
+fn has_header_of(file: [u8], own: [u8]) -> Bool {
+  file.size == own.size and file.starts_with(own[..part_edges(own)[0]])
+}
+
+// Each part reads as it does in `own`, or else it isn't whole and is refused.
+fn expect_only_parts_of(file: [u8], own: [u8]) {
+  (batch, edges) = (open(file), part_edges(own))
+  for index, intervals in read_all(own) {
+    part = batch.part(index) catch :damaged_part(_) {
+      expect file[edges[index]..edges[index + 1]] != own[edges[index]..edges[index + 1]]
+      continue
+    }
+
+    expect part.intervals == intervals
+  }
+}
+
+test "pieces of two copies only read as the copy whose header they have" {
+  (format, correction) = (each(Format.all), each(Correction.all))
+  var rng = random.new(each(0..40))
+  point_count = if format == :rice { rng.between(64, 70) } else { rng.between(1, 6) }
+  parts = List.filled_by(rng.between(2, [5, 3 * parts_per_wave][rng.below(2)]), _ => {
+    List.filled_by(point_count, at => rng.between(-150, 150) + if at == 0 { 500 } else { 0 })
+  })
+
+  var scans = Scans { points: points_of_500(point_count), parts }
+  earlier = scans.stored(format)
+  scans.correct(correction, edit rng)
+  later = scans.stored(format)
+  for _ in 0..10 {
+    file = partly_overwritten(earlier, later, edit rng)
+    owners = [earlier, later].filter(own => has_header_of(file, own))
+    if owners.is_empty() { expect open(file) fails _ }
+    for own in owners { expect_only_parts_of(file, own) }
+  }
+}
