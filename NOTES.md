@@ -1,7 +1,7 @@
 # Notes
 
 ## Open questions
-- **Will a batch ever be corrected and written over its old copy?** A part's checksum ties it to its header, and a small correction can leave the header the same. If such a write stops partway, the mix of old and new parts reads without an error. Write a new file and rename it. The alternative is a new format, with a digest of all the parts in its header.
+- **Should the whole parts of a file of the wrong length still read?** A correction can change a batch's length, so a write that stops partway can leave a file that's longer or shorter than its header says. Here that's refused as a whole, as any batch of the wrong length is, even though its first parts are whole. The alternative is to open it and refuse only the parts that are missing or left over, but then `open` would no longer say that a batch was cut short.
 
 ## Rules that must always hold
 1. A point that passed still passes after it's stored, and one that failed still fails.
@@ -9,8 +9,10 @@
 3. The interval that I read contains what was measured.
 4. Against revised limits, I'm never told a pass or a fail that the true measurement wouldn't get. I'm told "undecided" just when a limit divides the interval.
 5. Rounding is never coarser than I asked for, and is finest at the limits.
-6. I can read any one part without decoding the others, even if they're damaged.
+6. I can read any one part without touching the others, even if they're damaged or left over.
 7. A damaged batch is refused. It doesn't crash my program or give me other measurements.
+8. A newly written batch never gives me a measurement from another copy in place of its own. That's as sure as rule 7, and needn't stop a forger.
+9. Every batch that's already stored reads as it did.
 
 ## Other rules
 - A measurement exactly on a limit passes. So a revised limit on an interval's outer end, which leaves all of the interval passing, gives a pass and not "undecided".
@@ -23,4 +25,5 @@
 - If a precision's `edge` is coarser than its `middle`, then `middle` applies everywhere.
 - A batch may have no parts or no points. It can't be added to once it's written.
 - A batch with a damaged header, or of the wrong length, is refused as a whole.
-- A batch in format 1 or 2 must always read the same. Bins aren't stored, but worked out from the header, so a change to their layout needs a new version. So does any narrowing of what a header may hold.
+- The same input always gives the same bytes.
+- Bins aren't stored, but worked out from the header, so a change to their layout needs a new version. So does any narrowing of what a header may hold.

@@ -42,6 +42,16 @@ Bins are laid out inward from each limit, so both limits are on an edge. By defa
 
 Finer bins leave fewer points undecided after a revision. Ask for them with `Precision { middle: 64, edge: 1024 }`. Each doubling of `middle` costs about a bit a measurement.
 
+## Storing a corrected batch
+If a batch is written over another copy and the write stops partway, the file has pieces of both. If it opens, each part reads as it does in the copy whose header the file has, or is refused as damaged, however little the two differ. The parts that came with that header, and are whole, still read. A file that isn't as long as its header says, or is longer, doesn't open. The check comes from a 4-byte fingerprint of all the parts, which is in the header.
+
+**Batches that were stored before there were fingerprints read as they did, and can't gain this check.** Pieces of two of those can still read as one batch, with no error. To tell whether a batch has the check, look at its version, which is its fourth byte, `bytes[3]`. `encode` always writes 3 or 4, which older releases of this package refuse as an unknown version.
+
+| | Format 1 | Format 2 |
+|-|-|-|
+| Has the check | version 3 | version 4 |
+| Doesn't | version 1 | version 2 |
+
 ## Size and speed
 These are from demo/bench.stet, on made-up door panels with normal noise. Encoding used four cores, and reading one, with AVX-512. With only AVX2, allow about 1.7 times as long. Real scans haven't been tried.
 
@@ -83,7 +93,8 @@ The proofs assume that memory doesn't run out, that Stet's own libraries keep th
 A program that imports the package proves some of this again, so its first `stet prove` takes up to a minute longer. slow/importer.sh checks that the example above can.
 
 ## What's only tested
-- That damage changes a checksum, so that it's refused and doesn't give other measurements. That's tried on every bit of a small batch, and every byte of two stored ones. A 32-bit checksum catches nearly all accidents, and doesn't stop someone from forging a batch. A part from another batch is refused unless the two have the same header, as a batch and a slightly corrected copy can.
+- That damage changes a checksum, so that it's refused and doesn't give other measurements. That's tried on every bit of a small batch, and every byte of two stored ones. A 32-bit checksum catches nearly all accidents, and doesn't stop someone from forging a batch.
+- That a part from another copy is refused. That's tried on 4,000 mixes of slightly different copies. It rests on 32 bits too, so about one pair of copies in 4 billion would get by.
 - That stored batches still read the same. The proofs are about today's writer and today's reader, and would allow a change to both. golden/ has nine batches, in both formats and at seven precisions, each with a listing of all that it read as.
 - The sizes above and the choice of format, and that `usual_deviations` gives a sample's trimmed mean, which is near the whole batch's even if parts drift or come in a cycle. The times, the memory, the counts of misses and the size of the largest batch in the table were measured by hand.
 - Which reason `open` gives for refusing a batch. Damage to the first 12 bytes can look like another kind of file, another version or a batch that's cut short.

@@ -4,7 +4,8 @@
 //
 //   4 bytes     "PSC", and the format's version
 //   8 bytes     the size of the header
-//   the header  the points, what's usual for each, and the size of each row
+//   the header  a 4-byte fingerprint of all the rows, and then the points, what's usual for each,
+//               and the size of each row
 //   4 bytes     the CRC-32C of everything above
 //   each part   a row with what's left of each measurement, and then 4 bytes that continue the CRC
 //               above over the part's position, as 8 bytes, and its row
@@ -12,6 +13,9 @@
 // There are two formats, which give the same intervals. Format 2 (src/layout.stet, src/rows.stet)
 // is coded by vectors, and is many times faster. Format 1 (src/header.stet, src/tans_rows.stet) is
 // compact whatever it's given, so it takes the batches that format 2 would waste space on.
+//
+// Format 1 is written as version 3, and format 2 as version 4. Versions 1 and 2 are the same
+// without the fingerprint, and are only read.
 
 pub module
 
@@ -20,6 +24,7 @@ must only panic explicitly
 part src/batch_proofs, src/promises
 
 import crc
+import xxh
 import ./src/bins
 import ./src/block { lane_count }
 import ./src/estimate
@@ -46,6 +51,7 @@ pub type Divisions = bins.Divisions
 const magic = "PSC"
 const header_start = 12
 const checksum_size = 4
+const fingerprint_size = 4
 
 // Parts are encoded this many at a time, so that a whole batch is never in memory twice.
 const parts_per_wave = 128
@@ -85,7 +91,7 @@ pub ReadError is Shown {
   fn text(self) -> Text {
     match self {
       :not_a_batch => "this isn't a batch of part scans"
-      :unknown_version(found) => "the batch is in format {found}, and only 1 and 2 are known"
+      :unknown_version(found) => "the batch has version {found}, and only 1 to 4 are known"
       :truncated => "the batch is shorter than its header says"
       :trailing_bytes => "there's more data after the batch's last part"
       :damaged_header => "the batch's header is damaged"
@@ -107,9 +113,11 @@ pub fn encode(points: [Point], parts: [List<Int>], precision: Precision = Precis
   (fast, learned, row_sizes) =
     encode_by_rice(points, parts, precision) else return encode_by_tans(points, parts, precision)
 
-  if not estimate.is_worth_trying(learned, parts, row_sizes, fast.size) { return fast }
+  // The fingerprint is no part of either format's cost, so it's left out of the choice.
+  fast_size = fast.size - fingerprint_size
+  if not estimate.is_worth_trying(learned, parts, row_sizes, fast_size) { return fast }
   slow = encode_by_tans(points, parts, precision)
-  if 4 * slow.size <= 3 * fast.size { slow } else { fast }
+  if 4 * (slow.size - fingerprint_size) <= 3 * fast_size { slow } else { fast }
 }
 
 // Returns the bytes, their layout and the size of each row, or none for a batch that doesn't suit
@@ -209,7 +217,9 @@ fn Draft.add(edit self, rows: [List<u8>]) {
 fn Draft.finish(take self, format: Format, header_bytes: [u8]) -> List<u8> {
   claim is_batch(result, format, header_bytes, @row_sizes, @rows)
 
-  var front = concat([magic, [format.version], u64(header_bytes.size).le_bytes(), header_bytes])
+  header_size = u64(fingerprint_size + header_bytes.size)
+  var front =
+    concat([magic, [format.version], header_size.le_bytes(), fingerprint(@bytes), header_bytes])
   header_checksum = crc.crc32c(0, front)
   front.put_le32(header_checksum)
 
@@ -232,7 +242,15 @@ fn Draft.finish(take self, format: Format, header_bytes: [u8]) -> List<u8> {
   bytes
 }
 
-// This covers the header and the position too, so a sound row in the wrong place is refused.
+// Makes the headers of two batches differ if any of their rows do. A reader never works it out,
+// since that would touch every part. It isn't a CRC, so that it can't cancel out in one, and it's
+// no longer than the header's checksum, which is all of it that reaches a part.
+fn fingerprint(all_rows: [u8]) -> [u8; fingerprint_size] {
+  u32.wrap(xxh.xxh64(all_rows)).le_bytes()
+}
+
+// This covers the header and the position too, so a sound row is refused in the wrong place, or in
+// the wrong batch.
 fn row_checksum(header_checksum: u32, index: Size, row: [u8]) -> u32 {
   crc.crc32c(crc.crc32c(header_checksum, u64(index).le_bytes()), row)
 }
@@ -259,15 +277,18 @@ pub fn open(bytes: [u8]) -> Batch fails ReadError {
 
   if not bytes.starts_with(magic) { fail :not_a_batch }
   if bytes.size < header_start + checksum_size { fail :truncated }
-  format =
-    Format.all.first_where(known => known.version == bytes[3]) else fail :unknown_version(bytes[3])
+  format = Format.all.first_where(known => known.has_version(bytes[3]))
+    else fail :unknown_version(bytes[3])
 
   header_size = bytes.load_le64(4)
   if header_size > bytes.size - header_start - checksum_size { fail :truncated }
   end = header_start + Int(header_size)
   header_checksum = bytes.load_le32(end)
   if crc.crc32c(0, bytes[..end]) != header_checksum { fail :damaged_header }
-  (parsed, row_sizes) = Reader.parse(format, bytes[header_start..end]) else fail :damaged_header
+
+  start = header_start + if bytes[3] == format.version { fingerprint_size } else { 0 }
+  if end < start { fail :damaged_header }
+  (parsed, row_sizes) = Reader.parse(format, bytes[start..end]) else fail :damaged_header
 
   Batch {
     parts: split_parts(bytes[end + checksum_size..], row_sizes),

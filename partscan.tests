@@ -29,6 +29,11 @@ fn assemble(format: Format, header_bytes: [u8], rows: [List<u8>]) -> List<u8> {
   draft.finish(format, header_bytes)
 }
 
+// The header that `assemble` would be given.
+fn header_of(bytes: [u8]) -> List<u8> {
+  copy bytes[header_start + fingerprint_size..header_start + Int(bytes.load_le64(4))]
+}
+
 fn read_all(bytes: [u8]) -> List<List<Interval>> {
   batch = open(bytes)
   List.filled_by(batch.part_count(), index => batch.part(index).intervals)
@@ -123,8 +128,8 @@ test "a part that isn't there is refused" {
 
 test "other formats are told apart from damage" {
   var bytes = encode(bracket(), brackets)
-  bytes[3] = 3
-  expect open(bytes) fails :unknown_version(3)
+  bytes[3] = 5
+  expect open(bytes) fails :unknown_version(5)
   expect open("part,point,value\n") fails :not_a_batch
 }
 
@@ -185,7 +190,7 @@ test "a forged batch with sound checksums can't crash the reader" (
   row: List<u8>,
 ) {
   sound = encode(bracket(), brackets + [[limits.min_value, limits.max_value, -5]])
-  var header_bytes = copy sound[header_start..header_start + Int(sound.load_le64(4))]
+  var header_bytes = header_of(sound)
   header_bytes.truncate(header_bytes.size - 5)  // That was the count of parts, and their sizes.
   for (at, byte) in edits.first_items(2) {
     header_bytes[header_bytes.size - 1 - at % header_bytes.size] = byte
@@ -195,6 +200,14 @@ test "a forged batch with sound checksums can't crash the reader" (
   bytes = assemble(:tans, header_bytes + [1, u8(forged.size)], [forged])
   decoded = read_all(bytes) catch _ { [] }
   expect decoded.all(part => part.size == open(bytes).points().size)
+}
+
+test "a forged header with no room for a fingerprint is refused" {
+  size = each(0..fingerprint_size)
+  var bytes = concat([magic, [each(Format.all).version], u64(size).le_bytes()])
+  bytes.grow_by(size, 0)
+  bytes.put_le32(crc.crc32c(0, bytes))
+  expect open(bytes) fails :damaged_header
 }
 
 test "a batch's own limits give the original verdicts" {
@@ -343,7 +356,7 @@ test "format 2 gives all of format 1's answers" (seed: u32) {
   precision = Precision { middle: rng.between(4, 4 << rng.below(8)), edge: rng.between(1, 600) }
   fast = in_format_2(scans, precision)
   slow = encode_by_tans(scans.points, scans.parts, precision)
-  expect fast[3] == 2
+  expect fast[3] == Format.rice.version
   expect read_all(fast) == read_all(slow)
   expect open(fast).points() == scans.points and open(fast).limits() == open(slow).limits()
   expect open(fast).usual_deviations() == open(slow).usual_deviations()
@@ -392,10 +405,10 @@ test "a forged batch in format 2 can't crash the reader" (seed: u32) {
   var rng = random.new(seed)
   scans = mixed_scans(70, 2, edit rng)
   sound = in_format_2(scans, Precision {})
-  expect sound[3] == 2
+  expect sound[3] == Format.rice.version
   for _ in 0..20 {
     var pieces = open(sound).parts.map(stored => stored.row.list())
-    pieces.push(copy sound[header_start..header_start + Int(sound.load_le64(4))])
+    pieces.push(header_of(sound))
     for _ in 0..rng.between(1, 3) {
       edit piece = pieces[rng.below(3)]
       at = rng.below(piece.size)
@@ -510,7 +523,7 @@ fn lopsided_scans(seed: Int, oddity: Oddity) -> Scans {
 
 test "a few costly parts or points don't hide that format 1 is much smaller" {
   (seed, oddity) = each((57, Oddity.parts), (131, Oddity.points))
-  expect expect_compact(lopsided_scans(seed, oddity), Precision {})[3] == 1
+  expect expect_compact(lopsided_scans(seed, oddity), Precision {})[3] == Format.tans.version
 }
 
 test "a lopsided batch is at most a third larger than in format 1" {

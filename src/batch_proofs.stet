@@ -8,11 +8,18 @@ spec fn header_end(bytes: [u8]) -> Int {
   if bytes.size < header_start { 0 } else { header_start + Int(bytes.load_le64(4)) }
 }
 
+spec fn has_fingerprint(bytes: [u8]) -> Bool { bytes.size > 3 and (bytes[3] == 3 or bytes[3] == 4) }
+
+spec fn fingerprint_end(bytes: [u8]) -> Int {
+  header_start + if has_fingerprint(bytes) { fingerprint_size } else { 0 }
+}
+
 // The bytes start with a whole header, in a known format, and with the right checksum.
 spec fn has_header(bytes: [u8]) -> Bool {
   header_start + checksum_size <= bytes.size <= Size.max_items()
     and bytes.starts_with(magic)
-    and (bytes[3] == 1 or bytes[3] == 2)
+    and 1 <= bytes[3] <= 4
+    and fingerprint_end(bytes) <= header_end(bytes)
     and header_end(bytes) + checksum_size <= bytes.size
     and crc.crc32c(0, bytes[..header_end(bytes)]) == bytes.load_le32(header_end(bytes))
 }
@@ -96,7 +103,7 @@ spec fn is_batch(
   end = header_end(bytes)
   has_header(bytes)
     and bytes[3] == format.version
-    and bytes[header_start..end] == header_bytes
+    and bytes[fingerprint_end(bytes)..end] == header_bytes
     and are_sealed(bytes[end + checksum_size..], row_sizes, rows, bytes.load_le32(end), rows.size)
 }
 
@@ -124,8 +131,8 @@ spec fn Written.heads(self, bytes: [u8]) -> Bool {
   @row_sizes.size <= Size.max_items()
     and @plan.is_sound()
     and has_header(bytes)
-    and bytes[3] == @plan.format().version
-    and bytes[header_start..header_end(bytes)] == @plan.header(@row_sizes)
+    and @plan.format().has_version(bytes[3])
+    and bytes[fingerprint_end(bytes)..header_end(bytes)] == @plan.header(@row_sizes)
 }
 
 spec fn Written.size_from(self, bytes: [u8]) -> Int {

@@ -8,9 +8,14 @@ import ./model { Column, Model }
 import ./rows
 import ./tans_rows { Tables }
 
-pub table Format | version: u8 {
-  tans           | 1
-  rice           | 2
+// A batch with the old version has no fingerprint.
+pub table Format | version: u8 | old_version: u8 {
+  tans           | 3           | 1
+  rice           | 4           | 2
+}
+
+pub fn Format.has_version(self, version: u8) -> Bool {
+  version == @version or version == @old_version
 }
 
 pub type Reader = tans(Tables) | rice(Layout)
