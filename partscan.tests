@@ -500,6 +500,16 @@ test "an awkward batch is at most a third larger than in format 1" {
   _ = expect_compact(awkward_scans(edit rng), Precision { middle: 16 << rng.below(5) })
 }
 
+test "the fingerprint doesn't tip a batch into the larger format" {
+  // Each took this many bytes without one, which was only just a quarter less than in format 2.
+  (seed, earlier_size) = each((3353, 1560), (5715, 291), (5938, 997))
+  var rng = random.new(seed)
+  (point_count, part_count, step) = (rng.between(60, 80), rng.between(1, 60), rng.between(30, 200))
+  parts =
+    List.filled_by(part_count, _ => List.filled_by(point_count, _ => step * rng.between(-1, 1)))
+  expect encode(points_of_500(point_count), parts).size == earlier_size + 4
+}
+
 type Oddity = parts | points
 
 // Readings are tight or coarse, which favors format 1, and a few take far more bits than the rest.
@@ -685,6 +695,21 @@ test "any one of 300 parts is refused if it's left over, and the others still re
   for index, intervals in read_all(corrected) {
     if index != stale { expect batch.part(index).intervals == intervals }
   }
+}
+
+test "a batch with a fingerprint and one without refuse each other's parts" {
+  newer = encode(bracket(), brackets)
+  mixed = each(joined_after_part_0(newer, format_1), joined_after_part_0(format_1, newer))
+  expect open(mixed).part(0).intervals == read_all(newer)[0]
+  expect open(mixed).part(each(1, 2)) fails :damaged_part(_)
+}
+
+test "the same scans give the same bytes each time" {
+  var rng = random.new(1)
+  scans = mixed_scans(64, 2 * parts_per_wave + 1, edit rng)
+  format = each(Format.all)
+  first = scans.stored(format)
+  expect scans.stored(format) == first
 }
 
 // Small changes, which often leave what's usual and the size of each row as they were.

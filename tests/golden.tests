@@ -7,6 +7,8 @@
 //
 // Two are at the edge of what a header may say. spreads has all 32 groups, and widest has the
 // largest design values and the widest bins that a block can hold.
+//
+// None of those has a fingerprint. brackets.v3 and panel.v4 do, and share those two's listings.
 
 import partscan { Batch }
 
@@ -54,8 +56,15 @@ test "a stored batch still reads as it did when it was recorded" {
   expect listing(partscan.open(bytes)) == recorded.lines().map(line => copy line)
 }
 
+test "a stored batch with a fingerprint reads as the same scans do without" {
+  (name, version) = each(("brackets", 3), ("panel", 4))
+  (bytes, earlier) = (file("{name}.v{version}.psc"), file("{name}.psc"))
+  expect bytes[3] == version and bytes.size == earlier.size + 4
+  expect listing(partscan.open(bytes)) == listing(partscan.open(earlier))
+}
+
 test "a damaged byte spoils the whole batch or just one part, and changes no answer" {
-  sound = file(each("even.psc", "level.psc"))
+  sound = file(each("even.psc", "level.psc", "brackets.v3.psc", "panel.v4.psc"))
   batch = partscan.open(sound)
   parts = List.filled_by(batch.part_count(), index => batch.part(index).intervals)
   for at in 0..sound.size {
