@@ -43,7 +43,7 @@ Bins are laid out inward from each limit, so both limits are on an edge. By defa
 Finer bins leave fewer points undecided after a revision. Ask for them with `Precision { middle: 64, edge: 1024 }`. Each doubling of `middle` costs about a bit a measurement.
 
 ## Storing a corrected batch
-If a batch is written over another copy and the write stops partway, the file has pieces of both. If it opens, each part reads as it does in the copy whose header the file has, or is refused as damaged, however little the two differ. The parts that came with that header, and are whole, still read. A file that isn't as long as its header says, or is longer, doesn't open. The check comes from a 4-byte fingerprint of all the parts, which is in the header.
+If a batch is written over another copy and the write stops partway, the file has pieces of both. If it opens, each part reads as it does in the copy whose header the file has, or is refused as damaged, however little the two differ. The parts that came with that header, and are whole, still read. A file that's longer or shorter than its header says doesn't open. The check comes from a 4-byte fingerprint of all the parts, which is in the header.
 
 **Batches that were stored before there were fingerprints read as they did, and can't gain this check.** Pieces of two of those can still read as one batch, with no error. To tell whether a batch has the check, look at its version, which is its fourth byte, `bytes[3]`. `encode` always writes 3 or 4, which older releases of this package refuse as an unknown version.
 
@@ -81,6 +81,8 @@ src/promises.stet states these of the calls that you make, from `encode` through
 - Against any limits, a point never gets a pass or a fail that its measurement wouldn't. Against its own, it's never undecided.
 - A part reads the same whatever is written over the other parts.
 - A batch that's cut short, or has more after it, is refused.
+- What `encode` wrote has version 3 or 4.
+- A whole part that's left over from another batch, with the same index, is refused as damaged, so long as the two headers have different checksums. That they do is only tested.
 
 Claims on the functions themselves add these:
 - `encode` only fails by naming the first part that has the wrong number of measurements, or one that's out of range, and the reason that it gives is true. `part` says `no_such_part` just when there's none, and its only other failure is that this part is damaged.
@@ -94,7 +96,8 @@ A program that imports the package proves some of this again, so its first `stet
 
 ## What's only tested
 - That damage changes a checksum, so that it's refused and doesn't give other measurements. That's tried on every bit of a small batch, and every byte of four stored ones. A 32-bit checksum catches nearly all accidents, and doesn't stop someone from forging a batch.
-- That a part from another copy is refused. That's tried on 4,000 mixes of slightly different copies. It rests on 32 bits too, so about one pair of copies in 4 billion would get by.
+- That copies which differ get headers with different checksums, and that a part with pieces of both is refused. That's tried on 4,000 mixes of a batch and a slightly changed copy. It rests on 32 bits too, so about one pair of copies in 4 billion would get by.
 - That stored batches still read the same. The proofs are about today's writer and today's reader, and would allow a change to both. golden/ has eleven batches, in all four versions and at seven precisions, each with a listing of all that it read as.
+- That the same input gives the same bytes.
 - The sizes above and the choice of format, and that `usual_deviations` gives a sample's trimmed mean, which is near the whole batch's even if parts drift or come in a cycle. The times, the memory, the counts of misses and the size of the largest batch in the table were measured by hand.
 - Which reason `open` gives for refusing a batch. Damage to the first 12 bytes can look like another kind of file, another version or a batch that's cut short.

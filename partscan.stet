@@ -21,7 +21,7 @@ pub module
 
 must only panic explicitly
 
-part src/batch_proofs, src/promises
+part src/batch_proofs, src/leftover_proofs, src/promises
 
 import crc
 import xxh
@@ -264,7 +264,10 @@ data StoredPart { row: [u8], checksum: u32 }
 pub fn open(bytes: [u8]) -> Batch fails ReadError {
   claim never panics
   claim terminates
-  claim if succeeds { has_header(bytes) }
+  claim if succeeds {
+    has_header(bytes) and result.header_checksum == bytes.load_le32(header_end(bytes))
+  }
+
   claim every written: Written {
     if written.heads(bytes) {
       if bytes.size == written.size_from(bytes) {

@@ -161,6 +161,7 @@ spec fn Written.is_in(
 ) -> Bool {
   end = header_end(bytes)
   @heads(bytes)
+    and has_fingerprint(bytes)
     and are_sealed(
       bytes[end + checksum_size..],
       @row_sizes,

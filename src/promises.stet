@@ -126,3 +126,30 @@ pub proof fn wrong_length_is_refused(
     }
   }
 }
+
+// `encode` only writes the versions that have a fingerprint.
+pub proof fn version_is_new(points: [Point], parts: [List<Int>], precision: Precision) {
+  claim if encode(points, parts, precision) returns bytes { bytes[3] == 3 or bytes[3] == 4 }
+}
+
+// Part of rule 8. A part that reads in one file is refused at the same position in another, unless
+// their headers have the same checksum. It's the fingerprint's job to make those differ.
+pub proof fn leftover_is_refused(earlier: [u8], mixed: [u8], index: Size) {
+  claim if open(earlier) returns source
+      and open(mixed) returns batch
+      and source.part(index) succeeds
+      and index < batch.part_count()
+      and batch.parts[index] == source.parts[index]
+      and mixed.load_le32(header_end(mixed)) != earlier.load_le32(header_end(earlier)) {
+    batch.part(index) fails :damaged_part(_)
+  }
+
+  if open(earlier) returns source and open(mixed) returns batch and index < source.part_count() {
+    row_checksums_differ(
+      source.header_checksum,
+      batch.header_checksum,
+      index,
+      source.parts[index].row,
+    )
+  }
+}
