@@ -97,7 +97,7 @@ A program that imports the package proves some of this again, so its first `stet
 ## What's only tested
 - That damage changes a checksum, so that it's refused and doesn't give other measurements. That's tried on every bit of a small batch, and every byte of four stored ones. A 32-bit checksum catches nearly all accidents, and doesn't stop someone from forging a batch.
 - That copies which differ get headers with different checksums, and that a part with pieces of both is refused. That's tried on 4,000 mixes of a batch and a slightly changed copy. It rests on 32 bits too, so about one pair of copies in 4 billion would get by.
-- That stored batches still read the same. The proofs are about today's writer and today's reader, and would allow a change to both. golden/ has eleven batches, in all four versions and at seven precisions, each with a listing of all that it read as.
+- That stored batches still read the same. The proofs are about today's writer and today's reader, and would allow a change to both. golden/ has eleven batches, in all four versions and at seven precisions, with listings of all that they read as.
 - That the same input gives the same bytes.
 - The sizes above and the choice of format, and that `usual_deviations` gives a sample's trimmed mean, which is near the whole batch's even if parts drift or come in a cycle. The times, the memory, the counts of misses and the size of the largest batch in the table were measured by hand.
 - Which reason `open` gives for refusing a batch. Damage to the first 12 bytes can look like another kind of file, another version or a batch that's cut short.
