@@ -381,8 +381,9 @@ pub fn Batch.part(self, index: Int) -> Part fails ReadError {
   Part { intervals }
 }
 
-// Each point's verdict, in order.
-pub type Report { pub readonly verdicts: List<Verdict> }
+// Each point's verdict, in order. `counted_misses` is how many are missed and have a limit in this
+// check, since only those count against an allowance.
+pub type Report { pub readonly verdicts: List<Verdict>, pub readonly counted_misses: Size }
 
 // Judges each point by its entry in `revised`. With the batch's own `limits()`, every point gets
 // its original verdict, and none is undecided.
@@ -393,19 +394,64 @@ pub fn Part.check(self, revised: [Limits]) -> Report fails CountMismatch {
     every at in 0..revised.size { result.verdicts[at] == @intervals[at].check(revised[at]) }
   }
 
+  claim if succeeds {
+    result.counted_misses == verdicts.misses_in(@intervals, revised, 0, revised.size)
+  }
+
   if revised.size != @intervals.size {
     fail CountMismatch { points: @intervals.size, given: revised.size }
   }
 
-  Report { verdicts: verdicts.check_each(@intervals, revised) }
+  (found, counted_misses) = verdicts.check_each(@intervals, revised)
+  Report { verdicts: found, counted_misses }
 }
 
-// The part has failed if any point has. Otherwise it's undecided if any point is.
+// The part's verdict, if no point may be missed.
 pub fn Report.overall(self) -> Verdict {
-  claim (result == :passed) == @verdicts.all(verdict => verdict == :passed)
-  claim (result == :failed) == @verdicts.has(:failed)
+  claim @is_judged_as(result, Allowance {})
 
-  verdicts.overall(@verdicts)
+  verdicts.overall(@verdicts, misses_too_much: @counted_misses > 0)
+}
+
+// The most points that may be missed, and the positions of any that may not be.
+pub data Allowance { missed: Int = 0, key_points: List<Int> = [] }
+
+pub type BadAllowance = negative_count(Int) | no_such_point(Int)
+
+pub BadAllowance is Shown {
+  fn text(self) -> Text {
+    match self {
+      :negative_count(count) => "an allowance of {count} missed points is negative"
+      :no_such_point(at) => "the key point {at} isn't one of the part's points"
+    }
+  }
+}
+
+// The part has failed if any point has. Otherwise it's missed if the allowance isn't met, or if it
+// has points and no reading. Otherwise it's undecided if any point is.
+pub fn Report.overall_allowing(self, allowance: Allowance) -> Verdict fails BadAllowance {
+  claim succeeds
+    == (allowance.missed >= 0 and every at in allowance.key_points { 0 <= at < @verdicts.size })
+  claim if succeeds { @is_judged_as(result, allowance) }
+
+  if allowance.missed < 0 { fail :negative_count(allowance.missed) }
+  var misses_too_much = @counted_misses > allowance.missed
+  for at in allowance.key_points {
+    verdict = @verdicts.get(at) else fail :no_such_point(at)
+    if verdict == :missed { misses_too_much = true }
+  }
+
+  verdicts.overall(@verdicts, misses_too_much)
+}
+
+// The first of the four rules that applies gives this verdict.
+spec fn Report.is_judged_as(self, verdict: Verdict, allowance: Allowance) -> Bool {
+  needs_another_scan = @counted_misses > allowance.missed
+    or (any at in allowance.key_points { @verdicts.get(at) == :missed })
+    or @verdicts.size > 0 and (every given in @verdicts { given == :missed })
+  if @verdicts.has(:failed) { return verdict == :failed }
+  if needs_another_scan { return verdict == :missed }
+  verdict == if @verdicts.has(:undecided) { Verdict.undecided } else { Verdict.passed }
 }
 
 // Returns the positions of the points that got this verdict.

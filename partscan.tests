@@ -785,3 +785,58 @@ test "pieces of two copies only read as the copy whose header they have" {
     for own in owners { expect_only_parts_of(file, own) }
   }
 }
+
+// ## Allowances
+
+fn no_limits() -> Limits { Limits.between(limits.min_value, limits.max_value) }
+
+// A part whose points get these verdicts against ±500.
+fn part_with(wanted: [Verdict]) -> Part {
+  Part {
+    intervals: wanted.map(verdict => match verdict {
+      :passed => Interval { low: 0, high: 9 }
+      :failed => Interval { low: 501, high: 501 }
+      :undecided => Interval { low: 500, high: 501 }
+      :missed => limits.whole_range
+    }),
+  }
+}
+
+test "a part gets the first verdict that applies" (
+  cells: List<(Verdict, Bool, Bool)>,
+  allowed: u8,
+) {
+  var revised = List<Limits>(), allowance = Allowance { missed: allowed % 3 }
+  var missed = 0, counted = 0, key_is_missed = false, is_failed = false, is_undecided = false
+  for at, (verdict, has_limits, is_key) in cells {
+    revised.push(if has_limits { Limits.between(-500, 500) } else { no_limits() })
+    if is_key { allowance.key_points.push(at) }
+    missed += Int(verdict == :missed)
+    counted += Int(verdict == :missed and has_limits)
+    key_is_missed = key_is_missed or verdict == :missed and is_key
+    is_failed = is_failed or verdict == :failed and has_limits
+    is_undecided = is_undecided or verdict == :undecided and has_limits
+  }
+
+  rules = [
+    (is_failed, Verdict.failed),
+    (key_is_missed or counted > allowance.missed or 0 < missed == cells.size, Verdict.missed),
+    (is_undecided, Verdict.undecided),
+  ]
+  report = part_with(cells.map(cell => cell.0)).check(revised)
+  expect report.overall_allowing(allowance) == (rules.first_where(rule => rule.0)?.1 else :passed)
+  expect report.overall() == report.overall_allowing(Allowance {})
+}
+
+test "an impossible allowance is refused, even for a part that fails" {
+  report = part_with([each(Verdict.all), :missed]).check(List.filled(2, Limits.between(-500, 500)))
+  expect report.overall_allowing(Allowance { missed: -1 }) fails :negative_count(-1)
+  at = each(-1, 2, Int.max_value())
+  expect report.overall_allowing(Allowance { key_points: [1, at] }) fails :no_such_point(_)
+}
+
+test "naming a key point twice is harmless" {
+  report = part_with([:passed, :missed]).check(List.filled(2, Limits.between(-500, 500)))
+  expect report.overall_allowing(Allowance { missed: 1, key_points: [0, 0] }) == :passed
+  expect report.overall_allowing(Allowance { missed: 9, key_points: [1, 1] }) == :missed
+}

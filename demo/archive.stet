@@ -14,7 +14,7 @@ type Totals {
   looking_up: Duration = 0s,
   measurements: Int = 0,
   bytes: Int = 0,
-  verdicts: [Int; 3] = [0; 3],
+  verdicts: [Int; 4] = [0; 4],
 }
 
 fn main() -> u8 {

@@ -31,6 +31,7 @@ fn tally(batch: Batch, limits: [Limits]) -> Text {
       :passed => passed += 1
       :failed => failed += 1
       :undecided => undecided += 1
+      :missed => panic("these scans have every reading")
     }
   }
 

@@ -126,7 +126,12 @@ pub fn Interval.exact(self) -> Int? {
   if @low == @high { @low } else { none }
 }
 
-pub type Verdict = passed | failed | undecided
+// What a missed reading comes back as. No measurement's bin is this wide.
+pub const whole_range = Interval { low: min_value, high: max_value }
+
+pub fn Interval.is_missed(self) -> Bool { @low == min_value and @high == max_value }
+
+pub type Verdict = passed | failed | undecided | missed
 
 pub fn Interval.check(self, limits: Limits) -> Verdict {
   // A pass or a fail is right, wherever in the interval the measurement was.
@@ -136,18 +141,31 @@ pub fn Interval.check(self, limits: Limits) -> Verdict {
     }
   }
 
-  // It's undecided just when a limit has some of the interval on each side.
-  claim (result == :undecided) == (@low < limits.low <= @high or @low <= limits.high < @high)
+  // A missed reading gets no other verdict, even where there are no limits.
+  claim (result == :missed) == (self == whole_range)
 
+  // A measurement is undecided just when a limit has some of its interval on each side.
+  claim if self != whole_range {
+    (result == :undecided) == (@low < limits.low <= @high or @low <= limits.high < @high)
+  }
+
+  if @is_missed() { return :missed }
   if limits.low <= @low and @high <= limits.high { return :passed }
   if @high < limits.low or limits.high < @low { :failed } else { :undecided }
 }
 
 // A part's verdict, from those of its points. One failing point settles it.
-pub fn overall(verdicts: [Verdict]) -> Verdict {
-  claim (result == :passed) == verdicts.all(verdict => verdict == :passed)
+pub fn overall(verdicts: [Verdict], misses_too_much: Bool) -> Verdict {
+  spec has_no_reading = verdicts.size > 0 and verdicts.all(verdict => verdict == :missed)
   claim (result == :failed) == verdicts.has(:failed)
+  claim (result == :missed) == (not verdicts.has(:failed) and (misses_too_much or has_no_reading))
+  claim (result == :passed)
+    == (result != :missed and verdicts.all(verdict => verdict is :passed | :missed))
 
   if verdicts.has(:failed) { return :failed }
+  if misses_too_much or verdicts.has(:missed) and verdicts.all(verdict => verdict == :missed) {
+    return :missed
+  }
+
   if verdicts.has(:undecided) { :undecided } else { :passed }
 }

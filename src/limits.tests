@@ -36,9 +36,19 @@ test "a one-sided tolerance is measured from the design value" {
 expect Interval { low: 4, high: 4 }.exact() == 4
 expect Interval { low: 4, high: 5 }.exact() is none
 
+test "a missed reading has no value, and is missed against any limits" (limits: Limits) {
+  expect whole_range.exact() is none and whole_range.check(limits) == :missed
+  expect whole_range.check(Limits.between(min_value, max_value)) == :missed
+}
+
 test overall {
-  []                             => :passed
-  [:passed, :passed]             => :passed
-  [:passed, :undecided]          => :undecided
-  [:undecided, :failed, :passed] => :failed
+  [], false                             => :passed
+  [:passed, :passed], false             => :passed
+  [:passed, :undecided], false          => :undecided
+  [:undecided, :failed, :passed], false => :failed
+  [:passed, :missed], false             => :passed
+  [:undecided, :missed], false          => :undecided
+  [:undecided, :missed], true           => :missed
+  [:failed, :missed], true              => :failed
+  [:missed, :missed], false             => :missed
 }

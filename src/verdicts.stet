@@ -1,32 +1,47 @@
 // Judges all of a part's points, 64 at a time. The rules themselves are in limits.stet.
 
-import ./limits { Interval, Limits, Verdict }
+import ./limits { Interval, Limits, Value, Verdict, max_value, min_value }
 
-// Returns what `Interval.check` says of each interval, by the limits in the same position.
-pub simd fn check_each(intervals: [Interval], allowed: [Limits]) -> List<Verdict> {
+// Returns what `Interval.check` says of each interval, by the limits in the same position, and how
+// many of them count against an allowance.
+pub simd fn check_each(intervals: [Interval], allowed: [Limits]) -> (List<Verdict>, Size) {
   require allowed.size == intervals.size
 
-  claim result.size == intervals.size
-  claim every at in 0..intervals.size { result[at] == intervals[at].check(allowed[at]) }
+  claim result.0.size == intervals.size
+  claim every at in 0..intervals.size { result.0[at] == intervals[at].check(allowed[at]) }
+  claim result.1 == misses_in(intervals, allowed, 0, intervals.size)
 
-  var verdicts = List.filled(intervals.size, Verdict.passed), start: Size = 0
+  var verdicts = List.filled(intervals.size, Verdict.passed), misses: Size = 0, start: Size = 0
   while start + 64 <= intervals.size {
     // This is why a block that all passes can be skipped.
     invariant every at in start..verdicts.size { verdicts[at] == :passed }
 
     end = start + 64
     if not all_pass(intervals[start..end], allowed[start..end]) {
-      check_block(intervals[start..end], allowed[start..end], edit verdicts[start..end])
+      misses += check_block(intervals[start..end], allowed[start..end], edit verdicts[start..end])
     }
 
     start = end
   }
 
-  for next in start..intervals.size { verdicts[next] = intervals[next].check(allowed[next]) }
+  for next in start..intervals.size {
+    verdicts[next] = intervals[next].check(allowed[next])
+    misses += counted(intervals[next], allowed[next])
+  }
 
-  verdicts
+  (verdicts, misses)
 }
 
+// How many of some points are missed, and have a limit.
+pub spec fn misses_in(intervals: [Interval], allowed: [Limits], from: Int, to: Int) -> Int {
+  decreases to - from
+
+  if not (0 <= from < to <= min(intervals.size, allowed.size)) { return 0 }
+  has_limit = allowed[to - 1].low > min_value or allowed[to - 1].high < max_value
+  misses_in(intervals, allowed, from, to - 1) + Int(intervals[to - 1].is_missed() and has_limit)
+}
+
+// It may say false of a block that has the lowest value, which is how it leaves out missed ones.
 inline fn all_pass(intervals: [Interval], allowed: [Limits]) -> Bool {
   require intervals.size == 64, allowed.size == 64
 
@@ -40,44 +55,74 @@ inline fn all_pass(intervals: [Interval], allowed: [Limits]) -> Bool {
       every at in 0..lane { intervals[at].check(allowed[at]) == :passed }
     }
 
-    signs |= (intervals[lane].low - allowed[lane].low) | (allowed[lane].high - intervals[lane].high)
+    lowest = max(allowed[lane].low, min_value + 1)
+    signs |= (intervals[lane].low - lowest) | (allowed[lane].high - intervals[lane].high)
   }
 
   signs >= 0
 }
 
-inline fn check_block(intervals: [Interval], allowed: [Limits], edit verdicts: [Verdict]) {
+inline fn check_block(intervals: [Interval], allowed: [Limits], edit verdicts: [Verdict]) -> u8 {
   require intervals.size == 64, allowed.size == 64, verdicts.size == 64
 
   claim every at in 0..64 { verdicts[at] == intervals[at].check(allowed[at]) }
+  claim result == misses_in(intervals, allowed, 0, 64)
 
-  var counts = [u8(0); 64]
+  var counts = [u8(0); 64], misses: u8 = 0
   for lane in 0..64 { counts[lane] = strikes(intervals[lane], allowed[lane]) }
 
   for lane in 0..64 { verdicts[lane] = verdict_for(counts[lane]) }
+
+  for lane in 0..64 { misses += counted(intervals[lane], allowed[lane]) }
+
+  misses
 }
 
-// Counts one if some of the interval fails, and another if all of it does.
+// Returns 1 for a missed point that has a limit, and otherwise 0.
+inline fn counted(interval: Interval, allowed: Limits) -> u8 {
+  is_negative(short_of_all(interval.low, interval.high) & ~short_of_all(allowed.low, allowed.high))
+}
+
+// Counts one if some of the interval fails, and another if all of it does. A missed reading has 3.
 inline fn strikes(interval: Interval, allowed: Limits) -> u8 {
   claim verdict_for(result) == interval.check(allowed)
 
-  either_is_negative(interval.low - allowed.low, allowed.high - interval.high)
+  count = either_is_negative(interval.low - allowed.low, allowed.high - interval.high)
     + either_is_negative(interval.high - allowed.low, allowed.high - interval.low)
+  count | (3 * is_negative(short_of_all(interval.low, interval.high)))
+}
+
+// It's negative just if the two ends take in the whole range of values.
+inline fn short_of_all(low: Value, high: Value) -> Int {
+  (max_value - min_value - 1) - (high - low)
 }
 
 // Returns 1 or 0. Comparing would keep the loop from being vectorized, so it takes the sign bit.
-inline fn either_is_negative(first: Int, second: Int) -> u8 { u8(u64.wrap(first | second) >> 63) }
+inline fn is_negative(number: Int) -> u8 { u8(u64.wrap(number) >> 63) }
+
+inline fn either_is_negative(first: Int, second: Int) -> u8 { is_negative(first | second) }
 
 inline fn verdict_for(count: u8) -> Verdict {
-  if count == 0 { :passed } else if count == 2 { :failed } else { :undecided }
+  if count == 0 {
+    :passed
+  } else if count == 1 {
+    :undecided
+  } else if count == 2 {
+    :failed
+  } else {
+    :missed
+  }
 }
 
 // A part's verdict, from those of its points.
-pub simd fn overall(verdicts: [Verdict]) -> Verdict {
+pub simd fn overall(verdicts: [Verdict], misses_too_much: Bool) -> Verdict {
   claim same as limits.overall
 
-  // A verdict's position is 0, 1 or 2, so each but a pass has a bit to itself.
-  var seen: u8 = 0
-  for verdict in verdicts { seen |= u8(Int(verdict)) }
-  if seen == 0 { :passed } else if seen == Int(Verdict.undecided) { :undecided } else { :failed }
+  var kinds: u8 = 0
+  for verdict in verdicts { kinds |= bit_for(verdict) }
+  if kinds & bit_for(:failed) != 0 { return :failed }
+  if misses_too_much or kinds == bit_for(:missed) { return :missed }
+  if kinds & bit_for(:undecided) != 0 { :undecided } else { :passed }
 }
+
+inline fn bit_for(verdict: Verdict) -> u8 { [u8(1), 2, 4, 8][Int(verdict)] }

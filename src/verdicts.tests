@@ -18,17 +18,25 @@ test "a part of any size gets the verdicts that its points get one at a time" (
   allowed = List
     .filled_by(size, _ => any_interval(edit rng))
     .map(each => Limits.between(each.low, each.high))
-  expect check_each(intervals, allowed)
-    == List.filled_by(size, at => intervals[at].check(allowed[at]))
+  (verdicts, misses) = check_each(intervals, allowed)
+  expect verdicts == List.filled_by(size, at => intervals[at].check(allowed[at]))
+
+  no_limits = Limits.between(min_value, max_value)
+  are_counted = List.filled_by(size, at => intervals[at].is_missed() and allowed[at] != no_limits)
+  expect misses == are_counted.count(is_counted => is_counted)
 }
 
 test "one point anywhere settles a part's verdict" {
-  (others, odd_one) =
-    each((Verdict.passed, Verdict.failed), (:passed, :undecided), (:undecided, :failed))
+  (others, odd_one) = each(
+    (Verdict.passed, Verdict.failed),
+    (:passed, :undecided),
+    (:undecided, :failed),
+    (:missed, :passed),
+  )
   for at in 0..150 {
     var verdicts = List.filled(150, others)
     verdicts[at] = odd_one
-    expect overall(verdicts) == odd_one
+    expect overall(verdicts, misses_too_much: false) == odd_one
   }
 }
 
@@ -37,7 +45,16 @@ test "one point that doesn't pass is found among many that do" {
   for at in 0..150 {
     var intervals = List.filled(150, Interval { low: 0, high: 9 })
     intervals[at] = Interval { low, high }
-    verdicts = check_each(intervals, List.filled(150, Limits.between(0, 9)))
+    (verdicts, _) = check_each(intervals, List.filled(150, Limits.between(0, 9)))
     expect verdicts[at] == verdict and verdicts.count(other => other == :passed) == 149
+  }
+}
+
+test "a missed point is found among many that pass, even with no limits" {
+  for at in 0..150 {
+    var intervals = List.filled(150, Interval { low: 0, high: 9 })
+    intervals[at] = limits.whole_range
+    (verdicts, _) = check_each(intervals, List.filled(150, Limits.between(min_value, max_value)))
+    expect verdicts[at] == :missed and verdicts.count(other => other == :passed) == 149
   }
 }
