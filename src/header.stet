@@ -57,7 +57,7 @@ pub fn Header.bytes(self) -> List<u8> {
   put_precision(edit out, @model.precision)
   put_groups(edit out, @model.weights)
   put_columns(edit out, @model.columns)
-  put_row_sizes(edit out, @row_sizes)
+  put_sizes(edit out, @row_sizes)
   out
 }
 
@@ -91,8 +91,8 @@ fn put_weights(edit out: List<u8>, weights: Weights) {
   }
 }
 
-pub fn put_row_sizes(edit out: List<u8>, row_sizes: [Size]) {
-  claim out == old out + row_sizes_bytes(row_sizes)
+pub fn put_sizes(edit out: List<u8>, row_sizes: [Size]) {
+  claim out == old out + sizes_bytes(row_sizes)
 
   leb128.put(edit out, u64(row_sizes.size))
   for i, size in row_sizes {
@@ -168,7 +168,7 @@ fn read_header(edit input: Cursor) -> Header {
   precision = read_precision(edit input)
   weights = read_groups(edit input)
   columns = read_columns(edit input, weights.size)
-  Header { model: Model { precision, columns, weights }, row_sizes: read_row_sizes(edit input) }
+  Header { model: Model { precision, columns, weights }, row_sizes: read_sizes(edit input) }
 }
 
 pub fn read_precision(edit input: Cursor) -> Precision {
@@ -183,10 +183,10 @@ pub fn read_precision(edit input: Cursor) -> Precision {
   Precision { middle, edge }
 }
 
-pub fn read_row_sizes(edit input: Cursor) -> List<Size> {
+pub fn read_sizes(edit input: Cursor) -> List<Size> {
   claim every sizes: List<Size> {
-    if (old input.rest).starts_with(row_sizes_bytes(sizes)) {
-      succeeds and result == sizes and old input.rest == row_sizes_bytes(sizes) + input.rest
+    if (old input.rest).starts_with(sizes_bytes(sizes)) {
+      succeeds and result == sizes and old input.rest == sizes_bytes(sizes) + input.rest
     }
   }
 
@@ -194,7 +194,7 @@ pub fn read_row_sizes(edit input: Cursor) -> List<Size> {
   var row_sizes = List<Size>()
   for i in 0..count {
     invariant every sizes: List<Size> {
-      if (old input.rest).starts_with(row_sizes_bytes(sizes)) {
+      if (old input.rest).starts_with(sizes_bytes(sizes)) {
         count == sizes.size
           and row_sizes == sizes[..i]
           and old input.rest

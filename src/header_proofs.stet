@@ -9,7 +9,7 @@ pub spec fn precision_bytes(precision: Precision) -> [u8] {
 
 spec fn size_bytes(size: Size) -> [u8] { leb128.encoding(size) }
 
-pub spec fn row_sizes_bytes(row_sizes: [Size]) -> [u8] {
+pub spec fn sizes_bytes(row_sizes: [Size]) -> [u8] {
   leb128.encoding(row_sizes.size) + row_sizes.flat_map(size_bytes)
 }
 
@@ -75,5 +75,5 @@ pub spec fn Header.spelling(self) -> [u8] {
   precision_bytes(@model.precision)
     + groups_bytes(@model.weights)
     + columns_bytes(@model.columns)
-    + row_sizes_bytes(@row_sizes)
+    + sizes_bytes(@row_sizes)
 }

@@ -164,7 +164,7 @@ pub fn Layout.header_bytes(self, row_sizes: [Size]) -> List<u8> {
   }
 
   header.put_columns(edit out, @aside)
-  header.put_row_sizes(edit out, row_sizes)
+  header.put_sizes(edit out, row_sizes)
   out
 }
 
@@ -202,7 +202,7 @@ pub fn Layout.parse(bytes: [u8]) -> (Layout, List<Size>)? {
   }
 
   var input = cursor.new(bytes)
-  parsed = (read_layout(edit input), header.read_row_sizes(edit input)) catch _ { return none }
+  parsed = (read_layout(edit input), header.read_sizes(edit input)) catch _ { return none }
   if input.is_at_end() { parsed } else { none }
 }
 

@@ -78,7 +78,7 @@ pub spec fn Layout.is_rebuildable(self) -> Bool {
 pub spec fn Layout.spelling(self, row_sizes: [Size]) -> [u8] {
   opaque
 
-  layout_bytes(self) + header.row_sizes_bytes(row_sizes)
+  layout_bytes(self) + header.sizes_bytes(row_sizes)
 }
 
 spec fn layout_bytes(written: Layout) -> [u8] {

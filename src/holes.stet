@@ -1,0 +1,53 @@
+// Says which of a part's points were missed, in a byte or two for each hole or end of a run.
+//
+// The list is a count and then that many steps, all as varints. Each step moves on to a missed
+// point. It's twice the number of points that it passes over, and one more if those are missed too.
+// A part with nothing missed has no bytes at all.
+
+import cursor
+import ./header
+import ./limits { Interval, whole_range }
+
+// A list that's being written. Its steps have reached `end`.
+pub type Holes { steps: List<Size> = [], pub readonly end: Size = 0 }
+
+pub fn Holes.new() -> Holes { Holes {} }
+
+// Points have to be added in order.
+pub inline fn Holes.add(edit self, at: Size) {
+  proved require @end <= at < Size.max_items()
+
+  if at == @end and edit @steps.last() is some(last) and last % 2 == 1 {
+    last += 2
+  } else {
+    @steps.push(2 * (at - @end) + Int(at == @end))
+  }
+
+  @end = at + 1
+}
+
+pub fn Holes.bytes(self) -> List<u8> {
+  var out = List<u8>()
+  if not @steps.is_empty() { header.put_sizes(edit out, @steps) }
+  out
+}
+
+// Gives each missed point the whole range. Returns false unless the bytes are exactly one list,
+// which stays among these points.
+pub fn mark(bytes: [u8], edit intervals: [Interval]) -> Bool {
+  claim never panics
+  claim terminates
+
+  if bytes.is_empty() { return true }
+  var input = cursor.new(bytes), start: Size = 0
+  steps = header.read_sizes(edit input) catch _ { return false }
+  for step in steps {
+    last = start + step / 2
+    if last >= intervals.size { return false }
+    first = if step % 2 == 1 { start } else { last }
+    intervals[first..last + 1].fill(whole_range)
+    start = last + 1
+  }
+
+  input.is_at_end()
+}
