@@ -52,6 +52,19 @@ inline fn Turns.crowding(self, at: Size) -> Int {
   total
 }
 
+// Links all the positions in a ring, and returns the one after each. That's usually at the same
+// turn of the shortest cycles, so it can take the other's place in a balanced sample.
+pub fn next_alike(size: Size) -> List<Size> {
+  proved require size <= Size.max_items()
+
+  claim result.size == size and every at in result { at < size }
+
+  var ring = List<Size>.filled_by(size, at => at), next = List<Size>.filled(size, 0)
+  ring.sort_by_int(at => (((at % 2 * 3 + at % 3) * 4 + at % 4) * 5 + at % 5) * 8 + at % 8)
+  for i, at in ring { next[at] = ring[(i + 1) % size] }
+  next
+}
+
 // Ranks the positions by cost, and returns the cheapest of each of `most` equal stretches. So a few
 // costly ones never get more than their share.
 pub fn by_cost(costs: [Size], most: SampleSize) -> List<Size> {

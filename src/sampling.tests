@@ -17,3 +17,14 @@ test "a sample by cost never has more than its share of costly items" (costs: Li
       <= costs.count(cost => cost >= least) * chosen.size
   }
 }
+
+test "going on to the next that's alike visits every position" (size: u8) {
+  next = next_alike(size)
+  var seen = Set<Int>(), at = 0
+  for _ in 0..size {
+    at = next[at]
+    seen.add(at)
+  }
+
+  expect seen.size == size
+}
