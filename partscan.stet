@@ -33,6 +33,7 @@ import ./src/layout { Layout }
 import ./src/limits { can_store }
 import ./src/model
 import ./src/reader { Format, Plan, Reader }
+import ./src/readings { Readings, Row }
 import ./src/rows as rice_rows
 import ./src/survey
 import ./src/tans_rows
@@ -105,86 +106,90 @@ pub ReadError is Shown {
 pub fn encode(points: [Point], parts: [List<Int>], precision: Precision = Precision {}) -> List<u8>
     fails BadPart {
   // src/promises.stet says what follows from this.
-  claim if succeeds { holds(result, points, parts, precision) }
+  claim if succeeds { holds(result, Readings.of(points, parts), precision) }
 
   // It only refuses a batch by naming the first part that can't be stored, and why.
   claim if fails BadPart { part, reason } { is_first_bad(parts, part, points.size, reason) }
 
+  encode_readings(Readings.of(points, parts), precision)
+}
+
+fn encode_readings(given: Readings, precision: Precision) -> List<u8> {
+  claim if succeeds { holds(result, given, precision) }
+  claim if fails BadPart { part, reason } { is_first_refused(given, part, reason) }
+
   (fast, learned, row_sizes) =
-    encode_by_rice(points, parts, precision) else return encode_by_tans(points, parts, precision)
+    encode_by_rice(given, precision) else return encode_by_tans(given, precision)
 
   // The fingerprint is no part of either format's cost, so it's left out of the choice.
   fast_size = fast.size - fingerprint_size
-  if not estimate.is_worth_trying(learned, parts, row_sizes, fast_size) { return fast }
-  slow = encode_by_tans(points, parts, precision)
+  if not estimate.is_worth_trying(learned, given, row_sizes, fast_size) { return fast }
+  slow = encode_by_tans(given, precision)
   if 4 * (slow.size - fingerprint_size) <= 3 * fast_size { slow } else { fast }
 }
 
 // Returns the bytes, their layout and the size of each row, or none for a batch that doesn't suit
 // format 2, or has a part that can't be stored.
-fn encode_by_rice(
-  points: [Point],
-  parts: [List<Int>],
-  precision: Precision,
-) -> (List<u8>, Layout, List<Size>)? {
-  claim if result is some((bytes, _, _)) { holds(bytes, points, parts, precision) }
+fn encode_by_rice(given: Readings, precision: Precision) -> (List<u8>, Layout, List<Size>)? {
+  claim if result is some((bytes, _, _)) { holds(bytes, given, precision) }
   claim if result is some((_, learned, sizes)) {
-    estimate.can_sample(learned, parts) and sizes.size == parts.size
+    estimate.can_sample(learned, given) and sizes.size == given.part_count()
   }
 
-  if points.size < lane_count or parts.any(part => part.size != points.size) { return none }
-  learned = try survey.learn(points, parts, precision)
-  var draft = Draft { part_count: parts.size }
-  for wave in 0..parts.size.ceil_div(parts_per_wave) {
-    invariant draft.rows.size == min(parts_per_wave * wave, parts.size)
-    invariant are_rows_of(:rice(learned), draft.rows, parts)
+  if given.points.size < lane_count or not given.are_lined_up() { return none }
+  learned = try survey.learn(given, precision)
+  var draft = Draft { part_count: given.part_count() }
+  while draft.next_wave() is some((first, count)) {
+    invariant are_rows_of(:rice(learned), draft.rows, given)
 
-    draft.add(try rice_rows.encode(learned, parts.chunk_up_to(wave, parts_per_wave)))
+    draft.add(try rice_rows.encode(learned, given, first, count))
   }
 
   row_sizes = draft.row_sizes
   spec written = Written { plan: :rice(learned), row_sizes, rows: draft.rows }
   bytes = draft.finish(:rice, learned.header_bytes(row_sizes))
-  prove every index in 0..parts.size { can_store(parts[index], points.size) } by {
-    rice_rows.row_has_values(learned, written.rows[index], parts[index])
+  prove every index in 0..given.part_count() {
+    can_store(given.filled(index), given.points.size)
+  } by {
+    rice_rows.row_has_values(learned, written.rows[index], given.filled(index))
   }
 
   (bytes, learned, row_sizes)
 }
 
-fn encode_by_tans(points: [Point], parts: [List<Int>], precision: Precision) -> List<u8> {
-  claim if succeeds { holds(result, points, parts, precision) }
-  claim if fails BadPart { part, reason } { is_first_bad(parts, part, points.size, reason) }
+fn encode_by_tans(given: Readings, precision: Precision) -> List<u8> {
+  claim if succeeds { holds(result, given, precision) }
+  claim if fails BadPart { part, reason } { is_first_refused(given, part, reason) }
 
-  for index, part in parts {
-    if refusal(part, points.size) is some(reason) { fail BadPart { part: index, reason } }
+  for index in 0..given.part_count() {
+    if refusal(given, index) is some(reason) { fail BadPart { part: index, reason } }
   }
 
-  learned = model.learn(points, parts, precision)
+  learned = model.learn(given, precision)
   writer = tans_rows.Writer(learned)
-  var draft = Draft { part_count: parts.size }
-  for wave in 0..parts.size.ceil_div(parts_per_wave) {
-    invariant draft.rows.size == min(parts_per_wave * wave, parts.size)
-    invariant are_rows_of(:tans(learned), draft.rows, parts)
+  var draft = Draft { part_count: given.part_count() }
+  while draft.next_wave() is some((first, count)) {
+    invariant are_rows_of(:tans(learned), draft.rows, given)
 
-    draft.add(writer.encode(learned, parts.chunk_up_to(wave, parts_per_wave)))
+    draft.add(writer.encode(learned, given, first, count))
   }
 
   spec written = Written { plan: :tans(learned), row_sizes: draft.row_sizes, rows: draft.rows }
   bytes = draft.finish(:tans, Header { model: learned, row_sizes: draft.row_sizes }.bytes())
-  prove written.is_in(bytes, points, parts, precision)
+  prove written.is_in(bytes, given, precision)
   bytes
 }
 
-fn refusal(part: [Int], point_count: Size) -> BadPartReason? {
-  claim (result is none) == can_store(part, point_count)
-  claim if result is some(reason) { is_true_of(reason, part, point_count) }
+fn refusal(given: Readings, index: Size) -> BadPartReason? {
+  proved require index < given.part_count()
 
-  if part.size != point_count {
-    return :wrong_count(CountMismatch { points: point_count, given: part.size })
-  }
+  claim (result is none) == can_store(given.filled(index), given.points.size)
+  claim if result is some(reason) { is_true_of(reason, given.filled(index), given.points.size) }
 
-  :out_of_range_at(try part.find_where(measurement => Value.of(measurement) is none))
+  counts = CountMismatch { points: given.points.size, given: given.size_of(index) }
+  if counts.given != counts.points { return :wrong_count(counts) }
+  part = given.part(index)
+  :out_of_range_at(try part.values().find_where(measurement => Value.of(measurement) is none))
 }
 
 // A batch that's being written. `bytes` has its rows so far, each with room for its checksum.
@@ -196,20 +201,26 @@ type Draft {
 }
   claim has_rows(@bytes, @row_sizes, @rows)
 
-fn Draft.add(edit self, rows: [List<u8>]) {
-  claim @rows == old @rows + rows
+// Returns the first of the parts to add next, and how many there are.
+fn Draft.next_wave(self) -> (Size, Size)? {
+  first = @row_sizes.size
+  if first < @part_count { (first, min(@part_count - first, parts_per_wave)) } else { none }
+}
+
+fn Draft.add(edit self, rows: [Row]) {
+  claim @rows == old @rows + rows.map(row => row.coded)
 
   // The first rows give a guess at the batch's size, in which the header counts as 20 more.
   if @row_sizes.is_empty() and not rows.is_empty() {
-    usual_size = rows.sum(row => i128(row.size + checksum_size)) / rows.size
+    usual_size = rows.sum(row => i128(row.coded.size + checksum_size)) / rows.size
     guess = (usual_size + usual_size / 100) * (@part_count + 20)
     @bytes.reserve_exact(Size.of(guess) else panic("a batch that's in memory has under 2^56 bytes"))
   }
 
   for row in rows {
-    @rows = proof_only(@rows + [row])
-    @row_sizes.push(row.size)
-    @bytes.extend(row)
+    @rows = proof_only(@rows + [row.coded])
+    @row_sizes.push(row.coded.size)
+    @bytes.extend(row.coded)
     @bytes.put_le32(0)
   }
 }

@@ -25,7 +25,7 @@ fn stored_brackets(format: Format) -> List<u8> {
 
 fn assemble(format: Format, header_bytes: [u8], rows: [List<u8>]) -> List<u8> {
   var draft = Draft { part_count: rows.size }
-  draft.add(rows)
+  draft.add(rows.map(coded => Row { coded }))
   draft.finish(format, header_bytes)
 }
 
@@ -43,7 +43,7 @@ fn read_all(bytes: [u8]) -> List<List<Interval>> {
 fn expect_kept(points: [Point], parts: [List<Int>], precision: Precision) {
   bytes = encode(points, parts, precision)
   decoded = read_all(bytes)
-  if encode_by_rice(points, parts, precision) is some((fast, _, _)) {
+  if encode_by_rice(Readings.of(points, parts), precision) is some((fast, _, _)) {
     expect read_all(fast) == decoded
   }
 
@@ -284,12 +284,14 @@ test "a batch in format 2 still reads the same" {
   })
 
   expect format_2[3] == 2 and open(format_2).points() == points
-  expect read_all(format_2) == read_all(encode_by_tans(points, parts, Precision {}))
+  expect read_all(format_2) == read_all(encode_by_tans(Readings.of(points, parts), Precision {}))
 }
 
 test "a forged row that's past the range of values is refused" {
-  learned =
-    model.learn(bracket()[..1], [[12_000], [12_000], [12_000], [limits.max_value]], Precision {})
+  learned = model.learn(
+    Readings.of(bracket()[..1], [[12_000], [12_000], [12_000], [limits.max_value]]),
+    Precision {},
+  )
   last_residual = learned.predictors()[0].residual_of(limits.max_value)
   encoder = Encoder(learned.weights, learned.groups())
   rows = [encoder.encode([last_residual]), encoder.encode([last_residual + 2])]
@@ -345,8 +347,8 @@ fn mixed_scans(point_count: Size, part_count: Size, edit rng: Rng) -> Scans {
 
 // `encode` would go on to see whether format 1 is much smaller.
 fn in_format_2(scans: Scans, precision: Precision) -> List<u8> {
-  (bytes, _, _) =
-    encode_by_rice(scans.points, scans.parts, precision) else panic("it was turned down")
+  (bytes, _, _) = encode_by_rice(Readings.of(scans.points, scans.parts), precision)
+    else panic("it was turned down")
   bytes
 }
 
@@ -355,7 +357,7 @@ test "format 2 gives all of format 1's answers" (seed: u32) {
   scans = mixed_scans(rng.between(64, 200), rng.below(1 << rng.below(8)), edit rng)
   precision = Precision { middle: rng.between(4, 4 << rng.below(8)), edge: rng.between(1, 600) }
   fast = in_format_2(scans, precision)
-  slow = encode_by_tans(scans.points, scans.parts, precision)
+  slow = encode_by_tans(Readings.of(scans.points, scans.parts), precision)
   expect fast[3] == Format.rice.version
   expect read_all(fast) == read_all(slow)
   expect open(fast).points() == scans.points and open(fast).limits() == open(slow).limits()
@@ -430,7 +432,8 @@ fn bits_each(bytes: [u8], scans: Scans) -> F64 {
 // What README.md and NOTES.md say of the choice of format.
 fn expect_compact(scans: Scans, precision: Precision) -> List<u8> {
   bytes = encode(scans.points, scans.parts, precision)
-  expect 3 * bytes.size <= 4 * encode_by_tans(scans.points, scans.parts, precision).size
+  expect 3 * bytes.size
+    <= 4 * encode_by_tans(Readings.of(scans.points, scans.parts), precision).size
   bytes
 }
 
@@ -547,17 +550,17 @@ fn ordinary_scans(part_count: Size) -> Scans {
 
 test "an ordinary batch stays in format 2, within 5% of format 1's size" {
   scans = ordinary_scans(each(30, 300))
-  (fast, learned, row_sizes) =
-    encode_by_rice(scans.points, scans.parts, Precision {}) else panic("it was turned down")
-  slow = encode_by_tans(scans.points, scans.parts, Precision {})
+  (fast, learned, row_sizes) = encode_by_rice(Readings.of(scans.points, scans.parts), Precision {})
+    else panic("it was turned down")
+  slow = encode_by_tans(Readings.of(scans.points, scans.parts), Precision {})
   expect 100 * fast.size <= 105 * slow.size
   expect encode(scans.points, scans.parts) == fast
 
   // A poor estimate would have it encoded twice, or let an awkward batch by.
-  chosen = sampling.by_cost(row_sizes, 64).map(index => scans.parts[index][..])
-  sample = estimate.Sample { parts: chosen, out_of: scans.parts.size }
+  given = Readings.of(scans.points, scans.parts)
+  sample = estimate.Sample { given, parts: sampling.by_cost(row_sizes, 64) }
   expect (estimate.format_1_size(learned, sample, 48) / F64(slow.size) - 1.0).abs() < 0.1
-  expect not estimate.is_worth_trying(learned, scans.parts, row_sizes, fast.size)
+  expect not estimate.is_worth_trying(learned, given, row_sizes, fast.size)
 }
 
 test "each doubling of `middle` costs about a bit a measurement" {
@@ -734,7 +737,7 @@ fn Scans.correct(edit self, correction: Correction, edit rng: Rng) {
 
 fn Scans.stored(self, format: Format) -> List<u8> {
   match format {
-    :tans => encode_by_tans(@points, @parts, Precision {})
+    :tans => encode_by_tans(Readings.of(@points, @parts), Precision {})
     :rice => in_format_2(self, Precision {})
   }
 }

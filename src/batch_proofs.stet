@@ -148,17 +148,12 @@ spec fn Written.opens_as(self, bytes: [u8], batch: Batch) -> Bool {
     and are_split(batch.parts, bytes[header_end(bytes) + checksum_size..], @row_sizes)
 }
 
-spec fn are_rows_of(plan: Plan, rows: [[u8]], parts: [List<Int>]) -> Bool {
-  rows.size <= parts.size and every index in 0..rows.size { plan.spells(rows[index], parts[index]) }
+spec fn are_rows_of(plan: Plan, rows: [[u8]], given: Readings) -> Bool {
+  rows.size <= given.part_count()
+    and every index in 0..rows.size { plan.spells(rows[index], given.filled(index)) }
 }
 
-spec fn Written.is_in(
-  self,
-  bytes: [u8],
-  points: [Point],
-  parts: [List<Int>],
-  precision: Precision,
-) -> Bool {
+spec fn Written.is_in(self, bytes: [u8], given: Readings, precision: Precision) -> Bool {
   end = header_end(bytes)
   @heads(bytes)
     and has_fingerprint(bytes)
@@ -169,26 +164,21 @@ spec fn Written.is_in(
       bytes.load_le32(end),
       @rows.size,
     )
-    and @plan.points() == points
+    and @plan.points() == given.points
     and @plan.precision() == precision
-    and @rows.size == parts.size
-    and are_rows_of(@plan, @rows, parts)
+    and @rows.size == given.part_count()
+    and are_rows_of(@plan, @rows, given)
 }
 
 // The bytes are a batch of these parts, in one format or the other.
-spec fn holds(bytes: [u8], points: [Point], parts: [List<Int>], precision: Precision) -> Bool {
-  any written: Written { written.is_in(bytes, points, parts, precision) }
+spec fn holds(bytes: [u8], given: Readings, precision: Precision) -> Bool {
+  any written: Written { written.is_in(bytes, given, precision) }
 }
 
-proof fn written_opens(
-  written: Written,
-  bytes: [u8],
-  points: [Point],
-  parts: [List<Int>],
-  precision: Precision,
-) {
-  require written.is_in(bytes, points, parts, precision)
-  claim open(bytes).reader.points() == points and open(bytes).part_count() == parts.size
+proof fn written_opens(written: Written, bytes: [u8], given: Readings, precision: Precision) {
+  require written.is_in(bytes, given, precision)
+  claim open(bytes).reader.points() == given.points
+    and open(bytes).part_count() == given.part_count()
 }
 
 // The bytes are the right size, and have its header and one of its parts.
@@ -256,16 +246,10 @@ proof fn written_part_is_rounded(written: Written, bytes: [u8], index: Size, sca
   prove open(bytes).parts[index].row == written.rows[index] and open(bytes).is_intact(index)
 }
 
-proof fn part_is_kept(
-  bytes: [u8],
-  points: [Point],
-  parts: [List<Int>],
-  precision: Precision,
-  index: Size,
-) {
-  spec scan = Scan { points, precision, measured: parts[index] }
+proof fn part_is_kept(bytes: [u8], given: Readings, precision: Precision, index: Size) {
+  spec scan = Scan { points: given.points, precision, measured: given.filled(index) }
 
-  require holds(bytes, points, parts, precision), index < parts.size
+  require holds(bytes, given, precision), index < given.part_count()
 
   claim is_kept(bytes, index, scan)
 }
@@ -311,6 +295,13 @@ spec fn is_first_bad(
     and not can_store(parts[index], point_count)
     and is_true_of(reason, parts[index], point_count)
     and every earlier in 0..index { can_store(parts[earlier], point_count) }
+}
+
+spec fn is_first_refused(given: Readings, index: Int, reason: BadPartReason) -> Bool {
+  0 <= index < given.part_count()
+    and not can_store(given.filled(index), given.points.size)
+    and is_true_of(reason, given.filled(index), given.points.size)
+    and every earlier in 0..index { can_store(given.filled(earlier), given.points.size) }
 }
 
 spec fn is_true_of(reason: BadPartReason, part: [Int], point_count: Int) -> Bool {

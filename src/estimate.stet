@@ -7,6 +7,7 @@ import ./header
 import ./layout { Layout }
 import ./limits { Value }
 import ./model
+import ./readings { Readings }
 import ./sampling { SampleSize, scattered }
 
 const few_points = 48
@@ -16,28 +17,32 @@ const part_sample = 64
 // A row's first state, its padding, its checksum and its size in the header.
 const bytes_per_row = 7
 
-pub spec fn can_sample(learned: Layout, parts: [[Int]]) -> Bool {
-  0 < learned.point_count <= Size.max_items()
-    and every part in parts { limits.can_store(part, learned.point_count) }
+pub spec fn can_sample(learned: Layout, given: Readings) -> Bool {
+  0 < given.points.size <= Size.max_items()
+    and learned.point_count == given.points.size
+    and given.can_be_stored()
 }
 
 // Whether format 1 might be a quarter smaller than `size`. That and `row_sizes` are format 2's. It
 // leaves room for its own error, and a quick look settles most batches.
-pub fn is_worth_trying(learned: Layout, parts: [List<Int>], row_sizes: [Size], size: Size) -> Bool {
-  proved require can_sample(learned, parts), row_sizes.size == parts.size
+pub fn is_worth_trying(learned: Layout, given: Readings, row_sizes: [Size], size: Size) -> Bool {
+  proved require can_sample(learned, given), row_sizes.size == given.part_count()
 
-  chosen = sampling.by_cost(row_sizes, part_sample).map(index => parts[index][..])
-  sample = Sample { parts: chosen, out_of: parts.size }
+  sample = Sample { given, parts: sampling.by_cost(row_sizes, part_sample) }
   format_1_size(learned, sample, few_points) < 0.9 * F64(size)
     and format_1_size(learned, sample, many_points) < 0.8 * F64(size)
 }
 
-// Some of a batch's parts.
-pub data Sample { parts: List<[Int]>, out_of: Size } where parts.size <= part_sample
+// A batch, and the positions of some of its parts.
+pub data Sample { given: read Readings, parts: List<Size> } where parts.size <= part_sample
+
+spec fn Sample.suits(self, learned: Layout) -> Bool {
+  can_sample(learned, @given) and every index in @parts { index < @given.part_count() }
+}
 
 // Returns a size in bytes.
 pub fn format_1_size(learned: Layout, sample: Sample, point_sample: SampleSize) -> F64 {
-  proved require can_sample(learned, sample.parts)
+  proved require sample.suits(learned)
 
   // Points that are set aside can cost ten times as much, so their share isn't left to chance.
   aside = learned.aside_positions
@@ -47,7 +52,10 @@ pub fn format_1_size(learned: Layout, sample: Sample, point_sample: SampleSize) 
   rest = cost_of(learned, sample, others, learned.point_count - aside.size)
 
   // The two may share groups, and too low an estimate only costs time.
-  wide.points + rest.points + max(wide.weights, rest.weights) + F64(bytes_per_row * sample.out_of)
+  wide.points
+    + rest.points
+    + max(wide.weights, rest.weights)
+    + F64(bytes_per_row * sample.given.part_count())
 }
 
 // The bytes that some points take, in the header and all rows, and those of their groups' weights.
@@ -55,11 +63,12 @@ data Cost { points: F64 = 0.0, weights: F64 = 0.0 }
 
 // What `count` points take, if they're like those at these positions.
 fn cost_of(learned: Layout, sample: Sample, positions: [Size], count: Int) -> Cost {
-  proved require can_sample(learned, sample.parts), positions.size <= many_points
+  proved require sample.suits(learned), positions.size <= many_points
   proved require every at in positions { at < learned.point_count }
 
   if positions.is_empty() { return Cost {} }
-  rows = parallel.map(sample.parts, part => positions.map(at => Value(part[at])))
+  rows =
+    parallel.map(sample.parts, index => positions.map(at => Value(sample.given.value(index, at))))
 
   var counts = [[u16(0); token_count]; max_groups], column_bytes = 0, residuals = List<u64>()
   for i, at in positions {
@@ -81,7 +90,8 @@ fn cost_of(learned: Layout, sample: Sample, positions: [Size], count: Int) -> Co
 
   row_bytes = counts.sum(group => bits_for(group)) / F64(8 * max(rows.size, 1))
   Cost {
-    points: (F64(column_bytes) + row_bytes * F64(sample.out_of)) * F64(count) / F64(positions.size),
+    points: (F64(column_bytes) + row_bytes * F64(sample.given.part_count())) * F64(count)
+      / F64(positions.size),
     weights: counts.sum(group => F64(weights_size(group))),
   }
 }

@@ -4,7 +4,7 @@
 import masks
 import ./block { Lane, lane_count }
 import ./limits { Point, Value }
-import ./model { sample_size }
+import ./readings { sample_size }
 
 // The sample of a block of points. A lane has `counts[lane]` real readings, in its first rows. If
 // the batch has too few to fill them all, the rest repeat those, or have the design value.

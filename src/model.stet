@@ -9,11 +9,7 @@ import sorted/numbers
 import ./bins { BinNumber, Bins, Precision }
 import ./entropy { Group, Weights, max_groups, token_count }
 import ./limits { Interval, Point, Value, can_store, is_value }
-import ./sampling
-
-// Usual values and spreads come from at most this many parts. Using all of them made the
-// benchmark's batch under 1% smaller, and took four times as long.
-pub const sample_size = 64
+import ./readings { Readings }
 
 // How many pieces the counting of tokens is cut into, for the cores to share.
 const counting_jobs = 16
@@ -131,8 +127,10 @@ pub spec fn Model.can_code(self, part: [Int]) -> Bool {
   entropy.can_code(@weights, @groups(), residuals(@columns, @precision, part))
 }
 
-spec fn Model.can_count(self, parts: [List<Int>], group_count: Int) -> Bool {
-  are_grouped(@columns, group_count) and every part in parts { can_store(part, @columns.size) }
+spec fn Model.can_count(self, given: Readings, group_count: Int) -> Bool {
+  are_grouped(@columns, group_count)
+    and given.can_be_stored()
+    and given.points.size == @columns.size
 }
 
 // Each of the part's tokens has been counted in its group.
@@ -169,24 +167,22 @@ spec fn has_no_less(counts: [Counts], other: [Counts]) -> Bool {
   }
 }
 
-// Each part must have a Value for each point. The weights can code every one of these parts.
-pub fn learn(points: [Point], parts: [List<Int>], precision: Precision) -> Model {
-  proved require every part in parts { can_store(part, points.size) }
+// The weights can code every one of these parts.
+pub fn learn(given: Readings, precision: Precision) -> Model {
+  proved require given.can_be_stored()
 
-  claim result.is_sound() and result.precision == precision and result.points() == points
-  claim every part in parts { result.can_code(part) }
+  claim result.is_sound() and result.precision == precision and result.points() == given.points
+  claim every index in 0..given.part_count() { result.can_code(given.filled(index)) }
 
-  sampled_parts = sample_of(parts)
-  var sample = List.filled(sampled_parts.size, 0), spreads = List<Int>(), columns = List<Column>()
-  for at, point in points {
+  var spreads = List<Int>(), columns = List<Column>()
+  for at, point in given.points {
     invariant columns.size == at
       and are_grouped(columns, spreads.size)
       and spreads.size <= max_groups
-    invariant every done in 0..at { columns[done].point == points[done] }
-    invariant sample.size == sampled_parts.size and every value in sample { is_value(value) }
+    invariant every done in 0..at { columns[done].point == given.points[done] }
     invariant every j, seen in spreads { 0 <= seen < max_groups and not spreads[..j].has(seen) }
 
-    for i, part in sampled_parts { sample[i] = part[at] }
+    var sample = given.sample_of_point(at)
     usual = trimmed_mean(edit sample) else point.design
     predictor = Predictor(point, precision, usual)
     spread = spread_of(sample.map(value => predictor.residual_of(value)))
@@ -197,48 +193,49 @@ pub fn learn(points: [Point], parts: [List<Int>], precision: Precision) -> Model
   }
 
   var model = Model { precision, columns, weights: [] }
-  totals = model.count_tokens(parts, spreads.size)
+  totals = model.count_tokens(given, spreads.size)
   model.weights = totals.map(counts => Weights.learn(counts))
 
   // Every token was counted, and every one that was counted has a share.
-  prove every part in parts { model.can_code(part) } by {
-    counted_part_can_be_coded(model, totals, part)
+  prove every index in 0..given.part_count() { model.can_code(given.filled(index)) } by {
+    counted_part_can_be_coded(model, totals, given.filled(index))
   }
 
   model
-}
-
-// Returns up to `sample_size` parts, from all through the batch.
-pub fn sample_of(parts: [List<Int>]) -> List<[Int]> {
-  claim result.size <= sample_size and every sampled in result { parts.has(sampled) }
-
-  sampling.balanced(parts.size, sample_size).map(index => parts[index][..])
 }
 
 // How often each token comes up.
 type Counts = [Size; token_count]
 
 // Returns the counts of each group.
-fn Model.count_tokens(self, parts: [List<Int>], group_count: Size) -> List<Counts> {
-  proved require @can_count(parts, group_count)
+fn Model.count_tokens(self, given: Readings, group_count: Size) -> List<Counts> {
+  proved require @can_count(given, group_count)
 
   claim result.size == group_count
-  claim every part in parts { are_counted(result, @columns, @precision, part) }
+  claim every index in 0..given.part_count() {
+    are_counted(result, @columns, @precision, given.filled(index))
+  }
 
-  predictors = @predictors()
-  job_size = max(parts.size.ceil_div(counting_jobs), 1)
-  jobs = parallel.filled_by(parts.size.ceil_div(job_size), job => {
-    @count_some(predictors, parts.chunk_up_to(job, job_size), group_count)
+  (predictors, part_count) = (@predictors(), given.part_count())
+  job_size = max(part_count.ceil_div(counting_jobs), 1)
+  jobs = parallel.filled_by(part_count.ceil_div(job_size), job => {
+    @count_some(
+      predictors,
+      given,
+      job * job_size,
+      min((job + 1) * job_size, part_count),
+      group_count,
+    )
   })
 
   var totals = List<Counts>.filled(group_count, [0; token_count])
   for counts in jobs { add_counts(edit totals, counts) }
 
-  prove every index in 0..parts.size {
-    are_counted(totals, @columns, @precision, parts[index])
+  prove every index in 0..part_count {
+    are_counted(totals, @columns, @precision, given.filled(index))
   } by {
     prove has_no_less(totals, jobs[index / job_size])
-    prove are_counted(jobs[index / job_size], @columns, @precision, parts[index])
+    prove are_counted(jobs[index / job_size], @columns, @precision, given.filled(index))
   }
 
   totals
@@ -247,19 +244,24 @@ fn Model.count_tokens(self, parts: [List<Int>], group_count: Size) -> List<Count
 fn Model.count_some(
   self,
   predictors: [Predictor],
-  parts: [List<Int>],
+  given: Readings,
+  start: Size,
+  end: Size,
   group_count: Size,
 ) -> List<Counts> {
-  proved require predictors == @predictors(), @can_count(parts, group_count)
+  proved require predictors == @predictors(), @can_count(given, group_count)
+  proved require start <= end <= given.part_count()
 
   claim result.size == group_count
-  claim every part in parts { are_counted(result, @columns, @precision, part) }
+  claim every index in start..end {
+    are_counted(result, @columns, @precision, given.filled(index))
+  }
 
   groups = @groups()
   var counts = List<Counts>.filled(group_count, [0; token_count])
-  for part in parts {
+  for index in start..end {
     spec before = counts
-    numbers = residuals_of(predictors, part)
+    numbers = residuals_of(predictors, given.part(index).values())
     for at, number in numbers {
       invariant has_no_less(counts, before)
         and every done in 0..at { is_counted(counts, groups[done], numbers[done]) }

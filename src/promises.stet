@@ -13,11 +13,11 @@ pub proof fn points_read_back(points: [Point], parts: [List<Int>], precision: Pr
 
   if encode(points, parts, precision) returns bytes {
     prove every written: Written {
-      if written.is_in(bytes, points, parts, precision) {
+      if written.is_in(bytes, Readings.of(points, parts), precision) {
         open(bytes).reader.points() == points and open(bytes).part_count() == parts.size
       }
     } by {
-      written_opens(written, bytes, points, parts, precision)
+      written_opens(written, bytes, Readings.of(points, parts), precision)
     }
   }
 }
@@ -44,7 +44,7 @@ pub proof fn measurements_read_back(
 
   if encode(points, parts, precision) returns bytes {
     // The part's row is in the bytes, it reads as the plain rounding, and that keeps the rules.
-    part_is_kept(bytes, points, parts, precision, index)
+    part_is_kept(bytes, Readings.of(points, parts), precision, index)
     kept_part_is_rounded(bytes, index, Scan { points, precision, measured: parts[index] })
     bins.rounding_keeps_verdicts(points[at], precision, parts[index][at])
   }
@@ -89,7 +89,7 @@ pub proof fn part_outlives_the_others(
   if encode(points, parts, precision) returns bytes
       and share_part(bytes, damaged, open(bytes).row_sizes(), index) {
     scan = Scan { points, precision, measured: parts[index] }
-    part_is_kept(bytes, points, parts, precision, index)
+    part_is_kept(bytes, Readings.of(points, parts), precision, index)
     part_survives(bytes, damaged, index, scan)
     kept_part_is_rounded(bytes, index, scan)
     kept_part_is_rounded(damaged, index, scan)
@@ -117,7 +117,7 @@ pub proof fn wrong_length_is_refused(
 
   if encode(points, parts, precision) returns bytes and other.size != bytes.size {
     prove every written: Written {
-      if written.is_in(bytes, points, parts, precision)
+      if written.is_in(bytes, Readings.of(points, parts), precision)
           and (other.starts_with(bytes) or bytes.starts_with(other)) {
         open(other) fails _
       }

@@ -16,38 +16,45 @@ import ./frames { Frames }
 import ./layout { Layout }
 import ./limits { Interval, Value, is_value }
 import ./model
+import ./readings { Readings, Row }
 import ./rice { ReadBlock, Writer }
 
 // How many parts a core takes at a time.
 const parts_per_job = 4
 
-// Each part must have a measurement for each point. Returns none if one is out of range.
-pub fn encode(layout: Layout, parts: [List<Int>]) -> List<List<u8>>? {
-  proved require every part in parts { part.size == layout.point_count }
+// Returns the rows of `count` parts, from `first` on, or none if a measurement is out of range.
+pub fn encode(layout: Layout, given: Readings, first: Size, count: Size) -> List<Row>? {
+  proved require given.are_lined_up(), given.points.size == layout.point_count
+  proved require first + count <= given.part_count()
 
   claim if result is some(rows) {
-    rows.size == parts.size
-      and every index in 0..parts.size { spells(layout, rows[index], parts[index]) }
+    rows.size == count and every i in 0..count { is_row_of(layout, rows[i], given, first + i) }
   }
 
   // No row is empty, so that can stand for a part that's out of range.
-  var rows = List.filled(parts.size, List<u8>())
+  var rows = List.filled(count, Row {})
   rows.parallel_chunks(parts_per_job, (start, edit job) => {
-    invariant every done in 0..min(start, parts.size) {
-      rows[done].is_empty() or spells(layout, rows[done], parts[done])
+    invariant every done in 0..min(start, count) {
+      rows[done].coded.is_empty() or is_row_of(layout, rows[done], given, first + done)
     }
 
     var writer = Writer(layout.blocks.size), symbols = List<u8>()
     for i, edit row in job {
       invariant every done in 0..i {
-        job[done].is_empty() or spells(layout, job[done], parts[start + done])
+        job[done].coded.is_empty() or is_row_of(layout, job[done], given, first + start + done)
       }
 
-      row = encode_part(layout, parts[start + i], edit writer, edit symbols) else []
+      part = given.part(first + start + i)
+      coded = encode_part(layout, part.values(), edit writer, edit symbols) else []
+      row = Row { holes: copy part.holes(), coded }
     }
   })
 
-  if rows.any(row => row.is_empty()) { none } else { rows }
+  if rows.any(row => row.coded.is_empty()) { none } else { rows }
+}
+
+pub spec fn is_row_of(layout: Layout, row: Row, given: Readings, index: Int) -> Bool {
+  spells(layout, row.coded, given.filled(index))
 }
 
 simd fn encode_part(

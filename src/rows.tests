@@ -15,7 +15,8 @@ test "the format, worked by hand" {
     (3, concat([[0, 0b100_0000]])),
     (4, concat([[1, 8, 0, 0x80]])),  // It fails, so it escapes.
   )
-  expect encode(one_point(), [[measurement]]) == [row]
+  given = Readings.of([one_point().column(0).point], [[measurement]])
+  expect encode(one_point(), given, first: 0, count: 1) == [Row { coded: row }]
   expect decode(one_point(), row) == [Interval { low: measurement, high: measurement }]
 }
 

@@ -7,7 +7,8 @@ import ./block { Block, Deviation, LowBits, lane_count, set_aside }
 import ./frames { Frames, no_symbol }
 import ./layout { Layout }
 import ./limits { Point, Value }
-import ./model { Column, sample_size }
+import ./model { Column }
+import ./readings { Readings, sample_size }
 
 // Roughly what an escape takes in a row, and a point in a header.
 const escape_bits = 24
@@ -16,17 +17,17 @@ const header_bits = 32
 // An estimate of the bits that a sample's rows take, and how many of them tANS would save.
 data Cost { bits: Int = 0, wasted: Int = 0 }
 
-// Each part must have a measurement for each point. Returns none if format 1 looks a quarter
-// smaller, or if it comes across a measurement that's out of range.
-pub fn learn(points: [Point], parts: [List<Int>], precision: Precision) -> Layout? {
-  proved require every part in parts { part.size == points.size }
+// Returns none if format 1 looks a quarter smaller, or if it comes across a measurement that's out
+// of range.
+pub fn learn(given: Readings, precision: Precision) -> Layout? {
+  proved require given.are_lined_up()
 
   claim if result is some(learned) {
-    learned.is_for(points) and learned.precision == precision and learned.is_rebuildable()
+    learned.is_for(given.points) and learned.precision == precision and learned.is_rebuildable()
   }
 
-  sample = model.sample_of(parts)
-  network = sorting_network(sample.size)
+  (points, part_count) = (given.points, given.part_count())
+  network = sorting_network(given.sampled_count())
   var blocks = List.filled(points.size.ceil_div(lane_count), Block {})
   var costs = List.filled(blocks.size, Cost {})
   parallel.each_index(blocks.size, index => {
@@ -39,14 +40,16 @@ pub fn learn(points: [Point], parts: [List<Int>], precision: Precision) -> Layou
 
     edit described = blocks[index]
     described = Block.of(points.chunk_up_to(index, lane_count))
-    learn_usual(edit described, index, sample, network)
-    costs[index] = learn_low_bits(edit described, index, sample, precision)
+    sample = given.sample_of_block(index)
+    learn_usual(edit described, sample, network)
+    relearn_short_lanes(edit described, given, index)
+    costs[index] = learn_low_bits(edit described, sample, precision)
   })
 
   // Both sides are for the whole batch, times the size of the sample.
-  headers = F64(header_bits * points.size * sample.size)
-  total = costs.sum(cost => F64(cost.bits)) * F64(parts.size) + headers
-  if 4.0 * costs.sum(cost => F64(cost.wasted)) * F64(parts.size) > total { return none }
+  headers = F64(header_bits * points.size * given.sampled_count())
+  total = costs.sum(cost => F64(cost.bits)) * F64(part_count) + headers
+  if 4.0 * costs.sum(cost => F64(cost.wasted)) * F64(part_count) > total { return none }
 
   var aside = List<Column>()
   prove every at in 0..points.size {
@@ -60,15 +63,21 @@ pub fn learn(points: [Point], parts: [List<Int>], precision: Precision) -> Layou
       and model.are_grouped(aside, 1)
       and every done in 0..i { aside[done].point == points[positions[done]] }
 
-    var values = sample.map(part => part[at])
-    if values.any(value => Value.of(value) is none) { return none }
-    usual = model.trimmed_mean(edit values) else points[at].design
-    aside.push(Column { point: points[at], usual, group: 0 })
+    aside.push(Column { point: points[at], usual: try usual_value(given, at), group: 0 })
   }
 
   learned = Layout.of(precision, points.size, blocks, aside) else never
   proof layout.layout_has_points(learned, points)
   learned
+}
+
+// Returns none if a sampled measurement is out of range.
+fn usual_value(given: Readings, at: Size) -> Value? {
+  proved require given.are_lined_up(), at < given.points.size
+
+  var values = given.sample_of_point(at)
+  if values.any(value => Value.of(value) is none) { return none }
+  model.trimmed_mean(edit values) else given.points[at].design
 }
 
 type Rank = u8 where it < sample_size
@@ -93,14 +102,14 @@ fn odd_even_merge_sort() -> List<(Rank, Rank)> {
   pairs
 }
 
-// It's no more than a sample, and each of its parts reaches this block.
-spec fn has_block(sample: [[Int]], index: Size) -> Bool {
-  sample.size <= sample_size and every part in sample { lane_count * index <= part.size }
+// It's no more than a sample of one block.
+spec fn is_for_block(sample: [[Int]]) -> Bool {
+  sample.size <= sample_size and every values in sample { values.size <= lane_count }
 }
 
 // Gives each lane the mean of its sample's middle half, or sets it aside if that's too far off.
-simd fn learn_usual(edit described: Block, index: Size, sample: [[Int]], network: [(Rank, Rank)]) {
-  proved require has_block(sample, index)
+simd fn learn_usual(edit described: Block, sample: [[Int]], network: [(Rank, Rank)]) {
+  proved require is_for_block(sample)
 
   claim described.has_points_of(old described)
   claim every lane in 0..lane_count {
@@ -112,9 +121,9 @@ simd fn learn_usual(edit described: Block, index: Size, sample: [[Int]], network
   var designs: [block.Origin; lane_count] = [0; lane_count]
   for lane in 0..lane_count { designs[lane] = described.designs[lane] }
   var ranked = [[i16(0); lane_count]; sample_size]
-  for rank, part in sample {
-    if sample.get(rank + 3) is some(later) { block.prefetch(later, index) }
-    ranked[rank] = block.differences(part.chunk_up_to(index, lane_count), designs)
+  for rank, values in sample {
+    if sample.get(rank + 3) is some(later) { block.prefetch(later, 0) }
+    ranked[rank] = block.differences(values, designs)
   }
 
   for (first, second) in network {
@@ -145,19 +154,35 @@ simd fn learn_usual(edit described: Block, index: Size, sample: [[Int]], network
   }
 }
 
+// A short sample was filled out with repeats, which mustn't count toward its usual value.
+fn relearn_short_lanes(edit described: Block, given: Readings, index: Size) {
+  proved require given.are_lined_up(), lane_count * index < given.points.size
+
+  claim described.has_points_of(old described)
+  claim every lane in 0..lane_count {
+    described.low_bits[lane] == 0 or described.low_bits[lane] == (old described).low_bits[lane]
+  }
+
+  for lane, point in given.points.chunk_up_to(index, lane_count) {
+    at = lane_count * index + lane
+    if not given.is_short(at) { continue }
+    if usual_value(given, at) is some(usual)
+        and Deviation.of(usual - point.design) is some(deviation) {
+      described.usual[lane] = deviation
+    } else {
+      described.set_aside(lane)
+    }
+  }
+}
+
 // Chooses each lane's count of low bits, and sets aside those that don't fit a frame.
-simd fn learn_low_bits(
-  edit described: Block,
-  index: Size,
-  sample: [[Int]],
-  precision: Precision,
-) -> Cost {
-  proved require has_block(sample, index)
+simd fn learn_low_bits(edit described: Block, sample: [[Int]], precision: Precision) -> Cost {
+  proved require is_for_block(sample)
 
   claim described.has_points_of(old described)
   claim every lane in 0..lane_count { frames.fits(described, lane, precision) }
   claim every lane in 0..lane_count {
-    if every part in sample { part.size <= lane_count * index + lane } {
+    if every values in sample { values.size <= lane } {
       described.low_bits[lane] == 0 or described.low_bits[lane] == (old described).low_bits[lane]
     }
   }
@@ -168,12 +193,11 @@ simd fn learn_low_bits(
   // A sample is too small for these to wrap, and their guards would double the loop's time.
   var sums = [i32(0); lane_count], zeros = [i16(0); lane_count], outside = [i16(0); lane_count]
   var used = 0
-  for i, part in sample {
+  for i, values in sample {
     invariant used <= lane_count * i and every sum in sums { 0 <= sum <= 32_767 * i }
 
-    invariant i == 0 or lane_count * index + used <= sample[i - 1].size
+    invariant i == 0 or used <= sample[i - 1].size
 
-    values = part.chunk_up_to(index, lane_count)
     used = values.size
     symbols = laid_out.symbols_of(values)
     for lane in 0..lane_count {

@@ -37,8 +37,9 @@ test "it learns the usual values that the plain model does" (seed: u32, part_cou
     }
   }
 
-  learned = learn(points, parts, Precision {}) else panic("an ordinary batch was turned down")
-  for at, plain in model.learn(points, parts, Precision {}).columns {
+  learned =
+    learn(Readings.of(points, parts), Precision {}) else panic("an ordinary batch was turned down")
+  for at, plain in model.learn(Readings.of(points, parts), Precision {}).columns {
     expect learned.column(at) == Column { ..plain, group: 0 }
   }
 }
@@ -48,19 +49,46 @@ test "wild readings that nearly cancel are averaged exactly" {
   points = points_of_500(64)
   var parts = scanned(points, 2, 400, edit rng)
   (parts[0][30], parts[1][30]) = (-100_000, 100_200)
-  expect learn(points, parts, Precision {}) is some(learned) and learned.column(30).usual == 100
+  expect learn(Readings.of(points, parts), Precision {}) is some(learned)
+    and learned.column(30).usual == 100
 }
 
 test "noisier points get more low bits" {
   (noise, low_bits) = each((40, 0), (100, 1), (200, 2), (450, 3))
   var rng = random.new(1)
   points = points_of_500(1)
-  learned = learn(points, scanned(points, 64, noise, edit rng), Precision {})
+  learned = learn(Readings.of(points, scanned(points, 64, noise, edit rng)), Precision {})
   expect learned is some(found) and found.blocks[0].low_bits[0] == low_bits
 }
 
 test "a batch that's very steady, or that often fails, is left to format 1" {
   var rng = random.new(1)
   points = points_of_500(70)
-  expect learn(points, scanned(points, 100, each(5, 600), edit rng), Precision {}) is none
+  expect learn(Readings.of(points, scanned(points, 100, each(5, 600), edit rng)), Precision {})
+    is none
+}
+
+test "with holes, both formats learn usual values from the real readings alone" (
+  seed: u32,
+  part_count: u8,
+) {
+  var rng = random.new(seed)
+  points = points_of_500(150)
+  chances = points.map(_ => if rng.chance(0.7) { 0.0 } else { 1.1 * rng.float() })
+  parts = scanned(points, part_count / 2, 400, edit rng).map(part => {
+    List<Int?>.filled_by(150, at => if rng.float() < chances[at] { none } else { part[at] })
+  })
+
+  given = Readings.with_holes(points, parts)
+  learned = learn(given, Precision {}) else panic("an ordinary batch was turned down")
+  for at, plain in model.learn(given, Precision {}).columns {
+    expect learned.column(at) == Column { ..plain, group: 0 }
+    real = parts.filter_map(part => part[at]).sorted()
+    middle = real[real.size / 4..real.size - real.size / 4]
+    if real.is_empty() {
+      expect plain.usual == points[at].design
+    } else if real.size < min(parts.size, sample_size) {
+      expect plain.usual == middle.sum() / middle.size
+    }
+  }
 }

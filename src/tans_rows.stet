@@ -6,6 +6,7 @@ import ./bins
 import ./entropy { Coding, Decoder, Encoder }
 import ./limits { Interval, is_value }
 import ./model { Column, Model, Predictor }
+import ./readings { Readings, Row }
 
 // The bytes are this part's row.
 pub spec fn spells(learned: Model, row: [u8], part: [Int]) -> Bool {
@@ -38,14 +39,22 @@ pub fn Writer.new(learned: Model) -> Writer {
   Writer { predictors: learned.predictors(), encoder: Encoder(learned.weights, learned.groups()) }
 }
 
-// Each part must have a Value for each point.
-pub fn Writer.encode(self, learned: Model, parts: [List<Int>]) -> List<List<u8>> {
-  proved require @is_for(learned), every part in parts { can_write(learned, part) }
+// Returns the rows of `count` parts, from `first` on.
+pub fn Writer.encode(self, learned: Model, given: Readings, first: Size, count: Size) -> List<Row> {
+  proved require @is_for(learned), given.are_lined_up(), first + count <= given.part_count()
+  proved require every index in 0..given.part_count() { can_write(learned, given.filled(index)) }
 
-  claim result.size == parts.size
-  claim every index in 0..parts.size { spells(learned, result[index], parts[index]) }
+  claim result.size == count
+  claim every i in 0..count { is_row_of(learned, result[i], given, first + i) }
 
-  parallel.filled_by(parts.size, index => @encode_part(learned, parts[index]))
+  parallel.filled_by(count, i => {
+    part = given.part(first + i)
+    Row { holes: copy part.holes(), coded: @encode_part(learned, part.values()) }
+  })
+}
+
+pub spec fn is_row_of(learned: Model, row: Row, given: Readings, index: Int) -> Bool {
+  spells(learned, row.coded, given.filled(index))
 }
 
 fn Writer.encode_part(self, learned: Model, part: [Int]) -> List<u8> {

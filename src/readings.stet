@@ -1,0 +1,161 @@
+// A batch as it was handed over, with or without holes.
+//
+// The coders never see a hole. Each is filled by a stand-in, which is one of the same point's
+// sampled readings, and is listed apart so that a reader can take it out again. So the rows cost
+// what a complete batch's would, and suit the same format.
+
+import parallel
+import ./block { lane_count }
+import ./holed_sample { Sampled }
+import ./holes { Holes }
+import ./limits { Point, Value }
+import ./sampling
+
+// Usual values and spreads come from at most this many parts. Using all of them made the
+// benchmark's batch under 1% smaller, and took four times as long.
+pub const sample_size = 64
+
+// `chosen` has the positions of the sampled parts.
+pub type Readings { pub readonly points: [Point], given: Given, chosen: List<Size> }
+
+// A batch that may have holes comes with the sample of each block.
+type Given = complete([List<Int>]) | holed([List<Int?>], List<Sampled>)
+
+pub fn Readings.of(points: [Point], parts: [List<Int>]) -> Readings {
+  Readings { points, given: :complete(parts), chosen: sampling.balanced(parts.size, sample_size) }
+}
+
+pub fn Readings.with_holes(points: [Point], parts: [List<Int?>]) -> Readings {
+  chosen = sampling.balanced(parts.size, sample_size)
+  next_alike = sampling.next_alike(parts.size)
+  blocks = parallel.filled_by(points.size.ceil_div(lane_count), index => {
+    Sampled(points.chunk_up_to(index, lane_count), index, parts, chosen, next_alike)
+  })
+
+  Readings { points, given: :holed(parts, blocks), chosen }
+}
+
+pub fn Readings.part_count(self) -> Size {
+  match @given {
+    :complete(parts) => parts.size
+    :holed(parts, _) => parts.size
+  }
+}
+
+// How many entries a part has.
+pub fn Readings.size_of(self, index: Size) -> Size {
+  proved require index < @part_count()
+
+  match @given {
+    :complete(parts) => parts[index].size
+    :holed(parts, _) => parts[index].size
+  }
+}
+
+// Whether each part has an entry for each point. The methods below need that.
+pub fn Readings.are_lined_up(self) -> Bool {
+  for index in 0..@part_count() {
+    if @size_of(index) != @points.size { return false }
+  }
+
+  true
+}
+
+// Each part has an entry for each point, and no measurement is out of range.
+pub spec fn Readings.can_be_stored(self) -> Bool {
+  every index in 0..@part_count() { limits.can_store(@filled(index), @points.size) }
+}
+
+// A part's measurements and stand-ins.
+pub spec fn Readings.filled(self, index: Int) -> [Int] {
+  range_list(0, @size_of(index)).map(at => @value(index, at))
+}
+
+// Returns a measurement, or its stand-in.
+pub inline fn Readings.value(self, index: Size, at: Size) -> Int {
+  proved require index < @part_count(), at < @points.size, @size_of(index) == @points.size
+
+  match @given {
+    :complete(parts) => parts[index][at]
+    :holed(parts, blocks) => parts[index][at] else stand_in(blocks, index, at)
+  }
+}
+
+inline fn stand_in(blocks: [Sampled], index: Size, at: Size) -> Value {
+  rows = blocks[at / lane_count].rows
+  rows[index % sample_size][at % lane_count]
+}
+
+// A part with a value for every point, and the list of those that are stand-ins (holes.stet).
+pub type Filled = borrowed([Int]) | patched(List<Int>, List<u8>)
+
+pub inline fn Filled.values(self) -> [Int] {
+  match self {
+    :borrowed(values) => values
+    :patched(values, _) => values
+  }
+}
+
+pub inline fn Filled.holes(self) -> [u8] {
+  if self is :patched(_, listed) { listed } else { [] }
+}
+
+// What's stored of a part: the list of its holes, and then its values in one of the formats.
+pub data Row { holes: List<u8> = [], coded: List<u8> = [] }
+
+pub fn Readings.part(self, index: Size) -> Filled {
+  proved require index < @part_count(), @size_of(index) == @points.size
+
+  match @given {
+    :complete(parts) => :borrowed(parts[index])
+    :holed(parts, blocks) => fill(parts[index], index, blocks)
+  }
+}
+
+fn fill(part: [Int?], index: Size, blocks: [Sampled]) -> Filled {
+  var values = List.filled(part.size, 0), missed = Holes()
+  for at, reading in part {
+    if at % lane_count == 0 { holed_sample.prefetch(part, at / lane_count + 4) }
+    if reading is some(measured) {
+      values[at] = measured
+    } else {
+      values[at] = stand_in(blocks, index, at)
+      missed.add(at)
+    }
+  }
+
+  :patched(values, missed.bytes())
+}
+
+pub fn Readings.sampled_count(self) -> Size { @chosen.size }
+
+// Returns up to `sample_size` of a point's real readings, from all through the batch.
+pub fn Readings.sample_of_point(self, at: Size) -> List<Int> {
+  proved require at < @points.size, @are_lined_up()
+
+  match @given {
+    :complete(parts) => @chosen.map(index => parts[index][at])
+    :holed(_, blocks) => {
+      (sampled, lane) = (blocks[at / lane_count], at % lane_count)
+      sampled.rows[..sampled.counts[lane]].map(row => Int(row[lane]))
+    }
+  }
+}
+
+// Returns the samples of a block's points, as rows. One that's short is filled out with repeats.
+pub fn Readings.sample_of_block(self, index: Size) -> List<[Int]> {
+  proved require lane_count * index < @points.size, @are_lined_up()
+
+  used = min(@points.size - lane_count * index, lane_count)
+  match @given {
+    :complete(parts) => @chosen.map(part => parts[part].chunk_up_to(index, lane_count))
+    :holed(_, blocks) => List.filled_by(@chosen.size, row => blocks[index].rows[row][..used])
+  }
+}
+
+// Whether the point has too few readings for a whole sample.
+pub inline fn Readings.is_short(self, at: Size) -> Bool {
+  proved require at < @points.size
+
+  @given is :holed(_, blocks) and blocks[at / lane_count].counts[at % lane_count] < @chosen.size
+}
