@@ -16,6 +16,9 @@
 //
 // Format 1 is written as version 3, and format 2 as version 4. Versions 1 and 2 are the same
 // without the fingerprint, and are only read.
+//
+// A batch with a missed reading has version 5 or 6 instead. Each row then starts with a list of its
+// part's holes, and the header has a catalog of those after its fingerprint (src/holes.stet).
 
 pub module
 
@@ -24,11 +27,13 @@ must only panic explicitly
 part src/batch_proofs, src/leftover_proofs, src/promises
 
 import crc
+import cursor
 import xxh
 import ./src/bins
 import ./src/block { lane_count }
 import ./src/estimate
 import ./src/header { Header }
+import ./src/holes { Catalog }
 import ./src/layout { Layout }
 import ./src/limits { can_store }
 import ./src/model
@@ -92,7 +97,7 @@ pub ReadError is Shown {
   fn text(self) -> Text {
     match self {
       :not_a_batch => "this isn't a batch of part scans"
-      :unknown_version(found) => "the batch has version {found}, and only 1 to 4 are known"
+      :unknown_version(found) => "the batch has version {found}, and only 1 to 6 are known"
       :truncated => "the batch is shorter than its header says"
       :trailing_bytes => "there's more data after the batch's last part"
       :damaged_header => "the batch's header is damaged"
@@ -114,26 +119,43 @@ pub fn encode(points: [Point], parts: [List<Int>], precision: Precision = Precis
   encode_readings(Readings.of(points, parts), precision)
 }
 
+// Like `encode`, but a reading that was missed is none. If none was, the bytes are the same.
+pub fn encode_with_holes(
+  points: [Point],
+  parts: [List<Int?>],
+  precision: Precision = Precision {},
+) -> List<u8> fails BadPart {
+  claim if succeeds { holds(result, Readings.with_holes(points, parts), precision) }
+
+  encode_readings(Readings.with_holes(points, parts), precision)
+}
+
 fn encode_readings(given: Readings, precision: Precision) -> List<u8> {
   claim if succeeds { holds(result, given, precision) }
   claim if fails BadPart { part, reason } { is_first_refused(given, part, reason) }
 
-  (fast, learned, row_sizes) =
-    encode_by_rice(given, precision) else return encode_by_tans(given, precision)
+  fast = encode_by_rice(given, precision) else return encode_by_tans(given, precision)
 
-  // The fingerprint is no part of either format's cost, so it's left out of the choice.
-  fast_size = fast.size - fingerprint_size
-  if not estimate.is_worth_trying(learned, given, row_sizes, fast_size) { return fast }
+  // The fingerprint and the holes are no part of either format's cost, so they're left out of the
+  // choice.
+  shared_size = fingerprint_size + fast.holes_size
+  fast_size = fast.bytes.size - shared_size
+  if not estimate.is_worth_trying(fast.learned, given, fast.row_sizes, fast_size) {
+    return fast.bytes
+  }
+
   slow = encode_by_tans(given, precision)
-  if 4 * (slow.size - fingerprint_size) <= 3 * fast_size { slow } else { fast }
+  if 4 * (slow.size - shared_size) <= 3 * fast_size { slow } else { fast.bytes }
 }
 
-// Returns the bytes, their layout and the size of each row, or none for a batch that doesn't suit
-// format 2, or has a part that can't be stored.
-fn encode_by_rice(given: Readings, precision: Precision) -> (List<u8>, Layout, List<Size>)? {
-  claim if result is some((bytes, _, _)) { holds(bytes, given, precision) }
-  claim if result is some((_, learned, sizes)) {
-    estimate.can_sample(learned, given) and sizes.size == given.part_count()
+// A batch in format 2. `holes_size` is how many of its bytes say which points were missed.
+data FastBatch { bytes: List<u8>, learned: Layout, row_sizes: List<Size>, holes_size: Size }
+
+// Returns none for a batch that doesn't suit format 2, or has a part that can't be stored.
+fn encode_by_rice(given: Readings, precision: Precision) -> FastBatch? {
+  claim if result is some(fast) { holds(fast.bytes, given, precision) }
+  claim if result is some(fast) {
+    estimate.can_sample(fast.learned, given) and fast.row_sizes.size == given.part_count()
   }
 
   if given.points.size < lane_count or not given.are_lined_up() { return none }
@@ -145,7 +167,8 @@ fn encode_by_rice(given: Readings, precision: Precision) -> (List<u8>, Layout, L
     draft.add(try rice_rows.encode(learned, given, first, count))
   }
 
-  row_sizes = draft.row_sizes
+  (row_sizes, holes_size) =
+    (draft.row_sizes, draft.catalog.bytes().size + draft.catalog.sizes.sum())
   spec written = Written { plan: :rice(learned), row_sizes, rows: draft.rows }
   bytes = draft.finish(:rice, learned.header_bytes(row_sizes))
   prove every index in 0..given.part_count() {
@@ -154,7 +177,7 @@ fn encode_by_rice(given: Readings, precision: Precision) -> (List<u8>, Layout, L
     rice_rows.row_has_values(learned, written.rows[index], given.filled(index))
   }
 
-  (bytes, learned, row_sizes)
+  FastBatch { bytes, learned, row_sizes, holes_size }
 }
 
 fn encode_by_tans(given: Readings, precision: Precision) -> List<u8> {
@@ -197,6 +220,7 @@ type Draft {
   part_count: Size,
   bytes: List<u8> = [],
   row_sizes: List<Size> = [],
+  catalog: Catalog = Catalog {},
   rows: ProofOnly<List<List<u8>>> = proof_only([]),
 }
   claim has_rows(@bytes, @row_sizes, @rows)
@@ -208,18 +232,20 @@ fn Draft.next_wave(self) -> (Size, Size)? {
 }
 
 fn Draft.add(edit self, rows: [Row]) {
-  claim @rows == old @rows + rows.map(row => row.coded)
+  claim @rows == old @rows + rows.map(row => row.holes + row.coded)
 
   // The first rows give a guess at the batch's size, in which the header counts as 20 more.
   if @row_sizes.is_empty() and not rows.is_empty() {
-    usual_size = rows.sum(row => i128(row.coded.size + checksum_size)) / rows.size
+    usual_size = rows.sum(row => i128(row.size() + checksum_size)) / rows.size
     guess = (usual_size + usual_size / 100) * (@part_count + 20)
     @bytes.reserve_exact(Size.of(guess) else panic("a batch that's in memory has under 2^56 bytes"))
   }
 
   for row in rows {
-    @rows = proof_only(@rows + [row.coded])
-    @row_sizes.push(row.coded.size)
+    @rows = proof_only(@rows + [row.holes + row.coded])
+    @row_sizes.push(row.size())
+    @catalog.sizes.push(row.holes.size)
+    @bytes.extend(row.holes)
     @bytes.extend(row.coded)
     @bytes.put_le32(0)
   }
@@ -228,9 +254,11 @@ fn Draft.add(edit self, rows: [Row]) {
 fn Draft.finish(take self, format: Format, header_bytes: [u8]) -> List<u8> {
   claim is_batch(result, format, header_bytes, @row_sizes, @rows)
 
-  header_size = u64(fingerprint_size + header_bytes.size)
+  version = if @catalog.has_holes() { format.holed_version } else { format.version }
+  catalog = @catalog.bytes()
+  header_size = u64(fingerprint_size + catalog.size + header_bytes.size)
   var front =
-    concat([magic, [format.version], header_size.le_bytes(), fingerprint(@bytes), header_bytes])
+    concat([magic, [version], header_size.le_bytes(), fingerprint(@bytes), catalog, header_bytes])
   header_checksum = crc.crc32c(0, front)
   front.put_le32(header_checksum)
 
@@ -267,7 +295,8 @@ fn row_checksum(header_checksum: u32, index: Size, row: [u8]) -> u32 {
 }
 
 // An opened batch, which borrows its bytes.
-pub type Batch { reader: Reader, header_checksum: u32, parts: List<StoredPart> }
+pub type Batch { reader: Reader, catalog: Catalog, header_checksum: u32, parts: List<StoredPart> }
+  claim @catalog.sizes.size == @parts.size
 
 data StoredPart { row: [u8], checksum: u32 }
 
@@ -300,15 +329,31 @@ pub fn open(bytes: [u8]) -> Batch fails ReadError {
   header_checksum = bytes.load_le32(end)
   if crc.crc32c(0, bytes[..end]) != header_checksum { fail :damaged_header }
 
-  start = header_start + if bytes[3] == format.version { fingerprint_size } else { 0 }
+  start = header_start + if bytes[3] == format.old_version { 0 } else { fingerprint_size }
   if end < start { fail :damaged_header }
-  (parsed, row_sizes) = Reader.parse(format, bytes[start..end]) else fail :damaged_header
+  (parsed, row_sizes, catalog) =
+    parse_header(format, bytes[3], bytes[start..end]) else fail :damaged_header
 
   Batch {
     parts: split_parts(bytes[end + checksum_size..], row_sizes),
     header_checksum,
     reader: parsed,
+    catalog,
   }
+}
+
+// Returns none unless the bytes are exactly what follows the fingerprint in a header.
+fn parse_header(format: Format, version: u8, bytes: [u8]) -> (Reader, List<Size>, Catalog)? {
+  var input = cursor.new(bytes), catalog = Catalog {}
+  has_holes = version == format.holed_version
+  if has_holes {
+    catalog = Catalog.read(edit input) catch _ { return none }
+  }
+
+  (parsed, row_sizes) = try Reader.parse(format, input.rest)
+  if not has_holes { catalog.sizes.grow_by(row_sizes.size, 0) }
+  if catalog.sizes.size != row_sizes.size { return none }
+  (parsed, row_sizes, catalog)
 }
 
 fn split_parts(bytes: [u8], row_sizes: [Size]) -> List<StoredPart> fails ReadError {
@@ -355,7 +400,8 @@ pub fn Batch.usual_deviations(self) -> List<Int> {
   @reader.map_columns(column => column.usual - column.point.design)
 }
 
-// A decoded part. Each point has an interval that contains what was measured.
+// A decoded part. Each point has an interval that contains what was measured, or else one that
+// `is_missed()`.
 pub type Part { pub readonly intervals: List<Interval> }
 
 // Decodes one part, and touches the bytes of no other.
@@ -388,7 +434,10 @@ pub fn Batch.part(self, index: Int) -> Part fails ReadError {
     fail :damaged_part(index)
   }
 
-  intervals = @reader.intervals(stored.row) else fail :damaged_part(index)
+  holes_size = @catalog.sizes[index]
+  if holes_size > stored.row.size { fail :damaged_part(index) }
+  var intervals = @reader.intervals(stored.row[holes_size..]) else fail :damaged_part(index)
+  if not holes.mark(stored.row[..holes_size], edit intervals) { fail :damaged_part(index) }
   Part { intervals }
 }
 

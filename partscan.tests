@@ -43,8 +43,8 @@ fn read_all(bytes: [u8]) -> List<List<Interval>> {
 fn expect_kept(points: [Point], parts: [List<Int>], precision: Precision) {
   bytes = encode(points, parts, precision)
   decoded = read_all(bytes)
-  if encode_by_rice(Readings.of(points, parts), precision) is some((fast, _, _)) {
-    expect read_all(fast) == decoded
+  if encode_by_rice(Readings.of(points, parts), precision) is some(fast) {
+    expect read_all(fast.bytes) == decoded
   }
 
   expect open(bytes).points() == points and decoded.size == parts.size
@@ -128,8 +128,8 @@ test "a part that isn't there is refused" {
 
 test "other formats are told apart from damage" {
   var bytes = encode(bracket(), brackets)
-  bytes[3] = 5
-  expect open(bytes) fails :unknown_version(5)
+  bytes[3] = 7
+  expect open(bytes) fails :unknown_version(7)
   expect open("part,point,value\n") fails :not_a_batch
 }
 
@@ -347,9 +347,9 @@ fn mixed_scans(point_count: Size, part_count: Size, edit rng: Rng) -> Scans {
 
 // `encode` would go on to see whether format 1 is much smaller.
 fn in_format_2(scans: Scans, precision: Precision) -> List<u8> {
-  (bytes, _, _) = encode_by_rice(Readings.of(scans.points, scans.parts), precision)
+  fast = encode_by_rice(Readings.of(scans.points, scans.parts), precision)
     else panic("it was turned down")
-  bytes
+  fast.bytes
 }
 
 test "format 2 gives all of format 1's answers" (seed: u32) {
@@ -550,8 +550,10 @@ fn ordinary_scans(part_count: Size) -> Scans {
 
 test "an ordinary batch stays in format 2, within 5% of format 1's size" {
   scans = ordinary_scans(each(30, 300))
-  (fast, learned, row_sizes) = encode_by_rice(Readings.of(scans.points, scans.parts), Precision {})
-    else panic("it was turned down")
+  FastBatch { bytes: fast, learned, row_sizes, .. } = encode_by_rice(
+    Readings.of(scans.points, scans.parts),
+    Precision {},
+  ) else panic("it was turned down")
   slow = encode_by_tans(Readings.of(scans.points, scans.parts), Precision {})
   expect 100 * fast.size <= 105 * slow.size
   expect encode(scans.points, scans.parts) == fast

@@ -4,7 +4,7 @@
 // point. It's twice the number of points that it passes over, and one more if those are missed too.
 // A part with nothing missed has no bytes at all.
 
-import cursor
+import cursor { Cursor }
 import ./header
 import ./limits { Interval, whole_range }
 
@@ -50,4 +50,20 @@ pub fn mark(bytes: [u8], edit intervals: [Interval]) -> Bool {
   }
 
   input.is_at_end()
+}
+
+// What a header says of a batch's holes: the size of the list at the start of each row.
+pub data Catalog { sizes: List<Size> = [] }
+
+pub fn Catalog.has_holes(self) -> Bool { @sizes.any(size => size > 0) }
+
+// A batch with nothing missed has no bytes for this.
+pub fn Catalog.bytes(self) -> List<u8> {
+  var out = List<u8>()
+  if @has_holes() { header.put_sizes(edit out, @sizes) }
+  out
+}
+
+pub fn Catalog.read(edit input: Cursor) -> Catalog {
+  Catalog { sizes: header.read_sizes(edit input) }
 }

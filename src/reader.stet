@@ -8,14 +8,14 @@ import ./model { Column, Model }
 import ./rows
 import ./tans_rows { Tables }
 
-// A batch with the old version has no fingerprint.
-pub table Format | version: u8 | old_version: u8 {
-  tans           | 3           | 1
-  rice           | 4           | 2
+// A batch with the old version has no fingerprint, and one with the holed version has holes.
+pub table Format | version: u8 | old_version: u8 | holed_version: u8 {
+  tans           | 3           | 1               | 5
+  rice           | 4           | 2               | 6
 }
 
 pub fn Format.has_version(self, version: u8) -> Bool {
-  version == @version or version == @old_version
+  version == @version or version == @old_version or version == @holed_version
 }
 
 pub type Reader = tans(Tables) | rice(Layout)

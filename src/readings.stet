@@ -103,6 +103,8 @@ pub inline fn Filled.holes(self) -> [u8] {
 // What's stored of a part: the list of its holes, and then its values in one of the formats.
 pub data Row { holes: List<u8> = [], coded: List<u8> = [] }
 
+pub fn Row.size(self) -> Size { @holes.size + @coded.size }
+
 pub fn Readings.part(self, index: Size) -> Filled {
   proved require index < @part_count(), @size_of(index) == @points.size
 

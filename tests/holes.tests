@@ -1,0 +1,136 @@
+// Scans with missed readings, through the calls that a user makes.
+
+import partscan {
+  Allowance, BadPart, CountMismatch, Interval, Limits, Point, Verdict, encode, encode_with_holes,
+  open,
+}
+
+const most = 1_000_000_000_000_000_000
+
+fn points_of_500(count: Size) -> List<Point> {
+  List.filled(count, Point(0, Limits.between(-500, 500)))
+}
+
+fn four_parts() -> List<u8> {
+  parts: List<List<Int?>> = [[40, none, 499], [501, none, 0], [none, none, none], [0, 100, 0]]
+  encode_with_holes(points_of_500(3), parts)
+}
+
+fn verdicts_allowing(allowance: Allowance) -> List<Verdict> {
+  bytes = four_parts()
+  batch = open(bytes)
+  List.filled_by(4, index => batch.part(index).check(batch.limits()).overall_allowing(allowance))
+}
+
+test "a missed point reads back as missed" {
+  bytes = four_parts()
+  batch = open(bytes)
+  first = batch.part(0)
+  expect first.intervals == [
+    Interval { low: 12, high: 43 },
+    Interval { low: -most, high: most },
+    Interval { low: 499, high: 500 },
+  ]
+  expect first.intervals[1].is_missed() and first.intervals[1].exact() is none
+  expect batch.part(1).intervals[0].exact() == 501
+
+  reports = List.filled_by(4, index => batch.part(index).check(batch.limits()))
+  expect reports[0].verdicts == [:passed, :missed, :passed]
+  expect reports[0].points_with(:missed) == [1]
+  expect reports.map(report => report.overall()) == [:missed, :failed, :missed, :passed]
+}
+
+test "an allowance lets a part pass with a hole, unless it's at a key point" {
+  expect verdicts_allowing(Allowance { missed: each(1, 3) }) == [:passed, :failed, :missed, :passed]
+  expect verdicts_allowing(Allowance { missed: 1, key_points: [1] })
+    == [:missed, :failed, :missed, :passed]
+  expect verdicts_allowing(Allowance { missed: -1 }) fails :negative_count(-1)
+  expect verdicts_allowing(Allowance { key_points: [3] }) fails :no_such_point(3)
+}
+
+test "an allowance doesn't hide an undecided point" {
+  bytes = four_parts()
+  var revised = open(bytes).limits()
+  revised[0] = Limits.between(-500, 20)
+  report = open(bytes).part(0).check(revised)
+  expect report.verdicts == [:undecided, :missed, :passed]
+  expect report.overall() == :missed
+  expect report.overall_allowing(Allowance { missed: 1 }) == :undecided
+}
+
+test "a missed point with no limits isn't counted, but is still missed" {
+  bytes = four_parts()
+  no_limits = Limits.between(-most, most)
+  var revised = open(bytes).limits()
+  revised[1] = no_limits
+  report = open(bytes).part(0).check(revised)
+  expect report.verdicts[1] == :missed and report.overall() == :passed
+  expect report.overall_allowing(Allowance { key_points: [1] }) == :missed
+  expect open(bytes).part(2).check(List.filled(3, no_limits)).overall() == :missed
+}
+
+test "a usual deviation comes from real readings, however few" {
+  parts = List.filled_by(300, index => {
+    List<Int?>.filled_by(64, at => match at {
+      0 if index == 137 => 200
+      0 | 1 => none
+      else => if index % 3 == 0 { 100 } else { none }
+    })
+  })
+
+  bytes = encode_with_holes(points_of_500(64), parts)
+  batch = open(bytes)
+  expect batch.usual_deviations() == [200, 0] + List.filled(62, 100)
+  expect batch.part(137).check(batch.limits()).points_with(:missed).size == 63
+  expect batch.part(0).check(batch.limits()).points_with(:missed) == [0, 1]
+}
+
+test "no number stands for a missed reading" {
+  bytes = encode_with_holes(points_of_500(3), [[most, none, -most]])
+  part = open(bytes).part(0)
+  expect part.intervals.map(interval => interval.exact()) == [most, none, -most]
+  expect part.check(open(bytes).limits()).verdicts == [:failed, :missed, :failed]
+  expect part.check(open(bytes).limits()).overall() == :failed
+
+  wild = each(most + 1, Int.min_value(), Int.max_value())
+  expect encode_with_holes(points_of_500(3), [[none, wild, 0]]) fails BadPart {
+    part: 0,
+    reason: :out_of_range_at(1),
+  }
+
+  expect encode_with_holes(points_of_500(3), [[none, 0]]) fails BadPart {
+    part: 0,
+    reason: :wrong_count(CountMismatch { points: 3, given: 2 }),
+  }
+}
+
+fn read_all(bytes: [u8]) -> List<List<Interval>> {
+  batch = open(bytes)
+  List.filled_by(batch.part_count(), index => batch.part(index).intervals)
+}
+
+test "two copies that miss different points never read as a mix" {
+  point_count = each(3, 64)
+  first_hole = each(0, 1)
+  [front, rest] = [first_hole, 1 - first_hole].map(hole => {
+    parts = List.filled_by(5, index => {
+      List<Int?>.filled_by(point_count, at => {
+        if index == 4 and at == hole { none } else { (37 * at + 101 * index) % 301 - 150 }
+      })
+    })
+
+    encode_with_holes(points_of_500(point_count), parts)
+  }) else panic("there are two copies")
+
+  for cut in 0..=min(front.size, rest.size) {
+    mixed = concat([front[..cut], rest[cut..]])
+    batch = open(mixed) catch _ { continue }
+    header_end = 16 + Int(mixed.load_le64(4))
+    own = [front, rest].first_where(bytes => bytes.starts_with(mixed[..header_end]))
+      else panic("it opened with neither copy's header")
+    for index, intervals in read_all(own) {
+      part = batch.part(index) catch :damaged_part(_) { continue }
+      expect part.intervals == intervals
+    }
+  }
+}
