@@ -162,6 +162,7 @@ fn encode_by_rice(given: Readings, precision: Precision) -> FastBatch? {
   learned = try survey.learn(given, precision)
   var draft = Draft { part_count: given.part_count() }
   while draft.next_wave() is some((first, count)) {
+    decreases draft.part_count - draft.row_sizes.size
     invariant are_rows_of(:rice(learned), draft.rows, given)
 
     draft.add(try rice_rows.encode(learned, given, first, count))
@@ -192,6 +193,7 @@ fn encode_by_tans(given: Readings, precision: Precision) -> List<u8> {
   writer = tans_rows.Writer(learned)
   var draft = Draft { part_count: given.part_count() }
   while draft.next_wave() is some((first, count)) {
+    decreases draft.part_count - draft.row_sizes.size
     invariant are_rows_of(:tans(learned), draft.rows, given)
 
     draft.add(writer.encode(learned, given, first, count))

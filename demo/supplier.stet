@@ -34,3 +34,24 @@ pub fn scans(point_count: Size, part_count: Size) -> Scans {
 fn rounded(length: F64) -> Int {
   length.round().to_int() else panic("a panel is about a meter wide")
 }
+
+// Glare misses 1% of the readings, here and there. A clamp hides a run of a fifth of the points,
+// which starts anywhere if it's loose, and is the same in every part if it's fixed.
+pub type Misses = nothing | glare | loose_clamp | fixed_clamp
+
+pub fn with_misses(parts: [List<Int>], misses: Misses) -> List<List<Int?>> {
+  var rng = random.new(1)
+  parts.map(part => {
+    run = part.size / 5
+    start = if misses == :loose_clamp { rng.below(part.size - run + 1) } else { run }
+    List<Int?>.filled_by(part.size, at => {
+      is_missed = match misses {
+        :nothing => false
+        :glare => rng.chance(0.01)
+        :loose_clamp | :fixed_clamp => start <= at < start + run
+      }
+
+      if is_missed { none } else { part[at] }
+    })
+  })
+}

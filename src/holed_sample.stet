@@ -46,13 +46,15 @@ pub fn Sampled.new(
 
   for row, start in chosen {
     var part = start
-    while gaps[row] & ~used_up != 0 {
+    for _ in 1..parts.size {
+      if gaps[row] & ~used_up == 0 { break }
       part = next_alike[part]
       wanted = gaps[row] & unseen[part]
       unseen[part] &= ~wanted
       gaps[row] &= ~copy_readings(parts[part], index, wanted, edit rows[row])
-      if part == start { used_up |= gaps[row] }
     }
+
+    used_up |= gaps[row]
   }
 
   var counts: [Size; lane_count] = [rows.size; lane_count]
@@ -106,7 +108,7 @@ fn close_gaps(edit rows: [[Value; lane_count]], gaps: [u64], lane: Lane, otherwi
   count
 }
 
-// Starts loading a block's readings, which fill 16 cache lines.
+// Starts loading a block's readings, which fill 9 cache lines.
 pub inline fn prefetch(part: [Int?], index: Size) {
-  for line in 0..16 { part.prefetch(lane_count * index + 4 * line) }
+  for line in 0..9 { part.prefetch(lane_count * index + 7 * line) }
 }

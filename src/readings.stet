@@ -4,6 +4,7 @@
 // sampled readings, and is listed apart so that a reader can take it out again. So the rows cost
 // what a complete batch's would, and suit the same format.
 
+import masks
 import parallel
 import ./block { lane_count }
 import ./holed_sample { Sampled }
@@ -114,19 +115,37 @@ pub fn Readings.part(self, index: Size) -> Filled {
   }
 }
 
-fn fill(part: [Int?], index: Size, blocks: [Sampled]) -> Filled {
-  var values = List.filled(part.size, 0), missed = Holes()
-  for at, reading in part {
-    if at % lane_count == 0 { holed_sample.prefetch(part, at / lane_count + 4) }
-    if reading is some(measured) {
-      values[at] = measured
-    } else {
-      values[at] = stand_in(blocks, index, at)
-      missed.add(at)
+simd fn fill(part: [Int?], index: Size, blocks: [Sampled]) -> Filled {
+  var values = List<Int>(), missed = Holes()
+  values.reserve_exact(lane_count * blocks.size)
+  for block_index, sampled in blocks {
+    holed_sample.prefetch(part, block_index + 4)
+    var found = [0; lane_count]
+    var lanes = unpack(part.chunk_up_to(block_index, lane_count), edit found)
+    while lanes != 0 {
+      lane = masks.first_set_bit(lanes)
+      lanes = masks.clear_first_set_bit(lanes)
+      found[lane] = sampled.rows[index % sample_size][lane]
+      missed.add(lane_count * block_index + lane)
     }
+
+    values.extend(found)
   }
 
+  values.truncate(part.size)
   :patched(values, missed.bytes())
+}
+
+// Copies a block's measurements, and returns a bit for each lane that was missed.
+inline fn unpack(given: [Int?], edit values: [Int; lane_count]) -> u64 {
+  require given.size <= lane_count
+
+  var lanes: u64 = 0
+  for lane, reading in given {
+    if reading is some(measured) { values[lane] = measured } else { lanes |= u64(1) << lane }
+  }
+
+  lanes
 }
 
 pub fn Readings.sampled_count(self) -> Size { @chosen.size }
