@@ -136,11 +136,11 @@ fn encode_readings(given: Readings, precision: Precision) -> List<u8> {
 
   fast = encode_by_rice(given, precision) else return encode_by_tans(given, precision)
 
-  // The fingerprint and the holes are no part of either format's cost, so they're left out of the
-  // choice.
+  // The choice is made as if the batch were complete, and had no fingerprint. A point that no part
+  // measured takes a bit of each row in format 2, and none in format 1, so that's left out too.
   shared_size = fingerprint_size + fast.holes_size
-  fast_size = fast.bytes.size - shared_size
-  if not estimate.is_worth_trying(fast.learned, given, fast.row_sizes, fast_size) {
+  fast_size = fast.bytes.size - shared_size - i128(given.unmeasured().size) * given.part_count() / 8
+  if not estimate.is_worth_trying(fast.learned, given, fast.row_sizes, F64(fast_size)) {
     return fast.bytes
   }
 
@@ -160,7 +160,7 @@ fn encode_by_rice(given: Readings, precision: Precision) -> FastBatch? {
 
   if given.points.size < lane_count or not given.are_lined_up() { return none }
   learned = try survey.learn(given, precision)
-  var draft = Draft { part_count: given.part_count() }
+  var draft = Draft.of(given)
   while draft.next_wave() is some((first, count)) {
     decreases draft.part_count - draft.row_sizes.size
     invariant are_rows_of(:rice(learned), draft.rows, given)
@@ -191,7 +191,7 @@ fn encode_by_tans(given: Readings, precision: Precision) -> List<u8> {
 
   learned = model.learn(given, precision)
   writer = tans_rows.Writer(learned)
-  var draft = Draft { part_count: given.part_count() }
+  var draft = Draft.of(given)
   while draft.next_wave() is some((first, count)) {
     decreases draft.part_count - draft.row_sizes.size
     invariant are_rows_of(:tans(learned), draft.rows, given)
@@ -226,6 +226,10 @@ type Draft {
   rows: ProofOnly<List<List<u8>>> = proof_only([]),
 }
   claim has_rows(@bytes, @row_sizes, @rows)
+
+fn Draft.of(given: Readings) -> Draft {
+  Draft { part_count: given.part_count(), catalog: Catalog { unmeasured: given.unmeasured() } }
+}
 
 // Returns the first of the parts to add next, and how many there are.
 fn Draft.next_wave(self) -> (Size, Size)? {
@@ -299,6 +303,7 @@ fn row_checksum(header_checksum: u32, index: Size, row: [u8]) -> u32 {
 // An opened batch, which borrows its bytes.
 pub type Batch { reader: Reader, catalog: Catalog, header_checksum: u32, parts: List<StoredPart> }
   claim @catalog.sizes.size == @parts.size
+  claim every at in @catalog.unmeasured { at < @reader.points().size }
 
 data StoredPart { row: [u8], checksum: u32 }
 
@@ -355,6 +360,7 @@ fn parse_header(format: Format, version: u8, bytes: [u8]) -> (Reader, List<Size>
   (parsed, row_sizes) = try Reader.parse(format, input.rest)
   if not has_holes { catalog.sizes.grow_by(row_sizes.size, 0) }
   if catalog.sizes.size != row_sizes.size { return none }
+  if catalog.unmeasured.any(at => at >= parsed.point_count()) { return none }
   (parsed, row_sizes, catalog)
 }
 
@@ -395,11 +401,14 @@ pub fn Batch.limits(self) -> List<Limits> {
   @reader.limits()
 }
 
-// How far each point usually is from its design value. It's an estimate, from a sample of parts.
+// How far each point usually is from its design value. It's an estimate, from a sample of its
+// real readings, and is 0 if there are none.
 pub fn Batch.usual_deviations(self) -> List<Int> {
   claim never panics
 
-  @reader.map_columns(column => column.usual - column.point.design)
+  var deviations = @reader.map_columns(column => column.usual - column.point.design)
+  for at in @catalog.unmeasured { deviations[at] = 0 }
+  deviations
 }
 
 // A decoded part. Each point has an interval that contains what was measured, or else one that

@@ -562,7 +562,7 @@ test "an ordinary batch stays in format 2, within 5% of format 1's size" {
   given = Readings.of(scans.points, scans.parts)
   sample = estimate.Sample { given, parts: sampling.by_cost(row_sizes, 64) }
   expect (estimate.format_1_size(learned, sample, 48) / F64(slow.size) - 1.0).abs() < 0.1
-  expect not estimate.is_worth_trying(learned, given, row_sizes, fast.size)
+  expect not estimate.is_worth_trying(learned, given, row_sizes, F64(fast.size))
 }
 
 test "each doubling of `middle` costs about a bit a measurement" {

@@ -7,7 +7,7 @@ import ./limits { Point, Value }
 import ./readings { sample_size }
 
 // The sample of a block of points. A lane has `counts[lane]` real readings, in its first rows. If
-// the batch has too few to fill them all, the rest repeat those, or have the design value.
+// the batch has too few to fill them all, the rest repeat those, or have a value that passes.
 pub type Sampled {
   pub readonly rows: List<[Value; lane_count]>,
   pub readonly counts: [Size; lane_count],
@@ -60,7 +60,12 @@ pub fn Sampled.new(
   var counts: [Size; lane_count] = [rows.size; lane_count]
   for lane, point in points {
     if (used_up >> lane) & 1 == 1 {
-      counts[lane] = close_gaps(edit rows, gaps, lane, point.design)
+      counts[lane] = close_gaps(
+        edit rows,
+        gaps,
+        lane,
+        otherwise: point.design.clamp(point.limits.low, point.limits.high),
+      )
     }
   }
 

@@ -52,18 +52,27 @@ pub fn mark(bytes: [u8], edit intervals: [Interval]) -> Bool {
   input.is_at_end()
 }
 
-// What a header says of a batch's holes: the size of the list at the start of each row.
-pub data Catalog { sizes: List<Size> = [] }
+// What a header says of a batch's holes, as two counted lists of varints.
+pub data Catalog {
+  // The size of the list at the start of each row.
+  sizes: List<Size> = [],
+
+  // The points that no part measured. The usual value that's stored for one is just its stand-in.
+  unmeasured: List<Size> = [],
+}
 
 pub fn Catalog.has_holes(self) -> Bool { @sizes.any(size => size > 0) }
 
 // A batch with nothing missed has no bytes for this.
 pub fn Catalog.bytes(self) -> List<u8> {
   var out = List<u8>()
-  if @has_holes() { header.put_sizes(edit out, @sizes) }
+  if not @has_holes() { return out }
+  header.put_sizes(edit out, @sizes)
+  header.put_sizes(edit out, @unmeasured)
   out
 }
 
 pub fn Catalog.read(edit input: Cursor) -> Catalog {
-  Catalog { sizes: header.read_sizes(edit input) }
+  sizes = header.read_sizes(edit input)
+  Catalog { sizes, unmeasured: header.read_sizes(edit input) }
 }

@@ -123,6 +123,15 @@ pub fn Reader.intervals(self, row: [u8]) -> List<Interval>? {
   }
 }
 
+pub fn Reader.point_count(self) -> Size {
+  claim result == @points().size
+
+  match self {
+    :tans(tables) => tables.columns.size
+    :rice(parsed) => parsed.point_count
+  }
+}
+
 pub inline fn Reader.map_columns<T>(self, pick: fn(Column) -> T) -> List<T> {
   match self {
     :tans(tables) => tables.columns.map(column => pick(column))

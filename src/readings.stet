@@ -150,7 +150,8 @@ inline fn unpack(given: [Int?], edit values: [Int; lane_count]) -> u64 {
 
 pub fn Readings.sampled_count(self) -> Size { @chosen.size }
 
-// Returns up to `sample_size` of a point's real readings, from all through the batch.
+// Returns up to `sample_size` of a point's real readings, from all through the batch. If it was
+// missed in every part, this has its stand-in.
 pub fn Readings.sample_of_point(self, at: Size) -> List<Int> {
   proved require at < @points.size, @are_lined_up()
 
@@ -158,7 +159,7 @@ pub fn Readings.sample_of_point(self, at: Size) -> List<Int> {
     :complete(parts) => @chosen.map(index => parts[index][at])
     :holed(_, blocks) => {
       (sampled, lane) = (blocks[at / lane_count], at % lane_count)
-      sampled.rows[..sampled.counts[lane]].map(row => Int(row[lane]))
+      sampled.rows.first_items(max(sampled.counts[lane], 1)).map(row => Int(row[lane]))
     }
   }
 }
@@ -179,4 +180,26 @@ pub inline fn Readings.is_short(self, at: Size) -> Bool {
   proved require at < @points.size
 
   @given is :holed(_, blocks) and blocks[at / lane_count].counts[at % lane_count] < @chosen.size
+}
+
+// Whether the point was missed in every part. Its stand-in is then the passing value that's nearest
+// to its design value, since one that failed would be costly.
+pub inline fn Readings.is_unmeasured(self, at: Size) -> Bool {
+  proved require at < @points.size
+
+  @given is :holed(_, blocks)
+    and blocks[at / lane_count].counts[at % lane_count] == 0 < @chosen.size
+}
+
+// Returns the positions of those points.
+pub fn Readings.unmeasured(self) -> List<Size> {
+  claim every at in result { at < @points.size }
+
+  var positions = List<Size>()
+  if @given is :complete(_) { return positions }
+  for at in 0..@points.size {
+    if @is_unmeasured(at) { positions.push(at) }
+  }
+
+  positions
 }

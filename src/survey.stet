@@ -1,6 +1,7 @@
 // Learns a batch's layout from a sample of its parts, a block at a time. It finds the same usual
 // values as model.stet does.
 
+import masks
 import parallel
 import ./bins { Precision }
 import ./block { Block, Deviation, LowBits, lane_count, set_aside }
@@ -43,7 +44,11 @@ pub fn learn(given: Readings, precision: Precision) -> Layout? {
     sample = given.sample_of_block(index)
     learn_usual(edit described, sample, network)
     relearn_short_lanes(edit described, given, index)
-    costs[index] = learn_low_bits(edit described, sample, precision)
+    unmeasured = masks.bitmask_x64(lane => {
+      lane_count * index + lane < points.size and given.is_unmeasured(lane_count * index + lane)
+    })
+
+    costs[index] = learn_low_bits(edit described, sample, unmeasured, precision)
   })
 
   // Both sides are for the whole batch, times the size of the sample.
@@ -176,7 +181,12 @@ fn relearn_short_lanes(edit described: Block, given: Readings, index: Size) {
 }
 
 // Chooses each lane's count of low bits, and sets aside those that don't fit a frame.
-simd fn learn_low_bits(edit described: Block, sample: [[Int]], precision: Precision) -> Cost {
+simd fn learn_low_bits(
+  edit described: Block,
+  sample: [[Int]],
+  unmeasured: u64,
+  precision: Precision,
+) -> Cost {
   proved require is_for_block(sample)
 
   claim described.has_points_of(old described)
@@ -228,6 +238,8 @@ simd fn learn_low_bits(edit described: Block, sample: [[Int]], precision: Precis
   // A symbol takes at least a bit, which is mostly wasted where one symbol is most of the sample.
   var cost = Cost {}
   for lane in 0..used {
+    // A point that no part measured only looks steady.
+    if (unmeasured >> lane) & 1 == 1 and described.kinds[lane] != set_aside { continue }
     escapes = if described.kinds[lane] == set_aside { sample.size } else { outside[lane] }
     low_bits = Int(described.low_bits[lane])
     cost.bits += escape_bits * escapes + (1 + low_bits) * sample.size + (sums[lane] >> low_bits)

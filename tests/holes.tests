@@ -4,6 +4,8 @@ import partscan {
   Allowance, BadPart, CountMismatch, Interval, Limits, Point, Verdict, encode, encode_with_holes,
   open,
 }
+import random
+import /demo/supplier { Misses, Scans }
 
 const most = 1_000_000_000_000_000_000
 
@@ -131,6 +133,61 @@ test "two copies that miss different points never read as a mix" {
     for index, intervals in read_all(own) {
       part = batch.part(index) catch :damaged_part(_) { continue }
       expect part.intervals == intervals
+    }
+  }
+}
+
+// ## Cost
+
+type Batches = ordinary | tight | steady | coarse_gauge | two_cavities | press_fits | some_wide
+
+fn scans_of(kind: Batches) -> Scans {
+  var rng = random.new(1), points = points_of_500(2000)
+  for at, edit point in points {
+    if kind == :press_fits and at % 5 == 0 { point = Point(600, point.limits) }
+    if kind == :some_wide and at % 80 == 0 { point = Point(0, Limits.between(-most, most)) }
+  }
+
+  parts = List.filled_by(200, index => {
+    points.map(_ => {
+      noise = (80.0 * rng.normal()).round().to_int() else panic("a normal draw is finite")
+      match kind {
+        :tight => noise / 4
+        :steady => noise / 20
+        :coarse_gauge => noise.floor_div(150) * 150
+        :two_cavities => noise / 20 + 400 * (index % 2) - 200
+        :ordinary | :press_fits | :some_wide => noise
+      }
+    })
+  })
+
+  Scans { points, parts }
+}
+
+test "holes cost at most 0.2 bits a point, and leave the format as it was" {
+  set_time_limit(120s)
+  scans = scans_of(each(Batches.all))
+  complete = encode(scans.points, scans.parts)
+  misses = each(Misses.all)
+  holed = encode_with_holes(scans.points, supplier.with_misses(scans.parts, misses))
+  if misses == :nothing {
+    expect holed == complete
+  } else {
+    expect 5 * 8 * (holed.size - complete.size) <= 2000 * 200
+    expect holed[3] == complete[3] + 2
+  }
+}
+
+test "a press fit that's never measured has a usual deviation of 0" {
+  var scans = scans_of(:press_fits)
+  point_count = each(60, 2000)
+  parts = supplier.with_misses(scans.parts.map(part => copy part[..point_count]), :fixed_clamp)
+  bytes = encode_with_holes(scans.points[..point_count], parts)
+  for at, usual in open(bytes).usual_deviations() {
+    if parts[0][at] is none {
+      expect usual == 0
+    } else {
+      expect (usual + scans.points[at].design).abs() < 60
     }
   }
 }
