@@ -312,6 +312,7 @@ test "failures explain themselves" {
   expect "{short}"
     == "part 4 has the wrong number of measurements: expected one for each of 3 points, but got 2"
   expect "{ReadError.damaged_part(7)}" == "part 7 is damaged"
+  expect "{BadAllowance.no_such_point(3)}" == "the key point 3 isn't one of the part's points"
   expect "{BadPoint.crossed_limits(2, 1)}" == "the lower limit 2 is above the upper limit 1"
 }
 
@@ -844,4 +845,133 @@ test "naming a key point twice is harmless" {
   report = part_with([:passed, :missed]).check(List.filled(2, Limits.between(-500, 500)))
   expect report.overall_allowing(Allowance { missed: 1, key_points: [0, 0] }) == :passed
   expect report.overall_allowing(Allowance { missed: 9, key_points: [1, 1] }) == :missed
+}
+
+// ## Holes
+
+// Misses a few readings, a run of each part, some whole parts or some whole points.
+fn Scans.with_holes(self, edit rng: Rng) -> List<List<Int?>> {
+  [glare, whole_part, whole_point] =
+    List.filled_by(3, _ => [0.0, 0.02, 0.3][rng.below(3)]) else panic("there are three chances")
+  are_hidden = @points.map(_ => rng.chance(whole_point))
+  @parts.map(part => {
+    (is_lost, start, run) = (rng.chance(whole_part), rng.below(part.size + 1), rng.below(80) - 40)
+    List<Int?>.filled_by(part.size, at => {
+      is_missed = is_lost or are_hidden[at] or start <= at < start + run or rng.chance(glare)
+      if is_missed { none } else { part[at] }
+    })
+  })
+}
+
+test "a scan with holes reads as the complete one does, apart from them" (seed: u32) {
+  var rng = random.new(seed)
+  scans = mixed_scans(rng.below(200), rng.below(1 << rng.below(9)), edit rng)
+  precision = Precision { middle: rng.between(1, 4 << rng.below(8)), edge: rng.between(1, 600) }
+  parts = scans.with_holes(edit rng)
+  var expected = read_all(encode(scans.points, scans.parts, precision))
+  for index, part in parts {
+    for at, reading in part {
+      expect not expected[index][at].is_missed()
+      if reading is none { expected[index][at] = limits.whole_range }
+    }
+  }
+
+  bytes = encode_with_holes(scans.points, parts, precision)
+  expect read_all(bytes) == expected and open(bytes).points() == scans.points
+  expect (bytes[3] > 4) == parts.any(part => part.has(none))
+
+  given = Readings.with_holes(scans.points, parts)
+  slow = encode_by_tans(given, precision)
+  expect read_all(slow) == expected
+  expect open(bytes).usual_deviations() == open(slow).usual_deviations()
+}
+
+test "a batch with nothing missed has the same bytes however it's handed over" (seed: u32) {
+  var rng = random.new(seed)
+  scans = if rng.chance(0.5) {
+    awkward_scans(edit rng)
+  } else {
+    mixed_scans(rng.below(200), rng.below(1 << rng.below(9)), edit rng)
+  }
+
+  parts = supplier.with_misses(scans.parts, :nothing)
+  expect encode_with_holes(scans.points, parts) == encode(scans.points, scans.parts)
+}
+
+test "a batch may miss every reading" {
+  (points, part_count) = (bracket().repeat(each(1, 30)), each(1, 70))
+  bytes = encode_with_holes(points, List.filled(part_count, List<Int?>.filled(points.size, none)))
+  expect read_all(bytes) == List.filled(part_count, List.filled(points.size, limits.whole_range))
+  expect open(bytes).usual_deviations() == List.filled(points.size, 0)
+}
+
+test "a batch with no parts has nothing missed" {
+  points = List.filled(each(0, 1, 64), Point(600, Limits.between(-500, 500)))
+  expect encode_with_holes(points, []) == encode(points, [])
+}
+
+test "the first part that can't be stored is named among holes too" {
+  var rng = random.new(1)
+  scans = mixed_scans(each(9, 70), each(9, 100), edit rng)
+  var parts = supplier.with_misses(scans.parts, :fixed_clamp)
+  parts[5][each(0, scans.points.size / 5)] = each(Int.min_value(), limits.max_value + 1)
+  if each(false, true) { parts[7].clear() }
+  expect encode_with_holes(scans.points, parts) fails BadPart {
+    part: 5,
+    reason: :out_of_range_at(_),
+  }
+
+  parts[2].push(none)
+  expect encode_with_holes(scans.points, parts) fails BadPart { part: 2, reason: :wrong_count(_) }
+}
+
+// Its first point is never measured, and its second is missed once.
+fn stored_with_holes(format: Format) -> List<u8> {
+  copies = if format == :rice { 22 } else { 1 }
+  var parts = supplier.with_misses(brackets.map(part => part.repeat(copies)), :nothing)
+  for edit part in parts {
+    for at in 3..part.size { part[at] = brackets[0][at % 3] }
+    part[0] = none
+  }
+
+  parts[1][1] = none
+  bytes = encode_with_holes(bracket().repeat(copies), parts)
+  expect bytes[3] == format.holed_version
+  bytes
+}
+
+test "any flipped bit is noticed in a batch with holes" {
+  var bytes = stored_with_holes(each(Format.all))
+  for bit in 0..8 * bytes.size {
+    bytes[bit / 8] ^= u8(1) << (bit % 8)
+    expect read_all(bytes) fails _
+    bytes[bit / 8] ^= u8(1) << (bit % 8)
+  }
+}
+
+// Gives a batch the checksums that suit its bytes. `edges` are where its parts start and end.
+fn reseal(edit bytes: [u8], edges: [Int]) {
+  header_checksum = crc.crc32c(0, bytes[..edges[0] - checksum_size])
+  bytes.store_le32(edges[0] - checksum_size, header_checksum)
+  for index in 0..edges.size - 1 {
+    end = edges[index + 1] - checksum_size
+    bytes.store_le32(end, row_checksum(header_checksum, index, bytes[edges[index]..end]))
+  }
+}
+
+test "forged holes are refused" {
+  var bytes = stored_with_holes(each(Format.all))
+  (edges, catalog) = (part_edges(bytes), header_start + fingerprint_size)
+  expect bytes[catalog..][..6] == [3, 2, 2, 2, 1, 0] and bytes[edges[0]..][..2] == [1, 1]
+
+  // A list is longer than its row, its last step is cut short, or an unmeasured point isn't there.
+  at = each(catalog + 1, edges[0] + 1, catalog + 5)
+  bytes[at] = if at == edges[0] + 1 { 0xff } else { 0x7f }
+  reseal(edit bytes, edges)
+  if at == catalog + 5 {
+    expect open(bytes) fails :damaged_header
+  } else {
+    expect open(bytes).part(0) fails :damaged_part(0)
+    expect open(bytes).part(1).intervals[1].is_missed()
+  }
 }
