@@ -9,6 +9,9 @@
 // largest design values and the widest bins that a block can hold.
 //
 // None of those has a fingerprint. brackets.v3 and panel.v4 do, and share those two's listings.
+//
+// holed and clamped have missed readings, at the default precision: single ones, runs, a whole
+// part, and all of a point whose design value is outside its limits.
 
 import partscan { Batch }
 
@@ -29,6 +32,11 @@ fn listing(batch: Batch) -> List<Text> {
     expect point.limits == limits[at]
     var line = "{point.design} in {point.limits.low}..{point.limits.high}, usually {usual[at]}:"
     for part in parts {
+      if part.intervals[at].is_missed() {
+        line.add(" missed")
+        continue
+      }
+
       (low, high) = (part.intervals[at].low - point.design, part.intervals[at].high - point.design)
       line.add(if low == high { " {low}" } else { " {low}..{high}" })
     }
@@ -50,6 +58,8 @@ test "a stored batch still reads as it did when it was recorded" {
     ("coarse", 2),
     ("level", 2),
     ("widest", 2),
+    ("holed", 5),
+    ("clamped", 6),
   )
   (bytes, recorded) = (file("{name}.psc"), file("{name}.txt").utf8_lossy())
   expect bytes[3] == version
@@ -64,7 +74,9 @@ test "a stored batch with a fingerprint reads as the same scans do without" {
 }
 
 test "a damaged byte spoils the whole batch or just one part, and changes no answer" {
-  sound = file(each("even.psc", "level.psc", "brackets.v3.psc", "panel.v4.psc"))
+  sound = file(
+    each("even.psc", "level.psc", "brackets.v3.psc", "panel.v4.psc", "holed.psc", "clamped.psc")
+  )
   batch = partscan.open(sound)
   parts = List.filled_by(batch.part_count(), index => batch.part(index).intervals)
   for at in 0..sound.size {
