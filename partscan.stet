@@ -24,7 +24,7 @@ pub module
 
 must only panic explicitly
 
-part src/batch_proofs, src/leftover_proofs, src/promises
+part src/batch_proofs, src/hole_promises, src/leftover_proofs, src/promises
 
 import crc
 import cursor
@@ -126,6 +126,9 @@ pub fn encode_with_holes(
   precision: Precision = Precision {},
 ) -> List<u8> fails BadPart {
   claim if succeeds { holds(result, Readings.with_holes(points, parts), precision) }
+  claim if fails BadPart { part, reason } {
+    is_first_bad_with_holes(parts, part, points.size, reason)
+  }
 
   encode_readings(Readings.with_holes(points, parts), precision)
 }
@@ -138,18 +141,19 @@ fn encode_readings(given: Readings, precision: Precision) -> List<u8> {
 
   // The choice is made as if the batch were complete, and had no fingerprint. A point that no part
   // measured takes a bit of each row in format 2, and none in format 1, so that's left out too.
-  shared_size = fingerprint_size + fast.holes_size
-  fast_size = fast.bytes.size - shared_size - i128(given.unmeasured().size) * given.part_count() / 8
-  if not estimate.is_worth_trying(fast.learned, given, fast.row_sizes, F64(fast_size)) {
+  shared_size = F64(fingerprint_size) + fast.holes_size
+  unmeasured_size = F64(given.unmeasured().size) * F64(given.part_count()) / 8.0
+  fast_size = F64(fast.bytes.size) - shared_size - unmeasured_size
+  if not estimate.is_worth_trying(fast.learned, given, fast.row_sizes, fast_size) {
     return fast.bytes
   }
 
   slow = encode_by_tans(given, precision)
-  if 4 * (slow.size - shared_size) <= 3 * fast_size { slow } else { fast.bytes }
+  if 4.0 * (F64(slow.size) - shared_size) <= 3.0 * fast_size { slow } else { fast.bytes }
 }
 
 // A batch in format 2. `holes_size` is how many of its bytes say which points were missed.
-data FastBatch { bytes: List<u8>, learned: Layout, row_sizes: List<Size>, holes_size: Size }
+data FastBatch { bytes: List<u8>, learned: Layout, row_sizes: List<Size>, holes_size: F64 }
 
 // Returns none for a batch that doesn't suit format 2, or has a part that can't be stored.
 fn encode_by_rice(given: Readings, precision: Precision) -> FastBatch? {
@@ -163,19 +167,30 @@ fn encode_by_rice(given: Readings, precision: Precision) -> FastBatch? {
   var draft = Draft.of(given)
   while draft.next_wave() is some((first, count)) {
     decreases draft.part_count - draft.row_sizes.size
-    invariant are_rows_of(:rice(learned), draft.rows, given)
+    invariant are_rows_of(:rice(learned), draft.rows, draft.catalog.sizes, given)
+    invariant draft.is_for(given)
 
     draft.add(try rice_rows.encode(learned, given, first, count))
   }
 
-  (row_sizes, holes_size) =
-    (draft.row_sizes, draft.catalog.bytes().size + draft.catalog.sizes.sum())
-  spec written = Written { plan: :rice(learned), row_sizes, rows: draft.rows }
+  row_sizes = draft.row_sizes
+  holes_size = F64(draft.catalog.bytes().size) + draft.catalog.sizes.sum(size => F64(size))
+  spec written = Written {
+    plan: :rice(learned),
+    catalog: draft.catalog,
+    row_sizes,
+    rows: draft.rows,
+  }
+
   bytes = draft.finish(:rice, learned.header_bytes(row_sizes))
   prove every index in 0..given.part_count() {
     can_store(given.filled(index), given.points.size)
   } by {
-    rice_rows.row_has_values(learned, written.rows[index], given.filled(index))
+    rice_rows.row_has_values(
+      learned,
+      written.rows[index][written.catalog.sizes[index]..],
+      given.filled(index),
+    )
   }
 
   FastBatch { bytes, learned, row_sizes, holes_size }
@@ -194,12 +209,19 @@ fn encode_by_tans(given: Readings, precision: Precision) -> List<u8> {
   var draft = Draft.of(given)
   while draft.next_wave() is some((first, count)) {
     decreases draft.part_count - draft.row_sizes.size
-    invariant are_rows_of(:tans(learned), draft.rows, given)
+    invariant are_rows_of(:tans(learned), draft.rows, draft.catalog.sizes, given)
+    invariant draft.is_for(given)
 
     draft.add(writer.encode(learned, given, first, count))
   }
 
-  spec written = Written { plan: :tans(learned), row_sizes: draft.row_sizes, rows: draft.rows }
+  spec written = Written {
+    plan: :tans(learned),
+    catalog: draft.catalog,
+    row_sizes: draft.row_sizes,
+    rows: draft.rows,
+  }
+
   bytes = draft.finish(:tans, Header { model: learned, row_sizes: draft.row_sizes }.bytes())
   prove written.is_in(bytes, given, precision)
   bytes
@@ -225,7 +247,11 @@ type Draft {
   catalog: Catalog = Catalog {},
   rows: ProofOnly<List<List<u8>>> = proof_only([]),
 }
-  claim has_rows(@bytes, @row_sizes, @rows)
+  claim has_rows(@bytes, @row_sizes, @rows) and @catalog.sizes.size == @rows.size
+
+spec fn Draft.is_for(self, given: Readings) -> Bool {
+  @part_count == given.part_count() and @catalog.suits(@rows.size, given.points.size)
+}
 
 fn Draft.of(given: Readings) -> Draft {
   Draft { part_count: given.part_count(), catalog: Catalog { unmeasured: given.unmeasured() } }
@@ -239,6 +265,8 @@ fn Draft.next_wave(self) -> (Size, Size)? {
 
 fn Draft.add(edit self, rows: [Row]) {
   claim @rows == old @rows + rows.map(row => row.holes + row.coded)
+  claim @catalog.sizes == old @catalog.sizes + rows.map(row => row.holes.size)
+  claim @catalog.unmeasured == old @catalog.unmeasured
 
   // The first rows give a guess at the batch's size, in which the header counts as 20 more.
   if @row_sizes.is_empty() and not rows.is_empty() {
@@ -258,7 +286,7 @@ fn Draft.add(edit self, rows: [Row]) {
 }
 
 fn Draft.finish(take self, format: Format, header_bytes: [u8]) -> List<u8> {
-  claim is_batch(result, format, header_bytes, @row_sizes, @rows)
+  claim is_batch(result, format, @catalog, header_bytes, @row_sizes, @rows)
 
   version = if @catalog.has_holes() { format.holed_version } else { format.version }
   catalog = @catalog.bytes()
@@ -351,6 +379,19 @@ pub fn open(bytes: [u8]) -> Batch fails ReadError {
 
 // Returns none unless the bytes are exactly what follows the fingerprint in a header.
 fn parse_header(format: Format, version: u8, bytes: [u8]) -> (Reader, List<Size>, Catalog)? {
+  claim if result is some((parsed, row_sizes, catalog)) {
+    catalog.suits(row_sizes.size, parsed.points().size)
+  }
+
+  claim every written: Written {
+    if format == written.plan.format() and written.is_header(version, bytes) {
+      result is some((parsed, row_sizes, catalog))
+        and parsed.follows(written.plan)
+        and row_sizes == written.row_sizes
+        and catalog.sizes == written.catalog.sizes
+    }
+  }
+
   var input = cursor.new(bytes), catalog = Catalog {}
   has_holes = version == format.holed_version
   if has_holes {
@@ -430,12 +471,12 @@ pub fn Batch.part(self, index: Int) -> Part fails ReadError {
   }
 
   claim every plan: Plan {
-    every measured: List<Int> {
+    every scan: Scan {
       if plan.is_sound()
           and @reader.follows(plan)
           and @is_intact(index)
-          and plan.spells(@parts[index].row, measured) {
-        succeeds and bins.are_rounded(result.intervals, plan.points(), plan.precision(), measured)
+          and scan.is_in(plan, @parts[index].row, @catalog.sizes[index]) {
+        succeeds and scan.reads_as(result.intervals)
       }
     }
   }
@@ -445,11 +486,26 @@ pub fn Batch.part(self, index: Int) -> Part fails ReadError {
     fail :damaged_part(index)
   }
 
-  holes_size = @catalog.sizes[index]
-  if holes_size > stored.row.size { fail :damaged_part(index) }
-  var intervals = @reader.intervals(stored.row[holes_size..]) else fail :damaged_part(index)
-  if not holes.mark(stored.row[..holes_size], edit intervals) { fail :damaged_part(index) }
+  intervals = read_row(@reader, stored.row, @catalog.sizes[index]) else fail :damaged_part(index)
   Part { intervals }
+}
+
+// Returns none unless the sourcetes are exactly one part's row, with a list of holes of this size.
+fn read_row(source: Reader, row: [u8], holes_size: Size) -> List<Interval>? {
+  claim never panics
+  claim terminates
+  claim if result is some(intervals) { intervals.size == source.points().size }
+  claim every plan: Plan {
+    every scan: Scan {
+      if plan.is_sound() and source.follows(plan) and scan.is_in(plan, row, holes_size) {
+        result is some(intervals) and scan.reads_as(intervals)
+      }
+    }
+  }
+
+  if holes_size > row.size { return none }
+  var intervals = try source.intervals(row[holes_size..])
+  if holes.mark(row[..holes_size], edit intervals) { intervals } else { none }
 }
 
 // Each point's verdict, in order. `counted_misses` is how many are missed and have a limit in this
@@ -507,7 +563,11 @@ pub fn Report.overall_allowing(self, allowance: Allowance) -> Verdict fails BadA
 
   if allowance.missed < 0 { fail :negative_count(allowance.missed) }
   var misses_too_much = @counted_misses > allowance.missed
-  for at in allowance.key_points {
+  for i, at in allowance.key_points {
+    invariant every key in allowance.key_points[..i] { 0 <= key < @verdicts.size }
+    invariant misses_too_much
+      == (@counted_misses > allowance.missed or @misses_any(allowance.key_points[..i]))
+
     verdict = @verdicts.get(at) else fail :no_such_point(at)
     if verdict == :missed { misses_too_much = true }
   }
@@ -518,11 +578,15 @@ pub fn Report.overall_allowing(self, allowance: Allowance) -> Verdict fails BadA
 // The first of the four rules that applies gives this verdict.
 spec fn Report.is_judged_as(self, verdict: Verdict, allowance: Allowance) -> Bool {
   needs_another_scan = @counted_misses > allowance.missed
-    or (any at in allowance.key_points { @verdicts.get(at) == :missed })
+    or @misses_any(allowance.key_points)
     or @verdicts.size > 0 and (every given in @verdicts { given == :missed })
   if @verdicts.has(:failed) { return verdict == :failed }
   if needs_another_scan { return verdict == :missed }
   verdict == if @verdicts.has(:undecided) { Verdict.undecided } else { Verdict.passed }
+}
+
+spec fn Report.misses_any(self, positions: [Int]) -> Bool {
+  any at in positions { 0 <= at < @verdicts.size and @verdicts[at] == :missed }
 }
 
 // Returns the positions of the points that got this verdict.

@@ -8,7 +8,7 @@ spec fn header_end(bytes: [u8]) -> Int {
   if bytes.size < header_start { 0 } else { header_start + Int(bytes.load_le64(4)) }
 }
 
-spec fn has_fingerprint(bytes: [u8]) -> Bool { bytes.size > 3 and (bytes[3] == 3 or bytes[3] == 4) }
+spec fn has_fingerprint(bytes: [u8]) -> Bool { bytes.size > 3 and 3 <= bytes[3] <= 6 }
 
 spec fn fingerprint_end(bytes: [u8]) -> Int {
   header_start + if has_fingerprint(bytes) { fingerprint_size } else { 0 }
@@ -18,7 +18,7 @@ spec fn fingerprint_end(bytes: [u8]) -> Int {
 spec fn has_header(bytes: [u8]) -> Bool {
   header_start + checksum_size <= bytes.size <= Size.max_items()
     and bytes.starts_with(magic)
-    and 1 <= bytes[3] <= 4
+    and 1 <= bytes[3] <= 6
     and fingerprint_end(bytes) <= header_end(bytes)
     and header_end(bytes) + checksum_size <= bytes.size
     and crc.crc32c(0, bytes[..header_end(bytes)]) == bytes.load_le32(header_end(bytes))
@@ -96,14 +96,15 @@ spec fn are_sealed(
 spec fn is_batch(
   bytes: [u8],
   format: Format,
+  catalog: Catalog,
   header_bytes: [u8],
   row_sizes: [Size],
   rows: [[u8]],
 ) -> Bool {
   end = header_end(bytes)
   has_header(bytes)
-    and bytes[3] == format.version
-    and bytes[fingerprint_end(bytes)..end] == header_bytes
+    and bytes[3] == (if catalog.lists_any() { format.holed_version } else { format.version })
+    and bytes[fingerprint_end(bytes)..end] == catalog.spelling() + header_bytes
     and are_sealed(bytes[end + checksum_size..], row_sizes, rows, bytes.load_le32(end), rows.size)
 }
 
@@ -124,15 +125,22 @@ spec fn Batch.is_intact(self, index: Int) -> Bool {
 // ## What they hold
 
 // All that went into a batch.
-spec data Written { plan: Plan, row_sizes: List<Size>, rows: [[u8]] }
+spec data Written { plan: Plan, catalog: Catalog, row_sizes: List<Size>, rows: [[u8]] }
 
 // The bytes start with its header, whatever comes after that.
 spec fn Written.heads(self, bytes: [u8]) -> Bool {
+  has_header(bytes)
+    and @plan.format().has_version(bytes[3])
+    and @is_header(bytes[3], bytes[fingerprint_end(bytes)..header_end(bytes)])
+}
+
+// The bytes are what follows the fingerprint, in a header of this version.
+spec fn Written.is_header(self, version: u8, bytes: [u8]) -> Bool {
   @row_sizes.size <= Size.max_items()
     and @plan.is_sound()
-    and has_header(bytes)
-    and @plan.format().has_version(bytes[3])
-    and bytes[fingerprint_end(bytes)..header_end(bytes)] == @plan.header(@row_sizes)
+    and @catalog.suits(@row_sizes.size, @plan.points().size)
+    and @catalog.lists_any() == (version == @plan.format().holed_version)
+    and bytes == @catalog.spelling() + @plan.header(@row_sizes)
 }
 
 spec fn Written.size_from(self, bytes: [u8]) -> Int {
@@ -143,14 +151,23 @@ spec fn Written.size_from(self, bytes: [u8]) -> Int {
 spec fn Written.opens_as(self, bytes: [u8], batch: Batch) -> Bool {
   has_header(bytes)
     and batch.reader.follows(@plan)
+    and batch.catalog.sizes == @catalog.sizes
     and batch.header_checksum == bytes.load_le32(header_end(bytes))
     and batch.parts.size == @row_sizes.size
     and are_split(batch.parts, bytes[header_end(bytes) + checksum_size..], @row_sizes)
 }
 
-spec fn are_rows_of(plan: Plan, rows: [[u8]], given: Readings) -> Bool {
-  rows.size <= given.part_count()
-    and every index in 0..rows.size { plan.spells(rows[index], given.filled(index)) }
+// The row lists these holes in its first bytes, and then spells these values.
+spec fn is_row(plan: Plan, row: [u8], holes_size: Size, filled: [Int], missed: [Bool]) -> Bool {
+  holes_size <= row.size
+    and holes.lists(row[..holes_size], missed)
+    and plan.spells(row[holes_size..], filled)
+}
+
+spec fn are_rows_of(plan: Plan, rows: [[u8]], holes_sizes: [Size], given: Readings) -> Bool {
+  holes_sizes.size == rows.size <= given.part_count() and every index in 0..rows.size {
+    is_row(plan, rows[index], holes_sizes[index], given.filled(index), given.missed(index))
+  }
 }
 
 spec fn Written.is_in(self, bytes: [u8], given: Readings, precision: Precision) -> Bool {
@@ -167,7 +184,7 @@ spec fn Written.is_in(self, bytes: [u8], given: Readings, precision: Precision) 
     and @plan.points() == given.points
     and @plan.precision() == precision
     and @rows.size == given.part_count()
-    and are_rows_of(@plan, @rows, given)
+    and are_rows_of(@plan, @rows, @catalog.sizes, given)
 }
 
 // The bytes are a batch of these parts, in one format or the other.
@@ -196,14 +213,39 @@ spec fn Written.has_part_in(self, bytes: [u8], index: Size) -> Bool {
     )
 }
 
-// What one part should read back as.
-data Scan { points: List<Point>, precision: Precision, measured: List<Int> }
+// What one part should read back as. `filled` has a stand-in for each point that was missed.
+data Scan { points: List<Point>, precision: Precision, filled: List<Int>, missed: List<Bool> }
+
+spec fn scan_of(given: Readings, precision: Precision, index: Int) -> Scan {
+  Scan { points: given.points, precision, filled: given.filled(index), missed: given.missed(index) }
+}
+
+spec fn Scan.is_in(self, plan: Plan, row: [u8], holes_size: Size) -> Bool {
+  plan.points() == @points
+    and plan.precision() == @precision
+    and @missed.size == @filled.size
+    and is_row(plan, row, holes_size, @filled, @missed)
+}
+
+spec fn Scan.reads_as(self, intervals: [Interval]) -> Bool {
+  intervals.size == @points.size
+    and @filled.size == @points.size
+    and every at in 0..@points.size { @point_reads_as(at, intervals[at]) }
+}
+
+// A missed point has the whole range, and any other has its measurement's bin.
+spec fn Scan.point_reads_as(self, at: Int, interval: Interval) -> Bool {
+  if not (0 <= at < min(@points.size, min(@filled.size, @missed.size))) { return false }
+  limits.is_value(@filled[at])
+    and if @missed[at] {
+      interval == limits.whole_range
+    } else {
+      bins.rounded(@points[at], @precision, @filled[at]) == interval
+    }
+}
 
 spec fn Written.keeps(self, bytes: [u8], index: Size, scan: Scan) -> Bool {
-  @has_part_in(bytes, index)
-    and @plan.points() == scan.points
-    and @plan.precision() == scan.precision
-    and @plan.spells(@rows[index], scan.measured)
+  @has_part_in(bytes, index) and scan.is_in(@plan, @rows[index], @catalog.sizes[index])
 }
 
 spec fn is_kept(bytes: [u8], index: Size, scan: Scan) -> Bool {
@@ -212,22 +254,10 @@ spec fn is_kept(bytes: [u8], index: Size, scan: Scan) -> Bool {
 
 proof fn kept_part_is_rounded(bytes: [u8], index: Size, scan: Scan) {
   require is_kept(bytes, index, scan)
-  claim bins.are_rounded(
-    open(bytes).part(index).intervals,
-    scan.points,
-    scan.precision,
-    scan.measured,
-  )
+  claim scan.reads_as(open(bytes).part(index).intervals)
 
   prove every written: Written {
-    if written.keeps(bytes, index, scan) {
-      bins.are_rounded(
-        open(bytes).part(index).intervals,
-        scan.points,
-        scan.precision,
-        scan.measured,
-      )
-    }
+    if written.keeps(bytes, index, scan) { scan.reads_as(open(bytes).part(index).intervals) }
   } by {
     written_part_is_rounded(written, bytes, index, scan)
   }
@@ -235,19 +265,14 @@ proof fn kept_part_is_rounded(bytes: [u8], index: Size, scan: Scan) {
 
 proof fn written_part_is_rounded(written: Written, bytes: [u8], index: Size, scan: Scan) {
   require written.keeps(bytes, index, scan)
-  claim bins.are_rounded(
-    open(bytes).part(index).intervals,
-    scan.points,
-    scan.precision,
-    scan.measured,
-  )
+  claim scan.reads_as(open(bytes).part(index).intervals)
 
   prove open(bytes) succeeds and written.opens_as(bytes, open(bytes))
   prove open(bytes).parts[index].row == written.rows[index] and open(bytes).is_intact(index)
 }
 
 proof fn part_is_kept(bytes: [u8], given: Readings, precision: Precision, index: Size) {
-  spec scan = Scan { points: given.points, precision, measured: given.filled(index) }
+  spec scan = scan_of(given, precision, index)
 
   require holds(bytes, given, precision), index < given.part_count()
 
@@ -310,4 +335,114 @@ spec fn is_true_of(reason: BadPartReason, part: [Int], point_count: Int) -> Bool
       counts.points == point_count and counts.given == part.size and part.size != point_count
     :out_of_range_at(at) => at < part.size and not limits.is_value(part[at])
   }
+}
+
+spec fn is_first_bad_with_holes(
+  parts: [List<Int?>],
+  index: Int,
+  point_count: Int,
+  reason: BadPartReason,
+) -> Bool {
+  0 <= index < parts.size
+    and (every earlier in 0..index { limits.can_store_with_holes(parts[earlier], point_count) })
+    and match reason {
+      :wrong_count(counts) => counts.points == point_count
+        and counts.given == parts[index].size
+        and counts.given != point_count
+      :out_of_range_at(at) => at < parts[index].size
+        and parts[index][at] is some(measured)
+        and not limits.is_value(measured)
+    }
+}
+
+// The version says whether any reading was missed.
+proof fn version_tells_of_holes(bytes: [u8], given: Readings, precision: Precision) {
+  require holds(bytes, given, precision)
+  claim 3 <= bytes[3] <= 6
+  claim (bytes[3] >= 5) == any index in 0..given.part_count() { given.missed(index).has(true) }
+
+  prove every written: Written {
+    if written.is_in(bytes, given, precision) {
+      every index in 0..given.part_count() {
+        (written.catalog.sizes[index] > 0) == given.missed(index).has(true)
+      }
+    }
+  } by {
+    prove every index in 0..given.part_count() {
+      (written.catalog.sizes[index] > 0) == given.missed(index).has(true)
+    } by {
+      holes.only_holes_take_bytes(
+        written.rows[index][..written.catalog.sizes[index]],
+        given.missed(index),
+      )
+    }
+  }
+}
+
+proof fn held_batch_opens(bytes: [u8], given: Readings, precision: Precision) {
+  require holds(bytes, given, precision)
+  claim open(bytes).reader.points() == given.points
+    and open(bytes).part_count() == given.part_count()
+
+  prove every written: Written {
+    if written.is_in(bytes, given, precision) {
+      open(bytes).reader.points() == given.points and open(bytes).part_count() == given.part_count()
+    }
+  } by {
+    written_opens(written, bytes, given, precision)
+  }
+}
+
+proof fn held_part_survives(
+  bytes: [u8],
+  given: Readings,
+  precision: Precision,
+  index: Size,
+  damaged: [u8],
+) {
+  spec scan = scan_of(given, precision, index)
+
+  require holds(bytes, given, precision), index < given.part_count()
+  require open(bytes) returns batch and share_part(bytes, damaged, batch.row_sizes(), index)
+
+  claim open(damaged).part(index).intervals == open(bytes).part(index).intervals
+
+  part_is_kept(bytes, given, precision, index)
+  part_survives(bytes, damaged, index, scan)
+  kept_part_is_rounded(bytes, index, scan)
+  kept_part_is_rounded(damaged, index, scan)
+}
+
+proof fn only_held_length_opens(bytes: [u8], given: Readings, precision: Precision, other: [u8]) {
+  require holds(bytes, given, precision), other.size != bytes.size, other.size <= Size.max_items()
+  claim if other.starts_with(bytes) or bytes.starts_with(other) { open(other) fails _ }
+
+  prove every written: Written {
+    if written.is_in(bytes, given, precision)
+        and (other.starts_with(bytes) or bytes.starts_with(other)) {
+      open(other) fails _
+    }
+  } by {
+    if has_header(other) { same_start_has_header(written, bytes, other) }
+  }
+}
+
+// The part's row is in the bytes, so it reads as the plain rounding, apart from its holes.
+proof fn held_part_reads(
+  bytes: [u8],
+  given: Readings,
+  precision: Precision,
+  index: Size,
+  at: Size,
+) {
+  spec scan = scan_of(given, precision, index)
+
+  require holds(bytes, given, precision), index < given.part_count(), at < given.points.size
+
+  claim open(bytes).part(index).intervals.size == given.points.size
+    and given.filled(index).size == given.points.size
+    and scan.point_reads_as(at, open(bytes).part(index).intervals[at])
+
+  part_is_kept(bytes, given, precision, index)
+  kept_part_is_rounded(bytes, index, scan)
 }

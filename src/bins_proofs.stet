@@ -28,7 +28,7 @@ pub spec fn is_faithful(bin: Interval, measured: Int, point: Point, precision: P
   widest = max(point.tolerance() / precision.middle, 1)
   narrowest = max(point.tolerance() / precision.edge, 1)
 
-  // It contains the measurement, and gets its verdict.
+  // It contains the measurement, and gets its verdict, so it isn't taken for a missed one.
   bin.low <= measured <= bin.high
     and bin.check(point.limits) == (if passes { Verdict.passed } else { Verdict.failed })
     // A failing measurement is exact.

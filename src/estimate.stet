@@ -69,6 +69,7 @@ fn cost_of(learned: Layout, sample: Sample, positions: [Size], count: Int) -> Co
   if positions.is_empty() { return Cost {} }
   rows =
     parallel.map(sample.parts, index => positions.map(at => Value(sample.given.value(index, at))))
+  prove every measured in rows { measured.size == positions.size }
 
   var counts = [[u16(0); token_count]; max_groups], column_bytes = 0, residuals = List<u64>()
   for i, at in positions {

@@ -12,6 +12,7 @@ pub type Sampled {
   pub readonly rows: List<[Value; lane_count]>,
   pub readonly counts: [Size; lane_count],
 }
+  claim every count in @counts { count <= @rows.size }
 
 // `points` are those of block `index`. `chosen` has the positions of the parts to start from, and
 // `next_alike` says which part to try after each.
@@ -25,6 +26,9 @@ pub fn Sampled.new(
   proved require 0 < points.size <= lane_count, chosen.size <= sample_size
   proved require every at in chosen { at < parts.size }
   proved require next_alike.size == parts.size, every at in next_alike { at < parts.size }
+  proved require index <= Size.max_items()
+
+  claim result.rows.size == chosen.size
 
   // `unseen` has a bit for each lane of a part that hasn't been looked at, and `gaps` has one for
   // each lane of a row that's still empty.
@@ -98,6 +102,8 @@ inline fn copy_readings(
 // Moves a lane's readings to its first rows, fills the others, and returns how many there are.
 fn close_gaps(edit rows: [[Value; lane_count]], gaps: [u64], lane: Lane, otherwise: Value) -> Size {
   require gaps.size == rows.size
+
+  claim result <= rows.size
 
   var count: Size = 0
   for row, lanes in gaps {

@@ -4,18 +4,28 @@
 // point. It's twice the number of points that it passes over, and one more if those are missed too.
 // A part with nothing missed has no bytes at all.
 
+part holes_proofs
+
 import cursor { Cursor }
 import ./header
 import ./limits { Interval, whole_range }
 
 // A list that's being written. Its steps have reached `end`.
 pub type Holes { steps: List<Size> = [], pub readonly end: Size = 0 }
+  claim @end == end_of(@steps) <= Size.max_items()
 
-pub fn Holes.new() -> Holes { Holes {} }
+pub fn Holes.new() -> Holes {
+  claim result.end == 0 and every at: Int { not result.has(at) }
+
+  Holes {}
+}
 
 // Points have to be added in order.
 pub inline fn Holes.add(edit self, at: Size) {
   proved require @end <= at < Size.max_items()
+
+  claim @end == at + 1
+  claim every other: Int { @has(other) == (other == at or (old self).has(other)) }
 
   if at == @end and edit @steps.last() is some(last) and last % 2 == 1 {
     last += 2
@@ -27,6 +37,12 @@ pub inline fn Holes.add(edit self, at: Size) {
 }
 
 pub fn Holes.bytes(self) -> List<u8> {
+  claim every missed: List<Bool> {
+    if @end <= missed.size and (every at in 0..missed.size { @has(at) == missed[at] }) {
+      lists(result, missed)
+    }
+  }
+
   var out = List<u8>()
   if not @steps.is_empty() { header.put_sizes(edit out, @steps) }
   out
@@ -37,11 +53,22 @@ pub fn Holes.bytes(self) -> List<u8> {
 pub fn mark(bytes: [u8], edit intervals: [Interval]) -> Bool {
   claim never panics
   claim terminates
+  claim every missed: List<Bool> {
+    if lists(bytes, missed) and missed.size == intervals.size {
+      result and are_marked(intervals, old intervals, missed)
+    }
+  }
 
   if bytes.is_empty() { return true }
   var input = cursor.new(bytes), start: Size = 0
   steps = header.read_sizes(edit input) catch _ { return false }
-  for step in steps {
+  for i, step in steps {
+    invariant start == end_of(steps[..i]) <= intervals.size
+    invariant every at in 0..intervals.size {
+      intervals[at] == if covers(steps[..i], at) { whole_range } else { (old intervals)[at] }
+    }
+
+    proof steps_go_forward(steps, i + 1)
     last = start + step / 2
     if last >= intervals.size { return false }
     first = if step % 2 == 1 { start } else { last }
@@ -61,10 +88,16 @@ pub data Catalog {
   unmeasured: List<Size> = [],
 }
 
-pub fn Catalog.has_holes(self) -> Bool { @sizes.any(size => size > 0) }
+pub fn Catalog.has_holes(self) -> Bool {
+  claim result == @lists_any()
+
+  @sizes.any(size => size > 0)
+}
 
 // A batch with nothing missed has no bytes for this.
 pub fn Catalog.bytes(self) -> List<u8> {
+  claim result == @spelling()
+
   var out = List<u8>()
   if not @has_holes() { return out }
   header.put_sizes(edit out, @sizes)
@@ -73,6 +106,12 @@ pub fn Catalog.bytes(self) -> List<u8> {
 }
 
 pub fn Catalog.read(edit input: Cursor) -> Catalog {
+  claim every catalog: Catalog {
+    if catalog.lists_any() and (old input.rest).starts_with(catalog.spelling()) {
+      succeeds and result == catalog and old input.rest == catalog.spelling() + input.rest
+    }
+  }
+
   sizes = header.read_sizes(edit input)
   Catalog { sizes, unmeasured: header.read_sizes(edit input) }
 }

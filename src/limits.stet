@@ -16,6 +16,13 @@ pub spec fn can_store(part: [Int], point_count: Int) -> Bool {
   part.size == point_count and every measured in part { is_value(measured) }
 }
 
+// The same of a part that may have holes.
+pub spec fn can_store_with_holes(part: [Int?], point_count: Int) -> Bool {
+  part.size == point_count and every reading in part {
+    if reading is some(measured) { is_value(measured) }
+  }
+}
+
 // How far apart two values are.
 pub type Distance = Int where 0 <= it <= 2 * max_value
 

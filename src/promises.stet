@@ -12,13 +12,7 @@ pub proof fn points_read_back(points: [Point], parts: [List<Int>], precision: Pr
   }
 
   if encode(points, parts, precision) returns bytes {
-    prove every written: Written {
-      if written.is_in(bytes, Readings.of(points, parts), precision) {
-        open(bytes).reader.points() == points and open(bytes).part_count() == parts.size
-      }
-    } by {
-      written_opens(written, bytes, Readings.of(points, parts), precision)
-    }
+    held_batch_opens(bytes, Readings.of(points, parts), precision)
   }
 }
 
@@ -43,9 +37,10 @@ pub proof fn measurements_read_back(
   }
 
   if encode(points, parts, precision) returns bytes {
-    // The part's row is in the bytes, it reads as the plain rounding, and that keeps the rules.
-    part_is_kept(bytes, Readings.of(points, parts), precision, index)
-    kept_part_is_rounded(bytes, index, Scan { points, precision, measured: parts[index] })
+    // The part reads as the plain rounding, and that keeps the rules.
+    given = Readings.of(points, parts)
+    prove given.filled(index) == parts[index] and not given.missed(index).has(true)
+    held_part_reads(bytes, given, precision, index, at)
     bins.rounding_keeps_verdicts(points[at], precision, parts[index][at])
   }
 }
@@ -88,11 +83,7 @@ pub proof fn part_outlives_the_others(
 
   if encode(points, parts, precision) returns bytes
       and share_part(bytes, damaged, open(bytes).row_sizes(), index) {
-    scan = Scan { points, precision, measured: parts[index] }
-    part_is_kept(bytes, Readings.of(points, parts), precision, index)
-    part_survives(bytes, damaged, index, scan)
-    kept_part_is_rounded(bytes, index, scan)
-    kept_part_is_rounded(damaged, index, scan)
+    held_part_survives(bytes, Readings.of(points, parts), precision, index, damaged)
   }
 }
 
@@ -116,20 +107,17 @@ pub proof fn wrong_length_is_refused(
   }
 
   if encode(points, parts, precision) returns bytes and other.size != bytes.size {
-    prove every written: Written {
-      if written.is_in(bytes, Readings.of(points, parts), precision)
-          and (other.starts_with(bytes) or bytes.starts_with(other)) {
-        open(other) fails _
-      }
-    } by {
-      if has_header(other) { same_start_has_header(written, bytes, other) }
-    }
+    only_held_length_opens(bytes, Readings.of(points, parts), precision, other)
   }
 }
 
 // `encode` only writes the versions that have a fingerprint.
 pub proof fn version_is_new(points: [Point], parts: [List<Int>], precision: Precision) {
   claim if encode(points, parts, precision) returns bytes { bytes[3] == 3 or bytes[3] == 4 }
+
+  if encode(points, parts, precision) returns bytes {
+    version_tells_of_holes(bytes, Readings.of(points, parts), precision)
+  }
 }
 
 // Part of rule 8. A part that reads in one file is refused at the same position in another, unless

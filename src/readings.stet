@@ -4,6 +4,8 @@
 // sampled readings, and is listed apart so that a reader can take it out again. So the rows cost
 // what a complete batch's would, and suit the same format.
 
+part readings_proofs
+
 import masks
 import parallel
 import ./block { lane_count }
@@ -18,15 +20,23 @@ pub const sample_size = 64
 
 // `chosen` has the positions of the sampled parts.
 pub type Readings { pub readonly points: [Point], given: Given, chosen: List<Size> }
+  claim @is_sampled()
 
 // A batch that may have holes comes with the sample of each block.
 type Given = complete([List<Int>]) | holed([List<Int?>], List<Sampled>)
 
 pub fn Readings.of(points: [Point], parts: [List<Int>]) -> Readings {
+  claim result.points == points and result.part_count() == parts.size
+  claim every index in 0..parts.size {
+    result.filled(index) == parts[index] and not result.missed(index).has(true)
+  }
+
   Readings { points, given: :complete(parts), chosen: sampling.balanced(parts.size, sample_size) }
 }
 
 pub fn Readings.with_holes(points: [Point], parts: [List<Int?>]) -> Readings {
+  claim result.is_of(points, parts)
+
   chosen = sampling.balanced(parts.size, sample_size)
   next_alike = sampling.next_alike(parts.size)
   blocks = parallel.filled_by(points.size.ceil_div(lane_count), index => {
@@ -55,6 +65,8 @@ pub fn Readings.size_of(self, index: Size) -> Size {
 
 // Whether each part has an entry for each point. The methods below need that.
 pub fn Readings.are_lined_up(self) -> Bool {
+  claim result == @has_full_parts()
+
   for index in 0..@part_count() {
     if @size_of(index) != @points.size { return false }
   }
@@ -62,19 +74,11 @@ pub fn Readings.are_lined_up(self) -> Bool {
   true
 }
 
-// Each part has an entry for each point, and no measurement is out of range.
-pub spec fn Readings.can_be_stored(self) -> Bool {
-  every index in 0..@part_count() { limits.can_store(@filled(index), @points.size) }
-}
-
-// A part's measurements and stand-ins.
-pub spec fn Readings.filled(self, index: Int) -> [Int] {
-  range_list(0, @size_of(index)).map(at => @value(index, at))
-}
-
 // Returns a measurement, or its stand-in.
 pub inline fn Readings.value(self, index: Size, at: Size) -> Int {
   proved require index < @part_count(), at < @points.size, @size_of(index) == @points.size
+
+  claim result == @filled(index)[at]
 
   match @given {
     :complete(parts) => parts[index][at]
@@ -109,6 +113,9 @@ pub fn Row.size(self) -> Size { @holes.size + @coded.size }
 pub fn Readings.part(self, index: Size) -> Filled {
   proved require index < @part_count(), @size_of(index) == @points.size
 
+  claim result.values() == @filled(index) and holes.lists(result.holes(), @missed(index))
+
+  proof if @given is :complete(_) { holes.empty_list_has_no_holes(@missed(index)) }
   match @given {
     :complete(parts) => :borrowed(parts[index])
     :holed(parts, blocks) => fill(parts[index], index, blocks)
@@ -116,14 +123,38 @@ pub fn Readings.part(self, index: Size) -> Filled {
 }
 
 simd fn fill(part: [Int?], index: Size, blocks: [Sampled]) -> Filled {
+  proved require blocks.size == (part.size + 63) / lane_count
+  proved require every sampled in blocks { index % sample_size < sampled.rows.size }
+
+  spec filled = with_stand_ins(part, index, blocks)
+  claim result.values() == filled
+  claim holes.lists(result.holes(), part.map(reading => reading is none))
+
   var values = List<Int>(), missed = Holes()
   values.reserve_exact(lane_count * blocks.size)
   for block_index, sampled in blocks {
+    spec start = lane_count * block_index
+
+    invariant values.size == start
+      and every at in 0..min(start, part.size) { values[at] == filled[at] }
+    invariant has_holes_before(missed, part, start)
+
     holed_sample.prefetch(part, block_index + 4)
     var found = [0; lane_count]
     var lanes = unpack(part.chunk_up_to(block_index, lane_count), edit found)
+    spec var done = 0
     while lanes != 0 {
+      invariant 0 <= done <= lane_count and has_holes_before(missed, part, start + done)
+      invariant every k in 0..lane_count {
+        has_bit(lanes, k) == (k >= done and start + k < part.size and part[start + k] is none)
+      }
+
+      invariant every k in 0..min(lane_count, part.size - start) {
+        has_bit(lanes, k) or found[k] == filled[start + k]
+      }
+
       lane = masks.first_set_bit(lanes)
+      spec done = lane + 1
       lanes = masks.clear_first_set_bit(lanes)
       found[lane] = sampled.rows[index % sample_size][lane]
       missed.add(lane_count * block_index + lane)
@@ -140,20 +171,38 @@ simd fn fill(part: [Int?], index: Size, blocks: [Sampled]) -> Filled {
 inline fn unpack(given: [Int?], edit values: [Int; lane_count]) -> u64 {
   require given.size <= lane_count
 
+  claim every lane in 0..lane_count {
+    has_bit(result, lane) == (lane < given.size and given[lane] is none)
+  }
+
+  claim every lane in 0..given.size { given[lane] is none or given[lane] == values[lane] }
+
   var lanes: u64 = 0
   for lane, reading in given {
+    invariant every k in 0..lane_count { has_bit(lanes, k) == (k < lane and given[k] is none) }
+    invariant every k in 0..lane { given[k] is none or given[k] == values[k] }
+
     if reading is some(measured) { values[lane] = measured } else { lanes |= u64(1) << lane }
   }
 
   lanes
 }
 
-pub fn Readings.sampled_count(self) -> Size { @chosen.size }
+pub fn Readings.sampled_count(self) -> Size {
+  claim result <= sample_size
+
+  @chosen.size
+}
 
 // Returns up to `sample_size` of a point's real readings, from all through the batch. If it was
 // missed in every part, this has its stand-in.
 pub fn Readings.sample_of_point(self, at: Size) -> List<Int> {
-  proved require at < @points.size, @are_lined_up()
+  proved require at < @points.size, @has_full_parts()
+
+  claim result.size <= sample_size
+  claim if @can_be_stored() {
+    every value in result { limits.is_value(value) }
+  }
 
   match @given {
     :complete(parts) => @chosen.map(index => parts[index][at])
@@ -166,7 +215,12 @@ pub fn Readings.sample_of_point(self, at: Size) -> List<Int> {
 
 // Returns the samples of a block's points, as rows. One that's short is filled out with repeats.
 pub fn Readings.sample_of_block(self, index: Size) -> List<[Int]> {
-  proved require lane_count * index < @points.size, @are_lined_up()
+  proved require lane_count * index < @points.size, @has_full_parts()
+
+  claim result.size <= sample_size
+  claim every values in result {
+    values.size == min(@points.size - lane_count * index, lane_count)
+  }
 
   used = min(@points.size - lane_count * index, lane_count)
   match @given {

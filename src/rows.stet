@@ -13,6 +13,7 @@ import ./bins
 import ./bits
 import ./block { lane_count }
 import ./frames { Frames }
+import ./holes
 import ./layout { Layout }
 import ./limits { Interval, Value, is_value }
 import ./model
@@ -24,7 +25,7 @@ const parts_per_job = 4
 
 // Returns the rows of `count` parts, from `first` on, or none if a measurement is out of range.
 pub fn encode(layout: Layout, given: Readings, first: Size, count: Size) -> List<Row>? {
-  proved require given.are_lined_up(), given.points.size == layout.point_count
+  proved require given.has_full_parts(), given.points.size == layout.point_count
   proved require first + count <= given.part_count()
 
   claim if result is some(rows) {
@@ -54,7 +55,7 @@ pub fn encode(layout: Layout, given: Readings, first: Size, count: Size) -> List
 }
 
 pub spec fn is_row_of(layout: Layout, row: Row, given: Readings, index: Int) -> Bool {
-  spells(layout, row.coded, given.filled(index))
+  spells(layout, row.coded, given.filled(index)) and holes.lists(row.holes, given.missed(index))
 }
 
 simd fn encode_part(

@@ -21,7 +21,7 @@ data Cost { bits: Int = 0, wasted: Int = 0 }
 // Returns none if format 1 looks a quarter smaller, or if it comes across a measurement that's out
 // of range.
 pub fn learn(given: Readings, precision: Precision) -> Layout? {
-  proved require given.are_lined_up()
+  proved require given.has_full_parts()
 
   claim if result is some(learned) {
     learned.is_for(given.points) and learned.precision == precision and learned.is_rebuildable()
@@ -78,7 +78,7 @@ pub fn learn(given: Readings, precision: Precision) -> Layout? {
 
 // Returns none if a sampled measurement is out of range.
 fn usual_value(given: Readings, at: Size) -> Value? {
-  proved require given.are_lined_up(), at < given.points.size
+  proved require given.has_full_parts(), at < given.points.size
 
   var values = given.sample_of_point(at)
   if values.any(value => Value.of(value) is none) { return none }
@@ -161,7 +161,7 @@ simd fn learn_usual(edit described: Block, sample: [[Int]], network: [(Rank, Ran
 
 // A short sample was filled out with repeats, which mustn't count toward its usual value.
 fn relearn_short_lanes(edit described: Block, given: Readings, index: Size) {
-  proved require given.are_lined_up(), lane_count * index < given.points.size
+  proved require given.has_full_parts(), lane_count * index < given.points.size
 
   claim described.has_points_of(old described)
   claim every lane in 0..lane_count {

@@ -4,6 +4,7 @@
 import parallel
 import ./bins
 import ./entropy { Coding, Decoder, Encoder }
+import ./holes
 import ./limits { Interval, is_value }
 import ./model { Column, Model, Predictor }
 import ./readings { Readings, Row }
@@ -41,7 +42,7 @@ pub fn Writer.new(learned: Model) -> Writer {
 
 // Returns the rows of `count` parts, from `first` on.
 pub fn Writer.encode(self, learned: Model, given: Readings, first: Size, count: Size) -> List<Row> {
-  proved require @is_for(learned), given.are_lined_up(), first + count <= given.part_count()
+  proved require @is_for(learned), given.has_full_parts(), first + count <= given.part_count()
   proved require every index in 0..given.part_count() { can_write(learned, given.filled(index)) }
 
   claim result.size == count
@@ -54,7 +55,7 @@ pub fn Writer.encode(self, learned: Model, given: Readings, first: Size, count: 
 }
 
 pub spec fn is_row_of(learned: Model, row: Row, given: Readings, index: Int) -> Bool {
-  spells(learned, row.coded, given.filled(index))
+  spells(learned, row.coded, given.filled(index)) and holes.lists(row.holes, given.missed(index))
 }
 
 fn Writer.encode_part(self, learned: Model, part: [Int]) -> List<u8> {

@@ -15,8 +15,10 @@ pub simd fn check_each(intervals: [Interval], allowed: [Limits]) -> (List<Verdic
   while start + 64 <= intervals.size {
     // This is why a block that all passes can be skipped.
     invariant every at in start..verdicts.size { verdicts[at] == :passed }
+    invariant start <= intervals.size and misses == misses_in(intervals, allowed, 0, start)
 
     end = start + 64
+    proof misses_add_up(intervals, allowed, start, 64)
     if not all_pass(intervals[start..end], allowed[start..end]) {
       misses += check_block(intervals[start..end], allowed[start..end], edit verdicts[start..end])
     }
@@ -25,6 +27,8 @@ pub simd fn check_each(intervals: [Interval], allowed: [Limits]) -> (List<Verdic
   }
 
   for next in start..intervals.size {
+    invariant misses == misses_in(intervals, allowed, 0, next)
+
     verdicts[next] = intervals[next].check(allowed[next])
     misses += counted(intervals[next], allowed[next])
   }
@@ -35,10 +39,23 @@ pub simd fn check_each(intervals: [Interval], allowed: [Limits]) -> (List<Verdic
 // How many of some points are missed, and have a limit.
 pub spec fn misses_in(intervals: [Interval], allowed: [Limits], from: Int, to: Int) -> Int {
   decreases to - from
+  claim 0 <= result <= max(to - from, 0)
 
   if not (0 <= from < to <= min(intervals.size, allowed.size)) { return 0 }
   has_limit = allowed[to - 1].low > min_value or allowed[to - 1].high < max_value
   misses_in(intervals, allowed, from, to - 1) + Int(intervals[to - 1].is_missed() and has_limit)
+}
+
+proof fn misses_add_up(intervals: [Interval], allowed: [Limits], start: Size, count: Int) {
+  require allowed.size == intervals.size, start + 64 <= intervals.size, 0 <= count <= 64
+  decreases count
+
+  spec in_block = misses_in(intervals[start..start + 64], allowed[start..start + 64], 0, count)
+  claim misses_in(intervals, allowed, 0, start + count)
+    == misses_in(intervals, allowed, 0, start) + in_block
+  claim in_block == 0 or any at in start..start + count { intervals[at].is_missed() }
+
+  if count > 0 { misses_add_up(intervals, allowed, start, count - 1) }
 }
 
 // It may say false of a block that has the lowest value, which is how it leaves out missed ones.
@@ -119,7 +136,16 @@ pub simd fn overall(verdicts: [Verdict], misses_too_much: Bool) -> Verdict {
   claim same as limits.overall
 
   var kinds: u8 = 0
-  for verdict in verdicts { kinds |= bit_for(verdict) }
+  for at, verdict in verdicts {
+    invariant kinds < 16
+    invariant has_bit(kinds, 0) == verdicts[..at].has(:passed)
+      and has_bit(kinds, 1) == verdicts[..at].has(:failed)
+    invariant has_bit(kinds, 2) == verdicts[..at].has(:undecided)
+      and has_bit(kinds, 3) == verdicts[..at].has(:missed)
+
+    kinds |= bit_for(verdict)
+  }
+
   if kinds & bit_for(:failed) != 0 { return :failed }
   if misses_too_much or kinds == bit_for(:missed) { return :missed }
   if kinds & bit_for(:undecided) != 0 { :undecided } else { :passed }
