@@ -165,11 +165,12 @@ fn encode_by_rice(given: Readings, precision: Precision) -> FastBatch? {
   if given.points.size < lane_count or not given.are_lined_up() { return none }
   learned = try survey.learn(given, precision)
   var draft = Draft.of(given)
-  while draft.next_wave() is some((first, count)) {
-    decreases draft.part_count - draft.row_sizes.size
+  for wave in 0..given.part_count().ceil_div(parts_per_wave) {
+    invariant draft.rows.size == min(parts_per_wave * wave, given.part_count())
     invariant are_rows_of(:rice(learned), draft.rows, draft.catalog.sizes, given)
     invariant draft.is_for(given)
 
+    (first, count) = draft.next_wave()
     draft.add(try rice_rows.encode(learned, given, first, count))
   }
 
@@ -207,11 +208,12 @@ fn encode_by_tans(given: Readings, precision: Precision) -> List<u8> {
   learned = model.learn(given, precision)
   writer = tans_rows.Writer(learned)
   var draft = Draft.of(given)
-  while draft.next_wave() is some((first, count)) {
-    decreases draft.part_count - draft.row_sizes.size
+  for wave in 0..given.part_count().ceil_div(parts_per_wave) {
+    invariant draft.rows.size == min(parts_per_wave * wave, given.part_count())
     invariant are_rows_of(:tans(learned), draft.rows, draft.catalog.sizes, given)
     invariant draft.is_for(given)
 
+    (first, count) = draft.next_wave()
     draft.add(writer.encode(learned, given, first, count))
   }
 
@@ -258,9 +260,10 @@ fn Draft.of(given: Readings) -> Draft {
 }
 
 // Returns the first of the parts to add next, and how many there are.
-fn Draft.next_wave(self) -> (Size, Size)? {
-  first = @row_sizes.size
-  if first < @part_count { (first, min(@part_count - first, parts_per_wave)) } else { none }
+fn Draft.next_wave(self) -> (Size, Size) {
+  proved require @row_sizes.size <= @part_count
+
+  (@row_sizes.size, min(@part_count - @row_sizes.size, parts_per_wave))
 }
 
 fn Draft.add(edit self, rows: [Row]) {
