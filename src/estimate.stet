@@ -68,8 +68,7 @@ fn cost_of(learned: Layout, sample: Sample, positions: [Size], count: Int) -> Co
 
   if positions.is_empty() { return Cost {} }
   rows =
-    parallel.map(sample.parts, index => positions.map(at => Value(sample.given.value(index, at))))
-  prove every measured in rows { measured.size == positions.size }
+    parallel.filled_by(sample.parts.size, i => values_at(sample.given, sample.parts[i], positions))
 
   var counts = [[u16(0); token_count]; max_groups], column_bytes = 0, residuals = List<u64>()
   for i, at in positions {
@@ -95,6 +94,15 @@ fn cost_of(learned: Layout, sample: Sample, positions: [Size], count: Int) -> Co
       / F64(positions.size),
     weights: counts.sum(group => F64(weights_size(group))),
   }
+}
+
+fn values_at(given: Readings, index: Size, positions: [Size]) -> List<Value> {
+  proved require given.can_be_stored(), index < given.part_count()
+  proved require every at in positions { at < given.points.size }
+
+  claim result.size == positions.size
+
+  positions.map(at => Value(given.value(index, at)))
 }
 
 spec fn are_within(counts: [[u16; token_count]; max_groups], most: Int) -> Bool {
