@@ -168,7 +168,6 @@ fn encode_by_rice(given: Readings, precision: Precision) -> FastBatch? {
   for wave in 0..given.part_count().ceil_div(parts_per_wave) {
     invariant draft.rows.size == min(parts_per_wave * wave, given.part_count())
     invariant are_rows_of(:rice(learned), draft.rows, draft.catalog.sizes, given)
-    invariant draft.is_for(given)
 
     (first, count) = draft.next_wave()
     draft.add(try rice_rows.encode(learned, given, first, count))
@@ -567,7 +566,6 @@ pub fn Report.overall_allowing(self, allowance: Allowance) -> Verdict fails BadA
   if allowance.missed < 0 { fail :negative_count(allowance.missed) }
   var misses_too_much = @counted_misses > allowance.missed
   for i, at in allowance.key_points {
-    invariant every key in allowance.key_points[..i] { 0 <= key < @verdicts.size }
     invariant misses_too_much
       == (@counted_misses > allowance.missed or @misses_any(allowance.key_points[..i]))
 

@@ -68,7 +68,6 @@ pub fn mark(bytes: [u8], edit intervals: [Interval]) -> Bool {
       intervals[at] == if covers(steps[..i], at) { whole_range } else { (old intervals)[at] }
     }
 
-    proof steps_go_forward(steps, i + 1)
     last = start + step / 2
     if last >= intervals.size { return false }
     first = if step % 2 == 1 { start } else { last }

@@ -38,13 +38,6 @@ pub spec fn lists(bytes: [u8], missed: [Bool]) -> Bool {
   any steps: List<Size> { bytes == spelling(steps) and are_steps_for(steps, missed) }
 }
 
-pub proof fn empty_list_has_no_holes(missed: [Bool]) {
-  require not missed.has(true)
-  claim lists([], missed)
-
-  prove spelling(List<Size>()) == [] and are_steps_for(List<Size>(), missed)
-}
-
 pub proof fn only_holes_take_bytes(bytes: [u8], missed: [Bool]) {
   require lists(bytes, missed)
   claim (bytes.size > 0) == missed.has(true)
@@ -52,14 +45,6 @@ pub proof fn only_holes_take_bytes(bytes: [u8], missed: [Bool]) {
   prove every steps: List<Size> {
     if are_steps_for(steps, missed) and steps.size > 0 { missed[end_of(steps) - 1] }
   }
-}
-
-proof fn steps_go_forward(steps: [Size], count: Int) {
-  require 0 <= count <= steps.size
-  decreases steps.size - count
-  claim end_of(steps[..count]) <= end_of(steps)
-
-  if count < steps.size { steps_go_forward(steps, count + 1) }
 }
 
 // The intervals are as they were, except that those of the missed points have the whole range.

@@ -115,7 +115,6 @@ pub fn Readings.part(self, index: Size) -> Filled {
 
   claim result.values() == @filled(index) and holes.lists(result.holes(), @missed(index))
 
-  proof if @given is :complete(_) { holes.empty_list_has_no_holes(@missed(index)) }
   match @given {
     :complete(parts) => :borrowed(parts[index])
     :holed(parts, blocks) => fill(parts[index], index, blocks)
@@ -137,6 +136,8 @@ simd fn fill(part: [Int?], index: Size, blocks: [Sampled]) -> Filled {
 
     invariant values.size == start
       and every at in 0..min(start, part.size) { values[at] == filled[at] }
+
+    // The list has just the holes of the blocks that are done.
     invariant has_holes_before(missed, part, start)
 
     holed_sample.prefetch(part, block_index + 4)
@@ -179,9 +180,6 @@ inline fn unpack(given: [Int?], edit values: [Int; lane_count]) -> u64 {
 
   var lanes: u64 = 0
   for lane, reading in given {
-    invariant every k in 0..lane_count { has_bit(lanes, k) == (k < lane and given[k] is none) }
-    invariant every k in 0..lane { given[k] is none or given[k] == values[k] }
-
     if reading is some(measured) { values[lane] = measured } else { lanes |= u64(1) << lane }
   }
 

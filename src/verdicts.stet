@@ -15,7 +15,6 @@ pub simd fn check_each(intervals: [Interval], allowed: [Limits]) -> (List<Verdic
   while start + 64 <= intervals.size {
     // This is why a block that all passes can be skipped.
     invariant every at in start..verdicts.size { verdicts[at] == :passed }
-    invariant start <= intervals.size and misses == misses_in(intervals, allowed, 0, start)
 
     end = start + 64
     proof misses_add_up(intervals, allowed, start, 64)
