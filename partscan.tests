@@ -855,7 +855,7 @@ fn Scans.with_holes(self, edit rng: Rng) -> List<List<Int?>> {
     List.filled_by(3, _ => [0.0, 0.02, 0.3][rng.below(3)]) else panic("there are three chances")
   are_hidden = @points.map(_ => rng.chance(whole_point))
   @parts.map(part => {
-    (is_lost, start, run) = (rng.chance(whole_part), rng.below(part.size + 1), rng.below(80) - 40)
+    (is_lost, start, run) = (rng.chance(whole_part), rng.below(part.size + 1), rng.below(300) - 150)
     List<Int?>.filled_by(part.size, at => {
       is_missed = is_lost or are_hidden[at] or start <= at < start + run or rng.chance(glare)
       if is_missed { none } else { part[at] }

@@ -54,6 +54,8 @@ pub fn Sampled.new(
       if gaps[row] & ~used_up == 0 { break }
       part = next_alike[part]
       wanted = gaps[row] & unseen[part]
+      if wanted == 0 { continue }
+      prefetch(parts[next_alike[next_alike[part]]], index)
       unseen[part] &= ~wanted
       gaps[row] &= ~copy_readings(parts[part], index, wanted, edit rows[row])
     }
@@ -85,11 +87,21 @@ inline fn copy_readings(
   edit row: [Value; lane_count],
 ) -> u64 {
   var left = wanted, found = wanted
+
+  // A whole block is quicker to go through in order.
+  start = lane_count * index
+  if wanted == u64.max_value() and part.slice(start, start + lane_count) is some(all) {
+    for lane, reading in all {
+      if as_value(reading) is some(value) { row[lane] = value } else { found &= ~(u64(1) << lane) }
+    }
+
+    return found
+  }
+
   while left != 0 {
     lane = masks.first_set_bit(left)
     left = masks.clear_first_set_bit(left)
-    at = lane_count * index + lane
-    if at < part.size and part[at] is some(reading) and Value.of(reading) is some(value) {
+    if start + lane < part.size and as_value(part[start + lane]) is some(value) {
       row[lane] = value
     } else {
       found &= ~(u64(1) << lane)
@@ -98,6 +110,8 @@ inline fn copy_readings(
 
   found
 }
+
+inline fn as_value(reading: Int?) -> Value? { Value.of(try reading) }
 
 // Moves a lane's readings to its first rows, fills the others, and returns how many there are.
 fn close_gaps(edit rows: [[Value; lane_count]], gaps: [u64], lane: Lane, otherwise: Value) -> Size {

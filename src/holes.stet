@@ -20,20 +20,26 @@ pub fn Holes.new() -> Holes {
   Holes {}
 }
 
-// Points have to be added in order.
-pub inline fn Holes.add(edit self, at: Size) {
-  proved require @end <= at < Size.max_items()
+// Adds the points from `start` to just before `end`. They have to come after all that it has.
+pub inline fn Holes.add(edit self, start: Size, end: Size) {
+  proved require @end <= start < end <= Size.max_items()
 
-  claim @end == at + 1
-  claim every other: Int { @has(other) == (other == at or (old self).has(other)) }
+  claim @end == end
+  claim every at: Int { @has(at) == (start <= at < end or (old self).has(at)) }
 
-  if at == @end and edit @steps.last() is some(last) and last % 2 == 1 {
-    last += 2
-  } else {
-    @steps.push(2 * (at - @end) + Int(at == @end))
+  if start > @end {
+    @steps.push(2 * (start - @end))
+    @end = start + 1
   }
 
-  @end = at + 1
+  if end == @end { return }
+  if edit @steps.last() is some(last) and last % 2 == 1 {
+    last += 2 * (end - @end)
+  } else {
+    @steps.push(2 * (end - @end) - 1)
+  }
+
+  @end = end
 }
 
 pub fn Holes.bytes(self) -> List<u8> {

@@ -3,7 +3,7 @@ const measured = Interval { low: 1, high: 2 }
 fn list_of(are_missed: [Bool]) -> List<u8> {
   var holes = Holes()
   for at, is_missed in are_missed {
-    if is_missed { holes.add(at) }
+    if is_missed { holes.add(at, at + 1) }
   }
 
   holes.bytes()
@@ -25,6 +25,17 @@ test "just the missed points are marked" (runs: List<(Bool, u8)>) {
   var intervals = List.filled(are_missed.size, measured)
   expect mark(list_of(are_missed), edit intervals)
   expect intervals == are_missed.map(is_missed => if is_missed { whole_range } else { measured })
+}
+
+test "a run can be added all at once" (runs: List<(u8, u8)>) {
+  var holes = Holes(), are_missed = List<Bool>()
+  for (gap, length) in runs {
+    are_missed.grow_by(gap % 3, false)
+    holes.add(are_missed.size, are_missed.size + length + 1)
+    are_missed.grow_by(Int(length) + 1, true)
+  }
+
+  expect holes.bytes() == list_of(are_missed)
 }
 
 test "a list that no part has is refused" {

@@ -143,6 +143,15 @@ simd fn fill(part: [Int?], index: Size, blocks: [Sampled]) -> Filled {
     holed_sample.prefetch(part, block_index + 4)
     var found = [0; lane_count]
     var lanes = unpack(part.chunk_up_to(block_index, lane_count), edit found)
+    (first, stand_ins) = (lane_count * block_index, sampled.rows[index % sample_size])
+
+    // Most of a long run is in blocks that have no reading at all.
+    if lanes == u64.max_value() {
+      values.extend(stand_ins)
+      missed.add(first, first + lane_count)
+      continue
+    }
+
     spec var done = 0
     while lanes != 0 {
       invariant 0 <= done <= lane_count and has_holes_before(missed, part, start + done)
@@ -157,8 +166,8 @@ simd fn fill(part: [Int?], index: Size, blocks: [Sampled]) -> Filled {
       lane = masks.first_set_bit(lanes)
       spec done = lane + 1
       lanes = masks.clear_first_set_bit(lanes)
-      found[lane] = sampled.rows[index % sample_size][lane]
-      missed.add(lane_count * block_index + lane)
+      found[lane] = stand_ins[lane]
+      missed.add(first + lane, first + lane + 1)
     }
 
     values.extend(found)
