@@ -1,7 +1,7 @@
 # Notes
 
 ## Open questions
-None.
+- **Does "as quick to write" cover a complete batch that's handed over as one that may have holes?** Through `encode` it's as quick as it was. Through `encode_with_holes` it gets the same bytes, but takes about 1.5 times as long, since each reading has to be unpacked. Matching `encode` would take another way to hand it over, such as plain numbers and a separate list of holes, and then I'd be making up a number for each again.
 
 ## Rules that must always hold
 1. A point that passed still passes after it's stored, and one that failed still fails.

@@ -31,11 +31,53 @@ Values are whole numbers within ±10^18, in any unit. Use the smallest step that
 |-|-|
 | `Point(design, limits)` | Describes a point. Its limits come from `Limits.between`, `at_least` or `at_most`. A limit at ±10^18 counts as none. |
 | `encode(points, parts, precision)` | Returns a batch's bytes. `precision` is optional. |
+| `encode_with_holes(points, parts, precision)` | The same, for parts in which a missed reading is `none`. |
 | `open(bytes)` | Checks the header, and returns a Batch, which has `part_count()`, `points()`, `limits()` and `usual_deviations()`. |
-| `batch.part(index)` | Checks and decodes one part. Each of its `intervals` has `low` and `high`, and `exact()` gives a failing measurement. |
-| `part.check(limits)` | Returns a Report, whose `verdicts` are `:passed`, `:failed` or `:undecided`. It also has `overall()` and `points_with(verdict)`. |
+| `batch.part(index)` | Checks and decodes one part. Each of its `intervals` has `low` and `high`, `exact()` gives a failing measurement, and `is_missed()` says that there was no reading. |
+| `part.check(limits)` | Returns a Report, whose `verdicts` are `:passed`, `:failed`, `:undecided` or `:missed`. It also has `overall()`, `overall_allowing(allowance)` and `points_with(verdict)`. |
 
 demo/main.stet is a longer example, which `stet build demo/main.stet -o tmp/demo` builds. The formats are described at the top of partscan.stet.
+
+## Missed points
+```stet
+import lab/partscan { Allowance, Limits, Point }
+
+fn main() {
+  points = List.filled(3, Point(0, Limits.between(-500, 500)))
+  bytes = partscan.encode_with_holes(points, [[40, none, 499], [0, 100, 0]])
+
+  batch = partscan.open(bytes)
+  part = batch.part(0)
+  Console.print("{part.intervals[1].is_missed()}")  // true
+
+  report = part.check(batch.limits())
+  Console.print("{report.points_with(:missed)}")  // [1]
+  Console.print("{report.overall()}")  // missed
+  Console.print("{report.overall_allowing(Allowance { missed: 1 })}")  // passed
+  Console.print("{report.overall_allowing(Allowance { missed: 1, key_points: [1] })}")  // missed
+}
+```
+
+A part still needs an entry for each point. A missed point's interval is the whole range of values, and its verdict is `:missed` against any limits. The measured points read as they would in a complete batch. A usual deviation comes from a point's real readings alone, and is 0 if it has none.
+
+An allowance is the most points that may be missed, and the positions of any key points, which may not be. `overall()` allows none. One with a negative count, or a position that isn't a point's, is refused. A part's verdict is the first of these that applies:
+1. It fails if any measured point does.
+2. It's missed if a key point is, if more are than were allowed, or if it has points and no reading at all. A point with no limits in this check isn't counted toward that number, which is the report's `counted_misses`.
+3. It's undecided if any point is.
+4. It passes.
+
+**Update the programs that read before you store a hole.** A batch with a missed reading has version 5 or 6, which older releases refuse as an unknown version. One with nothing missed has the same bytes from either call.
+
+A missed reading takes about the space of a real one, and the format is chosen as if the batch were complete. These are from demo/holes.stet, for 5,000 points and 300 to 1,000 parts, against `encode` with nothing missed. The longer times are for fewer parts.
+
+| Missed | More bits a point | Times as long to encode | To read and check |
+|-|-:|-:|-:|
+| Nothing, through `encode_with_holes` | 0 | 1.4 to 1.6 | 1.0 |
+| 1%, here and there | 0.13 | 1.5 to 1.9 | 1.5 |
+| A fifth, in a run that starts anywhere | 0.00 | 1.4 to 1.9 | 1.2 |
+| A fifth, the same in every part | -0.38 | 1.6 to 2.1 | 1.2 |
+
+Its readings take 9 bytes each in memory, and it adds about 550 bytes a point to what `encode` needs.
 
 ## Rounding
 Bins are laid out inward from each limit, so both limits are on an edge. By default, no bin is wider than 1/16 of the point's tolerance, and those at the limits are no wider than 1/256 of it. For ±500, that's 32 values in the middle and 2 at the limits. With only one limit, the tolerance is twice the room between it and the design value.
@@ -45,11 +87,11 @@ Finer bins leave fewer points undecided after a revision. Ask for them with `Pre
 ## Storing a corrected batch
 If a batch is written over another copy and the write stops partway, the file has pieces of both. If it opens, each part reads as it does in the copy whose header the file has, or is refused as damaged, however little the two differ. The parts that came with that header, and are whole, still read. A file that's longer or shorter than its header says doesn't open. The check comes from a 4-byte fingerprint of all the parts, which is in the header.
 
-**Batches that were stored before there were fingerprints read as they did, and can't gain this check.** Pieces of two of those can still read as one batch, with no error. To tell whether a batch has the check, look at its version, which is its fourth byte, `bytes[3]`. `encode` always writes 3 or 4, which older releases of this package refuse as an unknown version.
+**Batches that were stored before there were fingerprints read as they did, and can't gain this check.** Pieces of two of those can still read as one batch, with no error. To tell whether a batch has the check, look at its version, which is its fourth byte, `bytes[3]`. `encode` always writes 3 or 4, which releases from before then refuse as an unknown version.
 
 | | Format 1 | Format 2 |
 |-|-|-|
-| Has the check | version 3 | version 4 |
+| Has the check | version 3, or 5 with holes | version 4, or 6 with holes |
 | Doesn't | version 1 | version 2 |
 
 ## Size and speed
@@ -70,7 +112,7 @@ Those times are for format 2. `encode` chooses the format, `open` reads both, an
 - A sample of its parts suggests that format 1 is a quarter smaller. That happens if most points hardly vary, or if more than a few measurements in a hundred fail or are at wide points. A point is wide if it has no limits, a limit more than 7,000 units from its design value, or a design value beyond ±10^9. So is one whose only limit is more than about 4,000 units away, or whose readings spread over a thousand bins or so, as they can at a very fine precision. So micrometers are usually fast, and nanometers usually aren't.
 - Once format 2 is written, a second sample suggests that format 1 is a fifth smaller, and writing that too shows that it's a quarter smaller. That happens if readings fall in clusters, as they do from a coarse gauge or from a mold's several cavities. Such a batch takes format 1's time to write, whichever is kept.
 
-So `encode` aims for a batch that's never more than a third larger than in format 1. That rests on samples, so it isn't guaranteed: it missed 2 of 200,000 generated batches with clusters, drift, dents, and steady or wide points, and 9 of 16,000 with a few very costly parts or points. The worst was 43% larger. The tests check about 200 of each kind. Made-up panels of 1,000 points, with 30 or 300 parts, are within 5% of format 1. A batch with few points or parts is mostly header, and can differ by more.
+So `encode` aims for a complete batch that's never more than a third larger than in format 1. That rests on samples, so it isn't guaranteed: it missed 2 of 200,000 generated batches with clusters, drift, dents, and steady or wide points, and 9 of 16,000 with a few very costly parts or points. The worst was 43% larger. The tests check about 200 of each kind. Made-up panels of 1,000 points, with 30 or 300 parts, are within 5% of format 1. A batch with few points or parts is mostly header, and can differ by more.
 
 ## What's proved
 src/promises.stet states these of the calls that you make, from `encode` through the bytes to `open`, `part` and `check`. They hold for all points, parts and precisions, in both formats.
@@ -84,20 +126,27 @@ src/promises.stet states these of the calls that you make, from `encode` through
 - What `encode` wrote has version 3 or 4.
 - A whole part that's left over from another batch, with the same index, is refused as damaged, so long as the two headers have different checksums. That they do is only tested.
 
+src/hole_promises.stet states the same of `encode_with_holes` and the points that were measured, apart from the version, and adds these:
+- A reading comes back as missed just when it was stored as missed. It then has no exact value, and gets no other verdict against any limits.
+- A measurement gets the interval that it would in a complete batch.
+- If a part passes, every measured point is within its limits, no key point was missed, and no more points with limits were missed than were allowed. If it has points, it has a reading.
+- The version is 5 or 6 if a reading was missed, and otherwise 3 or 4.
+
 Claims on the functions themselves add these:
-- `encode` only fails by naming the first part that has the wrong number of measurements, or one that's out of range, and the reason that it gives is true. `part` says `no_such_part` just when there's none, and its only other failure is that this part is damaged.
-- A point is undecided exactly when a limit has some of its interval on each side. A part passes exactly when all of its points do, and fails exactly when one does. `points_with` lists just the points with that verdict.
+- Either way of encoding only fails by naming the first part that has the wrong number of entries, or a measurement that's out of range, and the reason that it gives is true. `part` says `no_such_part` just when there's none, and its only other failure is that this part is damaged.
+- A measured point is undecided exactly when a limit has some of its interval on each side. A part's verdict is exactly as the four rules in "Missed points" say, and an allowance is refused exactly when that section says. `points_with` lists just the points with that verdict.
 - No bytes, however they're forged, can crash `open` or a batch's methods. `open` and `part` always end, and only succeed if the header's checksum, or the part's, matches.
 - No index, sum or conversion can fail anywhere in the package, apart from three counts in `encode`. Those are checked at run time, and only a batch of some 2^56 measurements or bytes could reach them.
 
-The proofs assume that memory doesn't run out, that Stet's own libraries keep their claims, and that work on several cores gives what it would on one. They don't show that `encode` ends.
+The proofs assume that memory doesn't run out, that Stet's own libraries keep their claims, and that work on several cores gives what it would on one. They don't show that encoding ends.
 
-A program that imports the package proves some of this again, so its first `stet prove` takes up to a minute longer. slow/importer.sh checks that the example above can.
+A program that imports the package proves some of this again, so its first `stet prove` takes up to a minute longer. slow/importer.sh checks that the examples above can.
 
 ## What's only tested
-- That damage changes a checksum, so that it's refused and doesn't give other measurements. That's tried on every bit of a small batch, and every byte of four stored ones. A 32-bit checksum catches nearly all accidents, and doesn't stop someone from forging a batch.
-- That copies which differ get headers with different checksums, and that a part with pieces of both is refused. That's tried on 4,000 mixes of a batch and a slightly changed copy. It rests on 32 bits too, so about one pair of copies in 4 billion would get by.
-- That stored batches still read the same. The proofs are about today's writer and today's reader, and would allow a change to both. golden/ has eleven batches, in all four versions and at seven precisions, with listings of all that they read as.
-- That the same input gives the same bytes.
+- That damage changes a checksum, so that it's refused and doesn't give other measurements. That's tried on every bit of a small batch, with holes and without, and every byte of six stored ones. A 32-bit checksum catches nearly all accidents, and doesn't stop someone from forging a batch.
+- That copies which differ get headers with different checksums, and that a part with pieces of both is refused. That's tried on 4,000 mixes of a batch and a slightly changed copy, and on every join of two copies that miss different points. It rests on 32 bits too, so about one pair of copies in 4 billion would get by.
+- That stored batches still read the same. The proofs are about today's writer and today's reader, and would allow a change to both. golden/ has thirteen batches, in all six versions and at seven precisions, with listings of all that they read as.
+- That the same input gives the same bytes, and that a batch with nothing missed gets the same from either call.
+- That a usual deviation comes from real readings alone, and that holes cost at most 0.2 bits a point and leave the format as it was. That's tried on seven kinds of batch, and at full size in test/full_size_holes.stet.
 - The sizes above and the choice of format, and that `usual_deviations` gives a sample's trimmed mean, which is near the whole batch's even if parts drift or come in a cycle. The times, the memory, the counts of misses and the size of the largest batch in the table were measured by hand.
-- Which reason `open` gives for refusing a batch. Damage to the first 12 bytes can look like another kind of file, another version or a batch that's cut short.
+- Which reason is given for refusing an allowance, or by `open` for refusing a batch. Damage to the first 12 bytes can look like another kind of file, another version or a batch that's cut short.
