@@ -1,14 +1,14 @@
 # Notes
 
 ## Open questions
-- **Does "as quick to write" cover a complete batch that's handed over as one that may have holes?** Through `encode` it's as quick as it was. Through `encode_with_holes` it gets the same bytes, but takes about 1.5 times as long, since each reading has to be unpacked. Matching `encode` would take another way to hand it over, such as plain numbers and a separate list of holes, and then I'd be making up a number for each again.
+- **Is it all right that batches with different precisions often can't be joined?** The raw scans are gone, so a reading of the second batch can only be kept if all of its interval is in one of the first's bins. Otherwise either bin might miss what was measured, against rules 3 and 4, so the join is refused. That's nearly sure if the second is coarser, and it can happen if it's finer, since finer bins don't all line up with coarser ones. With limits of ±500, 375 reads as 372 to 379 at a precision of 64 and 1,024, and the default has an edge between 372 and 373. Joining such batches would take a new version, which today's release couldn't read.
 
 ## Rules that must always hold
 1. A point that passed still passes after it's stored, and one that failed still fails.
 2. A failing measurement comes back exactly.
 3. The interval that I read contains what was measured.
 4. Against revised limits, I'm never told a pass or a fail that the true measurement wouldn't get. I'm told "undecided" just when a limit divides the interval.
-5. Rounding is never coarser than I asked for, and is finest at the limits.
+5. Rounding is never coarser than I asked for, and is finest at the limits. In a join, what I ask for is the first batch's precision.
 6. I can read any one part without touching the others, even if they're damaged or left over.
 7. A damaged batch is refused. It doesn't crash my program or give me other measurements.
 8. A newly written batch never gives me a measurement from another copy in place of its own. That's as sure as rule 7, and needn't stop a forger.
@@ -16,6 +16,9 @@
 10. A reading comes back as missed just when I stored it as missed, and then never gets a pass, a fail or a value.
 11. A part never passes with more missed than I allowed, and no allowance hides a failing or an undecided point behind a pass. A point with no limits in the check isn't counted, unless it's a key point or the part has no reading at all.
 12. Rules 1 to 5 hold for the measured points of a scan with holes, which get the intervals that they would in a complete one. Rules 6 to 8 guard which points were missed as they do the readings.
+13. A joined batch has every part of both, once each and in order, and no others.
+14. The first batch's parts read exactly as they did. Rules 1 to 5 hold for the second's, against what was first measured.
+15. A reading is missed after a join just when it was missed before.
 
 ## Other rules
 - A measurement exactly on a limit passes. So a revised limit on an interval's outer end, which leaves all of the interval passing, gives a pass and not "undecided".
@@ -24,13 +27,16 @@
 - Any reading may be missed, even all of a part's or a point's, but a part without exactly one entry for each point is refused.
 - A part's verdict is the first that applies: failed, missed, undecided, passed. It's missed if a key point is, if more points with limits are than were allowed, or if it has points and no reading. By default none are allowed.
 - An allowance with a negative count, or a key position that isn't a point's, is refused, even for a part that fails.
-- A batch with nothing missed has the same bytes however it's handed over. One with a missed reading has a version that older releases refuse.
+- A batch with nothing missed has the same bytes however it's handed over, though as one that may have holes, it may take as long to write as one that has them. One with a missed reading has a version that older releases refuse.
 - In a batch of thousands of points and hundreds of parts, missing 1% of readings here and there, or a fifth in long runs, costs at most 0.2 bits a point in each part, and about twice the time. So the format is chosen as if the batch were complete.
 - For now, parts and points are known by their positions, and have no serial numbers or names.
 - A design value may be outside its limits, as a press fit's is.
 - A point with nothing to scale its bins by is stored exactly. That's one with no limits, or with one limit that its design value is on or beyond.
 - If a precision's `edge` is coarser than its `middle`, then `middle` applies everywhere.
-- A batch may have no parts or no points. It can't be added to once it's written.
+- A batch may have no parts or no points. It can't be added to once it's written, but two can be joined into a new one.
+- A join is refused for the first of these that applies: the first batch doesn't open, the second doesn't, the numbers of points differ, a point differs, a part of the first is damaged, a part of the second is, or an edge of the first's bins divides an interval of the second. It names the earliest point or part.
+- Whether two precisions can be joined depends on the readings alone. A second batch with no parts, or with only failing and missed readings, joins at any precision.
+- A joined batch takes about the space that storing all its parts at once would. Its usual deviations are learned from the middles of the intervals, and may be a bin's width from that batch's.
 - A batch with a damaged header, or of the wrong length, is refused as a whole, even if its first parts are intact.
 - The same input always gives the same bytes.
 - Bins aren't stored, but worked out from the header, so a change to their layout needs a new version. So does any narrowing of what a header may hold.
