@@ -120,6 +120,12 @@ pub inline fn Bins.interval(self, number: BinNumber) -> Interval? {
   }
 }
 
+// Returns the bin that holds all of an interval, or none if an edge between two bins divides it.
+pub inline fn Bins.holding(self, interval: Interval) -> Interval? {
+  bin = try @interval(@number_of(interval.low))
+  if interval.high <= bin.high { bin } else { none }
+}
+
 inline fn exactly(number: Int) -> Interval? {
   value = try Value.of(number)
   Interval { low: value, high: value }

@@ -56,3 +56,28 @@ test "there are no bins past the ends of the range of values" {
   expect bins.interval(bins.number_of(min_value) - 1) is none
   expect bins.interval(bins.number_of(max_value) + 1) is none
 }
+
+test "a finer bin isn't always inside a coarser one" {
+  point = Point(0, Limits.between(-500, 500))
+  (coarse, fine) = (Bins(point, Precision {}), Bins(point, Precision { middle: 64, edge: 1024 }))
+  expect fine.round(40) == (36, 43) and fine.round(375) == (372, 379)
+  expect coarse.holding(Interval { low: 36, high: 43 }) == Interval { low: 12, high: 43 }
+  expect coarse.holding(Interval { low: 372, high: 379 }) is none
+}
+
+test "a bin holds an interval just when the plain version rounds both its ends alike" {
+  (middle, edge) = each((16, 256), (1, 1), (3, 40))
+  bins = Bins(Point(0, Limits.between(-40, 90)), Precision { middle, edge })
+  passing = plain.passing_bins(-40, 90, middle, edge)
+  for low in -43..94 {
+    for high in low..94 {
+      bin = plain.rounded(passing, low)
+      expect bins.holding(Interval { low, high })
+        == if bin == plain.rounded(passing, high) {
+          Interval { low: bin.0, high: bin.1 }
+        } else {
+          none
+        }
+    }
+  }
+}
