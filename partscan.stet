@@ -24,12 +24,12 @@ pub module
 
 must only panic explicitly
 
-part src/batch_proofs, src/hole_promises, src/leftover_proofs, src/promises
+part src/batch_proofs, src/hole_promises, src/join, src/leftover_proofs, src/promises
 
 import crc
 import cursor
 import xxh
-import ./src/bins
+import ./src/bins { Bins }
 import ./src/block { lane_count }
 import ./src/estimate
 import ./src/header { Header }

@@ -132,6 +132,13 @@ pub fn Reader.point_count(self) -> Size {
   }
 }
 
+pub fn Reader.precision(self) -> Precision {
+  match self {
+    :tans(tables) => tables.precision
+    :rice(parsed) => parsed.precision
+  }
+}
+
 pub inline fn Reader.map_columns<T>(self, pick: fn(Column) -> T) -> List<T> {
   match self {
     :tans(tables) => tables.columns.map(column => pick(column))

@@ -2,7 +2,7 @@
 // (entropy.stet).
 
 import parallel
-import ./bins
+import ./bins { Precision }
 import ./entropy { Coding, Decoder, Encoder }
 import ./holes
 import ./limits { Interval, is_value }
@@ -68,6 +68,7 @@ fn Writer.encode_part(self, learned: Model, part: [Int]) -> List<u8> {
 }
 
 pub type Tables {
+  pub readonly precision: Precision,
   pub readonly columns: List<Column>,
   predictors: List<Predictor>,
   decoder: Decoder,
@@ -75,7 +76,8 @@ pub type Tables {
   claim @predictors.size == @columns.size and @decoder.column_count() == @columns.size
 
 pub spec fn Tables.are_for(self, learned: Model) -> Bool {
-  @columns == learned.columns
+  @precision == learned.precision
+    and @columns == learned.columns
     and @predictors == learned.predictors()
     and @decoder.is_for(learned.weights, learned.groups())
 }
@@ -86,6 +88,7 @@ pub fn Tables.new(take learned: Model) -> Tables {
   claim result.are_for(learned)
 
   Tables {
+    precision: learned.precision,
     decoder: Decoder(learned.weights, learned.groups()),
     predictors: learned.predictors(),
     columns: learned.columns,

@@ -73,6 +73,19 @@ test "a stored batch with a fingerprint reads as the same scans do without" {
   expect listing(partscan.open(bytes)) == listing(partscan.open(earlier))
 }
 
+test "a stored batch of any version joins itself, and both halves read as it does" {
+  (name, bytes) = golden[each(0..golden.size)]
+  if not name.ends_with(".psc") { return }
+  joined = partscan.join(bytes, bytes)
+  expect if bytes[3] >= 5 { joined[3] is 5 | 6 } else { joined[3] is 3 | 4 }
+
+  (once, twice) = (partscan.open(bytes), partscan.open(joined))
+  expect twice.points() == once.points() and twice.part_count() == 2 * once.part_count()
+  for index in 0..twice.part_count() {
+    expect twice.part(index).intervals == once.part(index % once.part_count()).intervals
+  }
+}
+
 test "a damaged byte spoils the whole batch or just one part, and changes no answer" {
   sound = file(
     each("even.psc", "level.psc", "brackets.v3.psc", "panel.v4.psc", "holed.psc", "clamped.psc")

@@ -1,0 +1,106 @@
+// Joins two stored batches into one.
+//
+// The measurements are gone, so each is replaced by the midpoint of its interval, and those are
+// encoded as any scans are. That's only sound if all of the interval is in one bin of the new
+// batch, since any of its values may be the one that was measured.
+
+part of partscan
+
+// One of the two batches that `join` is given.
+pub type Side = first | second
+
+// The positions of a part in its own batch, and of a point, from 0.
+pub data Place { part: Size, point: Size }
+
+pub type JoinError =
+  | unreadable(Side, ReadError)
+  | point_counts_differ(Size, Size)
+  | points_differ_at(Size)
+  // The second batch has another precision, and an interval that's in none of the first's bins.
+  | divided_reading(Place)
+
+pub JoinError is Shown {
+  fn text(self) -> Text {
+    match self {
+      :unreadable(side, reason) => "the {side.name} batch can't be read: {reason}"
+      :point_counts_differ(first, second) =>
+        "the first batch has {first} points, and the second has {second}"
+      :points_differ_at(at) => "the batches have different design values or limits at point {at}"
+      :divided_reading(Place { part, point }) =>
+        "the second batch has another precision, and its part {part}'s reading of point {point} "
+          + "doesn't fit in one of the first's bins"
+    }
+  }
+}
+
+// Returns a batch that has the first's parts and then the second's, at the first's precision.
+pub fn join(first: [u8], second: [u8]) -> List<u8> fails JoinError {
+  front = open(first) catch reason { fail :unreadable(:first, reason) }
+  back = open(second) catch reason { fail :unreadable(:second, reason) }
+  (points, precision) = (front.points(), front.reader.precision())
+  compare_points(points, back.points())
+
+  parts = joined_parts(front, back, points.map(point => Bins(point, precision)))
+  encode_with_holes(points, parts, precision) catch _ { panic("an interval's midpoint is a Value") }
+}
+
+fn compare_points(first: [Point], second: [Point]) fails JoinError {
+  if first.size != second.size { fail :point_counts_differ(first.size, second.size) }
+  for at, point in first {
+    if point != second[at] { fail :points_differ_at(at) }
+  }
+}
+
+// Returns the parts to encode. `grid` has the first batch's bins for each point.
+fn joined_parts(front: Batch, back: Batch, grid: [Bins]) -> List<List<Int?>> fails JoinError {
+  proved require grid.size == front.reader.points().size == back.reader.points().size
+
+  var parts = List<List<Int?>>()
+  for index in 0..front.part_count() {
+    part = front.part(index) catch reason { fail :unreadable(:first, reason) }
+
+    // Only a forged batch has an interval that isn't one of its own bins, and it would be widened.
+    if not are_bins(part.intervals, grid) { fail :unreadable(:first, :damaged_part(index)) }
+    parts.push(part.intervals.map(midpoint))
+  }
+
+  // Damage is reported even if it comes after a divided reading.
+  var divided: Place? = none
+  for index in 0..back.part_count() {
+    part = back.part(index) catch reason { fail :unreadable(:second, reason) }
+    if divided is none and first_divided(part.intervals, grid) is some(point) {
+      divided = Place { part: index, point }
+    }
+
+    parts.push(part.intervals.map(midpoint))
+  }
+
+  if divided is some(place) { fail :divided_reading(place) }
+  parts
+}
+
+fn are_bins(intervals: [Interval], grid: [Bins]) -> Bool {
+  proved require intervals.size == grid.size
+
+  for at, interval in intervals {
+    if not interval.is_missed() and grid[at].holding(interval) != interval { return false }
+  }
+
+  true
+}
+
+// Returns the first point that was measured, and whose interval is in none of its bins.
+fn first_divided(intervals: [Interval], grid: [Bins]) -> Size? {
+  proved require intervals.size == grid.size
+
+  for at, interval in intervals {
+    if not interval.is_missed() and grid[at].holding(interval) is none { return at }
+  }
+
+  none
+}
+
+// An end would do as well for the intervals, but would pull the usual deviations to one side.
+inline fn midpoint(interval: Interval) -> Int? {
+  if interval.is_missed() { none } else { interval.low + (interval.high - interval.low) / 2 }
+}
