@@ -36,7 +36,7 @@
 - A batch may have no parts or no points. It can't be added to once it's written, but two can be joined into a new one.
 - A join is refused for the first of these that applies: the first batch doesn't open, the second doesn't, the numbers of points differ, a point differs, a part of the first is damaged, a part of the second is, or an edge of the first's bins divides an interval of the second. It names the earliest point or part.
 - Whether two precisions can be joined depends on the readings alone. A second batch with no parts, or with only failing and missed readings, joins at any precision.
-- A joined batch takes about the space that storing all its parts at once would. Its usual deviations are learned from the midpoints of the intervals, and may be a bin's width from that batch's.
+- A joined batch takes about the space that storing all its parts at once would. Its usual deviations may be a bin's width from that batch's, since they're learned from a guess at each reading: the design value if that's in its interval, and otherwise the midpoint.
 - A batch with a damaged header, or of the wrong length, is refused as a whole, even if its first parts are intact.
 - The same input always gives the same bytes.
 - Bins aren't stored, but worked out from the header, so a change to their layout needs a new version. So does any narrowing of what a header may hold.

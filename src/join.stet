@@ -1,6 +1,6 @@
 // Joins two stored batches into one.
 //
-// The measurements are gone, so each is replaced by the midpoint of its interval, and those are
+// The measurements are gone, so each is replaced by a guess from within its interval, and those are
 // encoded as any scans are. That's only sound if all of the interval is in one bin of the new
 // batch, since any of its values may be the one that was measured.
 
@@ -40,8 +40,8 @@ pub fn join(first: [u8], second: [u8]) -> List<u8> fails JoinError {
   (points, precision) = (front.points(), front.reader.precision())
   compare_points(points, back.points())
 
-  parts = joined_parts(front, back, points.map(point => Bins(point, precision)))
-  encode_with_holes(points, parts, precision) catch _ { panic("an interval's midpoint is a Value") }
+  parts = joined_parts(front, back, points, precision)
+  encode_with_holes(points, parts, precision) catch _ { panic("a guess is inside an interval") }
 }
 
 fn compare_points(first: [Point], second: [Point]) fails JoinError {
@@ -51,17 +51,23 @@ fn compare_points(first: [Point], second: [Point]) fails JoinError {
   }
 }
 
-// Returns the parts to encode. `grid` has the first batch's bins for each point.
-fn joined_parts(front: Batch, back: Batch, grid: [Bins]) -> List<List<Int?>> fails JoinError {
-  proved require grid.size == front.reader.points().size == back.reader.points().size
+// Returns the parts to encode at this precision.
+fn joined_parts(
+  front: Batch,
+  back: Batch,
+  points: [Point],
+  precision: Precision,
+) -> List<List<Int?>> fails JoinError {
+  proved require points.size == front.reader.points().size == back.reader.points().size
 
+  grid = points.map(point => Bins(point, precision))
   var parts = List<List<Int?>>()
   for index in 0..front.part_count() {
     part = front.part(index) catch reason { fail :unreadable(:first, reason) }
 
     // Only a forged batch has an interval that isn't one of its own bins, and it would be widened.
     if not are_bins(part.intervals, grid) { fail :unreadable(:first, :damaged_part(index)) }
-    parts.push(part.intervals.map(midpoint))
+    parts.push(guesses(part.intervals, points))
   }
 
   // Damage is reported even if it comes after a divided reading.
@@ -72,7 +78,7 @@ fn joined_parts(front: Batch, back: Batch, grid: [Bins]) -> List<List<Int?>> fai
       divided = Place { part: index, point }
     }
 
-    parts.push(part.intervals.map(midpoint))
+    parts.push(guesses(part.intervals, points))
   }
 
   if divided is some(place) { fail :divided_reading(place) }
@@ -100,7 +106,16 @@ fn first_divided(intervals: [Interval], grid: [Bins]) -> Size? {
   none
 }
 
-// An end would do as well for the intervals, but would pull the usual deviations to one side.
-inline fn midpoint(interval: Interval) -> Int? {
-  if interval.is_missed() { none } else { interval.low + (interval.high - interval.low) / 2 }
+fn guesses(intervals: [Interval], points: [Point]) -> List<Int?> {
+  proved require intervals.size == points.size
+
+  List.filled_by(points.size, at => guess(intervals[at], points[at].design))
+}
+
+// Any value in the interval would read back the same, but usual deviations are learned from these.
+// With midpoints alone, a point that stays on its design value would seem to be up to half a bin
+// off, and a batch of those could be a third larger.
+inline fn guess(interval: Interval, design: Value) -> Int? {
+  if interval.is_missed() { return none }
+  if interval.contains(design) { design } else { interval.low + (interval.high - interval.low) / 2 }
 }

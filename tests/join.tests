@@ -116,6 +116,14 @@ test "usual deviations are learned from the parts of both" {
   expect (usual[0] - 200).abs() <= 32 and (usual[1] - 100).abs() <= 32 and usual[2] == 0
 }
 
+test "points that stay on their design values take no more space for being joined" {
+  points =
+    List.filled_by(200, at => Point(700 * at, Limits.between(600 * at - 300, 800 * at + 200)))
+  parts = List.filled(10, points.map(point => Int(point.design)))
+  half = encode(points, parts[..5])
+  expect join(half, half) == encode(points, parts)
+}
+
 test "a refused join explains itself" {
   expect "{JoinError.unreadable(:second, :damaged_part(1))}"
     == "the second batch can't be read: part 1 is damaged"
