@@ -24,7 +24,13 @@ pub module
 
 must only panic explicitly
 
-part src/batch_proofs, src/hole_promises, src/join, src/leftover_proofs, src/promises
+part src/batch_proofs
+part src/hole_promises
+part src/join
+part src/join_promises
+part src/join_proofs
+part src/leftover_proofs
+part src/promises
 
 import crc
 import cursor

@@ -195,6 +195,7 @@ spec fn holds(bytes: [u8], given: Readings, precision: Precision) -> Bool {
 proof fn written_opens(written: Written, bytes: [u8], given: Readings, precision: Precision) {
   require written.is_in(bytes, given, precision)
   claim open(bytes).reader.points() == given.points
+    and open(bytes).reader.precision() == precision
     and open(bytes).part_count() == given.part_count()
 }
 
@@ -382,11 +383,14 @@ proof fn version_tells_of_holes(bytes: [u8], given: Readings, precision: Precisi
 proof fn held_batch_opens(bytes: [u8], given: Readings, precision: Precision) {
   require holds(bytes, given, precision)
   claim open(bytes).reader.points() == given.points
+    and open(bytes).reader.precision() == precision
     and open(bytes).part_count() == given.part_count()
 
   prove every written: Written {
     if written.is_in(bytes, given, precision) {
-      open(bytes).reader.points() == given.points and open(bytes).part_count() == given.part_count()
+      open(bytes).reader.points() == given.points
+        and open(bytes).reader.precision() == precision
+        and open(bytes).part_count() == given.part_count()
     }
   } by {
     written_opens(written, bytes, given, precision)

@@ -51,6 +51,74 @@ pub proof fn rounding_keeps_verdicts(point: Point, precision: Precision, measure
   middle_bin_is_coarsest(Bins(point, precision), measured)
 }
 
+// All the values in a bin round to it.
+proof fn bin_rounds_alike(point: Point, precision: Precision, measured: Value, other: Value) {
+  require rounded(point, precision, measured) is some(bin) and bin.low <= other <= bin.high
+
+  claim rounded(point, precision, other) == rounded(point, precision, measured)
+
+  spec ladder = Ladder(point.tolerance(), precision)
+  spec low = point.limits.low
+  spec high = point.limits.high
+  bin_holds_value(Bins(point, precision), measured)
+  if low <= measured <= high {
+    rounds_to_bin_around(point, precision, measured)
+    rounds_to_bin_around(point, precision, other)
+    rung_is_shared(ladder, measured - low, other - low)
+    rung_is_shared(ladder, high - measured, high - other)
+  }
+}
+
+proof fn rung_is_shared(ladder: Ladder, distance: Distance, other: Distance) {
+  claim if ladder.floor(distance) <= other <= ladder.ceiling(distance) {
+    ladder.floor(other) == ladder.floor(distance)
+      and ladder.ceiling(other) == ladder.ceiling(distance)
+  }
+
+  rung_leads_back(ladder, distance)
+  rung_leads_back(ladder, other)
+  rungs_are_in_order(ladder, min(distance, other), max(distance, other))
+}
+
+// If a bin holds an interval, any of the interval's values rounds to it.
+pub proof fn holding_is_rounding(
+  point: Point,
+  precision: Precision,
+  interval: Interval,
+  value: Value,
+) {
+  require interval.low <= value <= interval.high
+
+  claim if Bins(point, precision).holding(interval) is some(bin) {
+    rounded(point, precision, value) == bin
+  }
+
+  rounding_keeps_verdicts(point, precision, interval.low)
+  if Bins(point, precision).holding(interval) is not none {
+    bin_rounds_alike(point, precision, interval.low, value)
+  }
+}
+
+// No bin holds an interval just when its two ends round to different ones.
+pub proof fn division_is_real(point: Point, precision: Precision, interval: Interval) {
+  claim (Bins(point, precision).holding(interval) is none)
+    == (rounded(point, precision, interval.low) != rounded(point, precision, interval.high))
+
+  rounding_keeps_verdicts(point, precision, interval.high)
+  holding_is_rounding(point, precision, interval, interval.low)
+  holding_is_rounding(point, precision, interval, interval.high)
+}
+
+pub proof fn bin_holds_itself(point: Point, precision: Precision, measured: Value) {
+  claim rounded(point, precision, measured) is some(bin)
+    and Bins(point, precision).holding(bin) == bin
+
+  rounding_keeps_verdicts(point, precision, measured)
+  if rounded(point, precision, measured) is some(bin) {
+    bin_rounds_alike(point, precision, measured, bin.low)
+  }
+}
+
 // The first and last values of a passing value's bin, worked out with no bin numbers.
 pub spec fn Ladder.bin_around(self, low: Int, high: Int, value: Int) -> (Int, Int) {
   require low <= value <= high, high - low <= 2 * max_value
