@@ -60,7 +60,6 @@ proof fn bin_rounds_alike(point: Point, precision: Precision, measured: Value, o
   spec ladder = Ladder(point.tolerance(), precision)
   spec low = point.limits.low
   spec high = point.limits.high
-  bin_holds_value(Bins(point, precision), measured)
   if low <= measured <= high {
     rounds_to_bin_around(point, precision, measured)
     rounds_to_bin_around(point, precision, other)
@@ -105,7 +104,6 @@ pub proof fn division_is_real(point: Point, precision: Precision, interval: Inte
     == (rounded(point, precision, interval.low) != rounded(point, precision, interval.high))
 
   rounding_keeps_verdicts(point, precision, interval.high)
-  holding_is_rounding(point, precision, interval, interval.low)
   holding_is_rounding(point, precision, interval, interval.high)
 }
 
@@ -113,7 +111,6 @@ pub proof fn bin_holds_itself(point: Point, precision: Precision, measured: Valu
   claim rounded(point, precision, measured) is some(bin)
     and Bins(point, precision).holding(bin) == bin
 
-  rounding_keeps_verdicts(point, precision, measured)
   if rounded(point, precision, measured) is some(bin) {
     bin_rounds_alike(point, precision, measured, bin.low)
   }

@@ -141,7 +141,6 @@ fn joined_parts(
   for index in 0..front.part_count() {
     invariant parts.size == index and front.is_guessed_by(parts, points)
     invariant every done in 0..index { front.has_bins(done, points, precision) }
-    invariant every part in parts { limits.can_store_with_holes(part, points.size) }
 
     proof genuine_part_has_bins(front, index)
     part = front.part(index) catch reason { fail :unreadable(:first, reason) }
@@ -155,8 +154,9 @@ fn joined_parts(
   var divided: Place? = none
   for index in 0..back.part_count() {
     invariant parts.size == count + index and front.is_guessed_by(parts[..count], points)
+
+    // The second's parts go after the first's.
     invariant back.is_guessed_by(parts[count..], points)
-    invariant every part in parts { limits.can_store_with_holes(part, points.size) }
     invariant if divided is some(place) {
       place.part < back.part_count()
         and is_divided_at(back.part(place.part).intervals, place.point, points, precision)

@@ -76,12 +76,6 @@ pub proof fn joined_batch_is_ordinary(first: [u8], second: [u8]) {
         and same == bytes
     }
   }
-
-  if join(first, second) returns bytes {
-    (points, precision) = (open(first).points(), open(first).reader.precision())
-    parts = joined_parts(open(first), open(second), points, precision)
-    prove encode_with_holes(points, parts, precision) returns same and same == bytes
-  }
 }
 
 // Two batches with the same points and precision are never refused, whichever call wrote each.
@@ -139,6 +133,7 @@ pub proof fn one_of_each_is_joined(
     if is_holed_first {
       held_batches_are_joined(other, one, with_holes, plain, precision)
     } else {
+      // It's the same lemma in either order.
       held_batches_are_joined(one, other, plain, with_holes, precision)
     }
   }

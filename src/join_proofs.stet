@@ -88,7 +88,6 @@ proof fn guessed_part_reads(
 
   if encode_with_holes(points, parts, precision) returns bytes {
     held_batch_opens(bytes, Readings.with_holes(points, parts), precision)
-    part_is_kept(bytes, Readings.with_holes(points, parts), precision, index)
     kept_part_is_rounded(
       bytes,
       index,
@@ -166,7 +165,6 @@ proof fn held_batch_is_genuine(bytes: [u8], given: Readings, precision: Precisio
     } by {
       prove written.opens_as(bytes, batch)
       prove every index in 0..batch.part_count() { batch.has_scan(index) } by {
-        prove batch.parts[index].row == written.rows[index] and batch.is_intact(index)
         prove batch.keeps(index, written.plan, scan_of(given, precision, index))
       }
     }
@@ -185,6 +183,7 @@ proof fn held_batches_are_joined(
 
   claim not (join(first, second) fails _)
 
+  // Both open with the same points and precision, and have only parts that an encoder wrote.
   held_batch_opens(first, ours, precision)
   held_batch_opens(second, theirs, precision)
   held_batch_is_genuine(first, ours, precision)
