@@ -32,6 +32,7 @@ Values are whole numbers within ±10^18, in any unit. Use the smallest step that
 | `Point(design, limits)` | Describes a point. Its limits come from `Limits.between`, `at_least` or `at_most`. A limit at ±10^18 counts as none. |
 | `encode(points, parts, precision)` | Returns a batch's bytes. `precision` is optional. |
 | `encode_with_holes(points, parts, precision)` | The same, for parts in which a missed reading is `none`. |
+| `join(first, second)` | Takes two batches' bytes, and returns those of one that has the parts of both. |
 | `open(bytes)` | Checks the header, and returns a Batch, which has `part_count()`, `points()`, `limits()` and `usual_deviations()`. |
 | `batch.part(index)` | Checks and decodes one part. Each of its `intervals` has `low` and `high`, `exact()` gives a failing measurement, and `is_missed()` says that there was no reading. |
 | `part.check(limits)` | Returns a Report, whose `verdicts` are `:passed`, `:failed`, `:undecided` or `:missed`. It also has `overall()`, `overall_allowing(allowance)` and `points_with(verdict)`. |
@@ -79,6 +80,37 @@ A missed reading takes about the space of a real one, and the format is chosen a
 
 Its readings take 9 bytes each in memory, and it adds about 550 bytes a point to what `encode` needs.
 
+## Joining batches
+```stet
+import lab/partscan { Limits, Point }
+
+fn main() {
+  points = List.filled(3, Point(0, Limits.between(-500, 500)))
+  monday = partscan.encode(points, [[40, 0, 499], [501, 100, 0]])
+  tuesday = partscan.encode_with_holes(points, [[100, none, -730]])
+  bytes = partscan.join(monday, tuesday)
+
+  batch = partscan.open(bytes)
+  Console.print("{batch.part_count()}")  // 3
+  Console.print("{batch.part(2).check(batch.limits()).verdicts}")  // [passed, missed, failed]
+}
+```
+
+The result has the first's parts and then the second's, with the first's points and precision. Either may be of any version. It's a newly written batch like any other, and can be joined again. Its usual deviations are learned from the intervals of both, and may be a bin's width from those of the same parts stored at once.
+
+| A join is refused with | When |
+|-|-|
+| `:unreadable(side, reason)` | The `:first` or the `:second` doesn't open, or has a damaged part, which is counted within that batch. |
+| `:point_counts_differ(first, second)` | They have different numbers of points. |
+| `:points_differ_at(position)` | That's the first point whose design value or limits differ. |
+| `:divided_reading(Place { part, point })` | The second has another precision, and that reading's interval isn't inside one of the first's bins. |
+
+**Use one precision for the batches that you mean to join.** With another, the second's intervals are widened to the first's bins, for good. If an edge between two bins divides one, nothing says which side the measurement was on, so the join is refused. That's nearly sure if the second is coarser, and can happen if it's finer, since finer bins don't all line up with coarser ones.
+
+A joined batch takes about the space of the same parts stored at once. Sixty batches of five parts and 3,000 points come to 405,361 bytes, against 405,354. Of 1,000 generated batches that were joined five parts at a time, 997 were at most 5% larger. The worst two were a third larger, since they fell on the other side of the choice of format. In another trial, ten parts that hardly varied were 9% larger.
+
+Each join reads and writes all the parts, and needs 9 bytes of memory for each reading, however small the batches are. So limit the points and parts of one that you don't trust. A result of 5,000 points and 1,000 parts took 0.07 s, and one of 50,000 and 10,000 took 10 s and under 5 GB.
+
 ## Rounding
 Bins are laid out inward from each limit, so both limits are on an edge. By default, no bin is wider than 1/16 of the point's tolerance, and those at the limits are no wider than 1/256 of it. For ±500, that's 32 values in the middle and 2 at the limits. With only one limit, the tolerance is twice the room between it and the design value.
 
@@ -87,7 +119,7 @@ Finer bins leave fewer points undecided after a revision. Ask for them with `Pre
 ## Storing a corrected batch
 If a batch is written over another copy and the write stops partway, the file has pieces of both. If it opens, each part reads as it does in the copy whose header the file has, or is refused as damaged, however little the two differ. The parts that came with that header, and are whole, still read. A file that's longer or shorter than its header says doesn't open. The check comes from a 4-byte fingerprint of all the parts, which is in the header.
 
-**Batches that were stored before there were fingerprints read as they did, and can't gain this check.** Pieces of two of those can still read as one batch, with no error. To tell whether a batch has the check, look at its version, which is its fourth byte, `bytes[3]`. `encode` always writes 3 or 4, which releases from before then refuse as an unknown version.
+**Batches that were stored before there were fingerprints read as they did, and don't have this check.** Pieces of two of those can still read as one batch, with no error. A join's result has the check, but a join can't tell that one of those was already a mix. To tell whether a batch has the check, look at its version, which is its fourth byte, `bytes[3]`. `encode` always writes 3 or 4, which releases from before then refuse as an unknown version.
 
 | | Format 1 | Format 2 |
 |-|-|-|
@@ -132,13 +164,21 @@ src/hole_promises.stet states the same of `encode_with_holes` and the points tha
 - If a part passes, every measured point is within its limits, no key point was missed, and no more points with limits were missed than were allowed. If it has points, it has a reading.
 - The version is 5 or 6 if a reading was missed, and otherwise 3 or 4.
 
+src/join_promises.stet states these of `join`. The first four hold whenever it succeeds, for any bytes, and so for every version.
+- The result opens, with the points of both, the first's precision, and as many parts as the two have together.
+- The first's parts come first, and read exactly as they did. That's also checked on every call, which is how a forged batch whose intervals aren't its own bins is refused, as damaged.
+- The second's follow in order. A reading is missed just when it was. Any other gets the interval that its measurement would at the first's precision, wherever in its old interval that was.
+- The result is what `encode_with_holes` writes for some parts, so all that's proved of that holds of it.
+- Two batches that this release wrote, with the same points and precision, are never refused. For versions 1 and 2, that's only tested.
+
 Claims on the functions themselves add these:
+- The reason that `join` gives for a refusal is true. The parts before a damaged one all read, and a divided reading's two ends round to different bins.
 - Either way of encoding only fails by naming the first part that has the wrong number of entries, or a measurement that's out of range, and the reason that it gives is true. `part` says `no_such_part` just when there's none, and its only other failure is that this part is damaged.
 - A measured point is undecided exactly when a limit has some of its interval on each side. A part's verdict is exactly as the four rules in "Missed points" say, and an allowance is refused exactly when that section says. `points_with` lists just the points with that verdict.
 - No bytes, however they're forged, can crash `open` or a batch's methods. `open` and `part` always end, and only succeed if the header's checksum, or the part's, matches.
 - No index, sum or conversion can fail anywhere in the package, apart from three counts in `encode`. Those are checked at run time, and only a batch of some 2^56 measurements or bytes could reach them.
 
-The proofs assume that memory doesn't run out, that Stet's own libraries keep their claims, and that work on several cores gives what it would on one. They don't show that encoding ends.
+The proofs assume that memory doesn't run out, that Stet's own libraries keep their claims, and that work on several cores gives what it would on one. They don't show that encoding or joining ends.
 
 A program that imports the package proves some of this again, so its first `stet prove` takes up to a minute longer. slow/importer.sh checks that the examples above can.
 
@@ -148,5 +188,7 @@ A program that imports the package proves some of this again, so its first `stet
 - That stored batches still read the same. The proofs are about today's writer and today's reader, and would allow a change to both. golden/ has thirteen batches, in all six versions and at seven precisions, with listings of all that they read as.
 - That the same input gives the same bytes, and that a batch with nothing missed gets the same from either call.
 - That a usual deviation comes from real readings alone, and that holes cost at most 0.2 bits a point and leave the format as it was. That's tried on seven kinds of batch, and at full size in test/full_size_holes.stet.
+- That a joined batch's usual deviations are within the widest bin of those of the same parts stored at once, and that it's about as large. That's tried on generated batches, and at full size in test/full_size_join.stet.
+- Which reason `join` gives if several apply, and that a divided reading is the first one.
 - The sizes above and the choice of format, and that `usual_deviations` gives a sample's trimmed mean, which is near the whole batch's even if parts drift or come in a cycle. The times, the memory, the counts of misses and the size of the largest batch in the table were measured by hand.
 - Which reason is given for refusing an allowance, or by `open` for refusing a batch. Damage to the first 12 bytes can look like another kind of file, another version or a batch that's cut short.

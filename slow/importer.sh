@@ -27,4 +27,6 @@ try_example 2 "true
 missed
 passed
 missed"
+try_example 3 "3
+[passed, missed, failed]"
 stet prove deps
