@@ -41,6 +41,7 @@ pub proof fn measurements_read_back(
     given = Readings.of(points, parts)
     prove given.filled(index) == parts[index] and not given.missed(index).has(true)
     held_part_reads(bytes, given, precision, index, at)
+    prove parts[index].size == points.size
     bins.rounding_keeps_verdicts(points[at], precision, parts[index][at])
   }
 }
