@@ -147,40 +147,49 @@ Those times are for format 2. `encode` chooses the format, `open` reads both, an
 So `encode` aims for a complete batch that's never more than a third larger than in format 1. That rests on samples, so it isn't guaranteed: it missed 2 of 200,000 generated batches with clusters, drift, dents, and steady or wide points, and 9 of 16,000 with a few very costly parts or points. The worst was 43% larger. The tests check about 200 of each kind. Made-up panels of 1,000 points, with 30 or 300 parts, are within 5% of format 1. A batch with few points or parts is mostly header, and can differ by more.
 
 ## What's proved
-src/promises.stet states these of the calls that you make, from `encode` through the bytes to `open`, `part` and `check`. They hold for all points, parts and precisions, in both formats.
-- What `encode` wrote opens, with the same points, limits and number of parts, and every part can be read.
+The proofs follow your calls, from `encode` through the bytes to `open`, `part` and `check`. They hold for all points, parts and precisions, in both formats. They have these limits:
+- They're about batches that this release writes, unless a rule says "any bytes". That older batches still read correctly is only tested.
+- That damage changes a checksum, and so is noticed, is only tested.
+- They don't show that encoding or joining ends.
+- They assume that memory doesn't run out, which even a small batch can make it do in a join. They also assume that Stet's own libraries keep their claims, and that work on several cores gives what it would on one.
+
+**Storing and reading,** with holes or without (src/promises.stet and src/hole_promises.stet):
+- What was written opens, with the same points, limits and number of parts, and every part can be read.
 - Each interval contains its measurement, and gets the same pass or fail. A failing measurement comes back exactly.
-- No interval is wider than `middle` allows, and none that touches a limit is wider than `edge` allows. Any other that's wider than `edge` allows is at most a quarter of the measurement's distance from the nearer limit. A single value is always allowed. The tolerance that those divide is as "Rounding" says, except that with one limit it stops at the end of the range of values, and is 0 if there's no room.
-- Intervals are wide in the middle. If a measurement is inside both limits by five times the width that `middle` allows, its interval has more than half that width.
-- Against any limits, a point never gets a pass or a fail that its measurement wouldn't. Against its own, it's never undecided.
-- A part reads the same whatever is written over the other parts.
-- A batch that's cut short, or has more after it, is refused.
-- What `encode` wrote has version 3 or 4.
-- A whole part that's left over from another batch, with the same index, is refused as damaged, so long as the two headers have different checksums. That they do is only tested.
-
-src/hole_promises.stet states the same of `encode_with_holes` and the points that were measured, apart from the version, and adds these:
-- A reading comes back as missed just when it was stored as missed. It then has no exact value, and gets no other verdict against any limits.
-- A measurement gets the interval that it would in a complete batch.
-- If a part passes, every measured point is within its limits, no key point was missed, and no more points with limits were missed than were allowed. If it has points, it has a reading.
+- A reading comes back as missed just when it was stored as missed. It then has no exact value, and its verdict is `:missed` against any limits.
+- Holes don't change the interval that a measurement gets.
 - The version is 5 or 6 if a reading was missed, and otherwise 3 or 4.
+- Encoding only fails if a part has the wrong number of entries, or a measurement that's out of range. It names the first such part, and gives a true reason.
 
-src/join_promises.stet states these of `join`. The first four hold whenever it succeeds, for any bytes, and so for every version.
-- The result opens, with the points of both, the first's precision, and as many parts as the two have together.
-- The first's parts come first, and read exactly as they did. That's also checked on every call, which is how a forged batch whose intervals aren't its own bins is refused, as damaged.
-- The second's follow in order. A reading is missed just when it was. Any other gets the interval that its measurement would at the first's precision, wherever in its old interval that was.
-- The result is what `encode_with_holes` writes for some parts, so all that's proved of that holds of it.
-- Two batches that this release wrote, with the same points and precision, are never refused. For versions 1 and 2, that's only tested.
+**Rounding,** where a single value always counts as narrow enough:
+- No interval is wider than `middle` allows, and none that touches a limit is wider than `edge` allows.
+- Intervals narrow toward the limits. One that's wider than `edge` allows is no wider than a quarter of the measurement's distance from the nearer limit.
+- Intervals are wide in the middle. If a measurement is inside both limits by five times the width that `middle` allows, its interval has more than half that width.
 
-Claims on the functions themselves add these:
-- The reason that `join` gives for a refusal is true. The parts before a damaged one all read, and a divided reading's two ends round to different bins.
-- Either way of encoding only fails by naming the first part that has the wrong number of entries, or a measurement that's out of range, and the reason that it gives is true. `part` says `no_such_part` just when there's none, and its only other failure is that this part is damaged.
-- A measured point is undecided exactly when a limit has some of its interval on each side. A part's verdict is exactly as the four rules in "Missed points" say, and an allowance is refused exactly when that section says. `points_with` lists just the points with that verdict.
-- No bytes, however they're forged, can crash `open` or a batch's methods. `open` and `part` always end, and only succeed if the header's checksum, or the part's, matches.
-- No index, sum or conversion can fail anywhere in the package, apart from three counts in `encode`. Those are checked at run time, and only a batch of some 2^56 measurements or bytes could reach them.
+**Verdicts:**
+- Against any limits, a point never gets a pass or a fail that its measurement wouldn't.
+- A measured point is undecided just when a limit has some of its interval on each side. That never happens with its own limits.
+- A part's verdict follows the four rules in "Missed points", and an allowance is refused just when that section says.
+- If a part passes a check, every measured point is within that check's limits. No key point was missed, and no more points with limits were missed than were allowed. If it has points, it has a reading.
+- `points_with` lists just the points with that verdict.
 
-The proofs assume that memory doesn't run out, that Stet's own libraries keep their claims, and that work on several cores gives what it would on one. They don't show that encoding or joining ends.
+**Damage:**
+- A batch that's cut short, or has more after it, is refused.
+- A part reads the same whatever is written over the other parts, so long as the header and the batch's length are unchanged.
+- A whole part that's left over from another batch, at the same position, is refused as damaged if the two headers have different checksums. That they do is only tested.
+- For any bytes, `open` and `part` always end, and only succeed if the header's checksum, or the part's, matches. Neither `open` nor a batch's methods can crash.
+- `part` says `no_such_part` just when there's none. Its only other failure is that this part is damaged.
 
-A program that imports the package proves some of this again, so its first `stet prove` takes up to a minute longer. slow/importer.sh checks that the examples above can.
+**Joining** (src/join_promises.stet). Two batches that this release wrote, with the same points and precision, are never refused. The rest holds for any bytes, and so for every version. It compares the result with what the two batches read as, so a wrong reading in either is carried over.
+- The result opens, with the same points, the first's precision, and as many parts as the two have together.
+- The first's parts come first, and read exactly as they did. `join` makes sure of that by a check on every call, and refuses a forged part that would change, as damaged.
+- The second's follow in order. A reading is missed just when it was before. Any other gets the interval that its measurement would at the first's precision.
+- The result is an ordinary batch, as `encode_with_holes` writes them. So the rules on versions and damage hold for it, and it can be joined again.
+- The reason for a refusal is true. The parts before a damaged one all read, and a divided reading's two ends are in different bins.
+
+No index, sum or conversion can fail anywhere in the package, apart from three counts in `encode`. Those are checked at run time, and only a batch of some 2^56 measurements or bytes could reach them.
+
+A program that imports the package proves some of this again, so its first `stet prove` takes up to a minute longer. slow/importer.sh checks that the examples above can be proved that way.
 
 ## What's only tested
 - That damage changes a checksum, so that it's refused and doesn't give other measurements. That's tried on every bit of a small batch, with holes and without, and every byte of six stored ones. A 32-bit checksum catches nearly all accidents, and doesn't stop someone from forging a batch.
@@ -189,6 +198,6 @@ A program that imports the package proves some of this again, so its first `stet
 - That the same input gives the same bytes, and that a batch with nothing missed gets the same from either call.
 - That a usual deviation comes from real readings alone, and that holes cost at most 0.2 bits a point and leave the format as it was. That's tried on seven kinds of batch, and at full size in test/full_size_holes.stet.
 - That a joined batch's usual deviations are within the widest bin of those of the same parts stored at once, and that it's about as large. That's tried on generated batches, and at full size in test/full_size_join.stet.
-- Which reason `join` gives if several apply, and that a divided reading is the first one.
+- That `join` accepts batches from earlier releases. Also which reason it gives if several apply, and that a divided reading is the first one.
 - The sizes above and the choice of format, and that `usual_deviations` gives a sample's trimmed mean, which is near the whole batch's even if parts drift or come in a cycle. The times, the memory, the counts of misses and the size of the largest batch in the table were measured by hand.
 - Which reason is given for refusing an allowance, or by `open` for refusing a batch. Damage to the first 12 bytes can look like another kind of file, another version or a batch that's cut short.
