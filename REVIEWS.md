@@ -30,3 +30,32 @@ None of this showed a fault.
 - Joining a batch that's cut short at every byte, and one that's written twice over. Parts with no reading, checks with no limits, and the largest allowance.
 - Joins of extreme shapes, from no points and 2 million parts to 2 million points and 2 parts. A result of 50,000 points and 10,000 parts took 15 s and 4.7 GB.
 - README.md's examples in a program that imports the package. Its first `stet prove` took under a minute.
+
+## 2027-01-08, again, at 1f64352
+Two more bugs, both where parts come from a mold's cavities in turn, and a point is only measured in every second or third part. They break the same promises as the two above, but no point is missed in more than two parts in a row, and no reading fails. Neither changes an interval or a verdict. Points and precision are as above, and parts count from 0.
+
+### Bugs
+**1. `usual_deviations` takes one cavity's fault for what's usual.**
+- Input: one point and 3,000 parts. Part i is only measured if i is a multiple of 3. It then reads 400 if i is a multiple of 5, and otherwise 0.
+- Right answer: 0. Of the 1,000 real readings, 800 are 0, and so is all of their middle half. Those readings alone give 0, and so does the complete batch. README.md says that it's near the whole batch's even if parts come in a cycle.
+- It gave 375. Among 3,000 points with a little noise, in format 2, it gave 368 against 8.
+- It depends on which cavity comes first. With the 400s at parts 1, 6, 11 and so on, it gave 0.
+- A smaller case has 300 parts, with the even ones measured, and 400 at multiples of 3. The right answer is about 68, and it gave 312.
+
+**2. Such holes cost more than the promised space, or about ten times the time.**
+- Input: 5,000 points and 900 parts, with normal noise whose standard deviation is 30. Parts 0, 5, 10 and so on read 300 higher at points 0 to 1,499. Only parts 0, 3, 6 and so on measure those points, so just a fifth of the readings are missed, in runs of 1,500.
+- Right answer: NOTES.md allows 0.2 bits a point and about twice the time, with the format chosen as if the batch were complete. The complete batch takes 1,487,220 bytes, so that allows 1,599,720.
+- It took 1,642,416, which is 0.28 bits a point more.
+- With a standard deviation of 20, it has version 5 where the complete one has 4. It's smaller, but took 23 ms to write against 1.8, and 31 ms to read and check against 3.4.
+
+### For the owner to decide
+- **A complete batch's usual deviation can be far off if its cycle is longer than eight parts.** Of 3,000 parts, let six read 200 and the next six −200, in turn. It gave 162, where all the parts' trimmed mean is 0. It was 100 or more off for 9 of 245 batch sizes, and for none with a cycle of eight. NOTES.md allows that, as a sample of 64, but README.md's "near the whole batch's" doesn't warn of it.
+- **`encode` needs more memory than README.md's 40 bytes a point.** With 500,000 points and 200 parts, peak resident memory beyond the input and the result was 117 bytes a point in format 2, and 237 in format 1. That's small beside the input's 1,600.
+
+### What else I tried
+None of this showed a fault.
+- 20,000 generated batches in versions 3 to 6, with counts of points and parts around 64 and 128. They had designs and limits on both sides of what format 2 holds, extreme precisions, and readings beside the limits or off by 2^16 or 2^32. I checked each interval, its own verdict, and its verdict against a revised limit on or beside one of its ends. Up to 64 parts, the usual deviations were exactly the trimmed means.
+- Six damaged copies of each of those, with up to 4,096 bytes set to 0, set to 255 or copied from elsewhere in the batch. No part read as anything else.
+- Whether the bytes depend on the build. The first 1,000 batches matched on one core and four, from 16 tasks at once, without AVX-512, in a development build and in an importer's release. The first 300 matched as JavaScript and as Wasm.
+- The cost of nine patterns of holes in eleven kinds of batch, such as glare at fixed points, blank parts, scrap parts, press fits and a coarse gauge. All kept their format, and cost under 0.2 bits a point.
+- Very sparse readings in 2 million parts, and in 20,000 points and 10,000 parts. None took over 1.4 s to write.
