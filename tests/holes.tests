@@ -191,3 +191,39 @@ test "a press fit that's never measured has a usual deviation of 0" {
     }
   }
 }
+
+// Only the parts that `is_measured` picks have the first `slow_points` points.
+fn with_slow_points(
+  parts: [List<Int>],
+  slow_points: Size,
+  is_measured: fn(Size) -> Bool,
+) -> List<List<Int?>> {
+  List.filled_by(parts.size, index => {
+    missed = if is_measured(index) { 0 } else { slow_points }
+    List<Int?>.filled_by(parts[index].size, at => if at < missed { none } else { parts[index][at] })
+  })
+}
+
+test "measuring every few parts costs no more than promised, whichever cavity is off" {
+  set_time_limit(120s)
+  (cavities, every_nth) = each((5, 2), (7, 2), (5, 3), (8, 3))
+  faulty = each(0..cavities)
+  var rng = random.new(faulty)
+  points = points_of_500(320)
+
+  // A fifth of the readings are missed.
+  slow_points = points.size * every_nth / (5 * (every_nth - 1))
+  parts = List.filled_by(rng.between(500, 1500), index => {
+    offset = if index % cavities == faulty { 300 } else { 0 }
+    List.filled_by(
+      points.size,
+      at => rng.between(-60, 60) + if at < slow_points { offset } else { 0 },
+    )
+  })
+
+  complete = encode(points, parts)
+  holed =
+    encode_with_holes(points, with_slow_points(parts, slow_points, index => index % every_nth == 0))
+  expect 5 * 8 * (holed.size - complete.size) <= points.size * parts.size
+  expect holed[3] == complete[3] + 2
+}

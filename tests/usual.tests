@@ -1,6 +1,7 @@
 // Usual deviations of points that only some parts measured.
 
 import partscan { Limits, Point, encode, encode_with_holes, join, open }
+import random { Rng }
 
 // A batch of one point.
 fn stored(readings: [Int?]) -> List<u8> {
@@ -42,4 +43,106 @@ test "one cavity in three has its share, if every second part is measured" {
   })
 
   expect (usual_in(stored(readings)) - 68).abs() <= 32
+}
+
+// ## Holes of every kind
+
+type Holes = run | runs | most_in_a_cycle | one_in_a_cycle | often_in_a_cycle | here_and_there
+
+// Whether each part missed the point. At least one did.
+fn draw_holes(kind: Holes, part_count: Size, edit rng: Rng) -> List<Bool> {
+  (start, run) = (rng.below(part_count), rng.between(1, part_count))
+  (cycle, chance) = (rng.between(2, 12), rng.float().powi(3))
+  List.filled_by(part_count, index => {
+    since = (index - start).floor_mod(part_count)
+    since == 0 or match kind {
+      :run => since < run
+      :runs => since / (1 + run / 20) % cycle == 0
+      :most_in_a_cycle => index % cycle != run % cycle
+      :one_in_a_cycle => index % cycle == run % cycle
+      :often_in_a_cycle => index % cycle == run % cycle and rng.chance(0.5)
+      :here_and_there => rng.chance(chance)
+    }
+  })
+}
+
+type Habit = drift | step | one_cavity | all_cavities
+
+// A cycle may go by the parts, or by just those that were measured, as it does if a part that
+// gave no reading is scanned again.
+fn draw_readings(habit: Habit, missed: [Bool], edit rng: Rng) -> List<Int?> {
+  offsets = List.filled_by(rng.between(2, 12), _ => rng.between(-700, 700))
+  (noise, step_at) = ([0, 10, 150][rng.below(3)], rng.below(missed.size))
+  is_scanned_again = rng.chance(0.3)
+  var turn = 0
+  List<Int?>.filled_by(missed.size, index => {
+    turn = (turn + Int(not (is_scanned_again and missed[index]))) % offsets.size
+    if missed[index] { return none }
+    rng.between(-noise, noise) + match habit {
+      :drift => offsets[0] + (offsets[1] - offsets[0]) * index / missed.size
+      :step => offsets[Int(index < step_at)]
+      :one_cavity => offsets[Int(turn == 0)]
+      :all_cavities => offsets[turn]
+    }
+  })
+}
+
+fn draw_point(kind: Holes, part_count: Size, edit rng: Rng) -> List<Int?> {
+  draw_readings(Habit.all[rng.below(4)], draw_holes(kind, part_count, edit rng), edit rng)
+}
+
+// The middle half of the real readings, or a 0 if there are none.
+fn middle_half(readings: [Int?]) -> List<Int> {
+  real = readings.filter_map(reading => reading).sorted()
+  if real.is_empty() { [0] } else { copy real[real.size / 4..real.size - real.size / 4] }
+}
+
+fn error_in(usual: Int, readings: [Int?]) -> Int {
+  middle = middle_half(readings)
+  (usual - middle.sum() / middle.size).abs()
+}
+
+test "wherever the holes fall, a usual deviation is near the trimmed mean of the real readings" (
+  seed: u32,
+) {
+  set_time_limit(120s)
+  var rng = random.new(seed)
+  for kind in Holes.all {
+    readings = draw_point(kind, rng.between(1, 4 << rng.between(3, 10)), edit rng)
+    middle = middle_half(readings)
+    allowed = min(31, (middle[middle.size - 1] - middle[0]) / 16)
+    expect error_in(usual_in(stored(readings)), readings) <= allowed
+
+    cut = rng.below(readings.size + 1)
+    joined = join(stored(readings[..cut]), stored(readings[cut..]))
+    expect error_in(usual_in(joined), readings) <= allowed + 32
+  }
+}
+
+test "among many points, usual deviations are about as near as the real readings' alone" {
+  set_time_limit(120s)
+  (kind, part_count) = (each(Holes.all), each(50, 100, 300, 1000))
+  var rng = random.new(part_count)
+  columns = List.filled_by(128, _ => draw_point(kind, part_count, edit rng))
+  points = List.filled(columns.size, Point(0, Limits.between(-500, 500)))
+  parts = List.filled_by(part_count, index => columns.map(readings => readings[index]))
+  [at_once, first, second] = [parts[..], parts[..part_count / 3], parts[part_count / 3..]].map(
+    some_parts => encode_with_holes(points, some_parts)
+  ) else panic("there are three batches")
+
+  alone = columns.map(readings => {
+    error_in(usual_in(stored(readings.filter(reading => reading is not none))), readings)
+  })
+
+  for (bytes, bin) in [(at_once, 0), (join(first, second), 32)] {
+    usual = open(bytes).usual_deviations()
+    errors = List.filled_by(columns.size, at => max(error_in(usual[at], columns[at]) - bin, 0))
+    expect errors.sum() <= alone.sum() + 2 * columns.size
+    expect errors.count(error => error > 32) <= alone.count(error => error > 32) + 1
+  }
+}
+
+test "a complete batch with a cycle of twelve keeps its usual deviation" {
+  parts = List<List<Int>>.filled_by(3000, index => [if index % 12 < 6 { 200 } else { -200 }])
+  expect usual_in(encode([Point(0, Limits.between(-500, 500))], parts)) == 162
 }
