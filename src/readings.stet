@@ -178,7 +178,7 @@ simd fn fill(part: [Int?], index: Size, blocks: [Sampled]) -> Filled {
 }
 
 // Copies a block's measurements, and returns a bit for each lane that was missed.
-inline fn unpack(given: [Int?], edit values: [Int; lane_count]) -> u64 {
+pub inline fn unpack(given: [Int?], edit values: [Int; lane_count]) -> u64 {
   require given.size <= lane_count
 
   claim every lane in 0..lane_count {
