@@ -150,7 +150,8 @@ fn encode_readings(given: Readings, precision: Precision) -> List<u8> {
   shared_size = F64(fingerprint_size) + fast.holes_size
   unmeasured_size = F64(given.unmeasured().size) * F64(given.part_count()) / 8.0
   fast_size = F64(fast.bytes.size) - shared_size - unmeasured_size
-  if not estimate.is_worth_trying(fast.learned, given, fast.row_sizes, fast_size) {
+  has_holes = fast.holes_size > 0.0
+  if not estimate.is_worth_trying(fast.learned, given, fast.row_sizes, fast_size, has_holes) {
     return fast.bytes
   }
 

@@ -25,12 +25,21 @@ pub spec fn can_sample(learned: Layout, given: Readings) -> Bool {
 
 // Whether format 1 might be a quarter smaller than `size`. That and `row_sizes` are format 2's. It
 // leaves room for its own error, and a quick look settles most batches.
-pub fn is_worth_trying(learned: Layout, given: Readings, row_sizes: [Size], size: F64) -> Bool {
+pub fn is_worth_trying(
+  learned: Layout,
+  given: Readings,
+  row_sizes: [Size],
+  size: F64,
+  has_holes: Bool = false,
+) -> Bool {
   proved require can_sample(learned, given), row_sizes.size == given.part_count()
 
+  // Stand-ins can lower the estimate by about 2%, which mustn't cost a batch format 1's time if the
+  // complete one is spared it.
+  share = if has_holes { 0.78 } else { 0.8 }
   sample = Sample { given, parts: sampling.by_cost(row_sizes, part_sample) }
   format_1_size(learned, sample, few_points) < 0.9 * size
-    and format_1_size(learned, sample, many_points) < 0.8 * size
+    and format_1_size(learned, sample, many_points) < share * size
 }
 
 // A batch, and the positions of some of its parts.

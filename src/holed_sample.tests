@@ -11,6 +11,7 @@ fn sample_of(parts: [List<Int?>], point_count: Size) -> Sampled {
     parts,
     sampling.balanced(parts.size, sample_size),
     sampling.next_alike(parts.size),
+    has_blank: false,
   )
 }
 
@@ -39,8 +40,11 @@ test "a point with a hole in the sample gets as many different real readings as 
       continue
     }
 
-    expect sampled.counts[at] == min(real.size, sample_size)
-    expect Set.of(sampled.column(at)[..sampled.counts[at]]).size == sampled.counts[at]
+    expect sampled.shares[at] == F64(real.size) / F64(part_count)
+
+    // A part that's between two stretches can be chosen for both.
+    different = Set.of(sampling.balanced(part_count, sample_size)).size
+    expect Set.of(sampled.column(at)).size >= min(real.size, different)
     expect sampled.column(at).all(value => real.has(value) or real.is_empty() and value == 7)
   }
 }

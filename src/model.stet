@@ -183,7 +183,7 @@ pub fn learn(given: Readings, precision: Precision) -> Model {
     invariant every j, seen in spreads { 0 <= seen < max_groups and not spreads[..j].has(seen) }
 
     var sample = given.sample_of_point(at)
-    usual = trimmed_mean(edit sample) else point.design
+    usual = given.usual_among_holes(at) else trimmed_mean(edit sample) else point.design
     predictor = Predictor(point, precision, usual)
     spread = spread_of(sample.map(value => predictor.residual_of(value)))
     group = spreads.find(spread) else spreads.size

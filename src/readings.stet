@@ -9,6 +9,7 @@ part readings_proofs
 import masks
 import parallel
 import ./block { lane_count }
+import ./census
 import ./holed_sample { Sampled }
 import ./holes { Holes }
 import ./limits { Point, Value }
@@ -39,8 +40,9 @@ pub fn Readings.with_holes(points: [Point], parts: [List<Int?>]) -> Readings {
 
   chosen = sampling.balanced(parts.size, sample_size)
   next_alike = sampling.next_alike(parts.size)
+  has_blank = parts.any(part => part.all(reading => reading is none))
   blocks = parallel.filled_by(points.size.ceil_div(lane_count), index => {
-    Sampled(points.chunk_up_to(index, lane_count), index, parts, chosen, next_alike)
+    Sampled(points.chunk_up_to(index, lane_count), index, parts, chosen, next_alike, has_blank)
   })
 
   Readings { points, given: :holed(parts, blocks), chosen }
@@ -140,7 +142,7 @@ simd fn fill(part: [Int?], index: Size, blocks: [Sampled]) -> Filled {
     // The list has just the holes of the blocks that are done.
     invariant has_holes_before(missed, part, start)
 
-    holed_sample.prefetch(part, block_index + 4)
+    census.prefetch(part, block_index + 4)
     var found = [0; lane_count]
     var lanes = unpack(part.chunk_up_to(block_index, lane_count), edit found)
     (first, stand_ins) = (lane_count * block_index, sampled.rows[index % sample_size])
@@ -201,8 +203,8 @@ pub fn Readings.sampled_count(self) -> Size {
   @chosen.size
 }
 
-// Returns up to `sample_size` of a point's real readings, from all through the batch. If it was
-// missed in every part, this has its stand-in.
+// Returns up to `sample_size` of a point's real readings, from all through the batch, with repeats
+// if it has too few. If it was missed in every part, this has its stand-in.
 pub fn Readings.sample_of_point(self, at: Size) -> List<Int> {
   proved require at < @points.size, @has_full_parts()
 
@@ -213,14 +215,11 @@ pub fn Readings.sample_of_point(self, at: Size) -> List<Int> {
 
   match @given {
     :complete(parts) => @chosen.map(index => parts[index][at])
-    :holed(_, blocks) => {
-      (sampled, lane) = (blocks[at / lane_count], at % lane_count)
-      sampled.rows.first_items(max(sampled.counts[lane], 1)).map(row => Int(row[lane]))
-    }
+    :holed(_, blocks) => blocks[at / lane_count].rows.map(row => Int(row[at % lane_count]))
   }
 }
 
-// Returns the samples of a block's points, as rows. One that's short is filled out with repeats.
+// Returns the samples of a block's points, as rows.
 pub fn Readings.sample_of_block(self, index: Size) -> List<[Int]> {
   proved require lane_count * index < @points.size, @has_full_parts()
 
@@ -236,11 +235,11 @@ pub fn Readings.sample_of_block(self, index: Size) -> List<[Int]> {
   }
 }
 
-// Whether the point has too few readings for a whole sample.
-pub inline fn Readings.is_short(self, at: Size) -> Bool {
+// The usual value of a point that has holes. Any other's is its sample's trimmed mean.
+pub inline fn Readings.usual_among_holes(self, at: Size) -> Value? {
   proved require at < @points.size
 
-  @given is :holed(_, blocks) and blocks[at / lane_count].counts[at % lane_count] < @chosen.size
+  if @given is :holed(_, blocks) { blocks[at / lane_count].usual[at % lane_count] } else { none }
 }
 
 // Whether the point was missed in every part. Its stand-in is then the passing value that's nearest
@@ -248,8 +247,7 @@ pub inline fn Readings.is_short(self, at: Size) -> Bool {
 pub inline fn Readings.is_unmeasured(self, at: Size) -> Bool {
   proved require at < @points.size
 
-  @given is :holed(_, blocks)
-    and blocks[at / lane_count].counts[at % lane_count] == 0 < @chosen.size
+  @given is :holed(_, blocks) and blocks[at / lane_count].shares[at % lane_count] == 0.0
 }
 
 // Returns the positions of those points.

@@ -16,6 +16,19 @@ pub fn scattered(size: Size, most: SampleSize) -> List<Size> {
   List.filled_by(count, stretch => draw(stretch, count, size, edit rng))
 }
 
+// Like `scattered`, but its stretches are of whole positions, so none is drawn twice.
+pub fn distinct(size: Size, most: SampleSize) -> List<Size> {
+  proved require size <= Size.max_items()
+
+  claim result.size == min(size, most) and every at in result { at < size }
+
+  count = min(size, most)
+  var rng = random.new(0)
+  List.filled_by(count, stretch => {
+    min(draw(stretch, count, size, edit rng), (stretch + 1) * size / count - 1)
+  })
+}
+
 const longest_cycle = 8
 const draws_per_stretch = 8
 

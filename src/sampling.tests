@@ -28,3 +28,7 @@ test "going on to the next that's alike visits every position" (size: u8) {
 
   expect seen.size == size
 }
+
+test "a distinct sample has no position twice" (size: u8) {
+  expect Set.of(distinct(size, 64)).size == min(size, 64)
+}

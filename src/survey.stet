@@ -43,7 +43,7 @@ pub fn learn(given: Readings, precision: Precision) -> Layout? {
     described = Block.of(points.chunk_up_to(index, lane_count))
     sample = given.sample_of_block(index)
     learn_usual(edit described, sample, network)
-    relearn_short_lanes(edit described, given, index)
+    relearn_holed_lanes(edit described, given, index)
     unmeasured = masks.bitmask_x64(lane => {
       lane_count * index + lane < points.size and given.is_unmeasured(lane_count * index + lane)
     })
@@ -82,7 +82,7 @@ fn usual_value(given: Readings, at: Size) -> Value? {
 
   var values = given.sample_of_point(at)
   if values.any(value => Value.of(value) is none) { return none }
-  model.trimmed_mean(edit values) else given.points[at].design
+  given.usual_among_holes(at) else model.trimmed_mean(edit values) else given.points[at].design
 }
 
 type Rank = u8 where it < sample_size
@@ -159,8 +159,8 @@ simd fn learn_usual(edit described: Block, sample: [[Int]], network: [(Rank, Ran
   }
 }
 
-// A short sample was filled out with repeats, which mustn't count toward its usual value.
-fn relearn_short_lanes(edit described: Block, given: Readings, index: Size) {
+// A point with holes doesn't get its usual value from its sample alone.
+fn relearn_holed_lanes(edit described: Block, given: Readings, index: Size) {
   proved require given.has_full_parts(), lane_count * index < given.points.size
 
   claim described.has_points_of(old described)
@@ -169,10 +169,8 @@ fn relearn_short_lanes(edit described: Block, given: Readings, index: Size) {
   }
 
   for lane, point in given.points.chunk_up_to(index, lane_count) {
-    at = lane_count * index + lane
-    if not given.is_short(at) { continue }
-    if usual_value(given, at) is some(usual)
-        and Deviation.of(usual - point.design) is some(deviation) {
+    usual = given.usual_among_holes(lane_count * index + lane) else continue
+    if Deviation.of(usual - point.design) is some(deviation) {
       described.usual[lane] = deviation
     } else {
       described.set_aside(lane)
