@@ -30,8 +30,25 @@ fn from_cavities(noise: F64) -> Case {
   }
 }
 
+fn with_failing_part(complete_parts: Size, faulty_points: Size) -> Case {
+  Case {
+    part_count: 300,
+    noise: 80.0,
+    measuring: List.filled_by(complete_parts, i => i),
+    slow_points: 1000,
+    faulty: [0],
+    faulty_points,
+    fault: 700,
+  }
+}
+
 fn main() -> u8 {
-  cases = [from_cavities(30.0), from_cavities(20.0)]
+  cases = [
+    from_cavities(30.0),
+    from_cavities(20.0),
+    with_failing_part(5, 1000),
+    with_failing_part(1, 200),
+  ]
   if cases.count(case => not case.keeps_promises()) == 0 { 0 } else { 1 }
 }
 
