@@ -227,3 +227,36 @@ test "measuring every few parts costs no more than promised, whichever cavity is
   expect 5 * 8 * (holed.size - complete.size) <= points.size * parts.size
   expect holed[3] == complete[3] + 2
 }
+
+test "holes cost no more than promised if the few parts that measured them failed" {
+  set_time_limit(120s)
+  var rng = random.new(each(0..40))
+  (part_count, few) = (rng.between(200, 400), rng.between(1, 1 << rng.between(0, 4)))
+  measuring = rng.sample(List.filled_by(part_count, index => index), few)
+  faulty = measuring.first_items(rng.between(1, 3))
+  faults = List.filled_by(64, _ => rng.between(-3000, 3000))
+  points = List.filled_by(320, at => {
+    Point(0, [Limits.between(-500, 500), Limits.at_least(-500), Limits.at_most(500)][at % 3])
+  })
+
+  noise = rng.between(50, 200)
+  parts = List.filled_by(part_count, index => {
+    is_faulty = faulty.has(index)
+    List.filled_by(points.size, at => {
+      rng.between(-noise, noise) + if is_faulty and at < faults.size { faults[at] } else { 0 }
+    })
+  })
+
+  complete = encode(points, parts)
+  holed =
+    encode_with_holes(points, with_slow_points(parts, faults.size, index => measuring.has(index)))
+  expect 5 * 8 * (holed.size - complete.size) <= points.size * part_count
+  expect holed[3] == complete[3] + 2
+
+  alone = encode(points, measuring.map(index => parts[index]))
+  expect open(holed).usual_deviations()[..faults.size]
+    == open(alone).usual_deviations()[..faults.size]
+  for index in measuring {
+    expect open(holed).part(index).intervals == open(complete).part(index).intervals
+  }
+}
