@@ -145,11 +145,10 @@ fn encode_readings(given: Readings, precision: Precision) -> List<u8> {
 
   fast = encode_by_rice(given, precision) else return encode_by_tans(given, precision)
 
-  // The choice is made as if the batch were complete, and had no fingerprint. A point that no part
-  // measured takes a bit of each row in format 2, and none in format 1, so that's left out too.
+  // The choice is made as if the batch were complete, and had no fingerprint. A hole that only
+  // looks steady takes a bit in format 2, and next to none in format 1, so that's left out too.
   shared_size = F64(fingerprint_size) + fast.holes_size
-  unmeasured_size = F64(given.unmeasured().size) * F64(given.part_count()) / 8.0
-  fast_size = F64(fast.bytes.size) - shared_size - unmeasured_size
+  fast_size = F64(fast.bytes.size) - shared_size - given.flat_holes() / 8.0
   has_holes = fast.holes_size > 0.0
   if not estimate.is_worth_trying(fast.learned, given, fast.row_sizes, fast_size, has_holes) {
     return fast.bytes

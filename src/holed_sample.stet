@@ -7,6 +7,8 @@
 // can skew such a sample, so wherever it's in doubt, all of the point's readings are consulted.
 // Doing that for every point would take as long again as writing the complete batch.
 
+part stand_ins
+
 import masks
 import ./block { Lane, lane_count }
 import ./census { Census, Middle, prefetch }
@@ -25,11 +27,36 @@ pub type Sampled {
 
   // A point with no sign of a hole has none here, and is learned from its sample as in any batch.
   pub readonly usual: [Value?; lane_count] = [none; lane_count],
+
+  // Each row has a bit for each reading that mustn't fill a hole. The lane's spare does instead.
+  unfit: [u64; sample_size] = [0; sample_size],
+  spares: Row = [0; lane_count],
+
+  // A bit for each point whose holes all get its usual value, and so only look steady.
+  pub readonly flat: u64 = 0,
 }
 
 // `points` are those of block `index`. `chosen` has the positions of the parts to start from, and
 // `next_alike` says which part to try after each. `has_blank` says that some part has no reading.
 pub fn Sampled.new(
+  points: [Point],
+  index: Size,
+  parts: [List<Int?>],
+  chosen: [Size],
+  next_alike: [Size],
+  has_blank: Bool,
+) -> Sampled {
+  proved require 0 < points.size <= lane_count, chosen.size <= sample_size
+  proved require are_parts(chosen, next_alike, parts.size), index <= Size.max_items()
+
+  claim result.rows.size == chosen.size
+
+  var sampled = Sampled.of_readings(points, index, parts, chosen, next_alike, has_blank)
+  sampled.choose_stand_ins(points, parts.size)
+  sampled
+}
+
+fn Sampled.of_readings(
   points: [Point],
   index: Size,
   parts: [List<Int?>],

@@ -1,8 +1,8 @@
 // A batch as it was handed over, with or without holes.
 //
-// The coders never see a hole. Each is filled by a stand-in, which is one of the same point's
-// sampled readings, and is listed apart so that a reader can take it out again. So the rows cost
-// what a complete batch's would, and suit the same format.
+// The coders never see a hole. Each is filled by a stand-in (stand_ins.stet), which is usually one
+// of the same point's sampled readings, and is listed apart so that a reader can take it out again.
+// So the rows cost about what a complete batch's would, and suit the same format.
 
 part readings_proofs
 
@@ -89,8 +89,7 @@ pub inline fn Readings.value(self, index: Size, at: Size) -> Int {
 }
 
 inline fn stand_in(blocks: [Sampled], index: Size, at: Size) -> Value {
-  rows = blocks[at / lane_count].rows
-  rows[index % sample_size][at % lane_count]
+  blocks[at / lane_count].stand_in(index % sample_size, at % lane_count)
 }
 
 // A part with a value for every point, and the list of those that are stand-ins (holes.stet).
@@ -145,11 +144,12 @@ simd fn fill(part: [Int?], index: Size, blocks: [Sampled]) -> Filled {
     census.prefetch(part, block_index + 4)
     var found = [0; lane_count]
     var lanes = unpack(part.chunk_up_to(block_index, lane_count), edit found)
-    (first, stand_ins) = (lane_count * block_index, sampled.rows[index % sample_size])
+    (first, row) = (lane_count * block_index, index % sample_size)
 
     // Most of a long run is in blocks that have no reading at all.
     if lanes == u64.max_value() {
-      values.extend(stand_ins)
+      for lane in 0..lane_count { found[lane] = sampled.stand_in(row, lane) }
+      values.extend(found)
       missed.add(first, first + lane_count)
       continue
     }
@@ -168,7 +168,7 @@ simd fn fill(part: [Int?], index: Size, blocks: [Sampled]) -> Filled {
       lane = masks.first_set_bit(lanes)
       spec done = lane + 1
       lanes = masks.clear_first_set_bit(lanes)
-      found[lane] = stand_ins[lane]
+      found[lane] = sampled.stand_in(row, lane)
       missed.add(first + lane, first + lane + 1)
     }
 
@@ -240,6 +240,37 @@ pub inline fn Readings.usual_among_holes(self, at: Size) -> Value? {
   proved require at < @points.size
 
   if @given is :holed(_, blocks) { blocks[at / lane_count].usual[at % lane_count] } else { none }
+}
+
+// The share of the parts in which the point is a hole that only looks steady.
+pub inline fn Readings.flat_share(self, at: Size) -> F64 {
+  proved require at < @points.size
+
+  :holed(_, blocks) = @given else return 0.0
+  (sampled, lane) = (blocks[at / lane_count], at % lane_count)
+  if (sampled.flat >> lane) & 1 == 1 { 1.0 - sampled.shares[lane] } else { 0.0 }
+}
+
+// How many rows of a block's sample are such holes, in each lane.
+pub fn Readings.flat_rows(self, index: Size) -> [u8; lane_count] {
+  proved require lane_count * index < @points.size
+
+  var counts = [u8(0); lane_count]
+  if @given is :complete(_) { return counts }
+  for lane in 0..min(@points.size - lane_count * index, lane_count) {
+    rows = @flat_share(lane_count * index + lane) * F64(@chosen.size)
+    counts[lane] = u8((rows + 0.5).to_int_clamped(0, sample_size))
+  }
+
+  counts
+}
+
+// About how many such holes there are in all.
+pub fn Readings.flat_holes(self) -> F64 {
+  if @given is :complete(_) { return 0.0 }
+  var shares = 0.0
+  for at in 0..@points.size { shares += @flat_share(at) }
+  shares * F64(@part_count())
 }
 
 // Whether the point was missed in every part. Its stand-in is then the passing value that's nearest

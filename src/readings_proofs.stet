@@ -40,8 +40,8 @@ spec fn with_stand_ins(part: [Int?], index: Int, blocks: [Sampled]) -> [Int] {
 spec fn filled_at(part: [Int?], index: Int, blocks: [Sampled], at: Int) -> Int {
   if 0 <= at < part.size and part[at] is some(measured) { return measured }
   if not (0 <= at < lane_count * blocks.size) { return 0 }
-  rows = blocks[at / lane_count].rows
-  if 0 <= index % sample_size < rows.size { rows[index % sample_size][at % lane_count] } else { 0 }
+  (sampled, row) = (blocks[at / lane_count], index % sample_size)
+  if 0 <= row < sampled.rows.size { sampled.stand_in(row, at % lane_count) } else { 0 }
 }
 
 // Whether each of a part's points was missed.

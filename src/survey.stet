@@ -1,7 +1,6 @@
 // Learns a batch's layout from a sample of its parts, a block at a time. It finds the same usual
 // values as model.stet does.
 
-import masks
 import parallel
 import ./bins { Precision }
 import ./block { Block, Deviation, LowBits, lane_count, set_aside }
@@ -44,11 +43,7 @@ pub fn learn(given: Readings, precision: Precision) -> Layout? {
     sample = given.sample_of_block(index)
     learn_usual(edit described, sample, network)
     relearn_holed_lanes(edit described, given, index)
-    unmeasured = masks.bitmask_x64(lane => {
-      lane_count * index + lane < points.size and given.is_unmeasured(lane_count * index + lane)
-    })
-
-    costs[index] = learn_low_bits(edit described, sample, unmeasured, precision)
+    costs[index] = learn_low_bits(edit described, sample, given.flat_rows(index), precision)
   })
 
   // Both sides are for the whole batch, times the size of the sample.
@@ -182,7 +177,7 @@ fn relearn_holed_lanes(edit described: Block, given: Readings, index: Size) {
 simd fn learn_low_bits(
   edit described: Block,
   sample: [[Int]],
-  unmeasured: u64,
+  flat_rows: [u8; lane_count],
   precision: Precision,
 ) -> Cost {
   proved require is_for_block(sample)
@@ -236,12 +231,13 @@ simd fn learn_low_bits(
   // A symbol takes at least a bit, which is mostly wasted where one symbol is most of the sample.
   var cost = Cost {}
   for lane in 0..used {
-    // A point that no part measured only looks steady.
-    if (unmeasured >> lane) & 1 == 1 and described.kinds[lane] != set_aside { continue }
-    escapes = if described.kinds[lane] == set_aside { sample.size } else { outside[lane] }
-    low_bits = Int(described.low_bits[lane])
-    cost.bits += escape_bits * escapes + (1 + low_bits) * sample.size + (sums[lane] >> low_bits)
-    cost.wasted += escape_bits * escapes + max(2 * Int(zeros[lane]) - sample.size, 0)
+    // Holes that only look steady say nothing of which format suits the batch.
+    is_aside = described.kinds[lane] == set_aside
+    flat = if is_aside { 0 } else { Int(flat_rows[lane]) }
+    (size, low_bits) = (sample.size - flat, Int(described.low_bits[lane]))
+    escapes = if is_aside { size } else { outside[lane] }
+    cost.bits += escape_bits * escapes + (1 + low_bits) * size + (sums[lane] >> low_bits)
+    cost.wasted += escape_bits * escapes + max(2 * (zeros[lane] - flat) - size, 0)
   }
 
   cost

@@ -1,0 +1,62 @@
+// Chooses what fills a block's holes. That's the sample, row by row, so that holes cost about what
+// readings would. But a missed reading never counts as a failing one.
+
+part of holed_sample
+
+// What fills a hole at this lane, in the parts that this row of the sample serves.
+pub inline fn Sampled.stand_in(self, row: Size, lane: Lane) -> Value {
+  proved require row < min(@rows.size, sample_size)
+
+  if (@unfit[row] >> lane) & 1 == 1 { @spares[lane] } else { @rows[row][lane] }
+}
+
+simd fn Sampled.choose_stand_ins(edit self, points: [Point], part_count: Size) {
+  proved require points.size <= lane_count, @rows.size <= sample_size
+
+  claim @rows.size == old @rows.size
+
+  var lows: Row = [0; lane_count], highs: Row = [0; lane_count], failing: u64 = 0
+  for lane, point in points {
+    (lows[lane], highs[lane]) = (point.limits.low, point.limits.high)
+  }
+
+  for row, values in @rows {
+    @unfit[row] =
+      masks.bitmask_x64(lane => (values[lane] < lows[lane]) | (values[lane] > highs[lane]))
+    failing |= @unfit[row]
+  }
+
+  for lane, point in points {
+    if @usual[lane] is some(usual)
+        and (is_rarely_measured(@shares[lane], part_count) or not point.limits.allows(usual)) {
+      @flat |= u64(1) << lane
+      for edit lanes in @unfit { lanes |= u64(1) << lane }
+      @use_spare(lane, usual)
+    } else if (failing >> lane) & 1 == 1 {
+      usual = @usual[lane] else point.design
+      passing = @rows.map(values => values[lane]).filter(value => point.limits.allows(value))
+      @use_spare(lane, passing.min_by(value => (value - usual).abs()) else usual)
+    }
+  }
+}
+
+// Its readings are too few to say what so many holes would have been.
+fn is_rarely_measured(share: F64, part_count: Size) -> Bool {
+  share < 0.25 and share * F64(part_count) < F64(sample_size)
+}
+
+// Has `spare` stand in for a lane's unfit readings. It also takes the holes' share of them in the
+// sample, which the coders learn from.
+fn Sampled.use_spare(edit self, lane: Lane, spare: Value) {
+  proved require @rows.size <= sample_size
+
+  claim @rows.size == old @rows.size
+
+  @spares[lane] = spare
+  var owed = 0.5
+  for row, edit values in @rows {
+    if (@unfit[row] >> lane) & 1 == 0 { continue }
+    owed += @shares[lane]
+    if owed >= 1.0 { owed -= 1.0 } else { values[lane] = spare }
+  }
+}
