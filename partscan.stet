@@ -38,11 +38,12 @@ import xxh
 import ./src/bins { Bins }
 import ./src/block { lane_count }
 import ./src/estimate
+import ./src/folding { Folded }
 import ./src/header { Header }
 import ./src/holes { Catalog }
 import ./src/layout { Layout }
 import ./src/limits { can_store }
-import ./src/model
+import ./src/model { Column }
 import ./src/reader { Format, Plan, Reader }
 import ./src/readings { Readings, Row }
 import ./src/rows as rice_rows
@@ -122,7 +123,10 @@ pub fn encode(points: [Point], parts: [List<Int>], precision: Precision = Precis
   // It only refuses a batch by naming the first part that can't be stored, and why.
   claim if fails BadPart { part, reason } { is_first_bad(parts, part, points.size, reason) }
 
-  encode_readings(Readings.of(points, parts), precision)
+  given = Readings.of(points, parts)
+  fast = encode_by_rice(given, precision) else return encode_by_tans(given, precision)
+  if not fast.may_be_beaten(given) { return fast.bytes }
+  fast.unless_beaten_by(encode_by_tans(given, precision))
 }
 
 // Like `encode`, but a reading that was missed is none. If none was, the bytes are the same.
@@ -131,35 +135,60 @@ pub fn encode_with_holes(
   parts: [List<Int?>],
   precision: Precision = Precision {},
 ) -> List<u8> fails BadPart {
-  claim if succeeds { holds(result, Readings.with_holes(points, parts), precision) }
+  claim if succeeds {
+    holds(result, held_in(result, points, parts, precision), precision)
+  }
+
   claim if fails BadPart { part, reason } {
     is_first_bad_with_holes(parts, part, points.size, reason)
   }
 
-  encode_readings(Readings.with_holes(points, parts), precision)
+  given = Readings.with_holes(points, parts, may_fold: true)
+  fast = encode_by_rice(given, precision) else return encode_unfolded(given, parts, precision)
+  if not fast.may_be_beaten(given) { return fast.bytes }
+  fast.unless_beaten_by(encode_unfolded(given, parts, precision))
 }
 
-fn encode_readings(given: Readings, precision: Precision) -> List<u8> {
-  claim if succeeds { holds(result, given, precision) }
-  claim if fails BadPart { part, reason } { is_first_refused(given, part, reason) }
+// Encodes in format 1, where a fold would only cost space.
+fn encode_unfolded(given: Readings, parts: [List<Int?>], precision: Precision) -> List<u8> {
+  proved require given.is_of(given.points, parts)
 
-  fast = encode_by_rice(given, precision) else return encode_by_tans(given, precision)
-
-  // The choice is made as if the batch were complete, and had no fingerprint. A hole that only
-  // looks steady takes a bit in format 2, and next to none in format 1, so that's left out too.
-  shared_size = F64(fingerprint_size) + fast.holes_size
-  fast_size = F64(fast.bytes.size) - shared_size - given.flat_holes() / 8.0
-  has_holes = fast.holes_size > 0.0
-  if not estimate.is_worth_trying(fast.learned, given, fast.row_sizes, fast_size, has_holes) {
-    return fast.bytes
+  claim if succeeds {
+    holds(result, given, precision)
+      or holds(result, Readings.with_holes(given.points, parts), precision)
   }
 
-  slow = encode_by_tans(given, precision)
-  if 4.0 * (F64(slow.size) - shared_size) <= 3.0 * fast_size { slow } else { fast.bytes }
+  claim if fails BadPart { part, reason } {
+    is_first_bad_with_holes(parts, part, given.points.size, reason)
+  }
+
+  if not given.has_folds() { return encode_by_tans(given, precision) }
+  encode_by_tans(Readings.with_holes(given.points, parts), precision)
 }
 
-// A batch in format 2. `holes_size` is how many of its bytes say which points were missed.
-data FastBatch { bytes: List<u8>, learned: Layout, row_sizes: List<Size>, holes_size: F64 }
+// A batch in format 2. `holes_size` is how many of its bytes say which points were missed, and
+// `flat_size` how many go to holes that only look steady, which take next to none in format 1.
+data FastBatch {
+  bytes: List<u8>,
+  learned: Layout,
+  row_sizes: List<Size>,
+  holes_size: F64,
+  flat_size: F64,
+}
+
+// The format is chosen as if the batch were complete, and had no fingerprint.
+fn FastBatch.shared_size(self) -> F64 { F64(fingerprint_size) + @holes_size }
+fn FastBatch.own_size(self) -> F64 { F64(@bytes.size) - @shared_size() - @flat_size }
+
+fn FastBatch.may_be_beaten(self, given: Readings) -> Bool {
+  proved require estimate.can_sample(@learned, given), @row_sizes.size == given.part_count()
+
+  estimate.is_worth_trying(@learned, given, @row_sizes, @own_size(), has_holes: @holes_size > 0.0)
+}
+
+fn FastBatch.unless_beaten_by(take self, take slow: List<u8>) -> List<u8> {
+  if 4.0 * (F64(slow.size) - @shared_size()) <= 3.0 * @own_size() { slow } else { @bytes }
+}
 
 // Returns none for a batch that doesn't suit format 2, or has a part that can't be stored.
 fn encode_by_rice(given: Readings, precision: Precision) -> FastBatch? {
@@ -199,7 +228,7 @@ fn encode_by_rice(given: Readings, precision: Precision) -> FastBatch? {
     )
   }
 
-  FastBatch { bytes, learned, row_sizes, holes_size }
+  FastBatch { bytes, learned, row_sizes, holes_size, flat_size: given.flat_holes() / 8.0 }
 }
 
 fn encode_by_tans(given: Readings, precision: Precision) -> List<u8> {
@@ -261,7 +290,7 @@ spec fn Draft.is_for(self, given: Readings) -> Bool {
 }
 
 fn Draft.of(given: Readings) -> Draft {
-  Draft { part_count: given.part_count(), catalog: Catalog { unmeasured: given.unmeasured() } }
+  Draft { part_count: given.part_count(), catalog: Catalog { replaced: given.replaced() } }
 }
 
 // Returns the first of the parts to add next, and how many there are.
@@ -274,7 +303,7 @@ fn Draft.next_wave(self) -> (Size, Size) {
 fn Draft.add(edit self, rows: [Row]) {
   claim @rows == old @rows + rows.map(row => row.holes + row.coded)
   claim @catalog.sizes == old @catalog.sizes + rows.map(row => row.holes.size)
-  claim @catalog.unmeasured == old @catalog.unmeasured
+  claim @catalog.replaced == old @catalog.replaced
 
   // The first rows give a guess at the batch's size, in which the header counts as 20 more.
   if @row_sizes.is_empty() and not rows.is_empty() {
@@ -339,7 +368,7 @@ fn row_checksum(header_checksum: u32, index: Size, row: [u8]) -> u32 {
 // An opened batch, which borrows its bytes.
 pub type Batch { reader: Reader, catalog: Catalog, header_checksum: u32, parts: List<StoredPart> }
   claim @catalog.sizes.size == @parts.size
-  claim every at in @catalog.unmeasured { at < @reader.points().size }
+  claim every at in @catalog.replaced { at < @reader.points().size }
 
 data StoredPart { row: [u8], checksum: u32 }
 
@@ -409,7 +438,7 @@ fn parse_header(format: Format, version: u8, bytes: [u8]) -> (Reader, List<Size>
   (parsed, row_sizes) = try Reader.parse(format, input.rest)
   if not has_holes { catalog.sizes.grow_by(row_sizes.size, 0) }
   if catalog.sizes.size != row_sizes.size { return none }
-  if catalog.unmeasured.any(at => at >= parsed.point_count()) { return none }
+  if catalog.replaced.any(at => at >= parsed.point_count()) { return none }
   (parsed, row_sizes, catalog)
 }
 
@@ -456,7 +485,13 @@ pub fn Batch.usual_deviations(self) -> List<Int> {
   claim never panics
 
   var deviations = @reader.map_columns(column => column.usual - column.point.design)
-  for at in @catalog.unmeasured { deviations[at] = 0 }
+  for mentions in @catalog.replaced.chunks_by(at => at) {
+    at = mentions.first() else continue
+    Column { point, usual: stored, .. } = @reader.column(at)
+    usual = Folded { stored, mentions: mentions.size }.unfold(point) else point.design
+    deviations[at] = usual - point.design
+  }
+
   deviations
 }
 

@@ -10,8 +10,9 @@
 part stand_ins
 
 import masks
-import ./block { Lane, lane_count }
+import ./block { Block, Lane, lane_count }
 import ./census { Census, Middle, prefetch }
+import ./folding
 import ./limits { Point, Value }
 import ./readings { sample_size }
 import ./sampling
@@ -27,6 +28,9 @@ pub type Sampled {
 
   // A point with no sign of a hole has none here, and is learned from its sample as in any batch.
   pub readonly usual: [Value?; lane_count] = [none; lane_count],
+
+  // How many times the catalog has to name each point (holes.stet).
+  pub readonly mentions: [Size; lane_count] = [0; lane_count],
 
   // Each row has a bit for each reading that mustn't fill a hole. The lane's spare does instead.
   unfit: [u64; sample_size] = [0; sample_size],
@@ -45,6 +49,7 @@ pub fn Sampled.new(
   chosen: [Size],
   next_alike: [Size],
   has_blank: Bool,
+  may_fold: Bool,
 ) -> Sampled {
   proved require 0 < points.size <= lane_count, chosen.size <= sample_size
   proved require are_parts(chosen, next_alike, parts.size), index <= Size.max_items()
@@ -52,7 +57,7 @@ pub fn Sampled.new(
   claim result.rows.size == chosen.size
 
   var sampled = Sampled.of_readings(points, index, parts, chosen, next_alike, has_blank)
-  sampled.choose_stand_ins(points, parts.size)
+  sampled.choose_stand_ins(points, parts.size, may_fold)
   sampled
 }
 
@@ -149,10 +154,12 @@ fn Sampled.consult_all(
       continue
     }
 
+    // Its usual value is then only a stand-in, and one that failed would be costly.
     if counts[lane] == 0 {
       passing = point.design.clamp(point.limits.low, point.limits.high)
       for edit row in @rows { row[lane] = passing }
       @usual[lane] = passing
+      @mentions[lane] = 1
       continue
     }
 

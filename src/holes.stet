@@ -89,8 +89,9 @@ pub data Catalog {
   // The size of the list at the start of each row.
   sizes: List<Size> = [],
 
-  // The points that no part measured. The usual value that's stored for one is just its stand-in.
-  unmeasured: List<Size> = [],
+  // The points whose stored usual value isn't their own, in order. One that no part measured is
+  // here once, and one whose usual value is folded is here more often (folding.stet).
+  replaced: List<Size> = [],
 }
 
 pub fn Catalog.has_holes(self) -> Bool {
@@ -106,7 +107,7 @@ pub fn Catalog.bytes(self) -> List<u8> {
   var out = List<u8>()
   if not @has_holes() { return out }
   header.put_sizes(edit out, @sizes)
-  header.put_sizes(edit out, @unmeasured)
+  header.put_sizes(edit out, @replaced)
   out
 }
 
@@ -118,5 +119,5 @@ pub fn Catalog.read(edit input: Cursor) -> Catalog {
   }
 
   sizes = header.read_sizes(edit input)
-  Catalog { sizes, unmeasured: header.read_sizes(edit input) }
+  Catalog { sizes, replaced: header.read_sizes(edit input) }
 }

@@ -55,7 +55,7 @@ pub spec fn are_marked(intervals: [Interval], before: [Interval], missed: [Bool]
 }
 
 pub spec fn Catalog.spelling(self) -> [u8] {
-  if @lists_any() { header.sizes_bytes(@sizes) + header.sizes_bytes(@unmeasured) } else { [] }
+  if @lists_any() { header.sizes_bytes(@sizes) + header.sizes_bytes(@replaced) } else { [] }
 }
 
 pub spec fn Catalog.lists_any(self) -> Bool {
@@ -63,5 +63,5 @@ pub spec fn Catalog.lists_any(self) -> Bool {
 }
 
 pub spec fn Catalog.suits(self, part_count: Int, point_count: Int) -> Bool {
-  @sizes.size == part_count and every at in @unmeasured { at < point_count }
+  @sizes.size == part_count and every at in @replaced { at < point_count }
 }

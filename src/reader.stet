@@ -139,6 +139,17 @@ pub fn Reader.precision(self) -> Precision {
   }
 }
 
+pub fn Reader.column(self, at: Size) -> Column {
+  proved require at < @points().size
+
+  claim never panics
+
+  match self {
+    :tans(tables) => tables.columns[at]
+    :rice(parsed) => parsed.column(at)
+  }
+}
+
 pub inline fn Reader.map_columns<T>(self, pick: fn(Column) -> T) -> List<T> {
   match self {
     :tans(tables) => tables.columns.map(column => pick(column))

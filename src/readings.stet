@@ -35,14 +35,27 @@ pub fn Readings.of(points: [Point], parts: [List<Int>]) -> Readings {
   Readings { points, given: :complete(parts), chosen: sampling.balanced(parts.size, sample_size) }
 }
 
-pub fn Readings.with_holes(points: [Point], parts: [List<Int?>]) -> Readings {
+// Folding (folding.stet) is only of use in format 2, which needs a whole block.
+pub fn Readings.with_holes(
+  points: [Point],
+  parts: [List<Int?>],
+  may_fold: Bool = false,
+) -> Readings {
   claim result.is_of(points, parts)
 
   chosen = sampling.balanced(parts.size, sample_size)
   next_alike = sampling.next_alike(parts.size)
   has_blank = parts.any(part => part.all(reading => reading is none))
   blocks = parallel.filled_by(points.size.ceil_div(lane_count), index => {
-    Sampled(points.chunk_up_to(index, lane_count), index, parts, chosen, next_alike, has_blank)
+    Sampled(
+      points.chunk_up_to(index, lane_count),
+      index,
+      parts,
+      chosen,
+      next_alike,
+      has_blank,
+      may_fold and points.size >= lane_count,
+    )
   })
 
   Readings { points, given: :holed(parts, blocks), chosen }
@@ -273,23 +286,19 @@ pub fn Readings.flat_holes(self) -> F64 {
   shares * F64(@part_count())
 }
 
-// Whether the point was missed in every part. Its stand-in is then the passing value that's nearest
-// to its design value, since one that failed would be costly.
-pub inline fn Readings.is_unmeasured(self, at: Size) -> Bool {
-  proved require at < @points.size
-
-  @given is :holed(_, blocks) and blocks[at / lane_count].shares[at % lane_count] == 0.0
-}
-
-// Returns the positions of those points.
-pub fn Readings.unmeasured(self) -> List<Size> {
+// Returns the catalog's list of the points whose stored usual value isn't their own.
+pub fn Readings.replaced(self) -> List<Size> {
   claim every at in result { at < @points.size }
 
   var positions = List<Size>()
-  if @given is :complete(_) { return positions }
+  :holed(_, blocks) = @given else return positions
   for at in 0..@points.size {
-    if @is_unmeasured(at) { positions.push(at) }
+    positions.grow_by(blocks[at / lane_count].mentions[at % lane_count], at)
   }
 
   positions
+}
+
+pub fn Readings.has_folds(self) -> Bool {
+  @given is :holed(_, blocks) and blocks.any(sampled => sampled.mentions.any(count => count > 1))
 }

@@ -10,7 +10,7 @@ pub inline fn Sampled.stand_in(self, row: Size, lane: Lane) -> Value {
   if (@unfit[row] >> lane) & 1 == 1 { @spares[lane] } else { @rows[row][lane] }
 }
 
-simd fn Sampled.choose_stand_ins(edit self, points: [Point], part_count: Size) {
+simd fn Sampled.choose_stand_ins(edit self, points: [Point], part_count: Size, may_fold: Bool) {
   proved require points.size <= lane_count, @rows.size <= sample_size
 
   claim @rows.size == old @rows.size
@@ -31,13 +31,26 @@ simd fn Sampled.choose_stand_ins(edit self, points: [Point], part_count: Size) {
         and (is_rarely_measured(@shares[lane], part_count) or not point.limits.allows(usual)) {
       @flat |= u64(1) << lane
       for edit lanes in @unfit { lanes |= u64(1) << lane }
-      @use_spare(lane, usual)
+      @use_spare(lane, if may_fold { @fold(lane, point, usual, part_count) } else { usual })
     } else if (failing >> lane) & 1 == 1 {
       usual = @usual[lane] else point.design
       passing = @rows.map(values => values[lane]).filter(value => point.limits.allows(value))
       @use_spare(lane, passing.min_by(value => (value - usual).abs()) else usual)
     }
   }
+}
+
+// Folds a failing usual value if that saves space, and returns the one to store. It saves nearly
+// three bytes for each hole, and costs one or two for each reading and each mention.
+fn Sampled.fold(edit self, lane: Lane, point: Point, usual: Value, part_count: Size) -> Value {
+  claim @rows == old @rows
+
+  holes = ((1.0 - @shares[lane]) * F64(part_count)).to_int_clamped(0, part_count)
+  folded = folding.fold(point, usual, most_mentions: holes) else return usual
+  if 3 * holes <= part_count or Block.of([point]).kinds[0] == block.set_aside { return usual }
+  @usual[lane] = folded.stored
+  @mentions[lane] = folded.mentions
+  folded.stored
 }
 
 // Its readings are too few to say what so many holes would have been.

@@ -146,3 +146,26 @@ test "a complete batch with a cycle of twelve keeps its usual deviation" {
   parts = List<List<Int>>.filled_by(3000, index => [if index % 12 < 6 { 200 } else { -200 }])
   expect usual_in(encode([Point(0, Limits.between(-500, 500))], parts)) == 162
 }
+
+test "a rarely measured point keeps a usual deviation that fails, in either format and a join" {
+  (noise, version) = each((0, 5), (200, 6))
+  readings = [501, -501, 700, 1500, -4321, 999_999, -1_000_000_000_000_000_000]
+  var rng = random.new(1)
+  parts = List.filled_by(100, index => {
+    List<Int?>.filled_by(400, at => {
+      if at >= readings.size {
+        rng.between(-noise, noise)
+      } else if index == 7 {
+        readings[at]
+      } else {
+        none
+      }
+    })
+  })
+
+  bytes = encode_with_holes(List.filled(400, Point(0, Limits.between(-500, 500))), parts)
+  expect bytes[3] == version
+  expect open(bytes).usual_deviations()[..readings.size] == readings
+  joined = join(bytes, bytes)
+  expect open(joined).usual_deviations()[..readings.size] == readings
+}
