@@ -898,6 +898,21 @@ test "a batch with nothing missed has the same bytes however it's handed over" (
   expect encode_with_holes(scans.points, parts) == encode(scans.points, scans.parts)
 }
 
+test "holes don't have a batch written twice if format 1 is nearly a fifth smaller" {
+  set_time_limit(120s)
+  var rng = random.new(each(0..4))
+  parts = List.filled_by(900, index => {
+    List<Int?>.filled_by(640, at => {
+      fault = if at < 192 and index % 5 == 0 { 300 } else { 0 }
+      if at < 192 and index % 3 != 0 { none } else { fault + noise(20, edit rng) }
+    })
+  })
+
+  points = points_of_500(640)
+  given = Readings.with_holes(points, parts)
+  expect encode_by_rice(given, Precision {}) is some(fast) and not fast.may_be_beaten(given)
+}
+
 test "a batch may miss every reading" {
   (points, part_count) = (bracket().repeat(each(1, 30)), each(1, 70))
   bytes = encode_with_holes(points, List.filled(part_count, List<Int?>.filled(points.size, none)))

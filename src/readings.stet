@@ -45,7 +45,7 @@ pub fn Readings.with_holes(
 
   chosen = sampling.balanced(parts.size, sample_size)
   next_alike = sampling.next_alike(parts.size)
-  has_blank = parts.any(part => part.all(reading => reading is none))
+  has_blank = parts.any(part => is_blank(part))
   blocks = parallel.filled_by(points.size.ceil_div(lane_count), index => {
     Sampled(
       points.chunk_up_to(index, lane_count),
@@ -59,6 +59,15 @@ pub fn Readings.with_holes(
   })
 
   Readings { points, given: :holed(parts, blocks), chosen }
+}
+
+fn is_blank(part: [Int?]) -> Bool {
+  // This gets past a long run of holes sooner.
+  for at in 0..part.size by 8 * lane_count {
+    if part[at] is not none { return false }
+  }
+
+  part.all(reading => reading is none)
 }
 
 pub fn Readings.part_count(self) -> Size {
@@ -155,14 +164,17 @@ simd fn fill(part: [Int?], index: Size, blocks: [Sampled]) -> Filled {
     invariant has_holes_before(missed, part, start)
 
     census.prefetch(part, block_index + 4)
+    if missed.end > 0 and blocks.get(block_index + 3) is some(later) {
+      later.rows.prefetch(index % sample_size)
+    }
+
     var found = [0; lane_count]
     var lanes = unpack(part.chunk_up_to(block_index, lane_count), edit found)
     (first, row) = (lane_count * block_index, index % sample_size)
 
     // Most of a long run is in blocks that have no reading at all.
     if lanes == u64.max_value() {
-      for lane in 0..lane_count { found[lane] = sampled.stand_in(row, lane) }
-      values.extend(found)
+      for lane in 0..lane_count { values.push(sampled.stand_in(row, lane)) }
       missed.add(first, first + lane_count)
       continue
     }
@@ -185,7 +197,7 @@ simd fn fill(part: [Int?], index: Size, blocks: [Sampled]) -> Filled {
       missed.add(first + lane, first + lane + 1)
     }
 
-    values.extend(found)
+    for lane in 0..lane_count { values.push(found[lane]) }
   }
 
   values.truncate(part.size)
