@@ -11,7 +11,8 @@
 // None of those has a fingerprint. brackets.v3 and panel.v4 do, and share those two's listings.
 //
 // holed and clamped have missed readings, at the default precision: single ones, runs, a whole
-// part, and all of a point whose design value is outside its limits.
+// part, and all of a point whose design value is outside its limits. folded has usual values that
+// fail, and are stored as src/folding.stet says.
 
 import partscan { Batch }
 
@@ -60,6 +61,7 @@ test "a stored batch still reads as it did when it was recorded" {
     ("widest", 2),
     ("holed", 5),
     ("clamped", 6),
+    ("folded", 6),
   )
   (bytes, recorded) = (file("{name}.psc"), file("{name}.txt").utf8_lossy())
   expect bytes[3] == version
