@@ -39,6 +39,18 @@ Values are whole numbers within ±10^18, in any unit. Use the smallest step that
 
 demo/main.stet is a longer example, which `stet build demo/main.stet -o tmp/demo` builds. The formats are described at the top of partscan.stet.
 
+## Usual deviations
+A point's usual deviation estimates its trimmed mean, which is the mean of the middle half of its readings. With nothing missed, it comes from a sample of 64 parts, from all through the batch. That's good for drift, and for **cycles of up to eight parts**. For two kinds of part that read 400 apart, in batches of up to 6,000 parts:
+
+| Cycle | More than 32 off | Worst |
+|-|-:|-:|
+| 2 to 8 parts | under 1 batch in 100 | 60 off |
+| 9 parts or more | about 1 in 4 | 220 off |
+
+So with a longer cycle, it can be off by over half the distance between the readings. It's only sure to be between the lowest and the highest. If six parts read 200 and the next six −200, 3,000 of them give 162 for 0.
+
+A point with holes is about as near the trimmed mean of its real readings as if those were stored alone, though it may not be the same number. It's held to within 1/32 of its tolerance of that mean if over about two fifths of the parts missed it, if its middle half spans over about a quarter of its tolerance, or if the batch has under 64 points. Otherwise it comes from the sample. So it does if only parts outside the sample missed it, and it's then what the complete batch would give.
+
 ## Missed points
 ```stet
 import lab/partscan { Allowance, Limits, Point }
@@ -69,16 +81,24 @@ An allowance is the most points that may be missed, and the positions of any key
 
 **Update the programs that read before you store a hole.** A batch with a missed reading has version 5 or 6, which older releases refuse as an unknown version. One with nothing missed has the same bytes from either call.
 
-A missed reading takes about the space of a real one, and the format is chosen as if the batch were complete. These are from demo/holes.stet, for 5,000 points and 300 to 1,000 parts, against `encode` with nothing missed. The longer times are for fewer parts.
+A missed reading takes about the space of a passing one, and the format is chosen as if the batch were complete and those had passed. These are from demo/holes.stet, for 5,000 points and 300 to 1,000 parts, against `encode` with nothing missed. The longer times are for fewer parts.
 
 | Missed | More bits a point | Times as long to encode | To read and check |
 |-|-:|-:|-:|
 | Nothing, through `encode_with_holes` | 0 | 1.4 to 1.6 | 1.0 |
-| 1%, here and there | 0.13 | 1.5 to 1.9 | 1.5 |
-| A fifth, in a run that starts anywhere | 0.00 | 1.4 to 1.9 | 1.2 |
-| A fifth, the same in every part | -0.38 | 1.6 to 2.1 | 1.2 |
+| 1%, here and there | 0.13 | 1.7 to 2.2 | 1.5 |
+| A fifth, in a run that starts anywhere | 0.00 | 1.6 to 2.0 | 1.2 |
+| A fifth, the same in every part | -0.38 | 1.6 to 2.2 | 1.2 |
 
-Its readings take 9 bytes each in memory, and it adds about 550 bytes a point to what `encode` needs.
+So with thousands of points and hundreds of parts, missing 1% here and there, or a fifth in long runs of points, costs at most 0.2 bits a point and about twice the time. That includes points that are added partway, or measured on every second or third part, or on just a few that failed there. It stops holding in these cases:
+- The parts that measured a point are unlike those that missed it, as when only the noisiest cavity is measured. Its holes cost what its passing readings do, and the format can differ from the complete batch's.
+- A point's usual value fails, and two thirds of the parts measured it, or it's about half as many tolerances off as it has holes. It's then stored as a wide point is, holes and all, at three bytes a part in format 2.
+- Most points hardly vary, apart from the same few cavities. A hole can then move a usual value into the next bin, which has cost 0.7 bits a point in format 1.
+- Points all through the scan have holes and readings that spread widely. Writing can then take three times as long, since it looks at every reading twice.
+
+**Update the programs that read usual deviations too.** If a point's usual value fails and over a third of the parts missed it, a new batch of version 6 stores that value in a way that earlier releases don't know. They read every interval and verdict, but give 0 for that point's usual deviation.
+
+`encode_with_holes` takes readings of 9 bytes each in memory. It adds about 600 bytes a point to what `encode` needs, and up to 140 bytes a part for each core.
 
 ## Joining batches
 ```stet
@@ -96,7 +116,7 @@ fn main() {
 }
 ```
 
-The result has the first's parts and then the second's, with the first's points and precision. Either may be of any version. It's a newly written batch like any other, and can be joined again. Its usual deviations are learned from the intervals of both, and may be a bin's width from those of the same parts stored at once.
+The result has the first's parts and then the second's, with the first's points and precision. Either may be of any version. It's a newly written batch like any other, and can be joined again. Its usual deviations are learned from the intervals of both, and may be a bin's width from those of the same parts stored at once. A point with holes is about as near its trimmed mean as it would be there, give or take a bin's width, but now and then it's further than that from the other's number.
 
 | A join is refused with | When |
 |-|-|
@@ -194,10 +214,11 @@ A program that imports the package proves some of this again, so its first `stet
 ## What's only tested
 - That damage changes a checksum, so that it's refused and doesn't give other measurements. That's tried on every bit of a small batch, with holes and without, and every byte of six stored ones. A 32-bit checksum catches nearly all accidents, and doesn't stop someone from forging a batch.
 - That copies which differ get headers with different checksums, and that a part with pieces of both is refused. That's tried on 4,000 mixes of a batch and a slightly changed copy, and on every join of two copies that miss different points. It rests on 32 bits too, so about one pair of copies in 4 billion would get by.
-- That stored batches still read the same. The proofs are about today's writer and today's reader, and would allow a change to both. golden/ has thirteen batches, in all six versions and at seven precisions, with listings of all that they read as.
+- That stored batches still read the same. The proofs are about today's writer and today's reader, and would allow a change to both. golden/ has fourteen batches, in all six versions and at seven precisions, with listings of all that they read as.
 - That the same input gives the same bytes, and that a batch with nothing missed gets the same from either call.
-- That a usual deviation comes from real readings alone, and that holes cost at most 0.2 bits a point and leave the format as it was. That's tried on seven kinds of batch, and at full size in test/full_size_holes.stet.
+- That a usual deviation comes from real readings alone, and that holes don't skew it. That's tried on drawn runs, cycles and scatters of holes, with readings that drift, step or come from cavities, stored at once and joined.
+- That holes cost at most 0.2 bits a point and leave the format as it was. That's tried on seven kinds of batch, on slow points among cavities and failing parts, and at full size in test/full_size_holes.stet and test/full_size_sparse.stet.
 - That a joined batch's usual deviations are within the widest bin of those of the same parts stored at once, and that it's about as large. That's tried on generated batches, and at full size in test/full_size_join.stet.
 - That `join` accepts batches from earlier releases. Also which reason it gives if several apply, and that a divided reading is the first one.
-- The sizes above and the choice of format, and that `usual_deviations` gives a sample's trimmed mean, which is near the whole batch's even if parts drift or come in a cycle. The times, the memory, the counts of misses and the size of the largest batch in the table were measured by hand.
+- The sizes above and the choice of format, and that `usual_deviations` gives a sample's trimmed mean, which is as near the whole batch's as "Usual deviations" says. The times, the memory, the counts of misses and the size of the largest batch in the table were measured by hand.
 - Which reason is given for refusing an allowance, or by `open` for refusing a batch. Damage to the first 12 bytes can look like another kind of file, another version or a batch that's cut short.

@@ -479,7 +479,7 @@ pub fn Batch.limits(self) -> List<Limits> {
   @reader.limits()
 }
 
-// How far each point usually is from its design value. It's an estimate, from a sample of its
+// How far each point usually is from its design value. It estimates the trimmed mean of its
 // real readings, and is 0 if there are none.
 pub fn Batch.usual_deviations(self) -> List<Int> {
   claim never panics

@@ -169,3 +169,16 @@ test "a rarely measured point keeps a usual deviation that fails, in either form
   joined = join(bytes, bytes)
   expect open(joined).usual_deviations()[..readings.size] == readings
 }
+
+test "a complete batch's usual deviation is as near as README.md says for its cycle" {
+  cycle = each(2..=16)
+  var rng = random.new(cycle)
+  for _ in 0..20 {
+    high_turns = rng.between(1, cycle - 1)
+    readings = List<Int?>.filled_by(rng.between(65, 6000), index => {
+      if index % cycle < high_turns { 200 } else { -200 }
+    })
+
+    expect error_in(usual_in(stored(readings)), readings) <= if cycle <= 8 { 60 } else { 220 }
+  }
+}
