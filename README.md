@@ -98,7 +98,7 @@ So with thousands of points and hundreds of parts, missing 1% here and there, or
 
 **Update the programs that read usual deviations too.** If a point's usual value fails and over a third of the parts missed it, a new batch of version 6 stores that value in a way that earlier releases don't know. They read every interval and verdict, but give 0 for that point's usual deviation.
 
-`encode_with_holes` takes readings of 9 bytes each in memory. It adds about 600 bytes a point to what `encode` needs, and up to 140 bytes a part for each core.
+`encode_with_holes` takes readings of 9 bytes each in memory. It adds about 600 bytes a point to what `encode` needs, or twice that in format 1, and up to 140 bytes a part for each core.
 
 ## Joining batches
 ```stet

@@ -123,10 +123,7 @@ pub fn encode(points: [Point], parts: [List<Int>], precision: Precision = Precis
   // It only refuses a batch by naming the first part that can't be stored, and why.
   claim if fails BadPart { part, reason } { is_first_bad(parts, part, points.size, reason) }
 
-  given = Readings.of(points, parts)
-  fast = encode_by_rice(given, precision) else return encode_by_tans(given, precision)
-  if not fast.may_be_beaten(given) { return fast.bytes }
-  fast.unless_beaten_by(encode_by_tans(given, precision))
+  encode_readings(Readings.of(points, parts), precision)
 }
 
 // Like `encode`, but a reading that was missed is none. If none was, the bytes are the same.
@@ -136,59 +133,40 @@ pub fn encode_with_holes(
   precision: Precision = Precision {},
 ) -> List<u8> fails BadPart {
   claim if succeeds {
-    holds(result, held_in(result, points, parts, precision), precision)
+    holds(result, as_written(result, Readings.with_holes(points, parts), precision), precision)
   }
 
   claim if fails BadPart { part, reason } {
     is_first_bad_with_holes(parts, part, points.size, reason)
   }
 
-  given = Readings.with_holes(points, parts, may_fold: true)
-  fast = encode_by_rice(given, precision) else return encode_unfolded(given, parts, precision)
-  if not fast.may_be_beaten(given) { return fast.bytes }
-  fast.unless_beaten_by(encode_unfolded(given, parts, precision))
+  encode_readings(Readings.with_holes(points, parts), precision)
 }
 
-// Encodes in format 1, where a fold would only cost space.
-fn encode_unfolded(given: Readings, parts: [List<Int?>], precision: Precision) -> List<u8> {
-  proved require given.is_of(given.points, parts)
-
+fn encode_readings(given: Readings, precision: Precision) -> List<u8> {
   claim if succeeds {
-    holds(result, given, precision)
-      or holds(result, Readings.with_holes(given.points, parts), precision)
+    holds(result, given, precision) or holds(result, given.unfolded(), precision)
   }
 
-  claim if fails BadPart { part, reason } {
-    is_first_bad_with_holes(parts, part, given.points.size, reason)
+  claim if fails BadPart { part, reason } { is_first_refused(given.unfolded(), part, reason) }
+
+  fast = encode_by_rice(given, precision) else return encode_by_tans(given.unfolded(), precision)
+
+  // The choice is made as if the batch were complete, and had no fingerprint. A hole that only
+  // looks steady takes a bit in format 2, and next to none in format 1, so that's left out too.
+  shared_size = F64(fingerprint_size) + fast.holes_size
+  fast_size = F64(fast.bytes.size) - shared_size - given.flat_holes() / 8.0
+  has_holes = fast.holes_size > 0.0
+  if not estimate.is_worth_trying(fast.learned, given, fast.row_sizes, fast_size, has_holes) {
+    return fast.bytes
   }
 
-  if not given.has_folds() { return encode_by_tans(given, precision) }
-  encode_by_tans(Readings.with_holes(given.points, parts), precision)
+  slow = encode_by_tans(given.unfolded(), precision)
+  if 4.0 * (F64(slow.size) - shared_size) <= 3.0 * fast_size { slow } else { fast.bytes }
 }
 
-// A batch in format 2. `holes_size` is how many of its bytes say which points were missed, and
-// `flat_size` how many go to holes that only look steady, which take next to none in format 1.
-data FastBatch {
-  bytes: List<u8>,
-  learned: Layout,
-  row_sizes: List<Size>,
-  holes_size: F64,
-  flat_size: F64,
-}
-
-// The format is chosen as if the batch were complete, and had no fingerprint.
-fn FastBatch.shared_size(self) -> F64 { F64(fingerprint_size) + @holes_size }
-fn FastBatch.own_size(self) -> F64 { F64(@bytes.size) - @shared_size() - @flat_size }
-
-fn FastBatch.may_be_beaten(self, given: Readings) -> Bool {
-  proved require estimate.can_sample(@learned, given), @row_sizes.size == given.part_count()
-
-  estimate.is_worth_trying(@learned, given, @row_sizes, @own_size(), has_holes: @holes_size > 0.0)
-}
-
-fn FastBatch.unless_beaten_by(take self, take slow: List<u8>) -> List<u8> {
-  if 4.0 * (F64(slow.size) - @shared_size()) <= 3.0 * @own_size() { slow } else { @bytes }
-}
+// A batch in format 2. `holes_size` is how many of its bytes say which points were missed.
+data FastBatch { bytes: List<u8>, learned: Layout, row_sizes: List<Size>, holes_size: F64 }
 
 // Returns none for a batch that doesn't suit format 2, or has a part that can't be stored.
 fn encode_by_rice(given: Readings, precision: Precision) -> FastBatch? {
@@ -228,7 +206,7 @@ fn encode_by_rice(given: Readings, precision: Precision) -> FastBatch? {
     )
   }
 
-  FastBatch { bytes, learned, row_sizes, holes_size, flat_size: given.flat_holes() / 8.0 }
+  FastBatch { bytes, learned, row_sizes, holes_size }
 }
 
 fn encode_by_tans(given: Readings, precision: Precision) -> List<u8> {

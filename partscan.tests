@@ -910,7 +910,9 @@ test "holes don't have a batch written twice if format 1 is nearly a fifth small
 
   points = points_of_500(640)
   given = Readings.with_holes(points, parts)
-  expect encode_by_rice(given, Precision {}) is some(fast) and not fast.may_be_beaten(given)
+  fast = encode_by_rice(given, Precision {}) else panic("it was turned down")
+  size = F64(fast.bytes.size) - fast.holes_size
+  expect not estimate.is_worth_trying(fast.learned, given, fast.row_sizes, size, has_holes: true)
 }
 
 test "a batch may miss every reading" {

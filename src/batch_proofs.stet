@@ -192,21 +192,9 @@ spec fn holds(bytes: [u8], given: Readings, precision: Precision) -> Bool {
   any written: Written { written.is_in(bytes, given, precision) }
 }
 
-// A batch with holes is written from one of two Readings, which differ only in their folds.
-spec fn held_in(
-  bytes: [u8],
-  points: [Point],
-  parts: [List<Int?>],
-  precision: Precision,
-) -> Readings {
-  claim result.is_of(points, parts)
-
-  unfolded = Readings.with_holes(points, parts)
-  if holds(bytes, unfolded, precision) {
-    unfolded
-  } else {
-    Readings.with_holes(points, parts, may_fold: true)
-  }
+// A batch's stand-ins are unfolded if it's written in format 1.
+spec fn as_written(bytes: [u8], given: Readings, precision: Precision) -> Readings {
+  if holds(bytes, given, precision) { given } else { given.unfolded() }
 }
 
 proof fn written_opens(written: Written, bytes: [u8], given: Readings, precision: Precision) {

@@ -11,7 +11,11 @@ pub proof fn holed_points_read_back(points: [Point], parts: [List<Int?>], precis
   }
 
   if encode_with_holes(points, parts, precision) returns bytes {
-    held_batch_opens(bytes, held_in(bytes, points, parts, precision), precision)
+    held_batch_opens(
+      bytes,
+      as_written(bytes, Readings.with_holes(points, parts), precision),
+      precision,
+    )
   }
 }
 
@@ -32,7 +36,7 @@ pub proof fn readings_read_back(
   }
 
   if encode_with_holes(points, parts, precision) returns bytes {
-    given = held_in(bytes, points, parts, precision)
+    given = as_written(bytes, Readings.with_holes(points, parts), precision)
     held_part_reads(bytes, given, precision, index, at)
     bins.rounding_keeps_verdicts(points[at], precision, given.filled(index)[at])
   }
@@ -112,7 +116,7 @@ pub proof fn pass_is_earned(
   }
 
   if encode_with_holes(points, parts, precision) returns bytes {
-    given = held_in(bytes, points, parts, precision)
+    given = as_written(bytes, Readings.with_holes(points, parts), precision)
     part_is_kept(bytes, given, precision, index)
     kept_part_is_rounded(bytes, index, scan_of(given, precision, index))
     intervals = open(bytes).part(index).intervals
@@ -171,7 +175,13 @@ pub proof fn holed_part_outlives_the_others(
 
   if encode_with_holes(points, parts, precision) returns bytes
       and share_part(bytes, damaged, open(bytes).row_sizes(), index) {
-    held_part_survives(bytes, held_in(bytes, points, parts, precision), precision, index, damaged)
+    held_part_survives(
+      bytes,
+      as_written(bytes, Readings.with_holes(points, parts), precision),
+      precision,
+      index,
+      damaged,
+    )
   }
 }
 
@@ -187,7 +197,12 @@ pub proof fn holed_wrong_length_is_refused(
   }
 
   if encode_with_holes(points, parts, precision) returns bytes and other.size != bytes.size {
-    only_held_length_opens(bytes, held_in(bytes, points, parts, precision), precision, other)
+    only_held_length_opens(
+      bytes,
+      as_written(bytes, Readings.with_holes(points, parts), precision),
+      precision,
+      other,
+    )
   }
 }
 
@@ -198,6 +213,10 @@ pub proof fn holes_need_a_new_version(points: [Point], parts: [List<Int?>], prec
   }
 
   if encode_with_holes(points, parts, precision) returns bytes {
-    version_tells_of_holes(bytes, held_in(bytes, points, parts, precision), precision)
+    version_tells_of_holes(
+      bytes,
+      as_written(bytes, Readings.with_holes(points, parts), precision),
+      precision,
+    )
   }
 }

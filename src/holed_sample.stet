@@ -32,6 +32,9 @@ pub type Sampled {
   // How many times the catalog has to name each point (holes.stet).
   pub readonly mentions: [Size; lane_count] = [0; lane_count],
 
+  // The true usual value of each point whose `usual` is folded (folding.stet).
+  folded_from: [Value?; lane_count] = [none; lane_count],
+
   // Each row has a bit for each reading that mustn't fill a hole. The lane's spare does instead.
   unfit: [u64; sample_size] = [0; sample_size],
   spares: Row = [0; lane_count],
@@ -49,7 +52,6 @@ pub fn Sampled.new(
   chosen: [Size],
   next_alike: [Size],
   has_blank: Bool,
-  may_fold: Bool,
 ) -> Sampled {
   proved require 0 < points.size <= lane_count, chosen.size <= sample_size
   proved require are_parts(chosen, next_alike, parts.size), index <= Size.max_items()
@@ -57,7 +59,7 @@ pub fn Sampled.new(
   claim result.rows.size == chosen.size
 
   var sampled = Sampled.of_readings(points, index, parts, chosen, next_alike, has_blank)
-  sampled.choose_stand_ins(points, parts.size, may_fold)
+  sampled.choose_stand_ins(points, parts.size)
   sampled
 }
 

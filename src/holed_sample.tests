@@ -78,7 +78,7 @@ test "no stand-in fails at a point whose usual value passes" (seed: u32, part_co
   })
 
   var sampled = sample_of(parts, habits.size)
-  sampled.choose_stand_ins(points_at_7(habits.size), part_count, may_fold: each(false, true))
+  sampled.choose_stand_ins(points_at_7(habits.size), part_count)
   for lane in 0..habits.size {
     if sampled.usual[lane] is some(usual) and usual.abs() > 500 { continue }
     for row in 0..sampled.rows.size { expect sampled.stand_in(row, lane).abs() <= 500 }

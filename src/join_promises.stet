@@ -15,7 +15,11 @@ pub proof fn joined_batch_opens(first: [u8], second: [u8]) {
   if join(first, second) returns bytes {
     (points, precision) = (open(first).points(), open(first).reader.precision())
     parts = joined_parts(open(first), open(second), points, precision)
-    held_batch_opens(bytes, held_in(bytes, points, parts, precision), precision)
+    held_batch_opens(
+      bytes,
+      as_written(bytes, Readings.with_holes(points, parts), precision),
+      precision,
+    )
   }
 }
 
@@ -110,8 +114,10 @@ pub proof fn holed_batches_are_joined(
 
   if encode_with_holes(points, ours, precision) returns first
       and encode_with_holes(points, theirs, precision) returns second {
-    (front, back) =
-      (held_in(first, points, ours, precision), held_in(second, points, theirs, precision))
+    (front, back) = (
+      as_written(first, Readings.with_holes(points, ours), precision),
+      as_written(second, Readings.with_holes(points, theirs), precision),
+    )
     held_batches_are_joined(first, second, front, back, precision)
   }
 }
@@ -130,7 +136,10 @@ pub proof fn one_of_each_is_joined(
 
   if encode(points, complete, precision) returns one
       and encode_with_holes(points, holed, precision) returns other {
-    (plain, with_holes) = (Readings.of(points, complete), held_in(other, points, holed, precision))
+    (plain, with_holes) = (
+      Readings.of(points, complete),
+      as_written(other, Readings.with_holes(points, holed), precision),
+    )
     if is_holed_first {
       held_batches_are_joined(other, one, with_holes, plain, precision)
     } else {

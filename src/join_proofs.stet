@@ -87,11 +87,15 @@ proof fn guessed_part_reads(
   }
 
   if encode_with_holes(points, parts, precision) returns bytes {
-    held_batch_opens(bytes, held_in(bytes, points, parts, precision), precision)
+    held_batch_opens(
+      bytes,
+      as_written(bytes, Readings.with_holes(points, parts), precision),
+      precision,
+    )
     kept_part_is_rounded(
       bytes,
       index,
-      scan_of(held_in(bytes, points, parts, precision), precision, index),
+      scan_of(as_written(bytes, Readings.with_holes(points, parts), precision), precision, index),
     )
     after = open(bytes).part(index).intervals
     prove every at in 0..points.size {

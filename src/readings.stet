@@ -35,27 +35,14 @@ pub fn Readings.of(points: [Point], parts: [List<Int>]) -> Readings {
   Readings { points, given: :complete(parts), chosen: sampling.balanced(parts.size, sample_size) }
 }
 
-// Folding (folding.stet) is only of use in format 2, which needs a whole block.
-pub fn Readings.with_holes(
-  points: [Point],
-  parts: [List<Int?>],
-  may_fold: Bool = false,
-) -> Readings {
+pub fn Readings.with_holes(points: [Point], parts: [List<Int?>]) -> Readings {
   claim result.is_of(points, parts)
 
   chosen = sampling.balanced(parts.size, sample_size)
   next_alike = sampling.next_alike(parts.size)
   has_blank = parts.any(part => is_blank(part))
   blocks = parallel.filled_by(points.size.ceil_div(lane_count), index => {
-    Sampled(
-      points.chunk_up_to(index, lane_count),
-      index,
-      parts,
-      chosen,
-      next_alike,
-      has_blank,
-      may_fold and points.size >= lane_count,
-    )
+    Sampled(points.chunk_up_to(index, lane_count), index, parts, chosen, next_alike, has_blank)
   })
 
   Readings { points, given: :holed(parts, blocks), chosen }
@@ -311,6 +298,15 @@ pub fn Readings.replaced(self) -> List<Size> {
   positions
 }
 
-pub fn Readings.has_folds(self) -> Bool {
-  @given is :holed(_, blocks) and blocks.any(sampled => sampled.mentions.any(count => count > 1))
+// Undoes any folds (folding.stet), which would only cost space in format 1.
+pub fn Readings.unfolded(self) -> Readings {
+  claim never panics
+  claim terminates
+
+  :holed(parts, blocks) = @given else return self
+  Readings {
+    points: @points,
+    given: :holed(parts, blocks.map(sampled => sampled.unfolded())),
+    chosen: @chosen,
+  }
 }

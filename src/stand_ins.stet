@@ -10,7 +10,7 @@ pub inline fn Sampled.stand_in(self, row: Size, lane: Lane) -> Value {
   if (@unfit[row] >> lane) & 1 == 1 { @spares[lane] } else { @rows[row][lane] }
 }
 
-simd fn Sampled.choose_stand_ins(edit self, points: [Point], part_count: Size, may_fold: Bool) {
+simd fn Sampled.choose_stand_ins(edit self, points: [Point], part_count: Size) {
   proved require points.size <= lane_count, @rows.size <= sample_size
 
   claim @rows.size == old @rows.size
@@ -31,7 +31,7 @@ simd fn Sampled.choose_stand_ins(edit self, points: [Point], part_count: Size, m
         and (is_rarely_measured(@shares[lane], part_count) or not point.limits.allows(usual)) {
       @flat |= u64(1) << lane
       for edit lanes in @unfit { lanes |= u64(1) << lane }
-      @use_spare(lane, if may_fold { @fold(lane, point, usual, part_count) } else { usual })
+      @use_spare(lane, @fold(lane, point, usual, part_count))
     } else if (failing >> lane) & 1 == 1 {
       usual = @usual[lane] else point.design
       passing = @rows.map(values => values[lane]).filter(value => point.limits.allows(value))
@@ -48,9 +48,29 @@ fn Sampled.fold(edit self, lane: Lane, point: Point, usual: Value, part_count: S
   holes = ((1.0 - @shares[lane]) * F64(part_count)).to_int_clamped(0, part_count)
   folded = folding.fold(point, usual, most_mentions: holes) else return usual
   if 3 * holes <= part_count or Block.of([point]).kinds[0] == block.set_aside { return usual }
+  @folded_from[lane] = usual
   @usual[lane] = folded.stored
   @mentions[lane] = folded.mentions
   folded.stored
+}
+
+pub fn Sampled.unfolded(self) -> Sampled {
+  claim never panics
+  claim terminates
+  claim result.rows.size == @rows.size
+
+  var plain = self
+  for lane in 0..lane_count {
+    usual = @folded_from[lane] else continue
+    for edit values in plain.rows {
+      if values[lane] == @spares[lane] { values[lane] = usual }
+    }
+
+    (plain.usual[lane], plain.spares[lane]) = (usual, usual)
+    (plain.folded_from[lane], plain.mentions[lane]) = (none, 0)
+  }
+
+  plain
 }
 
 // Its readings are too few to say what so many holes would have been.
