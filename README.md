@@ -92,7 +92,7 @@ A missed reading takes about the space of a passing one, and the format is chose
 
 So with thousands of points and hundreds of parts, missing 1% here and there, or a fifth in long runs of points, costs at most 0.2 bits a point and about twice the time. That includes points that are added partway, or measured on every second or third part, or on just a few that failed there. It stops holding in these cases:
 - The parts that measured a point are unlike those that missed it, as when only the noisiest cavity is measured. Its holes cost what its passing readings do, and the format can differ from the complete batch's.
-- A point's usual value fails, and two thirds of the parts measured it, or it's about half as many tolerances off as it has holes. It's then stored as a wide point is, holes and all, at three bytes a part in format 2.
+- A point's usual value fails, and either two thirds of the parts measured it, or it's wild: more than a tolerance off for every two holes. It's then stored as a wide point is, holes and all, at three bytes a part in format 2.
 - Most points hardly vary, apart from the same few cavities. A hole can then move a usual value into the next bin, which has cost 0.7 bits a point in format 1.
 - Points all through the scan have holes and readings that spread widely. Writing can then take three times as long, since it looks at every reading twice.
 

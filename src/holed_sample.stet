@@ -158,7 +158,7 @@ fn Sampled.consult_all(
 
     // Its usual value is then only a stand-in, and one that failed would be costly.
     if counts[lane] == 0 {
-      passing = point.design.clamp(point.limits.low, point.limits.high)
+      passing = nearest_passing(point)
       for edit row in @rows { row[lane] = passing }
       @usual[lane] = passing
       @mentions[lane] = 1

@@ -33,7 +33,7 @@ simd fn Sampled.choose_stand_ins(edit self, points: [Point], part_count: Size) {
       for edit lanes in @unfit { lanes |= u64(1) << lane }
       @use_spare(lane, @fold(lane, point, usual, part_count))
     } else if (failing >> lane) & 1 == 1 {
-      usual = @usual[lane] else point.design
+      usual = @usual[lane] else nearest_passing(point)
       passing = @rows.map(values => values[lane]).filter(value => point.limits.allows(value))
       @use_spare(lane, passing.min_by(value => (value - usual).abs()) else usual)
     }
@@ -71,6 +71,11 @@ pub fn Sampled.unfolded(self) -> Sampled {
   }
 
   plain
+}
+
+// A press fit's own design value fails.
+fn nearest_passing(point: Point) -> Value {
+  point.design.clamp(point.limits.low, point.limits.high)
 }
 
 // Its readings are too few to say what so many holes would have been.
