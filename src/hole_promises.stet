@@ -38,7 +38,9 @@ pub proof fn readings_read_back(
   if encode_with_holes(points, parts, precision) returns bytes {
     given = as_written(bytes, Readings.with_holes(points, parts), precision)
     held_part_reads(bytes, given, precision, index, at)
-    bins.rounding_keeps_verdicts(points[at], precision, given.filled(index)[at])
+    if at < parts[index].size and parts[index][at] is some(measured) and limits.is_value(measured) {
+      bins.rounding_keeps_verdicts(points[at], precision, measured)
+    }
   }
 }
 
