@@ -49,7 +49,7 @@ A point's usual deviation estimates its trimmed mean, which is the mean of the m
 
 So with a longer cycle, it can be off by over half the distance between the readings. It's only sure to be between the lowest and the highest. If six parts read 200 and the next six −200, 3,000 of them give 162 for 0.
 
-A point with holes is about as near the trimmed mean of its real readings as if those were stored alone, though it may not be the same number. It's held to within 1/32 of its tolerance of that mean if over about two fifths of the parts missed it, if its middle half spans over about a quarter of its tolerance, or if the batch has under 64 points. Otherwise it comes from the sample. So it does if only parts outside the sample missed it, and it's then what the complete batch would give.
+A point with holes is about as near the trimmed mean of its real readings as if those were stored alone, though with over 64 of them it may not be the same number. It's held to within 1/32 of its tolerance of that mean if over about two fifths of the parts missed it, if its middle half spans over about a quarter of its tolerance, or if the batch has under 64 points. Otherwise it comes from the sample. So it does if only parts outside the sample missed it, and it's then what the complete batch would give.
 
 ## Missed points
 ```stet

@@ -79,8 +79,14 @@ fn Sampled.of_readings(
   (rows, gaps, scattered) = as_if_complete(points.size, index, parts, chosen, next_alike)
   var sampled = Sampled { rows }
 
-  // A batch of under a block is in format 1, which is slow enough to look at every reading.
-  looks_at_all = index == 0 and points.size < lane_count and parts.any(part => part.has(none))
+  // Looking at every reading costs little if the sample has most of them, or if the batch has under
+  // a block of points, and so is in format 1.
+  is_small = 2 * parts.size < 3 * sample_size or index == 0 and points.size < lane_count
+  looks_at_all = is_small and parts.any(part => {
+    part.slice(lane_count * index, lane_count * index + points.size) is some(given)
+      and given.has(none)
+  })
+
   var holed = if looks_at_all or has_blank { u64.max_value() } else { 0 }
   for lanes in gaps { holed |= lanes }
   if holed == 0 or chosen.is_empty() { return sampled }
@@ -94,7 +100,12 @@ fn Sampled.of_readings(
     if (holed >> lane) & 1 == 0 { continue }
     sampled.shares[lane] = F64(counts[lane]) / F64(chosen.size)
     sampled.usual[lane] = of_filled[lane]?.mean
-    if looks_at_all or not is_trusted(of_filled[lane], of_real[lane], counts[lane], point) {
+
+    // A point that may have no more readings than a sample holds is learned from them all.
+    may_be_short = sampled.shares[lane] * F64(parts.size) < 1.5 * F64(sample_size)
+    if looks_at_all
+        or may_be_short
+        or not is_trusted(of_filled[lane], of_real[lane], counts[lane], point) {
       doubtful |= u64(1) << lane
     } else if (scattered >> lane) & 1 == 0 {
       repeat_into_gaps(edit sampled.rows, gaps, lane)
@@ -167,7 +178,8 @@ fn Sampled.consult_all(
 
     at = lane_count * index + lane
     all = middles[lane] else Middle.of(parts.filter_map(part => value_at(part, at))) else continue
-    proposed = if (scattered >> lane) & 1 == 1 { @sample_mean(lane) } else { none }
+    is_sampled = (scattered >> lane) & 1 == 1 and counts[lane] > sample_size
+    proposed = if is_sampled { @sample_mean(lane) } else { none }
     usual = held_near(proposed else all.mean, all, point)
     @usual[lane] = usual
     if usual == proposed { continue }

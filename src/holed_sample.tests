@@ -30,7 +30,8 @@ test "a point with a hole in the sample gets as many different real readings as 
   part_count: u8,
 ) {
   var rng = random.new(seed)
-  chances = List.filled_by(rng.between(1, lane_count), _ => 1.2 * rng.float() - 0.1)
+  point_count = each(rng.between(1, lane_count), lane_count)
+  chances = List.filled_by(point_count, _ => 1.2 * rng.float() - 0.1)
   parts = List.filled_by(part_count, index => {
     List<Int?>.filled_by(chances.size, at => if rng.float() < chances[at] { index } else { none })
   })
@@ -43,12 +44,22 @@ test "a point with a hole in the sample gets as many different real readings as 
       continue
     }
 
+    expect sampled.column(at).all(value => real.has(value) or real.is_empty() and value == 7)
+
+    // In a whole block, the chosen parts may be all that's looked at, if enough measured the point.
+    chosen = sampling.balanced(part_count, sample_size).filter(index => real.has(index))
+    if chances.size == lane_count
+        and chosen.size >= enough_readings
+        and sampled.shares[at] == F64(chosen.size) / F64(sample_size) {
+      expect Set.of(sampled.column(at)).size >= Set.of(chosen).size
+      continue
+    }
+
     expect sampled.shares[at] == F64(real.size) / F64(part_count)
 
     // A part that's between two stretches can be chosen for both.
     different = Set.of(sampling.balanced(part_count, sample_size)).size
     expect Set.of(sampled.column(at)).size >= min(real.size, different)
-    expect sampled.column(at).all(value => real.has(value) or real.is_empty() and value == 7)
   }
 }
 

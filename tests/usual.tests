@@ -182,3 +182,21 @@ test "a complete batch's usual deviation is as near as README.md says for its cy
     expect error_in(usual_in(stored(readings)), readings) <= if cycle <= 8 { 60 } else { 220 }
   }
 }
+
+test "a point with up to 64 readings gets just their trimmed mean, as it would alone" {
+  (point_count, part_count) = (each(1, 64), each(65, 80, 93, 110))
+  var rng = random.new(10)
+  for _ in 0..5 {
+    columns = List.filled_by(point_count, _ => {
+      real = rng.between(55, 64)
+      var readings =
+        List<Int?>.filled_by(part_count, i => if i < real { rng.between(-200, 200) } else { none })
+      rng.shuffle(edit readings)
+      readings
+    })
+
+    parts = List.filled_by(part_count, index => columns.map(readings => readings[index]))
+    bytes = encode_with_holes(List.filled(point_count, Point(0, Limits.between(-500, 500))), parts)
+    for at, usual in open(bytes).usual_deviations() { expect error_in(usual, columns[at]) == 0 }
+  }
+}
