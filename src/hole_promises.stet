@@ -1,4 +1,4 @@
-// What promises.stet says of `encode`, for scans that may have holes, and rules 10 to 12.
+// What promises.stet says of `encode`, for scans that may have holes, and rules 10 and 11.
 
 part of partscan
 

@@ -1,9 +1,10 @@
-// Rules 13 to 15, stated of the calls that a user makes. Unless they say how the two batches were
-// written, they hold for any bytes, and so for every version.
+// The rules in NOTES.md for a join, stated of the calls that a user makes. Unless they say how the
+// two batches were written, they hold for any bytes, and so for every version.
 
 part of partscan
 
 // The result opens, with the points of both, the first's precision and as many parts as both.
+// This and the next two are rule 12.
 pub proof fn joined_batch_opens(first: [u8], second: [u8]) {
   claim if join(first, second) returns bytes {
     open(bytes).points() == open(first).points()
