@@ -104,6 +104,25 @@ test "a precision as fine as the tolerance stores everything exactly" {
   expect decoded.map(part => part.filter_map(interval => interval.exact())) == brackets
 }
 
+test "a point with nothing to scale its bins by is stored exactly" {
+  points = [Point(0, Limits.at_most(0)), Point(0, no_limits())]
+  parts: List<List<Int?>> = [[-7, 12_345], [0, none], [3, -9]]
+  bytes = encode_with_holes(points, parts)
+  expect read_all(bytes).map(part => part.map(interval => interval.exact())) == parts
+
+  batch = open(bytes)
+  expect batch.part(1).intervals[1].is_missed()
+  expect List.filled_by(3, index => batch.part(index).check(batch.limits()).overall())
+    == [:passed, :passed, :failed]
+  expect batch.usual_deviations() == [-1, 6168]
+}
+
+test "an `edge` that's coarser than `middle` gives way to it" {
+  bytes = encode(points_of_500(1), [[-500], [500], [501]], Precision { middle: 16, edge: 2 })
+  expect read_all(bytes).map(part => (Int(part[0].low), Int(part[0].high)))
+    == [(-500, -469), (469, 500), (501, 501)]
+}
+
 test "a batch tells its usual deviations" {
   bytes = encode(bracket(), brackets)
   expect open(bytes).usual_deviations() == [13, 167, -67]
@@ -137,6 +156,16 @@ test "a batch of the wrong length is refused" {
   bytes = stored_brackets(each(Format.all))
   for size in 3..bytes.size { expect open(bytes[..size]) fails :truncated }
   expect open(bytes + [0]) fails :trailing_bytes
+}
+
+test "a batch that doesn't open says why" {
+  sound = encode(points_of_500(3), [[40, 0, 499], [501, 100, 0]])
+  (bytes, reason) = each(
+    (concat([sound[..3], [7], sound[4..]]), "the batch has version 7, and only 1 to 6 are known"),
+    (copy sound[..sound.size - 1], "the batch is shorter than its header says"),
+    (sound + [0], "there's more data after the batch's last part"),
+  )
+  expect open(bytes) fails error and "{error}" == reason
 }
 
 test "any flipped bit is noticed" {

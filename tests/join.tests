@@ -110,6 +110,14 @@ test "a batch that doesn't open is named, with the reason" {
   expect join(b + [0], []) fails :unreadable(:first, :trailing_bytes)
 }
 
+test "a damaged part isn't named if the second batch has other points, or doesn't open" {
+  (a, damaged) = (batch_a(), with_last_byte_changed(batch_a()))
+  var points = points_of_500(3)
+  points[2] = Point(5, points[2].limits)
+  expect join(damaged, encode(points, [[40, 0, 499], [501, 100, 0]])) fails :points_differ_at(2)
+  expect join(damaged, a[..a.size - 1]) fails :unreadable(:second, :truncated)
+}
+
 test "usual deviations are learned from the parts of both" {
   bytes = join(stored(List.filled(5, [200, none, none])), stored(List.filled(5, [200, 100, none])))
   usual = open(bytes).usual_deviations()
