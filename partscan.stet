@@ -10,9 +10,10 @@
 //   each part   a row with what's left of each measurement, and then 4 bytes that continue the CRC
 //               above over the part's position, as 8 bytes, and its row
 //
-// There are two formats, which give the same intervals. Format 2 (src/layout.stet, src/rows.stet)
-// is coded by vectors, and is many times faster. Format 1 (src/header.stet, src/tans_rows.stet) is
-// compact whatever it's given, so it takes the batches that format 2 would waste space on.
+// There are two formats, which give the same intervals. Format 2 (src/layout.stet,
+// src/format_2_rows.stet) is coded by vectors, and is many times faster. Format 1 (src/header.stet,
+// src/format_1_rows.stet) is compact whatever it's given, so it takes the batches that format 2
+// would waste space on.
 //
 // Format 1 is written as version 3, and format 2 as version 4. Versions 1 and 2 are the same
 // without the fingerprint, and are only read.
@@ -46,9 +47,9 @@ import ./src/limits { can_store }
 import ./src/model { Column }
 import ./src/reader { Format, Plan, Reader }
 import ./src/readings { Readings, Row }
-import ./src/rows as rice_rows
+import ./src/format_2_rows
 import ./src/survey
-import ./src/tans_rows
+import ./src/format_1_rows
 import ./src/verdicts
 
 pub type Value = limits.Value
@@ -150,29 +151,30 @@ fn encode_readings(given: Readings, precision: Precision) -> List<u8> {
 
   claim if fails BadPart { part, reason } { is_first_refused(given.unfolded(), part, reason) }
 
-  fast = encode_by_rice(given, precision) else return encode_by_tans(given.unfolded(), precision)
+  in_2 =
+    encode_in_format_2(given, precision) else return encode_in_format_1(given.unfolded(), precision)
 
   // The choice is made as if the batch were complete, and had no fingerprint. A hole that only
   // looks steady takes a bit in format 2, and next to none in format 1, so that's left out too.
-  shared_size = F64(fingerprint_size) + fast.holes_size
-  fast_size = F64(fast.bytes.size) - shared_size - given.flat_holes() / 8.0
-  has_holes = fast.holes_size > 0.0
-  if not estimate.is_worth_trying(fast.learned, given, fast.row_sizes, fast_size, has_holes) {
-    return fast.bytes
+  shared_size = F64(fingerprint_size) + in_2.holes_size
+  format_2_size = F64(in_2.bytes.size) - shared_size - given.flat_holes() / 8.0
+  has_holes = in_2.holes_size > 0.0
+  if not estimate.is_worth_trying(in_2.learned, given, in_2.row_sizes, format_2_size, has_holes) {
+    return in_2.bytes
   }
 
-  slow = encode_by_tans(given.unfolded(), precision)
-  if 4.0 * (F64(slow.size) - shared_size) <= 3.0 * fast_size { slow } else { fast.bytes }
+  in_1 = encode_in_format_1(given.unfolded(), precision)
+  if 4.0 * (F64(in_1.size) - shared_size) <= 3.0 * format_2_size { in_1 } else { in_2.bytes }
 }
 
 // A batch in format 2. `holes_size` is how many of its bytes say which points were missed.
-data FastBatch { bytes: List<u8>, learned: Layout, row_sizes: List<Size>, holes_size: F64 }
+data Format2Batch { bytes: List<u8>, learned: Layout, row_sizes: List<Size>, holes_size: F64 }
 
 // Returns none for a batch that doesn't suit format 2, or has a part that can't be stored.
-fn encode_by_rice(given: Readings, precision: Precision) -> FastBatch? {
-  claim if result is some(fast) { holds(fast.bytes, given, precision) }
-  claim if result is some(fast) {
-    estimate.can_sample(fast.learned, given) and fast.row_sizes.size == given.part_count()
+fn encode_in_format_2(given: Readings, precision: Precision) -> Format2Batch? {
+  claim if result is some(in_2) { holds(in_2.bytes, given, precision) }
+  claim if result is some(in_2) {
+    estimate.can_sample(in_2.learned, given) and in_2.row_sizes.size == given.part_count()
   }
 
   if given.points.size < lane_count or not given.are_lined_up() { return none }
@@ -180,36 +182,36 @@ fn encode_by_rice(given: Readings, precision: Precision) -> FastBatch? {
   var draft = Draft.of(given)
   for wave in 0..given.part_count().ceil_div(parts_per_wave) {
     invariant draft.rows.size == min(parts_per_wave * wave, given.part_count())
-    invariant are_rows_of(:rice(learned), draft.rows, draft.catalog.sizes, given)
+    invariant are_rows_of(:format_2(learned), draft.rows, draft.catalog.sizes, given)
 
     (first, count) = draft.next_wave()
-    draft.add(try rice_rows.encode(learned, given, first, count))
+    draft.add(try format_2_rows.encode(learned, given, first, count))
   }
 
   row_sizes = draft.row_sizes
   holes_size = F64(draft.catalog.bytes().size) + draft.catalog.sizes.sum(size => F64(size))
   spec written = Written {
-    plan: :rice(learned),
+    plan: :format_2(learned),
     catalog: draft.catalog,
     row_sizes,
     rows: draft.rows,
   }
 
-  bytes = draft.finish(:rice, learned.header_bytes(row_sizes))
+  bytes = draft.finish(:format_2, learned.header_bytes(row_sizes))
   prove every index in 0..given.part_count() {
     can_store(given.filled(index), given.points.size)
   } by {
-    rice_rows.row_has_values(
+    format_2_rows.row_has_values(
       learned,
       written.rows[index][written.catalog.sizes[index]..],
       given.filled(index),
     )
   }
 
-  FastBatch { bytes, learned, row_sizes, holes_size }
+  Format2Batch { bytes, learned, row_sizes, holes_size }
 }
 
-fn encode_by_tans(given: Readings, precision: Precision) -> List<u8> {
+fn encode_in_format_1(given: Readings, precision: Precision) -> List<u8> {
   claim if succeeds { holds(result, given, precision) }
   claim if fails BadPart { part, reason } { is_first_refused(given, part, reason) }
 
@@ -218,11 +220,11 @@ fn encode_by_tans(given: Readings, precision: Precision) -> List<u8> {
   }
 
   learned = model.learn(given, precision)
-  writer = tans_rows.Writer(learned)
+  writer = format_1_rows.Writer(learned)
   var draft = Draft.of(given)
   for wave in 0..given.part_count().ceil_div(parts_per_wave) {
     invariant draft.rows.size == min(parts_per_wave * wave, given.part_count())
-    invariant are_rows_of(:tans(learned), draft.rows, draft.catalog.sizes, given)
+    invariant are_rows_of(:format_1(learned), draft.rows, draft.catalog.sizes, given)
     invariant draft.is_for(given)
 
     (first, count) = draft.next_wave()
@@ -230,13 +232,13 @@ fn encode_by_tans(given: Readings, precision: Precision) -> List<u8> {
   }
 
   spec written = Written {
-    plan: :tans(learned),
+    plan: :format_1(learned),
     catalog: draft.catalog,
     row_sizes: draft.row_sizes,
     rows: draft.rows,
   }
 
-  bytes = draft.finish(:tans, Header { model: learned, row_sizes: draft.row_sizes }.bytes())
+  bytes = draft.finish(:format_1, Header { model: learned, row_sizes: draft.row_sizes }.bytes())
   prove written.is_in(bytes, given, precision)
   bytes
 }
@@ -511,7 +513,7 @@ pub fn Batch.part(self, index: Int) -> Part fails ReadError {
   Part { intervals }
 }
 
-// Returns none unless the sourcetes are exactly one part's row, with a list of holes of this size.
+// Returns none unless the bytes are exactly one part's row, with a list of holes of this size.
 fn read_row(source: Reader, row: [u8], holes_size: Size) -> List<Interval>? {
   claim never panics
   claim terminates

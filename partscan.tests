@@ -16,7 +16,7 @@ const brackets: List<List<Int>> = [[12_040, 110, 2010], [12_500, 301, 1800], [11
 
 // The brackets in either format. Format 2 needs more points, so there they have 63 more that pass.
 fn stored_brackets(format: Format) -> List<u8> {
-  copies = if format == :rice { 21 } else { 0 }
+  copies = if format == :format_2 { 21 } else { 0 }
   bytes =
     encode(bracket().repeat(1 + copies), brackets.map(part => part + brackets[0].repeat(copies)))
   expect bytes[3] == format.version
@@ -43,8 +43,8 @@ fn read_all(bytes: [u8]) -> List<List<Interval>> {
 fn expect_kept(points: [Point], parts: [List<Int>], precision: Precision) {
   bytes = encode(points, parts, precision)
   decoded = read_all(bytes)
-  if encode_by_rice(Readings.of(points, parts), precision) is some(fast) {
-    expect read_all(fast.bytes) == decoded
+  if encode_in_format_2(Readings.of(points, parts), precision) is some(in_2) {
+    expect read_all(in_2.bytes) == decoded
   }
 
   expect open(bytes).points() == points and decoded.size == parts.size
@@ -226,7 +226,7 @@ test "a forged batch with sound checksums can't crash the reader" (
   }
 
   forged = copy row.first_items(100)
-  bytes = assemble(:tans, header_bytes + [1, u8(forged.size)], [forged])
+  bytes = assemble(:format_1, header_bytes + [1, u8(forged.size)], [forged])
   decoded = read_all(bytes) catch _ { [] }
   expect decoded.all(part => part.size == open(bytes).points().size)
 }
@@ -313,7 +313,8 @@ test "a batch in format 2 still reads the same" {
   })
 
   expect format_2[3] == 2 and open(format_2).points() == points
-  expect read_all(format_2) == read_all(encode_by_tans(Readings.of(points, parts), Precision {}))
+  expect read_all(format_2)
+    == read_all(encode_in_format_1(Readings.of(points, parts), Precision {}))
 }
 
 test "a forged row that's past the range of values is refused" {
@@ -324,8 +325,11 @@ test "a forged row that's past the range of values is refused" {
   last_residual = learned.predictors()[0].residual_of(limits.max_value)
   encoder = Encoder(learned.weights, learned.groups())
   rows = [encoder.encode([last_residual]), encoder.encode([last_residual + 2])]
-  bytes =
-    assemble(:tans, Header { model: learned, row_sizes: rows.map(row => row.size) }.bytes(), rows)
+  bytes = assemble(
+    :format_1,
+    Header { model: learned, row_sizes: rows.map(row => row.size) }.bytes(),
+    rows,
+  )
   expect open(bytes).part(0).intervals[0].exact() == limits.max_value
   expect open(bytes).part(1) fails :damaged_part(1)
 }
@@ -377,21 +381,21 @@ fn mixed_scans(point_count: Size, part_count: Size, edit rng: Rng) -> Scans {
 
 // `encode` would go on to see whether format 1 is much smaller.
 fn in_format_2(scans: Scans, precision: Precision) -> List<u8> {
-  fast = encode_by_rice(Readings.of(scans.points, scans.parts), precision)
+  in_2 = encode_in_format_2(Readings.of(scans.points, scans.parts), precision)
     else panic("it was turned down")
-  fast.bytes
+  in_2.bytes
 }
 
 test "format 2 gives all of format 1's answers" (seed: u32) {
   var rng = random.new(seed)
   scans = mixed_scans(rng.between(64, 200), rng.below(1 << rng.below(8)), edit rng)
   precision = Precision { middle: rng.between(4, 4 << rng.below(8)), edge: rng.between(1, 600) }
-  fast = in_format_2(scans, precision)
-  slow = encode_by_tans(Readings.of(scans.points, scans.parts), precision)
-  expect fast[3] == Format.rice.version
-  expect read_all(fast) == read_all(slow)
-  expect open(fast).points() == scans.points and open(fast).limits() == open(slow).limits()
-  expect open(fast).usual_deviations() == open(slow).usual_deviations()
+  in_2 = in_format_2(scans, precision)
+  in_1 = encode_in_format_1(Readings.of(scans.points, scans.parts), precision)
+  expect in_2[3] == Format.format_2.version
+  expect read_all(in_2) == read_all(in_1)
+  expect open(in_2).points() == scans.points and open(in_2).limits() == open(in_1).limits()
+  expect open(in_2).usual_deviations() == open(in_1).usual_deviations()
 }
 
 test "any points keep their verdicts among ordinary ones" (
@@ -437,7 +441,7 @@ test "a forged batch in format 2 can't crash the reader" (seed: u32) {
   var rng = random.new(seed)
   scans = mixed_scans(70, 2, edit rng)
   sound = in_format_2(scans, Precision {})
-  expect sound[3] == Format.rice.version
+  expect sound[3] == Format.format_2.version
   for _ in 0..20 {
     var pieces = open(sound).parts.map(stored => stored.row.list())
     pieces.push(header_of(sound))
@@ -447,7 +451,7 @@ test "a forged batch in format 2 can't crash the reader" (seed: u32) {
       piece[at] = if rng.chance(0.5) { piece[at].reverse_bits() } else { u8(rng.below(256)) }
     }
 
-    bytes = assemble(:rice, pieces[2], pieces[..2])
+    bytes = assemble(:format_2, pieces[2], pieces[..2])
     decoded = read_all(bytes) catch _ { [] }
     expect decoded.all(part => part.size == open(bytes).points().size)
   }
@@ -463,7 +467,7 @@ fn bits_each(bytes: [u8], scans: Scans) -> F64 {
 fn expect_compact(scans: Scans, precision: Precision) -> List<u8> {
   bytes = encode(scans.points, scans.parts, precision)
   expect 3 * bytes.size
-    <= 4 * encode_by_tans(Readings.of(scans.points, scans.parts), precision).size
+    <= 4 * encode_in_format_1(Readings.of(scans.points, scans.parts), precision).size
   bytes
 }
 
@@ -566,7 +570,7 @@ fn lopsided_scans(seed: Int, oddity: Oddity) -> Scans {
 
 test "a few costly parts or points don't hide that format 1 is much smaller" {
   (seed, oddity) = each((57, Oddity.parts), (131, Oddity.points))
-  expect expect_compact(lopsided_scans(seed, oddity), Precision {})[3] == Format.tans.version
+  expect expect_compact(lopsided_scans(seed, oddity), Precision {})[3] == Format.format_1.version
 }
 
 test "a lopsided batch is at most a third larger than in format 1" {
@@ -580,19 +584,19 @@ fn ordinary_scans(part_count: Size) -> Scans {
 
 test "an ordinary batch stays in format 2, within 5% of format 1's size" {
   scans = ordinary_scans(each(30, 300))
-  FastBatch { bytes: fast, learned, row_sizes, .. } = encode_by_rice(
+  Format2Batch { bytes: in_2, learned, row_sizes, .. } = encode_in_format_2(
     Readings.of(scans.points, scans.parts),
     Precision {},
   ) else panic("it was turned down")
-  slow = encode_by_tans(Readings.of(scans.points, scans.parts), Precision {})
-  expect 100 * fast.size <= 105 * slow.size
-  expect encode(scans.points, scans.parts) == fast
+  in_1 = encode_in_format_1(Readings.of(scans.points, scans.parts), Precision {})
+  expect 100 * in_2.size <= 105 * in_1.size
+  expect encode(scans.points, scans.parts) == in_2
 
   // A poor estimate would have it encoded twice, or let an awkward batch by.
   given = Readings.of(scans.points, scans.parts)
   sample = estimate.Sample { given, parts: sampling.by_cost(row_sizes, 64) }
-  expect (estimate.format_1_size(learned, sample, 48) / F64(slow.size) - 1.0).abs() < 0.1
-  expect not estimate.is_worth_trying(learned, given, row_sizes, F64(fast.size))
+  expect (estimate.format_1_size(learned, sample, 48) / F64(in_1.size) - 1.0).abs() < 0.1
+  expect not estimate.is_worth_trying(learned, given, row_sizes, F64(in_2.size))
 }
 
 test "each doubling of `middle` costs about a bit a measurement" {
@@ -611,7 +615,7 @@ test "the usual deviation of parts from two cavities in turn is between the two"
     List.filled_by(64, _ => 100 - 200 * (index % 2) + rng.between(-100, 100))
   })
 
-  (point_count, format) = each((3, Format.tans), (64, Format.rice))
+  (point_count, format) = each((3, Format.format_1), (64, Format.format_2))
   bytes = encode(points_of_500(point_count), parts.map(part => copy part[..point_count]))
   expect bytes[3] == format.version
   expect open(bytes).usual_deviations().all(usual => usual.abs() < 40)
@@ -769,8 +773,8 @@ fn Scans.correct(edit self, correction: Correction, edit rng: Rng) {
 
 fn Scans.stored(self, format: Format) -> List<u8> {
   match format {
-    :tans => encode_by_tans(Readings.of(@points, @parts), Precision {})
-    :rice => in_format_2(self, Precision {})
+    :format_1 => encode_in_format_1(Readings.of(@points, @parts), Precision {})
+    :format_2 => in_format_2(self, Precision {})
   }
 }
 
@@ -804,7 +808,7 @@ fn expect_only_parts_of(file: [u8], own: [u8]) {
 test "pieces of two copies only read as the copy whose header they have" {
   (format, correction) = (each(Format.all), each(Correction.all))
   var rng = random.new(each(0..40))
-  point_count = if format == :rice { rng.between(64, 70) } else { rng.between(1, 6) }
+  point_count = if format == :format_2 { rng.between(64, 70) } else { rng.between(1, 6) }
   parts = List.filled_by(rng.between(2, [5, 3 * parts_per_wave][rng.below(2)]), _ => {
     List.filled_by(point_count, at => rng.between(-150, 150) + if at == 0 { 500 } else { 0 })
   })
@@ -910,9 +914,9 @@ test "a scan with holes reads as the complete one does, apart from them" (seed: 
   expect (bytes[3] > 4) == parts.any(part => part.has(none))
 
   given = Readings.with_holes(scans.points, parts)
-  slow = encode_by_tans(given, precision)
-  expect read_all(slow) == expected
-  expect open(bytes).usual_deviations() == open(slow).usual_deviations()
+  in_1 = encode_in_format_1(given, precision)
+  expect read_all(in_1) == expected
+  expect open(bytes).usual_deviations() == open(in_1).usual_deviations()
 }
 
 test "a batch with nothing missed has the same bytes however it's handed over" (seed: u32) {
@@ -939,9 +943,9 @@ test "holes don't have a batch written twice if format 1 is nearly a fifth small
 
   points = points_of_500(640)
   given = Readings.with_holes(points, parts)
-  fast = encode_by_rice(given, Precision {}) else panic("it was turned down")
-  size = F64(fast.bytes.size) - fast.holes_size
-  expect not estimate.is_worth_trying(fast.learned, given, fast.row_sizes, size, has_holes: true)
+  in_2 = encode_in_format_2(given, Precision {}) else panic("it was turned down")
+  size = F64(in_2.bytes.size) - in_2.holes_size
+  expect not estimate.is_worth_trying(in_2.learned, given, in_2.row_sizes, size, has_holes: true)
 }
 
 test "a batch may miss every reading" {
@@ -973,7 +977,7 @@ test "the first part that can't be stored is named among holes too" {
 
 // Its first point is never measured, and its second is missed once.
 fn stored_with_holes(format: Format) -> List<u8> {
-  copies = if format == :rice { 22 } else { 1 }
+  copies = if format == :format_2 { 22 } else { 1 }
   var parts = supplier.with_misses(brackets.map(part => part.repeat(copies)), :nothing)
   for edit part in parts {
     for at in 3..part.size { part[at] = brackets[0][at % 3] }
@@ -1032,7 +1036,7 @@ test "a joined batch reads as its parts would if they were stored at once" (seed
   at_once = encode_with_holes(scans.points, parts, precision)
   joined = join(
     encode_with_holes(scans.points, parts[..cut], precision),
-    encode_by_tans(Readings.with_holes(scans.points, parts[cut..]), precision),
+    encode_in_format_1(Readings.with_holes(scans.points, parts[cut..]), precision),
   )
 
   expect read_all(joined) == read_all(at_once) and open(joined).points() == scans.points
@@ -1095,8 +1099,8 @@ test "a forged batch whose intervals aren't its own bins is refused, and not wid
   var blocks = copy sound.blocks
   blocks[0].above[0] = 0
   forged = Layout.of(sound.precision, 64, blocks, []) else panic("the block is possible")
-  rows = rice_rows.encode(forged, Readings.of(points, parts), 0, 1) else panic("0 is in range")
-  bytes = assemble(:rice, forged.header_bytes([rows[0].size()]), [rows[0].coded])
+  rows = format_2_rows.encode(forged, Readings.of(points, parts), 0, 1) else panic("0 is in range")
+  bytes = assemble(:format_2, forged.header_bytes([rows[0].size()]), [rows[0].coded])
 
   expect open(bytes).points() == points and read_all(bytes) != read_all(encode(points, parts))
   expect join(bytes, bytes) fails :unreadable(:first, :damaged_part(0))

@@ -5,46 +5,46 @@ import ./header { Header }
 import ./layout { Layout }
 import ./limits { Interval, Limits, Point }
 import ./model { Column, Model }
-import ./rows
-import ./tans_rows { Tables }
+import ./format_2_rows
+import ./format_1_rows { Tables }
 
 // A batch with the old version has no fingerprint, and one with the holed version has holes.
 pub table Format | version: u8 | old_version: u8 | holed_version: u8 {
-  tans           | 3           | 1               | 5
-  rice           | 4           | 2               | 6
+  format_1       | 3           | 1               | 5
+  format_2       | 4           | 2               | 6
 }
 
 pub fn Format.has_version(self, version: u8) -> Bool {
   version == @version or version == @old_version or version == @holed_version
 }
 
-pub type Reader = tans(Tables) | rice(Layout)
+pub type Reader = format_1(Tables) | format_2(Layout)
 
 // What the writer learned, and coded a batch by.
-pub spec type Plan = tans(Model) | rice(Layout)
+pub spec type Plan = format_1(Model) | format_2(Layout)
 
 pub spec fn Plan.format(self) -> Format {
-  if self is :tans(_) { :tans } else { :rice }
+  if self is :format_1(_) { :format_1 } else { :format_2 }
 }
 
 pub spec fn Plan.precision(self) -> Precision {
   match self {
-    :tans(learned) => learned.precision
-    :rice(learned) => learned.precision
+    :format_1(learned) => learned.precision
+    :format_2(learned) => learned.precision
   }
 }
 
 pub spec fn Plan.points(self) -> [Point] {
   match self {
-    :tans(learned) => learned.points()
-    :rice(learned) => learned.points()
+    :format_1(learned) => learned.points()
+    :format_2(learned) => learned.points()
   }
 }
 
 pub spec fn Plan.is_sound(self) -> Bool {
   match self {
-    :tans(learned) => learned.is_sound()
-    :rice(learned) => learned.is_rebuildable() and learned.is_for(learned.points())
+    :format_1(learned) => learned.is_sound()
+    :format_2(learned) => learned.is_rebuildable() and learned.is_for(learned.points())
   }
 }
 
@@ -52,30 +52,30 @@ pub spec fn Plan.header(self, row_sizes: List<Size>) -> [u8] {
   require row_sizes.size <= Size.max_items()
 
   match self {
-    :tans(learned) => Header { model: learned, row_sizes }.spelling()
-    :rice(learned) => learned.spelling(row_sizes)
+    :format_1(learned) => Header { model: learned, row_sizes }.spelling()
+    :format_2(learned) => learned.spelling(row_sizes)
   }
 }
 
 pub spec fn Plan.spells(self, row: [u8], part: [Int]) -> Bool {
   match self {
-    :tans(learned) => tans_rows.spells(learned, row, part)
-    :rice(learned) => rows.spells(learned, row, part)
+    :format_1(learned) => format_1_rows.spells(learned, row, part)
+    :format_2(learned) => format_2_rows.spells(learned, row, part)
   }
 }
 
 pub spec fn Reader.follows(self, plan: Plan) -> Bool {
   match (self, plan) {
-    (:tans(tables), :tans(learned)) => tables.are_for(learned)
-    (:rice(parsed), :rice(learned)) => parsed == learned
+    (:format_1(tables), :format_1(learned)) => tables.are_for(learned)
+    (:format_2(parsed), :format_2(learned)) => parsed == learned
     else => false
   }
 }
 
 pub spec fn Reader.points(self) -> [Point] {
   match self {
-    :tans(tables) => tables.columns.map(column => column.point)
-    :rice(parsed) => parsed.points()
+    :format_1(tables) => tables.columns.map(column => column.point)
+    :format_2(parsed) => parsed.points()
   }
 }
 
@@ -92,13 +92,13 @@ pub fn Reader.parse(format: Format, bytes: [u8]) -> (Reader, List<Size>)? {
   }
 
   match format {
-    :tans => {
+    :format_1 => {
       parsed = try Header.parse(bytes)
-      (:tans(Tables(parsed.model)), parsed.row_sizes)
+      (:format_1(Tables(parsed.model)), parsed.row_sizes)
     }
-    :rice => {
+    :format_2 => {
       (parsed, row_sizes) = try Layout.parse(bytes)
-      (:rice(parsed), row_sizes)
+      (:format_2(parsed), row_sizes)
     }
   }
 }
@@ -118,8 +118,8 @@ pub fn Reader.intervals(self, row: [u8]) -> List<Interval>? {
   }
 
   match self {
-    :tans(tables) => tables.decode(row)
-    :rice(parsed) => rows.decode(parsed, row)
+    :format_1(tables) => tables.decode(row)
+    :format_2(parsed) => format_2_rows.decode(parsed, row)
   }
 }
 
@@ -127,15 +127,15 @@ pub fn Reader.point_count(self) -> Size {
   claim result == @points().size
 
   match self {
-    :tans(tables) => tables.columns.size
-    :rice(parsed) => parsed.point_count
+    :format_1(tables) => tables.columns.size
+    :format_2(parsed) => parsed.point_count
   }
 }
 
 pub fn Reader.precision(self) -> Precision {
   match self {
-    :tans(tables) => tables.precision
-    :rice(parsed) => parsed.precision
+    :format_1(tables) => tables.precision
+    :format_2(parsed) => parsed.precision
   }
 }
 
@@ -145,15 +145,15 @@ pub fn Reader.column(self, at: Size) -> Column {
   claim never panics
 
   match self {
-    :tans(tables) => tables.columns[at]
-    :rice(parsed) => parsed.column(at)
+    :format_1(tables) => tables.columns[at]
+    :format_2(parsed) => parsed.column(at)
   }
 }
 
 pub inline fn Reader.map_columns<T>(self, pick: fn(Column) -> T) -> List<T> {
   match self {
-    :tans(tables) => tables.columns.map(column => pick(column))
-    :rice(parsed) => List.filled_by(parsed.point_count, at => pick(parsed.column(at)))
+    :format_1(tables) => tables.columns.map(column => pick(column))
+    :format_2(parsed) => List.filled_by(parsed.point_count, at => pick(parsed.column(at)))
   }
 }
 
@@ -161,7 +161,7 @@ pub fn Reader.limits(self) -> List<Limits> {
   claim result == @points().map(point => point.limits)
 
   match self {
-    :tans(tables) => tables.columns.map(column => column.point.limits)
-    :rice(parsed) => parsed.limits()
+    :format_1(tables) => tables.columns.map(column => column.point.limits)
+    :format_2(parsed) => parsed.limits()
   }
 }

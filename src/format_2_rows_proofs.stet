@@ -1,6 +1,6 @@
 // Why a row in format 2 reads back as the part that it was written from.
 
-part of rows
+part of format_2_rows
 
 // The bytes are this part's row.
 pub spec fn spells(layout: Layout, row: [u8], part: [Int]) -> Bool {

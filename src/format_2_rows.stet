@@ -5,7 +5,7 @@
 //             all those of a point that's set aside.
 //   symbols   each point's symbol (frames.stet), in a Rice code (rice.stet)
 
-part rows_proofs
+part format_2_rows_proofs
 
 import cursor
 import leb128
