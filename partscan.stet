@@ -11,9 +11,9 @@
 //               above over the part's position, as 8 bytes, and its row
 //
 // There are two formats, which give the same intervals. Format 2 (src/layout.stet,
-// src/format_2_rows.stet) is coded by vectors, and is many times faster. Format 1 (src/header.stet,
-// src/format_1_rows.stet) is compact whatever it's given, so it takes the batches that format 2
-// would waste space on.
+// src/format_2_rows.stet) is coded by vectors, and is many times faster. Format 1
+// (src/format_1_header.stet, src/format_1_rows.stet) is compact whatever it's given, so it takes
+// the batches that format 2 would waste space on.
 //
 // Format 1 is written as version 3, and format 2 as version 4. Versions 1 and 2 are the same
 // without the fingerprint, and are only read.
@@ -40,16 +40,16 @@ import ./src/bins { Bins }
 import ./src/block { lane_count }
 import ./src/estimate
 import ./src/folding { Folded }
-import ./src/header { Header }
+import ./src/format_1_header { Header }
+import ./src/format_1_rows
+import ./src/format_2_rows
 import ./src/holes { Catalog }
 import ./src/layout { Layout }
 import ./src/limits { can_store }
 import ./src/model { Column }
 import ./src/reader { Format, Plan, Reader }
 import ./src/readings { Readings, Row }
-import ./src/format_2_rows
 import ./src/survey
-import ./src/format_1_rows
 import ./src/verdicts
 
 pub type Value = limits.Value

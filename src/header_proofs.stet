@@ -7,22 +7,6 @@ pub spec fn precision_bytes(precision: Precision) -> [u8] {
   leb128.encoding(precision.middle) + leb128.encoding(precision.edge)
 }
 
-spec fn size_bytes(size: Size) -> [u8] { leb128.encoding(size) }
-
-pub spec fn sizes_bytes(row_sizes: [Size]) -> [u8] {
-  leb128.encoding(row_sizes.size) + row_sizes.flat_map(size_bytes)
-}
-
-spec fn share_bytes(share: u16) -> [u8] { leb128.encoding(share) }
-
-spec fn weights_bytes(weights: Weights) -> [u8] {
-  leb128.encoding(weights.shares.size) + weights.shares.flat_map(share_bytes)
-}
-
-spec fn groups_bytes(groups: [Weights]) -> [u8] {
-  leb128.encoding(groups.size) + groups.flat_map(weights_bytes)
-}
-
 spec fn signed_bytes(number: Deviation) -> [u8] { leb128.encoding(leb128.zigzag(number)) }
 
 spec fn margin_bytes(margin: Deviation?) -> [u8] {
@@ -67,13 +51,4 @@ proof fn columns_start_with_first(columns: [Column], count: Int) {
   claim columns_bytes(columns).starts_with(first_columns_bytes(columns, count))
 
   if count < columns.size { columns_start_with_first(columns, count + 1) }
-}
-
-pub spec fn Header.spelling(self) -> [u8] {
-  opaque
-
-  precision_bytes(@model.precision)
-    + groups_bytes(@model.weights)
-    + columns_bytes(@model.columns)
-    + sizes_bytes(@row_sizes)
 }

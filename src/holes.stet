@@ -7,8 +7,8 @@
 part holes_proofs
 
 import cursor { Cursor }
-import ./header
 import ./limits { Interval, whole_range }
+import ./size_list
 
 // A list that's being written. Its steps have reached `end`.
 pub type Holes { steps: List<Size> = [], pub readonly end: Size = 0 }
@@ -50,7 +50,7 @@ pub fn Holes.bytes(self) -> List<u8> {
   }
 
   var out = List<u8>()
-  if not @steps.is_empty() { header.put_sizes(edit out, @steps) }
+  if not @steps.is_empty() { size_list.put_sizes(edit out, @steps) }
   out
 }
 
@@ -67,7 +67,7 @@ pub fn mark(bytes: [u8], edit intervals: [Interval]) -> Bool {
 
   if bytes.is_empty() { return true }
   var input = cursor.new(bytes), start: Size = 0
-  steps = header.read_sizes(edit input) catch _ { return false }
+  steps = size_list.read_sizes(edit input) catch _ { return false }
   for i, step in steps {
     invariant start == end_of(steps[..i]) <= intervals.size
     invariant every at in 0..intervals.size {
@@ -106,8 +106,8 @@ pub fn Catalog.bytes(self) -> List<u8> {
 
   var out = List<u8>()
   if not @has_holes() { return out }
-  header.put_sizes(edit out, @sizes)
-  header.put_sizes(edit out, @replaced)
+  size_list.put_sizes(edit out, @sizes)
+  size_list.put_sizes(edit out, @replaced)
   out
 }
 
@@ -118,6 +118,6 @@ pub fn Catalog.read(edit input: Cursor) -> Catalog {
     }
   }
 
-  sizes = header.read_sizes(edit input)
-  Catalog { sizes, replaced: header.read_sizes(edit input) }
+  sizes = size_list.read_sizes(edit input)
+  Catalog { sizes, replaced: size_list.read_sizes(edit input) }
 }

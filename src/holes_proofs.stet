@@ -2,6 +2,8 @@
 
 part of holes
 
+import ./size_list
+
 // The point after the last that the steps reach.
 spec fn end_of(steps: [Size]) -> Int {
   decreases steps.size
@@ -26,7 +28,7 @@ spec fn covers(steps: [Size], at: Int) -> Bool {
 pub spec fn Holes.has(self, at: Int) -> Bool { covers(@steps, at) }
 
 spec fn spelling(steps: [Size]) -> [u8] {
-  if steps.is_empty() { [] } else { header.sizes_bytes(steps) }
+  if steps.is_empty() { [] } else { size_list.sizes_bytes(steps) }
 }
 
 spec fn are_steps_for(steps: [Size], missed: [Bool]) -> Bool {
@@ -55,7 +57,11 @@ pub spec fn are_marked(intervals: [Interval], before: [Interval], missed: [Bool]
 }
 
 pub spec fn Catalog.spelling(self) -> [u8] {
-  if @lists_any() { header.sizes_bytes(@sizes) + header.sizes_bytes(@replaced) } else { [] }
+  if @lists_any() {
+    size_list.sizes_bytes(@sizes) + size_list.sizes_bytes(@replaced)
+  } else {
+    []
+  }
 }
 
 pub spec fn Catalog.lists_any(self) -> Bool {

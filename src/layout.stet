@@ -1,13 +1,13 @@
 // The header of a batch in format 2, and the tables that are worked out from it. Its counts are
 // varints.
 //
-//   precision   as in format 1 (header.stet)
+//   precision   as header.stet has it
 //   points      a count, and for each block of 64, these as planes (planes.stet):
 //                 its kinds, its design values, and the room below them
 //                 the room above them, less the room below
 //                 its usual deviations, and its counts of low bits
-//   set aside   the points that the blocks set aside, as format 1 has its points, all in group 0
-//   parts       as in format 1
+//   set aside   the points that the blocks set aside, as header.stet has points, all in group 0
+//   parts       the size in bytes of each part's row (size_list.stet)
 
 part layout_proofs
 
@@ -23,6 +23,7 @@ import ./limits { Limits, Point }
 import ./model { Column, Predictor }
 import ./planes { Numbers }
 import ./rice { Codes }
+import ./size_list
 
 pub type Layout {
   pub readonly precision: Precision,
@@ -164,7 +165,7 @@ pub fn Layout.header_bytes(self, row_sizes: [Size]) -> List<u8> {
   }
 
   header.put_columns(edit out, @aside)
-  header.put_sizes(edit out, row_sizes)
+  size_list.put_sizes(edit out, row_sizes)
   out
 }
 
@@ -202,7 +203,7 @@ pub fn Layout.parse(bytes: [u8]) -> (Layout, List<Size>)? {
   }
 
   var input = cursor.new(bytes)
-  parsed = (read_layout(edit input), header.read_sizes(edit input)) catch _ { return none }
+  parsed = (read_layout(edit input), size_list.read_sizes(edit input)) catch _ { return none }
   if input.is_at_end() { parsed } else { none }
 }
 

@@ -2,6 +2,8 @@
 
 part of layout
 
+import ./size_list
+
 pub spec fn aside_places(blocks: [Block], point_count: Size) -> [Int] {
   bits.places(block.are_set_aside(blocks, point_count), lane_count * blocks.size)
 }
@@ -78,7 +80,7 @@ pub spec fn Layout.is_rebuildable(self) -> Bool {
 pub spec fn Layout.spelling(self, row_sizes: [Size]) -> [u8] {
   opaque
 
-  layout_bytes(self) + header.sizes_bytes(row_sizes)
+  layout_bytes(self) + size_list.sizes_bytes(row_sizes)
 }
 
 spec fn layout_bytes(written: Layout) -> [u8] {

@@ -1,12 +1,12 @@
 // Reads the header and the rows of a batch in either format.
 
 import ./bins { Precision }
-import ./header { Header }
+import ./format_1_header { Header }
+import ./format_1_rows { Tables }
+import ./format_2_rows
 import ./layout { Layout }
 import ./limits { Interval, Limits, Point }
 import ./model { Column, Model }
-import ./format_2_rows
-import ./format_1_rows { Tables }
 
 // A batch with the old version has no fingerprint, and one with the holed version has holes.
 pub table Format | version: u8 | old_version: u8 | holed_version: u8 {

@@ -1,3 +1,7 @@
+import ./bins { Precision }
+import ./limits { Limits, Point }
+import ./model { Column }
+
 fn header_of(columns: [Column], precision: Precision, row_sizes: [Size]) -> Header {
   weights = Weights.of([1024]) else panic("those are all of the states")
   group_count = columns.map(column => Int(column.group) + 1).max() else 0
