@@ -37,7 +37,7 @@ Values are whole numbers within ±10^18, in any unit. Use the smallest step that
 | `batch.part(index)` | Checks and decodes one part. Each of its `intervals` has `low` and `high`, `exact()` gives a failing measurement, and `is_missed()` says that there was no reading. |
 | `part.check(limits)` | Returns a Report, whose `verdicts` are `:passed`, `:failed`, `:undecided` or `:missed`. It also has `overall()`, `overall_allowing(allowance)` and `points_with(verdict)`. |
 
-demo/main.stet is a longer example, which `stet build demo/main.stet -o tmp/demo` builds. The formats are described at the top of partscan.stet.
+demo/main.stet is a longer example, which `stet build demo/main.stet -o tmp/demo` builds. The formats are described at the top of src/container.stet.
 
 ## Usual deviations
 A point's usual deviation estimates its trimmed mean, which is the mean of the middle half of its readings. With nothing missed, it comes from a sample of 64 parts, from all through the batch. That's good for drift, and for **cycles of up to eight parts**. For two kinds of part that read 400 apart, in batches of up to 6,000 parts:

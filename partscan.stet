@@ -1,25 +1,7 @@
 // Stores measured parts compactly, with rounding that never changes a pass or a fail.
 //
-// A batch is laid out like this, with little-endian numbers:
-//
-//   4 bytes     "PSC", and the format's version
-//   8 bytes     the size of the header
-//   the header  a 4-byte fingerprint of all the rows, and then the points, what's usual for each,
-//               and the size of each row
-//   4 bytes     the CRC-32C of everything above
-//   each part   a row with what's left of each measurement, and then 4 bytes that continue the CRC
-//               above over the part's position, as 8 bytes, and its row
-//
-// There are two formats, which give the same intervals. Format 2 (src/layout.stet,
-// src/format_2_rows.stet) is coded by vectors, and is many times faster. Format 1
-// (src/format_1_header.stet, src/format_1_rows.stet) is compact whatever it's given, so it takes
-// the batches that format 2 would waste space on.
-//
-// Format 1 is written as version 3, and format 2 as version 4. Versions 1 and 2 are the same
-// without the fingerprint, and are only read.
-//
-// A batch with a missed reading has version 5 or 6 instead. Each row then starts with a list of its
-// part's holes, and the header has a catalog of those after its fingerprint (src/holes.stet).
+// These are the calls that a user makes, apart from `join`, which is in src/join.stet. The bytes of
+// a batch are described in src/container.stet.
 
 pub module
 
@@ -30,14 +12,15 @@ part src/hole_promises
 part src/join
 part src/join_promises
 part src/join_proofs
-part src/leftover_proofs
 part src/promises
 
 import crc
-import cursor
-import xxh
 import ./src/bins { Bins }
 import ./src/block { lane_count }
+import ./src/container {
+  Draft, Scan, Written, are_rows_of, checksum_size, fingerprint_size, has_header, has_part,
+  header_end, header_start, holds, magic, row_checksum, row_start, scan_of,
+}
 import ./src/estimate
 import ./src/folding { Folded }
 import ./src/format_1_header { Header }
@@ -48,7 +31,7 @@ import ./src/layout { Layout }
 import ./src/limits { can_store }
 import ./src/model { Column }
 import ./src/reader { Format, Plan, Reader }
-import ./src/readings { Readings, Row }
+import ./src/readings { Readings }
 import ./src/survey
 import ./src/verdicts
 
@@ -61,11 +44,6 @@ pub type Interval = limits.Interval
 pub type Verdict = limits.Verdict
 pub type Precision = bins.Precision
 pub type Divisions = bins.Divisions
-
-const magic = "PSC"
-const header_start = 12
-const checksum_size = 4
-const fingerprint_size = 4
 
 // Parts are encoded this many at a time, so that a whole batch is never in memory twice.
 const parts_per_wave = 128
@@ -179,12 +157,13 @@ fn encode_in_format_2(given: Readings, precision: Precision) -> Format2Batch? {
 
   if given.points.size < lane_count or not given.are_lined_up() { return none }
   learned = try survey.learn(given, precision)
-  var draft = Draft.of(given)
+  var draft = Draft(given.part_count(), given.replaced())
   for wave in 0..given.part_count().ceil_div(parts_per_wave) {
     invariant draft.rows.size == min(parts_per_wave * wave, given.part_count())
     invariant are_rows_of(:format_2(learned), draft.rows, draft.catalog.sizes, given)
 
-    (first, count) = draft.next_wave()
+    first = draft.row_sizes.size
+    count = min(given.part_count() - first, parts_per_wave)
     draft.add(try format_2_rows.encode(learned, given, first, count))
   }
 
@@ -221,13 +200,14 @@ fn encode_in_format_1(given: Readings, precision: Precision) -> List<u8> {
 
   learned = model.learn(given, precision)
   writer = format_1_rows.Writer(learned)
-  var draft = Draft.of(given)
+  var draft = Draft(given.part_count(), given.replaced())
   for wave in 0..given.part_count().ceil_div(parts_per_wave) {
     invariant draft.rows.size == min(parts_per_wave * wave, given.part_count())
     invariant are_rows_of(:format_1(learned), draft.rows, draft.catalog.sizes, given)
     invariant draft.is_for(given)
 
-    (first, count) = draft.next_wave()
+    first = draft.row_sizes.size
+    count = min(given.part_count() - first, parts_per_wave)
     draft.add(writer.encode(learned, given, first, count))
   }
 
@@ -255,96 +235,6 @@ fn refusal(given: Readings, index: Size) -> BadPartReason? {
   :out_of_range_at(try part.values().find_where(measurement => Value.of(measurement) is none))
 }
 
-// A batch that's being written. `bytes` has its rows so far, each with room for its checksum.
-type Draft {
-  part_count: Size,
-  bytes: List<u8> = [],
-  row_sizes: List<Size> = [],
-  catalog: Catalog = Catalog {},
-  rows: ProofOnly<List<List<u8>>> = proof_only([]),
-}
-  claim has_rows(@bytes, @row_sizes, @rows) and @catalog.sizes.size == @rows.size
-
-spec fn Draft.is_for(self, given: Readings) -> Bool {
-  @part_count == given.part_count() and @catalog.suits(@rows.size, given.points.size)
-}
-
-fn Draft.of(given: Readings) -> Draft {
-  Draft { part_count: given.part_count(), catalog: Catalog { replaced: given.replaced() } }
-}
-
-// Returns the first of the parts to add next, and how many there are.
-fn Draft.next_wave(self) -> (Size, Size) {
-  proved require @row_sizes.size <= @part_count
-
-  (@row_sizes.size, min(@part_count - @row_sizes.size, parts_per_wave))
-}
-
-fn Draft.add(edit self, rows: [Row]) {
-  claim @rows == old @rows + rows.map(row => row.holes + row.coded)
-  claim @catalog.sizes == old @catalog.sizes + rows.map(row => row.holes.size)
-  claim @catalog.replaced == old @catalog.replaced
-
-  // The first rows give a guess at the batch's size, in which the header counts as 20 more.
-  if @row_sizes.is_empty() and not rows.is_empty() {
-    usual_size = rows.sum(row => i128(row.size() + checksum_size)) / rows.size
-    guess = (usual_size + usual_size / 100) * (@part_count + 20)
-    @bytes.reserve_exact(Size.of(guess) else panic("a batch that's in memory has under 2^56 bytes"))
-  }
-
-  for row in rows {
-    @rows = proof_only(@rows + [row.holes + row.coded])
-    @row_sizes.push(row.size())
-    @catalog.sizes.push(row.holes.size)
-    @bytes.extend(row.holes)
-    @bytes.extend(row.coded)
-    @bytes.put_le32(0)
-  }
-}
-
-fn Draft.finish(take self, format: Format, header_bytes: [u8]) -> List<u8> {
-  claim is_batch(result, format, @catalog, header_bytes, @row_sizes, @rows)
-
-  version = if @catalog.has_holes() { format.holed_version } else { format.version }
-  catalog = @catalog.bytes()
-  header_size = u64(fingerprint_size + catalog.size + header_bytes.size)
-  var front =
-    concat([magic, [version], header_size.le_bytes(), fingerprint(@bytes), catalog, header_bytes])
-  header_checksum = crc.crc32c(0, front)
-  front.put_le32(header_checksum)
-
-  spec rows = @rows
-  row_sizes = take @row_sizes
-  var bytes = take @bytes, start = 0
-  for index, size in row_sizes {
-    invariant start == row_start(row_sizes, index)
-      and are_sealed(bytes, row_sizes, rows, header_checksum, index)
-
-    end = start + size
-    proof earlier_rows_end_first(row_sizes, index)
-    proof rows_are_in_order(row_sizes, index + 1)
-    bytes.store_le32(end, row_checksum(header_checksum, index, bytes[start..end]))
-    start = end + checksum_size
-  }
-
-  bytes.reserve_exact(front.size)
-  bytes.replace_range(0, 0, front)
-  bytes
-}
-
-// Makes the headers of two batches differ if any of their rows do. A reader never works it out,
-// since that would touch every part. It isn't a CRC, so that it can't cancel out in one, and it's
-// no longer than the header's checksum, which is all of it that reaches a part.
-fn fingerprint(all_rows: [u8]) -> [u8; fingerprint_size] {
-  u32.wrap(xxh.xxh64(all_rows)).le_bytes()
-}
-
-// This covers the header and the position too, so a sound row is refused in the wrong place, or in
-// the wrong batch.
-fn row_checksum(header_checksum: u32, index: Size, row: [u8]) -> u32 {
-  crc.crc32c(crc.crc32c(header_checksum, u64(index).le_bytes()), row)
-}
-
 // An opened batch, which borrows its bytes.
 pub type Batch { reader: Reader, catalog: Catalog, header_checksum: u32, parts: List<StoredPart> }
   claim @catalog.sizes.size == @parts.size
@@ -363,7 +253,7 @@ pub fn open(bytes: [u8]) -> Batch fails ReadError {
   claim every written: Written {
     if written.heads(bytes) {
       if bytes.size == written.size_from(bytes) {
-        succeeds and written.opens_as(bytes, result)
+        succeeds and result.is_opened_from(bytes, written)
       } else {
         fails
       }
@@ -384,7 +274,7 @@ pub fn open(bytes: [u8]) -> Batch fails ReadError {
   start = header_start + if bytes[3] == format.old_version { 0 } else { fingerprint_size }
   if end < start { fail :damaged_header }
   (parsed, row_sizes, catalog) =
-    parse_header(format, bytes[3], bytes[start..end]) else fail :damaged_header
+    container.parse_header(format, bytes[3], bytes[start..end]) else fail :damaged_header
 
   Batch {
     parts: split_parts(bytes[end + checksum_size..], row_sizes),
@@ -392,34 +282,6 @@ pub fn open(bytes: [u8]) -> Batch fails ReadError {
     reader: parsed,
     catalog,
   }
-}
-
-// Returns none unless the bytes are exactly what follows the fingerprint in a header.
-fn parse_header(format: Format, version: u8, bytes: [u8]) -> (Reader, List<Size>, Catalog)? {
-  claim if result is some((parsed, row_sizes, catalog)) {
-    catalog.suits(row_sizes.size, parsed.points().size)
-  }
-
-  claim every written: Written {
-    if format == written.plan.format() and written.is_header(version, bytes) {
-      result is some((parsed, row_sizes, catalog))
-        and parsed.follows(written.plan)
-        and row_sizes == written.row_sizes
-        and catalog.sizes == written.catalog.sizes
-    }
-  }
-
-  var input = cursor.new(bytes), catalog = Catalog {}
-  has_holes = version == format.holed_version
-  if has_holes {
-    catalog = Catalog.read(edit input) catch _ { return none }
-  }
-
-  (parsed, row_sizes) = try Reader.parse(format, input.rest)
-  if not has_holes { catalog.sizes.grow_by(row_sizes.size, 0) }
-  if catalog.sizes.size != row_sizes.size { return none }
-  if catalog.replaced.any(at => at >= parsed.point_count()) { return none }
-  (parsed, row_sizes, catalog)
 }
 
 fn split_parts(bytes: [u8], row_sizes: [Size]) -> List<StoredPart> fails ReadError {
@@ -509,26 +371,9 @@ pub fn Batch.part(self, index: Int) -> Part fails ReadError {
     fail :damaged_part(index)
   }
 
-  intervals = read_row(@reader, stored.row, @catalog.sizes[index]) else fail :damaged_part(index)
+  intervals =
+    container.read_row(@reader, stored.row, @catalog.sizes[index]) else fail :damaged_part(index)
   Part { intervals }
-}
-
-// Returns none unless the bytes are exactly one part's row, with a list of holes of this size.
-fn read_row(source: Reader, row: [u8], holes_size: Size) -> List<Interval>? {
-  claim never panics
-  claim terminates
-  claim if result is some(intervals) { intervals.size == source.points().size }
-  claim every plan: Plan {
-    every scan: Scan {
-      if plan.is_sound() and source.follows(plan) and scan.is_in(plan, row, holes_size) {
-        result is some(intervals) and scan.reads_as(intervals)
-      }
-    }
-  }
-
-  if holes_size > row.size { return none }
-  var intervals = try source.intervals(row[holes_size..])
-  if holes.mark(row[..holes_size], edit intervals) { intervals } else { none }
 }
 
 // Each point's verdict, in order. `counted_misses` is how many are missed and have a limit in this

@@ -2,6 +2,7 @@ import random { Rng }
 import ./demo/supplier
 import ./src/entropy { Encoder }
 import ./src/plain
+import ./src/readings { Row }
 import ./src/sampling
 
 fn bracket() -> List<Point> {
@@ -24,7 +25,7 @@ fn stored_brackets(format: Format) -> List<u8> {
 }
 
 fn assemble(format: Format, header_bytes: [u8], rows: [List<u8>]) -> List<u8> {
-  var draft = Draft { part_count: rows.size }
+  var draft = Draft(rows.size, replaced: [])
   draft.add(rows.map(coded => Row { coded }))
   draft.finish(format, header_bytes)
 }

@@ -215,7 +215,7 @@ pub proof fn holes_need_a_new_version(points: [Point], parts: [List<Int?>], prec
   }
 
   if encode_with_holes(points, parts, precision) returns bytes {
-    version_tells_of_holes(
+    container.version_tells_of_holes(
       bytes,
       as_written(bytes, Readings.with_holes(points, parts), precision),
       precision,

@@ -167,7 +167,7 @@ proof fn held_batch_is_genuine(bytes: [u8], given: Readings, precision: Precisio
     prove every written: Written {
       if written.is_in(bytes, given, precision) { batch.is_genuine() }
     } by {
-      prove written.opens_as(bytes, batch)
+      prove batch.is_opened_from(bytes, written)
       prove every index in 0..batch.part_count() { batch.has_scan(index) } by {
         prove batch.keeps(index, written.plan, scan_of(given, precision, index))
       }

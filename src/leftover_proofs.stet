@@ -1,7 +1,7 @@
 // Why a row has another checksum under another header. Each step of a CRC can be undone, so two
 // that start apart stay apart over the same bytes.
 
-part of partscan
+part of container
 
 // CRC-32C's, with its bits reversed.
 const polynomial: u32 = 0x82f6_3b78
@@ -49,7 +49,7 @@ proof fn crcs_stay_apart(one: u32, other: u32, bytes: [u8]) {
   registers_stay_apart(~one, ~other, bytes, bytes.size)
 }
 
-proof fn row_checksums_differ(one: u32, other: u32, index: Size, row: [u8]) {
+pub proof fn row_checksums_differ(one: u32, other: u32, index: Size, row: [u8]) {
   require row.size <= Size.max_items()
   claim one == other or row_checksum(one, index, row) != row_checksum(other, index, row)
 

@@ -117,7 +117,7 @@ pub proof fn version_is_new(points: [Point], parts: [List<Int>], precision: Prec
   claim if encode(points, parts, precision) returns bytes { bytes[3] == 3 or bytes[3] == 4 }
 
   if encode(points, parts, precision) returns bytes {
-    version_tells_of_holes(bytes, Readings.of(points, parts), precision)
+    container.version_tells_of_holes(bytes, Readings.of(points, parts), precision)
   }
 }
 
@@ -134,7 +134,7 @@ pub proof fn leftover_is_refused(earlier: [u8], mixed: [u8], index: Size) {
   }
 
   if open(earlier) returns source and open(mixed) returns batch and index < source.part_count() {
-    row_checksums_differ(
+    container.row_checksums_differ(
       source.header_checksum,
       batch.header_checksum,
       index,
