@@ -18,22 +18,20 @@ import crc
 import ./src/bins { Bins }
 import ./src/block { lane_count }
 import ./src/container {
-  Draft, Scan, Written, are_rows_of, checksum_size, fingerprint_size, has_header, has_part,
-  header_end, header_start, holds, magic, row_checksum, row_start, scan_of,
+  Scan, Written, checksum_size, fingerprint_size, has_header, has_part, header_end, header_start,
+  holds, magic, row_checksum, row_start, scan_of,
 }
 import ./src/estimate
 import ./src/folding { Folded }
-import ./src/format_1_header { Header }
-import ./src/format_1_rows
-import ./src/format_2_rows
 import ./src/holes { Catalog }
-import ./src/layout { Layout }
 import ./src/limits { can_store }
 import ./src/model { Column }
 import ./src/reader { Format, Plan, Reader }
 import ./src/readings { Readings }
+import ./src/refusal
 import ./src/survey
 import ./src/verdicts
+import ./src/writer { Format2Batch }
 
 pub type Value = limits.Value
 pub type Distance = limits.Distance
@@ -44,31 +42,9 @@ pub type Interval = limits.Interval
 pub type Verdict = limits.Verdict
 pub type Precision = bins.Precision
 pub type Divisions = bins.Divisions
-
-// Parts are encoded this many at a time, so that a whole batch is never in memory twice.
-const parts_per_wave = 128
-
-// A part that can't be stored. `part` and `point` are positions, from 0.
-pub data BadPart { part: Size, reason: BadPartReason }
-pub type BadPartReason = wrong_count(CountMismatch) | out_of_range_at(Size)
-
-// A list didn't have one item for each point.
-pub data CountMismatch { points: Size, given: Size }
-
-pub CountMismatch is Shown {
-  fn text(self) -> Text {
-    "expected one for each of {@points} points, but got {@given}"
-  }
-}
-
-pub BadPart is Shown {
-  fn text(self) -> Text {
-    match @reason {
-      :wrong_count(mismatch) => "part {@part} has the wrong number of measurements: {mismatch}"
-      :out_of_range_at(point) => "part {@part}'s measurement of point {point} is beyond ±10^18"
-    }
-  }
-}
+pub type BadPart = refusal.BadPart
+pub type BadPartReason = refusal.BadPartReason
+pub type CountMismatch = refusal.CountMismatch
 
 pub type ReadError =
   | not_a_batch
@@ -127,26 +103,26 @@ fn encode_readings(given: Readings, precision: Precision) -> List<u8> {
     holds(result, given, precision) or holds(result, given.unfolded(), precision)
   }
 
-  claim if fails BadPart { part, reason } { is_first_refused(given.unfolded(), part, reason) }
+  claim if fails BadPart { part, reason } {
+    refusal.is_first_refused(given.unfolded(), part, reason)
+  }
 
   in_2 =
-    encode_in_format_2(given, precision) else return encode_in_format_1(given.unfolded(), precision)
+    encode_in_format_2(given, precision) else return writer.in_format_1(given.unfolded(), precision)
 
   // The choice is made as if the batch were complete, and had no fingerprint. A hole that only
   // looks steady takes a bit in format 2, and next to none in format 1, so that's left out too.
-  shared_size = F64(fingerprint_size) + in_2.holes_size
+  holes_size = F64(in_2.catalog.bytes().size) + in_2.catalog.sizes.sum(size => F64(size))
+  shared_size = F64(fingerprint_size) + holes_size
   format_2_size = F64(in_2.bytes.size) - shared_size - given.flat_holes() / 8.0
-  has_holes = in_2.holes_size > 0.0
+  has_holes = holes_size > 0.0
   if not estimate.is_worth_trying(in_2.learned, given, in_2.row_sizes, format_2_size, has_holes) {
     return in_2.bytes
   }
 
-  in_1 = encode_in_format_1(given.unfolded(), precision)
+  in_1 = writer.in_format_1(given.unfolded(), precision)
   if 4.0 * (F64(in_1.size) - shared_size) <= 3.0 * format_2_size { in_1 } else { in_2.bytes }
 }
-
-// A batch in format 2. `holes_size` is how many of its bytes say which points were missed.
-data Format2Batch { bytes: List<u8>, learned: Layout, row_sizes: List<Size>, holes_size: F64 }
 
 // Returns none for a batch that doesn't suit format 2, or has a part that can't be stored.
 fn encode_in_format_2(given: Readings, precision: Precision) -> Format2Batch? {
@@ -156,83 +132,7 @@ fn encode_in_format_2(given: Readings, precision: Precision) -> Format2Batch? {
   }
 
   if given.points.size < lane_count or not given.are_lined_up() { return none }
-  learned = try survey.learn(given, precision)
-  var draft = Draft(given.part_count(), given.replaced())
-  for wave in 0..given.part_count().ceil_div(parts_per_wave) {
-    invariant draft.rows.size == min(parts_per_wave * wave, given.part_count())
-    invariant are_rows_of(:format_2(learned), draft.rows, draft.catalog.sizes, given)
-
-    first = draft.row_sizes.size
-    count = min(given.part_count() - first, parts_per_wave)
-    draft.add(try format_2_rows.encode(learned, given, first, count))
-  }
-
-  row_sizes = draft.row_sizes
-  holes_size = F64(draft.catalog.bytes().size) + draft.catalog.sizes.sum(size => F64(size))
-  spec written = Written {
-    plan: :format_2(learned),
-    catalog: draft.catalog,
-    row_sizes,
-    rows: draft.rows,
-  }
-
-  bytes = draft.finish(:format_2, learned.header_bytes(row_sizes))
-  prove every index in 0..given.part_count() {
-    can_store(given.filled(index), given.points.size)
-  } by {
-    format_2_rows.row_has_values(
-      learned,
-      written.rows[index][written.catalog.sizes[index]..],
-      given.filled(index),
-    )
-  }
-
-  Format2Batch { bytes, learned, row_sizes, holes_size }
-}
-
-fn encode_in_format_1(given: Readings, precision: Precision) -> List<u8> {
-  claim if succeeds { holds(result, given, precision) }
-  claim if fails BadPart { part, reason } { is_first_refused(given, part, reason) }
-
-  for index in 0..given.part_count() {
-    if refusal(given, index) is some(reason) { fail BadPart { part: index, reason } }
-  }
-
-  learned = model.learn(given, precision)
-  writer = format_1_rows.Writer(learned)
-  var draft = Draft(given.part_count(), given.replaced())
-  for wave in 0..given.part_count().ceil_div(parts_per_wave) {
-    invariant draft.rows.size == min(parts_per_wave * wave, given.part_count())
-    invariant are_rows_of(:format_1(learned), draft.rows, draft.catalog.sizes, given)
-    invariant draft.is_for(given)
-
-    first = draft.row_sizes.size
-    count = min(given.part_count() - first, parts_per_wave)
-    draft.add(writer.encode(learned, given, first, count))
-  }
-
-  spec written = Written {
-    plan: :format_1(learned),
-    catalog: draft.catalog,
-    row_sizes: draft.row_sizes,
-    rows: draft.rows,
-  }
-
-  bytes = draft.finish(:format_1, Header { model: learned, row_sizes: draft.row_sizes }.bytes())
-  prove written.is_in(bytes, given, precision)
-  bytes
-}
-
-fn refusal(given: Readings, index: Size) -> BadPartReason? {
-  proved require index < given.part_count()
-
-  claim (result is none) == can_store(given.filled(index), given.points.size)
-  claim if result is some(reason) { is_true_of(reason, given.filled(index), given.points.size) }
-
-  counts = CountMismatch { points: given.points.size, given: given.size_of(index) }
-  if counts.given != counts.points { return :wrong_count(counts) }
-  part = given.part(index)
-  :out_of_range_at(try part.values().find_where(measurement => Value.of(measurement) is none))
+  writer.in_format_2(given, try survey.learn(given, precision))
 }
 
 // An opened batch, which borrows its bytes.

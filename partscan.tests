@@ -1,9 +1,14 @@
 import random { Rng }
 import ./demo/supplier
+import ./src/container { Draft }
 import ./src/entropy { Encoder }
+import ./src/format_1_header { Header }
+import ./src/format_2_rows
+import ./src/layout { Layout }
 import ./src/plain
 import ./src/readings { Row }
 import ./src/sampling
+import ./src/writer { parts_per_wave }
 
 fn bracket() -> List<Point> {
   [
@@ -315,7 +320,7 @@ test "a batch in format 2 still reads the same" {
 
   expect format_2[3] == 2 and open(format_2).points() == points
   expect read_all(format_2)
-    == read_all(encode_in_format_1(Readings.of(points, parts), Precision {}))
+    == read_all(writer.in_format_1(Readings.of(points, parts), Precision {}))
 }
 
 test "a forged row that's past the range of values is refused" {
@@ -392,7 +397,7 @@ test "format 2 gives all of format 1's answers" (seed: u32) {
   scans = mixed_scans(rng.between(64, 200), rng.below(1 << rng.below(8)), edit rng)
   precision = Precision { middle: rng.between(4, 4 << rng.below(8)), edge: rng.between(1, 600) }
   in_2 = in_format_2(scans, precision)
-  in_1 = encode_in_format_1(Readings.of(scans.points, scans.parts), precision)
+  in_1 = writer.in_format_1(Readings.of(scans.points, scans.parts), precision)
   expect in_2[3] == Format.format_2.version
   expect read_all(in_2) == read_all(in_1)
   expect open(in_2).points() == scans.points and open(in_2).limits() == open(in_1).limits()
@@ -468,7 +473,7 @@ fn bits_each(bytes: [u8], scans: Scans) -> F64 {
 fn expect_compact(scans: Scans, precision: Precision) -> List<u8> {
   bytes = encode(scans.points, scans.parts, precision)
   expect 3 * bytes.size
-    <= 4 * encode_in_format_1(Readings.of(scans.points, scans.parts), precision).size
+    <= 4 * writer.in_format_1(Readings.of(scans.points, scans.parts), precision).size
   bytes
 }
 
@@ -589,7 +594,7 @@ test "an ordinary batch stays in format 2, within 5% of format 1's size" {
     Readings.of(scans.points, scans.parts),
     Precision {},
   ) else panic("it was turned down")
-  in_1 = encode_in_format_1(Readings.of(scans.points, scans.parts), Precision {})
+  in_1 = writer.in_format_1(Readings.of(scans.points, scans.parts), Precision {})
   expect 100 * in_2.size <= 105 * in_1.size
   expect encode(scans.points, scans.parts) == in_2
 
@@ -774,7 +779,7 @@ fn Scans.correct(edit self, correction: Correction, edit rng: Rng) {
 
 fn Scans.stored(self, format: Format) -> List<u8> {
   match format {
-    :format_1 => encode_in_format_1(Readings.of(@points, @parts), Precision {})
+    :format_1 => writer.in_format_1(Readings.of(@points, @parts), Precision {})
     :format_2 => in_format_2(self, Precision {})
   }
 }
@@ -915,7 +920,7 @@ test "a scan with holes reads as the complete one does, apart from them" (seed: 
   expect (bytes[3] > 4) == parts.any(part => part.has(none))
 
   given = Readings.with_holes(scans.points, parts)
-  in_1 = encode_in_format_1(given, precision)
+  in_1 = writer.in_format_1(given, precision)
   expect read_all(in_1) == expected
   expect open(bytes).usual_deviations() == open(in_1).usual_deviations()
 }
@@ -945,7 +950,7 @@ test "holes don't have a batch written twice if format 1 is nearly a fifth small
   points = points_of_500(640)
   given = Readings.with_holes(points, parts)
   in_2 = encode_in_format_2(given, Precision {}) else panic("it was turned down")
-  size = F64(in_2.bytes.size) - in_2.holes_size
+  size = F64(in_2.bytes.size) - F64(in_2.catalog.bytes().size + in_2.catalog.sizes.sum())
   expect not estimate.is_worth_trying(in_2.learned, given, in_2.row_sizes, size, has_holes: true)
 }
 
@@ -1037,7 +1042,7 @@ test "a joined batch reads as its parts would if they were stored at once" (seed
   at_once = encode_with_holes(scans.points, parts, precision)
   joined = join(
     encode_with_holes(scans.points, parts[..cut], precision),
-    encode_in_format_1(Readings.with_holes(scans.points, parts[cut..]), precision),
+    writer.in_format_1(Readings.with_holes(scans.points, parts[cut..]), precision),
   )
 
   expect read_all(joined) == read_all(at_once) and open(joined).points() == scans.points

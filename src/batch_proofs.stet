@@ -96,23 +96,8 @@ spec fn is_first_bad(
 ) -> Bool {
   0 <= index < parts.size
     and not can_store(parts[index], point_count)
-    and is_true_of(reason, parts[index], point_count)
+    and refusal.is_true_of(reason, parts[index], point_count)
     and every earlier in 0..index { can_store(parts[earlier], point_count) }
-}
-
-spec fn is_first_refused(given: Readings, index: Int, reason: BadPartReason) -> Bool {
-  0 <= index < given.part_count()
-    and not can_store(given.filled(index), given.points.size)
-    and is_true_of(reason, given.filled(index), given.points.size)
-    and every earlier in 0..index { can_store(given.filled(earlier), given.points.size) }
-}
-
-spec fn is_true_of(reason: BadPartReason, part: [Int], point_count: Int) -> Bool {
-  match reason {
-    :wrong_count(counts) =>
-      counts.points == point_count and counts.given == part.size and part.size != point_count
-    :out_of_range_at(at) => at < part.size and not limits.is_value(part[at])
-  }
 }
 
 spec fn is_first_bad_with_holes(

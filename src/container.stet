@@ -51,6 +51,10 @@ pub spec fn Draft.is_for(self, given: Readings) -> Bool {
   @part_count == given.part_count() and @catalog.suits(@rows.size, given.points.size)
 }
 
+pub spec fn Draft.written(self, plan: Plan) -> Written {
+  Written { plan, catalog: @catalog, row_sizes: @row_sizes, rows: @rows }
+}
+
 // `replaced` is for its catalog.
 pub fn Draft.new(part_count: Size, take replaced: List<Size>) -> Draft {
   Draft { part_count, catalog: Catalog { replaced } }
