@@ -8,6 +8,15 @@ import ./limits { Limits, Point, Value, max_value, min_value }
 pub const lane_count = 64
 pub type Lane = Int where 0 <= it < lane_count
 
+// A value for each of a block's points.
+pub type BlockValues = [Value; lane_count]
+
+// Some of a block's lanes, as a bit for each.
+pub type LaneSet = u64
+
+pub inline fn has_lane(lanes: LaneSet, lane: Lane) -> Bool { (lanes >> lane) & 1 == 1 }
+pub inline fn only_lane(lane: Lane) -> LaneSet { u64(1) << lane }
+
 // In micrometers, these are a kilometer and 7 millimeters. A point that needs more is set aside.
 pub const max_design = 1_000_000_000
 pub const max_deviation = 7000
@@ -158,6 +167,24 @@ pub inline fn differences(values: [Int], origins: [Origin; lane_count]) -> [i16;
   }
 
   narrow
+}
+
+// Copies a block's measurements, and returns the lanes that were missed.
+pub inline fn unpack(given: [Int?], edit values: [Int; lane_count]) -> LaneSet {
+  require given.size <= lane_count
+
+  claim every lane in 0..lane_count {
+    has_bit(result, lane) == (lane < given.size and given[lane] is none)
+  }
+
+  claim every lane in 0..given.size { given[lane] is none or given[lane] == values[lane] }
+
+  var lanes: u64 = 0
+  for lane, reading in given {
+    if reading is some(measured) { values[lane] = measured } else { lanes |= u64(1) << lane }
+  }
+
+  lanes
 }
 
 // Starts loading a block's measurements, which fill 8 cache lines.

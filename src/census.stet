@@ -2,20 +2,9 @@
 // 16-bit lanes, since sorting them would take longer than the rest of writing a batch.
 
 import cpu/simd512
-import ./block { Lane, lane_count }
+import ./block { BlockValues, Lane, LaneSet, has_lane, lane_count }
 import ./limits { Point, Value }
-import ./model
-import ./readings
-
-// The middle half of some readings, by its ends and its mean.
-pub data Middle { low: Value, mean: Value, high: Value } where low <= high
-
-pub fn Middle.of(readings: [Value]) -> Middle? {
-  var ranked = readings.map(value => Int(value))
-  mean = try model.trimmed_mean(edit ranked)
-  middle = ranked[ranked.size / 4..ranked.size - ranked.size / 4]
-  Middle { low: try middle.min(), mean, high: try middle.max() }
-}
+import ./trimming { Middle }
 
 // Each lane's reading less its design value, as far as `reach` to either side. A hole is above them
 // all, so it doesn't change their ranks.
@@ -27,11 +16,11 @@ const hole: i16 = 32_767
 const rows_per_sum = 32_767
 
 pub type Census {
-  designs: [Value; lane_count],
+  designs: BlockValues,
   rows: List<Offsets>,
 
-  // For each part, a bit for each point that it missed.
-  pub readonly missed: List<u64>,
+  // The lanes that each part missed.
+  pub readonly missed: List<LaneSet>,
 }
 
 // Takes the census of block `index`, which has these points. The batch hasn't been checked yet, so
@@ -44,14 +33,14 @@ pub simd fn Census.of_parts(points: [Point], index: Size, parts: [List<Int?>]) -
   simd512.enable()
   (designs, start) = (designs_of(points), lane_count * index)
   unused = ~block.used_lanes(0, points.size)
-  var rows = List<Offsets>(), missed = List<u64>()
+  var rows = List<Offsets>(), missed = List<LaneSet>()
   rows.reserve_exact(parts.size)
   missed.reserve_exact(parts.size)
   for at, part in parts {
     if parts.get(at + 8) is some(later) { prefetch(later, index) }
     var values = [0; lane_count], gaps = u64.max_value()
     if part.slice(start, start + points.size) is some(given) {
-      gaps = readings.unpack(given, edit values)
+      gaps = block.unpack(given, edit values)
     }
 
     rows.push(offsets_of(lane => values[lane], designs, gaps | unused))
@@ -61,12 +50,8 @@ pub simd fn Census.of_parts(points: [Point], index: Size, parts: [List<Int?>]) -
   Census { designs, rows, missed }
 }
 
-// The same of a sample, less the lanes of each row that have a bit in `gaps`.
-pub simd fn Census.of_sample(
-  points: [Point],
-  sample: [[Value; lane_count]],
-  gaps: [u64],
-) -> Census {
+// The same of a sample, less each row's `gaps`.
+pub simd fn Census.of_sample(points: [Point], sample: [BlockValues], gaps: [LaneSet]) -> Census {
   proved require points.size <= lane_count, gaps.size == sample.size
 
   designs = designs_of(points)
@@ -79,24 +64,20 @@ pub simd fn Census.of_sample(
   Census { designs, rows, missed: copy gaps }
 }
 
-fn designs_of(points: [Point]) -> [Value; lane_count] {
+fn designs_of(points: [Point]) -> BlockValues {
   proved require points.size <= lane_count
 
-  var designs: [Value; lane_count] = [0; lane_count]
+  var designs: BlockValues = [0; lane_count]
   for lane, point in points { designs[lane] = point.design }
   designs
 }
 
 // Only a measurement that's out of range can wrap, and its batch is then refused.
-inline fn offsets_of(
-  measured: fn(Lane) -> Int,
-  designs: [Value; lane_count],
-  gaps: u64,
-) -> Offsets {
+inline fn offsets_of(measured: fn(Lane) -> Int, designs: BlockValues, gaps: LaneSet) -> Offsets {
   var offsets = [hole; lane_count]
   for lane in 0..lane_count {
     offset = i16((measured(lane) -% designs[lane]).clamp(-reach, reach))
-    offsets[lane] = if (gaps >> lane) & 1 == 1 { hole } else { offset }
+    offsets[lane] = if has_lane(gaps, lane) { hole } else { offset }
   }
 
   offsets

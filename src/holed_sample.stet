@@ -10,18 +10,16 @@
 part stand_ins
 
 import masks
-import ./block { Block, Lane, lane_count }
-import ./census { Census, Middle, prefetch }
+import ./block { Block, BlockValues, Lane, lane_count }
+import ./census { Census, prefetch }
 import ./folding
 import ./limits { Point, Value }
-import ./readings { sample_size }
-import ./sampling
-
-type Row = [Value; lane_count]
+import ./sampling { sample_size }
+import ./trimming { Middle }
 
 // The sample of a block of points.
 pub type Sampled {
-  pub readonly rows: List<Row>,
+  pub readonly rows: List<BlockValues>,
 
   // The share of the parts that measured each point. It's an estimate if most of them did.
   pub readonly shares: [F64; lane_count] = [1.0; lane_count],
@@ -37,7 +35,7 @@ pub type Sampled {
 
   // Each row has a bit for each reading that mustn't fill a hole. The lane's spare does instead.
   unfit: [u64; sample_size] = [0; sample_size],
-  spares: Row = [0; lane_count],
+  spares: BlockValues = [0; lane_count],
 
   // A bit for each point whose holes all get its usual value, and so only look steady.
   pub readonly flat: u64 = 0,
@@ -215,14 +213,14 @@ fn as_if_complete(
   parts: [List<Int?>],
   chosen: [Size],
   next_alike: [Size],
-) -> (List<Row>, List<u64>, u64) {
+) -> (List<BlockValues>, List<u64>, u64) {
   proved require are_parts(chosen, next_alike, parts.size), index <= Size.max_items()
 
   claim result.0.size == chosen.size and result.1.size == chosen.size
 
   // `unseen` has a bit for each lane of a part that hasn't been looked at.
   lanes = block.used_lanes(0, point_count)
-  var rows = List<Row>.filled(chosen.size, [0; lane_count])
+  var rows = List<BlockValues>.filled(chosen.size, [0; lane_count])
   var unseen = List.filled(parts.size, lanes), gaps = List.filled(chosen.size, lanes)
   for row, part in chosen {
     if chosen.get(row + 3) is some(later) { prefetch(parts[later], index) }
@@ -261,7 +259,7 @@ fn with_long_runs(gaps: [u64]) -> u64 {
 }
 
 // Fills a lane's gaps with readings from all through the rest of its sample.
-fn repeat_into_gaps(edit rows: [Row], gaps: [u64], lane: Lane) {
+fn repeat_into_gaps(edit rows: [BlockValues], gaps: [u64], lane: Lane) {
   proved require gaps.size == rows.size
 
   // The step is a prime that's over `sample_size`, so it reaches every row before it repeats one.

@@ -5,11 +5,11 @@
 
 import leb128
 import parallel
-import sorted/numbers
 import ./bins { BinNumber, Bins, Precision }
 import ./entropy { Group, Weights, max_groups, token_count }
 import ./limits { Interval, Point, Value, can_store, is_value }
 import ./readings { Readings }
+import ./trimming
 
 // How many pieces the counting of tokens is cut into, for the cores to share.
 const counting_jobs = 16
@@ -183,7 +183,7 @@ pub fn learn(given: Readings, precision: Precision) -> Model {
     invariant every j, seen in spreads { 0 <= seen < max_groups and not spreads[..j].has(seen) }
 
     var sample = given.sample_of_point(at)
-    usual = given.usual_among_holes(at) else trimmed_mean(edit sample) else point.design
+    usual = given.usual_among_holes(at) else trimming.trimmed_mean(edit sample) else point.design
     predictor = Predictor(point, precision, usual)
     spread = spread_of(sample.map(value => predictor.residual_of(value)))
     group = spreads.find(spread) else spreads.size
@@ -284,26 +284,6 @@ fn add_counts(edit totals: [Counts], counts: [Counts]) {
         else panic("a batch that's in memory has under 2^56 measurements")
     }
   }
-}
-
-// Sorts a sample and returns the mean of its middle half, which wild readings can't pull away.
-pub fn trimmed_mean(edit sample: [Int]) -> Value? {
-  proved require every value in sample { is_value(value) }
-
-  claim every value in sample { is_value(value) }
-
-  if sample.is_empty() { return none }
-  numbers.sort_ints(edit sample)
-  middle = sample[sample.size / 4..sample.size - sample.size / 4]
-  proof sum_is_in_range(middle)
-  Int(middle.sum(value => i128(value)) / middle.size)
-}
-
-proof fn sum_is_in_range(values: [Int]) {
-  require every value in values { is_value(value) }
-  claim limits.min_value * values.size
-    <= values.sum(value => i128(value))
-    <= limits.max_value * values.size
 }
 
 // Returns the mean length of a sample's residuals, in half bits. The very longest count as one.

@@ -13,11 +13,7 @@ import ./census
 import ./holed_sample { Sampled }
 import ./holes { Holes }
 import ./limits { Point, Value }
-import ./sampling
-
-// Usual values and spreads come from at most this many parts. Using all of them made the
-// benchmark's batch under 1% smaller, and took four times as long.
-pub const sample_size = 64
+import ./sampling { sample_size }
 
 // `chosen` has the positions of the sampled parts.
 pub type Readings { pub readonly points: [Point], given: Given, chosen: List<Size> }
@@ -156,7 +152,7 @@ simd fn fill(part: [Int?], index: Size, blocks: [Sampled]) -> Filled {
     }
 
     var found = [0; lane_count]
-    var lanes = unpack(part.chunk_up_to(block_index, lane_count), edit found)
+    var lanes = block.unpack(part.chunk_up_to(block_index, lane_count), edit found)
     (first, row) = (lane_count * block_index, index % sample_size)
 
     // Most of a long run is in blocks that have no reading at all.
@@ -189,24 +185,6 @@ simd fn fill(part: [Int?], index: Size, blocks: [Sampled]) -> Filled {
 
   values.truncate(part.size)
   :patched(values, missed.bytes())
-}
-
-// Copies a block's measurements, and returns a bit for each lane that was missed.
-pub inline fn unpack(given: [Int?], edit values: [Int; lane_count]) -> u64 {
-  require given.size <= lane_count
-
-  claim every lane in 0..lane_count {
-    has_bit(result, lane) == (lane < given.size and given[lane] is none)
-  }
-
-  claim every lane in 0..given.size { given[lane] is none or given[lane] == values[lane] }
-
-  var lanes: u64 = 0
-  for lane, reading in given {
-    if reading is some(measured) { values[lane] = measured } else { lanes |= u64(1) << lane }
-  }
-
-  lanes
 }
 
 pub fn Readings.sampled_count(self) -> Size {

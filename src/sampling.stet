@@ -2,6 +2,10 @@
 
 import random { Rng }
 
+// Usual values and spreads come from at most this many parts. Using all of them made the
+// benchmark's batch under 1% smaller, and took four times as long.
+pub const sample_size = 64
+
 pub type SampleSize = Int where 0 < it <= 512
 
 // Returns a position at random from each of `most` equal stretches, or all, if there are no more.

@@ -15,7 +15,7 @@ simd fn Sampled.choose_stand_ins(edit self, points: [Point], part_count: Size) {
 
   claim @rows.size == old @rows.size
 
-  var lows: Row = [0; lane_count], highs: Row = [0; lane_count], failing: u64 = 0
+  var lows: BlockValues = [0; lane_count], highs: BlockValues = [0; lane_count], failing: u64 = 0
   for lane, point in points {
     (lows[lane], highs[lane]) = (point.limits.low, point.limits.high)
   }

@@ -6,9 +6,11 @@ import ./bins { Precision }
 import ./block { Block, Deviation, LowBits, lane_count, set_aside }
 import ./frames { Frames, no_symbol }
 import ./layout { Layout }
-import ./limits { Point, Value }
+import ./limits { Value }
 import ./model { Column }
-import ./readings { Readings, sample_size }
+import ./readings { Readings }
+import ./sampling { sample_size }
+import ./trimming
 
 // Roughly what an escape takes in a row, and a point in a header.
 const escape_bits = 24
@@ -77,7 +79,7 @@ fn usual_value(given: Readings, at: Size) -> Value? {
 
   var values = given.sample_of_point(at)
   if values.any(value => Value.of(value) is none) { return none }
-  given.usual_among_holes(at) else model.trimmed_mean(edit values) else given.points[at].design
+  given.usual_among_holes(at) else trimming.trimmed_mean(edit values) else given.points[at].design
 }
 
 type Rank = u8 where it < sample_size

@@ -1,5 +1,5 @@
 import random { Rng }
-import ./limits { Limits }
+import ./limits { Limits, Point }
 
 fn points_of_500(count: Size) -> List<Point> {
   List.filled_by(count, at => {
