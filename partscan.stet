@@ -17,13 +17,13 @@ part src/promises
 import crc
 import ./src/bins { Bins }
 import ./src/block { lane_count }
+import ./src/catalog { Catalog }
 import ./src/container {
   Scan, Written, checksum_size, fingerprint_size, has_header, has_part, header_end, header_start,
   holds, magic, row_checksum, row_start, scan_of,
 }
 import ./src/estimate
 import ./src/folding { Folded }
-import ./src/holes { Catalog }
 import ./src/limits { can_store }
 import ./src/model { Column }
 import ./src/reader { Format, Plan, Reader }
@@ -138,7 +138,7 @@ fn encode_in_format_2(given: Readings, precision: Precision) -> Format2Batch? {
 // An opened batch, which borrows its bytes.
 pub type Batch { reader: Reader, catalog: Catalog, header_checksum: u32, parts: List<StoredPart> }
   claim @catalog.sizes.size == @parts.size
-  claim every at in @catalog.replaced { at < @reader.points().size }
+  claim every at in @catalog.mentions { at < @reader.points().size }
 
 data StoredPart { row: [u8], checksum: u32 }
 
@@ -227,11 +227,16 @@ pub fn Batch.usual_deviations(self) -> List<Int> {
   claim never panics
 
   var deviations = @reader.map_columns(column => column.usual - column.point.design)
-  for mentions in @catalog.replaced.chunks_by(at => at) {
-    at = mentions.first() else continue
-    Column { point, usual: stored, .. } = @reader.column(at)
-    usual = Folded { stored, mentions: mentions.size }.unfold(point) else point.design
-    deviations[at] = usual - point.design
+  for replacement in @catalog.replacements() {
+    Column { point, usual: stored, .. } = @reader.column(replacement.at)
+    deviations[replacement.at] = match replacement.reason {
+      :never_measured => 0
+      :folded(mentions) => {
+        // Only a forged fold can't be undone.
+        usual = Folded { stored, mentions }.unfold(point) else point.design
+        usual - point.design
+      }
+    }
   }
 
   deviations

@@ -30,7 +30,7 @@ fn stored_brackets(format: Format) -> List<u8> {
 }
 
 fn assemble(format: Format, header_bytes: [u8], rows: [List<u8>]) -> List<u8> {
-  var draft = Draft(rows.size, replaced: [])
+  var draft = Draft(rows.size, replacements: [])
   draft.add(rows.map(coded => Row { coded }))
   draft.finish(format, header_bytes)
 }

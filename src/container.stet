@@ -19,7 +19,7 @@
 // without the fingerprint, and are only read.
 //
 // A batch with a missed reading has version 5 or 6 instead. Each row then starts with a list of its
-// part's holes, and the header has a catalog of those after its fingerprint (holes.stet).
+// part's holes (holes.stet), and the header has a catalog after its fingerprint (catalog.stet).
 
 part container_proofs, leftover_proofs
 
@@ -27,7 +27,8 @@ import crc
 import cursor
 import xxh
 import ./bins { Precision }
-import ./holes { Catalog }
+import ./catalog { Catalog, Replacement }
+import ./holes
 import ./limits { Interval, Point }
 import ./reader { Format, Plan, Reader }
 import ./readings { Readings, Row }
@@ -55,15 +56,14 @@ pub spec fn Draft.written(self, plan: Plan) -> Written {
   Written { plan, catalog: @catalog, row_sizes: @row_sizes, rows: @rows }
 }
 
-// `replaced` is for its catalog.
-pub fn Draft.new(part_count: Size, take replaced: List<Size>) -> Draft {
-  Draft { part_count, catalog: Catalog { replaced } }
+pub fn Draft.new(part_count: Size, replacements: [Replacement]) -> Draft {
+  Draft { part_count, catalog: Catalog.of(replacements) }
 }
 
 pub fn Draft.add(edit self, rows: [Row]) {
   claim @rows == old @rows + rows.map(row => row.holes + row.coded)
   claim @catalog.sizes == old @catalog.sizes + rows.map(row => row.holes.size)
-  claim @catalog.replaced == old @catalog.replaced
+  claim @catalog.mentions == old @catalog.mentions
 
   // The first rows give a guess at the batch's size, in which the header counts as 20 more.
   if @row_sizes.is_empty() and not rows.is_empty() {
@@ -149,7 +149,7 @@ pub fn parse_header(format: Format, version: u8, bytes: [u8]) -> (Reader, List<S
   (parsed, row_sizes) = try Reader.parse(format, input.rest)
   if not has_holes { catalog.sizes.grow_by(row_sizes.size, 0) }
   if catalog.sizes.size != row_sizes.size { return none }
-  if catalog.replaced.any(at => at >= parsed.point_count()) { return none }
+  if catalog.mentions.any(at => at >= parsed.point_count()) { return none }
   (parsed, row_sizes, catalog)
 }
 

@@ -2,7 +2,7 @@
 //
 // Format 2 sets a point aside if its usual value fails, and each of its holes then takes three
 // bytes. So a point with many holes has its usual value folded back over the limit. The catalog
-// (holes.stet) then names the point several times, which says how to unfold it. That list is the
+// (catalog.stet) then names the point several times, which says how to unfold it. That list is the
 // only place where version 6 has room for this: earlier releases still read such a batch, and take
 // the point's usual deviation to be 0.
 

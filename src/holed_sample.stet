@@ -11,6 +11,7 @@ part stand_ins
 
 import masks
 import ./block { Block, BlockValues, Lane, lane_count }
+import ./catalog { Reason }
 import ./census { Census, prefetch }
 import ./folding
 import ./limits { Point, Value }
@@ -27,8 +28,8 @@ pub type Sampled {
   // A point with no sign of a hole has none here, and is learned from its sample as in any batch.
   pub readonly usual: [Value?; lane_count] = [none; lane_count],
 
-  // How many times the catalog has to name each point (holes.stet).
-  pub readonly mentions: [Size; lane_count] = [0; lane_count],
+  // Why each point's `usual` isn't its own, if it isn't.
+  pub readonly replaced: [Reason?; lane_count] = [none; lane_count],
 
   // The true usual value of each point whose `usual` is folded (folding.stet).
   folded_from: [Value?; lane_count] = [none; lane_count],
@@ -170,7 +171,7 @@ fn Sampled.consult_all(
       passing = nearest_passing(point)
       for edit row in @rows { row[lane] = passing }
       @usual[lane] = passing
-      @mentions[lane] = 1
+      @replaced[lane] = :never_measured
       continue
     }
 

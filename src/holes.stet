@@ -6,7 +6,7 @@
 
 part holes_proofs
 
-import cursor { Cursor }
+import cursor
 import ./limits { Interval, whole_range }
 import ./size_list
 
@@ -82,42 +82,4 @@ pub fn mark(bytes: [u8], edit intervals: [Interval]) -> Bool {
   }
 
   input.is_at_end()
-}
-
-// What a header says of a batch's holes, as two counted lists of varints.
-pub data Catalog {
-  // The size of the list at the start of each row.
-  sizes: List<Size> = [],
-
-  // The points whose stored usual value isn't their own, in order. One that no part measured is
-  // here once, and one whose usual value is folded is here more often (folding.stet).
-  replaced: List<Size> = [],
-}
-
-pub fn Catalog.has_holes(self) -> Bool {
-  claim result == @lists_any()
-
-  @sizes.any(size => size > 0)
-}
-
-// A batch with nothing missed has no bytes for this.
-pub fn Catalog.bytes(self) -> List<u8> {
-  claim result == @spelling()
-
-  var out = List<u8>()
-  if not @has_holes() { return out }
-  size_list.put_sizes(edit out, @sizes)
-  size_list.put_sizes(edit out, @replaced)
-  out
-}
-
-pub fn Catalog.read(edit input: Cursor) -> Catalog {
-  claim every catalog: Catalog {
-    if catalog.lists_any() and (old input.rest).starts_with(catalog.spelling()) {
-      succeeds and result == catalog and old input.rest == catalog.spelling() + input.rest
-    }
-  }
-
-  sizes = size_list.read_sizes(edit input)
-  Catalog { sizes, replaced: size_list.read_sizes(edit input) }
 }

@@ -55,19 +55,3 @@ pub spec fn are_marked(intervals: [Interval], before: [Interval], missed: [Bool]
     intervals[at] == if missed[at] { whole_range } else { before[at] }
   }
 }
-
-pub spec fn Catalog.spelling(self) -> [u8] {
-  if @lists_any() {
-    size_list.sizes_bytes(@sizes) + size_list.sizes_bytes(@replaced)
-  } else {
-    []
-  }
-}
-
-pub spec fn Catalog.lists_any(self) -> Bool {
-  any size in @sizes { size > 0 }
-}
-
-pub spec fn Catalog.suits(self, part_count: Int, point_count: Int) -> Bool {
-  @sizes.size == part_count and every at in @replaced { at < point_count }
-}

@@ -9,6 +9,7 @@ part readings_proofs
 import masks
 import parallel
 import ./block { lane_count }
+import ./catalog { Replacement }
 import ./census
 import ./holed_sample { Sampled }
 import ./holes { Holes }
@@ -263,17 +264,18 @@ pub fn Readings.flat_holes(self) -> F64 {
   shares * F64(@part_count())
 }
 
-// Returns the catalog's list of the points whose stored usual value isn't their own.
-pub fn Readings.replaced(self) -> List<Size> {
-  claim every at in result { at < @points.size }
+// Returns the points whose stored usual value isn't their own, in order.
+pub fn Readings.replacements(self) -> List<Replacement> {
+  claim every replacement in result { replacement.at < @points.size }
 
-  var positions = List<Size>()
-  :holed(_, blocks) = @given else return positions
+  var found = List<Replacement>()
+  :holed(_, blocks) = @given else return found
   for at in 0..@points.size {
-    positions.grow_by(blocks[at / lane_count].mentions[at % lane_count], at)
+    reason = blocks[at / lane_count].replaced[at % lane_count] else continue
+    found.push(Replacement { at, reason })
   }
 
-  positions
+  found
 }
 
 // Undoes any folds (folding.stet), which would only cost space in format 1.

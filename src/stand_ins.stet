@@ -50,7 +50,7 @@ fn Sampled.fold(edit self, lane: Lane, point: Point, usual: Value, part_count: S
   if 3 * holes <= part_count or Block.of([point]).kinds[0] == block.set_aside { return usual }
   @folded_from[lane] = usual
   @usual[lane] = folded.stored
-  @mentions[lane] = folded.mentions
+  @replaced[lane] = :folded(folded.mentions)
   folded.stored
 }
 
@@ -67,7 +67,7 @@ pub fn Sampled.unfolded(self) -> Sampled {
     }
 
     (plain.usual[lane], plain.spares[lane]) = (usual, usual)
-    (plain.folded_from[lane], plain.mentions[lane]) = (none, 0)
+    (plain.folded_from[lane], plain.replaced[lane]) = (none, none)
   }
 
   plain

@@ -1,11 +1,11 @@
 // Writes a batch in one format or the other.
 
 import ./bins { Precision }
+import ./catalog { Catalog }
 import ./container { Draft, are_rows_of, holds }
 import ./format_1_header { Header }
 import ./format_1_rows
 import ./format_2_rows
-import ./holes { Catalog }
 import ./layout { Layout }
 import ./limits { can_store }
 import ./model { Model }
@@ -91,7 +91,7 @@ fn write_rows(coder: Coder, given: Readings) -> Draft? {
       and are_rows_of(coder.plan(), draft.rows, draft.catalog.sizes, given)
   }
 
-  var draft = Draft(given.part_count(), given.replaced())
+  var draft = Draft(given.part_count(), given.replacements())
   for wave in 0..given.part_count().ceil_div(parts_per_wave) {
     invariant draft.rows.size == min(parts_per_wave * wave, given.part_count())
     invariant are_rows_of(coder.plan(), draft.rows, draft.catalog.sizes, given)
