@@ -87,9 +87,7 @@ pub fn encode_with_holes(
   parts: [List<Int?>],
   precision: Precision = Precision {},
 ) -> List<u8> fails BadPart {
-  claim if succeeds {
-    holds(result, as_written(result, Readings.with_holes(points, parts), precision), precision)
-  }
+  claim if succeeds { holds(result, Readings.with_holes(points, parts), precision) }
 
   claim if fails BadPart { part, reason } {
     is_first_bad_with_holes(parts, part, points.size, reason)
@@ -99,13 +97,8 @@ pub fn encode_with_holes(
 }
 
 fn encode_readings(given: Readings, precision: Precision) -> List<u8> {
-  claim if succeeds {
-    holds(result, given, precision) or holds(result, given.unfolded(), precision)
-  }
-
-  claim if fails BadPart { part, reason } {
-    refusal.is_first_refused(given.unfolded(), part, reason)
-  }
+  claim if succeeds { holds(result, given, precision) }
+  claim if fails BadPart { part, reason } { refusal.is_first_refused(given, part, reason) }
 
   in_2 =
     encode_in_format_2(given, precision) else return writer.in_format_1(given.unfolded(), precision)

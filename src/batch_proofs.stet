@@ -26,11 +26,6 @@ spec fn Batch.is_opened_from(self, bytes: [u8], written: Written) -> Bool {
     and are_split(@parts, bytes[header_end(bytes) + checksum_size..], written.row_sizes)
 }
 
-// A batch's stand-ins are unfolded if it's written in format 1.
-spec fn as_written(bytes: [u8], given: Readings, precision: Precision) -> Readings {
-  if holds(bytes, given, precision) { given } else { given.unfolded() }
-}
-
 proof fn written_opens(written: Written, bytes: [u8], given: Readings, precision: Precision) {
   require written.is_in(bytes, given, precision)
   claim open(bytes).reader.points() == given.points
@@ -182,7 +177,7 @@ proof fn held_part_reads(
   require holds(bytes, given, precision), index < given.part_count(), at < given.points.size
 
   claim open(bytes).part(index).intervals.size == given.points.size
-    and given.filled(index).size == given.points.size
+    and given.scanned(index).size == given.points.size
     and scan.point_reads_as(at, open(bytes).part(index).intervals[at])
 
   part_is_kept(bytes, given, precision, index)

@@ -31,7 +31,7 @@ import ./catalog { Catalog, Replacement }
 import ./holes
 import ./limits { Interval, Point }
 import ./reader { Format, Plan, Reader }
-import ./readings { Readings, Row }
+import ./readings { Readings, Row, fills }
 
 pub const magic = "PSC"
 pub const header_start = 12

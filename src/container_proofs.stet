@@ -133,16 +133,19 @@ pub spec fn Written.size_from(self, bytes: [u8]) -> Int {
   header_end(bytes) + checksum_size + row_start(@row_sizes, @row_sizes.size)
 }
 
-// The row lists these holes in its first bytes, and then spells these values.
-spec fn is_row(plan: Plan, row: [u8], holes_size: Size, filled: [Int], missed: [Bool]) -> Bool {
+// The row lists the part's holes in its first bytes, and then spells its measurements. It doesn't
+// matter what stands in for the holes.
+pub spec fn is_row(plan: Plan, row: [u8], holes_size: Size, part: [Int?]) -> Bool {
   holes_size <= row.size
-    and holes.lists(row[..holes_size], missed)
-    and plan.spells(row[holes_size..], filled)
+    and holes.lists(row[..holes_size], part.map(reading => reading is none))
+    and any filled: List<Int> {
+      fills(filled, part) and plan.spells(row[holes_size..], filled)
+    }
 }
 
 pub spec fn are_rows_of(plan: Plan, rows: [[u8]], holes_sizes: [Size], given: Readings) -> Bool {
   holes_sizes.size == rows.size <= given.part_count() and every index in 0..rows.size {
-    is_row(plan, rows[index], holes_sizes[index], given.filled(index), given.missed(index))
+    is_row(plan, rows[index], holes_sizes[index], given.scanned(index))
   }
 }
 
@@ -183,35 +186,30 @@ pub spec fn Written.has_part_in(self, bytes: [u8], index: Size) -> Bool {
     )
 }
 
-// What one part should read back as. `filled` has a stand-in for each point that was missed.
-pub data Scan { points: List<Point>, precision: Precision, filled: List<Int>, missed: List<Bool> }
+// What one part should read back as.
+pub data Scan { points: List<Point>, precision: Precision, readings: List<Int?> }
 
 pub spec fn scan_of(given: Readings, precision: Precision, index: Int) -> Scan {
-  Scan { points: given.points, precision, filled: given.filled(index), missed: given.missed(index) }
+  Scan { points: given.points, precision, readings: given.scanned(index) }
 }
 
 pub spec fn Scan.is_in(self, plan: Plan, row: [u8], holes_size: Size) -> Bool {
   plan.points() == @points
     and plan.precision() == @precision
-    and @missed.size == @filled.size
-    and is_row(plan, row, holes_size, @filled, @missed)
+    and is_row(plan, row, holes_size, @readings)
 }
 
 pub spec fn Scan.reads_as(self, intervals: [Interval]) -> Bool {
   intervals.size == @points.size
-    and @filled.size == @points.size
+    and @readings.size == @points.size
     and every at in 0..@points.size { @point_reads_as(at, intervals[at]) }
 }
 
 // A missed point has the whole range, and any other has its measurement's bin.
 pub spec fn Scan.point_reads_as(self, at: Int, interval: Interval) -> Bool {
-  if not (0 <= at < min(@points.size, min(@filled.size, @missed.size))) { return false }
-  limits.is_value(@filled[at])
-    and if @missed[at] {
-      interval == limits.whole_range
-    } else {
-      bins.rounded(@points[at], @precision, @filled[at]) == interval
-    }
+  if not (0 <= at < min(@points.size, @readings.size)) { return false }
+  measured = @readings[at] else return interval == limits.whole_range
+  limits.is_value(measured) and bins.rounded(@points[at], @precision, measured) == interval
 }
 
 pub spec fn Written.keeps(self, bytes: [u8], index: Size, scan: Scan) -> Bool {

@@ -11,11 +11,7 @@ pub proof fn holed_points_read_back(points: [Point], parts: [List<Int?>], precis
   }
 
   if encode_with_holes(points, parts, precision) returns bytes {
-    held_batch_opens(
-      bytes,
-      as_written(bytes, Readings.with_holes(points, parts), precision),
-      precision,
-    )
+    held_batch_opens(bytes, Readings.with_holes(points, parts), precision)
   }
 }
 
@@ -36,7 +32,7 @@ pub proof fn readings_read_back(
   }
 
   if encode_with_holes(points, parts, precision) returns bytes {
-    given = as_written(bytes, Readings.with_holes(points, parts), precision)
+    given = Readings.with_holes(points, parts)
     held_part_reads(bytes, given, precision, index, at)
     if at < parts[index].size and parts[index][at] is some(measured) and limits.is_value(measured) {
       bins.rounding_keeps_verdicts(points[at], precision, measured)
@@ -118,7 +114,7 @@ pub proof fn pass_is_earned(
   }
 
   if encode_with_holes(points, parts, precision) returns bytes {
-    given = as_written(bytes, Readings.with_holes(points, parts), precision)
+    given = Readings.with_holes(points, parts)
     part_is_kept(bytes, given, precision, index)
     kept_part_is_rounded(bytes, index, scan_of(given, precision, index))
     intervals = open(bytes).part(index).intervals
@@ -177,13 +173,7 @@ pub proof fn holed_part_outlives_the_others(
 
   if encode_with_holes(points, parts, precision) returns bytes
       and share_part(bytes, damaged, open(bytes).row_sizes(), index) {
-    held_part_survives(
-      bytes,
-      as_written(bytes, Readings.with_holes(points, parts), precision),
-      precision,
-      index,
-      damaged,
-    )
+    held_part_survives(bytes, Readings.with_holes(points, parts), precision, index, damaged)
   }
 }
 
@@ -199,12 +189,7 @@ pub proof fn holed_wrong_length_is_refused(
   }
 
   if encode_with_holes(points, parts, precision) returns bytes and other.size != bytes.size {
-    only_held_length_opens(
-      bytes,
-      as_written(bytes, Readings.with_holes(points, parts), precision),
-      precision,
-      other,
-    )
+    only_held_length_opens(bytes, Readings.with_holes(points, parts), precision, other)
   }
 }
 
@@ -215,10 +200,6 @@ pub proof fn holes_need_a_new_version(points: [Point], parts: [List<Int?>], prec
   }
 
   if encode_with_holes(points, parts, precision) returns bytes {
-    container.version_tells_of_holes(
-      bytes,
-      as_written(bytes, Readings.with_holes(points, parts), precision),
-      precision,
-    )
+    container.version_tells_of_holes(bytes, Readings.with_holes(points, parts), precision)
   }
 }

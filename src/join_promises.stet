@@ -16,11 +16,7 @@ pub proof fn joined_batch_opens(first: [u8], second: [u8]) {
   if join(first, second) returns bytes {
     (points, precision) = (open(first).points(), open(first).reader.precision())
     parts = joined_parts(open(first), open(second), points, precision)
-    held_batch_opens(
-      bytes,
-      as_written(bytes, Readings.with_holes(points, parts), precision),
-      precision,
-    )
+    held_batch_opens(bytes, Readings.with_holes(points, parts), precision)
   }
 }
 
@@ -115,10 +111,7 @@ pub proof fn holed_batches_are_joined(
 
   if encode_with_holes(points, ours, precision) returns first
       and encode_with_holes(points, theirs, precision) returns second {
-    (front, back) = (
-      as_written(first, Readings.with_holes(points, ours), precision),
-      as_written(second, Readings.with_holes(points, theirs), precision),
-    )
+    (front, back) = (Readings.with_holes(points, ours), Readings.with_holes(points, theirs))
     held_batches_are_joined(first, second, front, back, precision)
   }
 }
@@ -137,10 +130,7 @@ pub proof fn one_of_each_is_joined(
 
   if encode(points, complete, precision) returns one
       and encode_with_holes(points, holed, precision) returns other {
-    (plain, with_holes) = (
-      Readings.of(points, complete),
-      as_written(other, Readings.with_holes(points, holed), precision),
-    )
+    (plain, with_holes) = (Readings.of(points, complete), Readings.with_holes(points, holed))
     if is_holed_first {
       held_batches_are_joined(other, one, with_holes, plain, precision)
     } else {

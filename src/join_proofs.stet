@@ -87,15 +87,11 @@ proof fn guessed_part_reads(
   }
 
   if encode_with_holes(points, parts, precision) returns bytes {
-    held_batch_opens(
-      bytes,
-      as_written(bytes, Readings.with_holes(points, parts), precision),
-      precision,
-    )
+    held_batch_opens(bytes, Readings.with_holes(points, parts), precision)
     kept_part_is_rounded(
       bytes,
       index,
-      scan_of(as_written(bytes, Readings.with_holes(points, parts), precision), precision, index),
+      scan_of(Readings.with_holes(points, parts), precision, index),
     )
     after = open(bytes).part(index).intervals
     prove every at in 0..points.size {
@@ -154,7 +150,9 @@ proof fn scan_has_bins(scan: Scan, intervals: [Interval]) {
   prove every at in 0..intervals.size {
     is_bin(intervals[at], Bins(scan.points[at], scan.precision))
   } by {
-    bins.bin_holds_itself(scan.points[at], scan.precision, scan.filled[at])
+    if scan.readings[at] is some(measured) {
+      bins.bin_holds_itself(scan.points[at], scan.precision, measured)
+    }
   }
 }
 

@@ -44,6 +44,18 @@ spec fn filled_at(part: [Int?], index: Int, blocks: [Sampled], at: Int) -> Int {
   if 0 <= row < sampled.rows.size { sampled.stand_in(row, at % lane_count) } else { 0 }
 }
 
+// A part as it was handed over, with no stand-ins.
+pub spec fn Readings.scanned(self, index: Int) -> [Int?] {
+  claim fills(@filled(index), result)
+  claim @missed(index) == result.map(reading => reading is none)
+
+  if not (0 <= index < @part_count()) { return [] }
+  match @given {
+    :complete(parts) => parts[index].map(measured => some(measured))
+    :holed(parts, _) => parts[index]
+  }
+}
+
 // Whether each of a part's points was missed.
 pub spec fn Readings.missed(self, index: Int) -> [Bool] {
   claim result.size == @filled(index).size
@@ -65,15 +77,15 @@ pub spec fn Readings.can_be_stored(self) -> Bool {
     and every index in 0..@part_count() { limits.can_store(@filled(index), @points.size) }
 }
 
-// It has these points, and these parts' readings. Each hole is filled by some value.
+// It has these points, and these parts' readings.
 pub spec fn Readings.is_of(self, points: [Point], parts: [List<Int?>]) -> Bool {
-  @points == points and @part_count() == parts.size and every index in 0..parts.size {
-    @missed(index) == parts[index].map(reading => reading is none)
-      and fills(@filled(index), parts[index])
-  }
+  @points == points
+    and @part_count() == parts.size
+    and every index in 0..parts.size { @scanned(index) == parts[index] }
 }
 
-spec fn fills(filled: [Int], part: [Int?]) -> Bool {
+// It has the same measurements, and some value in each hole.
+pub spec fn fills(filled: [Int], part: [Int?]) -> Bool {
   filled.size == part.size and every at in 0..part.size {
     if part[at] is some(measured) { filled[at] == measured } else { limits.is_value(filled[at]) }
   }
