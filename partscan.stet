@@ -100,8 +100,8 @@ fn encode_readings(given: Readings, precision: Precision) -> List<u8> {
   claim if succeeds { holds(result, given, precision) }
   claim if fails BadPart { part, reason } { refusal.is_first_refused(given, part, reason) }
 
-  in_2 =
-    encode_in_format_2(given, precision) else return writer.in_format_1(given.unfolded(), precision)
+  folded = given.folded()
+  in_2 = encode_in_format_2(folded, precision) else return writer.in_format_1(given, precision)
 
   // The choice is made as if the batch were complete, and had no fingerprint. A hole that only
   // looks steady takes a bit in format 2, and next to none in format 1, so that's left out too.
@@ -109,11 +109,11 @@ fn encode_readings(given: Readings, precision: Precision) -> List<u8> {
   shared_size = F64(fingerprint_size) + holes_size
   format_2_size = F64(in_2.bytes.size) - shared_size - given.flat_holes() / 8.0
   has_holes = holes_size > 0.0
-  if not estimate.is_worth_trying(in_2.learned, given, in_2.row_sizes, format_2_size, has_holes) {
+  if not estimate.is_worth_trying(in_2.learned, folded, in_2.row_sizes, format_2_size, has_holes) {
     return in_2.bytes
   }
 
-  in_1 = writer.in_format_1(given.unfolded(), precision)
+  in_1 = writer.in_format_1(given, precision)
   if 4.0 * (F64(in_1.size) - shared_size) <= 3.0 * format_2_size { in_1 } else { in_2.bytes }
 }
 

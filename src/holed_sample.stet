@@ -7,19 +7,16 @@
 // can skew such a sample, so wherever it's in doubt, all of the point's readings are consulted.
 // Doing that for every point would take as long again as writing the complete batch.
 
-part stand_ins
-
 import masks
-import ./block { Block, BlockValues, Lane, lane_count }
-import ./catalog { Reason }
+import ./block { BlockValues, Lane, LaneSet, lane_count, only_lane }
 import ./census { Census, prefetch }
-import ./folding
 import ./limits { Point, Value }
 import ./sampling { sample_size }
 import ./trimming { Middle }
 
 // The sample of a block of points.
 pub type Sampled {
+  pub readonly part_count: Size,
   pub readonly rows: List<BlockValues>,
 
   // The share of the parts that measured each point. It's an estimate if most of them did.
@@ -28,18 +25,8 @@ pub type Sampled {
   // A point with no sign of a hole has none here, and is learned from its sample as in any batch.
   pub readonly usual: [Value?; lane_count] = [none; lane_count],
 
-  // Why each point's `usual` isn't its own, if it isn't.
-  pub readonly replaced: [Reason?; lane_count] = [none; lane_count],
-
-  // The true usual value of each point whose `usual` is folded (folding.stet).
-  folded_from: [Value?; lane_count] = [none; lane_count],
-
-  // Each row has a bit for each reading that mustn't fill a hole. The lane's spare does instead.
-  unfit: [u64; sample_size] = [0; sample_size],
-  spares: BlockValues = [0; lane_count],
-
-  // A bit for each point whose holes all get its usual value, and so only look steady.
-  pub readonly flat: u64 = 0,
+  // These have no readings, so `nearest_passing` is their usual value and all of their sample.
+  pub readonly never_measured: LaneSet = 0,
 }
 
 // `points` are those of block `index`. `chosen` has the positions of the parts to start from, and
@@ -57,26 +44,8 @@ pub fn Sampled.new(
 
   claim result.rows.size == chosen.size
 
-  var sampled = Sampled.of_readings(points, index, parts, chosen, next_alike, has_blank)
-  sampled.choose_stand_ins(points, parts.size)
-  sampled
-}
-
-fn Sampled.of_readings(
-  points: [Point],
-  index: Size,
-  parts: [List<Int?>],
-  chosen: [Size],
-  next_alike: [Size],
-  has_blank: Bool,
-) -> Sampled {
-  proved require 0 < points.size <= lane_count, chosen.size <= sample_size
-  proved require are_parts(chosen, next_alike, parts.size), index <= Size.max_items()
-
-  claim result.rows.size == chosen.size
-
   (rows, gaps, scattered) = as_if_complete(points.size, index, parts, chosen, next_alike)
-  var sampled = Sampled { rows }
+  var sampled = Sampled { part_count: parts.size, rows }
 
   // Looking at every reading costs little if the sample has most of them, or if the batch has under
   // a block of points, and so is in format 1.
@@ -171,7 +140,7 @@ fn Sampled.consult_all(
       passing = nearest_passing(point)
       for edit row in @rows { row[lane] = passing }
       @usual[lane] = passing
-      @replaced[lane] = :never_measured
+      @never_measured |= only_lane(lane)
       continue
     }
 
@@ -188,6 +157,11 @@ fn Sampled.consult_all(
 
     for row, part in measuring { @rows[row][lane] = value_at(parts[part], at) else continue }
   }
+}
+
+// A press fit's own design value fails.
+pub fn nearest_passing(point: Point) -> Value {
+  point.design.clamp(point.limits.low, point.limits.high)
 }
 
 // It's already known, unless the sample was out of a census's reach.

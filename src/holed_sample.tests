@@ -6,9 +6,9 @@ fn points_at_7(count: Size) -> List<Point> {
   List.filled(count, Point(7, Limits.between(-500, 500)))
 }
 
-// The sample of a batch of those points, before its stand-ins are chosen.
+// The sample of a batch of those points.
 fn sample_of(parts: [List<Int?>], point_count: Size) -> Sampled {
-  Sampled.of_readings(
+  Sampled(
     points_at_7(point_count),
     0,
     parts,
@@ -76,22 +76,4 @@ test "holes leave the sample about even between cavities" {
   errors =
     List.filled_by(lane_count, at => (sampled.column(at).count(turn => turn == 0) - even).abs())
   expect errors.sum() < lane_count
-}
-
-test "no stand-in fails at a point whose usual value passes" (seed: u32, part_count: u8) {
-  var rng = random.new(seed)
-  habits = List.filled_by(rng.between(60, lane_count), _ => (rng.float(), rng.between(400, 900)))
-  parts = List.filled_by(part_count, _ => {
-    List<Int?>.filled_by(habits.size, at => {
-      (chance, noise) = habits[at]
-      if rng.chance(chance) { none } else { rng.between(-noise, noise) }
-    })
-  })
-
-  var sampled = sample_of(parts, habits.size)
-  sampled.choose_stand_ins(points_at_7(habits.size), part_count)
-  for lane in 0..habits.size {
-    if sampled.usual[lane] is some(usual) and usual.abs() > 500 { continue }
-    for row in 0..sampled.rows.size { expect sampled.stand_in(row, lane).abs() <= 500 }
-  }
 }

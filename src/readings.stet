@@ -8,20 +8,21 @@ part readings_proofs
 
 import masks
 import parallel
-import ./block { lane_count }
+import ./block { BlockValues, lane_count }
 import ./catalog { Replacement }
 import ./census
 import ./holed_sample { Sampled }
 import ./holes { Holes }
 import ./limits { Point, Value }
 import ./sampling { sample_size }
+import ./stand_ins { StandIns }
 
 // `chosen` has the positions of the sampled parts.
 pub type Readings { pub readonly points: [Point], given: Given, chosen: List<Size> }
   claim @is_sampled()
 
-// A batch that may have holes comes with the sample of each block.
-type Given = complete([List<Int>]) | holed([List<Int?>], List<Sampled>)
+// A batch that may have holes comes with the stand-ins of each block.
+type Given = complete([List<Int>]) | holed([List<Int?>], List<StandIns>)
 
 pub fn Readings.of(points: [Point], parts: [List<Int>]) -> Readings {
   claim result.points == points and result.part_count() == parts.size
@@ -39,7 +40,8 @@ pub fn Readings.with_holes(points: [Point], parts: [List<Int?>]) -> Readings {
   next_alike = sampling.next_alike(parts.size)
   has_blank = parts.any(part => is_blank(part))
   blocks = parallel.filled_by(points.size.ceil_div(lane_count), index => {
-    Sampled(points.chunk_up_to(index, lane_count), index, parts, chosen, next_alike, has_blank)
+    own = points.chunk_up_to(index, lane_count)
+    StandIns(Sampled(own, index, parts, chosen, next_alike, has_blank), own)
   })
 
   Readings { points, given: :holed(parts, blocks), chosen }
@@ -94,8 +96,8 @@ pub inline fn Readings.value(self, index: Size, at: Size) -> Int {
   }
 }
 
-inline fn stand_in(blocks: [Sampled], index: Size, at: Size) -> Value {
-  blocks[at / lane_count].stand_in(index % sample_size, at % lane_count)
+inline fn stand_in(blocks: [StandIns], index: Size, at: Size) -> Value {
+  blocks[at / lane_count].value(index % sample_size, at % lane_count)
 }
 
 // A part with a value for every point, and the list of those that are stand-ins (holes.stet).
@@ -128,9 +130,9 @@ pub fn Readings.part(self, index: Size) -> Filled {
   }
 }
 
-simd fn fill(part: [Int?], index: Size, blocks: [Sampled]) -> Filled {
+simd fn fill(part: [Int?], index: Size, blocks: [StandIns]) -> Filled {
   proved require blocks.size == (part.size + 63) / lane_count
-  proved require every sampled in blocks { index % sample_size < sampled.rows.size }
+  proved require every fillers in blocks { index % sample_size < fillers.sampled.rows.size }
 
   spec filled = with_stand_ins(part, index, blocks)
   claim result.values() == filled
@@ -138,7 +140,7 @@ simd fn fill(part: [Int?], index: Size, blocks: [Sampled]) -> Filled {
 
   var values = List<Int>(), missed = Holes()
   values.reserve_exact(lane_count * blocks.size)
-  for block_index, sampled in blocks {
+  for block_index, fillers in blocks {
     spec start = lane_count * block_index
 
     invariant values.size == start
@@ -149,7 +151,7 @@ simd fn fill(part: [Int?], index: Size, blocks: [Sampled]) -> Filled {
 
     census.prefetch(part, block_index + 4)
     if missed.end > 0 and blocks.get(block_index + 3) is some(later) {
-      later.rows.prefetch(index % sample_size)
+      later.sampled.rows.prefetch(index % sample_size)
     }
 
     var found = [0; lane_count]
@@ -158,7 +160,7 @@ simd fn fill(part: [Int?], index: Size, blocks: [Sampled]) -> Filled {
 
     // Most of a long run is in blocks that have no reading at all.
     if lanes == u64.max_value() {
-      for lane in 0..lane_count { values.push(sampled.stand_in(row, lane)) }
+      for lane in 0..lane_count { values.push(fillers.value(row, lane)) }
       missed.add(first, first + lane_count)
       continue
     }
@@ -177,7 +179,7 @@ simd fn fill(part: [Int?], index: Size, blocks: [Sampled]) -> Filled {
       lane = masks.first_set_bit(lanes)
       spec done = lane + 1
       lanes = masks.clear_first_set_bit(lanes)
-      found[lane] = sampled.stand_in(row, lane)
+      found[lane] = fillers.value(row, lane)
       missed.add(first + lane, first + lane + 1)
     }
 
@@ -194,8 +196,8 @@ pub fn Readings.sampled_count(self) -> Size {
   @chosen.size
 }
 
-// Returns up to `sample_size` of a point's real readings, from all through the batch, with repeats
-// if it has too few. If it was missed in every part, this has its stand-in.
+// Returns up to `sample_size` of a point's readings, from all through the batch, with repeats if it
+// has too few. If it has holes, a stand-in may have the place of some.
 pub fn Readings.sample_of_point(self, at: Size) -> List<Int> {
   proved require at < @points.size, @has_full_parts()
 
@@ -206,31 +208,46 @@ pub fn Readings.sample_of_point(self, at: Size) -> List<Int> {
 
   match @given {
     :complete(parts) => @chosen.map(index => parts[index][at])
-    :holed(_, blocks) => blocks[at / lane_count].rows.map(row => Int(row[at % lane_count]))
+    :holed(_, blocks) => blocks[at / lane_count].sample_of_lane(at % lane_count, @points[at])
   }
 }
 
-// Returns the samples of a block's points, as rows.
-pub fn Readings.sample_of_block(self, index: Size) -> List<[Int]> {
+// The samples of a block's points. They're only copied if a stand-in has the place of a reading,
+// and then come with how many lanes are used.
+pub type BlockSample = borrowed(List<[Int]>) | patched(List<BlockValues>, UsedLanes)
+type UsedLanes = Int where 0 <= it <= lane_count
+
+pub inline fn BlockSample.rows(self) -> List<[Int]> {
+  match self {
+    :borrowed(rows) => rows
+    :patched(rows, used) => List.filled_by(rows.size, row => rows[row][..used])
+  }
+}
+
+pub fn Readings.sample_of_block(self, index: Size) -> BlockSample {
   proved require lane_count * index < @points.size, @has_full_parts()
 
-  claim result.size <= sample_size
-  claim every values in result {
+  claim result.rows().size <= sample_size
+  claim every values in result.rows() {
     values.size == min(@points.size - lane_count * index, lane_count)
   }
 
   used = min(@points.size - lane_count * index, lane_count)
   match @given {
-    :complete(parts) => @chosen.map(part => parts[part].chunk_up_to(index, lane_count))
-    :holed(_, blocks) => List.filled_by(@chosen.size, row => blocks[index].rows[row][..used])
+    :complete(parts) => :borrowed(@chosen.map(part => parts[part].chunk_up_to(index, lane_count)))
+    :holed(_, blocks) => {
+      if blocks[index].sample_with_spares() is some(rows) { return :patched(rows, used) }
+      :borrowed(List.filled_by(@chosen.size, row => blocks[index].sampled.rows[row][..used]))
+    }
   }
 }
 
-// The usual value of a point that has holes. Any other's is its sample's trimmed mean.
+// The usual value to store for a point that has holes. Any other's is its sample's trimmed mean.
 pub inline fn Readings.usual_among_holes(self, at: Size) -> Value? {
   proved require at < @points.size
 
-  if @given is :holed(_, blocks) { blocks[at / lane_count].usual[at % lane_count] } else { none }
+  :holed(_, blocks) = @given else return none
+  blocks[at / lane_count].usual_to_store(at % lane_count)
 }
 
 // The share of the parts in which the point is a hole that only looks steady.
@@ -238,8 +255,7 @@ pub inline fn Readings.flat_share(self, at: Size) -> F64 {
   proved require at < @points.size
 
   :holed(_, blocks) = @given else return 0.0
-  (sampled, lane) = (blocks[at / lane_count], at % lane_count)
-  if (sampled.flat >> lane) & 1 == 1 { 1.0 - sampled.shares[lane] } else { 0.0 }
+  blocks[at / lane_count].constant_share(at % lane_count)
 }
 
 // How many rows of a block's sample are such holes, in each lane.
@@ -271,22 +287,25 @@ pub fn Readings.replacements(self) -> List<Replacement> {
   var found = List<Replacement>()
   :holed(_, blocks) = @given else return found
   for at in 0..@points.size {
-    reason = blocks[at / lane_count].replaced[at % lane_count] else continue
+    reason = blocks[at / lane_count].replacement(at % lane_count) else continue
     found.push(Replacement { at, reason })
   }
 
   found
 }
 
-// Undoes any folds (folding.stet), which would only cost space in format 1.
-pub fn Readings.unfolded(self) -> Readings {
+// Returns the same batch as format 2 takes it, with failing usual values folded (folding.stet).
+// That changes only stand-ins, and the two share their samples.
+pub fn Readings.folded(self) -> Readings {
   claim never panics
   claim terminates
+  claim result.points == @points and result.part_count() == @part_count()
+  claim every index in 0..@part_count() { result.scanned(index) == @scanned(index) }
 
   :holed(parts, blocks) = @given else return self
-  Readings {
-    points: @points,
-    given: :holed(parts, blocks.map(sampled => sampled.unfolded())),
-    chosen: @chosen,
-  }
+  changed = List.filled_by(blocks.size, index => {
+    blocks[index].folded(@points.chunk_up_to(index, lane_count))
+  })
+
+  Readings { points: @points, given: :holed(parts, changed), chosen: @chosen }
 }

@@ -10,9 +10,9 @@ spec fn Readings.is_sampled(self) -> Bool {
     and if @given is :holed(_, blocks) { are_samples(blocks, @points.size, @chosen.size) }
 }
 
-spec fn are_samples(blocks: [Sampled], point_count: Int, row_count: Int) -> Bool {
+spec fn are_samples(blocks: [StandIns], point_count: Int, row_count: Int) -> Bool {
   blocks.size == (point_count + 63) / lane_count
-    and every sampled in blocks { sampled.rows.size == row_count }
+    and every fillers in blocks { fillers.sampled.rows.size == row_count }
 }
 
 // A part's measurements and stand-ins.
@@ -27,7 +27,7 @@ pub spec fn Readings.filled(self, index: Int) -> [Int] {
   }
 }
 
-spec fn with_stand_ins(part: [Int?], index: Int, blocks: [Sampled]) -> [Int] {
+spec fn with_stand_ins(part: [Int?], index: Int, blocks: [StandIns]) -> [Int] {
   opaque
 
   claim result.size == part.size
@@ -37,11 +37,11 @@ spec fn with_stand_ins(part: [Int?], index: Int, blocks: [Sampled]) -> [Int] {
 }
 
 // A part that's too long has 0 for a hole past its last block.
-spec fn filled_at(part: [Int?], index: Int, blocks: [Sampled], at: Int) -> Int {
+spec fn filled_at(part: [Int?], index: Int, blocks: [StandIns], at: Int) -> Int {
   if 0 <= at < part.size and part[at] is some(measured) { return measured }
   if not (0 <= at < lane_count * blocks.size) { return 0 }
-  (sampled, row) = (blocks[at / lane_count], index % sample_size)
-  if 0 <= row < sampled.rows.size { sampled.stand_in(row, at % lane_count) } else { 0 }
+  (fillers, row) = (blocks[at / lane_count], index % sample_size)
+  if 0 <= row < fillers.sampled.rows.size { fillers.value(row, at % lane_count) } else { 0 }
 }
 
 // A part as it was handed over, with no stand-ins.

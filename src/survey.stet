@@ -42,7 +42,8 @@ pub fn learn(given: Readings, precision: Precision) -> Layout? {
 
     edit described = blocks[index]
     described = Block.of(points.chunk_up_to(index, lane_count))
-    sample = given.sample_of_block(index)
+    sampled = given.sample_of_block(index)
+    sample = sampled.rows()
     learn_usual(edit described, sample, network)
     relearn_holed_lanes(edit described, given, index)
     costs[index] = learn_low_bits(edit described, sample, given.flat_rows(index), precision)
