@@ -1,6 +1,5 @@
 import random
 import ./limits { Limits }
-import ./sampling
 
 fn points_at_7(count: Size) -> List<Point> {
   List.filled(count, Point(7, Limits.between(-500, 500)))
@@ -8,14 +7,7 @@ fn points_at_7(count: Size) -> List<Point> {
 
 // The sample of a batch of those points.
 fn sample_of(parts: [List<Int?>], point_count: Size) -> Sampled {
-  Sampled(
-    points_at_7(point_count),
-    0,
-    parts,
-    sampling.balanced(parts.size, sample_size),
-    sampling.next_alike(parts.size),
-    has_blank: false,
-  )
+  Sampled(points_at_7(point_count), 0, Pool(parts))
 }
 
 fn Sampled.column(self, lane: Lane) -> List<Int> { @rows.map(row => Int(row[lane])) }

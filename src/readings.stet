@@ -14,6 +14,7 @@ import ./census
 import ./holed_sample { Sampled }
 import ./holes { Holes }
 import ./limits { Point, Value }
+import ./pool { Pool }
 import ./sampling { sample_size }
 import ./stand_ins { StandIns }
 
@@ -36,24 +37,13 @@ pub fn Readings.of(points: [Point], parts: [List<Int>]) -> Readings {
 pub fn Readings.with_holes(points: [Point], parts: [List<Int?>]) -> Readings {
   claim result.is_of(points, parts)
 
-  chosen = sampling.balanced(parts.size, sample_size)
-  next_alike = sampling.next_alike(parts.size)
-  has_blank = parts.any(part => is_blank(part))
+  source = Pool(parts)
   blocks = parallel.filled_by(points.size.ceil_div(lane_count), index => {
     own = points.chunk_up_to(index, lane_count)
-    StandIns(Sampled(own, index, parts, chosen, next_alike, has_blank), own)
+    StandIns(Sampled(own, index, source), own)
   })
 
-  Readings { points, given: :holed(parts, blocks), chosen }
-}
-
-fn is_blank(part: [Int?]) -> Bool {
-  // This gets past a long run of holes sooner.
-  for at in 0..part.size by 8 * lane_count {
-    if part[at] is not none { return false }
-  }
-
-  part.all(reading => reading is none)
+  Readings { points, given: :holed(parts, blocks), chosen: source.chosen }
 }
 
 pub fn Readings.part_count(self) -> Size {

@@ -77,9 +77,16 @@ pub fn next_alike(size: Size) -> List<Size> {
   claim result.size == size and every at in result { at < size }
 
   var ring = List<Size>.filled_by(size, at => at), next = List<Size>.filled(size, 0)
-  ring.sort_by_int(at => (((at % 2 * 3 + at % 3) * 4 + at % 4) * 5 + at % 5) * 8 + at % 8)
+  ring.sort_by_int(at => turns_of(at))
   for i, at in ring { next[at] = ring[(i + 1) % size] }
   next
+}
+
+// A position's turns in cycles of 2, 3, 4, 5 and 8, as the digits of one number. So sorting by it
+// puts together those that agree on the shortest cycles, which are the likeliest. A cycle of 6
+// follows from the first two. One of 7 is left out, and the rest repeat every 120 positions.
+inline fn turns_of(at: Size) -> Int {
+  (((at % 2 * 3 + at % 3) * 4 + at % 4) * 5 + at % 5) * 8 + at % 8
 }
 
 // Ranks the positions by cost, and returns the cheapest of each of `most` equal stretches. So a few

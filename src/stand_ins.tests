@@ -1,9 +1,9 @@
 import random
 import ./limits { Limits }
+import ./pool { Pool }
 
 fn stand_ins_for(parts: [List<Int?>], points: [Point]) -> StandIns {
-  chosen = sampling.balanced(parts.size, sample_size)
-  StandIns(Sampled(points, 0, parts, chosen, sampling.next_alike(parts.size), false), points)
+  StandIns(Sampled(points, 0, Pool(parts)), points)
 }
 
 fn points_at_7(count: Size) -> List<Point> {
