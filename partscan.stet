@@ -16,22 +16,19 @@ part src/promises
 
 import crc
 import ./src/bins { Bins }
-import ./src/block { lane_count }
 import ./src/catalog { Catalog }
+import ./src/choice
 import ./src/container {
   Scan, Written, checksum_size, fingerprint_size, has_header, has_part, header_end, header_start,
   holds, magic, row_checksum, row_start, scan_of,
 }
-import ./src/estimate
 import ./src/folding { Folded }
 import ./src/limits { can_store }
 import ./src/model { Column }
 import ./src/reader { Format, Plan, Reader }
 import ./src/readings { Readings }
 import ./src/refusal
-import ./src/survey
 import ./src/verdicts
-import ./src/writer { Format2Batch }
 
 pub type Value = limits.Value
 pub type Distance = limits.Distance
@@ -78,7 +75,7 @@ pub fn encode(points: [Point], parts: [List<Int>], precision: Precision = Precis
   // It only refuses a batch by naming the first part that can't be stored, and why.
   claim if fails BadPart { part, reason } { is_first_bad(parts, part, points.size, reason) }
 
-  encode_readings(Readings.of(points, parts), precision)
+  choice.encode(Readings.of(points, parts), precision)
 }
 
 // Like `encode`, but a reading that was missed is none. If none was, the bytes are the same.
@@ -93,39 +90,7 @@ pub fn encode_with_holes(
     is_first_bad_with_holes(parts, part, points.size, reason)
   }
 
-  encode_readings(Readings.with_holes(points, parts), precision)
-}
-
-fn encode_readings(given: Readings, precision: Precision) -> List<u8> {
-  claim if succeeds { holds(result, given, precision) }
-  claim if fails BadPart { part, reason } { refusal.is_first_refused(given, part, reason) }
-
-  folded = given.folded()
-  in_2 = encode_in_format_2(folded, precision) else return writer.in_format_1(given, precision)
-
-  // The choice is made as if the batch were complete, and had no fingerprint. A hole that only
-  // looks steady takes a bit in format 2, and next to none in format 1, so that's left out too.
-  holes_size = F64(in_2.catalog.bytes().size) + in_2.catalog.sizes.sum(size => F64(size))
-  shared_size = F64(fingerprint_size) + holes_size
-  format_2_size = F64(in_2.bytes.size) - shared_size - given.flat_holes() / 8.0
-  has_holes = holes_size > 0.0
-  if not estimate.is_worth_trying(in_2.learned, folded, in_2.row_sizes, format_2_size, has_holes) {
-    return in_2.bytes
-  }
-
-  in_1 = writer.in_format_1(given, precision)
-  if 4.0 * (F64(in_1.size) - shared_size) <= 3.0 * format_2_size { in_1 } else { in_2.bytes }
-}
-
-// Returns none for a batch that doesn't suit format 2, or has a part that can't be stored.
-fn encode_in_format_2(given: Readings, precision: Precision) -> Format2Batch? {
-  claim if result is some(in_2) { holds(in_2.bytes, given, precision) }
-  claim if result is some(in_2) {
-    estimate.can_sample(in_2.learned, given) and in_2.row_sizes.size == given.part_count()
-  }
-
-  if given.points.size < lane_count or not given.are_lined_up() { return none }
-  writer.in_format_2(given, try survey.learn(given, precision))
+  choice.encode(Readings.with_holes(points, parts), precision)
 }
 
 // An opened batch, which borrows its bytes.

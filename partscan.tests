@@ -5,6 +5,8 @@ import ./src/entropy { Encoder }
 import ./src/format_1_header { Header }
 import ./src/format_2_rows
 import ./src/layout { Layout }
+import ./src/choice { Rival }
+import ./src/estimate
 import ./src/plain
 import ./src/readings { Row }
 import ./src/sampling
@@ -49,7 +51,7 @@ fn read_all(bytes: [u8]) -> List<List<Interval>> {
 fn expect_kept(points: [Point], parts: [List<Int>], precision: Precision) {
   bytes = encode(points, parts, precision)
   decoded = read_all(bytes)
-  if encode_in_format_2(Readings.of(points, parts), precision) is some(in_2) {
+  if choice.try_format_2(Readings.of(points, parts), precision) is some(in_2) {
     expect read_all(in_2.bytes) == decoded
   }
 
@@ -387,7 +389,7 @@ fn mixed_scans(point_count: Size, part_count: Size, edit rng: Rng) -> Scans {
 
 // `encode` would go on to see whether format 1 is much smaller.
 fn in_format_2(scans: Scans, precision: Precision) -> List<u8> {
-  in_2 = encode_in_format_2(Readings.of(scans.points, scans.parts), precision)
+  in_2 = choice.try_format_2(Readings.of(scans.points, scans.parts), precision)
     else panic("it was turned down")
   in_2.bytes
 }
@@ -590,19 +592,16 @@ fn ordinary_scans(part_count: Size) -> Scans {
 
 test "an ordinary batch stays in format 2, within 5% of format 1's size" {
   scans = ordinary_scans(each(30, 300))
-  Format2Batch { bytes: in_2, learned, row_sizes, .. } = encode_in_format_2(
-    Readings.of(scans.points, scans.parts),
-    Precision {},
-  ) else panic("it was turned down")
-  in_1 = writer.in_format_1(Readings.of(scans.points, scans.parts), Precision {})
-  expect 100 * in_2.size <= 105 * in_1.size
-  expect encode(scans.points, scans.parts) == in_2
+  given = Readings.of(scans.points, scans.parts)
+  in_2 = choice.try_format_2(given, Precision {}) else panic("it was turned down")
+  in_1 = writer.in_format_1(given, Precision {})
+  expect 100 * in_2.bytes.size <= 105 * in_1.size
+  expect encode(scans.points, scans.parts) == in_2.bytes
 
   // A poor estimate would have it encoded twice, or let an awkward batch by.
-  given = Readings.of(scans.points, scans.parts)
-  sample = estimate.Sample { given, parts: sampling.by_cost(row_sizes, 64) }
-  expect (estimate.format_1_size(learned, sample, 48) / F64(in_1.size) - 1.0).abs() < 0.1
-  expect not estimate.is_worth_trying(learned, given, row_sizes, F64(in_2.size))
+  sample = estimate.Sample { given, parts: sampling.by_cost(in_2.row_sizes, 64) }
+  expect (estimate.format_1_size(in_2.learned, sample, 48) / F64(in_1.size) - 1.0).abs() < 0.1
+  expect not Rival.of(in_2, given).may_be_beaten(in_2, given)
 }
 
 test "each doubling of `middle` costs about a bit a measurement" {
@@ -949,9 +948,8 @@ test "holes don't have a batch written twice if format 1 is nearly a fifth small
 
   points = points_of_500(640)
   given = Readings.with_holes(points, parts)
-  in_2 = encode_in_format_2(given, Precision {}) else panic("it was turned down")
-  size = F64(in_2.bytes.size) - F64(in_2.catalog.bytes().size + in_2.catalog.sizes.sum())
-  expect not estimate.is_worth_trying(in_2.learned, given, in_2.row_sizes, size, has_holes: true)
+  in_2 = choice.try_format_2(given, Precision {}) else panic("it was turned down")
+  expect not Rival.of(in_2, given).may_be_beaten(in_2, given)
 }
 
 test "a batch may miss every reading" {
@@ -1099,7 +1097,8 @@ test "any flipped bit in either batch stops a join" {
 test "a forged batch whose intervals aren't its own bins is refused, and not widened" {
   points = List.filled(64, Point(0, Limits.at_least(-500)))
   parts = List.filled(1, List.filled(64, 0))
-  sound = survey.learn(Readings.of(points, parts), Precision {}) else panic("it suits format 2")
+  sound = choice.layout_unless_wasteful(Readings.of(points, parts), Precision {})
+    else panic("it suits format 2")
 
   // This has no upper limit, so the room above it only sets the width of its bins.
   var blocks = copy sound.blocks

@@ -13,7 +13,7 @@
 // There are two formats, which give the same intervals. Format 2 (layout.stet,
 // format_2_rows.stet) is coded by vectors, and is many times faster. Format 1
 // (format_1_header.stet, format_1_rows.stet) is compact whatever it's given, so it takes
-// the batches that format 2 would waste space on.
+// the batches that format 2 would waste space on (choice.stet).
 //
 // Format 1 is written as version 3, and format 2 as version 4. Versions 1 and 2 are the same
 // without the fingerprint, and are only read.

@@ -1,5 +1,4 @@
-// Estimates what a batch would take in format 1, from a few thousand of its measurements. That
-// format gains wherever readings fall in clusters, which format 2's survey can't see.
+// Estimates what a batch would take in format 1, from a few thousand of its measurements.
 
 import parallel
 import ./entropy { max_groups, token_count }
@@ -10,9 +9,8 @@ import ./model
 import ./readings { Readings }
 import ./sampling { SampleSize, scattered }
 
-const few_points = 48
-const many_points = 512
-const part_sample = 64
+// The most parts that an estimate looks at.
+pub const part_sample = 64
 
 // A row's first state, its padding, its checksum and its size in the header.
 const bytes_per_row = 7
@@ -21,25 +19,6 @@ pub spec fn can_sample(learned: Layout, given: Readings) -> Bool {
   0 < given.points.size <= Size.max_items()
     and learned.point_count == given.points.size
     and given.can_be_stored()
-}
-
-// Whether format 1 might be a quarter smaller than `size`. That and `row_sizes` are format 2's. It
-// leaves room for its own error, and a quick look settles most batches.
-pub fn is_worth_trying(
-  learned: Layout,
-  given: Readings,
-  row_sizes: [Size],
-  size: F64,
-  has_holes: Bool = false,
-) -> Bool {
-  proved require can_sample(learned, given), row_sizes.size == given.part_count()
-
-  // Stand-ins can lower the estimate by about 2%, which mustn't cost a batch format 1's time if the
-  // complete one is spared it.
-  share = if has_holes { 0.78 } else { 0.8 }
-  sample = Sample { given, parts: sampling.by_cost(row_sizes, part_sample) }
-  format_1_size(learned, sample, few_points) < 0.9 * size
-    and format_1_size(learned, sample, many_points) < share * size
 }
 
 // A batch, and the positions of some of its parts.
@@ -72,7 +51,7 @@ data Cost { points: F64 = 0.0, weights: F64 = 0.0 }
 
 // What `count` points take, if they're like those at these positions.
 fn cost_of(learned: Layout, sample: Sample, positions: [Size], count: Int) -> Cost {
-  proved require sample.suits(learned), positions.size <= many_points
+  proved require sample.suits(learned), positions.size <= sampling.largest_sample
   proved require every at in positions { at < learned.point_count }
 
   if positions.is_empty() { return Cost {} }

@@ -1,5 +1,4 @@
-// The parts of a batch that may have holes, and the sample that a complete batch would take of
-// them.
+// The parts of a batch that may have holes, and the sample that it would have if it were complete.
 //
 // Where a point's holes are scattered, similar parts fill the gaps in its sample, so its usual
 // value stays about where it would be in the complete batch. That can save a bit a point in format

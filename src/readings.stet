@@ -8,7 +8,7 @@ part readings_proofs
 
 import masks
 import parallel
-import ./block { BlockValues, lane_count }
+import ./block { BlockValues, LaneSet, lane_count }
 import ./catalog { Replacement }
 import ./census
 import ./holed_sample { Sampled }
@@ -240,34 +240,20 @@ pub inline fn Readings.usual_among_holes(self, at: Size) -> Value? {
   blocks[at / lane_count].usual_to_store(at % lane_count)
 }
 
-// The share of the parts in which the point is a hole that only looks steady.
-pub inline fn Readings.flat_share(self, at: Size) -> F64 {
+// The share of the parts in which a constant point (stand_ins.stet) is a hole. It's 0 for any other
+// point.
+pub inline fn Readings.constant_share(self, at: Size) -> F64 {
   proved require at < @points.size
 
   :holed(_, blocks) = @given else return 0.0
   blocks[at / lane_count].constant_share(at % lane_count)
 }
 
-// How many rows of a block's sample are such holes, in each lane.
-pub fn Readings.flat_rows(self, index: Size) -> [u8; lane_count] {
+// The constant points of block `index`.
+pub inline fn Readings.constant_lanes(self, index: Size) -> LaneSet {
   proved require lane_count * index < @points.size
 
-  var counts = [u8(0); lane_count]
-  if @given is :complete(_) { return counts }
-  for lane in 0..min(@points.size - lane_count * index, lane_count) {
-    rows = @flat_share(lane_count * index + lane) * F64(@chosen.size)
-    counts[lane] = u8((rows + 0.5).to_int_clamped(0, sample_size))
-  }
-
-  counts
-}
-
-// About how many such holes there are in all.
-pub fn Readings.flat_holes(self) -> F64 {
-  if @given is :complete(_) { return 0.0 }
-  var shares = 0.0
-  for at in 0..@points.size { shares += @flat_share(at) }
-  shares * F64(@part_count())
+  if @given is :holed(_, blocks) { blocks[index].constant } else { 0 }
 }
 
 // Returns the points whose stored usual value isn't their own, in order.

@@ -6,7 +6,8 @@ import random { Rng }
 // benchmark's batch under 1% smaller, and took four times as long.
 pub const sample_size = 64
 
-pub type SampleSize = Int where 0 < it <= 512
+pub const largest_sample = 512
+pub type SampleSize = Int where 0 < it <= largest_sample
 
 // Returns a position at random from each of `most` equal stretches, or all, if there are no more.
 // Even steps could fall in with a cycle, such as parts that come from two cavities in turn.

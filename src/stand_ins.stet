@@ -16,7 +16,7 @@ import ./sampling { sample_size }
 pub type StandIns {
   pub readonly sampled: Frozen<Sampled>,
   spares: BlockValues = [0; lane_count],
-  constant: LaneSet = 0,
+  pub readonly constant: LaneSet = 0,
 
   // The readings in each row of the sample that mustn't fill a hole.
   unfit: [LaneSet; sample_size] = [0; sample_size],

@@ -6,32 +6,44 @@ import ./bins { Precision }
 import ./block { Block, Deviation, LowBits, lane_count, set_aside }
 import ./frames { Frames, no_symbol }
 import ./layout { Layout }
-import ./limits { Value }
+import ./limits { Point, Value }
 import ./model { Column }
 import ./readings { Readings }
 import ./sampling { sample_size }
 import ./trimming
 
-// Roughly what an escape takes in a row, and a point in a header.
-const escape_bits = 24
-const header_bits = 32
+// What a sample says of each block.
+pub type Survey {
+  pub readonly precision: Precision,
+  pub readonly blocks: List<Block>,
+  pub readonly tallies: List<Tally>,
+}
+  claim @tallies.size == @blocks.size
 
-// An estimate of the bits that a sample's rows take, and how many of them tANS would save.
-data Cost { bits: Int = 0, wasted: Int = 0 }
+// For each lane, the sum of its sample's symbols, how many of those are 0, and how many of its
+// readings have no symbol.
+pub data Tally {
+  sums: [i32; lane_count] = [0; lane_count],
+  zeros: [i16; lane_count] = [0; lane_count],
+  outside: [i16; lane_count] = [0; lane_count],
+}
 
-// Returns none if format 1 looks a quarter smaller, or if it comes across a measurement that's out
-// of range.
-pub fn learn(given: Readings, precision: Precision) -> Layout? {
+pub spec fn Survey.is_for(self, points: [Point]) -> Bool {
+  @blocks.size == (points.size + 63) / lane_count and every index in 0..@blocks.size {
+    @blocks[index].is_for(points.chunk_up_to(index, lane_count))
+      and layout.is_possible(@blocks[index], points.size - lane_count * index, @precision)
+  }
+}
+
+pub fn Survey.of(given: Readings, precision: Precision) -> Survey {
   proved require given.has_full_parts()
 
-  claim if result is some(learned) {
-    learned.is_for(given.points) and learned.precision == precision and learned.is_rebuildable()
-  }
+  claim result.is_for(given.points) and result.precision == precision
 
-  (points, part_count) = (given.points, given.part_count())
+  points = given.points
   network = sorting_network(given.sampled_count())
   var blocks = List.filled(points.size.ceil_div(lane_count), Block {})
-  var costs = List.filled(blocks.size, Cost {})
+  var tallies = List.filled(blocks.size, Tally {})
   parallel.each_index(blocks.size, index => {
     invariant blocks.size == (points.size + 63) / lane_count
     invariant every done in 0..index { blocks[done].is_for(points.chunk_up_to(done, lane_count)) }
@@ -46,14 +58,24 @@ pub fn learn(given: Readings, precision: Precision) -> Layout? {
     sample = sampled.rows()
     learn_usual(edit described, sample, network)
     relearn_holed_lanes(edit described, given, index)
-    costs[index] = learn_low_bits(edit described, sample, given.flat_rows(index), precision)
+    tallies[index] = learn_low_bits(edit described, sample, precision)
   })
 
-  // Both sides are for the whole batch, times the size of the sample.
-  headers = F64(header_bits * points.size * given.sampled_count())
-  total = costs.sum(cost => F64(cost.bits)) * F64(part_count) + headers
-  if 4.0 * costs.sum(cost => F64(cost.wasted)) * F64(part_count) > total { return none }
+  Survey { precision, blocks, tallies }
+}
 
+// Returns none if it comes across a measurement that's out of range.
+pub fn Survey.into_layout(take self, given: Readings) -> Layout? {
+  proved require given.has_full_parts(), @is_for(given.points)
+
+  claim if result is some(learned) {
+    learned.is_for(given.points)
+      and learned.precision == (old self).precision
+      and learned.is_rebuildable()
+  }
+
+  (points, precision) = (given.points, @precision)
+  blocks = take @blocks
   var aside = List<Column>()
   prove every at in 0..points.size {
     points[at] == points.chunk_up_to(at / lane_count, lane_count)[at % lane_count]
@@ -177,12 +199,7 @@ fn relearn_holed_lanes(edit described: Block, given: Readings, index: Size) {
 }
 
 // Chooses each lane's count of low bits, and sets aside those that don't fit a frame.
-simd fn learn_low_bits(
-  edit described: Block,
-  sample: [[Int]],
-  flat_rows: [u8; lane_count],
-  precision: Precision,
-) -> Cost {
+simd fn learn_low_bits(edit described: Block, sample: [[Int]], precision: Precision) -> Tally {
   proved require is_for_block(sample)
 
   claim described.has_points_of(old described)
@@ -231,19 +248,7 @@ simd fn learn_low_bits(
     if not has_bit(misfits, lane) { frames.same_lane_fits(tried, described, lane, precision) }
   }
 
-  // A symbol takes at least a bit, which is mostly wasted where one symbol is most of the sample.
-  var cost = Cost {}
-  for lane in 0..used {
-    // Holes that only look steady say nothing of which format suits the batch.
-    is_aside = described.kinds[lane] == set_aside
-    flat = if is_aside { 0 } else { Int(flat_rows[lane]) }
-    (size, low_bits) = (sample.size - flat, Int(described.low_bits[lane]))
-    escapes = if is_aside { size } else { outside[lane] }
-    cost.bits += escape_bits * escapes + (1 + low_bits) * size + (sums[lane] >> low_bits)
-    cost.wasted += escape_bits * escapes + max(2 * (zeros[lane] - flat) - size, 0)
-  }
-
-  cost
+  Tally { sums, zeros, outside }
 }
 
 // With normal noise, one low bit pays once the symbols' mean plus a half is 25/12, and another each

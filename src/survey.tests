@@ -1,4 +1,5 @@
 import random { Rng }
+import ./choice { layout_unless_wasteful }
 import ./limits { Limits, Point }
 
 fn points_of_500(count: Size) -> List<Point> {
@@ -37,8 +38,8 @@ test "it learns the usual values that the plain model does" (seed: u32, part_cou
     }
   }
 
-  learned =
-    learn(Readings.of(points, parts), Precision {}) else panic("an ordinary batch was turned down")
+  learned = layout_unless_wasteful(Readings.of(points, parts), Precision {})
+    else panic("an ordinary batch was turned down")
   for at, plain in model.learn(Readings.of(points, parts), Precision {}).columns {
     expect learned.column(at) == Column { ..plain, group: 0 }
   }
@@ -49,7 +50,7 @@ test "wild readings that nearly cancel are averaged exactly" {
   points = points_of_500(64)
   var parts = scanned(points, 2, 400, edit rng)
   (parts[0][30], parts[1][30]) = (-100_000, 100_200)
-  expect learn(Readings.of(points, parts), Precision {}) is some(learned)
+  expect layout_unless_wasteful(Readings.of(points, parts), Precision {}) is some(learned)
     and learned.column(30).usual == 100
 }
 
@@ -57,15 +58,9 @@ test "noisier points get more low bits" {
   (noise, low_bits) = each((40, 0), (100, 1), (200, 2), (450, 3))
   var rng = random.new(1)
   points = points_of_500(1)
-  learned = learn(Readings.of(points, scanned(points, 64, noise, edit rng)), Precision {})
+  learned =
+    layout_unless_wasteful(Readings.of(points, scanned(points, 64, noise, edit rng)), Precision {})
   expect learned is some(found) and found.blocks[0].low_bits[0] == low_bits
-}
-
-test "a batch that's very steady, or that often fails, is left to format 1" {
-  var rng = random.new(1)
-  points = points_of_500(70)
-  expect learn(Readings.of(points, scanned(points, 100, each(5, 600), edit rng)), Precision {})
-    is none
 }
 
 test "with holes, both formats learn usual values from the real readings alone" (
@@ -80,7 +75,8 @@ test "with holes, both formats learn usual values from the real readings alone" 
   })
 
   given = Readings.with_holes(points, parts)
-  learned = learn(given, Precision {}) else panic("an ordinary batch was turned down")
+  learned =
+    layout_unless_wasteful(given, Precision {}) else panic("an ordinary batch was turned down")
   for at, plain in model.learn(given, Precision {}).columns {
     expect learned.column(at) == Column { ..plain, group: 0 }
     real = parts.filter_map(part => part[at]).sorted()
@@ -91,4 +87,13 @@ test "with holes, both formats learn usual values from the real readings alone" 
       expect plain.usual == middle.sum() / middle.size
     }
   }
+}
+
+test "a batch that's very steady, or that often fails, is left to format 1" {
+  var rng = random.new(1)
+  points = points_of_500(70)
+  expect layout_unless_wasteful(
+    Readings.of(points, scanned(points, 100, each(5, 600), edit rng)),
+    Precision {},
+  ) is none
 }

@@ -3,6 +3,7 @@
 import ./bins { Precision }
 import ./catalog { Catalog }
 import ./container { Draft, are_rows_of, holds }
+import ./estimate
 import ./format_1_header { Header }
 import ./format_1_rows
 import ./format_2_rows
@@ -32,16 +33,16 @@ pub fn in_format_1(given: Readings, precision: Precision) -> List<u8> {
 // A batch in format 2, and what went into its header.
 pub data Format2Batch { bytes: List<u8>, learned: Layout, row_sizes: List<Size>, catalog: Catalog }
 
+pub spec fn Format2Batch.is_of(self, given: Readings) -> Bool {
+  estimate.can_sample(@learned, given) and @row_sizes.size == given.part_count()
+}
+
 // Returns none if a measurement is out of range.
 pub fn in_format_2(given: Readings, take learned: Layout) -> Format2Batch? {
   proved require given.has_full_parts(), learned.is_for(given.points), learned.is_rebuildable()
 
   claim if result is some(batch) { holds(batch.bytes, given, learned.precision) }
-  claim if result is some(batch) {
-    given.can_be_stored()
-      and batch.learned.point_count == given.points.size
-      and batch.row_sizes.size == given.part_count()
-  }
+  claim if result is some(batch) and given.points.size > 0 { batch.is_of(given) }
 
   draft = try write_rows(:format_2(learned), given)
   (row_sizes, catalog) = (draft.row_sizes, draft.catalog)
