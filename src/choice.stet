@@ -18,7 +18,7 @@ import ./layout { Layout }
 import ./readings { Readings }
 import ./refusal { BadPart }
 import ./sampling { sample_size }
-import ./survey { Survey, Tally }
+import ./survey { Cost, Survey, Tally }
 import ./writer { Format2Batch }
 
 // Format 1 is used if its size is no more than this share of format 2's.
@@ -69,34 +69,27 @@ pub fn layout_unless_wasteful(given: Readings, precision: Precision) -> Layout? 
     learned.is_for(given.points) and learned.precision == precision and learned.is_rebuildable()
   }
 
-  found = Survey.of(given, precision)
-  if is_wasteful(found, given) { none } else { found.into_layout(given) }
+  found = Survey.of(given, precision, (described, index, tally) => {
+    cost_of(described, index, tally, given)
+  })
+
+  if is_wasteful(found.costs, given) { none } else { found.into_layout(given) }
 }
 
 // Roughly what an escape takes in a row, and a point in a header.
 const escape_bits = 24
 const header_bits = 32
 
-// An estimate of the bits that a sample's rows take in format 2, and how many format 1 would save.
-data Cost { bits: F64 = 0.0, wasted: F64 = 0.0 }
-
-fn is_wasteful(found: Survey, given: Readings) -> Bool {
-  proved require found.is_for(given.points)
-
-  var bits = 0.0, wasted = 0.0
-  for index, described in found.blocks {
-    cost = cost_of(described, found.tallies[index], given, index)
-    (bits, wasted) = (bits + cost.bits, wasted + cost.wasted)
-  }
-
+fn is_wasteful(costs: [Cost], given: Readings) -> Bool {
   // Both sides are for the whole batch, times the size of the sample.
-  headers = F64(header_bits * given.points.size * given.sampled_count())
   part_count = F64(given.part_count())
-  wasted * part_count > (1.0 - winning_share) * (bits * part_count + headers)
+  headers = F64(header_bits * given.points.size * given.sampled_count())
+  total = costs.sum(cost => F64(cost.bits)) * part_count + headers
+  costs.sum(cost => F64(cost.wasted)) * part_count > (1.0 - winning_share) * total
 }
 
 // A symbol takes at least a bit, which is mostly wasted where one symbol is most of the sample.
-simd fn cost_of(described: Block, tally: Tally, given: Readings, index: Size) -> Cost {
+simd fn cost_of(described: Block, index: Size, tally: Tally, given: Readings) -> Cost {
   proved require lane_count * index < given.points.size
 
   (constant_holes, count) = (constant_holes_in_sample(given, index), given.sampled_count())
@@ -111,7 +104,7 @@ simd fn cost_of(described: Block, tally: Tally, given: Readings, index: Size) ->
     wasted += escape_bits * escapes + max(2 * (tally.zeros[lane] - left_out) - size, 0)
   }
 
-  Cost { bits: F64(bits), wasted: F64(wasted) }
+  Cost { bits, wasted }
 }
 
 // How many rows of a block's sample stand for constant holes, in each lane.

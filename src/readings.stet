@@ -262,9 +262,12 @@ pub fn Readings.replacements(self) -> List<Replacement> {
 
   var found = List<Replacement>()
   :holed(_, blocks) = @given else return found
-  for at in 0..@points.size {
-    reason = blocks[at / lane_count].replacement(at % lane_count) else continue
-    found.push(Replacement { at, reason })
+  for index, fillers in blocks {
+    // Only a constant point is ever replaced.
+    if fillers.constant == 0 { continue }
+    for at in lane_count * index..min(lane_count * (index + 1), @points.size) {
+      found.push(Replacement { at, reason: fillers.replacement(at % lane_count) else continue })
+    }
   }
 
   found

@@ -92,6 +92,9 @@ fn StandIns.use_spare(edit self, lane: Lane, spare: Value) {
   claim @sampled.rows.size == (old self).sampled.rows.size
 
   @spares[lane] = spare
+
+  // The sample of a point with no readings has nothing else already.
+  if has_lane(@sampled.never_measured, lane) { return }
   var owed = 0.5
   for row in 0..@sampled.rows.size {
     if not has_lane(@unfit[row], lane) { continue }
@@ -124,18 +127,19 @@ pub inline fn StandIns.constant_share(self, lane: Lane) -> F64 {
 }
 
 // Returns the sample that the coders learn from, or none if that's just the sampled readings.
-pub fn StandIns.sample_with_spares(self) -> List<BlockValues>? {
+pub simd fn StandIns.sample_with_spares(self) -> List<BlockValues>? {
   claim if result is some(rows) { rows.size == @sampled.rows.size }
 
   if @displaced.all(lanes => lanes == 0) { return none }
-  var rows = copy @sampled.rows
-  for row, edit values in rows {
-    var left = @displaced[row]
-    while left != 0 {
-      lane = masks.first_set_bit(left)
-      left = masks.clear_first_set_bit(left)
-      values[lane] = @spares[lane]
+  var rows = List<BlockValues>()
+  rows.reserve_exact(@sampled.rows.size)
+  for row, readings in @sampled.rows {
+    var values: BlockValues = [0; lane_count]
+    for lane in 0..lane_count {
+      values[lane] = if has_lane(@displaced[row], lane) { @spares[lane] } else { readings[lane] }
     }
+
+    rows.push(values)
   }
 
   rows

@@ -15,18 +15,16 @@ import ./trimming
 // What a sample says of each block.
 pub type Survey {
   pub readonly precision: Precision,
-  pub readonly blocks: List<Block>,
-  pub readonly tallies: List<Tally>,
+  blocks: List<Block>,
+  pub readonly costs: List<Cost>,
 }
-  claim @tallies.size == @blocks.size
+
+// An estimate of the bits that a sample's rows take in format 2, and how many format 1 would save.
+pub data Cost { bits: Int = 0, wasted: Int = 0 }
 
 // For each lane, the sum of its sample's symbols, how many of those are 0, and how many of its
 // readings have no symbol.
-pub data Tally {
-  sums: [i32; lane_count] = [0; lane_count],
-  zeros: [i16; lane_count] = [0; lane_count],
-  outside: [i16; lane_count] = [0; lane_count],
-}
+pub data Tally { sums: [i32; lane_count], zeros: [i16; lane_count], outside: [i16; lane_count] }
 
 pub spec fn Survey.is_for(self, points: [Point]) -> Bool {
   @blocks.size == (points.size + 63) / lane_count and every index in 0..@blocks.size {
@@ -35,7 +33,12 @@ pub spec fn Survey.is_for(self, points: [Point]) -> Bool {
   }
 }
 
-pub fn Survey.of(given: Readings, precision: Precision) -> Survey {
+// `weigh` is given each block and its position, while that's still in a core's cache.
+pub fn Survey.of(
+  given: Readings,
+  precision: Precision,
+  weigh: pure fn(Block, Size, Tally) -> Cost,
+) -> Survey {
   proved require given.has_full_parts()
 
   claim result.is_for(given.points) and result.precision == precision
@@ -43,7 +46,7 @@ pub fn Survey.of(given: Readings, precision: Precision) -> Survey {
   points = given.points
   network = sorting_network(given.sampled_count())
   var blocks = List.filled(points.size.ceil_div(lane_count), Block {})
-  var tallies = List.filled(blocks.size, Tally {})
+  var costs = List.filled(blocks.size, Cost {})
   parallel.each_index(blocks.size, index => {
     invariant blocks.size == (points.size + 63) / lane_count
     invariant every done in 0..index { blocks[done].is_for(points.chunk_up_to(done, lane_count)) }
@@ -58,10 +61,11 @@ pub fn Survey.of(given: Readings, precision: Precision) -> Survey {
     sample = sampled.rows()
     learn_usual(edit described, sample, network)
     relearn_holed_lanes(edit described, given, index)
-    tallies[index] = learn_low_bits(edit described, sample, precision)
+    tally = learn_low_bits(edit described, sample, precision)
+    costs[index] = weigh(described, index, tally)
   })
 
-  Survey { precision, blocks, tallies }
+  Survey { precision, blocks, costs }
 }
 
 // Returns none if it comes across a measurement that's out of range.
