@@ -15,7 +15,7 @@ import ./block { Block, lane_count, set_aside }
 import ./container { fingerprint_size, holds }
 import ./estimate { Sample, format_1_size }
 import ./layout { Layout }
-import ./readings { Readings }
+import ./readings { Readings, Shares }
 import ./refusal { BadPart }
 import ./sampling { sample_size }
 import ./survey { Cost, Survey, Tally }
@@ -69,10 +69,7 @@ pub fn layout_unless_wasteful(given: Readings, precision: Precision) -> Layout? 
     learned.is_for(given.points) and learned.precision == precision and learned.is_rebuildable()
   }
 
-  found = Survey.of(given, precision, (described, index, tally) => {
-    cost_of(described, index, tally, given)
-  })
-
+  found = Survey.of(given, precision, cost_of)
   if is_wasteful(found.costs, given) { none } else { found.into_layout(given) }
 }
 
@@ -89,36 +86,24 @@ fn is_wasteful(costs: [Cost], given: Readings) -> Bool {
 }
 
 // A symbol takes at least a bit, which is mostly wasted where one symbol is most of the sample.
-simd fn cost_of(described: Block, index: Size, tally: Tally, given: Readings) -> Cost {
-  proved require lane_count * index < given.points.size
-
-  (constant_holes, count) = (constant_holes_in_sample(given, index), given.sampled_count())
-  var bits = 0, wasted = 0
-  for lane in 0..min(given.points.size - lane_count * index, lane_count) {
+simd fn cost_of(described: Block, tally: Tally, constant_shares: Shares?) -> Cost {
+  var cost = Cost {}
+  for lane in 0..tally.used {
     // At a point that's set aside, a constant hole costs what any reading does.
     is_aside = described.kinds[lane] == set_aside
-    left_out = if is_aside { 0 } else { Int(constant_holes[lane]) }
-    (size, low_bits) = (count - left_out, Int(described.low_bits[lane]))
+    left_out = if not is_aside and constant_shares is some(shares) {
+      (shares[lane] * F64(tally.size) + 0.5).to_int_clamped(0, sample_size)
+    } else {
+      0
+    }
+
+    (size, low_bits) = (tally.size - left_out, Int(described.low_bits[lane]))
     escapes = if is_aside { size } else { tally.outside[lane] }
-    bits += escape_bits * escapes + (1 + low_bits) * size + (tally.sums[lane] >> low_bits)
-    wasted += escape_bits * escapes + max(2 * (tally.zeros[lane] - left_out) - size, 0)
+    cost.bits += escape_bits * escapes + (1 + low_bits) * size + (tally.sums[lane] >> low_bits)
+    cost.wasted += escape_bits * escapes + max(2 * (tally.zeros[lane] - left_out) - size, 0)
   }
 
-  Cost { bits, wasted }
-}
-
-// How many rows of a block's sample stand for constant holes, in each lane.
-fn constant_holes_in_sample(given: Readings, index: Size) -> [u8; lane_count] {
-  proved require lane_count * index < given.points.size
-
-  var counts = [u8(0); lane_count]
-  if given.constant_lanes(index) == 0 { return counts }
-  for lane in 0..min(given.points.size - lane_count * index, lane_count) {
-    rows = given.constant_share(lane_count * index + lane) * F64(given.sampled_count())
-    counts[lane] = u8((rows + 0.5).to_int_clamped(0, sample_size))
-  }
-
-  counts
+  cost
 }
 
 // ## Once format 2 is written
@@ -130,20 +115,18 @@ pub data Rival { size: F64, shared: F64 }
 pub fn Rival.of(in_2: Format2Batch, given: Readings) -> Rival {
   lists = F64(in_2.catalog.bytes().size) + in_2.catalog.sizes.sum(size => F64(size))
   shared = F64(fingerprint_size) + lists
-  Rival { size: F64(in_2.bytes.size) - shared - constant_holes_in_batch(given) / 8.0, shared }
+  Rival { size: F64(in_2.bytes.size) - shared - constant_holes(given) / 8.0, shared }
 }
 
 // It's an estimate, as the points' shares are.
-fn constant_holes_in_batch(given: Readings) -> F64 {
-  var shares = 0.0
+fn constant_holes(given: Readings) -> F64 {
+  var total = 0.0
   for index in 0..given.points.size.ceil_div(lane_count) {
-    if given.constant_lanes(index) == 0 { continue }
-    for at in lane_count * index..min(lane_count * (index + 1), given.points.size) {
-      shares += given.constant_share(at)
-    }
+    shares = given.constant_shares(index) else continue
+    for share in shares { total += share }
   }
 
-  shares * F64(given.part_count())
+  total * F64(given.part_count())
 }
 
 // Whether format 1 is worth writing. It gains wherever readings fall in clusters, which the survey

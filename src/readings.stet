@@ -8,7 +8,7 @@ part readings_proofs
 
 import masks
 import parallel
-import ./block { BlockValues, LaneSet, lane_count }
+import ./block { BlockValues, lane_count }
 import ./catalog { Replacement }
 import ./census
 import ./holed_sample { Sampled }
@@ -240,20 +240,18 @@ pub inline fn Readings.usual_among_holes(self, at: Size) -> Value? {
   blocks[at / lane_count].usual_to_store(at % lane_count)
 }
 
-// The share of the parts in which a constant point (stand_ins.stet) is a hole. It's 0 for any other
-// point.
-pub inline fn Readings.constant_share(self, at: Size) -> F64 {
-  proved require at < @points.size
+pub type Shares = [F64; lane_count]
 
-  :holed(_, blocks) = @given else return 0.0
-  blocks[at / lane_count].constant_share(at % lane_count)
-}
-
-// The constant points of block `index`.
-pub inline fn Readings.constant_lanes(self, index: Size) -> LaneSet {
+// Returns the share of the parts that are constant holes (stand_ins.stet) at each of a block's
+// points, or none if it has no constant point.
+pub fn Readings.constant_shares(self, index: Size) -> Shares? {
   proved require lane_count * index < @points.size
 
-  if @given is :holed(_, blocks) { blocks[index].constant } else { 0 }
+  :holed(_, blocks) = @given else return none
+  if blocks[index].constant == 0 { return none }
+  var shares = [0.0; lane_count]
+  for lane in 0..lane_count { shares[lane] = blocks[index].constant_share(lane) }
+  shares
 }
 
 // Returns the points whose stored usual value isn't their own, in order.

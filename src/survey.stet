@@ -8,7 +8,7 @@ import ./frames { Frames, no_symbol }
 import ./layout { Layout }
 import ./limits { Point, Value }
 import ./model { Column }
-import ./readings { Readings }
+import ./readings { Readings, Shares }
 import ./sampling { sample_size }
 import ./trimming
 
@@ -22,9 +22,16 @@ pub type Survey {
 // An estimate of the bits that a sample's rows take in format 2, and how many format 1 would save.
 pub data Cost { bits: Int = 0, wasted: Int = 0 }
 
-// For each lane, the sum of its sample's symbols, how many of those are 0, and how many of its
-// readings have no symbol.
-pub data Tally { sums: [i32; lane_count], zeros: [i16; lane_count], outside: [i16; lane_count] }
+// A block's sample, counted. It has `size` rows, which use the first `used` lanes.
+pub data Tally {
+  size: Size,
+  used: Size,
+
+  // The sum of each lane's symbols, how many of those are 0, and how many readings have no symbol.
+  sums: [i32; lane_count],
+  zeros: [i16; lane_count],
+  outside: [i16; lane_count],
+} where size <= sample_size and used <= lane_count
 
 pub spec fn Survey.is_for(self, points: [Point]) -> Bool {
   @blocks.size == (points.size + 63) / lane_count and every index in 0..@blocks.size {
@@ -33,11 +40,12 @@ pub spec fn Survey.is_for(self, points: [Point]) -> Bool {
   }
 }
 
-// `weigh` is given each block and its position, while that's still in a core's cache.
+// `weigh` is given each block, its tally and its constant holes, while those are still in a core's
+// cache.
 pub fn Survey.of(
   given: Readings,
   precision: Precision,
-  weigh: pure fn(Block, Size, Tally) -> Cost,
+  weigh: pure fn(Block, Tally, Shares?) -> Cost,
 ) -> Survey {
   proved require given.has_full_parts()
 
@@ -62,7 +70,7 @@ pub fn Survey.of(
     learn_usual(edit described, sample, network)
     relearn_holed_lanes(edit described, given, index)
     tally = learn_low_bits(edit described, sample, precision)
-    costs[index] = weigh(described, index, tally)
+    costs[index] = weigh(described, tally, given.constant_shares(index))
   })
 
   Survey { precision, blocks, costs }
@@ -252,7 +260,7 @@ simd fn learn_low_bits(edit described: Block, sample: [[Int]], precision: Precis
     if not has_bit(misfits, lane) { frames.same_lane_fits(tried, described, lane, precision) }
   }
 
-  Tally { sums, zeros, outside }
+  Tally { size: sample.size, used, sums, zeros, outside }
 }
 
 // With normal noise, one low bit pays once the symbols' mean plus a half is 25/12, and another each

@@ -2,7 +2,7 @@
 
 import ./bins { Precision }
 import ./catalog { Catalog }
-import ./container { Draft, are_rows_of, holds }
+import ./container { Draft, are_rows_of, holds, is_row }
 import ./estimate
 import ./format_1_header { Header }
 import ./format_1_rows
@@ -11,7 +11,7 @@ import ./layout { Layout }
 import ./limits { can_store }
 import ./model { Model }
 import ./reader { Plan }
-import ./readings { Readings }
+import ./readings { Readings, Row }
 import ./refusal { BadPart }
 
 // Parts are encoded this many at a time, so that a whole batch is never in memory twice.
@@ -48,16 +48,7 @@ pub fn in_format_2(given: Readings, take learned: Layout) -> Format2Batch? {
   (row_sizes, catalog) = (draft.row_sizes, draft.catalog)
   spec written = draft.written(:format_2(learned))
   bytes = draft.finish(:format_2, learned.header_bytes(row_sizes))
-  prove every index in 0..given.part_count() {
-    can_store(given.filled(index), given.points.size)
-  } by {
-    format_2_rows.row_has_values(
-      learned,
-      written.rows[index][written.catalog.sizes[index]..],
-      given.filled(index),
-    )
-  }
-
+  prove written.is_in(bytes, given, learned.precision)
   Format2Batch { bytes, learned, row_sizes, catalog }
 }
 
@@ -76,18 +67,49 @@ spec fn Coder.suits(self, given: Readings) -> Bool {
     :format_1(learned, tables) => tables.is_for(learned) and every index in 0..given.part_count() {
       format_1_rows.can_write(learned, given.filled(index))
     }
-    :format_2(learned) => learned.point_count == given.points.size
+    :format_2(learned) => learned.is_for(given.points)
   }
 }
 
-// Returns a draft with every part's row. Only format 2 can return none, since its measurements
-// aren't checked beforehand.
+// Returns the rows of `count` parts, from `first` on. Only format 2 can return none, since its
+// measurements aren't checked beforehand.
+fn Coder.rows(self, given: Readings, first: Size, count: Size) -> List<Row>? {
+  proved require @suits(given), first + count <= given.part_count()
+
+  claim result is not none or self is :format_2(_)
+  claim if result is some(rows) {
+    rows.size == count and every i in 0..count {
+      is_row(@plan(), rows[i].holes + rows[i].coded, rows[i].holes.size, given.scanned(first + i))
+    }
+  }
+
+  claim if result is not none {
+    every index in first..first + count { can_store(given.filled(index), given.points.size) }
+  }
+
+  match self {
+    :format_1(learned, tables) => tables.encode(learned, given, first, count)
+    :format_2(learned) => {
+      rows = try format_2_rows.encode(learned, given, first, count)
+      prove every index in first..first + count {
+        can_store(given.filled(index), given.points.size)
+      } by {
+        format_2_rows.row_has_values(learned, rows[index - first].coded, given.filled(index))
+      }
+
+      rows
+    }
+  }
+}
+
+// Returns a draft with every part's row.
 fn write_rows(coder: Coder, given: Readings) -> Draft? {
   proved require coder.suits(given)
 
   claim result is not none or coder is :format_2(_)
   claim if result is some(draft) {
-    draft.is_for(given)
+    given.can_be_stored()
+      and draft.is_for(given)
       and draft.rows.size == given.part_count()
       and are_rows_of(coder.plan(), draft.rows, draft.catalog.sizes, given)
   }
@@ -97,13 +119,12 @@ fn write_rows(coder: Coder, given: Readings) -> Draft? {
     invariant draft.rows.size == min(parts_per_wave * wave, given.part_count())
     invariant are_rows_of(coder.plan(), draft.rows, draft.catalog.sizes, given)
     invariant draft.is_for(given)
+    invariant every index in 0..draft.rows.size {
+      can_store(given.filled(index), given.points.size)
+    }
 
     first = parts_per_wave * wave
-    count = min(given.part_count() - first, parts_per_wave)
-    draft.add(match coder {
-      :format_1(learned, tables) => tables.encode(learned, given, first, count)
-      :format_2(learned) => try format_2_rows.encode(learned, given, first, count)
-    })
+    draft.add(try coder.rows(given, first, min(given.part_count() - first, parts_per_wave)))
   }
 
   draft
