@@ -1,34 +1,26 @@
+import crc
 import random { Rng }
-import ./demo/supplier
-import ./src/container { Draft }
+import ./demo/supplier { Scans }
+import ./src/choice { Rival }
+import ./src/container { Draft, checksum_size, fingerprint_size, header_start, magic, row_checksum }
 import ./src/entropy { Encoder }
+import ./src/estimate
 import ./src/format_1_header { Header }
 import ./src/format_2_rows
 import ./src/layout { Layout }
-import ./src/choice { Rival }
-import ./src/estimate
+import ./src/limits
+import ./src/model
 import ./src/plain
-import ./src/readings { Row }
+import ./src/reader { Format }
+import ./src/readings { Readings, Row }
 import ./src/sampling
 import ./src/writer { parts_per_wave }
-
-fn bracket() -> List<Point> {
-  [
-    Point(12_000, Limits.between(11_500, 12_500)),
-    Point(0, Limits.at_most(300)),
-    Point(2000, Limits.at_least(1800)),
-  ]
+import ./tests/support/batches {
+  in_format_1, in_format_2, part_edges, read_all, rows_of, stored_brackets, stored_with_holes,
 }
-
-const brackets: List<List<Int>> = [[12_040, 110, 2010], [12_500, 301, 1800], [11_499, 90, 1990]]
-
-// The brackets in either format. Format 2 needs more points, so there they have 63 more that pass.
-fn stored_brackets(format: Format) -> List<u8> {
-  copies = if format == :format_2 { 21 } else { 0 }
-  bytes =
-    encode(bracket().repeat(1 + copies), brackets.map(part => part + brackets[0].repeat(copies)))
-  expect bytes[3] == format.version
-  bytes
+import ./tests/support/made_up {
+  awkward_scans, bracket, brackets, mixed_scans, most, no_limits, noise, points_of_500,
+  with_random_holes,
 }
 
 fn assemble(format: Format, header_bytes: [u8], rows: [List<u8>]) -> List<u8> {
@@ -40,11 +32,6 @@ fn assemble(format: Format, header_bytes: [u8], rows: [List<u8>]) -> List<u8> {
 // The header that `assemble` would be given.
 fn header_of(bytes: [u8]) -> List<u8> {
   copy bytes[header_start + fingerprint_size..header_start + Int(bytes.load_le64(4))]
-}
-
-fn read_all(bytes: [u8]) -> List<List<Interval>> {
-  batch = open(bytes)
-  List.filled_by(batch.part_count(), index => batch.part(index).intervals)
 }
 
 // Stores the parts, and holds what's read back to the first three rules in NOTES.md.
@@ -187,12 +174,10 @@ test "any flipped bit is noticed" {
 
 test "a part can be read when all the others are damaged" {
   sound = stored_brackets(each(Format.all))
-  kept = each(0..3)
-  var bytes = copy sound, end = sound.size
-  for index, stored in reverse open(sound).parts {
-    start = end - stored.row.size - checksum_size
-    if index != kept { bytes[start..end].fill(0xff) }
-    end = start
+  (kept, edges) = (each(0..3), part_edges(sound))
+  var bytes = copy sound
+  for index in 0..3 {
+    if index != kept { bytes[edges[index]..edges[index + 1]].fill(0xff) }
   }
 
   expect open(bytes).part(kept).intervals == read_all(sound)[kept]
@@ -201,8 +186,8 @@ test "a part can be read when all the others are damaged" {
 
 test "parts that changed places are refused" {
   var bytes = encode(bracket()[..1], [[11_600], [12_400]])
-  [first, second] = open(bytes).parts.map(stored => stored.row.size + checksum_size)
-    else panic("there are two parts")
+  [first, second] =
+    rows_of(bytes).map(row => row.size + checksum_size) else panic("there are two parts")
   expect first == second
   bytes.last_items(first + second).rotate_left(first)
   expect open(bytes).part(each(0, 1)) fails :damaged_part(_)
@@ -214,8 +199,8 @@ test "a part from a batch with another header is refused" {
     encode([Point(design, Limits.between(design - 500, design + 500))], [[design + 40]])
   }) else panic("there are two batches")
 
-  row = open(theirs).parts[0].row
-  expect open(ours).parts[0].row == row
+  row = rows_of(theirs)[0]
+  expect rows_of(ours)[0] == row
   start = ours.size - row.size - checksum_size
   mixed = concat([ours[..start], theirs[start..]])
   expect open(mixed).part(0) fails :damaged_part(0)
@@ -357,49 +342,12 @@ test "failures explain themselves" {
   expect "{BadPoint.crossed_limits(2, 1)}" == "the lower limit 2 is above the upper limit 1"
 }
 
-data Scans { points: List<Point>, parts: List<List<Int>> }
-
-// Most of its points are ordinary, so that format 2 takes it, and the rest try each way out of it.
-fn mixed_scans(point_count: Size, part_count: Size, edit rng: Rng) -> Scans {
-  var points = List<Point>(), parts = List.filled(part_count, List<Int>())
-  for at in 0..point_count {
-    oddity = if at % 50 == 7 { rng.below(6) } else { -1 }
-    design = rng.between(-1000, 1000) << rng.below(if oddity == 0 { 49 } else { 20 })
-    margin = if oddity == 1 { rng.below(1 << rng.below(30)) } else { rng.between(20, 400) }
-    (low, high) = (design - margin, design + margin + rng.below(10))
-    allowed = if oddity == 2 {
-      Limits.between(limits.min_value, limits.max_value)
-    } else {
-      [Limits.between(low, high), Limits.at_least(low), Limits.at_most(high)][rng.below(3)]
-    }
-
-    points.push(Point(design, allowed))
-    mean = design + if oddity == 3 { rng.between(-20, 20) * margin } else { 0 }
-    for edit part in parts {
-      part.push(match oddity {
-        4 => [low, high][rng.below(2)] + rng.between(-1, 1)
-        5 if rng.chance(0.2) => [limits.min_value, limits.max_value, low - 65_536][rng.below(3)]
-        else => mean + rng.between(-margin, margin)
-      })
-    }
-  }
-
-  Scans { points, parts }
-}
-
-// `encode` would go on to see whether format 1 is much smaller.
-fn in_format_2(scans: Scans, precision: Precision) -> List<u8> {
-  in_2 = choice.try_format_2(Readings.of(scans.points, scans.parts), precision)
-    else panic("it was turned down")
-  in_2.bytes
-}
-
 test "format 2 gives all of format 1's answers" (seed: u32) {
   var rng = random.new(seed)
   scans = mixed_scans(rng.between(64, 200), rng.below(1 << rng.below(8)), edit rng)
   precision = Precision { middle: rng.between(4, 4 << rng.below(8)), edge: rng.between(1, 600) }
   in_2 = in_format_2(scans, precision)
-  in_1 = writer.in_format_1(Readings.of(scans.points, scans.parts), precision)
+  in_1 = in_format_1(scans, precision)
   expect in_2[3] == Format.format_2.version
   expect read_all(in_2) == read_all(in_1)
   expect open(in_2).points() == scans.points and open(in_2).limits() == open(in_1).limits()
@@ -448,10 +396,10 @@ test "a batch of steady points still takes well under a bit a measurement" {
 test "a forged batch in format 2 can't crash the reader" (seed: u32) {
   var rng = random.new(seed)
   scans = mixed_scans(70, 2, edit rng)
-  sound = in_format_2(scans, Precision {})
+  sound = in_format_2(scans)
   expect sound[3] == Format.format_2.version
   for _ in 0..20 {
-    var pieces = open(sound).parts.map(stored => stored.row.list())
+    var pieces = rows_of(sound)
     pieces.push(header_of(sound))
     for _ in 0..rng.between(1, 3) {
       edit piece = pieces[rng.below(3)]
@@ -474,17 +422,8 @@ fn bits_each(bytes: [u8], scans: Scans) -> F64 {
 // What README.md and NOTES.md say of the choice of format.
 fn expect_compact(scans: Scans, precision: Precision) -> List<u8> {
   bytes = encode(scans.points, scans.parts, precision)
-  expect 3 * bytes.size
-    <= 4 * writer.in_format_1(Readings.of(scans.points, scans.parts), precision).size
+  expect 3 * bytes.size <= 4 * in_format_1(scans, precision).size
   bytes
-}
-
-fn noise(deviation: Int, edit rng: Rng) -> Int {
-  (F64(deviation) * rng.normal()).round().to_int() else panic("a normal draw is finite")
-}
-
-fn points_of_500(count: Size) -> List<Point> {
-  List.filled(count, Point(0, Limits.between(-500, 500)))
 }
 
 test "a gauge that reads in coarse steps is stored compactly" {
@@ -506,35 +445,6 @@ test "parts from two cavities in turn are stored compactly" {
 
   scans = Scans { points: points_of_500(2000), parts }
   expect bits_each(expect_compact(scans, Precision {}), scans) < 4.1
-}
-
-// Each point is plain, coarsely read, split between cavities, drifting, steady, often dented or
-// very wide. A batch mixes up to two of those.
-fn awkward_scans(edit rng: Rng) -> Scans {
-  (part_count, cavities, step) =
-    (1 + rng.below(1 << rng.between(1, 8)), rng.between(2, 4), rng.between(20, 200))
-  (habits, second_share) = ([rng.below(7), rng.below(7)], rng.float())
-  var points = List<Point>(), parts = List.filled(part_count, List<Int>())
-  for at in 0..rng.between(64, 300) {
-    habit = habits[Int(rng.chance(second_share))]
-    (design, margin) = (700 * at, if habit == 6 { 50_000 } else { 500 })
-    points.push(Point(design, Limits.between(design - margin, design + margin)))
-    offsets = List.filled_by(cavities, _ => noise(100, edit rng))
-    for index, edit part in parts {
-      part.push(
-        design + match habit {
-          1 => noise(80, edit rng).floor_div(step) * step
-          2 => offsets[index % cavities] + noise(20, edit rng)
-          3 => 2 * offsets[0] * index / part_count + noise(20, edit rng)
-          4 => offsets[0]
-          5 if rng.chance(0.03) => 900
-          else => noise(margin / 6, edit rng)
-        }
-      )
-    }
-  }
-
-  Scans { points, parts }
 }
 
 test "an awkward batch is at most a third larger than in format 1" {
@@ -585,10 +495,7 @@ test "a lopsided batch is at most a third larger than in format 1" {
   _ = expect_compact(lopsided_scans(each(0..100), each(Oddity.all)), Precision {})
 }
 
-fn ordinary_scans(part_count: Size) -> Scans {
-  made = supplier.scans(1000, part_count)
-  Scans { points: made.points, parts: made.parts }
-}
+fn ordinary_scans(part_count: Size) -> Scans { supplier.scans(1000, part_count) }
 
 test "an ordinary batch stays in format 2, within 5% of format 1's size" {
   scans = ordinary_scans(each(30, 300))
@@ -664,17 +571,7 @@ test "the usual deviations are near those of all the parts, whatever cycle they 
 
 // ## Pieces of two copies
 
-// Where each part starts, and then where the last one ends.
-fn part_edges(bytes: [u8]) -> List<Int> {
-  var edges: List<Int> = [header_start + Int(bytes.load_le64(4)) + checksum_size]
-  for index, stored in open(bytes).parts {
-    edges.push(edges[index] + stored.row.size + checksum_size)
-  }
-
-  edges
-}
-
-fn joined_after_part_0(front: [u8], rest: [u8]) -> List<u8> {
+fn spliced_after_part_0(front: [u8], rest: [u8]) -> List<u8> {
   concat([front[..part_edges(front)[1]], rest[part_edges(rest)[1]..]])
 }
 
@@ -695,7 +592,7 @@ test "a part from a copy in which two changed places is refused" {
     (501, 499, Interval { low: 501, high: 501 }, Verdict.failed),
   )
   mixed =
-    joined_after_part_0(copy_with([first, 0, 0, 0, last], 1), copy_with([last, 0, 0, 0, first], 1))
+    spliced_after_part_0(copy_with([first, 0, 0, 0, last], 1), copy_with([last, 0, 0, 0, first], 1))
   batch = open(mixed)
   expect batch.part(0).intervals == [interval]
   expect batch.part(0).check(batch.limits()).overall() == verdict
@@ -716,7 +613,7 @@ test "a pass and a fail never read as two of either, wherever a write stops" {
 
 test "a failing reading from before a correction is refused" {
   mixed =
-    joined_after_part_0(copy_with([511, 0, 0, 0, 521], 64), copy_with([510, 0, 0, 0, 520], 64))
+    spliced_after_part_0(copy_with([511, 0, 0, 0, 521], 64), copy_with([510, 0, 0, 0, 520], 64))
   expect open(mixed).part(0).intervals[0].exact() == 511
   expect open(mixed).part(4) fails :damaged_part(4)
 }
@@ -743,7 +640,7 @@ test "any one of 300 parts is refused if it's left over, and the others still re
 
 test "a batch with a fingerprint and one without refuse each other's parts" {
   newer = encode(bracket(), brackets)
-  mixed = each(joined_after_part_0(newer, format_1), joined_after_part_0(format_1, newer))
+  mixed = each(spliced_after_part_0(newer, format_1), spliced_after_part_0(format_1, newer))
   expect open(mixed).part(0).intervals == read_all(newer)[0]
   expect open(mixed).part(each(1, 2)) fails :damaged_part(_)
 }
@@ -752,34 +649,35 @@ test "the same scans give the same bytes each time" {
   var rng = random.new(1)
   scans = mixed_scans(64, 2 * parts_per_wave + 1, edit rng)
   format = each(Format.all)
-  first = scans.stored(format)
-  expect scans.stored(format) == first
+  first = stored(scans, format)
+  expect stored(scans, format) == first
 }
 
 // Small changes, which often leave what's usual and the size of each row as they were.
 type Correction = one_reading | same_in_two_parts | readings_swapped | parts_swapped | parts_rotated
 
-fn Scans.correct(edit self, correction: Correction, edit rng: Rng) {
-  (one, other, at) = (rng.below(@parts.size), rng.below(@parts.size), rng.below(@points.size))
+fn correct(edit scans: Scans, correction: Correction, edit rng: Rng) {
+  (one, other, at) =
+    (rng.below(scans.parts.size), rng.below(scans.parts.size), rng.below(scans.points.size))
   step = [1, -1, 32, -32][rng.below(4)]
   match correction {
-    :one_reading => @parts[one][at] += step
+    :one_reading => scans.parts[one][at] += step
     :same_in_two_parts => {
-      for index in [one, other] { @parts[index][at] += step }
+      for index in [one, other] { scans.parts[index][at] += step }
     }
     :readings_swapped => {
-      reading = @parts[one][at]
-      @parts[one][at] = replace(edit @parts[other][at], reading)
+      reading = scans.parts[one][at]
+      scans.parts[one][at] = replace(edit scans.parts[other][at], reading)
     }
-    :parts_swapped => @parts.swap(one, other)
-    :parts_rotated => @parts.rotate_left(one)
+    :parts_swapped => scans.parts.swap(one, other)
+    :parts_rotated => scans.parts.rotate_left(one)
   }
 }
 
-fn Scans.stored(self, format: Format) -> List<u8> {
+fn stored(scans: Scans, format: Format) -> List<u8> {
   match format {
-    :format_1 => writer.in_format_1(Readings.of(@points, @parts), Precision {})
-    :format_2 => in_format_2(self, Precision {})
+    :format_1 => in_format_1(scans)
+    :format_2 => in_format_2(scans)
   }
 }
 
@@ -819,9 +717,9 @@ test "pieces of two copies only read as the copy whose header they have" {
   })
 
   var scans = Scans { points: points_of_500(point_count), parts }
-  earlier = scans.stored(format)
-  scans.correct(correction, edit rng)
-  later = scans.stored(format)
+  earlier = stored(scans, format)
+  correct(edit scans, correction, edit rng)
+  later = stored(scans, format)
   for _ in 0..10 {
     file = partly_overwritten(earlier, later, edit rng)
     owners = [earlier, later].filter(own => has_header_of(file, own))
@@ -831,8 +729,6 @@ test "pieces of two copies only read as the copy whose header they have" {
 }
 
 // ## Allowances
-
-fn no_limits() -> Limits { Limits.between(limits.min_value, limits.max_value) }
 
 // A part whose points get these verdicts against ±500.
 fn part_with(wanted: [Verdict]) -> Part {
@@ -887,25 +783,11 @@ test "naming a key point twice is harmless" {
 
 // ## Holes
 
-// Misses a few readings, a run of each part, some whole parts or some whole points.
-fn Scans.with_holes(self, edit rng: Rng) -> List<List<Int?>> {
-  [glare, whole_part, whole_point] =
-    List.filled_by(3, _ => [0.0, 0.02, 0.3][rng.below(3)]) else panic("there are three chances")
-  are_hidden = @points.map(_ => rng.chance(whole_point))
-  @parts.map(part => {
-    (is_lost, start, run) = (rng.chance(whole_part), rng.below(part.size + 1), rng.below(300) - 150)
-    List<Int?>.filled_by(part.size, at => {
-      is_missed = is_lost or are_hidden[at] or start <= at < start + run or rng.chance(glare)
-      if is_missed { none } else { part[at] }
-    })
-  })
-}
-
 test "a scan with holes reads as the complete one does, apart from them" (seed: u32) {
   var rng = random.new(seed)
   scans = mixed_scans(rng.below(200), rng.below(1 << rng.below(9)), edit rng)
   precision = Precision { middle: rng.between(1, 4 << rng.below(8)), edge: rng.between(1, 600) }
-  parts = scans.with_holes(edit rng)
+  parts = with_random_holes(scans, edit rng)
   var expected = read_all(encode(scans.points, scans.parts, precision))
   for index, part in parts {
     for at, reading in part {
@@ -979,21 +861,6 @@ test "the first part that can't be stored is named among holes too" {
   expect encode_with_holes(scans.points, parts) fails BadPart { part: 2, reason: :wrong_count(_) }
 }
 
-// Its first point is never measured, and its second is missed once.
-fn stored_with_holes(format: Format) -> List<u8> {
-  copies = if format == :format_2 { 22 } else { 1 }
-  var parts = supplier.with_misses(brackets.map(part => part.repeat(copies)), :nothing)
-  for edit part in parts {
-    for at in 3..part.size { part[at] = brackets[0][at % 3] }
-    part[0] = none
-  }
-
-  parts[1][1] = none
-  bytes = encode_with_holes(bracket().repeat(copies), parts)
-  expect bytes[3] == format.holed_version
-  bytes
-}
-
 test "any flipped bit is noticed in a batch with holes" {
   var bytes = stored_with_holes(each(Format.all))
   for bit in 0..8 * bytes.size {
@@ -1036,7 +903,7 @@ test "a joined batch reads as its parts would if they were stored at once" (seed
   var rng = random.new(seed)
   scans = mixed_scans(rng.below(200), rng.below(1 << rng.below(9)), edit rng)
   precision = Precision { middle: rng.between(1, 4 << rng.below(8)), edge: rng.between(1, 600) }
-  (parts, cut) = (scans.with_holes(edit rng), rng.below(scans.parts.size + 1))
+  (parts, cut) = (with_random_holes(scans, edit rng), rng.below(scans.parts.size + 1))
   at_once = encode_with_holes(scans.points, parts, precision)
   joined = join(
     encode_with_holes(scans.points, parts[..cut], precision),

@@ -2,7 +2,7 @@ import random { Rng }
 import ./choice { layout_unless_wasteful }
 import ./limits { Limits, Point }
 
-fn points_of_500(count: Size) -> List<Point> {
+fn spaced_points(count: Size) -> List<Point> {
   List.filled_by(count, at => {
     design = 100 * at - 3000
     Point(design, Limits.between(design - 500, design + 500))
@@ -27,7 +27,7 @@ test "the network sorts a sample of any size" (seed: u32) {
 
 test "it learns the usual values that the plain model does" (seed: u32, part_count: u8) {
   var rng = random.new(seed)
-  points = points_of_500(150)
+  points = spaced_points(150)
   var parts = scanned(points, part_count / 2, 400, edit rng)
 
   // A few points are far off, or wild in some of the parts.
@@ -47,7 +47,7 @@ test "it learns the usual values that the plain model does" (seed: u32, part_cou
 
 test "wild readings that nearly cancel are averaged exactly" {
   var rng = random.new(1)
-  points = points_of_500(64)
+  points = spaced_points(64)
   var parts = scanned(points, 2, 400, edit rng)
   (parts[0][30], parts[1][30]) = (-100_000, 100_200)
   expect layout_unless_wasteful(Readings.of(points, parts), Precision {}) is some(learned)
@@ -57,7 +57,7 @@ test "wild readings that nearly cancel are averaged exactly" {
 test "noisier points get more low bits" {
   (noise, low_bits) = each((40, 0), (100, 1), (200, 2), (450, 3))
   var rng = random.new(1)
-  points = points_of_500(1)
+  points = spaced_points(1)
   learned =
     layout_unless_wasteful(Readings.of(points, scanned(points, 64, noise, edit rng)), Precision {})
   expect learned is some(found) and found.blocks[0].low_bits[0] == low_bits
@@ -68,7 +68,7 @@ test "with holes, both formats learn usual values from the real readings alone" 
   part_count: u8,
 ) {
   var rng = random.new(seed)
-  points = points_of_500(150)
+  points = spaced_points(150)
   chances = points.map(_ => if rng.chance(0.7) { 0.0 } else { 1.1 * rng.float() })
   parts = scanned(points, part_count / 2, 400, edit rng).map(part => {
     List<Int?>.filled_by(150, at => if rng.float() < chances[at] { none } else { part[at] })
@@ -91,7 +91,7 @@ test "with holes, both formats learn usual values from the real readings alone" 
 
 test "a batch that's very steady, or that often fails, is left to format 1" {
   var rng = random.new(1)
-  points = points_of_500(70)
+  points = spaced_points(70)
   expect layout_unless_wasteful(
     Readings.of(points, scanned(points, 100, each(5, 600), edit rng)),
     Precision {},

@@ -1,11 +1,8 @@
 // The bytes that this release writes for a few batches. They aren't a rule, but a change that's
 // meant to leave the bytes alone has to leave these.
 
-import partscan { Limits, Point, encode, encode_with_holes, join, open }
-
-fn points_of_500(count: Size) -> List<Point> {
-  List.filled(count, Point(0, Limits.between(-500, 500)))
-}
+import partscan { encode, encode_with_holes, join, open }
+import ./support/made_up { points_of_500 }
 
 // A batch's version, its size and its last four bytes, which depend on all the others.
 fn summary(bytes: [u8]) -> (Int, Int, List<u8>) { (bytes[3], bytes.size, copy bytes.last_items(4)) }

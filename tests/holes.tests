@@ -6,12 +6,8 @@ import partscan {
 }
 import random
 import /demo/supplier { Misses, Scans }
-
-const most = 1_000_000_000_000_000_000
-
-fn points_of_500(count: Size) -> List<Point> {
-  List.filled(count, Point(0, Limits.between(-500, 500)))
-}
+import ./support/batches { read_all }
+import ./support/made_up { most, no_limits, points_of_500, with_slow_points }
 
 fn four_parts() -> List<u8> {
   parts: List<List<Int?>> = [[40, none, 499], [501, none, 0], [none, none, none], [0, 100, 0]]
@@ -62,13 +58,12 @@ test "an allowance doesn't hide an undecided point" {
 
 test "a missed point with no limits isn't counted, but is still missed" {
   bytes = four_parts()
-  no_limits = Limits.between(-most, most)
   var revised = open(bytes).limits()
-  revised[1] = no_limits
+  revised[1] = no_limits()
   report = open(bytes).part(0).check(revised)
   expect report.verdicts[1] == :missed and report.overall() == :passed
   expect report.overall_allowing(Allowance { key_points: [1] }) == :missed
-  expect open(bytes).part(2).check(List.filled(3, no_limits)).overall() == :missed
+  expect open(bytes).part(2).check(List.filled(3, no_limits())).overall() == :missed
 }
 
 test "a usual deviation comes from real readings, however few" {
@@ -104,11 +99,6 @@ test "no number stands for a missed reading" {
     part: 0,
     reason: :wrong_count(CountMismatch { points: 3, given: 2 }),
   }
-}
-
-fn read_all(bytes: [u8]) -> List<List<Interval>> {
-  batch = open(bytes)
-  List.filled_by(batch.part_count(), index => batch.part(index).intervals)
 }
 
 test "two copies that miss different points never read as a mix" {
@@ -150,7 +140,7 @@ fn scans_of(kind: Batches) -> Scans {
 
   parts = List.filled_by(200, index => {
     points.map(_ => {
-      noise = (80.0 * rng.normal()).round().to_int() else panic("a normal draw is finite")
+      noise = made_up.noise(80, edit rng)
       match kind {
         :tight => noise / 4
         :steady => noise / 20
@@ -190,18 +180,6 @@ test "a press fit that's never measured has a usual deviation of 0" {
       expect (usual + scans.points[at].design).abs() < 60
     }
   }
-}
-
-// Only the parts that `is_measured` picks have the first `slow_points` points.
-fn with_slow_points(
-  parts: [List<Int>],
-  slow_points: Size,
-  is_measured: fn(Size) -> Bool,
-) -> List<List<Int?>> {
-  List.filled_by(parts.size, index => {
-    missed = if is_measured(index) { 0 } else { slow_points }
-    List<Int?>.filled_by(parts[index].size, at => if at < missed { none } else { parts[index][at] })
-  })
 }
 
 test "measuring every few parts costs no more than promised, whichever cavity is off" {

@@ -1,16 +1,13 @@
 // Joining two stored batches, through the calls that a user makes.
 
 import partscan {
-  Interval, JoinError, Limits, Place, Point, Precision, Side, encode, encode_with_holes, join, open,
+  Interval, JoinError, Limits, Place, Point, Precision, encode, encode_with_holes, join, open,
 }
+import ./support/batches { read_all }
+import ./support/made_up { most, points_of_500 }
 
-const most = 1_000_000_000_000_000_000
 const missed = Interval { low: -most, high: most }
 const fine = Precision { middle: 64, edge: 1024 }
-
-fn points_of_500(count: Size) -> List<Point> {
-  List.filled(count, Point(0, Limits.between(-500, 500)))
-}
 
 fn stored(parts: [List<Int?>], precision: Precision = Precision {}) -> List<u8> {
   encode_with_holes(points_of_500(3), parts, precision)
@@ -19,11 +16,6 @@ fn stored(parts: [List<Int?>], precision: Precision = Precision {}) -> List<u8> 
 fn batch_a() -> List<u8> { stored([[40, 0, 499], [501, 100, 0]]) }
 fn batch_b() -> List<u8> { stored([[100, none, -730]]) }
 fn batch_c() -> List<u8> { stored([[40, 499, 501]], fine) }
-
-fn read_all(bytes: [u8]) -> List<List<Interval>> {
-  batch = open(bytes)
-  List.filled_by(batch.part_count(), index => batch.part(index).intervals)
-}
 
 fn span(low: Int, high: Int) -> Interval { Interval { low, high } }
 

@@ -1,12 +1,14 @@
 // Usual deviations of points that only some parts measured.
 
-import partscan { Limits, Point, encode, encode_with_holes, join, open }
+import partscan { encode, encode_with_holes, join, open }
 import random { Rng }
+import /src/readings
+import ./support/made_up { points_of_500 }
 
 // A batch of one point.
 fn stored(readings: [Int?]) -> List<u8> {
   parts = List<List<Int?>>.filled_by(readings.size, index => [readings[index]])
-  encode_with_holes([Point(0, Limits.between(-500, 500))], parts)
+  encode_with_holes(points_of_500(1), parts)
 }
 
 fn usual_in(bytes: [u8]) -> Int { open(bytes).usual_deviations()[0] }
@@ -124,7 +126,7 @@ test "among many points, usual deviations are about as near as the real readings
   (kind, part_count) = (each(Holes.all), each(50, 100, 300, 1000))
   var rng = random.new(part_count)
   columns = List.filled_by(128, _ => draw_point(kind, part_count, edit rng))
-  points = List.filled(columns.size, Point(0, Limits.between(-500, 500)))
+  points = points_of_500(columns.size)
   parts = List.filled_by(part_count, index => columns.map(readings => readings[index]))
   [at_once, first, second] = [parts[..], parts[..part_count / 3], parts[part_count / 3..]].map(
     some_parts => encode_with_holes(points, some_parts)
@@ -144,7 +146,7 @@ test "among many points, usual deviations are about as near as the real readings
 
 test "a complete batch with a cycle of twelve keeps its usual deviation" {
   parts = List<List<Int>>.filled_by(3000, index => [if index % 12 < 6 { 200 } else { -200 }])
-  expect usual_in(encode([Point(0, Limits.between(-500, 500))], parts)) == 162
+  expect usual_in(encode(points_of_500(1), parts)) == 162
 }
 
 test "a rarely measured point keeps a usual deviation that fails, in either format and a join" {
@@ -163,7 +165,7 @@ test "a rarely measured point keeps a usual deviation that fails, in either form
     })
   })
 
-  bytes = encode_with_holes(List.filled(400, Point(0, Limits.between(-500, 500))), parts)
+  bytes = encode_with_holes(points_of_500(400), parts)
   expect bytes[3] == version
   expect open(bytes).usual_deviations()[..readings.size] == readings
   joined = join(bytes, bytes)
@@ -196,7 +198,7 @@ test "a point with up to 64 readings gets just their trimmed mean, as it would a
     })
 
     parts = List.filled_by(part_count, index => columns.map(readings => readings[index]))
-    bytes = encode_with_holes(List.filled(point_count, Point(0, Limits.between(-500, 500))), parts)
+    bytes = encode_with_holes(points_of_500(point_count), parts)
     for at, usual in open(bytes).usual_deviations() { expect error_in(usual, columns[at]) == 0 }
   }
 }
