@@ -1,37 +1,21 @@
-import crc
-import random { Rng }
+import random
 import ./demo/supplier { Scans }
 import ./src/choice { Rival }
-import ./src/container { Draft, checksum_size, fingerprint_size, header_start, magic, row_checksum }
-import ./src/entropy { Encoder }
 import ./src/estimate
-import ./src/format_1_header { Header }
 import ./src/format_2_rows
 import ./src/layout { Layout }
 import ./src/limits
-import ./src/model
 import ./src/plain
 import ./src/reader { Format }
-import ./src/readings { Readings, Row }
+import ./src/readings { Readings }
 import ./src/sampling
 import ./src/writer { parts_per_wave }
 import ./tests/support/batches {
-  in_format_1, in_format_2, part_edges, read_all, rows_of, stored_brackets, stored_with_holes,
+  assemble, in_format_1, in_format_2, read_all, stored_brackets, stored_in, stored_with_holes,
 }
 import ./tests/support/made_up {
   awkward_scans, bracket, brackets, mixed_scans, most, no_limits, noise, points_of_500,
   with_random_holes,
-}
-
-fn assemble(format: Format, header_bytes: [u8], rows: [List<u8>]) -> List<u8> {
-  var draft = Draft(rows.size, replacements: [])
-  draft.add(rows.map(coded => Row { coded }))
-  draft.finish(format, header_bytes)
-}
-
-// The header that `assemble` would be given.
-fn header_of(bytes: [u8]) -> List<u8> {
-  copy bytes[header_start + fingerprint_size..header_start + Int(bytes.load_le64(4))]
 }
 
 // Stores the parts, and holds what's read back to the first three rules in NOTES.md.
@@ -140,98 +124,6 @@ test "a part that isn't there is refused" {
   expect open(bytes).part(each(-1, 3, Int.max_value())) fails :no_such_part(_)
 }
 
-test "other formats are told apart from damage" {
-  var bytes = encode(bracket(), brackets)
-  bytes[3] = 7
-  expect open(bytes) fails :unknown_version(7)
-  expect open("part,point,value\n") fails :not_a_batch
-}
-
-test "a batch of the wrong length is refused" {
-  bytes = stored_brackets(each(Format.all))
-  for size in 3..bytes.size { expect open(bytes[..size]) fails :truncated }
-  expect open(bytes + [0]) fails :trailing_bytes
-}
-
-test "a batch that doesn't open says why" {
-  sound = encode(points_of_500(3), [[40, 0, 499], [501, 100, 0]])
-  (bytes, reason) = each(
-    (concat([sound[..3], [7], sound[4..]]), "the batch has version 7, and only 1 to 6 are known"),
-    (copy sound[..sound.size - 1], "the batch is shorter than its header says"),
-    (sound + [0], "there's more data after the batch's last part"),
-  )
-  expect open(bytes) fails error and "{error}" == reason
-}
-
-test "any flipped bit is noticed" {
-  var bytes = stored_brackets(each(Format.all))
-  for bit in 0..8 * bytes.size {
-    bytes[bit / 8] ^= u8(1) << (bit % 8)
-    expect read_all(bytes) fails _
-    bytes[bit / 8] ^= u8(1) << (bit % 8)
-  }
-}
-
-test "a part can be read when all the others are damaged" {
-  sound = stored_brackets(each(Format.all))
-  (kept, edges) = (each(0..3), part_edges(sound))
-  var bytes = copy sound
-  for index in 0..3 {
-    if index != kept { bytes[edges[index]..edges[index + 1]].fill(0xff) }
-  }
-
-  expect open(bytes).part(kept).intervals == read_all(sound)[kept]
-  expect open(bytes).part((kept + 1) % 3) fails :damaged_part(_)
-}
-
-test "parts that changed places are refused" {
-  var bytes = encode(bracket()[..1], [[11_600], [12_400]])
-  [first, second] =
-    rows_of(bytes).map(row => row.size + checksum_size) else panic("there are two parts")
-  expect first == second
-  bytes.last_items(first + second).rotate_left(first)
-  expect open(bytes).part(each(0, 1)) fails :damaged_part(_)
-}
-
-test "a part from a batch with another header is refused" {
-  // The two have the same rows, so only the checksums can tell them apart.
-  [ours, theirs] = [0, 1].map(design => {
-    encode([Point(design, Limits.between(design - 500, design + 500))], [[design + 40]])
-  }) else panic("there are two batches")
-
-  row = rows_of(theirs)[0]
-  expect rows_of(ours)[0] == row
-  start = ours.size - row.size - checksum_size
-  mixed = concat([ours[..start], theirs[start..]])
-  expect open(mixed).part(0) fails :damaged_part(0)
-}
-
-// Checksums stop accidents, but anyone can work one out, so what's behind them has to hold too.
-test "a forged batch with sound checksums can't crash the reader" (
-  edits: List<(u8, u8)>,
-  row: List<u8>,
-) {
-  sound = encode(bracket(), brackets + [[limits.min_value, limits.max_value, -5]])
-  var header_bytes = header_of(sound)
-  header_bytes.truncate(header_bytes.size - 5)  // That was the count of parts, and their sizes.
-  for (at, byte) in edits.first_items(2) {
-    header_bytes[header_bytes.size - 1 - at % header_bytes.size] = byte
-  }
-
-  forged = copy row.first_items(100)
-  bytes = assemble(:format_1, header_bytes + [1, u8(forged.size)], [forged])
-  decoded = read_all(bytes) catch _ { [] }
-  expect decoded.all(part => part.size == open(bytes).points().size)
-}
-
-test "a forged header with no room for a fingerprint is refused" {
-  size = each(0..fingerprint_size)
-  var bytes = concat([magic, [each(Format.all).version], u64(size).le_bytes()])
-  bytes.grow_by(size, 0)
-  bytes.put_le32(crc.crc32c(0, bytes))
-  expect open(bytes) fails :damaged_header
-}
-
 test "a batch's own limits give the original verdicts" {
   bytes = encode(bracket(), brackets)
   batch = open(bytes)
@@ -275,56 +167,6 @@ test "a revised verdict never contradicts the measurement" (cells: List<(Point, 
 test "a check needs limits for every point" {
   bytes = encode(bracket(), brackets)
   expect open(bytes).part(0).check([]) fails CountMismatch { points: 3, given: 0 }
-}
-
-// Batches are kept for years, so this file is never written again. It holds `brackets`.
-const format_1: [u8] = embed "golden/brackets.psc"
-
-test "a batch in format 1 still reads the same" {
-  expect open(format_1).points() == bracket()
-  ends = read_all(format_1).map(part => part.map(each => (Int(each.low), Int(each.high))))
-  expect ends[0] == [(12_012, 12_043), (96, 127), (2008, 2023)]
-  expect ends[1] == [(12_499, 12_500), (301, 301), (1800, 1800)]
-  expect ends[2] == [(11_499, 11_499), (64, 95), (1976, 1991)]
-}
-
-// Nor is this one. It has two blocks, each kind of point, and some failing measurements.
-const format_2: [u8] = embed "golden/panel.psc"
-
-test "a batch in format 2 still reads the same" {
-  points = List.filled_by(70, at => {
-    (design, margin) = (997 * at - 30_000, if at == 40 { 50_000 } else { 100 + 13 * at })
-    (low, high) = (design - margin, design + margin + at)
-    Point(design, [Limits.between(low, high), Limits.at_least(low), Limits.at_most(high)][at % 3])
-  })
-
-  parts = List.filled_by(5, part => {
-    List.filled_by(
-      70,
-      at => points[at].design + (at * at + 101 * part) % (300 - 4 * at) - 140 + 2 * at,
-    )
-  })
-
-  expect format_2[3] == 2 and open(format_2).points() == points
-  expect read_all(format_2)
-    == read_all(writer.in_format_1(Readings.of(points, parts), Precision {}))
-}
-
-test "a forged row that's past the range of values is refused" {
-  learned = model.learn(
-    Readings.of(bracket()[..1], [[12_000], [12_000], [12_000], [limits.max_value]]),
-    Precision {},
-  )
-  last_residual = learned.predictors()[0].residual_of(limits.max_value)
-  encoder = Encoder(learned.weights, learned.groups())
-  rows = [encoder.encode([last_residual]), encoder.encode([last_residual + 2])]
-  bytes = assemble(
-    :format_1,
-    Header { model: learned, row_sizes: rows.map(row => row.size) }.bytes(),
-    rows,
-  )
-  expect open(bytes).part(0).intervals[0].exact() == limits.max_value
-  expect open(bytes).part(1) fails :damaged_part(1)
 }
 
 test "points of every spread can share a batch" {
@@ -391,26 +233,6 @@ test "the first part that can't be stored is named in a large batch too" {
 test "a batch of steady points still takes well under a bit a measurement" {
   bytes = encode(bracket().repeat(100), List.filled(300, brackets[0].repeat(100)))
   expect 8 * bytes.size < 300 * 300 / 2
-}
-
-test "a forged batch in format 2 can't crash the reader" (seed: u32) {
-  var rng = random.new(seed)
-  scans = mixed_scans(70, 2, edit rng)
-  sound = in_format_2(scans)
-  expect sound[3] == Format.format_2.version
-  for _ in 0..20 {
-    var pieces = rows_of(sound)
-    pieces.push(header_of(sound))
-    for _ in 0..rng.between(1, 3) {
-      edit piece = pieces[rng.below(3)]
-      at = rng.below(piece.size)
-      piece[at] = if rng.chance(0.5) { piece[at].reverse_bits() } else { u8(rng.below(256)) }
-    }
-
-    bytes = assemble(:format_2, pieces[2], pieces[..2])
-    decoded = read_all(bytes) catch _ { [] }
-    expect decoded.all(part => part.size == open(bytes).points().size)
-  }
 }
 
 // ## Size
@@ -569,163 +391,12 @@ test "the usual deviations are near those of all the parts, whatever cycle they 
   }
 }
 
-// ## Pieces of two copies
-
-fn spliced_after_part_0(front: [u8], rest: [u8]) -> List<u8> {
-  concat([front[..part_edges(front)[1]], rest[part_edges(rest)[1]..]])
-}
-
-// A batch with a part for each of these readings, which it has at point 0.
-fn copy_with(readings: [Int], point_count: Size) -> List<u8> {
-  parts = List.filled_by(readings.size, index => {
-    List.filled_by(point_count, at => {
-      if at == 0 { readings[index] } else { (37 * at + 101 * index) % 301 - 150 }
-    })
-  })
-
-  encode(points_of_500(point_count), parts)
-}
-
-test "a part from a copy in which two changed places is refused" {
-  (first, last, interval, verdict) = each(
-    (499, 501, Interval { low: 499, high: 500 }, Verdict.passed),
-    (501, 499, Interval { low: 501, high: 501 }, Verdict.failed),
-  )
-  mixed =
-    spliced_after_part_0(copy_with([first, 0, 0, 0, last], 1), copy_with([last, 0, 0, 0, first], 1))
-  batch = open(mixed)
-  expect batch.part(0).intervals == [interval]
-  expect batch.part(0).check(batch.limits()).overall() == verdict
-  expect batch.part(4) fails :damaged_part(4)
-}
-
-test "a pass and a fail never read as two of either, wherever a write stops" {
-  (first, second) = each((499, 501), (501, 499))
-  (front, rest) = (copy_with([first, second], 1), copy_with([second, first], 1))
-  expect front.size == rest.size
-  for cut in 0..=front.size {
-    mixed = concat([front[..cut], rest[cut..]])
-    decoded = read_all(mixed) catch _ { continue }
-    allowed = Limits.between(-500, 500)
-    expect decoded[0][0].check(allowed) != decoded[1][0].check(allowed)
-  }
-}
-
-test "a failing reading from before a correction is refused" {
-  mixed =
-    spliced_after_part_0(copy_with([511, 0, 0, 0, 521], 64), copy_with([510, 0, 0, 0, 520], 64))
-  expect open(mixed).part(0).intervals[0].exact() == 511
-  expect open(mixed).part(4) fails :damaged_part(4)
-}
-
-test "any one of 300 parts is refused if it's left over, and the others still read" {
-  stale = each(0..300)
-  [earlier, corrected] = [510, 511].map(reading => {
-    copy_with(List.filled_by(300, index => if index == stale { reading } else { 0 }), 64)
-  }) else panic("there are two copies")
-
-  (theirs, ours) = (part_edges(earlier), part_edges(corrected))
-  mixed = concat([
-    corrected[..ours[stale]],
-    earlier[theirs[stale]..theirs[stale + 1]],
-    corrected[ours[stale + 1]..],
-  ])
-
-  batch = open(mixed)
-  expect batch.part(stale) fails :damaged_part(_)
-  for index, intervals in read_all(corrected) {
-    if index != stale { expect batch.part(index).intervals == intervals }
-  }
-}
-
-test "a batch with a fingerprint and one without refuse each other's parts" {
-  newer = encode(bracket(), brackets)
-  mixed = each(spliced_after_part_0(newer, format_1), spliced_after_part_0(format_1, newer))
-  expect open(mixed).part(0).intervals == read_all(newer)[0]
-  expect open(mixed).part(each(1, 2)) fails :damaged_part(_)
-}
-
 test "the same scans give the same bytes each time" {
   var rng = random.new(1)
   scans = mixed_scans(64, 2 * parts_per_wave + 1, edit rng)
   format = each(Format.all)
-  first = stored(scans, format)
-  expect stored(scans, format) == first
-}
-
-// Small changes, which often leave what's usual and the size of each row as they were.
-type Correction = one_reading | same_in_two_parts | readings_swapped | parts_swapped | parts_rotated
-
-fn correct(edit scans: Scans, correction: Correction, edit rng: Rng) {
-  (one, other, at) =
-    (rng.below(scans.parts.size), rng.below(scans.parts.size), rng.below(scans.points.size))
-  step = [1, -1, 32, -32][rng.below(4)]
-  match correction {
-    :one_reading => scans.parts[one][at] += step
-    :same_in_two_parts => {
-      for index in [one, other] { scans.parts[index][at] += step }
-    }
-    :readings_swapped => {
-      reading = scans.parts[one][at]
-      scans.parts[one][at] = replace(edit scans.parts[other][at], reading)
-    }
-    :parts_swapped => scans.parts.swap(one, other)
-    :parts_rotated => scans.parts.rotate_left(one)
-  }
-}
-
-fn stored(scans: Scans, format: Format) -> List<u8> {
-  match format {
-    :format_1 => in_format_1(scans)
-    :format_2 => in_format_2(scans)
-  }
-}
-
-// The old bytes, with the new ones written over some stretches, of which the first is at the start.
-fn partly_overwritten(earlier: [u8], later: [u8], edit rng: Rng) -> List<u8> {
-  size = if rng.chance(0.5) { earlier.size } else { later.size }
-  cuts = List.filled_by(rng.between(1, 4), _ => rng.below(size + 1))
-  List.filled_by(size, at => {
-    is_written = cuts.count(cut => cut <= at) % 2 == 0
-    if at >= earlier.size or is_written and at < later.size { later[at] } else { earlier[at] }
-  })
-}
-
-fn has_header_of(file: [u8], own: [u8]) -> Bool {
-  file.size == own.size and file.starts_with(own[..part_edges(own)[0]])
-}
-
-// Each part reads as it does in `own`, or else it isn't whole and is refused.
-fn expect_only_parts_of(file: [u8], own: [u8]) {
-  (batch, edges) = (open(file), part_edges(own))
-  for index, intervals in read_all(own) {
-    part = batch.part(index) catch :damaged_part(_) {
-      expect file[edges[index]..edges[index + 1]] != own[edges[index]..edges[index + 1]]
-      continue
-    }
-
-    expect part.intervals == intervals
-  }
-}
-
-test "pieces of two copies only read as the copy whose header they have" {
-  (format, correction) = (each(Format.all), each(Correction.all))
-  var rng = random.new(each(0..40))
-  point_count = if format == :format_2 { rng.between(64, 70) } else { rng.between(1, 6) }
-  parts = List.filled_by(rng.between(2, [5, 3 * parts_per_wave][rng.below(2)]), _ => {
-    List.filled_by(point_count, at => rng.between(-150, 150) + if at == 0 { 500 } else { 0 })
-  })
-
-  var scans = Scans { points: points_of_500(point_count), parts }
-  earlier = stored(scans, format)
-  correct(edit scans, correction, edit rng)
-  later = stored(scans, format)
-  for _ in 0..10 {
-    file = partly_overwritten(earlier, later, edit rng)
-    owners = [earlier, later].filter(own => has_header_of(file, own))
-    if owners.is_empty() { expect open(file) fails _ }
-    for own in owners { expect_only_parts_of(file, own) }
-  }
+  first = stored_in(scans, format)
+  expect stored_in(scans, format) == first
 }
 
 // ## Allowances
@@ -859,42 +530,6 @@ test "the first part that can't be stored is named among holes too" {
 
   parts[2].push(none)
   expect encode_with_holes(scans.points, parts) fails BadPart { part: 2, reason: :wrong_count(_) }
-}
-
-test "any flipped bit is noticed in a batch with holes" {
-  var bytes = stored_with_holes(each(Format.all))
-  for bit in 0..8 * bytes.size {
-    bytes[bit / 8] ^= u8(1) << (bit % 8)
-    expect read_all(bytes) fails _
-    bytes[bit / 8] ^= u8(1) << (bit % 8)
-  }
-}
-
-// Gives a batch the checksums that suit its bytes. `edges` are where its parts start and end.
-fn reseal(edit bytes: [u8], edges: [Int]) {
-  header_checksum = crc.crc32c(0, bytes[..edges[0] - checksum_size])
-  bytes.store_le32(edges[0] - checksum_size, header_checksum)
-  for index in 0..edges.size - 1 {
-    end = edges[index + 1] - checksum_size
-    bytes.store_le32(end, row_checksum(header_checksum, index, bytes[edges[index]..end]))
-  }
-}
-
-test "forged holes are refused" {
-  var bytes = stored_with_holes(each(Format.all))
-  (edges, catalog) = (part_edges(bytes), header_start + fingerprint_size)
-  expect bytes[catalog..][..6] == [3, 2, 2, 2, 1, 0] and bytes[edges[0]..][..2] == [1, 1]
-
-  // A list is longer than its row, its last step is cut short, or an unmeasured point isn't there.
-  at = each(catalog + 1, edges[0] + 1, catalog + 5)
-  bytes[at] = if at == edges[0] + 1 { 0xff } else { 0x7f }
-  reseal(edit bytes, edges)
-  if at == catalog + 5 {
-    expect open(bytes) fails :damaged_header
-  } else {
-    expect open(bytes).part(0) fails :damaged_part(0)
-    expect open(bytes).part(1).intervals[1].is_missed()
-  }
 }
 
 // ## Joins

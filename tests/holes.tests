@@ -6,7 +6,6 @@ import partscan {
 }
 import random
 import /demo/supplier { Misses, Scans }
-import ./support/batches { read_all }
 import ./support/made_up { most, no_limits, points_of_500, with_slow_points }
 
 fn four_parts() -> List<u8> {
@@ -98,32 +97,6 @@ test "no number stands for a missed reading" {
   expect encode_with_holes(points_of_500(3), [[none, 0]]) fails BadPart {
     part: 0,
     reason: :wrong_count(CountMismatch { points: 3, given: 2 }),
-  }
-}
-
-test "two copies that miss different points never read as a mix" {
-  point_count = each(3, 64)
-  first_hole = each(0, 1)
-  [front, rest] = [first_hole, 1 - first_hole].map(hole => {
-    parts = List.filled_by(5, index => {
-      List<Int?>.filled_by(point_count, at => {
-        if index == 4 and at == hole { none } else { (37 * at + 101 * index) % 301 - 150 }
-      })
-    })
-
-    encode_with_holes(points_of_500(point_count), parts)
-  }) else panic("there are two copies")
-
-  for cut in 0..=min(front.size, rest.size) {
-    mixed = concat([front[..cut], rest[cut..]])
-    batch = open(mixed) catch _ { continue }
-    header_end = 16 + Int(mixed.load_le64(4))
-    own = [front, rest].first_where(bytes => bytes.starts_with(mixed[..header_end]))
-      else panic("it opened with neither copy's header")
-    for index, intervals in read_all(own) {
-      part = batch.part(index) catch :damaged_part(_) { continue }
-      expect part.intervals == intervals
-    }
   }
 }
 

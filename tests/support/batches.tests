@@ -3,9 +3,9 @@
 import partscan { Interval, Precision, encode, encode_with_holes, open }
 import /demo/supplier { Scans }
 import /src/choice
-import /src/container { checksum_size, fingerprint_size, header_start }
+import /src/container { Draft, checksum_size, fingerprint_size, header_start }
 import /src/reader { Format }
-import /src/readings { Readings }
+import /src/readings { Readings, Row }
 import /src/writer
 import ./made_up { bracket, brackets }
 
@@ -69,4 +69,23 @@ pub fn rows_of(bytes: [u8]) -> List<List<u8>> {
     edges.size - 1,
     index => copy bytes[edges[index]..edges[index + 1] - checksum_size],
   )
+}
+
+// A batch with sound checksums, whatever its header and rows are.
+pub fn assemble(format: Format, header_bytes: [u8], rows: [List<u8>]) -> List<u8> {
+  var draft = Draft(rows.size, replacements: [])
+  draft.add(rows.map(coded => Row { coded }))
+  draft.finish(format, header_bytes)
+}
+
+// The header and first part of one batch, and then the other parts of another.
+pub fn spliced_after_part_0(front: [u8], rest: [u8]) -> List<u8> {
+  concat([front[..part_edges(front)[1]], rest[part_edges(rest)[1]..]])
+}
+
+pub fn stored_in(scans: Scans, format: Format) -> List<u8> {
+  match format {
+    :format_1 => in_format_1(scans)
+    :format_2 => in_format_2(scans)
+  }
 }
