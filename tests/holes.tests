@@ -65,22 +65,6 @@ test "a missed point with no limits isn't counted, but is still missed" {
   expect open(bytes).part(2).check(List.filled(3, no_limits())).overall() == :missed
 }
 
-test "a usual deviation comes from real readings, however few" {
-  parts = List.filled_by(300, index => {
-    List<Int?>.filled_by(64, at => match at {
-      0 if index == 137 => 200
-      0 | 1 => none
-      else => if index % 3 == 0 { 100 } else { none }
-    })
-  })
-
-  bytes = encode_with_holes(points_of_500(64), parts)
-  batch = open(bytes)
-  expect batch.usual_deviations() == [200, 0] + List.filled(62, 100)
-  expect batch.part(137).check(batch.limits()).points_with(:missed).size == 63
-  expect batch.part(0).check(batch.limits()).points_with(:missed) == [0, 1]
-}
-
 test "no number stands for a missed reading" {
   bytes = encode_with_holes(points_of_500(3), [[most, none, -most]])
   part = open(bytes).part(0)

@@ -1,9 +1,12 @@
-// Usual deviations of points that only some parts measured.
+// The usual deviations that a batch tells.
 
 import partscan { encode, encode_with_holes, join, open }
 import random { Rng }
+import /demo/supplier { Scans }
+import /src/reader { Format }
 import /src/readings
-import ./support/made_up { points_of_500 }
+import ./support/batches { bits_each }
+import ./support/made_up { bracket, brackets, points_of_500 }
 
 // A batch of one point.
 fn stored(readings: [Int?]) -> List<u8> {
@@ -12,6 +15,108 @@ fn stored(readings: [Int?]) -> List<u8> {
 }
 
 fn usual_in(bytes: [u8]) -> Int { open(bytes).usual_deviations()[0] }
+
+// The middle half of the real readings, or a 0 if there are none.
+fn middle_half(readings: [Int?]) -> List<Int> {
+  real = readings.filter_map(reading => reading).sorted()
+  if real.is_empty() { [0] } else { copy real[real.size / 4..real.size - real.size / 4] }
+}
+
+fn error_in(usual: Int, readings: [Int?]) -> Int {
+  middle = middle_half(readings)
+  (usual - middle.sum() / middle.size).abs()
+}
+
+// ## Complete batches
+
+test "a batch tells its usual deviations" {
+  bytes = encode(bracket(), brackets)
+  expect open(bytes).usual_deviations() == [13, 167, -67]
+}
+
+test "the usual deviation of parts from two cavities in turn is between the two" {
+  var rng = random.new(1)
+  parts = List.filled_by(128, index => {
+    List.filled_by(64, _ => 100 - 200 * (index % 2) + rng.between(-100, 100))
+  })
+
+  (point_count, format) = each((3, Format.format_1), (64, Format.format_2))
+  bytes = encode(points_of_500(point_count), parts.map(part => copy part[..point_count]))
+  expect bytes[3] == format.version
+  expect open(bytes).usual_deviations().all(usual => usual.abs() < 40)
+}
+
+test "a fault in every tenth part isn't taken for what's usual" {
+  var rng = random.new(1)
+  parts = List.filled_by(640, index => {
+    List.filled_by(200, _ => (if index % 10 == 0 { 3000 } else { 0 }) + made_up.noise(30, edit rng))
+  })
+
+  scans = Scans { points: points_of_500(200), parts }
+  bytes = encode(scans.points, scans.parts)
+  expect bits_each(bytes, scans) < 4.0
+  expect open(bytes).usual_deviations().all(usual => usual.abs() < 30)
+}
+
+// The mean of the middle half of all of a point's measurements.
+fn true_usual(parts: [List<Int>], at: Size) -> Int {
+  ranked = parts.map(part => part[at]).sorted()
+  middle = ranked[ranked.size / 4..ranked.size - ranked.size / 4]
+  middle.sum() / middle.size
+}
+
+test "the usual deviations are near those of all the parts, whatever cycle they come in" {
+  cycle = each(2..=32)
+  part_count = each(32 * cycle, 64 * cycle - 1, 64 * cycle, 96 * cycle, 500 + 37 * cycle)
+
+  // From 0 to 1,000, one point rises through each cycle, one leaps once in it, and one drifts.
+  parts = List<List<Int>>.filled_by(part_count, index => {
+    turn = index % cycle
+    [1000 * turn / (cycle - 1), if turn == 0 { 1000 } else { 0 }, 1000 * index / part_count]
+  })
+
+  // 150 is about three standard errors of a random sample of the first point.
+  bytes = encode(points_of_500(3), parts)
+  for at, usual in open(bytes).usual_deviations() {
+    expect (usual - true_usual(parts, at)).abs() <= [150, 150, 10][at]
+  }
+}
+
+test "a complete batch with a cycle of twelve keeps its usual deviation" {
+  parts = List<List<Int>>.filled_by(3000, index => [if index % 12 < 6 { 200 } else { -200 }])
+  expect usual_in(encode(points_of_500(1), parts)) == 162
+}
+
+test "a complete batch's usual deviation is as near as README.md says for its cycle" {
+  cycle = each(2..=16)
+  var rng = random.new(cycle)
+  for _ in 0..20 {
+    high_turns = rng.between(1, cycle - 1)
+    readings = List<Int?>.filled_by(rng.between(65, 6000), index => {
+      if index % cycle < high_turns { 200 } else { -200 }
+    })
+
+    expect error_in(usual_in(stored(readings)), readings) <= if cycle <= 8 { 60 } else { 220 }
+  }
+}
+
+// ## Points that only some parts measured
+
+test "a usual deviation comes from real readings, however few" {
+  parts = List.filled_by(300, index => {
+    List<Int?>.filled_by(64, at => match at {
+      0 if index == 137 => 200
+      0 | 1 => none
+      else => if index % 3 == 0 { 100 } else { none }
+    })
+  })
+
+  bytes = encode_with_holes(points_of_500(64), parts)
+  batch = open(bytes)
+  expect batch.usual_deviations() == [200, 0] + List.filled(62, 100)
+  expect batch.part(137).check(batch.limits()).points_with(:missed).size == 63
+  expect batch.part(0).check(batch.limits()).points_with(:missed) == [0, 1]
+}
 
 test "parts that all missed a point add nothing to its usual deviation" {
   missed = List<Int?>.filled(1000, none)
@@ -93,17 +198,6 @@ fn draw_point(kind: Holes, part_count: Size, edit rng: Rng) -> List<Int?> {
   draw_readings(Habit.all[rng.below(4)], draw_holes(kind, part_count, edit rng), edit rng)
 }
 
-// The middle half of the real readings, or a 0 if there are none.
-fn middle_half(readings: [Int?]) -> List<Int> {
-  real = readings.filter_map(reading => reading).sorted()
-  if real.is_empty() { [0] } else { copy real[real.size / 4..real.size - real.size / 4] }
-}
-
-fn error_in(usual: Int, readings: [Int?]) -> Int {
-  middle = middle_half(readings)
-  (usual - middle.sum() / middle.size).abs()
-}
-
 test "wherever the holes fall, a usual deviation is near the trimmed mean of the real readings" (
   seed: u32,
 ) {
@@ -144,11 +238,6 @@ test "among many points, usual deviations are about as near as the real readings
   }
 }
 
-test "a complete batch with a cycle of twelve keeps its usual deviation" {
-  parts = List<List<Int>>.filled_by(3000, index => [if index % 12 < 6 { 200 } else { -200 }])
-  expect usual_in(encode(points_of_500(1), parts)) == 162
-}
-
 test "a rarely measured point keeps a usual deviation that fails, in either format and a join" {
   (noise, version) = each((0, 5), (200, 6))
   readings = [501, -501, 700, 1500, -4321, 999_999, -1_000_000_000_000_000_000]
@@ -170,19 +259,6 @@ test "a rarely measured point keeps a usual deviation that fails, in either form
   expect open(bytes).usual_deviations()[..readings.size] == readings
   joined = join(bytes, bytes)
   expect open(joined).usual_deviations()[..readings.size] == readings
-}
-
-test "a complete batch's usual deviation is as near as README.md says for its cycle" {
-  cycle = each(2..=16)
-  var rng = random.new(cycle)
-  for _ in 0..20 {
-    high_turns = rng.between(1, cycle - 1)
-    readings = List<Int?>.filled_by(rng.between(65, 6000), index => {
-      if index % cycle < high_turns { 200 } else { -200 }
-    })
-
-    expect error_in(usual_in(stored(readings)), readings) <= if cycle <= 8 { 60 } else { 220 }
-  }
 }
 
 test "a point with up to 64 readings gets just their trimmed mean, as it would alone" {

@@ -89,3 +89,7 @@ pub fn stored_in(scans: Scans, format: Format) -> List<u8> {
     :format_2 => in_format_2(scans)
   }
 }
+
+pub fn bits_each(bytes: [u8], scans: Scans) -> F64 {
+  F64(8 * bytes.size) / F64(scans.points.size * scans.parts.size)
+}
