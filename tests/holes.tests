@@ -1,12 +1,20 @@
-// Scans with missed readings, through the calls that a user makes.
+// Scans with missed readings, and what those cost.
 
 import partscan {
-  Allowance, BadPart, CountMismatch, Interval, Limits, Point, Verdict, encode, encode_with_holes,
-  open,
+  Allowance, BadPart, CountMismatch, Interval, Limits, Point, Precision, Verdict, encode,
+  encode_with_holes, open,
 }
 import random
 import /demo/supplier { Misses, Scans }
-import ./support/made_up { most, no_limits, points_of_500, with_slow_points }
+import /src/choice { Rival }
+import /src/limits
+import /src/readings { Readings }
+import /src/writer
+import ./support/batches { read_all }
+import ./support/made_up {
+  awkward_scans, bracket, mixed_scans, most, no_limits, points_of_500, with_random_holes,
+  with_slow_points,
+}
 
 fn four_parts() -> List<u8> {
   parts: List<List<Int?>> = [[40, none, 499], [501, none, 0], [none, none, none], [0, 100, 0]]
@@ -82,6 +90,68 @@ test "no number stands for a missed reading" {
     part: 0,
     reason: :wrong_count(CountMismatch { points: 3, given: 2 }),
   }
+}
+
+test "a scan with holes reads as the complete one does, apart from them" (seed: u32) {
+  var rng = random.new(seed)
+  scans = mixed_scans(rng.below(200), rng.below(1 << rng.below(9)), edit rng)
+  precision = Precision { middle: rng.between(1, 4 << rng.below(8)), edge: rng.between(1, 600) }
+  parts = with_random_holes(scans, edit rng)
+  var expected = read_all(encode(scans.points, scans.parts, precision))
+  for index, part in parts {
+    for at, reading in part {
+      expect not expected[index][at].is_missed()
+      if reading is none { expected[index][at] = limits.whole_range }
+    }
+  }
+
+  bytes = encode_with_holes(scans.points, parts, precision)
+  expect read_all(bytes) == expected and open(bytes).points() == scans.points
+  expect (bytes[3] > 4) == parts.any(part => part.has(none))
+
+  given = Readings.with_holes(scans.points, parts)
+  in_1 = writer.in_format_1(given, precision)
+  expect read_all(in_1) == expected
+  expect open(bytes).usual_deviations() == open(in_1).usual_deviations()
+}
+
+test "a batch with nothing missed has the same bytes however it's handed over" (seed: u32) {
+  var rng = random.new(seed)
+  scans = if rng.chance(0.5) {
+    awkward_scans(edit rng)
+  } else {
+    mixed_scans(rng.below(200), rng.below(1 << rng.below(9)), edit rng)
+  }
+
+  parts = supplier.with_misses(scans.parts, :nothing)
+  expect encode_with_holes(scans.points, parts) == encode(scans.points, scans.parts)
+}
+
+test "a batch may miss every reading" {
+  (points, part_count) = (bracket().repeat(each(1, 30)), each(1, 70))
+  bytes = encode_with_holes(points, List.filled(part_count, List<Int?>.filled(points.size, none)))
+  expect read_all(bytes) == List.filled(part_count, List.filled(points.size, limits.whole_range))
+  expect open(bytes).usual_deviations() == List.filled(points.size, 0)
+}
+
+test "a batch with no parts has nothing missed" {
+  points = List.filled(each(0, 1, 64), Point(600, Limits.between(-500, 500)))
+  expect encode_with_holes(points, []) == encode(points, [])
+}
+
+test "the first part that can't be stored is named among holes too" {
+  var rng = random.new(1)
+  scans = mixed_scans(each(9, 70), each(9, 100), edit rng)
+  var parts = supplier.with_misses(scans.parts, :fixed_clamp)
+  parts[5][each(0, scans.points.size / 5)] = each(Int.min_value(), limits.max_value + 1)
+  if each(false, true) { parts[7].clear() }
+  expect encode_with_holes(scans.points, parts) fails BadPart {
+    part: 5,
+    reason: :out_of_range_at(_),
+  }
+
+  parts[2].push(none)
+  expect encode_with_holes(scans.points, parts) fails BadPart { part: 2, reason: :wrong_count(_) }
 }
 
 // ## Cost
@@ -194,4 +264,20 @@ test "holes cost no more than promised if the few parts that measured them faile
   for index in measuring {
     expect open(holed).part(index).intervals == open(complete).part(index).intervals
   }
+}
+
+test "holes don't have a batch written twice if format 1 is nearly a fifth smaller" {
+  set_time_limit(120s)
+  var rng = random.new(each(0..4))
+  parts = List.filled_by(900, index => {
+    List<Int?>.filled_by(640, at => {
+      fault = if at < 192 and index % 5 == 0 { 300 } else { 0 }
+      if at < 192 and index % 3 != 0 { none } else { fault + made_up.noise(20, edit rng) }
+    })
+  })
+
+  points = points_of_500(640)
+  given = Readings.with_holes(points, parts)
+  in_2 = choice.try_format_2(given, Precision {}) else panic("it was turned down")
+  expect not Rival.of(in_2, given).may_be_beaten(in_2, given)
 }

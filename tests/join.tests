@@ -1,10 +1,20 @@
-// Joining two stored batches, through the calls that a user makes.
+// Joining two stored batches.
 
 import partscan {
-  Interval, JoinError, Limits, Place, Point, Precision, encode, encode_with_holes, join, open,
+  Interval, JoinError, Limits, Place, Point, Precision, Value, encode, encode_with_holes, join,
+  open,
 }
-import ./support/batches { read_all }
-import ./support/made_up { most, points_of_500 }
+import random
+import /demo/supplier { Scans }
+import /src/choice
+import /src/format_2_rows
+import /src/layout { Layout }
+import /src/plain
+import /src/reader { Format }
+import /src/readings { Readings }
+import /src/writer
+import ./support/batches { assemble, read_all, stored_with_holes }
+import ./support/made_up { awkward_scans, mixed_scans, most, points_of_500, with_random_holes }
 
 const missed = Interval { low: -most, high: most }
 const fine = Precision { middle: 64, edge: 1024 }
@@ -134,4 +144,99 @@ test "a refused join explains itself" {
   expect "{JoinError.divided_reading(Place { part: 2, point: 7 })}"
     == "the second batch has another precision, and its part 2's reading of point 7 "
       + "doesn't fit in one of the first's bins"
+}
+
+// ## Drawn batches
+
+test "a joined batch reads as its parts would if they were stored at once" (seed: u32) {
+  var rng = random.new(seed)
+  scans = mixed_scans(rng.below(200), rng.below(1 << rng.below(9)), edit rng)
+  precision = Precision { middle: rng.between(1, 4 << rng.below(8)), edge: rng.between(1, 600) }
+  (parts, cut) = (with_random_holes(scans, edit rng), rng.below(scans.parts.size + 1))
+  at_once = encode_with_holes(scans.points, parts, precision)
+  joined = join(
+    encode_with_holes(scans.points, parts[..cut], precision),
+    writer.in_format_1(Readings.with_holes(scans.points, parts[cut..]), precision),
+  )
+
+  expect read_all(joined) == read_all(at_once) and open(joined).points() == scans.points
+  expect (joined[3] > 4) == parts.any(part => part.has(none))
+  (found, expected) = (open(joined).usual_deviations(), open(at_once).usual_deviations())
+  for at, point in scans.points {
+    expect (found[at] - expected[at]).abs() <= point.tolerance() / precision.middle
+  }
+}
+
+test "any measurements read the same after a join" (
+  columns: List<(Point, [Value?; 3])>,
+  precision: Precision,
+) {
+  points = columns.map(column => column.0)
+  parts =
+    List.filled_by(3, index => columns.map(column => column.1[index].map(value => Int(value))))
+  [first, second, at_once] = [parts[..1], parts[1..], parts[..]].map(some_parts => {
+    encode_with_holes(points, some_parts, precision)
+  }) else panic("there are three batches")
+
+  expect read_all(join(first, second)) == read_all(at_once)
+}
+
+test "another precision is refused just when the plain version divides an interval" {
+  precisions = [(16, 256), (64, 1024), (4, 1000), (16, 16), (1, 1), (1000, 1000)]
+  (ours, theirs) = (precisions[each(0..6)], precisions[each(0..6)])
+  points = [Point(0, Limits.between(-300, 307))]
+  first = encode(points, [], Precision { middle: ours.0, edge: ours.1 })
+  our_bins = plain.passing_bins(-300, 307, ours.0, ours.1)
+  their_bins = plain.passing_bins(-300, 307, theirs.0, theirs.1)
+  for measured in -302..310 {
+    second = encode(points, [[measured]], Precision { middle: theirs.0, edge: theirs.1 })
+    (before, after) = (plain.rounded(their_bins, measured), plain.rounded(our_bins, measured))
+    if after.0 <= before.0 and before.1 <= after.1 {
+      expect read_all(join(first, second)) == [[Interval { low: after.0, high: after.1 }]]
+    } else {
+      expect join(first, second) fails :divided_reading(Place { part: 0, point: 0 })
+    }
+  }
+}
+
+fn joined_by_fives(scans: Scans) -> List<u8> {
+  var joined = encode(scans.points, [])
+  for five in scans.parts.chunks(5) { joined = join(joined, encode(scans.points, five)) }
+  joined
+}
+
+test "an awkward batch takes about the same space if it's joined from small ones" {
+  var rng = random.new(each(0..100))
+  scans = awkward_scans(edit rng)
+  expect 100 * joined_by_fives(scans).size <= 105 * encode(scans.points, scans.parts).size
+}
+
+// ## Damage
+
+test "any flipped bit in either batch stops a join" {
+  sound = stored_with_holes(each(Format.all))
+  var bytes = copy sound
+  for bit in 0..8 * bytes.size {
+    bytes[bit / 8] ^= u8(1) << (bit % 8)
+    expect join(bytes, sound) fails :unreadable(:first, _)
+    expect join(sound, bytes) fails :unreadable(:second, _)
+    bytes[bit / 8] ^= u8(1) << (bit % 8)
+  }
+}
+
+test "a forged batch whose intervals aren't its own bins is refused, and not widened" {
+  points = List.filled(64, Point(0, Limits.at_least(-500)))
+  parts = List.filled(1, List.filled(64, 0))
+  sound = choice.layout_unless_wasteful(Readings.of(points, parts), Precision {})
+    else panic("it suits format 2")
+
+  // This has no upper limit, so the room above it only sets the width of its bins.
+  var blocks = copy sound.blocks
+  blocks[0].above[0] = 0
+  forged = Layout.of(sound.precision, 64, blocks, []) else panic("the block is possible")
+  rows = format_2_rows.encode(forged, Readings.of(points, parts), 0, 1) else panic("0 is in range")
+  bytes = assemble(:format_2, forged.header_bytes([rows[0].size()]), [rows[0].coded])
+
+  expect open(bytes).points() == points and read_all(bytes) != read_all(encode(points, parts))
+  expect join(bytes, bytes) fails :unreadable(:first, :damaged_part(0))
 }
