@@ -1,16 +1,14 @@
 // Stores 300 parts of 3,000 points in sixty batches, joins those one at a time, and compares the
 // size and every interval with those of the same parts stored at once.
 
-import partscan { Limits, Point }
+import partscan
 import random
+import /tests/support/made_up { noise, points_of_500 }
 
 fn main() -> u8 {
   var rng = random.new(8)
-  points = List.filled(3000, Point(0, Limits.between(-500, 500)))
-  parts = List.filled_by(300, _ => {
-    points.map(_ => (80.0 * rng.normal()).round().to_int() else panic("a normal draw is finite"))
-  })
-
+  points = points_of_500(3000)
+  parts = List.filled_by(300, _ => points.map(_ => noise(80, edit rng)))
   var joined = partscan.encode(points, parts[..5])
   for five in parts[5..].chunks(5) {
     joined = partscan.join(joined, partscan.encode(points, five))

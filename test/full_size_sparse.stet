@@ -1,8 +1,10 @@
 // Stores batches of 5,000 points in which only some parts measure the first points, and compares
 // each with the complete batch.
 
-import partscan { Limits, Point }
+import partscan
 import random
+import /tests/support/comparison { Comparison }
+import /tests/support/made_up { points_of_500, with_slow_points }
 
 const point_count = 5000
 
@@ -10,7 +12,7 @@ const point_count = 5000
 // read `fault` higher at the first `faulty_points`.
 data Case {
   part_count: Size,
-  noise: F64,
+  noise: Int,
   measuring: List<Int>,
   slow_points: Size,
   faulty: List<Int>,
@@ -18,7 +20,7 @@ data Case {
   fault: Int,
 }
 
-fn from_cavities(noise: F64) -> Case {
+fn from_cavities(noise: Int) -> Case {
   Case {
     part_count: 900,
     noise,
@@ -33,7 +35,7 @@ fn from_cavities(noise: F64) -> Case {
 fn with_failing_part(complete_parts: Size, faulty_points: Size) -> Case {
   Case {
     part_count: 300,
-    noise: 80.0,
+    noise: 80,
     measuring: List.filled_by(complete_parts, i => i),
     slow_points: 1000,
     faulty: [0],
@@ -44,8 +46,8 @@ fn with_failing_part(complete_parts: Size, faulty_points: Size) -> Case {
 
 fn main() -> u8 {
   cases = [
-    from_cavities(30.0),
-    from_cavities(20.0),
+    from_cavities(30),
+    from_cavities(20),
     with_failing_part(5, 1000),
     with_failing_part(1, 200),
   ]
@@ -54,36 +56,16 @@ fn main() -> u8 {
 
 fn Case.keeps_promises(self) -> Bool {
   var rng = random.new(8)
-  points = List.filled(point_count, Point(0, Limits.between(-500, 500)))
+  points = points_of_500(point_count)
   parts = List.filled_by(@part_count, index => {
     faulty_points = if @faulty.has(index) { @faulty_points } else { 0 }
     List.filled_by(point_count, at => {
-      noise = (@noise * rng.normal()).round().to_int() else panic("a normal draw is finite")
-      noise + if at < faulty_points { @fault } else { 0 }
+      made_up.noise(@noise, edit rng) + if at < faulty_points { @fault } else { 0 }
     })
   })
 
-  missed =
-    List.filled_by(@part_count, index => if @measuring.has(index) { 0 } else { @slow_points })
-  complete = partscan.encode(points, parts)
-  holed = partscan.encode_with_holes(points, List.filled_by(@part_count, index => {
-    List<Int?>.filled_by(point_count, at => if at < missed[index] {
-      none
-    } else {
-      parts[index][at]
-    })
-  }))
-
-  (ours, theirs) = (partscan.open(holed), partscan.open(complete))
-  var wrong = 0
-  for index, count in missed {
-    (found, expected) = (ours.part(index).intervals, theirs.part(index).intervals)
-    wrong += Int(
-      found[count..] != expected[count..] or found[..count].any(hole => not hole.is_missed())
-    )
-  }
-
-  extra = holed.size - complete.size
-  Console.print("version {holed[3]}, {extra} more bytes, and {wrong} parts came back wrong")
-  holed[3] == 6 and 5 * 8 * extra <= point_count * @part_count and wrong == 0
+  holed_parts = with_slow_points(parts, @slow_points, index => @measuring.has(index))
+  found = Comparison.of(points, holed_parts, partscan.encode(points, parts))
+  Console.print("{found}")
+  found.holed[3] == 6 and found.keeps_promises()
 }

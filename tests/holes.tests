@@ -277,7 +277,7 @@ test "holes don't have a batch written twice if format 1 is nearly a fifth small
   })
 
   points = points_of_500(640)
-  given = Readings.with_holes(points, parts)
+  given = Readings.with_holes(points, parts).folded()
   in_2 = choice.try_format_2(given, Precision {}) else panic("it was turned down")
   expect not Rival.of(in_2, given).may_be_beaten(in_2, given)
 }
