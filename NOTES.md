@@ -19,6 +19,7 @@ These hold for every batch, whether it's complete, has holes or was joined. Afte
 
 ## Other rules
 - A point with no more than 64 readings gets the trimmed mean of them all as its usual deviation.
+- A point with holes has a usual deviation within 1/32 of its tolerance of its trimmed mean if over about two fifths of the parts missed it, if its middle half spans over about a quarter of its tolerance, or if the batch has under 64 points. Otherwise it comes from the sample. So it does if only parts outside the sample missed it, and it's then what the complete batch would give.
 - An impossible allowance is refused even for a part that fails.
 - A missed reading never counts as a failing one, in the choice of format or in space.
 - A design value may be outside its limits, as a press fit's is.
@@ -26,5 +27,5 @@ These hold for every batch, whether it's complete, has holes or was joined. Afte
 - A batch may have no parts or no points.
 - A join is refused for the first of these that applies: the first batch doesn't open, the second doesn't, the numbers of points differ, a point differs, a part of the first is damaged, a part of the second is, or an edge of the first's bins divides an interval of the second. It names the earliest point or part.
 - Whether two precisions can be joined depends on the readings alone, and there's to be no new version that joins them all. A second batch with no parts, or with only failing and missed readings, joins at any precision.
-- A joined batch's usual deviations are learned from a guess at each reading: the design value if that's in its interval, and otherwise the midpoint.
+- A joined batch's usual deviations are learned from a guess at each reading: the design value if that's in its interval, and otherwise the midpoint. So at a point with holes, a bin's width is added to how far one may be from its trimmed mean.
 - Bins aren't stored, but worked out from the header, so a change to their layout needs a new version. So does any narrowing of what a header may hold.
