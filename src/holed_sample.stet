@@ -37,15 +37,18 @@ pub fn Sampled.new(points: [Point], index: Size, source: Pool) -> Sampled {
   FirstSample { rows, gaps, whole } = take first
   var sampled = Sampled { part_count: source.parts.size, rows }
 
-  // The suspects are the points that may have holes. A blank part is a hole at every point.
+  // A sample is only trusted to save time.
   trusts_none =
     is_cheap_to_consult(source, index, points.size) and has_hole(source, index, points.size)
+
+  // The suspects are the points that may have holes. A blank part is a hole at every point.
   suspects = if trusts_none or source.has_blank { u64.max_value() } else { in_any(gaps) }
   if suspects == 0 or source.chosen.is_empty() { return sampled }
 
   trusted = sampled.learn_from_sample(points, suspects, gaps, whole)
   in_doubt = if trusts_none { suspects } else { suspects & ~trusted }
-  sampled.repeat_into_gaps(gaps, suspects & ~in_doubt & ~whole)
+  kept_with_gaps = suspects & ~in_doubt & ~whole
+  sampled.repeat_into_gaps(gaps, kept_with_gaps)
   if in_doubt & block.used_lanes(0, points.size) == 0 { return sampled }
 
   everything = Census.of_parts(points, index, source.parts)

@@ -3,7 +3,7 @@
 import ./limits { Value, can_store }
 import ./readings { Readings }
 
-// A part that can't be stored. `part` and `point` are positions, from 0.
+// A part that can't be stored. Positions count from 0.
 pub data BadPart { part: Size, reason: BadPartReason }
 pub type BadPartReason = wrong_count(CountMismatch) | out_of_range_at(Size)
 
