@@ -38,12 +38,17 @@ pub fn Readings.with_holes(points: [Point], parts: [List<Int?>]) -> Readings {
   claim result.is_of(points, parts)
 
   source = Pool(parts)
-  blocks = parallel.filled_by(points.size.ceil_div(lane_count), index => {
+  blocks = stand_ins_of(points, source)
+  Readings { points, given: :holed(parts, blocks), chosen: source.chosen }
+}
+
+fn stand_ins_of(points: [Point], source: Pool) -> List<StandIns> {
+  claim are_samples(result, points.size, source.chosen.size)
+
+  parallel.filled_by(points.size.ceil_div(lane_count), index => {
     own = points.chunk_up_to(index, lane_count)
     StandIns(Sampled(own, index, source), own)
   })
-
-  Readings { points, given: :holed(parts, blocks), chosen: source.chosen }
 }
 
 pub fn Readings.part_count(self) -> Size {
